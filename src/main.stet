@@ -1,0 +1,53 @@
+// A service that lets bookkeepers correct closed periods under narrow, short passes. routes/ has
+// the HTTP API, and state.stet has the stored data. NOTES.md lists the rules that must always hold.
+
+import cores
+import settings
+import system
+import server/auth
+import server/config
+import server/http
+import server/members
+import server/private_rows
+import server/saved_state
+import ./routes/people
+import ./routes/sign_in
+import ./state { database }
+
+// Only these functions can look inside a client's rows.
+claim never uses private_rows.read_as except [state.State.rules]
+
+fn add_routes(edit router: http.Router<Text>) {
+  sign_in.add_routes(edit router)
+  people.add_routes(edit router)
+  router.health("/healthz", () => true)
+}
+
+fn identify(request: http.SignInRequest) -> auth.SignIn<Text> {
+  members.identify_caller(request, database.members())
+}
+
+// HOSTS lists the names that the server answers to, and DATA is the folder for its data.
+fn main() {
+  system.private_file_modes()  // so that this machine's other users can't read what it saves
+  host = settings.host("HOST") else "127.0.0.1"
+  port = settings.port("PORT") else 8080
+
+  http_config = http.Config { max_body: 1 << 20, logged_params: ["client", "id"] }
+
+  // Check the settings first, since opening the data may upgrade it, and that can't be undone.
+  http_config.validate(host)
+  with saved_state.Store = database.open() {
+    cores.each(config.core_count(port), _ => {
+      http.serve(
+        host,
+        port,
+        http_config,
+        identify,
+        http.coded_errors,
+        add_routes,
+        store: database.upkeep(),
+      )
+    })
+  }
+}
