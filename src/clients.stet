@@ -1,5 +1,8 @@
 // A client is a company whose books are kept here.
+import error
 import json { Json }
+
+pub const max_people = 200
 
 pub type Title = Text where 1 <= it.size <= 200
 
@@ -20,4 +23,18 @@ pub data Client { name: Title, country: Country, people: Map<Text, Person> }
 
 pub fn Client.has_role(self, member: Str, role: Role) -> Bool {
   @people.get(member) is some(person) and person.roles.has(role)
+}
+
+// Gives someone these roles, or removes them if there are none.
+pub fn Client.set_person(edit self, member: Str, take person: Person) {
+  claim if succeeds { @people.any((_, each) => each.roles.has(:owner)) }
+
+  if person.roles.is_empty() { _ = @people.swap_remove(member) } else { @people[member] = person }
+  if @people.size > max_people {
+    fail error.conflict("a client has at most {max_people} people", code: "over_quota")
+  }
+
+  if not @people.any((_, each) => each.roles.has(:owner)) {
+    fail error.conflict("a client needs an owner", code: "last_owner")
+  }
 }

@@ -10,16 +10,19 @@ import server/http
 import server/members
 import server/private_rows
 import server/saved_state
+import ./access
 import ./routes/people
+import ./routes/setup
 import ./routes/sign_in
 import ./state { database }
 
 // Only these functions can look inside a client's rows.
-claim never uses private_rows.read_as except [state.State.rules]
+claim never uses private_rows.read_as except [access.admit, state.State.rules]
 
 fn add_routes(edit router: http.Router<Text>) {
   sign_in.add_routes(edit router)
   people.add_routes(edit router)
+  setup.add_routes(edit router)
   router.health("/healthz", () => true)
 }
 

@@ -1,19 +1,87 @@
 // These tests run the real server on a simulated network, disk and clock.
-import server/scenarios { TestClient, anonymous, as_user, kill, start }
+import server/access_test { Customer }
+import server/request_search
+import server/scenarios { anonymous }
+import ./office { open_office, refusal, sign_up }
+
+with scenarios
 
 fn with_server(scene: fn()) { scenarios.run(main, scene) }
 
-fn sign_up(name: Str) -> TestClient {
-  as_user(name).with_login(anonymous().post("/join", "name={name}&password={name}+password", :form))
-}
-
-test "whoever creates a client owns it" with scenarios {
+test "whoever creates a client owns it" {
   with_server(() => {
     body = `{"name":"Tacos SA","country":"mexico"}`
     expect anonymous().post("/clients", body).status() == 401
 
-    created = sign_up("ann").post("/clients", body)
+    created = sign_up("ann").api.post("/clients", body)
     expect created.status() == 201 and created.text_at("currency") == "MXN"
     expect created.json_at("people.0.roles") == `["owner"]`
   })
+}
+
+test "an owner gives and takes roles, and a client always has an owner" {
+  with_server(() => {
+    office = open_office("ann")
+    bookkeeper = office.bookkeeper
+    expect bookkeeper.api.get("/clients").text_at("clients.0.name") == "ann SA"
+
+    promotion = bookkeeper.api.put("{office.path}/people/{bookkeeper.id}", `{"roles":["director"]}`)
+    expect refusal(promotion) == "403 wrong_role"
+    expect refusal(office.set_roles(office.owner, `["director"]`)) == "409 last_owner"
+
+    expect office.set_roles(bookkeeper, "[]").int_at("people.size") == 4
+    expect office.get("").status() == 404
+    expect bookkeeper.api.get("/clients").int_at("clients.size") == 0
+  })
+}
+
+test "a controller closes periods" {
+  with_server(() => {
+    office = open_office("ann")
+    expect office.get("/accounts").text_at("accounts.1.name") == "Ventas"
+    expect office.bookkeeper.api.post("{office.path}/periods/nov/close", "").status() == 403
+    expect office.close("may").status() == 404
+    expect office.close("nov").text_at("status") == "closed"
+
+    periods = office.get("/periods")
+    expect periods.text_at("periods.0.status") == "closed"
+    expect periods.text_at("periods.1.status") == "open"
+  })
+}
+
+test "a list of accounts with one that's taken adds none of them" {
+  with_server(() => {
+    office = open_office("ann")
+    body = `{"accounts":[{"code":"new","name":"New"},{"code":"cash","name":"Again"}]}`
+    expect refusal(office.owner.api.post("{office.path}/accounts", body)) == "409 taken"
+    expect office.get("/accounts").int_at("accounts.size") == 6
+  })
+}
+
+// The next two tests find each route by themselves, and copy the requests that are sent here.
+fn set_up_customer(name: Str) -> Customer {
+  office = open_office(name)
+  expect office.close("nov").status() == 200
+  march = "\{\"name\":\"{name}-mar\",\"first_day\":\"2026-03-01\",\"last_day\":\"2026-03-31\"}"
+  expect office.owner.api.post("{office.path}/periods", "\{\"periods\":[{march}]}").status() == 201
+  spare = sign_up("{name}-spare")
+  expect office.set_roles(spare, `["owner","bookkeeper","controller"]`).status() == 200
+  dismissal = office.owner.api.new_request("PUT", "{office.path}/people/{spare.id}", `{"roles":[]}`)
+  Customer {
+    people: [office.owner.api, office.controller.api, office.bookkeeper.api],
+    leavers: [(spare.api, dismissal)],
+  }
+}
+
+test "each route keeps clients apart" {
+  set_time_limit(10m)
+
+  // An owner may take on anyone who gives them the id of their account.
+  access_test.run(with_server, set_up_customer, [
+    :shared_input("PUT /clients/:client/people/:id", "id"),
+  ])
+}
+
+test "no sequence of requests breaks a rule" (seed: request_search.Seed) {
+  request_search.run(with_server, seed, set_up_customer)
 }

@@ -1,5 +1,7 @@
 // These tests break each rule in `State.rules` on purpose. The routes never do, so nothing else
 // would notice if a rule were weakened or removed.
+import time { Date }
+import ./books { Account, Period }
 import ./clients { Person }
 
 // Ann owns the client "acme", and Bo keeps its books.
@@ -12,9 +14,24 @@ fn acme() -> Client {
   Client { name: "Acme", country: :brazil, people }
 }
 
+fn day(text: Str) -> Date { Date.parse(text) else panic("that's a date") }
+
+// January is closed, and February is open.
+fn acme_books() -> Books {
+  Books {
+    accounts: [Account { code: "cash", name: "Cash" }, Account { code: "sales", name: "Sales" }],
+    periods: [
+      Period { name: "jan", first_day: day("2026-01-01"), last_day: day("2026-01-31") },
+      Period { name: "feb", first_day: day("2026-02-01"), last_day: day("2026-02-28") },
+    ],
+    closed: 1,
+  }
+}
+
 fn with_acme() -> State {
   var state = State {}
   state.clients.put("acme", Private("acme", acme()))
+  state.books.put("acme", Private("acme", acme_books()))
   state
 }
 
@@ -31,4 +48,25 @@ test "only an owner changes a client" {
   expect broken_rule(with_acme(), "ann", state => state.clients.put("acme", renamed)) == ""
   expect broken_rule(with_acme(), "bo", state => state.clients.put("acme", renamed))
     == "only an owner changes a client"
+}
+
+fn rule_broken_by_books(user_id: Str, changed: Books) -> Text {
+  broken_rule(with_acme(), user_id, state => state.books.put("acme", Private("acme", changed)))
+}
+
+test "only a client's people change its books" {
+  changed = Books { ..acme_books(), closed: 2 }
+  expect rule_broken_by_books("bo", changed) == ""
+  expect rule_broken_by_books("cy", changed) == "only a client's people change its books"
+}
+
+test "definitions are kept, and closed periods stay closed" {
+  changed = each(
+    Books { ..acme_books(), closed: 0 },
+    Books { ..acme_books(), accounts: acme_books().accounts.reversed() },
+    Books { ..acme_books(), periods: [] },
+  )
+
+  expect rule_broken_by_books("ann", changed)
+    == "definitions are kept, and closed periods stay closed"
 }

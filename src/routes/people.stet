@@ -4,10 +4,20 @@ import json { Json }
 import server/http { Created, Reply, Request, Response, SignedIn }
 import server/private_rows { Private }
 import server/verbs { Verbs }
+import /src/access
+import /src/books { Books }
 import /src/clients { Client, Country, Person, Role, Title }
 import /src/state { database }
+import ./paging { Paging }
 
-pub fn add_routes(edit router: http.Router<Text>) { router.write("POST /clients", create) }
+const max_clients_per_member = 10_000
+
+pub fn add_routes(edit router: http.Router<Text>) {
+  router.write("POST /clients", create)
+  router.read("GET /clients", list)
+  router.read("GET /clients/:client", show)
+  router.write("PUT /clients/:client/people/:id", set_roles)
+}
 
 data PersonReply is Json { id: Text, name: Text, roles: List<Role> }
 
@@ -35,11 +45,58 @@ data NewClient is Json { name: Title, country: Country }
 
 fn create(caller: SignedIn<Text>, request: Request, new: NewClient) -> Response {
   database.write(request, caller, (state, tx) => {
+    if state.clients.count_by(it => it.member, tx.user_id) >= max_clients_per_member {
+      fail error.conflict("you have too many clients", code: "over_quota")
+    }
+
     founder = Person { name: error.found(tx.members.get(tx.user_id)).name, roles: [:owner] }
     people = Map.of_pairs([(tx.user_id, founder)])
     client = Client { name: new.name, country: new.country, people }
     id = tx.new_id()
     state.clients.insert(id, Private(id, client))
+    state.books.insert(id, Private(id, Books {}))
     Created(client_reply(id, client)).respond()
+  })
+}
+
+data ClientSummary is Json { id: Text, name: Text }
+data ClientList is Json { clients: List<ClientSummary>, next: Text? }
+
+fn list(caller: SignedIn<Text>, request: Request, wanted: Paging) -> ClientList {
+  database.read(request, state => {
+    rows = state.clients.all_with_key(it => it.member, caller.id)
+    page = rows.page(wanted.from, wanted.limit, (id, _) => {
+      ClientSummary { id, name: access.for_read(state, caller, id).client.name }
+    })
+
+    ClientList { clients: page.items, next: page.next }
+  })
+}
+
+fn show(caller: SignedIn<Text>, request: Request, client: Str) -> ClientReply {
+  database.read(
+    request,
+    state => client_reply(client, access.for_read(state, caller, client).client),
+  )
+}
+
+data Roles is Json { roles: List<Role> }
+
+fn set_roles(
+  caller: SignedIn<Text>,
+  request: Request,
+  client: Str,
+  id: Str,
+  new: Roles,
+) -> Response {
+  database.write(request, caller, (state, tx) => {
+    var changed = access.for_change(state, tx, client, :set_up).client
+    name = error.found(tx.members.get(id)).name
+    changed.set_person(id, Person { name, roles: Role.all.filter(role => new.roles.has(role)) })
+    state.clients.put(client, Private(client, changed))
+
+    // Otherwise someone who was removed could still replay an old request to see its response.
+    if new.roles.is_empty() { tx.withhold_stored_responses(id) }
+    http.json_of(200, client_reply(client, changed))
   })
 }

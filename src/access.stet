@@ -1,0 +1,55 @@
+// Who may do what. Handlers look inside rows only through a Viewer.
+import error
+import server/http { SignedIn }
+import server/private_rows { Private, Reader }
+import server/saved_state { Tx }
+import ./clients { Client, Role }
+import ./state { State }
+
+pub type Action = set_up | close
+
+table may(role: Role, action: Action) -> Bool {
+  :owner      | :set_up => true
+  :controller | :close  => true
+  _           | _       => false
+}
+
+// One of a client's people. Each of them may read all of that client's rows.
+pub check Viewer { reader: Reader, pub readonly member: Text, pub readonly client: Client }
+
+// A stranger gets 404, as if the client didn't exist.
+fn admit(state: State, member: Str, client_id: Str) -> Viewer {
+  claim if succeeds {
+    result.reader.owner == client_id
+      and result.member == member
+      and state.clients.row(client_id) is some(stored)
+      and stored.read(result.reader) is some(client)
+      and client.people.has(member)
+  }
+
+  reader = private_rows.read_as(client_id)
+  stored = error.found(state.clients.get(client_id))
+  client = error.found(stored.read(reader))
+  if not client.people.has(member) { fail error.not_found() }
+  Viewer { reader, member, client }
+}
+
+pub fn for_read(state: State, caller: SignedIn<Text>, client_id: Str) -> Viewer {
+  admit(state, caller.id, client_id)
+}
+
+pub fn for_change(state: State, tx: Tx, client_id: Str, action: Action) -> Viewer {
+  viewer = admit(state, tx.user_id, client_id)
+  if not Role.all.any(role => may(role, action) and viewer.client.has_role(viewer.member, role)) {
+    fail error.forbidden("none of your roles may {action}", code: "wrong_role")
+  }
+
+  viewer
+}
+
+pub fn Viewer.client_id(self) -> Str { @reader.owner }
+
+// Looks inside a row that was found under the viewer's client.
+pub fn Viewer.open<T>(self, stored: Private<T>) -> read T {
+  stored.read(@reader) else panic("a row belongs to the client in its key")
+}

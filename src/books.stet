@@ -1,0 +1,97 @@
+// What a client defines. Nothing here is ever removed or reordered, so other rows refer to an
+// account or a period by its position.
+import error
+import json { Json }
+import time { Date }
+import ./clients { Title }
+
+pub const max_accounts = 2_000
+pub const max_periods = 360
+
+const code_characters =
+  ascii_set_where(c => c is 'a'..='z' | 'A'..='Z' | '0'..='9' | '.' | '-' | '_')
+
+// A name that can be part of a path, such as 1.1.02, 2026-03 or iva_due.
+pub type Code = Text
+  where is_code(it),
+    "must be 1 to 40 letters, digits, dots, dashes and underscores, and not begin with a dot"
+
+fn is_code(text: Str) -> Bool {
+  1 <= text.size <= 40 and not text.starts_with(".") and text.bytes.all(c => code_characters.has(c))
+}
+
+pub data Account { code: Code, name: Title }
+pub Account is Json
+
+pub type Cycles = List<Code> where it.size <= 8
+
+// `opens` names the longer cycles that begin with this period, such as "quarter" and "year".
+pub data Period { name: Code, first_day: Date, last_day: Date, opens: Cycles = [] }
+  where first_day <= last_day
+
+pub Period is Json
+
+// Periods follow one another without a gap, and are closed in order. `closed` counts those that
+// are.
+pub data Books { accounts: List<Account> = [], periods: List<Period> = [], closed: Size = 0 }
+
+pub fn Books.find_account(self, code: Str) -> Size? { @accounts.find_where(it => it.code == code) }
+pub fn Books.find_period(self, name: Str) -> Size? { @periods.find_where(it => it.name == name) }
+
+pub fn Books.period_on(self, date: Date) -> Size? {
+  @periods.find_where(period => period.first_day <= date <= period.last_day)
+}
+
+pub fn Books.is_closed(self, period: Size) -> Bool { period < @closed }
+
+pub fn Books.add_account(edit self, take account: Account) {
+  check_room(@accounts.size, max_accounts)
+  if @find_account(account.code) is not none { fail taken(account.code) }
+  @accounts.push(account)
+}
+
+pub fn Books.add_period(edit self, take period: Period) {
+  check_room(@periods.size, max_periods)
+  if @find_period(period.name) is not none { fail taken(period.name) }
+  if @periods.last() is some(last) and last.last_day.plus_days(1) != some(period.first_day) {
+    fail error.new(422, "a period begins the day after the last one", code: "not_next_day")
+  }
+
+  @periods.push(period)
+}
+
+// Closing can't be undone, so a period that's still running is refused.
+pub fn Books.close(edit self, period: Size, today: Date) {
+  require period < @periods.size
+
+  if @is_closed(period) {
+    fail error.conflict("that period is closed", code: "period_closed")
+  }
+
+  if period > @closed {
+    fail error.conflict("an earlier period is open", code: "out_of_order")
+  }
+
+  if today < @periods[period].last_day {
+    fail error.conflict("that period hasn't ended", code: "period_running")
+  }
+
+  @closed += 1
+}
+
+// Returns whether these books keep everything that `earlier` had settled.
+pub fn Books.extends(self, earlier: Books) -> Bool {
+  @closed >= earlier.closed
+    and @accounts.first_items(earlier.accounts.size) == earlier.accounts
+    and @periods.first_items(earlier.periods.size) == earlier.periods
+}
+
+pub fn check_room(count: Int, limit: Int) {
+  if count >= limit {
+    fail error.conflict("a client may have {limit} of these", code: "over_quota")
+  }
+}
+
+pub fn taken(name: Str) -> error.Error {
+  error.with_field(error.conflict("that name is in use", code: "taken"), name)
+}

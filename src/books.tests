@@ -1,0 +1,43 @@
+fn day(text: Str) -> Date { Date.parse(text) else panic("that's a date") }
+
+fn period(name: Code, first_day: Str, last_day: Str) -> Period {
+  Period { name, first_day: day(first_day), last_day: day(last_day) }
+}
+
+fn two_months() -> Books {
+  var books = Books {}
+  books.add_period(period("jan", "2026-01-01", "2026-01-31"))
+  books.add_period(period("feb", "2026-02-01", "2026-02-28"))
+  books
+}
+
+fn code_of(attempt: fn() fails error.Error) -> Text {
+  attempt() catch e { return e.client_code() }
+  "ok"
+}
+
+test "periods leave no gap and don't overlap" {
+  var books = two_months()
+  first_day = each("2026-02-28", "2026-03-02", "2025-12-01")
+  expect code_of(() => books.add_period(period("mar", first_day, "2026-03-31"))) == "not_next_day"
+  expect code_of(() => books.add_period(period("feb", "2026-03-01", "2026-03-31"))) == "taken"
+  expect code_of(() => books.add_period(period("mar", "2026-03-01", "2026-03-01"))) == "ok"
+}
+
+test "a period has its first and last days" {
+  books = two_months()
+  dates = ["2025-12-31", "2026-01-01", "2026-01-31", "2026-02-01", "2026-02-28", "2026-03-01"]
+  expect dates.map(date => books.period_on(day(date)) else -1) == [-1, 0, 0, 1, 1, -1]
+}
+
+test "periods are closed once, in order, from their last day" {
+  var books = two_months()
+  expect code_of(() => books.close(1, day("2026-03-01"))) == "out_of_order"
+  expect code_of(() => books.close(0, day("2026-01-30"))) == "period_running"
+  books.close(0, day("2026-01-31"))
+  expect code_of(() => books.close(0, day("2026-03-01"))) == "period_closed"
+  expect books.is_closed(0) and not books.is_closed(1)
+}
+
+expect is_code("1.1.02") and is_code("iva_due") and is_code("2026-03")
+expect not is_code(each("", "..", "a/b", "a b", "mês"))

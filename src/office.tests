@@ -1,0 +1,70 @@
+// What the scenes share: a client with one person in each role, and four months of books.
+import server/scenarios { Reply, TestClient, anonymous, as_user }
+
+pub data User { id: Text, api: TestClient }
+
+pub fn sign_up(name: Str) -> User {
+  joined = anonymous().post("/join", "name={name}&password={name}+password", :form)
+  User { id: joined.text_at("id"), api: as_user(name).with_login(joined) }
+}
+
+// `path` is the client's, as in /clients/ID.
+pub data Office {
+  path: Text,
+  owner: User,
+  bookkeeper: User,
+  controller: User,
+  tax_officer: User,
+  director: User,
+}
+
+pub fn open_office(name: Str) -> Office {
+  owner = sign_up(name)
+  id = owner.api.post("/clients", "\{\"name\":\"{name} SA\",\"country\":\"mexico\"}").text_at("id")
+  office = Office {
+    path: "/clients/{id}",
+    owner,
+    bookkeeper: sign_up("{name}-books"),
+    controller: sign_up("{name}-control"),
+    tax_officer: sign_up("{name}-tax"),
+    director: sign_up("{name}-director"),
+  }
+
+  expect office.set_roles(office.bookkeeper, `["bookkeeper"]`).status() == 200
+  expect office.set_roles(office.controller, `["controller"]`).status() == 200
+  expect office.set_roles(office.tax_officer, `["tax_officer"]`).status() == 200
+  expect office.set_roles(office.director, `["director"]`).status() == 200
+  expect owner.api.post("{office.path}/accounts", accounts).status() == 201
+  expect owner.api.post("{office.path}/periods", periods).status() == 201
+  office
+}
+
+const accounts = `
+  {"accounts":[
+    {"code":"cash","name":"Bancos"}, {"code":"sales","name":"Ventas"},
+    {"code":"rent","name":"Renta"}, {"code":"travel","name":"Viajes"},
+    {"code":"iva_paid","name":"IVA acreditable"}, {"code":"iva_charged","name":"IVA trasladado"}
+  ]}
+  `
+
+const periods = `
+  {"periods":[
+    {"name":"nov","first_day":"2025-11-01","last_day":"2025-11-30"},
+    {"name":"dec","first_day":"2025-12-01","last_day":"2025-12-31"},
+    {"name":"jan","first_day":"2026-01-01","last_day":"2026-01-31","opens":["year"]},
+    {"name":"feb","first_day":"2026-02-01","last_day":"2026-02-28"}
+  ]}
+  `
+
+pub fn Office.close(self, period: Str) -> Reply {
+  @controller.api.post("{@path}/periods/{period}/close", "")
+}
+
+pub fn Office.set_roles(self, user: User, roles: Str) -> Reply {
+  @owner.api.put("{@path}/people/{user.id}", "\{\"roles\":{roles}}")
+}
+
+pub fn Office.get(self, rest: Str) -> Reply { @bookkeeper.api.get("{@path}{rest}") }
+
+// A refusal's status and code, as in "409 last_owner".
+pub fn refusal(reply: Reply) -> Text { "{reply.status()} {reply.text_at("error")}" }
