@@ -6,12 +6,13 @@ import server/saved_state { Tx }
 import ./clients { Client, Role }
 import ./state { State }
 
-pub type Action = set_up | close
+pub type Action = set_up | close | keep_books
 
 table may(role: Role, action: Action) -> Bool {
-  :owner      | :set_up => true
-  :controller | :close  => true
-  _           | _       => false
+  :owner      | :set_up     => true
+  :controller | :close      => true
+  :bookkeeper | :keep_books => true
+  _           | _           => false
 }
 
 // One of a client's people. Each of them may read all of that client's rows.

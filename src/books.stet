@@ -95,3 +95,7 @@ pub fn check_room(count: Int, limit: Int) {
 pub fn taken(name: Str) -> error.Error {
   error.with_field(error.conflict("that name is in use", code: "taken"), name)
 }
+
+pub fn unknown(name: Str) -> error.Error {
+  error.with_field(error.new(422, "that isn't defined", code: "unknown_name"), name)
+}

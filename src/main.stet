@@ -11,6 +11,7 @@ import server/members
 import server/private_rows
 import server/saved_state
 import ./access
+import ./routes/entries
 import ./routes/people
 import ./routes/setup
 import ./routes/sign_in
@@ -23,6 +24,7 @@ fn add_routes(edit router: http.Router<Text>) {
   sign_in.add_routes(edit router)
   people.add_routes(edit router)
   setup.add_routes(edit router)
+  entries.add_routes(edit router)
   router.health("/healthz", () => true)
 }
 

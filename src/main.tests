@@ -2,7 +2,7 @@
 import server/access_test { Customer }
 import server/request_search
 import server/scenarios { anonymous }
-import ./office { open_office, refusal, sign_up }
+import ./office { entry, open_office, refusal, sign_up }
 
 with scenarios
 
@@ -58,9 +58,42 @@ test "a list of accounts with one that's taken adds none of them" {
   })
 }
 
+test "entries add up to balances that carry forward" {
+  with_server(() => {
+    office = open_office("ann")
+    expect office.post(entry("2025-11-30", "cash", "sales", "100.10")).status() == 201
+    expect office.post(entry("2026-01-01", "rent", "cash", "30")).status() == 201
+    expect office.get("/periods/jan/balances").json_at("balances.0")
+      == `{"account":"cash","movement":-30.00,"balance":70.10}`
+    expect office.get("/periods/nov/entries").int_at("entries.size") == 1
+    expect office.get("/periods/dec/entries").int_at("entries.size") == 0
+  })
+}
+
+test "an entry has to balance, and be in an open period" {
+  with_server(() => {
+    office = open_office("ann")
+    expect office.close("nov").status() == 200
+    expect refusal(office.post(entry("2025-11-30", "cash", "sales", "1"))) == "409 period_closed"
+    expect refusal(office.post(entry("2026-03-01", "cash", "sales", "1"))) == "422 no_period"
+    expect refusal(office.post(entry("2025-12-01", "cash", "gold", "1"))) == "422 unknown_name"
+    for amount in ["0", "-1", "0.001", "10000000000000"] {
+      expect office.post(entry("2025-12-01", "cash", "sales", amount)).status() == 400
+    }
+
+    largest = entry("2025-12-01", "cash", "sales", "9999999999999.99")
+    expect office.post(largest.replace("credit", "debit")).status() == 400
+    expect office.controller.api.post("{office.path}/entries", largest).status() == 403
+    expect office.post(largest).status() == 201
+    expect refusal(office.post(largest)) == "422 out_of_range"
+  })
+}
+
 // The next two tests find each route by themselves, and copy the requests that are sent here.
 fn set_up_customer(name: Str) -> Customer {
   office = open_office(name)
+  sale = entry("2025-11-05", "cash", "sales", "{100 + name.size}").replace("cash to", name)
+  expect office.post(sale).status() == 201
   expect office.close("nov").status() == 200
   march = "\{\"name\":\"{name}-mar\",\"first_day\":\"2026-03-01\",\"last_day\":\"2026-03-31\"}"
   expect office.owner.api.post("{office.path}/periods", "\{\"periods\":[{march}]}").status() == 201

@@ -68,3 +68,13 @@ pub fn Office.get(self, rest: Str) -> Reply { @bookkeeper.api.get("{@path}{rest}
 
 // A refusal's status and code, as in "409 last_owner".
 pub fn refusal(reply: Reply) -> Text { "{reply.status()} {reply.text_at("error")}" }
+
+pub fn entry(date: Str, debit: Str, credit: Str, amount: Str) -> Text {
+  """
+    \{"date":"{date}","memo":"{debit} to {credit}","lines":[
+      \{"account":"{debit}","side":"debit","amount":{amount}},
+      \{"account":"{credit}","side":"credit","amount":{amount}}]}
+    """
+}
+
+pub fn Office.post(self, body: Str) -> Reply { @bookkeeper.api.post("{@path}/entries", body) }

@@ -4,11 +4,16 @@ import server/saved_state { Tx }
 import server/store
 import ./books { Books }
 import ./clients { Client }
+import ./journal { Movements, Posted }
 
 // Every key begins with a client's id, and that client is the row's `Private` owner.
 pub type State {
   pub clients: store.Table<Text, Private<Client>, store.InMemory, ClientIndexes> = store.Table(),
   pub books: store.Table<Text, Private<Books>> = store.Table(),
+
+  // These are keyed next by a period's position.
+  pub entries: store.Table<(Text, Int, Text), Private<Posted>> = store.Table(),
+  pub movements: store.Table<(Text, Int), Private<Movements>> = store.Table(),
 }
 
 pub State is store.Tables
@@ -28,7 +33,8 @@ pub State is saved_state.Stored {
 
   // The routes refuse these things themselves. This is for the day that one of them has a bug.
   fn rules(before: State, after: State, edit tx: Tx) {
-    State { clients, books } = after  // A new table won't compile until it's listed here.
+    // A new table won't compile until it's listed here.
+    State { clients, books, entries, movements } = after
 
     by_owner = clients.all_changes(before.clients, (id, was, now) => {
       reader = private_rows.read_as(id)
@@ -38,9 +44,18 @@ pub State is saved_state.Stored {
 
     tx.guard_rule("only an owner changes a client", by_owner)
 
-    by_staff = books.all_changes(before.books, (id, _, _) => {
-      after.employs(private_rows.read_as(id), tx.user_id)
-    })
+    by_staff = books.all_changes(
+      before.books,
+      (id, _, _) => after.employs(private_rows.read_as(id), tx.user_id),
+    )
+      and entries.all_changes(
+        before.entries,
+        ((id, _, _), _, _) => after.employs(private_rows.read_as(id), tx.user_id),
+      )
+      and movements.all_changes(
+        before.movements,
+        ((id, _), _, _) => after.employs(private_rows.read_as(id), tx.user_id),
+      )
 
     tx.guard_rule("only a client's people change its books", by_staff)
 
@@ -50,9 +65,31 @@ pub State is saved_state.Stored {
     })
 
     tx.guard_rule("definitions are kept, and closed periods stay closed", books_only_grow)
+    tx.guard_rule("an entry is never changed", entries.all_old_rows(before.entries, _ => false))
+
+    with_entry = movements.all_changes(before.movements, (period, _, _) => {
+      entries.count_under(period) > before.entries.count_under(period)
+    })
+
+    tx.guard_rule("only an entry moves an account", with_entry)
+
+    admitted = entries.all_changes(before.entries, ((id, period, _), _, now) => {
+      reader = private_rows.read_as(id)
+      now?.read(reader) is some(posted) and before.admits(reader, period, posted)
+    })
+
+    tx.guard_rule("nothing is posted in a closed period", admitted)
   }
 }
 
 fn State.employs(self, reader: Reader, member: Str) -> Bool {
   @clients.get(reader.owner) is some(stored) and stored.read(reader)?.people.has(member) == true
+}
+
+fn State.admits(self, reader: Reader, period: Int, posted: Posted) -> Bool {
+  stored = @books.get(reader.owner) else return false
+  books = stored.read(reader) else return false
+  books.period_on(posted.entry.date) is some(dated)
+    and dated == period
+    and not books.is_closed(dated)
 }

@@ -3,6 +3,7 @@
 import time { Date }
 import ./books { Account, Period }
 import ./clients { Person }
+import ./journal { Entry, Line }
 
 // Ann owns the client "acme", and Bo keeps its books.
 fn acme() -> Client {
@@ -69,4 +70,39 @@ test "definitions are kept, and closed periods stay closed" {
 
   expect rule_broken_by_books("ann", changed)
     == "definitions are kept, and closed periods stay closed"
+}
+
+fn sale(date: Str) -> Posted {
+  lines: List<Line> = [
+    Line { account: "cash", side: :debit, amount: 5 },
+    Line { account: "sales", side: :credit, amount: 5 },
+  ]
+
+  Posted { entry: Entry { date: day(date), memo: "A sale", lines }, by: "bo", at: Moment.epoch() }
+}
+
+fn add_entry(edit state: State, period: Int, posted: Posted) {
+  state.entries.put(("acme", period, "e"), Private("acme", posted))
+}
+
+test "nothing is posted in a closed period, or by a stranger" {
+  expect broken_rule(with_acme(), "bo", state => add_entry(edit state, 1, sale("2026-02-01"))) == ""
+  expect broken_rule(with_acme(), "cy", state => add_entry(edit state, 1, sale("2026-02-01")))
+    == "only a client's people change its books"
+
+  (period, date) = each((0, "2026-01-31"), (0, "2026-02-01"), (1, "2026-01-31"))
+  expect broken_rule(with_acme(), "bo", state => add_entry(edit state, period, sale(date)))
+    == "nothing is posted in a closed period"
+}
+
+test "an entry is never changed, and only an entry moves an account" {
+  var before = with_acme()
+  add_entry(edit before, 1, sale("2026-02-01"))
+  expect broken_rule(before, "bo", state => add_entry(edit state, 1, sale("2026-02-02")))
+    == "an entry is never changed"
+  expect broken_rule(before, "bo", state => state.entries.clear()) == "an entry is never changed"
+
+  moved = Private("acme", Movements { by_account: [5, -5] })
+  expect broken_rule(before, "bo", state => state.movements.put(("acme", 1), moved))
+    == "only an entry moves an account"
 }
