@@ -1,9 +1,10 @@
 // What a client defines. Nothing here is ever removed or reordered, so other rows refer to an
-// account or a period by its position.
+// account, a period or a figure by its position.
 import error
 import json { Json }
 import time { Date }
 import ./clients { Title }
+import ./figures { Figure }
 
 pub const max_accounts = 2_000
 pub const max_periods = 360
@@ -33,10 +34,16 @@ pub Period is Json
 
 // Periods follow one another without a gap, and are closed in order. `closed` counts those that
 // are.
-pub data Books { accounts: List<Account> = [], periods: List<Period> = [], closed: Size = 0 }
+pub data Books {
+  accounts: List<Account> = [],
+  periods: List<Period> = [],
+  closed: Size = 0,
+  figures: List<Figure> = [],
+}
 
 pub fn Books.find_account(self, code: Str) -> Size? { @accounts.find_where(it => it.code == code) }
 pub fn Books.find_period(self, name: Str) -> Size? { @periods.find_where(it => it.name == name) }
+pub fn Books.find_figure(self, name: Str) -> Size? { @figures.find_where(it => it.name == name) }
 
 pub fn Books.period_on(self, date: Date) -> Size? {
   @periods.find_where(period => period.first_day <= date <= period.last_day)
@@ -84,6 +91,7 @@ pub fn Books.extends(self, earlier: Books) -> Bool {
   @closed >= earlier.closed
     and @accounts.first_items(earlier.accounts.size) == earlier.accounts
     and @periods.first_items(earlier.periods.size) == earlier.periods
+    and @figures.first_items(earlier.figures.size) == earlier.figures
 }
 
 pub fn check_room(count: Int, limit: Int) {

@@ -12,6 +12,7 @@ import server/private_rows
 import server/saved_state
 import ./access
 import ./routes/entries
+import ./routes/formulas
 import ./routes/people
 import ./routes/setup
 import ./routes/sign_in
@@ -25,6 +26,7 @@ fn add_routes(edit router: http.Router<Text>) {
   people.add_routes(edit router)
   setup.add_routes(edit router)
   entries.add_routes(edit router)
+  formulas.add_routes(edit router)
   router.health("/healthz", () => true)
 }
 

@@ -89,6 +89,28 @@ test "an entry has to balance, and be in an open period" {
   })
 }
 
+test "a credit carries into the next month, and profit starts over each year" {
+  with_server(() => {
+    office = open_office("ann")
+    expect office.post(entry("2025-12-10", "iva_paid", "sales", "500")).status() == 201
+    expect office.post(entry("2026-01-10", "cash", "iva_charged", "800")).status() == 201
+    expect office.get("/periods/dec/figures").json_at("figures")
+      == `{"iva_net":-500.00,"iva_due":0.00,"iva_credit":500.00,"profit":500.00}`
+    expect office.get("/periods/jan/figures").json_at("figures")
+      == `{"iva_net":300.00,"iva_due":300.00,"iva_credit":0.00,"profit":0.00}`
+  })
+}
+
+test "a period can't be closed while one of its figures is too large" {
+  with_server(() => {
+    office = open_office("ann")
+    expect office.post(entry("2025-11-10", "rent", "cash", "9000000000000")).status() == 201
+    expect office.post(entry("2025-11-10", "travel", "sales", "1")).status() == 201
+    expect office.post(entry("2025-11-10", "travel", "iva_paid", "2000000000000")).status() == 201
+    expect refusal(office.close("nov")) == "422 out_of_range"
+  })
+}
+
 // The next two tests find each route by themselves, and copy the requests that are sent here.
 fn set_up_customer(name: Str) -> Customer {
   office = open_office(name)
@@ -97,6 +119,8 @@ fn set_up_customer(name: Str) -> Customer {
   expect office.close("nov").status() == 200
   march = "\{\"name\":\"{name}-mar\",\"first_day\":\"2026-03-01\",\"last_day\":\"2026-03-31\"}"
   expect office.owner.api.post("{office.path}/periods", "\{\"periods\":[{march}]}").status() == 201
+  own_figure = `{"figures":[{"name":"NAME","formula":{"terms":[]}}]}`.replace("NAME", name)
+  expect office.owner.api.post("{office.path}/figures", own_figure).status() == 201
   spare = sign_up("{name}-spare")
   expect office.set_roles(spare, `["owner","bookkeeper","controller"]`).status() == 200
   dismissal = office.owner.api.new_request("PUT", "{office.path}/people/{spare.id}", `{"roles":[]}`)
@@ -109,9 +133,11 @@ fn set_up_customer(name: Str) -> Customer {
 test "each route keeps clients apart" {
   set_time_limit(10m)
 
-  // An owner may take on anyone who gives them the id of their account.
   access_test.run(with_server, set_up_customer, [
+    // An owner may take on anyone who gives them the id of their account.
     :shared_input("PUT /clients/:client/people/:id", "id"),
+    // Two clients may each define something of their own under the same name.
+    :shared_input("POST /clients/:client/figures", "name"),
   ])
 }
 

@@ -36,6 +36,7 @@ pub fn open_office(name: Str) -> Office {
   expect office.set_roles(office.director, `["director"]`).status() == 200
   expect owner.api.post("{office.path}/accounts", accounts).status() == 201
   expect owner.api.post("{office.path}/periods", periods).status() == 201
+  expect owner.api.post("{office.path}/figures", figures).status() == 201
   office
 }
 
@@ -53,6 +54,24 @@ const periods = `
     {"name":"dec","first_day":"2025-12-01","last_day":"2025-12-31"},
     {"name":"jan","first_day":"2026-01-01","last_day":"2026-01-31","opens":["year"]},
     {"name":"feb","first_day":"2026-02-01","last_day":"2026-02-28"}
+  ]}
+  `
+
+// Mexico's IVA is what was charged, less what was paid and any credit from the month before.
+const figures = `
+  {"figures":[
+    {"name":"iva_net","formula":{"terms":[
+      {"kind":"movement","of":"iva_charged","times":-1},
+      {"kind":"movement","of":"iva_paid","times":-1},
+      {"kind":"previous","of":"iva_credit","times":-1}]}},
+    {"name":"iva_due","formula":{"never_negative":true,"terms":[{"kind":"figure","of":"iva_net"}]}},
+    {"name":"iva_credit","formula":{"never_negative":true,"terms":[
+      {"kind":"figure","of":"iva_net","times":-1}]}},
+    {"name":"profit","formula":{"restarts":"year","terms":[
+      {"kind":"previous","of":"profit"},
+      {"kind":"movement","of":"sales","times":-1},
+      {"kind":"movement","of":"rent","times":-1},
+      {"kind":"movement","of":"travel","times":-1}]}}
   ]}
   `
 

@@ -6,6 +6,7 @@ import server/http { Created, Reply, Request, Response, SignedIn }
 import server/verbs { Verbs }
 import /src/access
 import /src/books { Account, Books, Code, Period }
+import /src/figures
 import /src/records
 import /src/state { database }
 
@@ -78,6 +79,7 @@ fn close_period(caller: SignedIn<Text>, request: Request, client: Str, period: S
     var books = records.books(state, viewer)
     at = error.found(books.find_period(period))
     books.close(at, time.date(tx.now))
+    figures.check_closed(books, records.ledger(state, viewer, books))
     records.save_books(edit state, viewer, books)
     http.json_of(200, period_reply(books, at))
   })
