@@ -91,7 +91,8 @@ pub fn Books.extends(self, earlier: Books) -> Bool {
   @closed >= earlier.closed
     and @accounts.first_items(earlier.accounts.size) == earlier.accounts
     and @periods.first_items(earlier.periods.size) == earlier.periods
-    and @figures.first_items(earlier.figures.size) == earlier.figures
+    and @figures.first_items(earlier.figures.size).map(figure => figure.before(earlier.closed))
+      == earlier.figures.map(figure => figure.before(earlier.closed))
 }
 
 pub fn check_room(count: Int, limit: Int) {

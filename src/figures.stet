@@ -7,7 +7,8 @@ import ./journal { Ledger }
 import ./money { Amount, Money }
 
 pub const max_figures = 200
-pub const max_terms = 2_000  // in all of the formulas that apply to one period
+const max_terms = 2_000  // counting each figure's longest formula
+const max_terms_ever = 20_000
 
 pub type Rate = Decimal(6)
 pub type Factor = Rate where -1_000 <= it <= 1_000
@@ -33,7 +34,26 @@ pub data Formula {
 pub Formula is Json
 
 // `opening` is what `previous` reads in the first period.
-pub data Figure { name: Code, opening: Amount = 0, formula: Formula }
+pub data Figure {
+  name: Code,
+  opening: Amount = 0,
+  formula: Formula,
+  revisions: List<Revision> = [],
+}
+
+// A formula that takes over from the period `from`, as when a tax rate changes.
+pub data Revision { from: Size, formula: Formula }
+
+// Returns the figure as it applies to the first `count` periods.
+pub fn Figure.before(self, count: Size) -> Figure {
+  Figure { ..self, revisions: @revisions.filter(revision => revision.from < count) }
+}
+
+fn Figure.formulas(self) -> List<Revision> {
+  var all: List<Revision> = [Revision { from: 0, formula: @formula }]
+  all.extend(@revisions)
+  all
+}
 
 // The value of each figure in one period.
 pub type Values = List<Amount>
@@ -42,6 +62,7 @@ pub type Values = List<Amount>
 data Step { kind: Source, position: Size, times: Factor }
 
 data Recipe {
+  from: Size,
   steps: List<Step>,
   plus: Amount,
   at_most: Size?,
@@ -49,7 +70,8 @@ data Recipe {
   restarts: Code?,
 }
 
-pub type Calculator { books: read Books, recipes: List<Recipe> }
+// `recipes` has each figure's formulas, in the order that they take over.
+pub type Calculator { books: read Books, recipes: List<List<Recipe>> }
 
 // Fails if a formula names something that it can't use.
 pub fn Calculator.new(books: Books) -> Calculator {
@@ -57,18 +79,21 @@ pub fn Calculator.new(books: Books) -> Calculator {
   for at, account in books.accounts { accounts[account.code] = at }
   for at, figure in books.figures { figures[figure.name] = at }
 
-  var recipes = List<Recipe>()
-  for at, figure in books.figures { recipes.push(recipe(figure.formula, at, accounts, figures)) }
+  var recipes = List<List<Recipe>>()
+  for at, figure in books.figures {
+    recipes.push(figure.formulas().map(revision => recipe(revision, at, accounts, figures)))
+  }
+
   Calculator { books, recipes }
 }
 
 fn recipe(
-  formula: Formula,
+  revision: Revision,
   own: Size,
   accounts: Map<Text, Size>,
   figures: Map<Text, Size>,
 ) -> Recipe {
-  Formula { terms, plus, at_most, never_negative, restarts } = formula
+  Formula { terms, plus, at_most, never_negative, restarts } = revision.formula
   steps = terms.map(term => {
     position = match term.kind {
       :movement | :balance => accounts.get(term.of) else fail unknown(term.of)
@@ -80,7 +105,7 @@ fn recipe(
   })
 
   limit: Size? = if at_most is some(name) { earlier_figure(name, own, figures) } else { none }
-  Recipe { steps, plus, at_most: limit, never_negative, restarts }
+  Recipe { from: revision.from, steps, plus, at_most: limit, never_negative, restarts }
 }
 
 // Within a period, a figure reads only those that were defined before it, so there are no cycles.
@@ -106,7 +131,8 @@ pub fn Calculator.values(self, ledger: Ledger, count: Size) -> List<Values> {
 
     previous = periods.last() else openings
     var values: Values = []
-    for figure, recipe in @recipes {
+    for figure, versions in @recipes {
+      recipe = versions[versions.partition_point(version => version.from <= period) - 1]
       starts_over = recipe.restarts is some(cycle) and @books.periods[period].opens.has(cycle)
       var exact = i128(recipe.plus.units) * rate_scale
       for step in recipe.steps {
@@ -155,9 +181,30 @@ pub fn add(edit books: Books, added: [Figure]) {
     books.figures.push(figure)
   }
 
-  if books.figures.sum(figure => figure.formula.terms.size) > max_terms {
-    fail error.conflict("a client's formulas may have {max_terms} terms", code: "over_quota")
+  check_formulas(books)
+}
+
+// The new formula applies from the first open period, so it can't disturb a closed one.
+pub fn revise(edit books: Books, figure: Size, formula: Formula) {
+  var revised = books.figures[figure].before(books.closed)
+  revised.revisions.push(Revision { from: books.closed, formula })
+  books.figures[figure] = revised
+  check_formulas(books)
+}
+
+fn check_formulas(books: Books) {
+  var longest = 0, ever = 0
+  for figure in books.figures {
+    sizes = figure.formulas().map(revision => revision.formula.terms.size)
+    longest += sizes.max() else panic("a figure has a formula")
+    ever += sizes.sum(size => max(size, 1))
   }
+
+  if longest > max_terms or ever > max_terms_ever {
+    fail error.conflict("the formulas have too many terms", code: "over_quota")
+  }
+
+  _ = Calculator(books)
 }
 
 // Fails unless every figure of every closed period has a value. A change to the figures, or to what

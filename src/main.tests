@@ -111,6 +111,25 @@ test "a period can't be closed while one of its figures is too large" {
   })
 }
 
+test "a new formula applies to the open periods, and leaves the closed ones alone" {
+  with_server(() => {
+    office = open_office("ann")
+    expect office.post(entry("2025-11-10", "cash", "sales", "100")).status() == 201
+    expect office.close("nov").status() == 200
+
+    path = "{office.path}/figures/profit/formula"
+    expect office.owner.api.put(path, `{"terms":[],"plus":1}`).status() == 200
+    revised = office.owner.api.put(path, `{"terms":[{"kind":"previous","of":"profit","times":2}]}`)
+    expect revised.int_at("revisions.size") == 1 and revised.text_at("revisions.0.after") == "nov"
+    expect office.get("/periods/nov/figures").json_at("figures.profit") == "100.00"
+    expect office.get("/periods/dec/figures").json_at("figures.profit") == "200.00"
+    expect office.get("/periods/jan/figures").json_at("figures.profit") == "400.00"
+
+    circular = `{"terms":[{"kind":"figure","of":"profit"}]}`
+    expect refusal(office.owner.api.put(path, circular)) == "422 not_earlier"
+  })
+}
+
 // The next two tests find each route by themselves, and copy the requests that are sent here.
 fn set_up_customer(name: Str) -> Customer {
   office = open_office(name)
@@ -119,7 +138,9 @@ fn set_up_customer(name: Str) -> Customer {
   expect office.close("nov").status() == 200
   march = "\{\"name\":\"{name}-mar\",\"first_day\":\"2026-03-01\",\"last_day\":\"2026-03-31\"}"
   expect office.owner.api.post("{office.path}/periods", "\{\"periods\":[{march}]}").status() == 201
-  own_figure = `{"figures":[{"name":"NAME","formula":{"terms":[]}}]}`.replace("NAME", name)
+  formula = `{"terms":[{"kind":"balance","of":"cash"}],"plus":1,"at_most":"iva_due"}`
+  expect office.owner.api.put("{office.path}/figures/profit/formula", formula).status() == 200
+  own_figure = "\{\"figures\":[\{\"name\":\"{name}\",\"opening\":1,\"formula\":{formula}}]}"
   expect office.owner.api.post("{office.path}/figures", own_figure).status() == 201
   spare = sign_up("{name}-spare")
   expect office.set_roles(spare, `["owner","bookkeeper","controller"]`).status() == 200

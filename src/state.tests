@@ -3,6 +3,7 @@
 import time { Date }
 import ./books { Account, Period }
 import ./clients { Person }
+import ./figures { Figure, Formula, Revision }
 import ./journal { Entry, Line }
 
 // Ann owns the client "acme", and Bo keeps its books.
@@ -26,6 +27,7 @@ fn acme_books() -> Books {
       Period { name: "feb", first_day: day("2026-02-01"), last_day: day("2026-02-28") },
     ],
     closed: 1,
+    figures: [Figure { name: "tax", formula: Formula { terms: [] } }],
   }
 }
 
@@ -61,11 +63,21 @@ test "only a client's people change its books" {
   expect rule_broken_by_books("cy", changed) == "only a client's people change its books"
 }
 
+fn revised_from(from: Size) -> Books {
+  var changed = acme_books()
+  changed.figures[0].revisions.push(Revision { from, formula: Formula { terms: [], plus: 1 } })
+  changed
+}
+
 test "definitions are kept, and closed periods stay closed" {
+  expect rule_broken_by_books("ann", revised_from(1)) == ""
+
   changed = each(
     Books { ..acme_books(), closed: 0 },
     Books { ..acme_books(), accounts: acme_books().accounts.reversed() },
     Books { ..acme_books(), periods: [] },
+    Books { ..acme_books(), figures: [] },
+    revised_from(0),
   )
 
   expect rule_broken_by_books("ann", changed)

@@ -4,7 +4,7 @@ import json { Json }
 import server/http { Created, Reply, Request, Response, SignedIn }
 import server/verbs { Verbs }
 import /src/access
-import /src/books { Code }
+import /src/books { Books, Code }
 import /src/figures { Calculator, Figure, Formula }
 import /src/money { Amount }
 import /src/records
@@ -14,6 +14,7 @@ pub fn add_routes(edit router: http.Router<Text>) {
   router.write("POST /clients/:client/figures", add)
   router.read("GET /clients/:client/figures", list)
   router.read("GET /clients/:client/periods/:period/figures", show_values)
+  router.write("PUT /clients/:client/figures/:figure/formula", revise)
 }
 
 data NewFigure is Json { name: Code, opening: Amount = 0, formula: Formula }
@@ -32,17 +33,47 @@ fn add(caller: SignedIn<Text>, request: Request, client: Str, new: NewFigures) -
   })
 }
 
-data FigureReply is Json { name: Code, opening: Amount, formula: Formula }
+// `after` is the last period that keeps the formula before this one.
+data RevisionReply is Json { after: Code?, formula: Formula }
+
+data FigureReply is Json {
+  name: Code,
+  opening: Amount,
+  formula: Formula,
+  revisions: List<RevisionReply>,
+}
+
 data FigureList is Json { figures: List<FigureReply> }
 
-fn figure_reply(figure: Figure) -> FigureReply {
-  FigureReply { name: figure.name, opening: figure.opening, formula: figure.formula }
+fn figure_reply(books: Books, figure: Figure) -> FigureReply {
+  revisions = figure.revisions.map(revision => {
+    RevisionReply { after: books.periods.get(revision.from - 1)?.name, formula: revision.formula }
+  })
+
+  FigureReply { name: figure.name, opening: figure.opening, formula: figure.formula, revisions }
+}
+
+fn revise(
+  caller: SignedIn<Text>,
+  request: Request,
+  client: Str,
+  figure: Str,
+  formula: Formula,
+) -> Response {
+  database.write(request, caller, (state, tx) => {
+    viewer = access.for_change(state, tx, client, :set_up)
+    var books = records.books(state, viewer)
+    at = error.found(books.find_figure(figure))
+    figures.revise(edit books, at, formula)
+    records.save_books(edit state, viewer, books)
+    http.json_of(200, figure_reply(books, books.figures[at]))
+  })
 }
 
 fn list(caller: SignedIn<Text>, request: Request, client: Str) -> FigureList {
   database.read(request, state => {
     books = records.books(state, access.for_read(state, caller, client))
-    FigureList { figures: books.figures.map(figure_reply) }
+    FigureList { figures: books.figures.map(figure => figure_reply(books, figure)) }
   })
 }
 
