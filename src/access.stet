@@ -6,13 +6,14 @@ import server/saved_state { Tx }
 import ./clients { Client, Role }
 import ./state { State }
 
-pub type Action = set_up | close | keep_books
+pub type Action = set_up | close | keep_books | file
 
 table may(role: Role, action: Action) -> Bool {
-  :owner      | :set_up     => true
-  :controller | :close      => true
-  :bookkeeper | :keep_books => true
-  _           | _           => false
+  :owner                      | :set_up     => true
+  :controller                 | :close      => true
+  :bookkeeper                 | :keep_books => true
+  :controller or :tax_officer | :file       => true
+  _                           | _           => false
 }
 
 // One of a client's people. Each of them may read all of that client's rows.

@@ -1,10 +1,11 @@
 // What a client defines. Nothing here is ever removed or reordered, so other rows refer to an
-// account, a period or a figure by its position.
+// account, a period, a figure or a report by its position.
 import error
 import json { Json }
 import time { Date }
 import ./clients { Title }
 import ./figures { Figure }
+import ./reports { Report }
 
 pub const max_accounts = 2_000
 pub const max_periods = 360
@@ -39,11 +40,13 @@ pub data Books {
   periods: List<Period> = [],
   closed: Size = 0,
   figures: List<Figure> = [],
+  reports: List<Report> = [],
 }
 
 pub fn Books.find_account(self, code: Str) -> Size? { @accounts.find_where(it => it.code == code) }
 pub fn Books.find_period(self, name: Str) -> Size? { @periods.find_where(it => it.name == name) }
 pub fn Books.find_figure(self, name: Str) -> Size? { @figures.find_where(it => it.name == name) }
+pub fn Books.find_report(self, name: Str) -> Size? { @reports.find_where(it => it.name == name) }
 
 pub fn Books.period_on(self, date: Date) -> Size? {
   @periods.find_where(period => period.first_day <= date <= period.last_day)
@@ -91,6 +94,7 @@ pub fn Books.extends(self, earlier: Books) -> Bool {
   @closed >= earlier.closed
     and @accounts.first_items(earlier.accounts.size) == earlier.accounts
     and @periods.first_items(earlier.periods.size) == earlier.periods
+    and @reports.first_items(earlier.reports.size) == earlier.reports
     and @figures.first_items(earlier.figures.size).map(figure => figure.before(earlier.closed))
       == earlier.figures.map(figure => figure.before(earlier.closed))
 }

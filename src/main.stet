@@ -12,6 +12,7 @@ import server/private_rows
 import server/saved_state
 import ./access
 import ./routes/entries
+import ./routes/filings
 import ./routes/formulas
 import ./routes/people
 import ./routes/setup
@@ -27,6 +28,7 @@ fn add_routes(edit router: http.Router<Text>) {
   setup.add_routes(edit router)
   entries.add_routes(edit router)
   formulas.add_routes(edit router)
+  filings.add_routes(edit router)
   router.health("/healthz", () => true)
 }
 

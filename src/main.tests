@@ -2,7 +2,7 @@
 import server/access_test { Customer }
 import server/request_search
 import server/scenarios { anonymous }
-import ./office { entry, open_office, refusal, sign_up }
+import ./office { entry, filings_in, open_office, refusal, sign_up }
 
 with scenarios
 
@@ -130,6 +130,40 @@ test "a new formula applies to the open periods, and leaves the closed ones alon
   })
 }
 
+test "a report is flagged while what was filed differs from the books" {
+  with_server(() => {
+    office = open_office("ann")
+    expect office.post(entry("2025-11-10", "cash", "sales", "100")).status() == 201
+    expect refusal(office.file("nov", "income", `{"profit":100}`)) == "409 period_open"
+    expect office.close("nov").status() == 200
+    for values in ["\{}", `{"iva_due":100}`, `{"profit":100,"iva_due":0}`] {
+      expect refusal(office.file("nov", "income", values)) == "422 wrong_figures"
+    }
+
+    expect office.file("nov", "iva", `{"iva_due":0}`).json_at("needs_amending") == "false"
+    expect office.file("nov", "income", `{"profit":99.99}`).json_at("needs_amending") == "true"
+    expect office.get("/amendments").json_at("to_amend")
+      == `[{"report":"income","period":"nov","differences":[{"figure":"profit","filed":99.99,"now":100.00}]}]`
+
+    expect office.file("nov", "income", `{"profit":100}`).status() == 201
+    expect office.flagged() == ""
+    history = office.get("/periods/nov/filings")
+    expect history.json_at("filings.1.versions.0.figures") == `{"profit":99.99}`
+    expect history.int_at("filings.1.versions.1.number") == 2
+  })
+}
+
+test "a report has different figures, all of them defined" {
+  with_server(() => {
+    office = open_office("ann")
+    report = `{"name":"new","figures":FIGURES,"approvals":[]}`
+    for (figures, status) in [("[]", 400), (`["profit","profit"]`, 400), (`["gold"]`, 422)] {
+      reply = office.owner.api.post("{office.path}/reports", report.replace("FIGURES", figures))
+      expect reply.status() == status
+    }
+  })
+}
+
 // The next two tests find each route by themselves, and copy the requests that are sent here.
 fn set_up_customer(name: Str) -> Customer {
   office = open_office(name)
@@ -142,6 +176,9 @@ fn set_up_customer(name: Str) -> Customer {
   expect office.owner.api.put("{office.path}/figures/profit/formula", formula).status() == 200
   own_figure = "\{\"figures\":[\{\"name\":\"{name}\",\"opening\":1,\"formula\":{formula}}]}"
   expect office.owner.api.post("{office.path}/figures", own_figure).status() == 201
+  own_report = "\{\"name\":\"{name}\",\"figures\":[\"profit\"],\"approvals\":[]}"
+  expect office.owner.api.post("{office.path}/reports", own_report).status() == 201
+  expect office.file("nov", name, `{"profit":1}`).status() == 201
   spare = sign_up("{name}-spare")
   expect office.set_roles(spare, `["owner","bookkeeper","controller"]`).status() == 200
   dismissal = office.owner.api.new_request("PUT", "{office.path}/people/{spare.id}", `{"roles":[]}`)
@@ -159,6 +196,7 @@ test "each route keeps clients apart" {
     :shared_input("PUT /clients/:client/people/:id", "id"),
     // Two clients may each define something of their own under the same name.
     :shared_input("POST /clients/:client/figures", "name"),
+    :shared_input("POST /clients/:client/reports", "name"),
   ])
 }
 

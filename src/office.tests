@@ -37,6 +37,10 @@ pub fn open_office(name: Str) -> Office {
   expect owner.api.post("{office.path}/accounts", accounts).status() == 201
   expect owner.api.post("{office.path}/periods", periods).status() == 201
   expect owner.api.post("{office.path}/figures", figures).status() == 201
+  for report in [iva_report, income_report] {
+    expect owner.api.post("{office.path}/reports", report).status() == 201
+  }
+
   office
 }
 
@@ -75,6 +79,14 @@ const figures = `
   ]}
   `
 
+const iva_report = `
+  {"name":"iva","figures":["iva_due"],"approvals":[{"role":"tax_officer","from":0}]}
+  `
+
+const income_report = `
+  {"name":"income","figures":["profit"],"approvals":[{"role":"director","from":10000}]}
+  `
+
 pub fn Office.close(self, period: Str) -> Reply {
   @controller.api.post("{@path}/periods/{period}/close", "")
 }
@@ -97,3 +109,19 @@ pub fn entry(date: Str, debit: Str, credit: Str, amount: Str) -> Text {
 }
 
 pub fn Office.post(self, body: Str) -> Reply { @bookkeeper.api.post("{@path}/entries", body) }
+
+pub fn Office.file(self, period: Str, report: Str, values: Str) -> Reply {
+  body = "\{\"receipt\":\"to {@owner.api.name}\",\"figures\":{values}}"
+  @tax_officer.api.post("{@path}/periods/{period}/filings/{report}", body)
+}
+
+// The names of the filings in one of a reply's lists, as in "dec/iva jan/iva".
+pub fn filings_in(reply: Reply, list: Str) -> Text {
+  List
+    .filled_by(reply.int_at("{list}.size"), i => {
+      "{reply.text_at("{list}.{i}.period")}/{reply.text_at("{list}.{i}.report")}"
+    })
+    .join(" ")
+}
+
+pub fn Office.flagged(self) -> Text { filings_in(@get("/amendments"), "to_amend") }

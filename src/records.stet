@@ -2,10 +2,13 @@
 import server/private_rows { Private }
 import ./access { Viewer }
 import ./books { Books, check_room }
+import ./clients { Title }
 import ./journal { Ledger, Movements, Posted }
+import ./reports { Filing, FilingId, Version }
 import ./state { State }
 
 const max_entries_per_period = 1_000_000
+const max_amendments = 100
 
 pub fn books(state: State, viewer: Viewer) -> Books {
   viewer.open(state.books.get(viewer.client_id()) else panic("a client is created with its books"))
@@ -37,4 +40,41 @@ pub fn post(edit state: State, viewer: Viewer, defined: Books, id: Str, posted: 
   for posting in postings { moved.add(posting.account, posting.change) }
   state.movements.put((client, period), Private(client, moved))
   state.entries.insert((client, period, id), Private(client, posted))
+}
+
+// The latest version of everything that the client has filed, in the order of the periods.
+pub fn filings(state: State, viewer: Viewer) -> List<Filing> {
+  var found = List<Filing>()
+  for row in state.filings.all().under(viewer.client_id()) {
+    (_, period, report) = row.key()
+    found.push(Filing {
+      id: FilingId { period, report },
+      figures: viewer.open(row.value()).figures,
+    })
+  }
+
+  found
+}
+
+// Every version of one filing, oldest first.
+pub fn versions(state: State, viewer: Viewer, id: FilingId) -> List<Version> {
+  key: (Text, Int, Int) = (viewer.client_id(), id.period, id.report)
+  var stored = state.superseded.all().under(key).values()
+  if state.filings.get(key) is some(latest) { stored.push(latest) }
+  stored.map(version => copy viewer.open(version))
+}
+
+pub fn file(edit state: State, viewer: Viewer, filing: Filing, receipt: Title, at: Moment) {
+  client = viewer.client_id()
+  FilingId { period, report } = filing.id
+  var number = 1
+  if state.filings.get((client, period, report)) is some(stored) {
+    replaced = viewer.open(stored).number
+    check_room(replaced - 1, max_amendments)
+    state.superseded.insert((client, period, report, replaced), stored)
+    number = replaced + 1
+  }
+
+  version = Version { number, figures: filing.figures, receipt, by: viewer.member, at }
+  state.filings.put((client, period, report), Private(client, version))
 }

@@ -5,6 +5,7 @@ import server/store
 import ./books { Books }
 import ./clients { Client }
 import ./journal { Movements, Posted }
+import ./reports { Version }
 
 // Every key begins with a client's id, and that client is the row's `Private` owner.
 pub type State {
@@ -14,6 +15,10 @@ pub type State {
   // These are keyed next by a period's position.
   pub entries: store.Table<(Text, Int, Text), Private<Posted>> = store.Table(),
   pub movements: store.Table<(Text, Int), Private<Movements>> = store.Table(),
+
+  // These are keyed next by a period's position and a report's, and then by a version's number.
+  pub filings: store.Table<(Text, Int, Int), Private<Version>> = store.Table(),
+  pub superseded: store.Table<(Text, Int, Int, Int), Private<Version>> = store.Table(),
 }
 
 pub State is store.Tables
@@ -34,7 +39,7 @@ pub State is saved_state.Stored {
   // The routes refuse these things themselves. This is for the day that one of them has a bug.
   fn rules(before: State, after: State, edit tx: Tx) {
     // A new table won't compile until it's listed here.
-    State { clients, books, entries, movements } = after
+    State { clients, books, entries, movements, filings, superseded } = after
 
     by_owner = clients.all_changes(before.clients, (id, was, now) => {
       reader = private_rows.read_as(id)
@@ -55,6 +60,10 @@ pub State is saved_state.Stored {
       and movements.all_changes(
         before.movements,
         ((id, _), _, _) => after.employs(private_rows.read_as(id), tx.user_id),
+      )
+      and filings.all_changes(
+        before.filings,
+        ((id, _, _), _, _) => after.employs(private_rows.read_as(id), tx.user_id),
       )
 
     tx.guard_rule("only a client's people change its books", by_staff)
@@ -79,6 +88,15 @@ pub State is saved_state.Stored {
     })
 
     tx.guard_rule("nothing is posted in a closed period", admitted)
+
+    versions_kept = superseded.all_old_rows(before.superseded, _ => false)
+      and filings.all_changes(before.filings, (key, was, now) => {
+        now is not none
+          and (was is none
+            or superseded.all().under(key).reversed().limit(1).values().first() == was)
+      })
+
+    tx.guard_rule("a filed version is never lost", versions_kept)
   }
 }
 

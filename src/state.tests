@@ -118,3 +118,22 @@ test "an entry is never changed, and only an entry moves an account" {
   expect broken_rule(before, "bo", state => state.movements.put(("acme", 1), moved))
     == "only an entry moves an account"
 }
+
+fn version(number: Int) -> Private<Version> {
+  Private("acme", Version { number, figures: [], receipt: "r", by: "bo", at: Moment.epoch() })
+}
+
+test "a filed version is never lost" {
+  var before = with_acme()
+  before.superseded.put(("acme", 0, 0, 1), version(1))
+  before.filings.put(("acme", 0, 0), version(2))
+  expect broken_rule(before, "bo", state => {
+    state.superseded.put(("acme", 0, 0, 2), version(2))
+    state.filings.put(("acme", 0, 0), version(3))
+  }) == ""
+
+  lost = "a filed version is never lost"
+  expect broken_rule(before, "bo", state => state.filings.put(("acme", 0, 0), version(3))) == lost
+  expect broken_rule(before, "bo", state => state.filings.clear()) == lost
+  expect broken_rule(before, "bo", state => state.superseded.clear()) == lost
+}

@@ -1,0 +1,157 @@
+// The routes that define reports, record what was filed, and list what needs amending.
+import error
+import json { Json }
+import server/http { Created, Reply, Request, Response, SignedIn }
+import server/verbs { Verbs }
+import /src/access { Viewer }
+import /src/books { Books, Code }
+import /src/clients { Title }
+import /src/figures { Calculator, Values }
+import /src/money { Amount }
+import /src/records
+import /src/reports { Filing, FilingId, Report, Version }
+import /src/state { State, database }
+
+pub fn add_routes(edit router: http.Router<Text>) {
+  router.write("POST /clients/:client/reports", add_report)
+  router.read("GET /clients/:client/reports", list_reports)
+  router.write("POST /clients/:client/periods/:period/filings/:report", file)
+  router.read("GET /clients/:client/periods/:period/filings", list_filings)
+  router.read("GET /clients/:client/amendments", list_amendments)
+}
+
+fn add_report(caller: SignedIn<Text>, request: Request, client: Str, report: Report) -> Response {
+  database.write(request, caller, (state, tx) => {
+    viewer = access.for_change(state, tx, client, :set_up)
+    var books = records.books(state, viewer)
+    reports.add(edit books, report)
+    records.save_books(edit state, viewer, books)
+    Created(report).respond()
+  })
+}
+
+data ReportList is Json { reports: List<Report> }
+
+fn list_reports(caller: SignedIn<Text>, request: Request, client: Str) -> ReportList {
+  database.read(request, state => {
+    ReportList { reports: records.books(state, access.for_read(state, caller, client)).reports }
+  })
+}
+
+pub data DifferenceReply is Json { figure: Code, filed: Amount, now: Amount }
+
+fn differences(books: Books, filing: Filing, now: [Values]) -> List<DifferenceReply> {
+  filing.differences(now[filing.id.period]).map(it => {
+    DifferenceReply { figure: books.figures[it.figure].name, filed: it.filed, now: it.now }
+  })
+}
+
+data VersionReply is Json {
+  number: Int,
+  figures: Map<Text, Amount>,
+  receipt: Text,
+  by: Text,
+  at: Moment,
+}
+
+fn version_reply(books: Books, version: Version) -> VersionReply {
+  var named = Map<Text, Amount>()
+  for filed in version.figures { named[books.figures[filed.figure].name] = filed.value }
+  Version { number, receipt, by, at, .. } = version
+  VersionReply { number, figures: named, receipt, by, at }
+}
+
+data FilingReply is Json {
+  report: Code,
+  needs_amending: Bool,
+  differences: List<DifferenceReply>,
+  versions: List<VersionReply>,
+}
+
+fn filing_reply(
+  state: State,
+  viewer: Viewer,
+  books: Books,
+  filing: Filing,
+  now: [Values],
+) -> FilingReply {
+  found = differences(books, filing, now)
+  FilingReply {
+    report: books.reports[filing.id.report].name,
+    needs_amending: not found.is_empty(),
+    differences: found,
+    versions: records.versions(state, viewer, filing.id).map(it => version_reply(books, it)),
+  }
+}
+
+fn closed_values(state: State, viewer: Viewer, books: Books) -> List<Values> {
+  Calculator(books).values(records.ledger(state, viewer, books), books.closed)
+}
+
+data Sent is Json { receipt: Title, figures: Map<Text, Amount> }
+
+// Filing a report again amends it.
+fn file(
+  caller: SignedIn<Text>,
+  request: Request,
+  client: Str,
+  period: Str,
+  report: Str,
+  sent: Sent,
+) -> Response {
+  database.write(request, caller, (state, tx) => {
+    viewer = access.for_change(state, tx, client, :file)
+    books = records.books(state, viewer)
+    id = FilingId {
+      period: error.found(books.find_period(period)),
+      report: error.found(books.find_report(report)),
+    }
+
+    if not books.is_closed(id.period) {
+      fail error.conflict("close the period first", code: "period_open")
+    }
+
+    filing = Filing {
+      id,
+      figures: reports.filed_figures(books, books.reports[id.report], sent.figures),
+    }
+
+    records.file(edit state, viewer, filing, sent.receipt, tx.now)
+    Created(filing_reply(state, viewer, books, filing, closed_values(state, viewer, books)))
+      .respond()
+  })
+}
+
+data FilingList is Json { filings: List<FilingReply> }
+
+fn list_filings(caller: SignedIn<Text>, request: Request, client: Str, period: Str) -> FilingList {
+  database.read(request, state => {
+    viewer = access.for_read(state, caller, client)
+    books = records.books(state, viewer)
+    at = error.found(books.find_period(period))
+    now = closed_values(state, viewer, books)
+    filings = records.filings(state, viewer).filter(filing => filing.id.period == at)
+    FilingList { filings: filings.map(filing => filing_reply(state, viewer, books, filing, now)) }
+  })
+}
+
+pub data Amendment is Json { report: Code, period: Code, differences: List<DifferenceReply> }
+
+// Every report of the client's that needs amending.
+pub fn amendments(state: State, viewer: Viewer) -> List<Amendment> {
+  books = records.books(state, viewer)
+  now = closed_values(state, viewer, books)
+  reports.flagged(records.filings(state, viewer), now).map(filing => Amendment {
+    report: books.reports[filing.id.report].name,
+    period: books.periods[filing.id.period].name,
+    differences: differences(books, filing, now),
+  })
+}
+
+data AmendmentList is Json { to_amend: List<Amendment> }
+
+fn list_amendments(caller: SignedIn<Text>, request: Request, client: Str) -> AmendmentList {
+  database.read(request, state => {
+    AmendmentList { to_amend: amendments(state, access.for_read(state, caller, client)) }
+  })
+}
