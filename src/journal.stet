@@ -61,3 +61,7 @@ pub data Ledger { periods: List<Movements> }
 pub fn Ledger.balance(self, period: Size, account: Size) -> Money {
   @periods[..period + 1].sum(movements => Money(movements.of(account)))
 }
+
+pub fn Ledger.post(edit self, postings: [Posting]) {
+  for it in postings { @periods[it.period].add(it.account, it.change) }
+}

@@ -1,0 +1,89 @@
+import ./model { Head, Move, expected, postings, standing_after }
+import ./reports
+
+fn judged(standing: Standing, draft: [Move], passes: [List<Move>]) -> List<Disturbance> {
+  tried = outcomes(standing, postings(draft), passes.map(moves => postings(moves)))
+  disturbances(standing.filings, tried)
+}
+
+// As in "feb/iva 2.00 [0]", which is a filing, its shift and the passes that affect it too.
+fn summary(standing: Standing, draft: [Move], passes: [List<Move>] = []) -> Text {
+  books = standing.books
+  judged(standing, draft, passes)
+    .map(it => {
+      "{books.periods[it.id.period].name}/{books.reports[it.id.report].name} {it.shift} {it.combined_with}"
+    })
+    .join(", ")
+}
+
+fn credit(month: Int, head: Head, pesos: Int) -> Move {
+  Move { month, debit: :cash, credit: head, pesos }
+}
+
+fn debit(month: Int, head: Head, pesos: Int) -> Move {
+  Move { month, debit: head, credit: :cash, pesos }
+}
+
+test "a correction reaches later reports through what carries forward, and no further" {
+  standing = standing_after([debit(0, :iva, 3), credit(2, :iva, 5)])
+  expect summary(standing, [debit(0, :iva, 1)]) == "mar/iva 1.00 []"
+  expect summary(standing, [credit(0, :sales, 1)]) == "jan/income 2.00 [], feb/income 2.00 []"
+  expect summary(standing, [credit(0, :sales, 1), debit(0, :sales, 1)]) == ""
+}
+
+test "two corrections that a credit would absorb one at a time disturb a report together" {
+  standing = standing_after([debit(2, :iva, 5)])
+  expect summary(standing, [credit(2, :iva, 4)]) == ""
+  expect summary(standing, [credit(2, :iva, 4)], [[credit(0, :sales, 1)], [credit(2, :iva, 3)]])
+    == "mar/iva 2.00 [1]"
+}
+
+test "a pass in the opposite direction doesn't hide a combined effect" {
+  passes: List<List<Move>> = [[credit(2, :iva, 4)], [debit(2, :iva, 5)]]
+  expect summary(standing_after([]), [credit(2, :iva, 4)], passes) == "mar/iva 8.00 [0, 1]"
+}
+
+test "earlier corrections count until the report is amended, and so does undoing one" {
+  standing = standing_after([], since: [credit(2, :iva, 5)])
+  expect summary(standing, [credit(2, :iva, 1)]) == "mar/iva 6.00 []"
+  expect summary(standing, [debit(2, :iva, 5)]) == "mar/iva 5.00 []"
+}
+
+type Few = List<Move> where it.size <= 3
+type Passes = List<Few> where it.size <= 4
+
+test "a draft's disturbances agree with a plain model" (
+  filed: Few,
+  since: Few,
+  draft: Few,
+  passes: Passes,
+) {
+  var worlds: List<List<Move>> = [filed + since]
+  for pass in passes { worlds += worlds.map(world => world + pass) }
+
+  var wanted = List<(Int, Int, Money)>()
+  for key, as_filed in expected(filed) {
+    if worlds.all(world => expected(world)[key] == expected(world + draft)[key]) { continue }
+    var furthest = 0
+    for world in worlds {
+      for at, value in expected(world + draft)[key] {
+        today = expected(filed + since)[key][at]
+        furthest = max(furthest, max((value - as_filed[at]).abs(), (value - today).abs()))
+      }
+    }
+
+    wanted.push((key.0, key.1, Money(furthest)))
+  }
+
+  found = judged(standing_after(filed, since), draft, passes)
+  expect found.map(it => (Int(it.id.period), Int(it.id.report), it.shift)) == wanted
+}
+
+test "the flagged reports agree with a plain model" (filed: List<Move>, since: Few) {
+  standing = standing_after(filed, since)
+  now = Calculator(standing.books).values(standing.ledger, 3)
+  wanted =
+    expected(filed).keys().filter(key => expected(filed)[key] != expected(filed + since)[key])
+  expect reports.flagged(standing.filings, now).map(it => (Int(it.id.period), Int(it.id.report)))
+    == wanted
+}
