@@ -12,8 +12,13 @@ import ./reports { Filing, FilingId }
 // Each one doubles the work of judging a draft.
 pub const max_open_passes = 6
 
-// What a client's books and filings are now.
+// What a client's books and filings are now. `filings` is in the order of their periods, and then
+// of their reports.
 pub data Standing { books: Books, ledger: Ledger, filings: List<Filing> }
+
+pub fn Standing.filing(self, id: FilingId) -> read Filing {
+  @filings[@filings.partition_point(it => (it.id.period, it.id.report) < (id.period, id.report))]
+}
 
 // The closed periods' figures once some of the open passes are used up, before and after the draft.
 pub data Outcome { before: List<Values>, after: List<Values> }

@@ -26,6 +26,10 @@ pub fn total(lines: [Line], side: Side) -> Money {
 pub data Entry { date: Date, memo: Memo, lines: Lines }
 pub Entry is Json
 
+// Entries that are drafted or posted together.
+pub type Batch = List<Entry>
+  where 1 <= it.sum(entry => entry.lines.size) <= max_lines, "must have 1 to 200 lines in all"
+
 // An entry that's in the books.
 pub data Posted { entry: Entry, by: Text, at: Moment }
 
@@ -39,8 +43,8 @@ pub fn posting(books: Books, date: Date, line: Line) -> Posting {
   Posting { period, account, change: if line.side is :debit { line.amount } else { -line.amount } }
 }
 
-pub fn Entry.postings(self, books: Books) -> List<Posting> {
-  @lines.map(line => posting(books, @date, line))
+pub fn postings(books: Books, entries: [Entry]) -> List<Posting> {
+  entries.flat_map(entry => entry.lines.map(line => posting(books, entry.date, line)))
 }
 
 // One period's debits less its credits, for each account. The list stops at the last one in use.

@@ -11,12 +11,14 @@ import server/members
 import server/private_rows
 import server/saved_state
 import ./access
+import ./routes/drafts
 import ./routes/entries
 import ./routes/filings
 import ./routes/formulas
 import ./routes/people
 import ./routes/setup
 import ./routes/sign_in
+import ./routes/tracing
 import ./state { database }
 
 // Only these functions can look inside a client's rows.
@@ -29,6 +31,8 @@ fn add_routes(edit router: http.Router<Text>) {
   entries.add_routes(edit router)
   formulas.add_routes(edit router)
   filings.add_routes(edit router)
+  drafts.add_routes(edit router)
+  tracing.add_routes(edit router)
   router.health("/healthz", () => true)
 }
 

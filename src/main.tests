@@ -2,7 +2,7 @@
 import server/access_test { Customer }
 import server/request_search
 import server/scenarios { anonymous }
-import ./office { entry, filings_in, open_office, refusal, sign_up }
+import ./office { entry, filings_in, office_after_filing, open_office, refusal, sign_up }
 
 with scenarios
 
@@ -164,6 +164,52 @@ test "a report has different figures, all of them defined" {
   })
 }
 
+test "a draft is traced through later periods, and changes nothing" {
+  with_server(() => {
+    office = office_after_filing("ann")
+    submitted = office.submit([entry("2025-11-20", "cash", "iva_charged", "900")])
+    expect submitted.json_at("waiting_for") == `["controller","tax_officer"]`
+
+    // November's credit absorbs it, but then runs out in December.
+    impact = office.impact(submitted.text_at("id"))
+    expect filings_in(impact, "reports") == "dec/iva"
+    expect impact.json_at("reports.0.shift") == "200.00"
+    expect impact.json_at("reports.0.figures.0.after") == "200.00"
+    expect impact.json_at("periods.0.figures.1")
+      == `{"name":"iva_credit","now":1000.00,"after":100.00}`
+    expect impact.text_at("periods.3.period") == "feb"
+    expect impact.json_at("periods.3.balances.0")
+      == `{"name":"cash","now":99300.00,"after":100200.00}`
+
+    expect office.flagged() == ""
+    expect office.get("/corrections").int_at("corrections.size") == 1
+  })
+}
+
+test "who has to approve depends on the reports, and on how far they shift" {
+  with_server(() => {
+    office = office_after_filing("ann")
+    for (credit, amount, roles) in [
+      ("cash", "9999.99", `["controller"]`),
+      ("cash", "10000", `["controller","director"]`),
+      ("travel", "500000", `["controller"]`),
+      ("iva_charged", "10000", `["controller","tax_officer","director"]`),
+    ] {
+      submitted = office.submit([entry("2025-12-31", "rent", credit, amount)])
+      expect submitted.json_at("waiting_for") == roles
+    }
+  })
+}
+
+test "a draft is only for closed periods" {
+  with_server(() => {
+    office = office_after_filing("ann")
+    mixed = [entry("2026-01-31", "rent", "cash", "1"), entry("2026-02-01", "rent", "cash", "1")]
+    expect refusal(office.submit(mixed)) == "409 period_open"
+    expect office.submit([]).status() == 400
+  })
+}
+
 // The next two tests find each route by themselves, and copy the requests that are sent here.
 fn set_up_customer(name: Str) -> Customer {
   office = open_office(name)
@@ -179,6 +225,7 @@ fn set_up_customer(name: Str) -> Customer {
   own_report = "\{\"name\":\"{name}\",\"figures\":[\"profit\"],\"approvals\":[]}"
   expect office.owner.api.post("{office.path}/reports", own_report).status() == 201
   expect office.file("nov", name, `{"profit":1}`).status() == 201
+  expect office.submit([entry("2025-11-20", "rent", "cash", "7")]).status() == 201
   spare = sign_up("{name}-spare")
   expect office.set_roles(spare, `["owner","bookkeeper","controller"]`).status() == 200
   dismissal = office.owner.api.new_request("PUT", "{office.path}/people/{spare.id}", `{"roles":[]}`)

@@ -92,9 +92,7 @@ pub fn entries(moves: [Move]) -> List<Entry> {
   })
 }
 
-pub fn postings(moves: [Move]) -> List<Posting> {
-  entries(moves).flat_map(entry => entry.postings(small_books()))
-}
+pub fn postings(moves: [Move]) -> List<Posting> { journal.postings(small_books(), entries(moves)) }
 
 // Every report was filed after the moves in `filed`, and those in `since` were posted later.
 pub fn standing_after(filed: [Move], since: [Move] = []) -> Standing {

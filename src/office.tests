@@ -125,3 +125,33 @@ pub fn filings_in(reply: Reply, list: Str) -> Text {
 }
 
 pub fn Office.flagged(self) -> Text { filings_in(@get("/amendments"), "to_amend") }
+
+// An office that has closed November to January, and filed both reports for each. November left an
+// IVA credit of 1,000, of which December used 300. Each of those two made a profit of 50,000.
+pub fn office_after_filing(name: Str) -> Office {
+  office = open_office(name)
+  for body in [
+    entry("2025-11-10", "iva_paid", "cash", "1000"),
+    entry("2025-12-10", "cash", "iva_charged", "300"),
+    entry("2025-11-10", "cash", "sales", "50000"),
+    entry("2025-12-10", "cash", "sales", "50000"),
+  ] {
+    expect office.post(body).status() == 201
+  }
+
+  for (period, profit) in [("nov", 50_000), ("dec", 100_000), ("jan", 0)] {
+    expect office.close(period).status() == 200
+    expect office.file(period, "iva", `{"iva_due":0}`).status() == 201
+    expect office.file(period, "income", "\{\"profit\":{profit}}").status() == 201
+  }
+
+  expect office.flagged() == ""
+  office
+}
+
+pub fn Office.submit(self, entries: [Text]) -> Reply {
+  body = "\{\"reason\":\"{@owner.api.name} found a slip\",\"entries\":[{entries.join(",")}]}"
+  @bookkeeper.api.post("{@path}/corrections", body)
+}
+
+pub fn Office.impact(self, id: Str) -> Reply { @get("/corrections/{id}/impact") }

@@ -1,8 +1,11 @@
 // Reads and writes the rows of a viewer's client.
+import error
 import server/private_rows { Private }
 import ./access { Viewer }
 import ./books { Books, check_room }
 import ./clients { Title }
+import ./corrections { Correction }
+import ./impact { Standing }
 import ./journal { Ledger, Movements, Posted }
 import ./reports { Filing, FilingId, Version }
 import ./state { State }
@@ -32,7 +35,7 @@ pub fn ledger(state: State, viewer: Viewer, defined: Books) -> Ledger {
 // Adds an entry to the journal, and to its period's movements. Every entry comes through here.
 pub fn post(edit state: State, viewer: Viewer, defined: Books, id: Str, posted: Posted) {
   client = viewer.client_id()
-  postings = posted.entry.postings(defined)
+  postings = journal.postings(defined, [posted.entry])
   period = postings[0].period
   check_room(state.entries.count_under((client, period)), max_entries_per_period)
 
@@ -77,4 +80,21 @@ pub fn file(edit state: State, viewer: Viewer, filing: Filing, receipt: Title, a
 
   version = Version { number, figures: filing.figures, receipt, by: viewer.member, at }
   state.filings.put((client, period, report), Private(client, version))
+}
+
+pub fn standing(state: State, viewer: Viewer) -> Standing {
+  defined = books(state, viewer)
+  Standing {
+    ledger: ledger(state, viewer, defined),
+    filings: filings(state, viewer),
+    books: defined,
+  }
+}
+
+pub fn correction(state: State, viewer: Viewer, id: Str) -> Correction {
+  viewer.open(error.found(state.corrections.get((viewer.client_id(), id))))
+}
+
+pub fn save_correction(edit state: State, viewer: Viewer, id: Str, take changed: Correction) {
+  state.corrections.put((viewer.client_id(), id), Private(viewer.client_id(), changed))
 }

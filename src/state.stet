@@ -4,6 +4,7 @@ import server/saved_state { Tx }
 import server/store
 import ./books { Books }
 import ./clients { Client }
+import ./corrections { Correction }
 import ./journal { Movements, Posted }
 import ./reports { Version }
 
@@ -11,6 +12,7 @@ import ./reports { Version }
 pub type State {
   pub clients: store.Table<Text, Private<Client>, store.InMemory, ClientIndexes> = store.Table(),
   pub books: store.Table<Text, Private<Books>> = store.Table(),
+  pub corrections: store.Table<(Text, Text), Private<Correction>> = store.Table(),
 
   // These are keyed next by a period's position.
   pub entries: store.Table<(Text, Int, Text), Private<Posted>> = store.Table(),
@@ -39,7 +41,8 @@ pub State is saved_state.Stored {
   // The routes refuse these things themselves. This is for the day that one of them has a bug.
   fn rules(before: State, after: State, edit tx: Tx) {
     // A new table won't compile until it's listed here.
-    State { clients, books, entries, movements, filings, superseded } = after
+    State { clients, books, corrections: submitted, entries, movements, filings, superseded } =
+      after
 
     by_owner = clients.all_changes(before.clients, (id, was, now) => {
       reader = private_rows.read_as(id)
@@ -64,6 +67,10 @@ pub State is saved_state.Stored {
       and filings.all_changes(
         before.filings,
         ((id, _, _), _, _) => after.employs(private_rows.read_as(id), tx.user_id),
+      )
+      and submitted.all_changes(
+        before.corrections,
+        ((id, _), _, _) => after.employs(private_rows.read_as(id), tx.user_id),
       )
 
     tx.guard_rule("only a client's people change its books", by_staff)

@@ -1,0 +1,91 @@
+// The routes that submit and show corrections.
+import error
+import json { Json }
+import server/http { Created, Reply, Request, Response, SignedIn }
+import server/verbs { Verbs }
+import /src/access { Viewer }
+import /src/books { check_room }
+import /src/clients { Role }
+import /src/corrections { Correction }
+import /src/journal { Batch, Entry, Memo }
+import /src/judging
+import /src/records
+import /src/state { State, database }
+import ./paging { Paging }
+
+const max_corrections = 1_000_000
+
+pub fn add_routes(edit router: http.Router<Text>) {
+  router.write("POST /clients/:client/corrections", submit)
+  router.read("GET /clients/:client/corrections", list)
+  router.read("GET /clients/:client/corrections/:id", show)
+}
+
+pub data CorrectionReply is Json {
+  id: Text,
+  author: Text,
+  submitted_at: Moment,
+  reason: Text,
+  entries: List<Entry>,
+  waiting_for: List<Role>,
+}
+
+pub fn reply(state: State, viewer: Viewer, id: Str, correction: Correction) -> CorrectionReply {
+  case = judging.judge(state, viewer, correction)
+  CorrectionReply {
+    id,
+    author: correction.author,
+    submitted_at: correction.submitted_at,
+    reason: correction.reason,
+    entries: correction.draft,
+    waiting_for: corrections.approvers(case.standing.books, case.found),
+  }
+}
+
+data Draft is Json { reason: Memo, entries: Batch }
+
+fn submit(caller: SignedIn<Text>, request: Request, client: Str, new: Draft) -> Response {
+  database.write(request, caller, (state, tx) => {
+    viewer = access.for_change(state, tx, client, :keep_books)
+    check_room(state.corrections.count_under(client), max_corrections)
+    books = records.books(state, viewer)
+    if not journal.postings(books, new.entries).all(posting => books.is_closed(posting.period)) {
+      fail error.conflict("an entry in an open period needs no pass", code: "period_open")
+    }
+
+    id = tx.new_id()
+    correction = Correction {
+      author: viewer.member,
+      submitted_at: tx.now,
+      reason: new.reason,
+      draft: new.entries,
+    }
+
+    records.save_correction(edit state, viewer, id, correction)
+    Created(reply(state, viewer, id, correction)).respond()
+  })
+}
+
+fn show(caller: SignedIn<Text>, request: Request, client: Str, id: Str) -> CorrectionReply {
+  database.read(request, state => {
+    viewer = access.for_read(state, caller, client)
+    reply(state, viewer, id, records.correction(state, viewer, id))
+  })
+}
+
+data Summary is Json { id: Text, author: Text, submitted_at: Moment, reason: Text }
+data CorrectionList is Json { corrections: List<Summary>, next: Text? }
+
+// The newest comes first.
+fn list(caller: SignedIn<Text>, request: Request, client: Str, wanted: Paging) -> CorrectionList {
+  database.read(request, state => {
+    viewer = access.for_read(state, caller, client)
+    rows = state.corrections.all().under(client).reversed()
+    page = rows.page(wanted.from, wanted.limit, ((_, id), stored) => {
+      Correction { author, submitted_at, reason, .. } = viewer.open(stored)
+      Summary { id, author, submitted_at, reason }
+    })
+
+    CorrectionList { corrections: page.items, next: page.next }
+  })
+}

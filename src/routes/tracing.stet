@@ -1,0 +1,103 @@
+// The route that shows what a draft would do to later balances, figures and filed reports.
+import json { Json }
+import server/http { Request, SignedIn }
+import server/verbs { Verbs }
+import /src/access
+import /src/books { Code }
+import /src/clients { Role }
+import /src/corrections
+import /src/figures { Calculator }
+import /src/impact { Disturbance }
+import /src/judging { Case }
+import /src/money { Amount, Money }
+import /src/records
+import /src/state { database }
+
+pub fn add_routes(edit router: http.Router<Text>) {
+  router.read("GET /clients/:client/corrections/:id/impact", show)
+}
+
+data Change is Json { name: Code, now: Money, after: Money }
+
+// What the draft alone would change in one period, whether that's closed or open.
+data PeriodChanges is Json { period: Code, balances: List<Change>, figures: List<Change> }
+
+fn period_changes(case: Case) -> List<PeriodChanges> {
+  books = case.standing.books
+  ledger = case.standing.ledger
+  var corrected = copy ledger
+  corrected.post(case.draft)
+
+  calculator = Calculator(books)
+  figures_now = calculator.values(ledger, books.periods.size)
+  figures_after = calculator.values(corrected, books.periods.size)
+  accounts = Set.of(case.draft.map(posting => posting.account)).keys().sorted()
+
+  var changed = List<PeriodChanges>()
+  for at, period in books.periods {
+    all_balances = accounts.map(account => Change {
+      name: books.accounts[account].code,
+      now: ledger.balance(at, account),
+      after: corrected.balance(at, account),
+    })
+
+    all_figures = List.filled_by(books.figures.size, figure => Change {
+      name: books.figures[figure].name,
+      now: figures_now[at][figure],
+      after: figures_after[at][figure],
+    })
+
+    changed.push(PeriodChanges {
+      period: period.name,
+      balances: all_balances.filter(it => it.now != it.after),
+      figures: all_figures.filter(it => it.now != it.after),
+    })
+  }
+
+  changed.filter(it => not it.balances.is_empty() or not it.figures.is_empty())
+}
+
+data FigureEffect is Json { figure: Code, filed: Amount, now: Amount, after: Amount }
+
+data ReportEffect is Json {
+  report: Code,
+  period: Code,
+  shift: Money,
+  approvers: List<Role>,
+  figures: List<FigureEffect>,
+}
+
+fn report_effect(case: Case, disturbance: Disturbance) -> ReportEffect {
+  books = case.standing.books
+  period = disturbance.id.period
+  ReportEffect {
+    report: books.reports[disturbance.id.report].name,
+    period: books.periods[period].name,
+    shift: disturbance.shift,
+    approvers: corrections.approvers(books, [disturbance]),
+    figures: case.standing.filing(disturbance.id).figures.map(filed => FigureEffect {
+      figure: books.figures[filed.figure].name,
+      filed: filed.value,
+      now: case.tried[0].before[period][filed.figure],
+      after: case.tried[0].after[period][filed.figure],
+    }),
+  }
+}
+
+data Impact is Json {
+  approvers: List<Role>,
+  reports: List<ReportEffect>,
+  periods: List<PeriodChanges>,
+}
+
+fn show(caller: SignedIn<Text>, request: Request, client: Str, id: Str) -> Impact {
+  database.read(request, state => {
+    viewer = access.for_read(state, caller, client)
+    case = judging.judge(state, viewer, records.correction(state, viewer, id))
+    Impact {
+      approvers: corrections.approvers(case.standing.books, case.found),
+      reports: case.found.map(disturbance => report_effect(case, disturbance)),
+      periods: period_changes(case),
+    }
+  })
+}
