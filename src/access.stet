@@ -4,16 +4,19 @@ import server/http { SignedIn }
 import server/private_rows { Private, Reader }
 import server/saved_state { Tx }
 import ./clients { Client, Role }
+import ./corrections { Correction }
 import ./state { State }
 
-pub type Action = set_up | close | keep_books | file
+pub type Action = set_up | close | keep_books | file | approve | take_part
 
 table may(role: Role, action: Action) -> Bool {
-  :owner                      | :set_up     => true
-  :controller                 | :close      => true
-  :bookkeeper                 | :keep_books => true
-  :controller or :tax_officer | :file       => true
-  _                           | _           => false
+  :owner                                   | :set_up     => true
+  :controller                              | :close      => true
+  :bookkeeper                              | :keep_books => true
+  :controller or :tax_officer              | :file       => true
+  :controller or :tax_officer or :director | :approve    => true
+  _                                        | :take_part  => true
+  _                                        | _           => false
 }
 
 // One of a client's people. Each of them may read all of that client's rows.
@@ -42,11 +45,18 @@ pub fn for_read(state: State, caller: SignedIn<Text>, client_id: Str) -> Viewer 
 
 pub fn for_change(state: State, tx: Tx, client_id: Str, action: Action) -> Viewer {
   viewer = admit(state, tx.user_id, client_id)
-  if not Role.all.any(role => may(role, action) and viewer.client.has_role(viewer.member, role)) {
+  viewer.permit(action)
+  viewer
+}
+
+fn Viewer.permit(self, action: Action) {
+  if not Role.all.any(role => may(role, action) and @client.has_role(@member, role)) {
     fail error.forbidden("none of your roles may {action}", code: "wrong_role")
   }
+}
 
-  viewer
+pub fn Viewer.permit_author_or(self, action: Action, correction: Correction) {
+  if @member != correction.author { @permit(action) }
 }
 
 pub fn Viewer.client_id(self) -> Str { @reader.owner }

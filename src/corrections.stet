@@ -1,12 +1,29 @@
 // A correction, from its draft to the end of its pass.
+import codec
+import error
+import sha256
 import ./books { Books }
-import ./clients { Role }
+import ./clients { Client, Role }
 import ./impact { Disturbance }
 import ./journal { Batch, Memo }
 import ./money { Money }
-import ./reports { Report }
+import ./reports { FilingId, Report }
 
-pub data Correction { author: Text, submitted_at: Moment, reason: Memo, draft: Batch }
+// An approval covers the shifts that its giver was shown, and no more.
+pub data Approval { role: Role, by: Text, at: Moment, shown: Map<FilingId, Money> }
+
+pub data Decline { by: Text, at: Moment, reason: Memo }
+pub type Status = pending | declined(Decline)
+
+// `approvals` has the latest for each role.
+pub data Correction {
+  author: Text,
+  submitted_at: Moment,
+  reason: Memo,
+  draft: Batch,
+  approvals: List<Approval> = [],
+  status: Status = :pending,
+}
 
 // Whether this role has to approve a correction that shifts the report by so much.
 pub fn needs(report: Report, shift: Money, role: Role) -> Bool {
@@ -18,4 +35,85 @@ pub fn approvers(books: Books, found: [Disturbance]) -> List<Role> {
   Role.all.filter(role => {
     role is :controller or found.any(it => needs(books.reports[it.id.report], it.shift, role))
   })
+}
+
+pub fn shifts(found: [Disturbance]) -> Map<FilingId, Money> {
+  Map.of(found, it => (it.id, it.shift))
+}
+
+// An approver sends this back, so that they can't approve an effect that has changed since they
+// looked at it.
+pub fn stamp(found: [Disturbance]) -> Text {
+  effect = found.map(it => "{it.id.period} {it.id.report} {it.shift}").join("\n")
+  codec.hex(sha256.sha256(effect))
+}
+
+pub fn Correction.check_pending(self) {
+  if @status is not :pending {
+    fail error.conflict("that correction has been decided", code: "not_pending")
+  }
+}
+
+// Approves in each of the member's roles that's needed.
+pub fn Correction.approve(
+  edit self,
+  client: Client,
+  member: Str,
+  books: Books,
+  found: [Disturbance],
+  now: Moment,
+) {
+  if member == @author {
+    fail error.forbidden("nobody approves their own correction", code: "own_correction")
+  }
+
+  roles = approvers(books, found).filter(role => client.has_role(member, role))
+  if roles.is_empty() {
+    fail error.conflict("your approval isn't needed", code: "not_needed")
+  }
+
+  @approvals.retain(approval => not roles.has(approval.role))
+  for role in roles {
+    @approvals.push(Approval { role, by: member, at: now, shown: shifts(found) })
+  }
+}
+
+// The roles whose approval is needed, and is missing or no longer enough.
+pub fn Correction.waiting_for(
+  self,
+  client: Client,
+  books: Books,
+  found: [Disturbance],
+) -> List<Role> {
+  approvers(books, found).filter(role => {
+    not @approvals.any(
+      approval => approval.role == role
+        and @is_standing(approval, client)
+        and approval.covers(books, found)
+    )
+  })
+}
+
+// An approval lapses if its giver loses the role.
+fn Correction.is_standing(self, approval: Approval, client: Client) -> Bool {
+  approval.by != @author and client.has_role(approval.by, approval.role)
+}
+
+fn Approval.covers(self, books: Books, found: [Disturbance]) -> Bool {
+  found.all(it => {
+    not needs(books.reports[it.id.report], it.shift, @role)
+      or (@shown.get(it.id) is some(seen) and it.shift <= seen)
+  })
+}
+
+pub fn Correction.decline(edit self, take decline: Decline) {
+  @check_pending()
+  @status = :declined(decline)
+}
+
+// Returns whether `member` could have brought the correction from `earlier` to here.
+pub fn Correction.follows(self, earlier: Correction, member: Str) -> Bool {
+  Correction { ..self, approvals: earlier.approvals, status: earlier.status } == earlier
+    and earlier.status is :pending
+    and @approvals.all(it => earlier.approvals.has(it) or (it.by == member and member != @author))
 }

@@ -13,7 +13,9 @@ pub data Case {
   found: List<Disturbance>,
 }
 
+// Fails unless the correction is pending.
 pub fn judge(state: State, viewer: Viewer, correction: Correction) -> Case {
+  correction.check_pending()
   standing = records.standing(state, viewer)
   draft = journal.postings(standing.books, correction.draft)
   tried = impact.outcomes(standing, draft, [])

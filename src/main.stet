@@ -11,6 +11,7 @@ import server/members
 import server/private_rows
 import server/saved_state
 import ./access
+import ./routes/deciding
 import ./routes/drafts
 import ./routes/entries
 import ./routes/filings
@@ -33,6 +34,7 @@ fn add_routes(edit router: http.Router<Text>) {
   filings.add_routes(edit router)
   drafts.add_routes(edit router)
   tracing.add_routes(edit router)
+  deciding.add_routes(edit router)
   router.health("/healthz", () => true)
 }
 

@@ -210,6 +210,52 @@ test "a draft is only for closed periods" {
   })
 }
 
+test "each role that's needed approves, and nobody approves their own correction" {
+  with_server(() => {
+    office = office_after_filing("ann")
+    id = office.submit([entry("2025-11-20", "cash", "iva_charged", "900")]).text_at("id")
+    expect refusal(office.approve(office.owner, id)) == "403 wrong_role"
+    expect refusal(office.approve(office.director, id)) == "409 not_needed"
+    expect office.set_roles(office.bookkeeper, `["bookkeeper","controller"]`).status() == 200
+    expect refusal(office.approve(office.bookkeeper, id)) == "403 own_correction"
+
+    expect office.approve(office.controller, id).json_at("waiting_for") == `["tax_officer"]`
+    expect office.approve(office.tax_officer, id).json_at("waiting_for") == "[]"
+
+    expect office.set_roles(office.controller, `["director"]`).status() == 200
+    expect office.waiting_for(id) == `["controller"]`
+  })
+}
+
+test "an approval covers only the impact that was shown" {
+  with_server(() => {
+    office = office_after_filing("ann")
+    id = office.submit([entry("2026-01-20", "rent", "cash", "900")]).text_at("id")
+    stamp = office.impact(id).text_at("stamp")
+    expect office.approve_stamp(office.controller, id, stamp).json_at("waiting_for") == "[]"
+
+    expect office.close("feb").status() == 200
+    expect office.file("feb", "income", `{"profit":0}`).status() == 201
+    expect office.waiting_for(id) == `["controller"]`
+    expect refusal(office.approve_stamp(office.controller, id, stamp)) == "409 impact_changed"
+    expect office.approve(office.controller, id).json_at("waiting_for") == "[]"
+  })
+}
+
+test "a draft is withdrawn by its author or rejected by an approver, for good" {
+  with_server(() => {
+    office = office_after_filing("ann")
+    for user in [office.bookkeeper, office.director] {
+      id = office.submit([entry("2026-01-20", "rent", "cash", "900")]).text_at("id")
+      stamp = office.impact(id).text_at("stamp")
+      expect refusal(office.decline(office.owner, id)) == "403 wrong_role"
+      expect office.decline(user, id).text_at("declined.by") == user.id
+      expect refusal(office.approve_stamp(office.controller, id, stamp)) == "409 not_pending"
+      expect refusal(office.decline(user, id)) == "409 not_pending"
+    }
+  })
+}
+
 // The next two tests find each route by themselves, and copy the requests that are sent here.
 fn set_up_customer(name: Str) -> Customer {
   office = open_office(name)
@@ -225,7 +271,12 @@ fn set_up_customer(name: Str) -> Customer {
   own_report = "\{\"name\":\"{name}\",\"figures\":[\"profit\"],\"approvals\":[]}"
   expect office.owner.api.post("{office.path}/reports", own_report).status() == 201
   expect office.file("nov", name, `{"profit":1}`).status() == 201
-  expect office.submit([entry("2025-11-20", "rent", "cash", "7")]).status() == 201
+  ids = List.filled_by(
+    2,
+    _ => office.submit([entry("2025-11-20", "rent", "cash", "7")]).text_at("id"),
+  )
+  expect office.decline(office.controller, ids[0]).status() == 200
+  expect office.approve(office.controller, ids[1]).status() == 200
   spare = sign_up("{name}-spare")
   expect office.set_roles(spare, `["owner","bookkeeper","controller"]`).status() == 200
   dismissal = office.owner.api.new_request("PUT", "{office.path}/people/{spare.id}", `{"roles":[]}`)

@@ -155,3 +155,20 @@ pub fn Office.submit(self, entries: [Text]) -> Reply {
 }
 
 pub fn Office.impact(self, id: Str) -> Reply { @get("/corrections/{id}/impact") }
+
+// Looks at a correction's impact, and approves that.
+pub fn Office.approve(self, user: User, id: Str) -> Reply {
+  @approve_stamp(user, id, @impact(id).text_at("stamp"))
+}
+
+pub fn Office.approve_stamp(self, user: User, id: Str, stamp: Str) -> Reply {
+  user.api.post("{@path}/corrections/{id}/approve", "\{\"stamp\":\"{stamp}\"}")
+}
+
+pub fn Office.decline(self, user: User, id: Str) -> Reply {
+  user.api.post("{@path}/corrections/{id}/decline", `{"reason":"No"}`)
+}
+
+pub fn Office.waiting_for(self, id: Str) -> Text {
+  @get("/corrections/{id}").json_at("waiting_for")
+}

@@ -10,6 +10,8 @@ const max_reports = 32
 
 // This role has to approve a correction that shifts the report by `from` or more.
 pub data ApprovalRule { role: Role, from: Threshold }
+  where role is :controller | :tax_officer | :director
+
 pub ApprovalRule is Json
 
 pub type FigureNames = List<Code>

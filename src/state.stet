@@ -104,6 +104,17 @@ pub State is saved_state.Stored {
       })
 
     tx.guard_rule("a filed version is never lost", versions_kept)
+
+    in_order = submitted.all_changes(before.corrections, ((id, _), was, now) => {
+      reader = private_rows.read_as(id)
+      now?.read(reader) is some(later) and match was?.read(reader) {
+        some(earlier) => later.follows(earlier, tx.user_id)
+        none =>
+          later.author == tx.user_id and later.status is :pending and later.approvals.is_empty()
+      }
+    })
+
+    tx.guard_rule("a correction only moves forward, by others' own approvals", in_order)
   }
 }
 

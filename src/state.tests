@@ -3,6 +3,7 @@
 import time { Date }
 import ./books { Account, Period }
 import ./clients { Person }
+import ./corrections { Approval, Decline }
 import ./figures { Figure, Formula, Revision }
 import ./journal { Entry, Line }
 
@@ -136,4 +137,45 @@ test "a filed version is never lost" {
   expect broken_rule(before, "bo", state => state.filings.put(("acme", 0, 0), version(3))) == lost
   expect broken_rule(before, "bo", state => state.filings.clear()) == lost
   expect broken_rule(before, "bo", state => state.superseded.clear()) == lost
+}
+
+fn drafted() -> Correction {
+  Correction {
+    author: "bo",
+    submitted_at: Moment.epoch(),
+    reason: "r",
+    draft: [sale("2026-01-31").entry],
+  }
+}
+
+fn approved_by(member: Str) -> Correction {
+  approval = Approval { role: :controller, by: member, at: Moment.epoch(), shown: Map() }
+  Correction { ..drafted(), approvals: [approval] }
+}
+
+fn put_correction(edit state: State, correction: Correction) {
+  state.corrections.put(("acme", "c"), Private("acme", correction))
+}
+
+fn may_move(user_id: Str, from: Correction?, to: Correction) -> Bool {
+  var before = with_acme()
+  if from is some(earlier) { put_correction(edit before, earlier) }
+  broken_rule(before, user_id, state => put_correction(edit state, to)) == ""
+}
+
+test "a correction only moves forward, by others' own approvals" {
+  expect may_move("bo", none, drafted()) and may_move("ann", drafted(), approved_by("ann"))
+  expect not may_move("ann", none, drafted()) and not may_move("bo", none, approved_by("ann"))
+  expect not may_move("bo", drafted(), approved_by(each("ann", "bo")))
+  expect not may_move("bo", drafted(), Correction {
+    ..drafted(),
+    draft: [sale("2026-01-30").entry],
+  })
+
+  declined = Correction {
+    ..drafted(),
+    status: :declined(Decline { by: "bo", at: Moment.epoch(), reason: "r" }),
+  }
+
+  expect may_move("bo", drafted(), declined) and not may_move("bo", declined, drafted())
 }

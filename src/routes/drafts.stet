@@ -8,7 +8,7 @@ import /src/books { check_room }
 import /src/clients { Role }
 import /src/corrections { Correction }
 import /src/journal { Batch, Entry, Memo }
-import /src/judging
+import /src/judging { Case }
 import /src/records
 import /src/state { State, database }
 import ./paging { Paging }
@@ -21,24 +21,64 @@ pub fn add_routes(edit router: http.Router<Text>) {
   router.read("GET /clients/:client/corrections/:id", show)
 }
 
+pub type Stage = pending | declined
+
+fn stage(correction: Correction) -> Stage {
+  match correction.status {
+    :pending => :pending
+    :declined(_) => :declined
+  }
+}
+
+pub data ApprovalReply is Json { role: Role, by: Text, at: Moment }
+pub data DeclineReply is Json { by: Text, at: Moment, reason: Text }
+
+// Each optional field is only there at some stages.
 pub data CorrectionReply is Json {
   id: Text,
+  status: Stage,
   author: Text,
   submitted_at: Moment,
   reason: Text,
   entries: List<Entry>,
-  waiting_for: List<Role>,
+  approvals: List<ApprovalReply>,
+  waiting_for: List<Role>? = none,
+  declined: DeclineReply? = none,
 }
 
-pub fn reply(state: State, viewer: Viewer, id: Str, correction: Correction) -> CorrectionReply {
-  case = judging.judge(state, viewer, correction)
+fn common_reply(id: Str, correction: Correction) -> CorrectionReply {
   CorrectionReply {
     id,
+    status: stage(correction),
     author: correction.author,
     submitted_at: correction.submitted_at,
     reason: correction.reason,
     entries: correction.draft,
-    waiting_for: corrections.approvers(case.standing.books, case.found),
+    approvals: correction.approvals.map(it => ApprovalReply {
+      role: it.role,
+      by: it.by,
+      at: it.at,
+    }),
+  }
+}
+
+pub fn pending_reply(
+  viewer: Viewer,
+  id: Str,
+  correction: Correction,
+  case: Case,
+) -> CorrectionReply {
+  waiting_for = correction.waiting_for(viewer.client, case.standing.books, case.found)
+  CorrectionReply { ..common_reply(id, correction), waiting_for }
+}
+
+pub fn reply(state: State, viewer: Viewer, id: Str, correction: Correction) -> CorrectionReply {
+  match correction.status {
+    :pending => pending_reply(viewer, id, correction, judging.judge(state, viewer, correction))
+    :declined(it) => CorrectionReply {
+      ..common_reply(id, correction),
+      declined: DeclineReply { by: it.by, at: it.at, reason: it.reason },
+    }
   }
 }
 
@@ -73,7 +113,7 @@ fn show(caller: SignedIn<Text>, request: Request, client: Str, id: Str) -> Corre
   })
 }
 
-data Summary is Json { id: Text, author: Text, submitted_at: Moment, reason: Text }
+data Summary is Json { id: Text, status: Stage, author: Text, submitted_at: Moment, reason: Text }
 data CorrectionList is Json { corrections: List<Summary>, next: Text? }
 
 // The newest comes first.
@@ -82,8 +122,9 @@ fn list(caller: SignedIn<Text>, request: Request, client: Str, wanted: Paging) -
     viewer = access.for_read(state, caller, client)
     rows = state.corrections.all().under(client).reversed()
     page = rows.page(wanted.from, wanted.limit, ((_, id), stored) => {
-      Correction { author, submitted_at, reason, .. } = viewer.open(stored)
-      Summary { id, author, submitted_at, reason }
+      correction = viewer.open(stored)
+      Correction { author, submitted_at, reason, .. } = correction
+      Summary { id, status: stage(correction), author, submitted_at, reason }
     })
 
     CorrectionList { corrections: page.items, next: page.next }

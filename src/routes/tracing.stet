@@ -85,6 +85,7 @@ fn report_effect(case: Case, disturbance: Disturbance) -> ReportEffect {
 }
 
 data Impact is Json {
+  stamp: Text,
   approvers: List<Role>,
   reports: List<ReportEffect>,
   periods: List<PeriodChanges>,
@@ -95,6 +96,7 @@ fn show(caller: SignedIn<Text>, request: Request, client: Str, id: Str) -> Impac
     viewer = access.for_read(state, caller, client)
     case = judging.judge(state, viewer, records.correction(state, viewer, id))
     Impact {
+      stamp: corrections.stamp(case.found),
       approvers: corrections.approvers(case.standing.books, case.found),
       reports: case.found.map(disturbance => report_effect(case, disturbance)),
       periods: period_changes(case),

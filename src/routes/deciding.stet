@@ -1,0 +1,48 @@
+// The routes that approve or decline a draft.
+import error
+import json { Json }
+import server/http { Request, Response, SignedIn }
+import server/verbs { Verbs }
+import /src/access
+import /src/corrections { Decline }
+import /src/journal { Memo }
+import /src/judging
+import /src/records
+import /src/state { database }
+import ./drafts
+
+pub fn add_routes(edit router: http.Router<Text>) {
+  router.write("POST /clients/:client/corrections/:id/approve", approve)
+  router.write("POST /clients/:client/corrections/:id/decline", decline)
+}
+
+data Seen is Json { stamp: Text }
+
+fn approve(caller: SignedIn<Text>, request: Request, client: Str, id: Str, seen: Seen) -> Response {
+  database.write(request, caller, (state, tx) => {
+    viewer = access.for_change(state, tx, client, :approve)
+    var correction = records.correction(state, viewer, id)
+    case = judging.judge(state, viewer, correction)
+    if seen.stamp != corrections.stamp(case.found) {
+      fail error.conflict("the impact has changed, so look at it again", code: "impact_changed")
+    }
+
+    correction.approve(viewer.client, viewer.member, case.standing.books, case.found, tx.now)
+    records.save_correction(edit state, viewer, id, correction)
+    http.json_of(200, drafts.pending_reply(viewer, id, correction, case))
+  })
+}
+
+data Why is Json { reason: Memo }
+
+// An approver rejects a draft this way, and its author withdraws it.
+fn decline(caller: SignedIn<Text>, request: Request, client: Str, id: Str, why: Why) -> Response {
+  database.write(request, caller, (state, tx) => {
+    viewer = access.for_change(state, tx, client, :take_part)
+    var correction = records.correction(state, viewer, id)
+    viewer.permit_author_or(:approve, correction)
+    correction.decline(Decline { by: viewer.member, at: tx.now, reason: why.reason })
+    records.save_correction(edit state, viewer, id, correction)
+    http.json_of(200, drafts.reply(state, viewer, id, correction))
+  })
+}
