@@ -36,15 +36,21 @@ pub data Posted { entry: Entry, by: Text, at: Moment }
 // A line whose period and account have been looked up. A debit is positive, and a credit negative.
 pub data Posting { period: Size, account: Size, change: Money }
 
-pub fn posting(books: Books, date: Date, line: Line) -> Posting {
-  period =
-    books.period_on(date) else fail error.new(422, "no period has that date", code: "no_period")
-  account = books.find_account(line.account) else fail unknown(line.account)
-  Posting { period, account, change: if line.side is :debit { line.amount } else { -line.amount } }
+pub fn posting(books: Books, date: Date, account: Str, side: Side, amount: Money) -> Posting {
+  Posting {
+    period: books.period_on(date)
+      else fail error.new(422, "no period has that date", code: "no_period"),
+    account: books.find_account(account) else fail unknown(account),
+    change: if side is :debit { amount } else { -amount },
+  }
 }
 
 pub fn postings(books: Books, entries: [Entry]) -> List<Posting> {
-  entries.flat_map(entry => entry.lines.map(line => posting(books, entry.date, line)))
+  entries.flat_map(
+    entry => entry.lines.map(
+      line => posting(books, entry.date, line.account, line.side, line.amount)
+    )
+  )
 }
 
 // One period's debits less its credits, for each account. The list stops at the last one in use.

@@ -1,0 +1,178 @@
+// A pass, and what it admits. Only this module can change one.
+import time { Date }
+import server/store
+import ./books { Books, Code }
+import ./journal { Entry, Line, Posting, Side }
+import ./money { Money, Positive }
+
+pub const lifetime = 1h
+
+pub data Slot { date: Date, account: Code, side: Side }
+
+// How much may be posted to one side of one account on one date.
+pub data Allowance { slot: Slot, limit: Money, used: Money }
+
+pub type Ending = used_up | closed | expired
+pub data Closure { ending: Ending, at: Moment, by: Text? = none }
+
+// `total` and `spent` count debits, which each entry has as much of as credits.
+pub type Pass {
+  pub readonly allowances: List<Allowance>,
+  pub readonly total: Money,
+  pub readonly spent: Money,
+  pub readonly expires_at: Moment,
+  pub readonly closure: Closure?,
+}
+  claim @spent <= @total
+  claim every allowance in @allowances { allowance.used <= allowance.limit }
+
+pub Pass is store.Row
+pub Pass is Equal
+
+pub type Refusal = pass_closed | outside_dates | outside_accounts | over_total | over_allowance
+
+spec fn is_in(slot: Slot, entry: Entry, line: Line) -> Bool {
+  slot.date == entry.date and slot.account == line.account and slot.side == line.side
+}
+
+spec fn cents_in(slot: Slot, entries: [Entry]) -> Int {
+  entries.sum(entry => entry.lines.sum(line => if is_in(slot, entry, line) {
+    line.amount.units
+  } else {
+    0
+  }))
+}
+
+spec fn cents_debited(entries: [Entry]) -> Int {
+  entries.sum(entry => entry.lines.sum(line => if line.side is :debit {
+    line.amount.units
+  } else {
+    0
+  }))
+}
+
+fn slot_of(entry: Entry, line: Line) -> Slot {
+  Slot { date: entry.date, account: line.account, side: line.side }
+}
+
+fn amount_in(slot: Slot, entries: [Entry]) -> Money {
+  claim result.units == cents_in(slot, entries) and result >= 0
+
+  var sum: Money = 0
+  for entry in entries {
+    for line in entry.lines {
+      if slot_of(entry, line) == slot { sum += line.amount }
+    }
+  }
+
+  sum
+}
+
+fn debits(entries: [Entry]) -> Money {
+  claim result.units == cents_debited(entries) and result >= 0
+
+  var sum: Money = 0
+  for entry in entries {
+    for line in entry.lines {
+      if line.side is :debit { sum += line.amount }
+    }
+  }
+
+  sum
+}
+
+// The pass allows what's in the draft, and nothing else.
+pub fn Pass.new(draft: [Entry], now: Moment) -> Pass {
+  claim result.total.units == cents_debited(draft) and result.spent == 0
+  claim result.expires_at == now + 1h and result.closure is none
+  claim every allowance in result.allowances {
+    allowance.limit.units == cents_in(allowance.slot, draft) and allowance.used == 0
+  }
+
+  var slots = List<Slot>()
+  for entry in draft {
+    for line in entry.lines { slots.push_unique(slot_of(entry, line)) }
+  }
+
+  Pass {
+    allowances: slots.map(slot => Allowance { slot, limit: amount_in(slot, draft), used: 0 }),
+    total: debits(draft),
+    spent: 0,
+    expires_at: now + lifetime,
+    closure: none,
+  }
+}
+
+// The deadline is tested on each use, since the job that records an expiry can run late.
+pub fn Pass.is_open(self, now: Moment) -> Bool { @closure is none and now < @expires_at }
+
+spec fn Pass.has_room_for(self, entries: [Entry], now: Moment) -> Bool {
+  @closure is none
+    and now < @expires_at
+    and every entry in entries {
+      every line in entry.lines {
+        any allowance in @allowances { is_in(allowance.slot, entry, line) }
+      }
+    }
+    and @spent.units + cents_debited(entries) <= @total.units
+    and every allowance in @allowances {
+      allowance.used.units + cents_in(allowance.slot, entries) <= allowance.limit.units
+    }
+}
+
+fn Pass.refusal(self, entries: [Entry], now: Moment) -> Refusal? {
+  claim (result is none) == @has_room_for(entries, now)
+
+  if not @is_open(now) { return :pass_closed }
+  for entry in entries {
+    for line in entry.lines {
+      if not @allowances.any(it => it.slot == slot_of(entry, line)) {
+        has_date = @allowances.any(it => it.slot.date == entry.date)
+        return if has_date { :outside_accounts } else { :outside_dates }
+      }
+    }
+  }
+
+  if @spent + debits(entries) > @total { return :over_total }
+  if @allowances.any(it => it.used + amount_in(it.slot, entries) > it.limit) {
+    return :over_allowance
+  }
+
+  none
+}
+
+// Charges all of the entries to the pass, or fails with a Refusal and charges none.
+pub fn Pass.admit(edit self, entries: [Entry], now: Moment) {
+  claim succeeds == (old self).has_room_for(entries, now)
+  claim if fails { identical(self, old self) }
+  claim @total == old @total and @expires_at == old @expires_at
+  claim @allowances.size == old @allowances.size
+  claim if succeeds { @spent.units == (old @spent).units + cents_debited(entries) }
+  claim if succeeds {
+    every at, was in old @allowances {
+      @allowances[at].slot == was.slot
+        and @allowances[at].limit == was.limit
+        and @allowances[at].used.units == was.used.units + cents_in(was.slot, entries)
+    }
+  }
+
+  if @refusal(entries, now) is some(refusal) { fail refusal }
+  @allowances =
+    @allowances.map(it => Allowance { ..it, used: it.used + amount_in(it.slot, entries) })
+  @spent += debits(entries)
+  if @spent == @total { @closure = Closure { ending: :used_up, at: now } }
+}
+
+pub fn Pass.close(edit self, member: Str, now: Moment) {
+  claim @closure is not none or now >= @expires_at
+
+  if not @is_open(now) { fail Refusal.pass_closed }
+  @closure = Closure { ending: :closed, at: now, by: member }
+}
+
+// What the pass may still post.
+pub fn Pass.remaining(self, books: Books) -> List<Posting> {
+  @allowances.map(
+    it => journal.posting(books, it.slot.date, it.slot.account, it.slot.side, it.limit - it.used)
+  )
+}
