@@ -55,6 +55,12 @@ fn Viewer.permit(self, action: Action) {
   }
 }
 
+pub fn Viewer.permit_author(self, correction: Correction) {
+  if @member != correction.author {
+    fail error.forbidden("a pass is only for its draft's author", code: "not_author")
+  }
+}
+
 pub fn Viewer.permit_author_or(self, action: Action, correction: Correction) {
   if @member != correction.author { @permit(action) }
 }

@@ -4,16 +4,21 @@ import error
 import sha256
 import ./books { Books }
 import ./clients { Client, Role }
-import ./impact { Disturbance }
-import ./journal { Batch, Memo }
+import ./impact { Disturbance, Standing }
+import ./journal { Batch, Entry, Memo }
 import ./money { Money }
+import ./passes { Pass, Refusal }
 import ./reports { FilingId, Report }
 
 // An approval covers the shifts that its giver was shown, and no more.
 pub data Approval { role: Role, by: Text, at: Moment, shown: Map<FilingId, Money> }
 
 pub data Decline { by: Text, at: Moment, reason: Memo }
-pub type Status = pending | declined(Decline)
+
+// `cleared` is how far the pass may take each report from its filed version.
+pub data Grant { pass: Pass, cleared: Map<FilingId, Money> }
+
+pub type Status = pending | declined(Decline) | issued(Grant)
 
 // `approvals` has the latest for each role.
 pub data Correction {
@@ -111,9 +116,80 @@ pub fn Correction.decline(edit self, take decline: Decline) {
   @status = :declined(decline)
 }
 
+pub fn Correction.issue(
+  edit self,
+  client: Client,
+  books: Books,
+  found: [Disturbance],
+  now: Moment,
+) {
+  @check_pending()
+  if @waiting_for(client, books, found).first() is some(role) {
+    fail error.conflict("a {role} has to approve this", code: "needs_approval")
+  }
+
+  @status = :issued(Grant { pass: Pass(@draft, now), cleared: shifts(found) })
+}
+
+pub fn Correction.pass(self) -> read Pass? {
+  if @status is :issued(grant) { grant.pass } else { none }
+}
+
+// Part of a draft can do more than the whole would, as when a wrong entry is reversed and the right
+// one is never posted. So entries that fit the pass are traced too.
+pub fn Correction.admit(edit self, entries: [Entry], standing: Standing, now: Moment) {
+  :issued(granted) = @status else fail no_pass()
+  var grant = copy granted
+  grant.pass.admit(entries, now) catch refusal { fail refused(refusal) }
+
+  outcome = impact.outcomes(standing, journal.postings(standing.books, entries), [])[0]
+  if standing.filings.first_where(it => not impact.is_cleared(it, outcome, grant.cleared))
+      is some(filing) {
+    failure =
+      error.conflict("this would shift the report more than was approved", code: "beyond_approval")
+    books = standing.books
+    fail error.with_field(
+      failure,
+      "{books.periods[filing.id.period].name}/{books.reports[filing.id.report].name}",
+    )
+  }
+
+  @status = :issued(grant)
+}
+
+pub fn Correction.close(edit self, member: Str, now: Moment) {
+  :issued(granted) = @status else fail no_pass()
+  var grant = copy granted
+  grant.pass.close(member, now) catch refusal { fail refused(refusal) }
+  @status = :issued(grant)
+}
+
+fn no_pass() -> error.Error {
+  error.conflict("that correction has no pass", code: "no_pass")
+}
+
+fn refused(refusal: Refusal) -> error.Error {
+  match refusal {
+    :pass_closed => error.conflict("the pass has ended", code: "pass_closed")
+    :outside_dates => error.conflict("the pass isn't for that date", code: "outside_dates")
+    :outside_accounts =>
+      error.conflict("the pass isn't for that side of that account", code: "outside_accounts")
+    :over_total => error.conflict("that's over what's left of the pass's total", code: "over_total")
+    :over_allowance =>
+      error.conflict("that's over what's left for an account", code: "over_allowance")
+  }
+}
+
 // Returns whether `member` could have brought the correction from `earlier` to here.
 pub fn Correction.follows(self, earlier: Correction, member: Str) -> Bool {
-  Correction { ..self, approvals: earlier.approvals, status: earlier.status } == earlier
-    and earlier.status is :pending
+  is_next = match (earlier.status, @status) {
+    (:pending, :issued(_)) => earlier.approvals.any(approval => approval.role is :controller)
+    (:pending, _) => true
+    (:issued(was), :issued(grant)) => grant.pass.follows(was.pass)
+    (:issued(_) | :declined(_), _) => false
+  }
+
+  is_next
+    and Correction { ..self, approvals: earlier.approvals, status: earlier.status } == earlier
     and @approvals.all(it => earlier.approvals.has(it) or (it.by == member and member != @author))
 }

@@ -101,8 +101,8 @@ fn shift(filing: Filing, tried: [Outcome]) -> Money {
   for outcome in tried {
     after = outcome.after[filing.id.period]
     today = tried[0].before[filing.id.period]
-    furthest = max(furthest, filing.distance(after))
     for filed in filing.figures {
+      furthest = max(furthest, (after[filed.figure] - filed.value).abs())
       furthest = max(furthest, (after[filed.figure] - today[filed.figure]).abs())
     }
   }
@@ -123,4 +123,15 @@ fn passes_affecting(filing: Filing, tried: [Outcome]) -> List<Size> {
   }
 
   found
+}
+
+// Returns whether the outcome leaves the filing's figures alone, or keeps each one within what was
+// approved. One that was already further than that from the filed version may come closer.
+pub fn is_cleared(filing: Filing, outcome: Outcome, cleared: Map<FilingId, Money>) -> Bool {
+  if not tells_apart(filing, outcome.before, outcome.after) { return true }
+  limit = cleared.get(filing.id) else return false
+  filing.figures.all(filed => {
+    was = (outcome.before[filing.id.period][filed.figure] - filed.value).abs()
+    (outcome.after[filing.id.period][filed.figure] - filed.value).abs() <= max(limit, was)
+  })
 }

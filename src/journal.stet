@@ -30,8 +30,8 @@ pub Entry is Json
 pub type Batch = List<Entry>
   where 1 <= it.sum(entry => entry.lines.size) <= max_lines, "must have 1 to 200 lines in all"
 
-// An entry that's in the books.
-pub data Posted { entry: Entry, by: Text, at: Moment }
+// An entry that's in the books. `correction` is the id of the one whose pass admitted it.
+pub data Posted { entry: Entry, by: Text, at: Moment, correction: Text? = none }
 
 // A line whose period and account have been looked up. A debit is positive, and a credit negative.
 pub data Posting { period: Size, account: Size, change: Money }

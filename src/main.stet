@@ -17,6 +17,7 @@ import ./routes/entries
 import ./routes/filings
 import ./routes/formulas
 import ./routes/people
+import ./routes/reopening
 import ./routes/setup
 import ./routes/sign_in
 import ./routes/tracing
@@ -35,6 +36,7 @@ fn add_routes(edit router: http.Router<Text>) {
   drafts.add_routes(edit router)
   tracing.add_routes(edit router)
   deciding.add_routes(edit router)
+  reopening.add_routes(edit router)
   router.health("/healthz", () => true)
 }
 

@@ -2,7 +2,7 @@
 import server/access_test { Customer }
 import server/request_search
 import server/scenarios { anonymous }
-import ./office { entry, filings_in, office_after_filing, open_office, refusal, sign_up }
+import ./office { batch, entry, filings_in, office_after_filing, open_office, refusal, sign_up }
 
 with scenarios
 
@@ -256,6 +256,104 @@ test "a draft is withdrawn by its author or rejected by an approver, for good" {
   })
 }
 
+test "a correction is approved and posted, and then its reports are listed for amending" {
+  with_server(() => {
+    office = office_after_filing("ann")
+    draft = [entry("2025-11-20", "cash", "iva_charged", "900")]
+    id = office.submit(draft).text_at("id")
+    expect refusal(office.correct(id, draft)) == "409 no_pass"
+    expect office.approve(office.controller, id).status() == 200
+    expect refusal(office.issue(id)) == "409 needs_approval"
+    expect office.approve(office.tax_officer, id).status() == 200
+    expect office.issue(id).json_at("pass.total") == "900.00"
+    expect refusal(office.issue(id)) == "409 not_pending"
+    expect refusal(office.post(draft[0])) == "409 period_closed"
+
+    done = office.correct(id, draft)
+    expect done.text_at("status") == "closed" and done.text_at("pass.ended.how") == "used_up"
+    expect filings_in(done, "to_amend") == "dec/iva"
+    expect done.json_at("to_amend.0.differences")
+      == `[{"figure":"iva_due","filed":0.00,"now":200.00}]`
+    expect office.get("/periods/nov/entries").text_at("entries.2.correction") == id
+    expect refusal(office.correct(id, draft)) == "409 pass_closed"
+
+    expect office.file("dec", "iva", `{"iva_due":200}`).status() == 201
+    expect office.flagged() == ""
+  })
+}
+
+test "a pass admits only its own entries, from its own bookkeeper" {
+  with_server(() => {
+    office = office_after_filing("ann")
+    id = office.reopen([entry("2025-11-20", "rent", "cash", "100")])
+    part = entry("2025-11-20", "rent", "cash", "60")
+    for (other, code) in [
+      (entry("2025-11-21", "rent", "cash", "1"), "outside_dates"),
+      (entry("2025-11-20", "travel", "cash", "1"), "outside_accounts"),
+      (entry("2025-11-20", "cash", "rent", "1"), "outside_accounts"),
+      (entry("2025-11-20", "rent", "cash", "40.01"), "over_total"),
+    ] {
+      expect refusal(office.correct(id, [part, other])) == "409 {code}"
+    }
+
+    expect office.set_roles(office.director, `["bookkeeper"]`).status() == 200
+    borrowed = office.director.api.post("{office.path}/corrections/{id}/entries", batch([part]))
+    expect refusal(borrowed) == "403 not_author"
+    expect office.flagged() == ""
+
+    expect office.correct(id, [part]).json_at("pass.spent") == "60.00"
+    expect office.close_pass(office.director, id).status() == 403
+    expect filings_in(office.close_pass(office.controller, id), "to_amend")
+      == "nov/income dec/income"
+    expect refusal(office.correct(id, [entry("2025-11-20", "rent", "cash", "1")]))
+      == "409 pass_closed"
+  })
+}
+
+test "half of a draft can't shift a report further than the whole would" {
+  with_server(() => {
+    office = office_after_filing("ann")
+    draft = [
+      entry("2025-12-10", "sales", "cash", "50000"),
+      entry("2025-12-10", "cash", "sales", "49000"),
+    ]
+    id = office.reopen(draft)
+    half = office.correct(id, draft[..1])
+    expect refusal(half) == "409 beyond_approval" and half.text_at("field") == "dec/income"
+    expect filings_in(office.correct(id, draft), "to_amend") == "dec/income"
+  })
+}
+
+test "a pass can't disturb a report that was filed after it was issued" {
+  with_server(() => {
+    office = office_after_filing("ann")
+    draft = [entry("2026-01-10", "rent", "cash", "5")]
+    id = office.reopen(draft)
+    expect office.close("feb").status() == 200
+    expect office.file("feb", "income", `{"profit":0}`).status() == 201
+    expect refusal(office.correct(id, draft)) == "409 beyond_approval"
+  })
+}
+
+test "part of a draft may bring a report closer to what was filed" {
+  with_server(() => {
+    office = office_after_filing("ann")
+    expect office.file("jan", "income", `{"profit":-100}`).status() == 201
+    id = office.reopen([entry("2026-01-10", "rent", "cash", "3")])
+    expect office.correct(id, [entry("2026-01-10", "rent", "cash", "1")]).status() == 201
+  })
+}
+
+test "a correction that's undone leaves no report flagged" {
+  with_server(() => {
+    office = office_after_filing("ann")
+    for (debit, credit, flagged) in [("rent", "cash", "jan/income"), ("cash", "rent", "")] {
+      draft = [entry("2026-01-10", debit, credit, "5")]
+      expect filings_in(office.correct(office.reopen(draft), draft), "to_amend") == flagged
+    }
+  })
+}
+
 // The next two tests find each route by themselves, and copy the requests that are sent here.
 fn set_up_customer(name: Str) -> Customer {
   office = open_office(name)
@@ -277,6 +375,11 @@ fn set_up_customer(name: Str) -> Customer {
   )
   expect office.decline(office.controller, ids[0]).status() == 200
   expect office.approve(office.controller, ids[1]).status() == 200
+  expect office.close_pass(office.bookkeeper, office.reopen([
+    entry("2025-11-20", "rent", "cash", "1"),
+  ])).status() == 200
+  reopened = office.reopen([entry("2025-11-20", "rent", "cash", "3")])
+  expect office.correct(reopened, [entry("2025-11-20", "rent", "cash", "1")]).status() == 201
   spare = sign_up("{name}-spare")
   expect office.set_roles(spare, `["owner","bookkeeper","controller"]`).status() == 200
   dismissal = office.owner.api.new_request("PUT", "{office.path}/people/{spare.id}", `{"roles":[]}`)

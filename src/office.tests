@@ -172,3 +172,33 @@ pub fn Office.decline(self, user: User, id: Str) -> Reply {
 pub fn Office.waiting_for(self, id: Str) -> Text {
   @get("/corrections/{id}").json_at("waiting_for")
 }
+
+pub fn Office.issue(self, id: Str) -> Reply {
+  @bookkeeper.api.post("{@path}/corrections/{id}/pass", "")
+}
+
+// Submits a draft, has it approved by whoever is needed, and takes its pass. Returns its id.
+pub fn Office.reopen(self, entries: [Text]) -> Text {
+  submitted = @submit(entries)
+  id = submitted.text_at("id")
+  for (role, user) in [
+    ("controller", @controller),
+    ("tax_officer", @tax_officer),
+    ("director", @director),
+  ] {
+    if submitted.json_at("waiting_for").contains(role) { expect @approve(user, id).status() == 200 }
+  }
+
+  expect @issue(id).status() == 201
+  id
+}
+
+pub fn batch(entries: [Text]) -> Text { "\{\"entries\":[{entries.join(",")}]}" }
+
+pub fn Office.correct(self, id: Str, entries: [Text]) -> Reply {
+  @bookkeeper.api.post("{@path}/corrections/{id}/entries", batch(entries))
+}
+
+pub fn Office.close_pass(self, user: User, id: Str) -> Reply {
+  user.api.post("{@path}/corrections/{id}/close", "")
+}

@@ -1,4 +1,5 @@
 // A pass, and what it admits. Only this module can change one.
+import json { Json }
 import time { Date }
 import server/store
 import ./books { Books, Code }
@@ -13,6 +14,8 @@ pub data Slot { date: Date, account: Code, side: Side }
 pub data Allowance { slot: Slot, limit: Money, used: Money }
 
 pub type Ending = used_up | closed | expired
+pub Ending is Json
+
 pub data Closure { ending: Ending, at: Moment, by: Text? = none }
 
 // `total` and `spent` count debits, which each entry has as much of as credits.
@@ -106,6 +109,11 @@ pub fn Pass.new(draft: [Entry], now: Moment) -> Pass {
 // The deadline is tested on each use, since the job that records an expiry can run late.
 pub fn Pass.is_open(self, now: Moment) -> Bool { @closure is none and now < @expires_at }
 
+// How the pass has ended, or none while it's open.
+pub fn Pass.ending(self, now: Moment) -> Closure? {
+  if @is_open(now) { none } else { @closure else Closure { ending: :expired, at: @expires_at } }
+}
+
 spec fn Pass.has_room_for(self, entries: [Entry], now: Moment) -> Bool {
   @closure is none
     and now < @expires_at
@@ -120,7 +128,7 @@ spec fn Pass.has_room_for(self, entries: [Entry], now: Moment) -> Bool {
     }
 }
 
-fn Pass.refusal(self, entries: [Entry], now: Moment) -> Refusal? {
+pub fn Pass.refusal(self, entries: [Entry], now: Moment) -> Refusal? {
   claim (result is none) == @has_room_for(entries, now)
 
   if not @is_open(now) { return :pass_closed }
@@ -175,4 +183,13 @@ pub fn Pass.remaining(self, books: Books) -> List<Posting> {
   @allowances.map(
     it => journal.posting(books, it.slot.date, it.slot.account, it.slot.side, it.limit - it.used)
   )
+}
+
+// Returns whether `earlier` hadn't been closed, and has only been used or closed since.
+pub fn Pass.follows(self, earlier: Pass) -> Bool {
+  earlier.closure is none
+    and @expires_at == earlier.expires_at
+    and @total == earlier.total
+    and @allowances.map(it => (it.slot, it.limit))
+      == earlier.allowances.map(it => (it.slot, it.limit))
 }

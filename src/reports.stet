@@ -4,7 +4,7 @@ import json { Json }
 import ./books { Books, Code, check_room, taken, unknown }
 import ./clients { Role, Title }
 import ./figures { Values }
-import ./money { Amount, Money, Threshold }
+import ./money { Amount, Threshold }
 
 const max_reports = 32
 
@@ -66,18 +66,6 @@ pub fn Filing.differences(self, now: Values) -> List<Difference> {
   @figures
     .filter(filed => now[filed.figure] != filed.value)
     .map(filed => Difference { figure: filed.figure, filed: filed.value, now: now[filed.figure] })
-}
-
-// How far the furthest of these figures is from what was filed.
-pub fn Filing.distance(self, values: Values) -> Money {
-  claim every filed in @figures { (values[filed.figure] - filed.value).abs() <= result }
-
-  var furthest: Money = 0
-  for filed in @figures {
-    furthest = max(furthest, (values[filed.figure] - filed.value).abs())
-  }
-
-  furthest
 }
 
 // A flag is never stored, so it can't be stale. `now` has each closed period's figures.

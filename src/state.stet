@@ -91,10 +91,26 @@ pub State is saved_state.Stored {
 
     admitted = entries.all_changes(before.entries, ((id, period, _), _, now) => {
       reader = private_rows.read_as(id)
-      now?.read(reader) is some(posted) and before.admits(reader, period, posted)
+      now?.read(reader) is some(posted) and before.admits(reader, period, posted, tx.now)
     })
 
-    tx.guard_rule("nothing is posted in a closed period", admitted)
+    tx.guard_rule("nothing is posted in a closed period without a pass", admitted)
+
+    charged = entries.totals_match(
+      before.entries,
+      key: row => (row.owner, row.read(private_rows.read_as(row.owner))?.correction else ""),
+      amount: row => if row.read(private_rows.read_as(row.owner)) is some(posted)
+          and posted.correction is not none {
+        journal.total(posted.entry.lines, :debit).units
+      } else {
+        0
+      },
+      totals: submitted,
+      totals_before: before.corrections,
+      total: row => row.read(private_rows.read_as(row.owner))?.pass()?.spent.units else 0,
+    )
+
+    tx.guard_rule("a pass is charged for all that's posted under it", charged)
 
     versions_kept = superseded.all_old_rows(before.superseded, _ => false)
       and filings.all_changes(before.filings, (key, was, now) => {
@@ -122,10 +138,15 @@ fn State.employs(self, reader: Reader, member: Str) -> Bool {
   @clients.get(reader.owner) is some(stored) and stored.read(reader)?.people.has(member) == true
 }
 
-fn State.admits(self, reader: Reader, period: Int, posted: Posted) -> Bool {
+fn State.admits(self, reader: Reader, period: Int, posted: Posted, now: Moment) -> Bool {
   stored = @books.get(reader.owner) else return false
   books = stored.read(reader) else return false
-  books.period_on(posted.entry.date) is some(dated)
-    and dated == period
-    and not books.is_closed(dated)
+  dated = books.period_on(posted.entry.date) else return false
+  if dated != period { return false }
+  if not books.is_closed(dated) { return true }
+
+  row = @corrections.get((reader.owner, posted.correction else return false)) else return false
+  correction = row.read(reader) else return false
+  pass = correction.pass() else return false
+  posted.by == correction.author and pass.refusal([posted.entry], now) is none
 }

@@ -3,9 +3,10 @@
 import time { Date }
 import ./books { Account, Period }
 import ./clients { Person }
-import ./corrections { Approval, Decline }
+import ./corrections { Approval, Decline, Grant }
 import ./figures { Figure, Formula, Revision }
 import ./journal { Entry, Line }
+import ./passes { Pass }
 
 // Ann owns the client "acme", and Bo keeps its books.
 fn acme() -> Client {
@@ -105,7 +106,7 @@ test "nothing is posted in a closed period, or by a stranger" {
 
   (period, date) = each((0, "2026-01-31"), (0, "2026-02-01"), (1, "2026-01-31"))
   expect broken_rule(with_acme(), "bo", state => add_entry(edit state, period, sale(date)))
-    == "nothing is posted in a closed period"
+    == "nothing is posted in a closed period without a pass"
 }
 
 test "an entry is never changed, and only an entry moves an account" {
@@ -178,4 +179,43 @@ test "a correction only moves forward, by others' own approvals" {
   }
 
   expect may_move("bo", drafted(), declined) and not may_move("bo", declined, drafted())
+}
+
+fn with_pass(pass: Pass) -> Correction {
+  Correction { ..approved_by("ann"), status: :issued(Grant { pass, cleared: Map() }) }
+}
+
+fn new_pass(at: Moment = Moment.epoch()) -> Pass { Pass(drafted().draft, at) }
+
+test "a pass needs an approval, and can't be widened, prolonged or opened again" {
+  issued = with_pass(new_pass())
+  expect may_move("bo", approved_by("ann"), issued)
+  expect not may_move("bo", drafted(), Correction { ..issued, approvals: [] })
+  expect not may_move("bo", issued, with_pass(new_pass(Moment.epoch() + 1m)))
+  expect not may_move("bo", issued, with_pass(Pass([sale("2026-01-30").entry], Moment.epoch())))
+  expect not may_move("bo", issued, approved_by("ann"))
+
+  var closed = new_pass()
+  closed.close("bo", Moment.epoch())
+  expect may_move("bo", issued, with_pass(closed)) and not may_move("bo", with_pass(closed), issued)
+}
+
+// Posts a sale under the pass, and charges the pass for the drafted one if `is_charged`.
+fn rule_broken_under(pass: Pass, date: Str, is_charged: Bool) -> Text {
+  var before = with_acme(), after = copy pass
+  put_correction(edit before, with_pass(pass))
+  if is_charged { after.admit(drafted().draft, pass.expires_at - 1m) }
+  broken_rule(before, "bo", state => {
+    put_correction(edit state, with_pass(after))
+    add_entry(edit state, 0, Posted { ..sale(date), correction: "c" })
+  })
+}
+
+test "an entry in a closed period fits an open pass, and is charged to it" {
+  no_pass = "nothing is posted in a closed period without a pass"
+  expect rule_broken_under(new_pass(), "2026-01-31", true) == ""
+  expect rule_broken_under(new_pass(), "2026-01-30", true) == no_pass
+  expect rule_broken_under(new_pass(Moment.epoch() - 1h), "2026-01-31", true) == no_pass
+  expect rule_broken_under(new_pass(), "2026-01-31", false)
+    == "a pass is charged for all that's posted under it"
 }

@@ -29,7 +29,7 @@ fn approve(caller: SignedIn<Text>, request: Request, client: Str, id: Str, seen:
 
     correction.approve(viewer.client, viewer.member, case.standing.books, case.found, tx.now)
     records.save_correction(edit state, viewer, id, correction)
-    http.json_of(200, drafts.pending_reply(viewer, id, correction, case))
+    http.json_of(200, drafts.pending_reply(viewer, id, correction, case, tx.now))
   })
 }
 
@@ -43,6 +43,6 @@ fn decline(caller: SignedIn<Text>, request: Request, client: Str, id: Str, why: 
     viewer.permit_author_or(:approve, correction)
     correction.decline(Decline { by: viewer.member, at: tx.now, reason: why.reason })
     records.save_correction(edit state, viewer, id, correction)
-    http.json_of(200, drafts.reply(state, viewer, id, correction))
+    http.json_of(200, drafts.reply(state, viewer, id, correction, tx.now))
   })
 }

@@ -1,16 +1,20 @@
 // The routes that submit and show corrections.
 import error
 import json { Json }
+import time { Date }
 import server/http { Created, Reply, Request, Response, SignedIn }
 import server/verbs { Verbs }
 import /src/access { Viewer }
-import /src/books { check_room }
+import /src/books { Code, check_room }
 import /src/clients { Role }
 import /src/corrections { Correction }
-import /src/journal { Batch, Entry, Memo }
+import /src/journal { Batch, Entry, Memo, Side }
 import /src/judging { Case }
+import /src/money { Money }
+import /src/passes { Ending, Pass, Slot }
 import /src/records
 import /src/state { State, database }
+import ./filings { Amendment }
 import ./paging { Paging }
 
 const max_corrections = 1_000_000
@@ -21,17 +25,42 @@ pub fn add_routes(edit router: http.Router<Text>) {
   router.read("GET /clients/:client/corrections/:id", show)
 }
 
-pub type Stage = pending | declined
+pub type Stage = pending | declined | open | closed
 
-fn stage(correction: Correction) -> Stage {
+fn stage(correction: Correction, now: Moment) -> Stage {
   match correction.status {
     :pending => :pending
     :declined(_) => :declined
+    :issued(grant) => if grant.pass.is_open(now) { :open } else { :closed }
   }
 }
 
 pub data ApprovalReply is Json { role: Role, by: Text, at: Moment }
 pub data DeclineReply is Json { by: Text, at: Moment, reason: Text }
+
+pub data AllowanceReply is Json { date: Date, account: Code, side: Side, limit: Money, used: Money }
+pub data EndReply is Json { how: Ending, at: Moment, by: Text? }
+
+pub data PassReply is Json {
+  allowances: List<AllowanceReply>,
+  total: Money,
+  spent: Money,
+  expires_at: Moment,
+  ended: EndReply?,
+}
+
+fn pass_reply(pass: Pass, now: Moment) -> PassReply {
+  PassReply {
+    allowances: pass.allowances.map(it => {
+      Slot { date, account, side } = it.slot
+      AllowanceReply { date, account, side, limit: it.limit, used: it.used }
+    }),
+    total: pass.total,
+    spent: pass.spent,
+    expires_at: pass.expires_at,
+    ended: pass.ending(now).map(it => EndReply { how: it.ending, at: it.at, by: it.by }),
+  }
+}
 
 // Each optional field is only there at some stages.
 pub data CorrectionReply is Json {
@@ -44,12 +73,14 @@ pub data CorrectionReply is Json {
   approvals: List<ApprovalReply>,
   waiting_for: List<Role>? = none,
   declined: DeclineReply? = none,
+  pass: PassReply? = none,
+  to_amend: List<Amendment>? = none,
 }
 
-fn common_reply(id: Str, correction: Correction) -> CorrectionReply {
+fn common_reply(id: Str, correction: Correction, now: Moment) -> CorrectionReply {
   CorrectionReply {
     id,
-    status: stage(correction),
+    status: stage(correction, now),
     author: correction.author,
     submitted_at: correction.submitted_at,
     reason: correction.reason,
@@ -67,17 +98,29 @@ pub fn pending_reply(
   id: Str,
   correction: Correction,
   case: Case,
+  now: Moment,
 ) -> CorrectionReply {
   waiting_for = correction.waiting_for(viewer.client, case.standing.books, case.found)
-  CorrectionReply { ..common_reply(id, correction), waiting_for }
+  CorrectionReply { ..common_reply(id, correction, now), waiting_for }
 }
 
-pub fn reply(state: State, viewer: Viewer, id: Str, correction: Correction) -> CorrectionReply {
+pub fn reply(
+  state: State,
+  viewer: Viewer,
+  id: Str,
+  correction: Correction,
+  now: Moment,
+) -> CorrectionReply {
   match correction.status {
-    :pending => pending_reply(viewer, id, correction, judging.judge(state, viewer, correction))
+    :pending => pending_reply(viewer, id, correction, judging.judge(state, viewer, correction), now)
     :declined(it) => CorrectionReply {
-      ..common_reply(id, correction),
+      ..common_reply(id, correction, now),
       declined: DeclineReply { by: it.by, at: it.at, reason: it.reason },
+    }
+    :issued(grant) => CorrectionReply {
+      ..common_reply(id, correction, now),
+      pass: pass_reply(grant.pass, now),
+      to_amend: if grant.pass.is_open(now) { none } else { filings.amendments(state, viewer) },
     }
   }
 }
@@ -102,14 +145,15 @@ fn submit(caller: SignedIn<Text>, request: Request, client: Str, new: Draft) -> 
     }
 
     records.save_correction(edit state, viewer, id, correction)
-    Created(reply(state, viewer, id, correction)).respond()
+    Created(reply(state, viewer, id, correction, tx.now)).respond()
   })
 }
 
 fn show(caller: SignedIn<Text>, request: Request, client: Str, id: Str) -> CorrectionReply {
+  now = Clock.now()
   database.read(request, state => {
     viewer = access.for_read(state, caller, client)
-    reply(state, viewer, id, records.correction(state, viewer, id))
+    reply(state, viewer, id, records.correction(state, viewer, id), now)
   })
 }
 
@@ -118,13 +162,14 @@ data CorrectionList is Json { corrections: List<Summary>, next: Text? }
 
 // The newest comes first.
 fn list(caller: SignedIn<Text>, request: Request, client: Str, wanted: Paging) -> CorrectionList {
+  now = Clock.now()
   database.read(request, state => {
     viewer = access.for_read(state, caller, client)
     rows = state.corrections.all().under(client).reversed()
     page = rows.page(wanted.from, wanted.limit, ((_, id), stored) => {
       correction = viewer.open(stored)
       Correction { author, submitted_at, reason, .. } = correction
-      Summary { id, status: stage(correction), author, submitted_at, reason }
+      Summary { id, status: stage(correction, now), author, submitted_at, reason }
     })
 
     CorrectionList { corrections: page.items, next: page.next }

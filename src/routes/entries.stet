@@ -25,11 +25,12 @@ data EntryReply is Json {
   lines: List<Line>,
   by: Text,
   at: Moment,
+  correction: Text?,
 }
 
 fn entry_reply(id: Str, posted: Posted) -> EntryReply {
   Entry { date, memo, lines } = posted.entry
-  EntryReply { id, date, memo, lines, by: posted.by, at: posted.at }
+  EntryReply { id, date, memo, lines, by: posted.by, at: posted.at, correction: posted.correction }
 }
 
 fn post(caller: SignedIn<Text>, request: Request, client: Str, entry: Entry) -> Response {

@@ -1,0 +1,59 @@
+// The routes that issue a pass, post entries under it, and close it.
+import json { Json }
+import server/http { Created, Reply, Request, Response, SignedIn }
+import server/verbs { Verbs }
+import /src/access
+import /src/journal { Batch, Posted }
+import /src/judging
+import /src/records
+import /src/state { database }
+import ./drafts
+
+pub fn add_routes(edit router: http.Router<Text>) {
+  router.write("POST /clients/:client/corrections/:id/pass", issue)
+  router.write("POST /clients/:client/corrections/:id/entries", post)
+  router.write("POST /clients/:client/corrections/:id/close", close)
+}
+
+// The draft is judged again here, since the books may have moved on since it was approved.
+fn issue(caller: SignedIn<Text>, request: Request, client: Str, id: Str) -> Response {
+  database.write(request, caller, (state, tx) => {
+    viewer = access.for_change(state, tx, client, :keep_books)
+    var correction = records.correction(state, viewer, id)
+    viewer.permit_author(correction)
+    case = judging.judge(state, viewer, correction)
+    correction.issue(viewer.client, case.standing.books, case.found, tx.now)
+    records.save_correction(edit state, viewer, id, correction)
+    Created(drafts.reply(state, viewer, id, correction, tx.now)).respond()
+  })
+}
+
+data Entries is Json { entries: Batch }
+
+fn post(caller: SignedIn<Text>, request: Request, client: Str, id: Str, new: Entries) -> Response {
+  database.write(request, caller, (state, tx) => {
+    viewer = access.for_change(state, tx, client, :keep_books)
+    var correction = records.correction(state, viewer, id)
+    viewer.permit_author(correction)
+    standing = records.standing(state, viewer)
+    correction.admit(new.entries, standing, tx.now)
+    records.save_correction(edit state, viewer, id, correction)
+    for entry in new.entries {
+      posted = Posted { entry, by: viewer.member, at: tx.now, correction: id }
+      records.post(edit state, viewer, standing.books, tx.new_id(), posted)
+    }
+
+    Created(drafts.reply(state, viewer, id, correction, tx.now)).respond()
+  })
+}
+
+fn close(caller: SignedIn<Text>, request: Request, client: Str, id: Str) -> Response {
+  database.write(request, caller, (state, tx) => {
+    viewer = access.for_change(state, tx, client, :take_part)
+    var correction = records.correction(state, viewer, id)
+    viewer.permit_author_or(:approve, correction)
+    correction.close(viewer.member, tx.now)
+    records.save_correction(edit state, viewer, id, correction)
+    http.json_of(200, drafts.reply(state, viewer, id, correction, tx.now))
+  })
+}
