@@ -135,6 +135,15 @@ pub fn Correction.pass(self) -> read Pass? {
   if @status is :issued(grant) { grant.pass } else { none }
 }
 
+// Lets the pass take part in effects that were approved for a later one.
+pub fn Correction.clear(edit self, approved: [Disturbance]) {
+  if edit @status is :issued(grant) {
+    for it in approved {
+      grant.cleared[it.id] = max(it.shift, grant.cleared.get(it.id) else 0)
+    }
+  }
+}
+
 // Part of a draft can do more than the whole would, as when a wrong entry is reversed and the right
 // one is never posted. So entries that fit the pass are traced too.
 pub fn Correction.admit(edit self, entries: [Entry], standing: Standing, now: Moment) {

@@ -1,4 +1,5 @@
 // These tests run the real server on a simulated network, disk and clock.
+import tasks
 import server/access_test { Customer }
 import server/request_search
 import server/scenarios { anonymous }
@@ -351,6 +352,82 @@ test "a correction that's undone leaves no report flagged" {
       draft = [entry("2026-01-10", debit, credit, "5")]
       expect filings_in(office.correct(office.reopen(draft), draft), "to_amend") == flagged
     }
+  })
+}
+
+test "two passes that are small apart need a director together, and go in either order" {
+  with_server(() => {
+    office = office_after_filing("ann")
+    drafts = [
+      [entry("2025-11-10", "rent", "cash", "6000")],
+      [entry("2025-12-10", "travel", "cash", "6000")],
+    ]
+    second = office.submit(drafts[1]).text_at("id")
+    expect office.approve(office.controller, second).json_at("waiting_for") == "[]"
+
+    first = office.reopen(drafts[0])
+    expect refusal(office.issue(second)) == "409 needs_approval"
+    expect office.waiting_for(second) == `["controller","director"]`
+    impact = office.impact(second)
+    expect filings_in(impact, "reports") == "dec/income"
+    expect impact.text_at("reports.0.combined_with.0") == first
+    expect impact.json_at("reports.0.figures.0")
+      == `{"figure":"profit","filed":100000.00,"now":100000.00,"after":94000.00,"combined":88000.00}`
+
+    for user in [office.controller, office.director] {
+      expect office.approve(user, second).status() == 200
+    }
+
+    expect office.issue(second).status() == 201
+    for at in each([0, 1], [1, 0]) {
+      expect office.correct([first, second][at], drafts[at]).status() == 201
+    }
+
+    expect office.get("/amendments").json_at("to_amend.1.differences.0.now") == "88000.00"
+  })
+}
+
+test "a pass counts toward a combined effect until it's closed, and what it posted counts after" {
+  with_server(() => {
+    office = office_after_filing("ann")
+    first = office.reopen([entry("2025-11-10", "cash", "iva_charged", "500")])
+    second = office.submit([entry("2025-12-10", "cash", "iva_charged", "500")]).text_at("id")
+    expect office.impact(second).json_at("reports.0.shift") == "300.00"
+
+    expect office.correct(first, [entry("2025-11-10", "cash", "iva_charged", "250")]).status()
+      == 201
+    expect office.impact(second).json_at("reports.0.shift") == "300.00"
+    expect office.close_pass(office.bookkeeper, first).status() == 200
+    expect office.impact(second).json_at("reports.0.shift") == "50.00"
+  })
+}
+
+test "of two passes asked for at once, the later is judged with the earlier" {
+  with_server(() => {
+    office = office_after_filing("ann")
+    ids = List.filled_by(
+      2,
+      _ => office.submit([entry("2026-01-10", "rent", "cash", "6000")]).text_at("id"),
+    )
+    for id in ids {
+      expect office.approve(office.controller, id).json_at("waiting_for") == "[]"
+    }
+
+    statuses = simulate(only: [], () => tasks.map_index(2, at => office.issue(ids[at]).status()))
+    expect statuses.sorted() == [201, 409]
+  })
+}
+
+test "a client has at most six passes open" {
+  with_server(() => {
+    office = office_after_filing("ann")
+    draft = [entry("2026-01-10", "rent", "travel", "1")]
+    ids = List.filled_by(6, _ => office.reopen(draft))
+    seventh = office.submit(draft).text_at("id")
+    expect office.approve(office.controller, seventh).status() == 200
+    expect refusal(office.issue(seventh)) == "409 over_quota"
+    expect office.correct(ids[0], draft).status() == 201
+    expect office.issue(seventh).status() == 201
   })
 }
 

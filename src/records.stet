@@ -7,6 +7,7 @@ import ./clients { Title }
 import ./corrections { Correction }
 import ./impact { Standing }
 import ./journal { Ledger, Movements, Posted }
+import ./passes { Pass }
 import ./reports { Filing, FilingId, Version }
 import ./state { State }
 
@@ -97,4 +98,16 @@ pub fn correction(state: State, viewer: Viewer, id: Str) -> Correction {
 
 pub fn save_correction(edit state: State, viewer: Viewer, id: Str, take changed: Correction) {
   state.corrections.put((viewer.client_id(), id), Private(viewer.client_id(), changed))
+}
+
+// Each open pass, with its correction's id.
+pub fn open_passes(state: State, viewer: Viewer, now: Moment) -> List<(Text, Pass)> {
+  var open = List<(Text, Pass)>()
+  for row in state.corrections.all_with_key(it => it.unclosed, viewer.client_id()) {
+    if viewer.open(row.value()).pass() is some(pass) and pass.is_open(now) {
+      open.push((row.key().1, pass))
+    }
+  }
+
+  open
 }

@@ -12,7 +12,10 @@ import ./reports { Version }
 pub type State {
   pub clients: store.Table<Text, Private<Client>, store.InMemory, ClientIndexes> = store.Table(),
   pub books: store.Table<Text, Private<Books>> = store.Table(),
-  pub corrections: store.Table<(Text, Text), Private<Correction>> = store.Table(),
+  pub corrections: store.Table<(
+    Text,
+    Text,
+  ), Private<Correction>, store.InMemory, CorrectionIndexes> = store.Table(),
 
   // These are keyed next by a period's position.
   pub entries: store.Table<(Text, Int, Text), Private<Posted>> = store.Table(),
@@ -30,6 +33,17 @@ pub data ClientIndexes { member: store.Index<Text> }
 pub ClientIndexes is store.Indexes<Text, Private<Client>> {
   fn add_keys(edit self, _id: Text, stored: Private<Client>) {
     for member in stored.read_for_index(@member).people.keys() { @member.add(member) }
+  }
+}
+
+// `unclosed` finds a client's passes whose end hasn't been recorded.
+pub data CorrectionIndexes { unclosed: store.Index<Text> }
+
+pub CorrectionIndexes is store.Indexes<(Text, Text), Private<Correction>> {
+  fn add_keys(edit self, key: (Text, Text), stored: Private<Correction>) {
+    if stored.read_for_index(@unclosed).pass() is some(pass) and pass.closure is none {
+      @unclosed.add(key.0)
+    }
   }
 }
 

@@ -22,7 +22,7 @@ fn approve(caller: SignedIn<Text>, request: Request, client: Str, id: Str, seen:
   database.write(request, caller, (state, tx) => {
     viewer = access.for_change(state, tx, client, :approve)
     var correction = records.correction(state, viewer, id)
-    case = judging.judge(state, viewer, correction)
+    case = judging.judge(state, viewer, correction, tx.now)
     if seen.stamp != corrections.stamp(case.found) {
       fail error.conflict("the impact has changed, so look at it again", code: "impact_changed")
     }

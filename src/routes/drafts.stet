@@ -112,7 +112,8 @@ pub fn reply(
   now: Moment,
 ) -> CorrectionReply {
   match correction.status {
-    :pending => pending_reply(viewer, id, correction, judging.judge(state, viewer, correction), now)
+    :pending =>
+      pending_reply(viewer, id, correction, judging.judge(state, viewer, correction, now), now)
     :declined(it) => CorrectionReply {
       ..common_reply(id, correction, now),
       declined: DeclineReply { by: it.by, at: it.at, reason: it.reason },

@@ -15,14 +15,12 @@ pub fn add_routes(edit router: http.Router<Text>) {
   router.write("POST /clients/:client/corrections/:id/close", close)
 }
 
-// The draft is judged again here, since the books may have moved on since it was approved.
 fn issue(caller: SignedIn<Text>, request: Request, client: Str, id: Str) -> Response {
   database.write(request, caller, (state, tx) => {
     viewer = access.for_change(state, tx, client, :keep_books)
     var correction = records.correction(state, viewer, id)
     viewer.permit_author(correction)
-    case = judging.judge(state, viewer, correction)
-    correction.issue(viewer.client, case.standing.books, case.found, tx.now)
+    judging.issue(edit state, viewer, edit correction, tx.now)
     records.save_correction(edit state, viewer, id, correction)
     Created(drafts.reply(state, viewer, id, correction, tx.now)).respond()
   })

@@ -57,12 +57,20 @@ fn period_changes(case: Case) -> List<PeriodChanges> {
   changed.filter(it => not it.balances.is_empty() or not it.figures.is_empty())
 }
 
-data FigureEffect is Json { figure: Code, filed: Amount, now: Amount, after: Amount }
+// `after` is for the draft alone, and `combined` for the draft and every open pass.
+data FigureEffect is Json {
+  figure: Code,
+  filed: Amount,
+  now: Amount,
+  after: Amount,
+  combined: Amount,
+}
 
 data ReportEffect is Json {
   report: Code,
   period: Code,
   shift: Money,
+  combined_with: List<Text>,
   approvers: List<Role>,
   figures: List<FigureEffect>,
 }
@@ -74,12 +82,14 @@ fn report_effect(case: Case, disturbance: Disturbance) -> ReportEffect {
     report: books.reports[disturbance.id.report].name,
     period: books.periods[period].name,
     shift: disturbance.shift,
+    combined_with: disturbance.combined_with.map(position => case.open_ids[position]),
     approvers: corrections.approvers(books, [disturbance]),
     figures: case.standing.filing(disturbance.id).figures.map(filed => FigureEffect {
       figure: books.figures[filed.figure].name,
       filed: filed.value,
       now: case.tried[0].before[period][filed.figure],
       after: case.tried[0].after[period][filed.figure],
+      combined: case.tried[case.tried.size - 1].after[period][filed.figure],
     }),
   }
 }
@@ -92,9 +102,10 @@ data Impact is Json {
 }
 
 fn show(caller: SignedIn<Text>, request: Request, client: Str, id: Str) -> Impact {
+  now = Clock.now()
   database.read(request, state => {
     viewer = access.for_read(state, caller, client)
-    case = judging.judge(state, viewer, records.correction(state, viewer, id))
+    case = judging.judge(state, viewer, records.correction(state, viewer, id), now)
     Impact {
       stamp: corrections.stamp(case.found),
       approvers: corrections.approvers(case.standing.books, case.found),
