@@ -173,6 +173,13 @@ pub fn Correction.close(edit self, member: Str, now: Moment) {
   @status = :issued(grant)
 }
 
+// The correction, with its pass closed if its time is up.
+pub fn Correction.expired(self, now: Moment) -> Correction {
+  var later = copy self
+  if edit later.status is :issued(grant) { grant.pass.record_ending(now) }
+  later
+}
+
 fn no_pass() -> error.Error {
   error.conflict("that correction has no pass", code: "no_pass")
 }

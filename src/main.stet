@@ -11,6 +11,7 @@ import server/members
 import server/private_rows
 import server/saved_state
 import ./access
+import ./expiry
 import ./routes/deciding
 import ./routes/drafts
 import ./routes/entries
@@ -24,7 +25,7 @@ import ./routes/tracing
 import ./state { database }
 
 // Only these functions can look inside a client's rows.
-claim never uses private_rows.read_as except [access.admit, state.State.rules]
+claim never uses private_rows.read_as except [access.admit, expiry.expire, state.State.rules]
 
 fn add_routes(edit router: http.Router<Text>) {
   sign_in.add_routes(edit router)
@@ -37,6 +38,7 @@ fn add_routes(edit router: http.Router<Text>) {
   tracing.add_routes(edit router)
   deciding.add_routes(edit router)
   reopening.add_routes(edit router)
+  expiry.add_job(edit router)
   router.health("/healthz", () => true)
 }
 

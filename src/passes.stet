@@ -178,6 +178,8 @@ pub fn Pass.close(edit self, member: Str, now: Moment) {
   @closure = Closure { ending: :closed, at: now, by: member }
 }
 
+pub fn Pass.record_ending(edit self, now: Moment) { @closure = @ending(now) }
+
 // What the pass may still post.
 pub fn Pass.remaining(self, books: Books) -> List<Posting> {
   @allowances.map(

@@ -37,12 +37,13 @@ pub ClientIndexes is store.Indexes<Text, Private<Client>> {
 }
 
 // `unclosed` finds a client's passes whose end hasn't been recorded.
-pub data CorrectionIndexes { unclosed: store.Index<Text> }
+pub data CorrectionIndexes { unclosed: store.Index<Text>, expires: store.Due }
 
 pub CorrectionIndexes is store.Indexes<(Text, Text), Private<Correction>> {
   fn add_keys(edit self, key: (Text, Text), stored: Private<Correction>) {
     if stored.read_for_index(@unclosed).pass() is some(pass) and pass.closure is none {
       @unclosed.add(key.0)
+      @expires.add(pass.expires_at)
     }
   }
 }
@@ -82,10 +83,10 @@ pub State is saved_state.Stored {
         before.filings,
         ((id, _, _), _, _) => after.employs(private_rows.read_as(id), tx.user_id),
       )
-      and submitted.all_changes(
-        before.corrections,
-        ((id, _), _, _) => after.employs(private_rows.read_as(id), tx.user_id),
-      )
+      and submitted.all_changes(before.corrections, ((id, _), was, now) => {
+        reader = private_rows.read_as(id)
+        after.employs(reader, tx.user_id) or is_expiry(was?.read(reader), now?.read(reader), tx.now)
+      })
 
     tx.guard_rule("only a client's people change its books", by_staff)
 
@@ -150,6 +151,11 @@ pub State is saved_state.Stored {
 
 fn State.employs(self, reader: Reader, member: Str) -> Bool {
   @clients.get(reader.owner) is some(stored) and stored.read(reader)?.people.has(member) == true
+}
+
+// This is the one change that's made for nobody.
+fn is_expiry(was: read Correction?, now: read Correction?, time: Moment) -> Bool {
+  was is some(earlier) and now is some(later) and later == earlier.expired(time)
 }
 
 fn State.admits(self, reader: Reader, period: Int, posted: Posted, now: Moment) -> Bool {

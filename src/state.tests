@@ -219,3 +219,12 @@ test "an entry in a closed period fits an open pass, and is charged to it" {
   expect rule_broken_under(new_pass(), "2026-01-31", false)
     == "a pass is charged for all that's posted under it"
 }
+
+test "a change that's made for nobody can only record an expiry" {
+  late = with_pass(new_pass(Moment.epoch() - 1h))
+  expect may_move("", late, late.expired(Moment.epoch()))
+
+  in_time = with_pass(new_pass())
+  expect not may_move("", in_time, in_time.expired(Moment.epoch() + 1h))
+  expect not may_move("", approved_by("ann"), in_time)
+}

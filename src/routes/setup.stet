@@ -7,6 +7,7 @@ import server/verbs { Verbs }
 import /src/access
 import /src/books { Account, Books, Code, Period }
 import /src/figures
+import /src/passes { Pass }
 import /src/records
 import /src/state { database }
 
@@ -48,7 +49,7 @@ fn add_periods(caller: SignedIn<Text>, request: Request, client: Str, new: NewPe
   })
 }
 
-type PeriodStatus = open | closed
+type PeriodStatus = open | closed | reopened
 
 data PeriodReply is Json {
   name: Code,
@@ -58,18 +59,30 @@ data PeriodReply is Json {
   status: PeriodStatus,
 }
 
-fn period_reply(books: Books, at: Size) -> PeriodReply {
+// `passes` are those that are open.
+fn period_reply(books: Books, at: Size, passes: [Pass]) -> PeriodReply {
   Period { name, first_day, last_day, opens } = books.periods[at]
-  status: PeriodStatus = if books.is_closed(at) { :closed } else { :open }
+  has_pass = passes.any(pass => pass.allowances.any(it => first_day <= it.slot.date <= last_day))
+  status: PeriodStatus = if has_pass {
+    :reopened
+  } else if books.is_closed(at) {
+    :closed
+  } else {
+    :open
+  }
+
   PeriodReply { name, first_day, last_day, opens, status }
 }
 
 data PeriodList is Json { periods: List<PeriodReply> }
 
 fn list_periods(caller: SignedIn<Text>, request: Request, client: Str) -> PeriodList {
+  now = Clock.now()
   database.read(request, state => {
-    books = records.books(state, access.for_read(state, caller, client))
-    PeriodList { periods: List.filled_by(books.periods.size, at => period_reply(books, at)) }
+    viewer = access.for_read(state, caller, client)
+    books = records.books(state, viewer)
+    open = records.open_passes(state, viewer, now).map(((_, pass)) => pass)
+    PeriodList { periods: List.filled_by(books.periods.size, at => period_reply(books, at, open)) }
   })
 }
 
@@ -81,6 +94,6 @@ fn close_period(caller: SignedIn<Text>, request: Request, client: Str, period: S
     books.close(at, time.date(tx.now))
     figures.check_closed(books, records.ledger(state, viewer, books))
     records.save_books(edit state, viewer, books)
-    http.json_of(200, period_reply(books, at))
+    http.json_of(200, period_reply(books, at, []))
   })
 }
