@@ -1,0 +1,124 @@
+// The rules that every change to the stored data has to pass. The routes refuse these things
+// themselves, so this is for the day that one of them has a bug.
+import server/private_rows { Private }
+import server/saved_state { Tx }
+import ./journal { Posted }
+import ./state { State }
+
+pub fn guard(before: State, after: State, edit tx: Tx) {
+  // A new table won't compile until it's listed here.
+  State { clients: _, books: _, corrections: _, entries, movements: _, filings: _, superseded: _ } =
+    after
+
+  tx.guard_rule("only an owner changes a client", by_owner(before, after, tx))
+  tx.guard_rule("only a client's people change its books", by_its_people(before, after, tx))
+  tx.guard_rule(
+    "definitions are kept, and closed periods stay closed",
+    books_only_grow(before, after),
+  )
+  tx.guard_rule("an entry is never changed", entries.all_old_rows(before.entries, _ => false))
+  tx.guard_rule("only an entry moves an account", moved_by_entries(before, after))
+  tx.guard_rule("nothing is posted in a closed period without a pass", admitted(before, after, tx))
+  tx.guard_rule("a pass is charged for all that's posted under it", charged(before, after))
+  tx.guard_rule("a filed version is never lost", versions_kept(before, after))
+  tx.guard_rule(
+    "a correction only moves forward, by others' own approvals",
+    in_order(before, after, tx),
+  )
+}
+
+// The rules read every client's rows. main.stet claims that no route can reach this.
+fn inside<T>(stored: Private<T>) -> read T {
+  stored.read(private_rows.read_as(stored.owner)) else panic("a row's owner can read it")
+}
+
+fn by_owner(before: State, after: State, tx: Tx) -> Bool {
+  after.clients.all_changes(before.clients, (_, was, now) => {
+    (was else now) is some(stored) and inside(stored).has_role(tx.user_id, :owner)
+  })
+}
+
+fn by_its_people(before: State, after: State, tx: Tx) -> Bool {
+  after.books.all_changes(before.books, (id, _, _) => works_at(after, tx, id))
+    and after.entries.all_changes(before.entries, (key, _, _) => works_at(after, tx, key.0))
+    and after.movements.all_changes(before.movements, (key, _, _) => works_at(after, tx, key.0))
+    and after.filings.all_changes(before.filings, (key, _, _) => works_at(after, tx, key.0))
+    and after.superseded.all_changes(before.superseded, (key, _, _) => works_at(after, tx, key.0))
+    and after.corrections.all_changes(before.corrections, (key, was, now) => {
+      // An expiry is the one change that's made for nobody.
+      works_at(after, tx, key.0)
+        or (was is some(earlier)
+          and now is some(later)
+          and inside(later) == inside(earlier).expired(tx.now))
+    })
+}
+
+fn works_at(state: State, tx: Tx, client: Str) -> Bool {
+  state.clients.get(client) is some(stored) and inside(stored).people.has(tx.user_id)
+}
+
+fn books_only_grow(before: State, after: State) -> Bool {
+  after.books.all_changes(before.books, (_, was, now) => {
+    later = now else return false
+    earlier = was else return true
+    inside(later).extends(inside(earlier))
+  })
+}
+
+fn moved_by_entries(before: State, after: State) -> Bool {
+  after.movements.all_changes(before.movements, (period, _, _) => {
+    after.entries.count_under(period) > before.entries.count_under(period)
+  })
+}
+
+fn admitted(before: State, after: State, tx: Tx) -> Bool {
+  after.entries.all_changes(before.entries, ((client, period, _), _, now) => {
+    now is some(stored) and admits(before, client, period, inside(stored), tx.now)
+  })
+}
+
+fn admits(state: State, client: Str, period: Int, posted: Posted, now: Moment) -> Bool {
+  stored_books = state.books.get(client) else return false
+  defined = inside(stored_books)
+  dated = defined.period_on(posted.entry.date) else return false
+  if dated != period { return false }
+  if not defined.is_closed(dated) { return true }
+
+  id = posted.correction else return false
+  stored = state.corrections.get((client, id)) else return false
+  pass = inside(stored).pass() else return false
+  posted.by == inside(stored).author and pass.refusal([posted.entry], now) is none
+}
+
+fn charged(before: State, after: State) -> Bool {
+  after.entries.totals_match(
+    before.entries,
+    key: stored => (stored.owner, inside(stored).correction else ""),
+    amount: stored => cents_under_a_pass(inside(stored)),
+    totals: after.corrections,
+    totals_before: before.corrections,
+    total: stored => inside(stored).pass()?.spent.units else 0,
+  )
+}
+
+fn cents_under_a_pass(posted: Posted) -> Int {
+  if posted.correction is none { 0 } else { journal.total(posted.entry.lines, :debit).units }
+}
+
+fn versions_kept(before: State, after: State) -> Bool {
+  after.superseded.all_old_rows(before.superseded, _ => false)
+    and after.filings.all_changes(before.filings, ((client, period, report), was, now) => {
+      replaced = was else return true
+      now is not none
+        and after.superseded.get((client, period, report, inside(replaced).number)) == was
+    })
+}
+
+fn in_order(before: State, after: State, tx: Tx) -> Bool {
+  after.corrections.all_changes(before.corrections, (_, was, now) => {
+    stored = now else return false
+    later = inside(stored)
+    if was is some(earlier) { return later.follows(inside(earlier), tx.user_id) }
+    later.author == tx.user_id and later.status is :pending and later.approvals.is_empty()
+  })
+}
