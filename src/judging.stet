@@ -1,45 +1,95 @@
-// Judges a stored correction against the client's books and open passes as they are now.
+// Judges a draft against the client's books and open passes as they are now.
 import error
+import server/http { Request, SignedIn }
 import ./access { Viewer }
 import ./corrections { Correction }
 import ./impact { Disturbance, Outcome, Standing, max_open_passes }
-import ./journal { Posting }
+import ./journal { Batch, Posting }
 import ./records
-import ./state { State }
+import ./state { State, database }
 
-// `open_ids` has the corrections whose passes are open, in the order that `combined_with` counts.
-pub data Case {
+// `passes` has what each open pass may still post, and `open_ids` has their corrections' ids.
+pub data Facts {
   standing: Standing,
   draft: List<Posting>,
+  passes: List<List<Posting>>,
   open_ids: List<Text>,
-  tried: List<Outcome>,
-  found: List<Disturbance>,
 }
 
-// Fails unless the correction is pending.
-pub fn judge(state: State, viewer: Viewer, correction: Correction, now: Moment) -> Case {
-  correction.check_pending()
+pub fn facts(state: State, viewer: Viewer, draft: Batch, now: Moment) -> Facts {
   standing = records.standing(state, viewer)
-  draft = journal.postings(standing.books, correction.draft)
   open = records.open_passes(state, viewer, now)
-  tried = impact.outcomes(standing, draft, open.map(((_, pass)) => pass.remaining(standing.books)))
-  found = impact.disturbances(standing.filings, tried)
-  Case { standing, draft, open_ids: open.map(((id, _)) => id), tried, found }
+  Facts {
+    draft: journal.postings(standing.books, draft),
+    passes: open.map(((_, pass)) => pass.remaining(standing.books)),
+    open_ids: open.map(((id, _)) => id),
+    standing,
+  }
+}
+
+pub fn Facts.outcomes(self) -> List<Outcome> { impact.outcomes(@standing, @draft, @passes) }
+
+// Entries in open periods can't reach a filed report, so they're left out.
+fn Facts.are_judged_as(self, other: Facts) -> Bool {
+  closed = @standing.books.closed
+  @draft == other.draft
+    and @passes == other.passes
+    and @standing.books == other.standing.books
+    and @standing.filings == other.standing.filings
+    and @standing.ledger.periods[..closed] == other.standing.ledger.periods[..closed]
+}
+
+pub data Case { facts: Facts, found: List<Disturbance> }
+
+// Uses the answer in `prepared` if nothing that it depends on has changed.
+pub fn judge(state: State, viewer: Viewer, draft: Batch, now: Moment, prepared: Case?) -> Case {
+  current = facts(state, viewer, draft, now)
+  if prepared is some(earlier) and current.are_judged_as(earlier.facts) {
+    return Case { facts: current, found: earlier.found }
+  }
+
+  Case { found: impact.disturbances(current.standing.filings, current.outcomes()), facts: current }
+}
+
+// Judging the largest books takes most of a second, and every other client's writes would wait for
+// a change that did it. So a route that writes calls this first, and passes the result to `judge`.
+pub fn prepare(
+  request: Request,
+  caller: SignedIn<Text>,
+  client: Str,
+  find_draft: fn(State, Viewer) -> Batch fails error.Error,
+) -> Case? {
+  now = Clock.now()
+  database.read(request, state => {
+    viewer = access.for_read(state, caller, client)
+    some(judge(state, viewer, find_draft(state, viewer), now, none))
+  }) catch failure {
+    // A refusal is left to the change, which may be a repeat of one that succeeded.
+    if failure.status is 404 | 409 | 422 { return none }
+    fail failure
+  }
 }
 
 // The draft is judged again here, since the books may have moved on since it was approved.
-pub fn issue(edit state: State, viewer: Viewer, edit correction: Correction, now: Moment) {
-  case = judge(state, viewer, correction, now)
+pub fn issue(
+  edit state: State,
+  viewer: Viewer,
+  edit correction: Correction,
+  now: Moment,
+  prepared: Case?,
+) {
+  correction.check_pending()
+  case = judge(state, viewer, correction.draft, now, prepared)
 
   // A pass that has expired keeps its place until that's recorded, in case the clock is set back.
   if state.corrections.count_by(it => it.unclosed, viewer.client_id()) >= max_open_passes {
     fail error.conflict("a client may have {max_open_passes} passes open", code: "over_quota")
   }
 
-  correction.issue(viewer.client, case.standing.books, case.found, now)
+  correction.issue(viewer.client, case.facts.standing.books, case.found, now)
 
   // The combined effect has now been approved, so the passes may be used in any order.
-  for position, id in case.open_ids {
+  for position, id in case.facts.open_ids {
     var other = records.correction(state, viewer, id)
     other.clear(case.found.filter(it => it.combined_with.has(position)))
     records.save_correction(edit state, viewer, id, other)

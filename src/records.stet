@@ -6,7 +6,7 @@ import ./books { Books, check_room }
 import ./clients { Title }
 import ./corrections { Correction }
 import ./impact { Standing }
-import ./journal { Ledger, Movements, Posted }
+import ./journal { Batch, Ledger, Movements, Posted }
 import ./passes { Pass }
 import ./reports { Filing, FilingId, Version }
 import ./state { State }
@@ -110,4 +110,10 @@ pub fn open_passes(state: State, viewer: Viewer, now: Moment) -> List<(Text, Pas
   }
 
   open
+}
+
+pub fn pending_draft(state: State, viewer: Viewer, id: Str) -> Batch {
+  found = correction(state, viewer, id)
+  found.check_pending()
+  found.draft
 }

@@ -19,15 +19,22 @@ pub fn add_routes(edit router: http.Router<Text>) {
 data Seen is Json { stamp: Text }
 
 fn approve(caller: SignedIn<Text>, request: Request, client: Str, id: Str, seen: Seen) -> Response {
+  prepared = judging.prepare(
+    request,
+    caller,
+    client,
+    (state, viewer) => records.pending_draft(state, viewer, id),
+  )
   database.write(request, caller, (state, tx) => {
     viewer = access.for_change(state, tx, client, :approve)
     var correction = records.correction(state, viewer, id)
-    case = judging.judge(state, viewer, correction, tx.now)
+    correction.check_pending()
+    case = judging.judge(state, viewer, correction.draft, tx.now, prepared)
     if seen.stamp != corrections.stamp(case.found) {
       fail error.conflict("the impact has changed, so look at it again", code: "impact_changed")
     }
 
-    correction.approve(viewer.client, viewer.member, case.standing.books, case.found, tx.now)
+    correction.approve(viewer.client, viewer.member, case.facts.standing.books, case.found, tx.now)
     records.save_correction(edit state, viewer, id, correction)
     http.json_of(200, drafts.pending_reply(viewer, id, correction, case, tx.now))
   })

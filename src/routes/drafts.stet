@@ -100,7 +100,7 @@ pub fn pending_reply(
   case: Case,
   now: Moment,
 ) -> CorrectionReply {
-  waiting_for = correction.waiting_for(viewer.client, case.standing.books, case.found)
+  waiting_for = correction.waiting_for(viewer.client, case.facts.standing.books, case.found)
   CorrectionReply { ..common_reply(id, correction, now), waiting_for }
 }
 
@@ -112,8 +112,10 @@ pub fn reply(
   now: Moment,
 ) -> CorrectionReply {
   match correction.status {
-    :pending =>
-      pending_reply(viewer, id, correction, judging.judge(state, viewer, correction, now), now)
+    :pending => {
+      case = judging.judge(state, viewer, correction.draft, now, none)
+      pending_reply(viewer, id, correction, case, now)
+    }
     :declined(it) => CorrectionReply {
       ..common_reply(id, correction, now),
       declined: DeclineReply { by: it.by, at: it.at, reason: it.reason },
@@ -129,6 +131,7 @@ pub fn reply(
 data Draft is Json { reason: Memo, entries: Batch }
 
 fn submit(caller: SignedIn<Text>, request: Request, client: Str, new: Draft) -> Response {
+  prepared = judging.prepare(request, caller, client, (_, _) => new.entries)
   database.write(request, caller, (state, tx) => {
     viewer = access.for_change(state, tx, client, :keep_books)
     check_room(state.corrections.count_under(client), max_corrections)
@@ -146,7 +149,8 @@ fn submit(caller: SignedIn<Text>, request: Request, client: Str, new: Draft) -> 
     }
 
     records.save_correction(edit state, viewer, id, correction)
-    Created(reply(state, viewer, id, correction, tx.now)).respond()
+    case = judging.judge(state, viewer, correction.draft, tx.now, prepared)
+    Created(pending_reply(viewer, id, correction, case, tx.now)).respond()
   })
 }
 

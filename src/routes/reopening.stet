@@ -16,11 +16,17 @@ pub fn add_routes(edit router: http.Router<Text>) {
 }
 
 fn issue(caller: SignedIn<Text>, request: Request, client: Str, id: Str) -> Response {
+  prepared = judging.prepare(
+    request,
+    caller,
+    client,
+    (state, viewer) => records.pending_draft(state, viewer, id),
+  )
   database.write(request, caller, (state, tx) => {
     viewer = access.for_change(state, tx, client, :keep_books)
     var correction = records.correction(state, viewer, id)
     viewer.permit_author(correction)
-    judging.issue(edit state, viewer, edit correction, tx.now)
+    judging.issue(edit state, viewer, edit correction, tx.now, prepared)
     records.save_correction(edit state, viewer, id, correction)
     Created(drafts.reply(state, viewer, id, correction, tx.now)).respond()
   })

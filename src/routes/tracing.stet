@@ -7,8 +7,8 @@ import /src/books { Code }
 import /src/clients { Role }
 import /src/corrections
 import /src/figures { Calculator }
-import /src/impact { Disturbance }
-import /src/judging { Case }
+import /src/impact { Disturbance, Outcome }
+import /src/judging { Facts }
 import /src/money { Amount, Money }
 import /src/records
 import /src/state { database }
@@ -22,16 +22,16 @@ data Change is Json { name: Code, now: Money, after: Money }
 // What the draft alone would change in one period, whether that's closed or open.
 data PeriodChanges is Json { period: Code, balances: List<Change>, figures: List<Change> }
 
-fn period_changes(case: Case) -> List<PeriodChanges> {
-  books = case.standing.books
-  ledger = case.standing.ledger
+fn period_changes(facts: Facts) -> List<PeriodChanges> {
+  books = facts.standing.books
+  ledger = facts.standing.ledger
   var corrected = copy ledger
-  corrected.post(case.draft)
+  corrected.post(facts.draft)
 
   calculator = Calculator(books)
   figures_now = calculator.values(ledger, books.periods.size)
   figures_after = calculator.values(corrected, books.periods.size)
-  accounts = Set.of(case.draft.map(posting => posting.account)).keys().sorted()
+  accounts = Set.of(facts.draft.map(posting => posting.account)).keys().sorted()
 
   var changed = List<PeriodChanges>()
   for at, period in books.periods {
@@ -75,21 +75,21 @@ data ReportEffect is Json {
   figures: List<FigureEffect>,
 }
 
-fn report_effect(case: Case, disturbance: Disturbance) -> ReportEffect {
-  books = case.standing.books
+fn report_effect(facts: Facts, tried: [Outcome], disturbance: Disturbance) -> ReportEffect {
+  books = facts.standing.books
   period = disturbance.id.period
   ReportEffect {
     report: books.reports[disturbance.id.report].name,
     period: books.periods[period].name,
     shift: disturbance.shift,
-    combined_with: disturbance.combined_with.map(position => case.open_ids[position]),
+    combined_with: disturbance.combined_with.map(position => facts.open_ids[position]),
     approvers: corrections.approvers(books, [disturbance]),
-    figures: case.standing.filing(disturbance.id).figures.map(filed => FigureEffect {
+    figures: facts.standing.filing(disturbance.id).figures.map(filed => FigureEffect {
       figure: books.figures[filed.figure].name,
       filed: filed.value,
-      now: case.tried[0].before[period][filed.figure],
-      after: case.tried[0].after[period][filed.figure],
-      combined: case.tried[case.tried.size - 1].after[period][filed.figure],
+      now: tried[0].before[period][filed.figure],
+      after: tried[0].after[period][filed.figure],
+      combined: tried[tried.size - 1].after[period][filed.figure],
     }),
   }
 }
@@ -105,12 +105,14 @@ fn show(caller: SignedIn<Text>, request: Request, client: Str, id: Str) -> Impac
   now = Clock.now()
   database.read(request, state => {
     viewer = access.for_read(state, caller, client)
-    case = judging.judge(state, viewer, records.correction(state, viewer, id), now)
+    facts = judging.facts(state, viewer, records.pending_draft(state, viewer, id), now)
+    tried = facts.outcomes()
+    found = impact.disturbances(facts.standing.filings, tried)
     Impact {
-      stamp: corrections.stamp(case.found),
-      approvers: corrections.approvers(case.standing.books, case.found),
-      reports: case.found.map(disturbance => report_effect(case, disturbance)),
-      periods: period_changes(case),
+      stamp: corrections.stamp(found),
+      approvers: corrections.approvers(facts.standing.books, found),
+      reports: found.map(disturbance => report_effect(facts, tried, disturbance)),
+      periods: period_changes(facts),
     }
   })
 }

@@ -1,0 +1,123 @@
+#!/usr/bin/env python3
+"""Runs the built server with the largest books that the quotas allow, then kills and restarts it.
+
+To save time, it files reports only for every twelfth period. slow/largest.sh files them all.
+"""
+import calendar
+import http.client
+import json
+import os
+import subprocess
+import time
+
+ACCOUNTS, PERIODS, FIGURES, TERMS, REPORTS, PER_REPORT, LINES, PASSES = 2000, 360, 200, 10, 32, 32, 200, 6
+FILE_EVERY = int(os.environ.get("FILE_EVERY", 12))
+FILINGS = PERIODS // FILE_EVERY * REPORTS
+slowest = {}
+
+
+def start():
+    server = subprocess.Popen([os.environ["PROGRAM"]], stdout=subprocess.PIPE, stderr=open("log", "a"))
+    assert server.stdout.readline(), "the server didn't start"
+    return server, http.client.HTTPConnection("127.0.0.1", int(os.environ["PORT"]))
+
+
+def call(label, user, method, path, body=None):
+    headers = {"content-type": "application/json"}
+    if user:
+        headers["authorization"] = "Bearer " + user["token"]
+    began = time.monotonic()
+    connection.request(method, path, None if body is None else json.dumps(body), headers)
+    response = connection.getresponse()
+    text = response.read()
+    slowest[label] = max(slowest.get(label, (0, 0)), (time.monotonic() - began, len(text)))
+    assert response.status in (200, 201), (label, response.status, text[:300])
+    return json.loads(text)
+
+
+def period(at):
+    year, month = 1996 + at // 12, at % 12 + 1
+    name = f"{year}-{month:02}"
+    return {"name": name, "first_day": name + "-01", "last_day": f"{name}-{calendar.monthrange(year, month)[1]}"}
+
+
+# Every figure reads the balance of an account that the draft debits, so every filing is disturbed.
+def figure(at):
+    terms = [{"kind": "balance", "of": f"a{(at + term) % 100}"} for term in range(TERMS - 1)]
+    return {"name": f"f{at}", "formula": {"terms": terms + [{"kind": "previous", "of": f"f{at}", "times": 0.5}]}}
+
+
+def entry(date):
+    debits = [{"account": f"a{at}", "side": "debit", "amount": 1} for at in range(LINES // 2)]
+    credits = [{"account": f"a{ACCOUNTS - 1 - at}", "side": "credit", "amount": 1} for at in range(LINES // 2)]
+    return {"date": date, "memo": "m" * 1000, "lines": debits + credits}
+
+
+def set_up():
+    call("accounts", ann, "POST", client + "/accounts",
+         {"accounts": [{"code": f"a{at}", "name": "n" * 200} for at in range(ACCOUNTS)]})
+    periods = [period(at) for at in range(PERIODS)]
+    call("periods", ann, "POST", client + "/periods", {"periods": periods})
+    call("figures", ann, "POST", client + "/figures", {"figures": [figure(at) for at in range(FIGURES)]})
+    reports = {f"r{at}": [f"f{(at * 6 + n) % FIGURES}" for n in range(PER_REPORT)] for at in range(REPORTS)}
+    for name, figures in reports.items():
+        call("report", ann, "POST", client + "/reports",
+             {"name": name, "figures": figures, "approvals": [{"role": "director", "from": 1}] * 8})
+
+    for number, each in enumerate(periods, 1):
+        path = f"{client}/periods/{each['name']}"
+        call("entry", bo, "POST", client + "/entries", entry(each["first_day"]))
+        call("close period", ann, "POST", path + "/close")
+        if number % FILE_EVERY:
+            continue
+        values = call("values", ann, "GET", path + "/figures")["figures"]
+        for name, figures in reports.items():
+            call("file", ann, "POST", f"{path}/filings/{name}",
+                 {"receipt": "r", "figures": {figure: values[figure] for figure in figures}})
+
+    for rest in ["accounts", "periods", "figures", "reports"]:
+        call("list " + rest, bo, "GET", f"{client}/{rest}")
+    for rest in ["balances", "entries", "filings"]:
+        call("list " + rest, bo, "GET", f"{path}/{rest}")
+    assert call("amendments", bo, "GET", client + "/amendments")["to_amend"] == []
+
+
+def approved_draft():
+    path = client + "/corrections/" + call("submit", bo, "POST", client + "/corrections", {"reason": "r", **draft})["id"]
+    impact = call("impact", ann, "GET", path + "/impact")
+    assert len(impact["reports"]) == FILINGS
+    assert call("approve", ann, "POST", path + "/approve", {"stamp": impact["stamp"]})["waiting_for"] == []
+    return path
+
+
+server, connection = start()
+try:
+    ann, bo = (call("join", None, "POST", "/join", {"name": name, "password": "a long password"}) for name in ["ann", "bob"])
+    client = "/clients/" + call("client", ann, "POST", "/clients", {"name": "Big", "country": "brazil"})["id"]
+    call("roles", ann, "PUT", f"{client}/people/{ann['id']}", {"roles": ["owner", "controller", "director"]})
+    call("roles", ann, "PUT", f"{client}/people/{bo['id']}", {"roles": ["bookkeeper"]})
+    set_up()
+
+    draft = {"entries": [entry("1996-01-15")]}
+    passes = []
+    for _ in range(PASSES):
+        passes.append(approved_draft())
+        call("issue", bo, "POST", passes[-1] + "/pass")
+    approved_draft()  # This one is judged with every combination of the six.
+
+    done = call("post", bo, "POST", passes[0] + "/entries", draft)
+    assert len(done["to_amend"]) == FILINGS
+    call("close pass", bo, "POST", passes[1] + "/close")
+    call("list corrections", bo, "GET", client + "/corrections")
+
+    server.kill()
+    server.wait()
+    server, connection = start()
+    assert call("amendments", bo, "GET", client + "/amendments")["to_amend"] == done["to_amend"]
+    assert call("show", bo, "GET", passes[2])["status"] == "open"
+    server.terminate()
+    assert server.wait(30) == 0
+finally:
+    server.kill()
+    for label, (seconds, size) in slowest.items():
+        print(f"{label:18} {seconds:6.3f} s {size:>10} bytes")
