@@ -1,4 +1,4 @@
-import ./model { Head, Move, expected, postings, standing_after }
+import ./model { Head, Model, Move, expected, postings, standing_after }
 import ./reports
 
 fn judged(standing: Standing, draft: [Move], passes: [List<Move>]) -> List<Disturbance> {
@@ -58,23 +58,8 @@ test "a draft's disturbances agree with a plain model" (
   draft: Few,
   passes: Passes,
 ) {
-  var worlds: List<List<Move>> = [filed + since]
-  for pass in passes { worlds += worlds.map(world => world + pass) }
-
-  var wanted = List<(Int, Int, Money)>()
-  for key, as_filed in expected(filed) {
-    if worlds.all(world => expected(world)[key] == expected(world + draft)[key]) { continue }
-    var furthest = 0
-    for world in worlds {
-      for at, value in expected(world + draft)[key] {
-        today = expected(filed + since)[key][at]
-        furthest = max(furthest, max((value - as_filed[at]).abs(), (value - today).abs()))
-      }
-    }
-
-    wanted.push((key.0, key.1, Money(furthest)))
-  }
-
+  plain = Model { posted: filed + since, filed: expected(filed), open: passes }
+  wanted = plain.shifts(draft).map((key, pesos) => (key.0, key.1, Money(pesos)))
   found = judged(standing_after(filed, since), draft, passes)
   expect found.map(it => (Int(it.id.period), Int(it.id.report), it.shift)) == wanted
 }

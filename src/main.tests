@@ -1,9 +1,14 @@
 // These tests run the real server on a simulated network, disk and clock.
+import json
 import tasks
 import server/access_test { Customer }
 import server/request_search
-import server/scenarios { anonymous, kill, move_clock, start, wait }
-import ./office { batch, entry, filings_in, office_after_filing, open_office, refusal, sign_up }
+import server/scenarios { Reply, anonymous, kill, move_clock, start, wait }
+import ./model { Model, Move }
+import ./office {
+  Office, staffed_office, batch, entry, filings_in, office_after_filing, open_office, refusal,
+  sign_up,
+}
 
 with scenarios
 
@@ -478,6 +483,147 @@ test "passes that have expired make room for others" {
   })
 }
 
+test "two requests that each fit a pass can't both use what's left of it" {
+  with_server(() => {
+    office = office_after_filing("ann")
+    id = office.reopen([entry("2026-01-10", "rent", "cash", "100")])
+    part = [entry("2026-01-10", "rent", "cash", "60")]
+    statuses = simulate(only: [], () => tasks.map_index(2, _ => office.correct(id, part).status()))
+    expect statuses.sorted() == [201, 409]
+    expect office.get("/periods/jan/figures").json_at("figures.profit") == "-60.00"
+  })
+}
+
+fn post_part(office: Office, id: Str, number: Int) -> Reply {
+  body = batch([entry("2026-01-10", "rent", "cash", "10")])
+  api = office.bookkeeper.api.with_header("idempotency-key", "part-{number}")
+  api.post("{office.path}/corrections/{id}/entries", body)
+}
+
+test "whatever fails, the pass and the books agree, and a retry isn't posted twice" {
+  set_time_limit(5m)
+  with_server(() => {
+    office = office_after_filing("ann")
+    id = office.reopen([entry("2026-01-10", "rent", "cash", "100")])
+    replies = simulate(() => tasks.map_index(2, number => post_part(office, id, number)))
+
+    saved = office.get("/periods/jan/entries").int_at("entries.size")
+    expect saved >= replies.count(reply => reply.end is :status(201))
+    expect office.get("/corrections/{id}").json_at("pass.spent") == "{saved * 10}.00"
+    expect office.get("/periods/jan/figures").json_at("figures.profit") == "{saved * -10}.00"
+
+    for number in 0..2 { expect post_part(office, id, number).status() == 201 }
+    expect office.get("/periods/jan/entries").int_at("entries.size") == 2
+    expect office.get("/corrections/{id}").json_at("pass.spent") == "20.00"
+  })
+}
+
+type Draft = List<Move> where 1 <= it.size <= 3
+type Step = reopen(Draft) | post_first(u8) | post_rest(u8) | close(u8) | amend
+type Steps = List<Step> where it.size <= 16
+
+fn bodies(moves: [Move]) -> List<Text> { model.entries(moves).map(it => json.encode(it)) }
+
+fn file_as_modeled(office: Office, edit plain: Model, key: (Int, Int)) {
+  books = model.small_books()
+  report = books.reports[key.1]
+  plain.filed[key] = model.expected(plain.posted)[key]
+  var values = json.object()
+  for at, name in report.figures { values = values.put(name, plain.filed[key][at]) }
+  expect office.file(books.periods[key.0].name, report.name, values.finish()).status() == 201
+}
+
+fn modeled_office(edit plain: Model) -> Office {
+  office = staffed_office("ann")
+  books = model.small_books()
+  figures =
+    books.figures.map(it => json.object().put("name", it.name).put("formula", it.formula).finish())
+  for (path, body) in [
+    ("accounts", json.object().put("accounts", books.accounts).finish()),
+    ("periods", json.object().put("periods", books.periods).finish()),
+    ("figures", "\{\"figures\":[{figures.join(",")}]}"),
+    ("reports", json.encode(books.reports[0])),
+    ("reports", json.encode(books.reports[1])),
+  ] {
+    expect office.owner.api.post("{office.path}/{path}", body).status() == 201
+  }
+
+  for body in bodies(plain.posted) { expect office.post(body).status() == 201 }
+  for period in books.periods { expect office.close(period.name).status() == 200 }
+  for key in model.expected([]).keys() { file_as_modeled(office, edit plain, key) }
+  office
+}
+
+// `is_as_judged` is false once something has happened that its approvers weren't shown.
+data OpenPass { id: Text, is_as_judged: Bool = true }
+
+test "any run of corrections agrees with a plain model" (first: Draft, steps: Steps) {
+  set_time_limit(5m)
+  with_server(() => {
+    var plain = Model { posted: first, filed: Map() }, open = List<OpenPass>()
+    var approved = Map<(Int, Int), Int>()  // the largest shift of each report that anyone was shown
+    office = modeled_office(edit plain)
+    for step in steps {
+      match step {
+        :reopen(draft) => {
+          if open.size == 6 { continue }
+          shifts = plain.shifts(draft)
+          id = office.reopen(bodies(draft))
+          approvals = office.get("/corrections/{id}").json_at("approvals")
+          expect approvals.contains("tax_officer") == shifts.any((key, _) => key.1 == 0)
+          expect approvals.contains("director")
+            == shifts.any((key, pesos) => key.1 == 1 and pesos >= 8)
+          for key, pesos in shifts { approved[key] = max(pesos, approved.get(key) else 0) }
+          open.push(OpenPass { id })
+          plain.open.push(draft)
+        }
+        :post_first(choice) | :post_rest(choice) => {
+          if open.is_empty() { continue }
+          at = choice % open.size
+          moves = copy plain.open[at].first_items(if step is :post_first(_) { 1 } else { 3 })
+          is_all = moves.size == plain.open[at].size
+          reply = office.correct(open[at].id, bodies(moves))
+          if reply.status() != 201 {
+            // What was approved is never refused, in whatever order the passes are used.
+            expect refusal(reply) == "409 beyond_approval"
+              and not (is_all and open[at].is_as_judged)
+            continue
+          }
+
+          was = model.expected(plain.posted)
+          plain.posted += moves
+          for key, values in model.expected(plain.posted) {
+            limit = max(approved.get(key) else 0, model.gap(was[key], plain.filed[key]))
+            expect model.gap(values, plain.filed[key]) <= limit
+          }
+
+          plain.open[at].remove_range(0, moves.size)
+          if is_all {
+            _ = open.remove(at)
+            _ = plain.open.remove(at)
+          } else {
+            for edit pass in open { pass.is_as_judged = false }
+          }
+        }
+        :close(choice) => {
+          if open.is_empty() { continue }
+          at = choice % open.size
+          expect office.close_pass(office.controller, open.remove(at).id).status() == 200
+          _ = plain.open.remove(at)
+        }
+        :amend => {
+          for key in plain.flagged() { file_as_modeled(office, edit plain, key) }
+          for edit pass in open { pass.is_as_judged = false }
+        }
+      }
+
+      books = model.small_books()
+      names = plain.flagged().map(key => "{books.periods[key.0].name}/{books.reports[key.1].name}")
+      expect office.flagged() == names.join(" ")
+    }
+  })
+}
+
 // The next two tests find each route by themselves, and copy the requests that are sent here.
 fn set_up_customer(name: Str) -> Customer {
   office = open_office(name)
@@ -486,13 +632,19 @@ fn set_up_customer(name: Str) -> Customer {
   expect office.close("nov").status() == 200
   march = "\{\"name\":\"{name}-mar\",\"first_day\":\"2026-03-01\",\"last_day\":\"2026-03-31\"}"
   expect office.owner.api.post("{office.path}/periods", "\{\"periods\":[{march}]}").status() == 201
-  formula = `{"terms":[{"kind":"balance","of":"cash"}],"plus":1,"at_most":"iva_due"}`
+  formula = `
+    {"plus":1,"at_most":"iva_due","terms":[
+      {"kind":"balance","of":"cash"}, {"kind":"figure","of":"iva_due"}, {"kind":"previous","of":"profit"}]}
+    `
+
   expect office.owner.api.put("{office.path}/figures/profit/formula", formula).status() == 200
   own_figure = "\{\"figures\":[\{\"name\":\"{name}\",\"opening\":1,\"formula\":{formula}}]}"
   expect office.owner.api.post("{office.path}/figures", own_figure).status() == 201
-  own_report = "\{\"name\":\"{name}\",\"figures\":[\"profit\"],\"approvals\":[]}"
+  rules =
+    `[{"role":"director","from":5},{"role":"tax_officer","from":9},{"role":"controller","from":0}]`
+  own_report = "\{\"name\":\"{name}\",\"figures\":[\"profit\",\"iva_due\"],\"approvals\":{rules}}"
   expect office.owner.api.post("{office.path}/reports", own_report).status() == 201
-  expect office.file("nov", name, `{"profit":1}`).status() == 201
+  expect office.file("nov", name, `{"profit":1,"iva_due":0}`).status() == 201
   ids = List.filled_by(
     2,
     _ => office.submit([entry("2025-11-20", "rent", "cash", "7")]).text_at("id"),
@@ -508,7 +660,12 @@ fn set_up_customer(name: Str) -> Customer {
   expect office.set_roles(spare, `["owner","bookkeeper","controller"]`).status() == 200
   dismissal = office.owner.api.new_request("PUT", "{office.path}/people/{spare.id}", `{"roles":[]}`)
   Customer {
-    people: [office.owner.api, office.controller.api, office.bookkeeper.api],
+    people: [
+      office.owner.api,
+      office.controller.api,
+      office.bookkeeper.api,
+      office.tax_officer.api,
+    ],
     leavers: [(spare.api, dismissal)],
   }
 }

@@ -108,3 +108,35 @@ pub fn standing_after(filed: [Move], since: [Move] = []) -> Standing {
 
   Standing { books: small_books(), ledger, filings }
 }
+
+// The state of a run of corrections. `open` has what's left of each open pass's draft.
+pub data Model {
+  posted: List<Move>,
+  filed: Map<(Int, Int), List<Int>>,
+  open: List<List<Move>> = [],
+}
+
+pub fn Model.flagged(self) -> List<(Int, Int)> {
+  @filed.keys().filter(key => @filed[key] != expected(@posted)[key])
+}
+
+// How far each report that the draft could disturb might go, whichever open passes are used.
+pub fn Model.shifts(self, draft: [Move]) -> Map<(Int, Int), Int> {
+  var worlds: List<List<Move>> = [@posted], shifts = Map<(Int, Int), Int>()
+  for pass in @open { worlds += worlds.map(world => world + pass) }
+  for key, as_filed in @filed {
+    if worlds.all(world => expected(world)[key] == expected(world + draft)[key]) { continue }
+    shifts[key] = 0
+    for world in worlds {
+      after = expected(world + draft)[key]
+      shifts[key] = max(shifts[key], max(gap(after, as_filed), gap(after, expected(@posted)[key])))
+    }
+  }
+
+  shifts
+}
+
+pub fn gap(one: [Int], other: [Int]) -> Int {
+  List.filled_by(one.size, at => (one[at] - other[at]).abs()).max()
+    else panic("a report has figures")
+}

@@ -18,7 +18,7 @@ pub data Office {
   director: User,
 }
 
-pub fn open_office(name: Str) -> Office {
+pub fn staffed_office(name: Str) -> Office {
   owner = sign_up(name)
   id = owner.api.post("/clients", "\{\"name\":\"{name} SA\",\"country\":\"mexico\"}").text_at("id")
   office = Office {
@@ -34,6 +34,12 @@ pub fn open_office(name: Str) -> Office {
   expect office.set_roles(office.controller, `["controller"]`).status() == 200
   expect office.set_roles(office.tax_officer, `["tax_officer"]`).status() == 200
   expect office.set_roles(office.director, `["director"]`).status() == 200
+  office
+}
+
+pub fn open_office(name: Str) -> Office {
+  office = staffed_office(name)
+  owner = office.owner
   expect owner.api.post("{office.path}/accounts", accounts).status() == 201
   expect owner.api.post("{office.path}/periods", periods).status() == 201
   expect owner.api.post("{office.path}/figures", figures).status() == 201
