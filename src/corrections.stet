@@ -35,8 +35,18 @@ pub fn needs(report: Report, shift: Money, role: Role) -> Bool {
   role is :controller or report.approvals.any(rule => rule.role == role and shift >= rule.from)
 }
 
+spec fn is_needed(books: Books, it: Disturbance, role: Role) -> Bool {
+  role is :controller
+    or (books.reports.get(it.id.report) is some(report)
+      and any rule in report.approvals { rule.role == role and it.shift >= rule.from })
+}
+
 // A controller approves every correction, even one that disturbs no report.
 pub fn approvers(books: Books, found: [Disturbance]) -> List<Role> {
+  claim every role: Role {
+    result.has(role) == (role is :controller or any it in found { is_needed(books, it, role) })
+  }
+
   Role.all.filter(role => {
     role is :controller or found.any(it => needs(books.reports[it.id.report], it.shift, role))
   })
@@ -90,6 +100,8 @@ pub fn Correction.waiting_for(
   books: Books,
   found: [Disturbance],
 ) -> List<Role> {
+  claim if result.is_empty() { @is_approved(client, books, found) }
+
   approvers(books, found).filter(role => {
     not @approvals.any(
       approval => approval.role == role
@@ -105,6 +117,12 @@ fn Correction.is_standing(self, approval: Approval, client: Client) -> Bool {
 }
 
 fn Approval.covers(self, books: Books, found: [Disturbance]) -> Bool {
+  claim if result {
+    every it in found {
+      if is_needed(books, it, @role) { @shown.get(it.id) is some(seen) and seen >= it.shift }
+    }
+  }
+
   found.all(it => {
     not needs(books.reports[it.id.report], it.shift, @role)
       or (@shown.get(it.id) is some(seen) and it.shift <= seen)
@@ -116,6 +134,30 @@ pub fn Correction.decline(edit self, take decline: Decline) {
   @status = :declined(decline)
 }
 
+spec fn Correction.is_vouched_for(self, approval: Approval, client: Client, role: Role) -> Bool {
+  approval.role == role
+    and approval.by != @author
+    and client.people.get(approval.by) is some(person)
+    and person.roles.has(role)
+}
+
+// Someone other than the author, who has this role now, has approved at least this shift.
+spec fn Correction.has_approval(self, client: Client, role: Role, it: Disturbance) -> Bool {
+  any approval in @approvals {
+    @is_vouched_for(approval, client, role)
+      and approval.shown.get(it.id) is some(seen)
+      and seen >= it.shift
+  }
+}
+
+spec fn Correction.is_approved(self, client: Client, books: Books, found: [Disturbance]) -> Bool {
+  every role: Role {
+    every it in found {
+      if is_needed(books, it, role) { @has_approval(client, role, it) }
+    }
+  }
+}
+
 pub fn Correction.issue(
   edit self,
   client: Client,
@@ -123,6 +165,15 @@ pub fn Correction.issue(
   found: [Disturbance],
   now: Moment,
 ) {
+  claim if succeeds {
+    any approval in (old self).approvals {
+      (old self).is_vouched_for(approval, client, :controller)
+    }
+  }
+
+  claim if succeeds { (old self).is_approved(client, books, found) }
+  claim if succeeds { (old @status) is :pending }
+
   @check_pending()
   if @waiting_for(client, books, found).first() is some(role) {
     fail error.conflict("a {role} has to approve this", code: "needs_approval")

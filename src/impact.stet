@@ -97,6 +97,13 @@ fn shift(filing: Filing, tried: [Outcome]) -> Money {
     }
   }
 
+  claim every outcome in tried {
+    every filed in filing.figures {
+      today = cents(tried[0].before, filing.id, filed.figure)
+      (cents(outcome.after, filing.id, filed.figure) - today).abs() <= result.units
+    }
+  }
+
   var furthest: Money = 0
   for outcome in tried {
     after = outcome.after[filing.id.period]
@@ -128,6 +135,17 @@ fn passes_affecting(filing: Filing, tried: [Outcome]) -> List<Size> {
 // Returns whether the outcome leaves the filing's figures alone, or keeps each one within what was
 // approved. One that was already further than that from the filed version may come closer.
 pub fn is_cleared(filing: Filing, outcome: Outcome, cleared: Map<FilingId, Money>) -> Bool {
+  claim if result {
+    every filed in filing.figures {
+      was = cents(outcome.before, filing.id, filed.figure)
+      will_be = cents(outcome.after, filing.id, filed.figure)
+      will_be == was
+        or (cleared.get(filing.id) is some(limit)
+          and (will_be - filed.value.units).abs()
+            <= max(limit.units, (was - filed.value.units).abs()))
+    }
+  }
+
   if not tells_apart(filing, outcome.before, outcome.after) { return true }
   limit = cleared.get(filing.id) else return false
   filing.figures.all(filed => {
