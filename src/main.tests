@@ -384,6 +384,10 @@ test "two passes that are small apart need a director together, and go in either
     }
 
     expect office.issue(second).status() == 201
+    expect office.get("/corrections/{first}").json_at("pass.cleared") == `
+      [{"report":"income","period":"nov","shift":6000.00},{"report":"income","period":"dec","shift":12000.00}]
+      `
+
     for at in each([0, 1], [1, 0]) {
       expect office.correct([first, second][at], drafts[at]).status() == 201
     }

@@ -5,13 +5,13 @@ import time { Date }
 import server/http { Created, Reply, Request, Response, SignedIn }
 import server/verbs { Verbs }
 import /src/access { Viewer }
-import /src/books { Code, check_room }
+import /src/books { Books, Code, check_room }
 import /src/clients { Role }
-import /src/corrections { Correction }
+import /src/corrections { Correction, Grant }
 import /src/journal { Batch, Entry, Memo, Side }
 import /src/judging { Case }
 import /src/money { Money }
-import /src/passes { Ending, Pass, Slot }
+import /src/passes { Ending, Slot }
 import /src/records
 import /src/state { State, database }
 import ./filings { Amendment }
@@ -41,15 +41,19 @@ pub data DeclineReply is Json { by: Text, at: Moment, reason: Text }
 pub data AllowanceReply is Json { date: Date, account: Code, side: Side, limit: Money, used: Money }
 pub data EndReply is Json { how: Ending, at: Moment, by: Text? }
 
+pub data ClearedReply is Json { report: Code, period: Code, shift: Money }
+
 pub data PassReply is Json {
   allowances: List<AllowanceReply>,
   total: Money,
   spent: Money,
+  cleared: List<ClearedReply>,
   expires_at: Moment,
   ended: EndReply?,
 }
 
-fn pass_reply(pass: Pass, now: Moment) -> PassReply {
+fn pass_reply(books: Books, grant: Grant, now: Moment) -> PassReply {
+  pass = grant.pass
   PassReply {
     allowances: pass.allowances.map(it => {
       Slot { date, account, side } = it.slot
@@ -57,6 +61,13 @@ fn pass_reply(pass: Pass, now: Moment) -> PassReply {
     }),
     total: pass.total,
     spent: pass.spent,
+    cleared: grant.cleared.map((id, shift) => {
+      ClearedReply {
+        report: books.reports[id.report].name,
+        period: books.periods[id.period].name,
+        shift,
+      }
+    }),
     expires_at: pass.expires_at,
     ended: pass.ending(now).map(it => EndReply { how: it.ending, at: it.at, by: it.by }),
   }
@@ -122,7 +133,7 @@ pub fn reply(
     }
     :issued(grant) => CorrectionReply {
       ..common_reply(id, correction, now),
-      pass: pass_reply(grant.pass, now),
+      pass: pass_reply(records.books(state, viewer), grant, now),
       to_amend: if grant.pass.is_open(now) { none } else { filings.amendments(state, viewer) },
     }
   }
