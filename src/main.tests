@@ -523,6 +523,7 @@ test "whatever fails, the pass and the books agree, and a retry isn't posted twi
 }
 
 type Draft = List<Move> where 1 <= it.size <= 3
+type Drafts = List<Draft> where 3 <= it.size <= 5
 type Step = reopen(Draft) | post_first(u8) | post_rest(u8) | close(u8) | amend
 type Steps = List<Step> where it.size <= 16
 
@@ -561,13 +562,19 @@ fn modeled_office(edit plain: Model) -> Office {
 // `is_as_judged` is false once something has happened that its approvers weren't shown.
 data OpenPass { id: Text, is_as_judged: Bool = true }
 
-test "any run of corrections agrees with a plain model" (first: Draft, steps: Steps) {
+// Each run begins with several passes open, and ends by using those that are left, newest first.
+test "any run of corrections agrees with a plain model" (
+  first: Draft,
+  drafts: Drafts,
+  steps: Steps,
+) {
   set_time_limit(5m)
   with_server(() => {
     var plain = Model { posted: first, filed: Map() }, open = List<OpenPass>()
     var approved = Map<(Int, Int), Int>()  // the largest shift of each report that anyone was shown
     office = modeled_office(edit plain)
-    for step in steps {
+    ending = List.filled(6, Step.post_rest(0))
+    for step in drafts.map(draft => Step.reopen(draft)) + steps + ending {
       match step {
         :reopen(draft) => {
           if open.size == 6 { continue }
@@ -583,7 +590,7 @@ test "any run of corrections agrees with a plain model" (first: Draft, steps: St
         }
         :post_first(choice) | :post_rest(choice) => {
           if open.is_empty() { continue }
-          at = choice % open.size
+          at = open.size - 1 - choice % open.size
           moves = copy plain.open[at].first_items(if step is :post_first(_) { 1 } else { 3 })
           is_all = moves.size == plain.open[at].size
           reply = office.correct(open[at].id, bodies(moves))
