@@ -21,3 +21,34 @@ The spec is a brief. These are the choices that most deserve the owner's look.
    correction.
 6. No correction takes a filed report further from what was filed than its approvers were shown.
 7. Only a client's own people see or change its books, and nothing posted or filed is ever lost.
+
+## Other rules
+- Whoever files a report sends the figures that they filed. If those differ from the books, the
+  report is flagged at once. Filing it again amends it, and needs no approval.
+- A pass can't disturb a report that was first filed after the pass was issued. That takes a new
+  correction.
+- Entries whose effects offset each other may have to be posted in one request, since half of a
+  draft is refused if it shifts a report further than was approved. A figure that's already further
+  than that from the filed version may come closer.
+- An approval covers the shifts that were shown. If one grows, or another report is disturbed, before
+  the pass is issued, it has to be given again. Only the latest approval for each role is kept.
+- Approving a combined effect also clears the earlier passes for it, so they go in any order.
+- One person with several roles approves in all of them at once. An owner is trusted to give roles,
+  and can add anyone whose account id they know.
+- An approver who leaves after a pass is issued doesn't end it. Its author can't use it once they're
+  no longer a bookkeeper.
+- A correction gets one pass. What's left when it ends takes a new correction.
+- A draft can't be edited, has entries only in closed periods, and has an impact only while pending.
+- An ended correction's `to_amend` has all of the client's flagged reports, as of the request.
+- Periods follow one another without gaps or overlaps, so a year-end adjustment period needs a day of
+  its own. They're closed in order and for good, from their last day in UTC.
+- Accounts, periods, figures and reports can't be removed or changed, apart from a figure's formula.
+  A new figure is worked out for the closed periods too. Nobody's sign-in account can be deleted.
+- A figure is rounded once, to the cent, with halves going away from zero. Then `at_most` applies,
+  and last `never_negative`.
+- An amount, a figure and an account's movement in one period are each under 10 trillion. A request
+  that needs a larger one gets 422, until the entries or the formula are mended.
+- A client may have 6 open passes, 200 people, 2,000 accounts, 360 periods, 200 figures with 2,000
+  terms (20,000 with their revisions), 32 reports of 32 figures and 8 approval rules, 100 amendments
+  of a filing, a million entries in a period and a million corrections. An entry, a draft or one
+  posting under a pass may have 200 lines. Someone with 10,000 clients can't create another.
