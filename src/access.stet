@@ -40,10 +40,14 @@ fn admit(state: State, member: Str, client_id: Str) -> Viewer {
 }
 
 pub fn for_read(state: State, caller: SignedIn<Text>, client_id: Str) -> Viewer {
+  claim if succeeds { result.member == caller.id }
+
   admit(state, caller.id, client_id)
 }
 
 pub fn for_change(state: State, tx: Tx, client_id: Str, action: Action) -> Viewer {
+  claim if succeeds { result.member == tx.user_id }
+
   viewer = admit(state, tx.user_id, client_id)
   viewer.permit(action)
   viewer

@@ -173,6 +173,9 @@ pub fn Correction.issue(
 
   claim if succeeds { (old self).is_approved(client, books, found) }
   claim if succeeds { (old @status) is :pending }
+  claim if succeeds {
+    @status is :issued(grant) and grant.pass == Pass(@draft, now)
+  }
 
   @check_pending()
   if @waiting_for(client, books, found).first() is some(role) {
