@@ -694,5 +694,6 @@ test "each route keeps clients apart" {
 }
 
 test "no sequence of requests breaks a rule" (seed: request_search.Seed) {
+  set_time_limit(10m)
   request_search.run(with_server, seed, set_up_customer)
 }
