@@ -100,13 +100,13 @@ pub fn Correction.waiting_for(
   books: Books,
   found: [Disturbance],
 ) -> List<Role> {
-  claim if result.is_empty() { @is_approved(client, books, found) }
+  claim result.is_empty() == @is_approved(client, books, found)
 
   approvers(books, found).filter(role => {
     not @approvals.any(
       approval => approval.role == role
         and @is_standing(approval, client)
-        and approval.covers(books, found)
+        and approval.covers(found)
     )
   })
 }
@@ -116,17 +116,10 @@ fn Correction.is_standing(self, approval: Approval, client: Client) -> Bool {
   approval.by != @author and client.has_role(approval.by, approval.role)
 }
 
-fn Approval.covers(self, books: Books, found: [Disturbance]) -> Bool {
-  claim if result {
-    every it in found {
-      if is_needed(books, it, @role) { @shown.get(it.id) is some(seen) and seen >= it.shift }
-    }
-  }
-
-  found.all(it => {
-    not needs(books.reports[it.id.report], it.shift, @role)
-      or (@shown.get(it.id) is some(seen) and it.shift <= seen)
-  })
+// Its giver weighed the whole impact, so this counts the reports that didn't call for their role
+// too.
+fn Approval.covers(self, found: [Disturbance]) -> Bool {
+  found.all(it => @shown.get(it.id) is some(seen) and it.shift <= seen)
 }
 
 pub fn Correction.decline(edit self, take decline: Decline) {
@@ -141,19 +134,18 @@ spec fn Correction.is_vouched_for(self, approval: Approval, client: Client, role
     and person.roles.has(role)
 }
 
-// Someone other than the author, who has this role now, has approved at least this shift.
-spec fn Correction.has_approval(self, client: Client, role: Role, it: Disturbance) -> Bool {
+// Someone other than the author, who has this role now, has approved at least these shifts.
+spec fn Correction.has_approval(self, client: Client, role: Role, found: [Disturbance]) -> Bool {
   any approval in @approvals {
     @is_vouched_for(approval, client, role)
-      and approval.shown.get(it.id) is some(seen)
-      and seen >= it.shift
+      and every it in found { approval.shown.get(it.id) is some(seen) and seen >= it.shift }
   }
 }
 
 spec fn Correction.is_approved(self, client: Client, books: Books, found: [Disturbance]) -> Bool {
   every role: Role {
-    every it in found {
-      if is_needed(books, it, role) { @has_approval(client, role, it) }
+    if role is :controller or any it in found { is_needed(books, it, role) } {
+      @has_approval(client, role, found)
     }
   }
 }
@@ -171,8 +163,7 @@ pub fn Correction.issue(
     }
   }
 
-  claim if succeeds { (old self).is_approved(client, books, found) }
-  claim if succeeds { (old @status) is :pending }
+  claim succeeds == ((old @status) is :pending and (old self).is_approved(client, books, found))
   claim if succeeds {
     @status is :issued(grant) and grant.pass == Pass(@draft, now)
   }

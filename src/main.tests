@@ -248,6 +248,19 @@ test "an approval covers only the impact that was shown" {
   })
 }
 
+test "an approval lapses when any report shifts further, even one that didn't call for it" {
+  with_server(() => {
+    office = office_after_filing("ann")
+    id = office.submit([entry("2025-12-20", "rent", "iva_charged", "900")]).text_at("id")
+    expect office.approve(office.tax_officer, id).json_at("waiting_for") == `["controller"]`
+
+    // The tax officer was shown 900 for the income report, which has no rule for that role.
+    _ = office.reopen([entry("2025-12-20", "rent", "cash", "5000")])
+    expect office.approve(office.controller, id).json_at("waiting_for") == `["tax_officer"]`
+    expect refusal(office.issue(id)) == "409 needs_approval"
+  })
+}
+
 test "a draft is withdrawn by its author or rejected by an approver, for good" {
   with_server(() => {
     office = office_after_filing("ann")
