@@ -32,7 +32,8 @@ The spec is a brief. These are the choices that most deserve the owner's look.
   than that from the filed version may come closer.
 - An approval covers the shifts that were shown. If one grows, or another report is disturbed, before
   the pass is issued, it has to be given again. Only the latest approval for each role is kept.
-- Approving a combined effect also clears the earlier passes for it, so they go in any order.
+- Approving a combined effect also clears the earlier passes for it, so they go in any order. Past
+  its own approvers' shift, part of such a pass may go only as far as all of it would on today's books.
 - One person with several roles approves in all of them at once. An owner is trusted to give roles,
   and can add anyone whose account id they know.
 - An approver who leaves after a pass is issued doesn't end it. Its author can't use it once they're

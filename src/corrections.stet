@@ -4,19 +4,21 @@ import error
 import sha256
 import ./books { Books }
 import ./clients { Client, Role }
+import ./figures { Values }
 import ./impact { Disturbance, Standing }
 import ./journal { Batch, Entry, Memo }
 import ./money { Money }
 import ./passes { Pass, Refusal }
-import ./reports { FilingId, Report }
+import ./reports { Filing, FilingId, Report }
 
 // An approval covers the shifts that its giver was shown, and no more.
 pub data Approval { role: Role, by: Text, at: Moment, shown: Map<FilingId, Money> }
 
 pub data Decline { by: Text, at: Moment, reason: Memo }
 
-// `cleared` is how far the pass may take each report from its filed version.
-pub data Grant { pass: Pass, cleared: Map<FilingId, Money> }
+// `cleared` is how far the pass may take each report from its filed version. It starts as `own`,
+// which its approvers were shown, and rises when a combined effect is approved for a later pass.
+pub data Grant { pass: Pass, cleared: Map<FilingId, Money>, own: Map<FilingId, Money> = Map() }
 
 pub type Status = pending | declined(Decline) | issued(Grant)
 
@@ -173,7 +175,8 @@ pub fn Correction.issue(
     fail error.conflict("a {role} has to approve this", code: "needs_approval")
   }
 
-  @status = :issued(Grant { pass: Pass(@draft, now), cleared: shifts(found) })
+  approved = shifts(found)
+  @status = :issued(Grant { pass: Pass(@draft, now), cleared: approved, own: approved })
 }
 
 pub fn Correction.pass(self) -> read Pass? {
@@ -189,6 +192,13 @@ pub fn Correction.clear(edit self, approved: [Disturbance]) {
   }
 }
 
+// How far a posting may take the filing. `used_up` has the figures once the whole pass is posted.
+// A later pass may go unused, so what was approved for it is no room for half of this one's draft.
+fn Grant.room(self, filing: Filing, used_up: [Values]) -> Money? {
+  cleared = try @cleared.get(filing.id)
+  min(cleared, max(@own.get(filing.id) else 0, impact.distance(filing, used_up)))
+}
+
 // Part of a draft can do more than the whole would, as when a wrong entry is reversed and the right
 // one is never posted. So entries that fit the pass are traced too.
 pub fn Correction.admit(edit self, entries: [Entry], standing: Standing, now: Moment) {
@@ -196,12 +206,14 @@ pub fn Correction.admit(edit self, entries: [Entry], standing: Standing, now: Mo
   var grant = copy granted
   grant.pass.admit(entries, now) catch refusal { fail refused(refusal) }
 
-  outcome = impact.outcomes(standing, journal.postings(standing.books, entries), [])[0]
-  if standing.filings.first_where(it => not impact.is_cleared(it, outcome, grant.cleared))
-      is some(filing) {
+  books = standing.books
+  outcome = impact.outcomes(standing, journal.postings(books, entries), [])[0]
+  used_up = impact.outcomes(standing, granted.pass.remaining(books), [])[0].after
+  if standing.filings.first_where(
+    it => not impact.is_cleared(it, outcome, granted.room(it, used_up))
+  ) is some(filing) {
     failure =
       error.conflict("this would shift the report more than was approved", code: "beyond_approval")
-    books = standing.books
     fail error.with_field(
       failure,
       "{books.periods[filing.id.period].name}/{books.reports[filing.id.report].name}",

@@ -132,22 +132,32 @@ fn passes_affecting(filing: Filing, tried: [Outcome]) -> List<Size> {
   found
 }
 
+// How far the filing's furthest figure is from what was filed.
+pub fn distance(filing: Filing, periods: [Values]) -> Money {
+  var furthest: Money = 0
+  for filed in filing.figures {
+    furthest = max(furthest, (periods[filing.id.period][filed.figure] - filed.value).abs())
+  }
+
+  furthest
+}
+
 // Returns whether the outcome leaves the filing's figures alone, or keeps each one within what was
 // approved. One that was already further than that from the filed version may come closer.
-pub fn is_cleared(filing: Filing, outcome: Outcome, cleared: Map<FilingId, Money>) -> Bool {
+pub fn is_cleared(filing: Filing, outcome: Outcome, room: Money?) -> Bool {
   claim if result {
     every filed in filing.figures {
       was = cents(outcome.before, filing.id, filed.figure)
       will_be = cents(outcome.after, filing.id, filed.figure)
       will_be == was
-        or (cleared.get(filing.id) is some(limit)
+        or (room is some(limit)
           and (will_be - filed.value.units).abs()
             <= max(limit.units, (was - filed.value.units).abs()))
     }
   }
 
   if not tells_apart(filing, outcome.before, outcome.after) { return true }
-  limit = cleared.get(filing.id) else return false
+  limit = room else return false
   filing.figures.all(filed => {
     was = (outcome.before[filing.id.period][filed.figure] - filed.value).abs()
     (outcome.after[filing.id.period][filed.figure] - filed.value).abs() <= max(limit, was)

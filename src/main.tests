@@ -343,6 +343,39 @@ test "half of a draft can't shift a report further than the whole would" {
   })
 }
 
+test "half of a draft can't use the room that was approved for a later pass" {
+  with_server(() => {
+    office = office_after_filing("ann")
+    draft = [
+      entry("2025-12-10", "sales", "cash", "50000"),
+      entry("2025-12-10", "cash", "sales", "49000"),
+    ]
+    id = office.reopen(draft)
+
+    // A director approves a shift of 61,000 for the two together, and the later one goes unused.
+    later = office.reopen([entry("2025-12-10", "rent", "cash", "60000")])
+    if each(false, true) {
+      expect office.close_pass(office.controller, later).status() == 200
+    }
+
+    half = office.correct(id, draft[..1])
+    expect half.status() == 409 and half.text_at("error") == "beyond_approval"
+    expect office.correct(id, draft).status() == 201
+  })
+}
+
+test "an earlier pass can still be used in parts once a later one has been" {
+  with_server(() => {
+    office = office_after_filing("ann")
+    id = office.reopen([entry("2025-12-10", "rent", "cash", "6000")])
+    draft = [entry("2025-12-10", "travel", "cash", "7000")]
+    expect office.correct(office.reopen(draft), draft).status() == 201
+    for _ in 0..3 {
+      expect office.correct(id, [entry("2025-12-10", "rent", "cash", "2000")]).status() == 201
+    }
+  })
+}
+
 test "a pass can't disturb a report that was filed after it was issued" {
   with_server(() => {
     office = office_after_filing("ann")
