@@ -49,6 +49,13 @@ pub fn Books.find_figure(self, name: Str) -> Size? { @figures.find_where(it => i
 pub fn Books.find_report(self, name: Str) -> Size? { @reports.find_where(it => it.name == name) }
 
 pub fn Books.period_on(self, date: Date) -> Size? {
+  claim if result is some(at) {
+    @periods.get(at) is some(period) and period.first_day <= date <= period.last_day
+  }
+
+  claim (result is none)
+    == every period in @periods { date < period.first_day or date > period.last_day }
+
   @periods.find_where(period => period.first_day <= date <= period.last_day)
 }
 

@@ -182,6 +182,18 @@ pub fn Pass.record_ending(edit self, now: Moment) { @closure = @ending(now) }
 
 // What the pass may still post.
 pub fn Pass.remaining(self, books: Books) -> List<Posting> {
+  claim if succeeds {
+    result.size == @allowances.size and every at, it in @allowances {
+      result[at].is_for(
+        books,
+        it.slot.date,
+        it.slot.account,
+        it.slot.side,
+        it.limit.units - it.used.units,
+      )
+    }
+  }
+
   @allowances.map(
     it => journal.posting(books, it.slot.date, it.slot.account, it.slot.side, it.limit - it.used)
   )
