@@ -5,7 +5,7 @@
 // with every combination of the open passes, by working out all of the figures again.
 import ./books { Books }
 import ./figures { Calculator, Values }
-import ./journal { Ledger, Posting }
+import ./journal { Ledger, Posting, cents_posted }
 import ./money { Money }
 import ./reports { Filing, FilingId }
 
@@ -23,25 +23,98 @@ pub fn Standing.filing(self, id: FilingId) -> read Filing {
 // The closed periods' figures once some of the open passes are used up, before and after the draft.
 pub data Outcome { before: List<Values>, after: List<Values> }
 
+// Whether the outcome has the figures of the books with `used` posted, and then with the draft too.
+pub spec fn Outcome.is_of(self, standing: Standing, used: [Posting], draft: [Posting]) -> Bool {
+  Calculator(standing.books) returns calculator
+    and standing.ledger.plus(used) returns earlier
+    and earlier.plus(draft) returns later
+    and calculator.values(earlier, standing.books.closed) returns before
+    and calculator.values(later, standing.books.closed) returns after
+    and before == @before
+    and after == @after
+}
+
+pub spec fn is_used(combination: Int, pass: Size) -> Bool { (combination >> pass) % 2 == 1 }
+
+// However the passes are divided into used and unused, that's one of the combinations.
+pub proof fn every_choice_is_a_combination(choice: [Bool]) {
+  require choice.size <= max_open_passes
+  claim any combination in 0..(1 << choice.size) {
+    every pass, is_chosen in choice { is_used(combination, pass) == is_chosen }
+  }
+
+  n = bit(choice, 0)
+    + 2 * bit(choice, 1)
+    + 4 * bit(choice, 2)
+    + 8 * bit(choice, 3)
+    + 16 * bit(choice, 4)
+    + 32 * bit(choice, 5)
+  prove 0 <= n < 1 << choice.size by { cases choice.size }
+  prove every pass, is_chosen in choice { is_used(n, pass) == is_chosen } by { cases pass }
+}
+
+spec fn bit(choice: [Bool], at: Int) -> Int {
+  if choice.get(at) == some(true) { 1 } else { 0 }
+}
+
 // `passes` has what each open pass may still post. Outcome n uses the passes whose bits are set in
 // n, so the first is today's books and the draft alone, and the last has everything.
 pub fn outcomes(standing: Standing, draft: [Posting], passes: [List<Posting>]) -> List<Outcome> {
   require passes.size <= max_open_passes
+  claim if succeeds { result.size == 1 << passes.size }
+  claim if succeeds {
+    every combination, outcome in result {
+      outcome.is_of(standing, combined(passes, combination), draft)
+    }
+  }
 
   calculator = Calculator(standing.books)
   var found = List<Outcome>()
   for combination in 0..(1 << passes.size) {
-    var ledger = copy standing.ledger
-    for pass, postings in passes {
-      if (combination >> pass) % 2 == 1 { ledger.post(postings) }
-    }
+    invariant found.size == combination
+    invariant every at, outcome in found { outcome.is_of(standing, combined(passes, at), draft) }
 
+    ledger = standing.ledger.plus(combined(passes, combination))
     before = calculator.values(ledger, standing.books.closed)
-    ledger.post(draft)
-    found.push(Outcome { before, after: calculator.values(ledger, standing.books.closed) })
+    found.push(Outcome {
+      before,
+      after: calculator.values(ledger.plus(draft), standing.books.closed),
+    })
   }
 
   found
+}
+
+fn combined(passes: [List<Posting>], combination: Size) -> List<Posting> {
+  require passes.size <= max_open_passes
+  claim every period: Size {
+    every account: Size {
+      cents_posted(result, period, account)
+        == range_list(0, passes.size).sum(pass => if is_used(combination, pass) {
+          cents_posted(passes[pass], period, account)
+        } else {
+          0
+        })
+    }
+  }
+
+  var used = List<Posting>()
+  for pass, postings in passes {
+    invariant every period: Size {
+      every account: Size {
+        cents_posted(used, period, account)
+          == range_list(0, pass).sum(at => if is_used(combination, at) {
+            cents_posted(passes[at], period, account)
+          } else {
+            0
+          })
+      }
+    }
+
+    if (combination >> pass) % 2 == 1 { used.extend(postings) }
+  }
+
+  used
 }
 
 // `combined_with` has the positions of the open passes that affect this filing too.
@@ -53,6 +126,15 @@ pub fn disturbances(filings: [Filing], tried: [Outcome]) -> List<Disturbance> {
       any found in result {
         found.id == filing.id and found.shift == shift(filing, tried)
       }
+    }
+  }
+
+  claim every found in result {
+    any filing in filings {
+      found.id == filing.id
+        and is_disturbed(filing, tried)
+        and found.shift == shift(filing, tried)
+        and found.combined_with == passes_affecting(filing, tried)
     }
   }
 
@@ -104,6 +186,15 @@ fn shift(filing: Filing, tried: [Outcome]) -> Money {
     }
   }
 
+  // It isn't overstated either, since it's also the room that the pass is given.
+  claim result == 0 or any outcome in tried {
+    any filed in filing.figures {
+      after = cents(outcome.after, filing.id, filed.figure)
+      result.units == (after - filed.value.units).abs()
+        or result.units == (after - cents(tried[0].before, filing.id, filed.figure)).abs()
+    }
+  }
+
   var furthest: Money = 0
   for outcome in tried {
     after = outcome.after[filing.id.period]
@@ -117,7 +208,22 @@ fn shift(filing: Filing, tried: [Outcome]) -> Money {
   furthest
 }
 
+// Whether using the pass changes one of the filing's figures, with the draft and some of the
+// others.
+spec fn affects(pass: Size, filing: Filing, tried: [Outcome]) -> Bool {
+  any combination, outcome in tried {
+    is_used(combination, pass)
+      and tried.get(combination - (1 << pass)) is some(without)
+      and any filed in filing.figures {
+        cents(outcome.after, filing.id, filed.figure)
+          != cents(without.after, filing.id, filed.figure)
+      }
+  }
+}
+
 fn passes_affecting(filing: Filing, tried: [Outcome]) -> List<Size> {
+  claim every pass in 0..max_open_passes { result.has(pass) == affects(pass, filing, tried) }
+
   var found = List<Size>()
   for pass in 0..max_open_passes {
     for with_pass, outcome in tried {

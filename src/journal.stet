@@ -164,3 +164,17 @@ pub fn Ledger.post(edit self, postings: [Posting]) {
 
   for it in postings { @periods[it.period].add(it.account, it.change) }
 }
+
+pub fn Ledger.plus(take self, postings: [Posting]) -> Ledger {
+  claim every period: Size {
+    every account: Size {
+      if succeeds {
+        result.cents(period, account)
+          == (old self).cents(period, account) + cents_posted(postings, period, account)
+      }
+    }
+  }
+
+  @post(postings)
+  self
+}
