@@ -12,8 +12,8 @@ import ./reports { Filing, FilingId }
 // Each one doubles the work of judging a draft.
 pub const max_open_passes = 6
 
-// What a client's books and filings are now. `filings` is in the order of their periods, and then
-// of their reports.
+// What a client's books and filings are now. `ledger` has just the closed periods, since no other
+// can reach a filed report. `filings` is in the order of their periods, and then of their reports.
 pub data Standing { books: Books, ledger: Ledger, filings: List<Filing> }
 
 pub fn Standing.filing(self, id: FilingId) -> read Filing {

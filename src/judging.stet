@@ -17,10 +17,30 @@ pub data Facts {
 }
 
 pub fn facts(state: State, viewer: Viewer, draft: Batch, now: Moment) -> Facts {
+  claim if succeeds {
+    result.standing == records.standing(state, viewer)
+      and journal.postings(result.standing.books, draft) returns postings
+      and result.draft == postings
+  }
+
+  claim if succeeds {
+    open = records.open_passes(state, viewer, now)
+    result.passes.size == open.size and result.open_ids.size == open.size and every at, it in open {
+      result.open_ids[at] == it.0
+        and it.1.remaining(result.standing.books) returns left
+        and result.passes[at] == left
+    }
+  }
+
   standing = records.standing(state, viewer)
+  postings = journal.postings(standing.books, draft)
+  if not postings.all(posting => standing.books.is_closed(posting.period)) {
+    fail error.conflict("an entry in an open period needs no pass", code: "period_open")
+  }
+
   open = records.open_passes(state, viewer, now)
   Facts {
-    draft: journal.postings(standing.books, draft),
+    draft: postings,
     passes: open.map(((_, pass)) => pass.remaining(standing.books)),
     open_ids: open.map(((id, _)) => id),
     standing,
@@ -29,20 +49,21 @@ pub fn facts(state: State, viewer: Viewer, draft: Batch, now: Moment) -> Facts {
 
 pub fn Facts.outcomes(self) -> List<Outcome> { impact.outcomes(@standing, @draft, @passes) }
 
-// Entries in open periods can't reach a filed report, so they're left out.
 fn Facts.are_judged_as(self, other: Facts) -> Bool {
-  closed = @standing.books.closed
-  @draft == other.draft
-    and @passes == other.passes
-    and @standing.books == other.standing.books
-    and @standing.filings == other.standing.filings
-    and @standing.ledger.periods[..closed] == other.standing.ledger.periods[..closed]
+  @draft == other.draft and @passes == other.passes and @standing == other.standing
 }
 
-pub data Case { facts: Facts, found: List<Disturbance> }
+pub type Case { pub readonly facts: Facts, pub readonly found: List<Disturbance> }
+  // So an answer that was prepared earlier is never stale.
+  claim impact.outcomes(@facts.standing, @facts.draft, @facts.passes) returns tried
+    and @found == impact.disturbances(@facts.standing.filings, tried)
 
 // Uses the answer in `prepared` if nothing that it depends on has changed.
 pub fn judge(state: State, viewer: Viewer, draft: Batch, now: Moment, prepared: Case?) -> Case {
+  claim if succeeds {
+    facts(state, viewer, draft, now) returns current and result.facts == current
+  }
+
   current = facts(state, viewer, draft, now)
   if prepared is some(earlier) and current.are_judged_as(earlier.facts) {
     return Case { facts: current, found: earlier.found }

@@ -27,10 +27,18 @@ fn movements(state: State, viewer: Viewer, period: Size) -> Movements {
   viewer.open(stored)
 }
 
-pub fn ledger(state: State, viewer: Viewer, defined: Books) -> Ledger {
-  Ledger {
-    periods: List.filled_by(defined.periods.size, period => movements(state, viewer, period)),
+// The movements of the first `count` periods.
+pub fn ledger(state: State, viewer: Viewer, count: Size) -> Ledger {
+  claim result.periods.size == count
+  claim every period, moved in result.periods {
+    if state.movements.row((viewer.client_id(), period)) is some(stored) {
+      moved == viewer.open(stored)
+    } else {
+      moved.by_account.is_empty()
+    }
   }
+
+  Ledger { periods: List.filled_by(count, period => movements(state, viewer, period)) }
 }
 
 // Adds an entry to the journal, and to its period's movements. Every entry comes through here.
@@ -48,16 +56,22 @@ pub fn post(edit state: State, viewer: Viewer, defined: Books, id: Str, posted: 
 
 // The latest version of everything that the client has filed, in the order of the periods.
 pub fn filings(state: State, viewer: Viewer) -> List<Filing> {
-  var found = List<Filing>()
-  for row in state.filings.all().under(viewer.client_id()) {
-    (_, period, report) = row.key()
-    found.push(Filing {
-      id: FilingId { period, report },
-      figures: viewer.open(row.value()).figures,
-    })
+  claim every id: FilingId {
+    if state.filings.row((viewer.client_id(), id.period, id.report)) is some(stored) {
+      any filing in result {
+        filing.id == id and filing.figures == viewer.open(stored).figures
+      }
+    }
   }
 
-  found
+  claim every filing in result {
+    state.filings.row((viewer.client_id(), filing.id.period, filing.id.report)) is some(stored)
+      and filing.figures == viewer.open(stored).figures
+  }
+
+  state.filings.all().under(viewer.client_id()).to_list().map((((_, period, report), stored)) => {
+    Filing { id: FilingId { period, report }, figures: viewer.open(stored).figures }
+  })
 }
 
 // Every version of one filing, oldest first.
@@ -84,9 +98,12 @@ pub fn file(edit state: State, viewer: Viewer, filing: Filing, receipt: Title, a
 }
 
 pub fn standing(state: State, viewer: Viewer) -> Standing {
+  claim result.books == books(state, viewer) and result.filings == filings(state, viewer)
+  claim result.ledger == ledger(state, viewer, result.books.closed)
+
   defined = books(state, viewer)
   Standing {
-    ledger: ledger(state, viewer, defined),
+    ledger: ledger(state, viewer, defined.closed),
     filings: filings(state, viewer),
     books: defined,
   }
@@ -102,14 +119,34 @@ pub fn save_correction(edit state: State, viewer: Viewer, id: Str, take changed:
 
 // Each open pass, with its correction's id.
 pub fn open_passes(state: State, viewer: Viewer, now: Moment) -> List<(Text, Pass)> {
-  var open = List<(Text, Pass)>()
-  for row in state.corrections.all_with_key(it => it.unclosed, viewer.client_id()) {
-    if viewer.open(row.value()).pass() is some(pass) and pass.is_open(now) {
-      open.push((row.key().1, pass))
+  // None is missed that's in the index, and state.stet claims that each is put there.
+  claim every id: Text {
+    if state.corrections.row((viewer.client_id(), id)) is some(stored)
+        and viewer.open(stored).status is :issued(grant)
+        and grant.pass.closure is none
+        and now < grant.pass.expires_at
+        and state.corrections
+          .rows_with(it => it.unclosed, viewer.client_id())
+          .has((viewer.client_id(), id)) {
+      any open in result { open.0 == id and open.1 == grant.pass }
     }
   }
 
-  open
+  claim every open in result {
+    state.corrections.row((viewer.client_id(), open.0)) is some(stored)
+      and viewer.open(stored).status is :issued(grant)
+      and grant.pass == open.1
+      and grant.pass.is_open(now)
+  }
+
+  rows = state.corrections.all_with_key(it => it.unclosed, viewer.client_id()).to_list()
+  rows.filter_map((((_, id), stored)) => {
+    if viewer.open(stored).pass() is some(pass) and pass.is_open(now) {
+      (id, copy pass)
+    } else {
+      none
+    }
+  })
 }
 
 pub fn pending_draft(state: State, viewer: Viewer, id: Str) -> Batch {

@@ -42,6 +42,11 @@ pub data CorrectionIndexes { unclosed: store.Index<Text>, expires: store.Due }
 
 pub CorrectionIndexes is store.Indexes<Key, Private<Correction>> {
   fn add_keys(edit self, key: Key, stored: Private<Correction>) {
+    claim if stored.read_for_index(old @unclosed).status is :issued(grant)
+        and grant.pass.closure is none {
+      @unclosed.has(key.0)
+    }
+
     if stored.read_for_index(@unclosed).pass() is some(pass) and pass.closure is none {
       @unclosed.add(key.0)
       @expires.add(pass.expires_at)

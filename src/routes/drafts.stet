@@ -1,5 +1,4 @@
 // The routes that submit and show corrections.
-import error
 import json { Json }
 import time { Date }
 import server/http { Created, Reply, Request, Response, SignedIn }
@@ -146,11 +145,7 @@ fn submit(caller: SignedIn<Text>, request: Request, client: Str, new: Draft) -> 
   database.write(request, caller, (state, tx) => {
     viewer = access.for_change(state, tx, client, :keep_books)
     check_room(state.corrections.count_under(client), max_corrections)
-    books = records.books(state, viewer)
-    if not journal.postings(books, new.entries).all(posting => books.is_closed(posting.period)) {
-      fail error.conflict("an entry in an open period needs no pass", code: "period_open")
-    }
-
+    case = judging.judge(state, viewer, new.entries, tx.now, prepared)
     id = tx.new_id()
     correction = Correction {
       author: viewer.member,
@@ -160,7 +155,6 @@ fn submit(caller: SignedIn<Text>, request: Request, client: Str, new: Draft) -> 
     }
 
     records.save_correction(edit state, viewer, id, correction)
-    case = judging.judge(state, viewer, correction.draft, tx.now, prepared)
     Created(pending_reply(viewer, id, correction, case, tx.now)).respond()
   })
 }

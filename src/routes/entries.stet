@@ -78,7 +78,7 @@ fn balances(caller: SignedIn<Text>, request: Request, client: Str, period: Str) 
     viewer = access.for_read(state, caller, client)
     books = records.books(state, viewer)
     at = error.found(books.find_period(period))
-    ledger = records.ledger(state, viewer, books)
+    ledger = records.ledger(state, viewer, at + 1)
     Balances {
       balances: List.filled_by(books.accounts.size, account => Balance {
         account: books.accounts[account].code,

@@ -85,7 +85,7 @@ fn filing_reply(
 }
 
 fn closed_values(state: State, viewer: Viewer, books: Books) -> List<Values> {
-  Calculator(books).values(records.ledger(state, viewer, books), books.closed)
+  Calculator(books).values(records.ledger(state, viewer, books.closed), books.closed)
 }
 
 data Sent is Json { receipt: Title, figures: Map<Text, Amount> }

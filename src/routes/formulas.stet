@@ -27,7 +27,7 @@ fn add(caller: SignedIn<Text>, request: Request, client: Str, new: NewFigures) -
     added =
       new.figures.map(it => Figure { name: it.name, opening: it.opening, formula: it.formula })
     figures.add(edit books, added)
-    figures.check_closed(books, records.ledger(state, viewer, books))
+    figures.check_closed(books, records.ledger(state, viewer, books.closed))
     records.save_books(edit state, viewer, books)
     Created(new).respond()
   })
@@ -84,7 +84,7 @@ fn show_values(caller: SignedIn<Text>, request: Request, client: Str, period: St
     viewer = access.for_read(state, caller, client)
     books = records.books(state, viewer)
     at = error.found(books.find_period(period))
-    periods = Calculator(books).values(records.ledger(state, viewer, books), at + 1)
+    periods = Calculator(books).values(records.ledger(state, viewer, at + 1), at + 1)
     var named = Map<Text, Amount>()
     for figure, value in periods[at] { named[books.figures[figure].name] = value }
     FigureValues { figures: named }

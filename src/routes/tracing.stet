@@ -8,6 +8,7 @@ import /src/clients { Role }
 import /src/corrections
 import /src/figures { Calculator }
 import /src/impact { Disturbance, Outcome }
+import /src/journal { Ledger }
 import /src/judging { Facts }
 import /src/money { Amount, Money }
 import /src/records
@@ -22,11 +23,9 @@ data Change is Json { name: Code, now: Money, after: Money }
 // What the draft alone would change in one period, whether that's closed or open.
 data PeriodChanges is Json { period: Code, balances: List<Change>, figures: List<Change> }
 
-fn period_changes(facts: Facts) -> List<PeriodChanges> {
+fn period_changes(facts: Facts, ledger: Ledger) -> List<PeriodChanges> {
   books = facts.standing.books
-  ledger = facts.standing.ledger
-  var corrected = copy ledger
-  corrected.post(facts.draft)
+  corrected = ledger.plus(facts.draft)
 
   calculator = Calculator(books)
   figures_now = calculator.values(ledger, books.periods.size)
@@ -112,7 +111,10 @@ fn show(caller: SignedIn<Text>, request: Request, client: Str, id: Str) -> Impac
       stamp: corrections.stamp(found),
       approvers: corrections.approvers(facts.standing.books, found),
       reports: found.map(disturbance => report_effect(facts, tried, disturbance)),
-      periods: period_changes(facts),
+      periods: period_changes(
+        facts,
+        records.ledger(state, viewer, facts.standing.books.periods.size),
+      ),
     }
   })
 }
