@@ -4,8 +4,7 @@ import error
 import sha256
 import ./books { Books }
 import ./clients { Client, Role }
-import ./figures { Values }
-import ./impact { Disturbance, Standing }
+import ./impact { Disturbance, Standing, Trace, cents, cents_off, trace_posting }
 import ./journal { Batch, Entry, Memo }
 import ./money { Money }
 import ./passes { Pass, Refusal }
@@ -43,11 +42,13 @@ spec fn is_needed(books: Books, it: Disturbance, role: Role) -> Bool {
       and any rule in report.approvals { rule.role == role and it.shift >= rule.from })
 }
 
+spec fn is_called_for(books: Books, found: [Disturbance], role: Role) -> Bool {
+  role is :controller or any it in found { is_needed(books, it, role) }
+}
+
 // A controller approves every correction, even one that disturbs no report.
 pub fn approvers(books: Books, found: [Disturbance]) -> List<Role> {
-  claim every role: Role {
-    result.has(role) == (role is :controller or any it in found { is_needed(books, it, role) })
-  }
+  claim every role: Role { result.has(role) == is_called_for(books, found, role) }
 
   Role.all.filter(role => {
     role is :controller or found.any(it => needs(books.reports[it.id.report], it.shift, role))
@@ -55,6 +56,12 @@ pub fn approvers(books: Books, found: [Disturbance]) -> List<Role> {
 }
 
 pub fn shifts(found: [Disturbance]) -> Map<FilingId, Money> {
+  claim every id, shift in result {
+    any it in found { it.id == id and it.shift == shift }
+  }
+
+  claim every it in found { result.has(it.id) }
+
   Map.of(found, it => (it.id, it.shift))
 }
 
@@ -80,6 +87,17 @@ pub fn Correction.approve(
   found: [Disturbance],
   now: Moment,
 ) {
+  // An approval records the shifts that were found, for someone who has the role and isn't the
+  // author.
+  claim every approval in @approvals {
+    (old @approvals).has(approval)
+      or (approval.by == member
+        and @is_vouched_for(approval, client, approval.role)
+        and approval.shown == shifts(found))
+  }
+
+  claim identical(self, Correction { ..old self, approvals: @approvals })
+
   if member == @author {
     fail error.forbidden("nobody approves their own correction", code: "own_correction")
   }
@@ -146,10 +164,12 @@ spec fn Correction.has_approval(self, client: Client, role: Role, found: [Distur
 
 spec fn Correction.is_approved(self, client: Client, books: Books, found: [Disturbance]) -> Bool {
   every role: Role {
-    if role is :controller or any it in found { is_needed(books, it, role) } {
-      @has_approval(client, role, found)
-    }
+    if is_called_for(books, found, role) { @has_approval(client, role, found) }
   }
+}
+
+spec fn Approval.was_shown(self, cleared: Map<FilingId, Money>) -> Bool {
+  every id, limit in cleared { @shown.get(id) is some(seen) and limit <= seen }
 }
 
 pub fn Correction.issue(
@@ -170,6 +190,22 @@ pub fn Correction.issue(
     @status is :issued(grant) and grant.pass == Pass(@draft, now)
   }
 
+  // The pass is cleared for no more than each role that's needed was shown.
+  claim if succeeds {
+    @status is :issued(grant)
+      and grant.cleared == shifts(found)
+      and grant.own == shifts(found)
+      and every role: Role {
+        if is_called_for(books, found, role) {
+          any approval in @approvals {
+            @is_vouched_for(approval, client, role) and approval.was_shown(grant.cleared)
+          }
+        }
+      }
+  }
+
+  claim identical(self, Correction { ..old self, status: @status })
+
   @check_pending()
   if @waiting_for(client, books, found).first() is some(role) {
     fail error.conflict("a {role} has to approve this", code: "needs_approval")
@@ -183,35 +219,108 @@ pub fn Correction.pass(self) -> read Pass? {
   if @status is :issued(grant) { grant.pass } else { none }
 }
 
+// Whether each limit is the greater of what it was and what has now been approved.
+pub spec fn Grant.is_raised(self, was: Grant, approved: [Disturbance]) -> Bool {
+  every id, limit in @cleared {
+    was.cleared.get(id) == some(limit) or any it in approved { it.id == id and it.shift == limit }
+  }
+    and every id, earlier in was.cleared { @cleared.get(id) is some(limit) and limit >= earlier }
+    and every it in approved { @cleared.get(it.id) is some(limit) and limit >= it.shift }
+}
+
 // Lets the pass take part in effects that were approved for a later one.
 pub fn Correction.clear(edit self, approved: [Disturbance]) {
+  claim identical(self, Correction { ..old self, status: @status })
+  claim if (old @status) is :issued(was) {
+    @status is :issued(grant)
+      and identical(grant, Grant { ..was, cleared: grant.cleared })
+      and grant.is_raised(was, approved)
+  } else {
+    identical(self, old self)
+  }
+
   if edit @status is :issued(grant) {
     for it in approved {
-      grant.cleared[it.id] = max(it.shift, grant.cleared.get(it.id) else 0)
+      grant.cleared[it.id] = max(it.shift, grant.cleared.get(it.id) else it.shift)
     }
   }
 }
 
-// How far a posting may take the filing. `used_up` has the figures once the whole pass is posted.
-// A later pass may go unused, so what was approved for it is no room for half of this one's draft.
-fn Grant.room(self, filing: Filing, used_up: [Values]) -> Money? {
-  cleared = try @cleared.get(filing.id)
-  min(cleared, max(@own.get(filing.id) else 0, impact.distance(filing, used_up)))
+// Whether the posting leaves the filing's figures alone, or each ends up no further from what was
+// filed than it is today, or than this grant allows.
+spec fn Grant.keeps_within_approval(self, filing: Filing, traced: Trace) -> Bool {
+  every filed in filing.figures {
+    off = cents_off(traced.after, filing.id, filed)
+    match @cleared.get(filing.id) {
+      none => cents(traced.after, filing.id, filed.figure)
+        == cents(traced.before, filing.id, filed.figure)
+      some(cleared) => off <= cents_off(traced.before, filing.id, filed)
+        or (off <= cleared.units
+          and (off <= (@own.get(filing.id)?.units else 0)
+            or any other in filing.figures { off <= cents_off(traced.used_up, filing.id, other) }))
+    }
+  }
+}
+
+fn Grant.allows(self, filing: Filing, traced: Trace) -> Bool {
+  claim result == @keeps_within_approval(filing, traced)
+
+  if not impact.tells_apart(filing, traced.before, traced.after) { return true }
+  cleared = @cleared.get(filing.id) else return false
+
+  // A later pass may go unused, so what was approved for it is no room for half of this one's
+  // draft.
+  room = min(cleared, max(@own.get(filing.id) else 0, impact.distance(filing, traced.used_up)))
+  filing.figures.all(filed => {
+    was = (traced.before[filing.id.period][filed.figure] - filed.value).abs()
+    (traced.after[filing.id.period][filed.figure] - filed.value).abs() <= max(room, was)
+  })
 }
 
 // Part of a draft can do more than the whole would, as when a wrong entry is reversed and the right
 // one is never posted. So entries that fit the pass are traced too.
 pub fn Correction.admit(edit self, entries: [Entry], standing: Standing, now: Moment) {
+  claim if fails { identical(self, old self) }
+  claim identical(self, Correction { ..old self, status: @status })
+
+  // The pass has room for the entries, and is charged for them. Its limits stay as they were.
+  claim if succeeds {
+    (old @status) is :issued(was)
+      and @status is :issued(grant)
+      and was.pass.has_room_for(entries, now)
+      and grant.pass.is_charged_for(entries, was.pass)
+      and identical(grant, Grant { ..was, pass: grant.pass })
+  }
+
+  // Such entries are admitted exactly when they keep every filing within what was approved.
+  claim if (old @status) is :issued(was) and was.pass.has_room_for(entries, now) {
+    if trace_posting(standing, entries, was.pass) returns traced {
+      succeeds == every filing in standing.filings { was.keeps_within_approval(filing, traced) }
+    } else {
+      fails
+    }
+  }
+
+  // So no filed figure gets further off, except to within a limit that was approved.
+  claim if succeeds {
+    (old @status) is :issued(was)
+      and trace_posting(standing, entries, was.pass) returns traced
+      and every filing in standing.filings {
+        every filed in filing.figures {
+          off = cents_off(traced.after, filing.id, filed)
+          off <= cents_off(traced.before, filing.id, filed)
+            or (was.cleared.get(filing.id) is some(limit) and off <= limit.units)
+        }
+      }
+  }
+
   :issued(granted) = @status else fail no_pass()
   var grant = copy granted
   grant.pass.admit(entries, now) catch refusal { fail refused(refusal) }
 
   books = standing.books
-  outcome = impact.outcomes(standing, journal.postings(books, entries), [])[0]
-  used_up = impact.outcomes(standing, granted.pass.remaining(books), [])[0].after
-  if standing.filings.first_where(
-    it => not impact.is_cleared(it, outcome, granted.room(it, used_up))
-  ) is some(filing) {
+  traced = trace_posting(standing, entries, granted.pass)
+  if standing.filings.first_where(it => not granted.allows(it, traced)) is some(filing) {
     failure =
       error.conflict("this would shift the report more than was approved", code: "beyond_approval")
     fail error.with_field(

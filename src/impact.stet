@@ -5,9 +5,10 @@
 // with every combination of the open passes, by working out all of the figures again.
 import ./books { Books }
 import ./figures { Calculator, Values }
-import ./journal { Ledger, Posting, cents_posted }
+import ./journal { Entry, Ledger, Posting, cents_posted }
 import ./money { Money }
-import ./reports { Filing, FilingId }
+import ./passes { Pass }
+import ./reports { FiledFigure, Filing, FilingId }
 
 // Each one doubles the work of judging a draft.
 pub const max_open_passes = 6
@@ -20,18 +21,21 @@ pub fn Standing.filing(self, id: FilingId) -> read Filing {
   @filings[@filings.partition_point(it => (it.id.period, it.id.report) < (id.period, id.report))]
 }
 
+spec fn Standing.has_figures(self, ledger: Ledger, figures: [Values]) -> Bool {
+  Calculator(@books) returns calculator
+    and calculator.values(ledger, @books.closed) returns values
+    and values == figures
+}
+
 // The closed periods' figures once some of the open passes are used up, before and after the draft.
 pub data Outcome { before: List<Values>, after: List<Values> }
 
 // Whether the outcome has the figures of the books with `used` posted, and then with the draft too.
 pub spec fn Outcome.is_of(self, standing: Standing, used: [Posting], draft: [Posting]) -> Bool {
-  Calculator(standing.books) returns calculator
-    and standing.ledger.plus(used) returns earlier
+  standing.ledger.plus(used) returns earlier
     and earlier.plus(draft) returns later
-    and calculator.values(earlier, standing.books.closed) returns before
-    and calculator.values(later, standing.books.closed) returns after
-    and before == @before
-    and after == @after
+    and standing.has_figures(earlier, @before)
+    and standing.has_figures(later, @after)
 }
 
 pub spec fn is_used(combination: Int, pass: Size) -> Bool { (combination >> pass) % 2 == 1 }
@@ -158,13 +162,17 @@ pub fn is_disturbed(filing: Filing, tried: [Outcome]) -> Bool {
   tried.any(outcome => tells_apart(filing, outcome.before, outcome.after))
 }
 
-spec fn cents(periods: [Values], id: FilingId, figure: Size) -> Int {
+pub spec fn cents(periods: [Values], id: FilingId, figure: Size) -> Int {
   values = periods.get(id.period) else return 0
   value = values.get(figure) else return 0
   value.units
 }
 
-fn tells_apart(filing: Filing, one: [Values], other: [Values]) -> Bool {
+pub spec fn cents_off(periods: [Values], id: FilingId, filed: FiledFigure) -> Int {
+  (cents(periods, id, filed.figure) - filed.value.units).abs()
+}
+
+pub fn tells_apart(filing: Filing, one: [Values], other: [Values]) -> Bool {
   period = filing.id.period
   filing.figures.any(filed => one[period][filed.figure] != other[period][filed.figure])
 }
@@ -240,6 +248,10 @@ fn passes_affecting(filing: Filing, tried: [Outcome]) -> List<Size> {
 
 // How far the filing's furthest figure is from what was filed.
 pub fn distance(filing: Filing, periods: [Values]) -> Money {
+  claim every filed in filing.figures { cents_off(periods, filing.id, filed) <= result.units }
+  claim result == 0
+    or any filed in filing.figures { cents_off(periods, filing.id, filed) == result.units }
+
   var furthest: Money = 0
   for filed in filing.figures {
     furthest = max(furthest, (periods[filing.id.period][filed.figure] - filed.value).abs())
@@ -248,24 +260,25 @@ pub fn distance(filing: Filing, periods: [Values]) -> Money {
   furthest
 }
 
-// Returns whether the outcome leaves the filing's figures alone, or keeps each one within what was
-// approved. One that was already further than that from the filed version may come closer.
-pub fn is_cleared(filing: Filing, outcome: Outcome, room: Money?) -> Bool {
-  claim if result {
-    every filed in filing.figures {
-      was = cents(outcome.before, filing.id, filed.figure)
-      will_be = cents(outcome.after, filing.id, filed.figure)
-      will_be == was
-        or (room is some(limit)
-          and (will_be - filed.value.units).abs()
-            <= max(limit.units, (was - filed.value.units).abs()))
-    }
+// The closed periods' figures today, after some entries, and after all that's left of their pass.
+pub data Trace { before: List<Values>, after: List<Values>, used_up: List<Values> }
+
+pub fn trace_posting(standing: Standing, entries: [Entry], pass: Pass) -> Trace {
+  claim if succeeds {
+    journal.postings(standing.books, entries) returns posted
+      and pass.remaining(standing.books) returns left
+      and standing.has_figures(standing.ledger, result.before)
+      and standing.ledger.plus(posted) returns later
+      and standing.has_figures(later, result.after)
+      and standing.ledger.plus(left) returns last
+      and standing.has_figures(last, result.used_up)
   }
 
-  if not tells_apart(filing, outcome.before, outcome.after) { return true }
-  limit = room else return false
-  filing.figures.all(filed => {
-    was = (outcome.before[filing.id.period][filed.figure] - filed.value).abs()
-    (outcome.after[filing.id.period][filed.figure] - filed.value).abs() <= max(limit, was)
-  })
+  Standing { books, ledger, .. } = standing
+  calculator = Calculator(books)
+  Trace {
+    before: calculator.values(ledger, books.closed),
+    after: calculator.values(ledger.plus(journal.postings(books, entries)), books.closed),
+    used_up: calculator.values(ledger.plus(pass.remaining(books)), books.closed),
+  }
 }

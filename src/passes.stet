@@ -114,7 +114,7 @@ pub fn Pass.ending(self, now: Moment) -> Closure? {
   if @is_open(now) { none } else { @closure else Closure { ending: :expired, at: @expires_at } }
 }
 
-spec fn Pass.has_room_for(self, entries: [Entry], now: Moment) -> Bool {
+pub spec fn Pass.has_room_for(self, entries: [Entry], now: Moment) -> Bool {
   @closure is none
     and now < @expires_at
     and every entry in entries {
@@ -149,20 +149,26 @@ pub fn Pass.refusal(self, entries: [Entry], now: Moment) -> Refusal? {
   none
 }
 
+// Whether this is the pass `earlier`, with just these entries charged to it.
+pub spec fn Pass.is_charged_for(self, entries: [Entry], earlier: Pass) -> Bool {
+  @total == earlier.total
+    and @expires_at == earlier.expires_at
+    and @spent.units == earlier.spent.units + cents_debited(entries)
+    and @allowances.size == earlier.allowances.size
+    and every at, was in earlier.allowances {
+      @allowances[at].slot == was.slot
+        and @allowances[at].limit == was.limit
+        and @allowances[at].used.units == was.used.units + cents_in(was.slot, entries)
+    }
+}
+
 // Charges all of the entries to the pass, or fails with a Refusal and charges none.
 pub fn Pass.admit(edit self, entries: [Entry], now: Moment) {
   claim succeeds == (old self).has_room_for(entries, now)
   claim if fails { identical(self, old self) }
   claim @total == old @total and @expires_at == old @expires_at
   claim @allowances.size == old @allowances.size
-  claim if succeeds { @spent.units == (old @spent).units + cents_debited(entries) }
-  claim if succeeds {
-    every at, was in old @allowances {
-      @allowances[at].slot == was.slot
-        and @allowances[at].limit == was.limit
-        and @allowances[at].used.units == was.used.units + cents_in(was.slot, entries)
-    }
-  }
+  claim if succeeds { @is_charged_for(entries, old self) }
 
   if @refusal(entries, now) is some(refusal) { fail refusal }
   @allowances =
