@@ -1,10 +1,12 @@
-// Judges a draft against the client's books and open passes as they are now.
+// Judges a draft against the client's books and open passes as they are now, and takes the steps
+// that depend on that: approving it, issuing its pass and posting under that.
 import error
 import server/http { Request, SignedIn }
+import server/saved_state { Tx }
 import ./access { Viewer }
 import ./corrections { Correction }
 import ./impact { Disturbance, Outcome, Standing, max_open_passes }
-import ./journal { Batch, Posting }
+import ./journal { Batch, Posted, Posting }
 import ./records
 import ./state { State, database }
 
@@ -91,14 +93,55 @@ pub fn prepare(
   }
 }
 
-// The draft is judged again here, since the books may have moved on since it was approved.
-pub fn issue(
+// `stamp` is of the impact that the approver looked at. Returns the case that they've approved.
+pub fn approve(
   edit state: State,
   viewer: Viewer,
-  edit correction: Correction,
+  id: Str,
+  stamp: Str,
   now: Moment,
   prepared: Case?,
-) {
+) -> Case {
+  claim before Correction.approve(correction, client, member, _, found, _) {
+    identical(client, viewer.client)
+      and member == viewer.member
+      and stamp == corrections.stamp(found)
+      and judge(old state, viewer, correction.draft, now, prepared) returns judged
+      and judged.found == found
+  }
+
+  var correction = records.correction(state, viewer, id)
+  correction.check_pending()
+  case = judge(state, viewer, correction.draft, now, prepared)
+  if stamp != corrections.stamp(case.found) {
+    fail error.conflict("the impact has changed, so look at it again", code: "impact_changed")
+  }
+
+  correction.approve(viewer.client, viewer.member, case.facts.standing.books, case.found, now)
+  records.save_correction(edit state, viewer, id, correction)
+  case
+}
+
+// The draft is judged again here, since the books may have moved on since it was approved.
+pub fn issue(edit state: State, viewer: Viewer, id: Str, now: Moment, prepared: Case?) {
+  claim before Correction.issue(correction, client, books, found, at) {
+    identical(client, viewer.client)
+      and at == now
+      and viewer.member == correction.author
+      and judge(old state, viewer, correction.draft, now, prepared) returns judged
+      and books == judged.facts.standing.books
+      and found == judged.found
+  }
+
+  // Another pass is only cleared for shifts that this one has just been approved for.
+  claim before Correction.clear(_, approved) {
+    any Correction.issue(_, _, _, found, _) returned _ {
+      every it in approved { found.has(it) }
+    }
+  }
+
+  var correction = records.correction(state, viewer, id)
+  viewer.permit_author(correction)
   correction.check_pending()
   case = judge(state, viewer, correction.draft, now, prepared)
 
@@ -108,11 +151,39 @@ pub fn issue(
   }
 
   correction.issue(viewer.client, case.facts.standing.books, case.found, now)
+  records.save_correction(edit state, viewer, id, correction)
 
   // The combined effect has now been approved, so the passes may be used in any order.
-  for position, id in case.facts.open_ids {
-    var other = records.correction(state, viewer, id)
+  for position, other_id in case.facts.open_ids {
+    var other = records.correction(state, viewer, other_id)
     other.clear(case.found.filter(it => it.combined_with.has(position)))
-    records.save_correction(edit state, viewer, id, other)
+    records.save_correction(edit state, viewer, other_id, other)
+  }
+}
+
+pub fn post(edit state: State, edit tx: Tx, viewer: Viewer, id: Str, entries: Batch) {
+  // An entry is only posted once it has been admitted, on the books and filings that are stored.
+  claim before Correction.admit(correction, asked, standing, at) {
+    identical(correction, records.correction(old state, viewer, id))
+      and viewer.member == correction.author
+      and asked == entries
+      and standing == records.standing(old state, viewer)
+      and at == (old tx).now
+  }
+
+  claim before records.post(_, _, _, _, posted) {
+    Correction.admit returned _ and entries.get(records.post.calls.size) == some(posted.entry)
+  }
+
+  claim if succeeds { records.post.calls.size == entries.size }
+
+  var correction = records.correction(state, viewer, id)
+  viewer.permit_author(correction)
+  standing = records.standing(state, viewer)
+  correction.admit(entries, standing, tx.now)
+  records.save_correction(edit state, viewer, id, correction)
+  for entry in entries {
+    posted = Posted { entry, by: viewer.member, at: tx.now, correction: id }
+    records.post(edit state, viewer, standing.books, tx.new_id(), posted)
   }
 }

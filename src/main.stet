@@ -11,7 +11,10 @@ import server/members
 import server/private_rows
 import server/saved_state
 import ./access
+import ./corrections
 import ./expiry
+import ./judging
+import ./passes
 import ./routes/deciding
 import ./routes/drafts
 import ./routes/entries
@@ -26,6 +29,12 @@ import ./state { database }
 
 // Only these functions can look inside a client's rows.
 claim never uses private_rows.read_as except [access.admit, expiry.expire, state.State.rules]
+
+// No route can go round the steps that judge a correction.
+claim never uses corrections.Correction.approve except [judging.approve]
+claim never uses corrections.Correction.issue except [judging.issue]
+claim never uses corrections.Correction.clear except [judging.issue]
+claim never uses passes.Pass.admit except [judging.post]
 
 fn add_routes(edit router: http.Router<Text>) {
   sign_in.add_routes(edit router)

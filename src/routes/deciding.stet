@@ -1,5 +1,4 @@
 // The routes that approve or decline a draft.
-import error
 import json { Json }
 import server/http { Request, Response, SignedIn }
 import server/verbs { Verbs }
@@ -27,15 +26,8 @@ fn approve(caller: SignedIn<Text>, request: Request, client: Str, id: Str, seen:
   )
   database.write(request, caller, (state, tx) => {
     viewer = access.for_change(state, tx, client, :approve)
-    var correction = records.correction(state, viewer, id)
-    correction.check_pending()
-    case = judging.judge(state, viewer, correction.draft, tx.now, prepared)
-    if seen.stamp != corrections.stamp(case.found) {
-      fail error.conflict("the impact has changed, so look at it again", code: "impact_changed")
-    }
-
-    correction.approve(viewer.client, viewer.member, case.facts.standing.books, case.found, tx.now)
-    records.save_correction(edit state, viewer, id, correction)
+    case = judging.approve(edit state, viewer, id, seen.stamp, tx.now, prepared)
+    correction = records.correction(state, viewer, id)
     http.json_of(200, drafts.pending_reply(viewer, id, correction, case, tx.now))
   })
 }

@@ -24,10 +24,8 @@ fn issue(caller: SignedIn<Text>, request: Request, client: Str, id: Str) -> Resp
   )
   database.write(request, caller, (state, tx) => {
     viewer = access.for_change(state, tx, client, :keep_books)
-    var correction = records.correction(state, viewer, id)
-    viewer.permit_author(correction)
-    judging.issue(edit state, viewer, edit correction, tx.now, prepared)
-    records.save_correction(edit state, viewer, id, correction)
+    judging.issue(edit state, viewer, id, tx.now, prepared)
+    correction = records.correction(state, viewer, id)
     Created(drafts.reply(state, viewer, id, correction, tx.now)).respond()
   })
 }
@@ -37,16 +35,8 @@ data Entries is Json { entries: Batch }
 fn post(caller: SignedIn<Text>, request: Request, client: Str, id: Str, new: Entries) -> Response {
   database.write(request, caller, (state, tx) => {
     viewer = access.for_change(state, tx, client, :keep_books)
-    var correction = records.correction(state, viewer, id)
-    viewer.permit_author(correction)
-    standing = records.standing(state, viewer)
-    correction.admit(new.entries, standing, tx.now)
-    records.save_correction(edit state, viewer, id, correction)
-    for entry in new.entries {
-      posted = Posted { entry, by: viewer.member, at: tx.now, correction: id }
-      records.post(edit state, viewer, standing.books, tx.new_id(), posted)
-    }
-
+    judging.post(edit state, edit tx, viewer, id, new.entries)
+    correction = records.correction(state, viewer, id)
     Created(drafts.reply(state, viewer, id, correction, tx.now)).respond()
   })
 }
