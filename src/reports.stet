@@ -40,6 +40,14 @@ pub data Version { number: Int, figures: List<FiledFigure>, receipt: Title, by: 
 // The filer says what they sent. If it were copied from the books, a correction made between
 // sending a report and recording it would never be flagged.
 pub fn filed_figures(books: Books, report: Report, sent: Map<Text, Amount>) -> List<FiledFigure> {
+  claim if succeeds {
+    result.size == report.figures.size and every at, name in report.figures {
+      books.figures.get(result[at].figure) is some(figure)
+        and figure.name == name
+        and sent.get(name) == some(result[at].value)
+    }
+  }
+
   if sent.size != report.figures.size { fail wrong_figures() }
   report.figures.map(name => FiledFigure {
     figure: books.find_figure(name) else panic("a report's figures are defined"),
@@ -62,6 +70,17 @@ pub data Difference { figure: Size, filed: Amount, now: Amount }
 pub fn Filing.differences(self, now: Values) -> List<Difference> {
   claim result.is_empty() == every filed in @figures { now[filed.figure] == filed.value }
   claim every found in result { found.now == now[found.figure] and found.now != found.filed }
+  claim every found in result {
+    @figures.has(FiledFigure { figure: found.figure, value: found.filed })
+  }
+
+  claim every filed in @figures {
+    if now[filed.figure] != filed.value {
+      any found in result { found.figure == filed.figure and found.filed == filed.value }
+    }
+  }
+
+  claim result.size == @figures.count(filed => now[filed.figure] != filed.value)
 
   @figures
     .filter(filed => now[filed.figure] != filed.value)
@@ -72,11 +91,12 @@ pub fn Filing.differences(self, now: Values) -> List<Difference> {
 pub fn flagged(filings: [Filing], now: [Values]) -> List<Filing> {
   claim every filing in filings { result.has(filing) == differs(filing, now) }
   claim every filing in result { filings.has(filing) }
+  claim result.size == filings.count(filing => differs(filing, now))
 
   filings.filter(filing => not filing.differences(now[filing.id.period]).is_empty())
 }
 
-spec fn differs(filing: Filing, now: [Values]) -> Bool {
+pub spec fn differs(filing: Filing, now: [Values]) -> Bool {
   any filed in filing.figures {
     now.get(filing.id.period) is some(values) and values.get(filed.figure) != some(filed.value)
   }

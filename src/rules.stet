@@ -2,7 +2,8 @@
 // themselves, so this is for the day that one of them has a bug.
 import server/private_rows { Private }
 import server/saved_state { Tx }
-import ./journal { Posted }
+import ./journal { Movements, Posted }
+import ./money { Money }
 import ./state { State }
 
 pub fn guard(before: State, after: State, edit tx: Tx) {
@@ -17,9 +18,9 @@ pub fn guard(before: State, after: State, edit tx: Tx) {
     books_only_grow(before, after),
   )
   tx.guard_rule("an entry is never changed", entries.all_old_rows(before.entries, _ => false))
-  tx.guard_rule("only an entry moves an account", moved_by_entries(before, after))
   tx.guard_rule("nothing is posted in a closed period without a pass", admitted(before, after, tx))
   tx.guard_rule("a pass is charged for all that's posted under it", charged(before, after))
+  tx.guard_rule("an account moves by just what's posted to it", moved_by_entries(before, after))
   tx.guard_rule("a filed version is never lost", versions_kept(before, after))
   tx.guard_rule(
     "a correction only moves forward, by others' own approvals",
@@ -65,10 +66,54 @@ fn books_only_grow(before: State, after: State) -> Bool {
   })
 }
 
-fn moved_by_entries(before: State, after: State) -> Bool {
-  after.movements.all_changes(before.movements, (period, _, _) => {
-    after.entries.count_under(period) > before.entries.count_under(period)
+data Added { client: Text, period: Int, posted: Posted }
+
+fn added_entries(before: State, after: State) -> List<Added> {
+  var added = List<Added>()
+  _ = after.entries.all_changes(before.entries, ((client, period, _), _, now) => {
+    if now is some(stored) { added.push(Added { client, period, posted: inside(stored) }) }
+    true
   })
+
+  added
+}
+
+// Every figure comes from the movements, so a flag is only right if they agree with the journal.
+fn moved_by_entries(before: State, after: State) -> Bool {
+  added = added_entries(before, after)
+  periods = Set.of(added.map(it => (it.client, it.period)))
+  after.movements.all_changes(before.movements, (key, _, _) => periods.has(key))
+    and periods.all(
+      key => adds_up(before, after, key, added.filter(it => (it.client, it.period) == key))
+    )
+}
+
+// This doesn't use journal.postings, since a bug there would then be in the rule too.
+fn adds_up(before: State, after: State, key: (Text, Int), added: [Added]) -> Bool {
+  stored_books = after.books.get(key.0) else return false
+  var entered = Map<Text, Money>()
+  for it in added {
+    for line in it.posted.entry.lines {
+      entered.get_or_insert(line.account, 0) += if line.side is :debit {
+        line.amount
+      } else {
+        -line.amount
+      }
+    }
+  }
+
+  was = movements_in(before, key)
+  now = movements_in(after, key)
+  accounts = inside(stored_books).accounts
+  for at, account in accounts {
+    if now.of(at) - was.of(at) != (entered.swap_remove(account.code) else 0) { return false }
+  }
+
+  entered.is_empty() and now.by_account.size <= accounts.size
+}
+
+fn movements_in(state: State, key: (Text, Int)) -> Movements {
+  inside(state.movements.get(key) else return Movements {})
 }
 
 fn admitted(before: State, after: State, tx: Tx) -> Bool {

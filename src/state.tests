@@ -6,6 +6,7 @@ import ./clients { Person }
 import ./corrections { Approval, Decline, Grant }
 import ./figures { Figure, Formula, Revision }
 import ./journal { Entry, Line }
+import ./money { Amount }
 import ./passes { Pass }
 
 // Ann owns the client "acme", and Bo keeps its books.
@@ -95,8 +96,13 @@ fn sale(date: Str) -> Posted {
   Posted { entry: Entry { date: day(date), memo: "A sale", lines }, by: "bo", at: Moment.epoch() }
 }
 
+fn set_movements(edit state: State, period: Int, by_account: [Amount]) {
+  state.movements.put(("acme", period), Private("acme", Movements { by_account }))
+}
+
 fn add_entry(edit state: State, period: Int, posted: Posted) {
   state.entries.put(("acme", period, "e"), Private("acme", posted))
+  set_movements(edit state, period, [5, -5])
 }
 
 test "nothing is posted in a closed period, or by a stranger" {
@@ -109,16 +115,61 @@ test "nothing is posted in a closed period, or by a stranger" {
     == "nothing is posted in a closed period without a pass"
 }
 
-test "an entry is never changed, and only an entry moves an account" {
+test "an entry is never changed" {
   var before = with_acme()
   add_entry(edit before, 1, sale("2026-02-01"))
   expect broken_rule(before, "bo", state => add_entry(edit state, 1, sale("2026-02-02")))
     == "an entry is never changed"
   expect broken_rule(before, "bo", state => state.entries.clear()) == "an entry is never changed"
+}
 
-  moved = Private("acme", Movements { by_account: [5, -5] })
-  expect broken_rule(before, "bo", state => state.movements.put(("acme", 1), moved))
-    == "only an entry moves an account"
+const misposted = "an account moves by just what's posted to it"
+
+test "only an entry moves an account" {
+  var before = with_acme()
+  add_entry(edit before, 1, sale("2026-02-01"))
+  expect broken_rule(before, "bo", state => set_movements(edit state, each(0, 1), [6, -6]))
+    == misposted
+  expect broken_rule(before, "bo", state => state.movements.clear()) == misposted
+}
+
+// A second sale of 5 is posted in February, and then a period's movements are set.
+fn rule_broken_by_moving(
+  period: Int,
+  by_account: [Amount],
+  posted: Posted = sale("2026-02-02"),
+) -> Text {
+  var before = with_acme()
+  add_entry(edit before, 1, sale("2026-02-01"))
+  broken_rule(before, "bo", state => {
+    state.entries.put(("acme", 1, "second"), Private("acme", posted))
+    set_movements(edit state, period, by_account)
+  })
+}
+
+test "an entry moves its own accounts, in its own period, by its own amounts" {
+  expect rule_broken_by_moving(1, [10, -10]) == ""
+  expect rule_broken_by_moving(0, [5, -5]) == misposted
+
+  wrong: List<List<Amount>> = [
+    [5, -5],
+    [0, 0],
+    [10.01, -10.01],
+    [15, -15],
+    [10, -5],
+    [10],
+    [10, -10, 1],
+  ]
+  for by_account in wrong { expect rule_broken_by_moving(1, by_account) == misposted }
+
+  lines: List<Line> = [
+    Line { account: "cash", side: :debit, amount: 5 },
+    Line { account: "gold", side: :credit, amount: 5 },
+  ]
+
+  posted = sale("2026-02-02")
+  unknown = Posted { ..posted, entry: Entry { ..posted.entry, lines } }
+  expect rule_broken_by_moving(1, [10, -5], unknown) == misposted
 }
 
 fn version(number: Int) -> Private<Version> {

@@ -41,6 +41,19 @@ fn list_reports(caller: SignedIn<Text>, request: Request, client: Str) -> Report
 pub data DifferenceReply is Json { figure: Code, filed: Amount, now: Amount }
 
 fn differences(books: Books, filing: Filing, now: [Values]) -> List<DifferenceReply> {
+  claim every filed in filing.figures {
+    if now[filing.id.period][filed.figure] != filed.value {
+      any it in result {
+        it.figure == books.figures[filed.figure].name
+          and it.filed == filed.value
+          and it.now == now[filing.id.period][filed.figure]
+      }
+    }
+  }
+
+  claim result.size
+    == filing.figures.count(filed => now[filing.id.period][filed.figure] != filed.value)
+
   filing.differences(now[filing.id.period]).map(it => {
     DifferenceReply { figure: books.figures[it.figure].name, filed: it.filed, now: it.now }
   })
@@ -75,6 +88,8 @@ fn filing_reply(
   filing: Filing,
   now: [Values],
 ) -> FilingReply {
+  claim result.needs_amending == reports.differs(filing, now)
+
   found = differences(books, filing, now)
   FilingReply {
     report: books.reports[filing.id.report].name,
@@ -139,6 +154,22 @@ pub data Amendment is Json { report: Code, period: Code, differences: List<Diffe
 
 // Every report of the client's that needs amending.
 pub fn amendments(state: State, viewer: Viewer) -> List<Amendment> {
+  claim if succeeds {
+    defined = records.books(state, viewer)
+    closed_values(state, viewer, defined) returns values
+      and result.size
+        == records.filings(state, viewer).count(filing => reports.differs(filing, values))
+      and every filing in records.filings(state, viewer) {
+        if reports.differs(filing, values) {
+          any it in result {
+            it.report == defined.reports[filing.id.report].name
+              and it.period == defined.periods[filing.id.period].name
+              and it.differences == differences(defined, filing, values)
+          }
+        }
+      }
+  }
+
   books = records.books(state, viewer)
   now = closed_values(state, viewer, books)
   reports.flagged(records.filings(state, viewer), now).map(filing => Amendment {
