@@ -363,9 +363,10 @@ fn refused(refusal: Refusal) -> error.Error {
 }
 
 // Returns whether `member` could have brought the correction from `earlier` to here.
-pub fn Correction.follows(self, earlier: Correction, member: Str) -> Bool {
+pub fn Correction.follows(self, earlier: Correction, member: Str, now: Moment) -> Bool {
   is_next = match (earlier.status, @status) {
-    (:pending, :issued(_)) => earlier.approvals.any(approval => approval.role is :controller)
+    (:pending, :issued(grant)) => grant.pass == Pass(@draft, now)
+      and earlier.approvals.any(approval => approval.role is :controller)
     (:pending, _) => true
     (:issued(was), :issued(grant)) => grant.pass.follows(was.pass)
     (:issued(_) | :declined(_), _) => false

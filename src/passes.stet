@@ -162,6 +162,19 @@ pub spec fn Pass.is_charged_for(self, entries: [Entry], earlier: Pass) -> Bool {
     }
 }
 
+// The store's rules test this of every change to a pass.
+pub fn Pass.is_charged(self, entries: [Entry], earlier: Pass) -> Bool {
+  claim result == @is_charged_for(entries, earlier)
+
+  @total == earlier.total
+    and @expires_at == earlier.expires_at
+    and @spent == earlier.spent + debits(entries)
+    and @allowances == earlier.allowances.map(it => Allowance {
+      ..it,
+      used: it.used + amount_in(it.slot, entries),
+    })
+}
+
 // Charges all of the entries to the pass, or fails with a Refusal and charges none.
 pub fn Pass.admit(edit self, entries: [Entry], now: Moment) {
   claim succeeds == (old self).has_room_for(entries, now)

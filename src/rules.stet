@@ -2,8 +2,10 @@
 // themselves, so this is for the day that one of them has a bug.
 import server/private_rows { Private }
 import server/saved_state { Tx }
+import ./corrections { Correction, Grant }
 import ./journal { Movements, Posted }
 import ./money { Money }
+import ./reports { FilingId }
 import ./state { State }
 
 pub fn guard(before: State, after: State, edit tx: Tx) {
@@ -26,6 +28,8 @@ pub fn guard(before: State, after: State, edit tx: Tx) {
     "a correction only moves forward, by others' own approvals",
     in_order(before, after, tx),
   )
+  tx.guard_rule("a pass is only cleared for what was approved", cleared_by_approval(before, after))
+  tx.guard_rule("every row is kept, for the client in its key", owned_by_key(before, after))
 }
 
 // The rules read every client's rows. main.stet claims that no route can reach this.
@@ -136,6 +140,21 @@ fn admits(state: State, client: Str, period: Int, posted: Posted, now: Moment) -
 }
 
 fn charged(before: State, after: State) -> Bool {
+  totals_charged(before, after) and allowances_charged(before, after)
+}
+
+// `admitted` tries each entry alone, so it's this that keeps several within one allowance.
+fn allowances_charged(before: State, after: State) -> Bool {
+  added = added_entries(before, after)
+  after.corrections.all_changes(before.corrections, ((client, id), was, now) => {
+    earlier = inside(was else return true).pass() else return true
+    pass = inside(now else return false).pass() else return false
+    under_it = added.filter(it => it.client == client and it.posted.correction == some(id))
+    pass.is_charged(under_it.map(it => it.posted.entry), earlier)
+  })
+}
+
+fn totals_charged(before: State, after: State) -> Bool {
   after.entries.totals_match(
     before.entries,
     key: stored => (stored.owner, inside(stored).correction else ""),
@@ -163,7 +182,59 @@ fn in_order(before: State, after: State, tx: Tx) -> Bool {
   after.corrections.all_changes(before.corrections, (_, was, now) => {
     stored = now else return false
     later = inside(stored)
-    if was is some(earlier) { return later.follows(inside(earlier), tx.user_id) }
+    if was is some(earlier) { return later.follows(inside(earlier), tx.user_id, tx.now) }
     later.author == tx.user_id and later.status is :pending and later.approvals.is_empty()
   })
+}
+
+// A new pass's limits were shown to a controller, and an older one's rise only to a new one's.
+fn cleared_by_approval(before: State, after: State) -> Bool {
+  var issued = List<(Text, Map<FilingId, Money>)>()
+  _ = after.corrections.all_changes(before.corrections, ((client, _), was, now) => {
+    if grant_in(was) is none and grant_in(now) is some(grant) {
+      issued.push((client, grant.cleared))
+    }
+
+    true
+  })
+
+  after.corrections.all_changes(before.corrections, ((client, _), was, now) => {
+    grant = grant_in(now) else return true
+    if grant_in(was) is some(earlier) {
+      return grant.own == earlier.own and grant.cleared.all((id, limit) => {
+        is_within(earlier.cleared, id, limit)
+          or issued.any(it => it.0 == client and is_within(it.1, id, limit))
+      })
+    }
+
+    grant.own == grant.cleared
+      and now is some(stored)
+      and inside(stored).approvals.any(approval => {
+        approval.role is :controller
+          and grant.cleared.all((id, limit) => is_within(approval.shown, id, limit))
+      })
+  })
+}
+
+fn grant_in(row: Private<Correction>?) -> Grant? {
+  if inside(try row).status is :issued(grant) { grant } else { none }
+}
+
+fn is_within(limits: Map<FilingId, Money>, id: FilingId, shift: Money) -> Bool {
+  limits.get(id) is some(limit) and shift <= limit
+}
+
+// A row that was saved for another owner would be lost to its client, as would a removed client's.
+fn owned_by_key(before: State, after: State) -> Bool {
+  after.clients.all_changes(before.clients, (id, _, now) => is_kept_for(now, id))
+    and after.books.all_changes(before.books, (id, _, now) => is_kept_for(now, id))
+    and after.corrections.all_changes(before.corrections, (key, _, now) => is_kept_for(now, key.0))
+    and after.entries.all_changes(before.entries, (key, _, now) => is_kept_for(now, key.0))
+    and after.movements.all_changes(before.movements, (key, _, now) => is_kept_for(now, key.0))
+    and after.filings.all_changes(before.filings, (key, _, now) => is_kept_for(now, key.0))
+    and after.superseded.all_changes(before.superseded, (key, _, now) => is_kept_for(now, key.0))
+}
+
+fn is_kept_for<T>(row: Private<T>?, client: Str) -> Bool {
+  row is some(stored) and stored.owner == client
 }

@@ -6,8 +6,9 @@ import ./clients { Person }
 import ./corrections { Approval, Decline, Grant }
 import ./figures { Figure, Formula, Revision }
 import ./journal { Entry, Line }
-import ./money { Amount }
+import ./money { Amount, Money }
 import ./passes { Pass }
+import ./reports { FilingId }
 
 // Ann owns the client "acme", and Bo keeps its books.
 fn acme() -> Client {
@@ -278,4 +279,97 @@ test "a change that's made for nobody can only record an expiry" {
   in_time = with_pass(new_pass())
   expect not may_move("", in_time, in_time.expired(Moment.epoch() + 1h))
   expect not may_move("", approved_by("ann"), in_time)
+}
+
+test "a pass is for its own draft, and its hour starts when it's issued" {
+  other = each(Pass([sale("2026-01-30").entry], Moment.epoch()), new_pass(Moment.epoch() + 1m))
+  expect not may_move("bo", approved_by("ann"), with_pass(other))
+}
+
+test "two entries can't share one allowance by being charged to another" {
+  draft = [sale("2026-01-30").entry, sale("2026-01-31").entry]
+  var before = with_acme(), pass = Pass(draft, Moment.epoch())
+  put_correction(edit before, with_pass(pass))
+  pass.admit(draft, Moment.epoch())
+
+  (date, broken) =
+    each(("2026-01-30", ""), ("2026-01-31", "a pass is charged for all that's posted under it"))
+  expect broken_rule(before, "bo", state => {
+    put_correction(edit state, with_pass(pass))
+    add_entry(edit state, 0, Posted { ..sale("2026-01-31"), correction: "c" })
+    state.entries.put(("acme", 0, "second"), Private("acme", Posted {
+      ..sale(date),
+      correction: "c",
+    }))
+
+    set_movements(edit state, 0, [10, -10])
+  }) == broken
+}
+
+const unapproved = "a pass is only cleared for what was approved"
+
+fn shift_of(amount: Money, report: Size = 0) -> Map<FilingId, Money> {
+  Map.of_pairs([(FilingId { period: 0, report }, amount)])
+}
+
+// A controller has been shown a shift of 5.
+fn shown_five() -> Correction {
+  var correction = approved_by("ann")
+  correction.approvals[0].shown = shift_of(5)
+  correction
+}
+
+fn cleared_for(cleared: Map<FilingId, Money>, own: Map<FilingId, Money>) -> Correction {
+  Correction { ..shown_five(), status: :issued(Grant { pass: new_pass(), cleared, own }) }
+}
+
+test "a new pass is cleared for no more than a controller was shown" {
+  var before = with_acme()
+  put_correction(edit before, shown_five())
+  for (cleared, own, broken) in [
+    (shift_of(5), shift_of(5), ""),
+    (shift_of(5.01), shift_of(5.01), unapproved),
+    (shift_of(5), shift_of(6), unapproved),
+    (shift_of(1, report: 1), shift_of(1, report: 1), unapproved),
+  ] {
+    expect broken_rule(before, "bo", state => put_correction(edit state, cleared_for(cleared, own)))
+      == broken
+  }
+}
+
+test "an open pass's limit rises only to that of one that's being issued" {
+  var before = with_acme()
+  put_correction(edit before, cleared_for(shift_of(1), shift_of(1)))
+  before.corrections.put(("acme", "later"), Private("acme", shown_five()))
+  later = Private("acme", cleared_for(shift_of(5), shift_of(5)))
+  for (is_issued, cleared, own, broken) in [
+    (true, shift_of(5), shift_of(1), ""),
+    (false, shift_of(5), shift_of(1), unapproved),
+    (true, shift_of(5.01), shift_of(1), unapproved),
+    (true, shift_of(5), shift_of(5), unapproved),
+  ] {
+    expect broken_rule(before, "bo", state => {
+      if is_issued { state.corrections.put(("acme", "later"), later) }
+      put_correction(edit state, cleared_for(cleared, own))
+    }) == broken
+  }
+}
+
+test "every row is kept, for the client in its key" {
+  expect broken_rule(with_acme(), "ann", state => match each(0..5) {
+    0 => state.clients.clear()
+    1 => state.clients.put("acme", Private("other", acme()))
+    2 => state.books.put("acme", Private("other", acme_books()))
+    3 => state.corrections.put(("acme", "c"), Private("other", Correction {
+      ..drafted(),
+      author: "ann",
+    }))
+    else => state.filings.put(("acme", 0, 0), Private("other", Version {
+      number: 1,
+      figures: [],
+      receipt: "r",
+      by: "ann",
+      at: Moment.epoch(),
+    }))
+  }) == "every row is kept, for the client in its key"
 }
