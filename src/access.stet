@@ -75,3 +75,5 @@ pub fn Viewer.client_id(self) -> Str { @reader.owner }
 pub fn Viewer.open<T>(self, stored: Private<T>) -> read T {
   stored.read(@reader) else panic("a row belongs to the client in its key")
 }
+
+pub spec fn Viewer.sees<T: Copy>(self, stored: Private<T>) -> T? { stored.read(@reader) }

@@ -97,6 +97,7 @@ pub fn Correction.approve(
   }
 
   claim identical(self, Correction { ..old self, approvals: @approvals })
+  claim if (old @status) is :pending { @is_after(old self, member, now) }
 
   if member == @author {
     fail error.forbidden("nobody approves their own correction", code: "own_correction")
@@ -205,6 +206,7 @@ pub fn Correction.issue(
   }
 
   claim identical(self, Correction { ..old self, status: @status })
+  claim if succeeds { @is_after(old self, @author, now) }
 
   @check_pending()
   if @waiting_for(client, books, found).first() is some(role) {
@@ -362,10 +364,33 @@ fn refused(refusal: Refusal) -> error.Error {
   }
 }
 
+// One step in a correction's life: it's decided once, its draft is fixed, a pass that has ended
+// stays so, and each new approval is by `member`, who isn't its author.
+pub spec fn Correction.is_after(self, earlier: Correction, member: Str, now: Moment) -> Bool {
+  is_next = match (earlier.status, @status) {
+    (:pending, :issued(grant)) => grant.pass.is_new_for(@draft, now)
+      and any it in earlier.approvals { it.role is :controller }
+    (:pending, _) => true
+    (:issued(was), :issued(grant)) => grant.pass.follows(was.pass)
+    (:issued(_) | :declined(_), _) => false
+  }
+
+  is_next
+    and @author == earlier.author
+    and @submitted_at == earlier.submitted_at
+    and @reason == earlier.reason
+    and @draft == earlier.draft
+    and every it in @approvals {
+      earlier.approvals.has(it) or (it.by == member and member != @author)
+    }
+}
+
 // Returns whether `member` could have brought the correction from `earlier` to here.
 pub fn Correction.follows(self, earlier: Correction, member: Str, now: Moment) -> Bool {
+  claim result == @is_after(earlier, member, now)
+
   is_next = match (earlier.status, @status) {
-    (:pending, :issued(grant)) => grant.pass == Pass(@draft, now)
+    (:pending, :issued(grant)) => grant.pass.is_new(@draft, now)
       and earlier.approvals.any(approval => approval.role is :controller)
     (:pending, _) => true
     (:issued(was), :issued(grant)) => grant.pass.follows(was.pass)

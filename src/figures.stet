@@ -186,6 +186,8 @@ pub fn add(edit books: Books, added: [Figure]) {
 
 // The new formula applies from the first open period, so it can't disturb a closed one.
 pub fn revise(edit books: Books, figure: Size, formula: Formula) {
+  claim books.extends(old books)
+
   var revised = books.figures[figure].before(books.closed)
   revised.revisions.push(Revision { from: books.closed, formula })
   books.figures[figure] = revised

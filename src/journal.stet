@@ -108,7 +108,11 @@ pub fn postings(books: Books, entries: [Entry]) -> List<Posting> {
   all
 }
 
-fn Entry.postings(self, books: Books) -> List<Posting> {
+pub fn Entry.postings(self, books: Books) -> List<Posting> {
+  claim if succeeds {
+    result.size > 0 and books.period_on(@date) == some(result[0].period)
+  }
+
   claim every period: Size {
     every account: Size {
       if succeeds {

@@ -7,6 +7,7 @@ import ./access { Viewer }
 import ./corrections { Correction }
 import ./impact { Disturbance, Outcome, Standing, max_open_passes }
 import ./journal { Batch, Posted, Posting }
+import ./passes
 import ./records
 import ./state { State, database }
 
@@ -16,6 +17,13 @@ pub data Facts {
   draft: List<Posting>,
   passes: List<List<Posting>>,
   open_ids: List<Text>,
+}
+
+spec fn has_unclosed_pass(state: State, viewer: Viewer, id: Str) -> Bool {
+  state.corrections.row((viewer.client_id(), id)) is some(stored)
+    and viewer.sees(stored) is some(it)
+    and it.status is :issued(grant)
+    and grant.pass.closure is none
 }
 
 pub fn facts(state: State, viewer: Viewer, draft: Batch, now: Moment) -> Facts {
@@ -32,6 +40,10 @@ pub fn facts(state: State, viewer: Viewer, draft: Batch, now: Moment) -> Facts {
         and it.1.remaining(result.standing.books) returns left
         and result.passes[at] == left
     }
+  }
+
+  claim if succeeds {
+    every id in result.open_ids { has_unclosed_pass(state, viewer, id) }
   }
 
   standing = records.standing(state, viewer)
@@ -66,6 +78,10 @@ pub fn judge(state: State, viewer: Viewer, draft: Batch, now: Moment, prepared: 
     facts(state, viewer, draft, now) returns current and result.facts == current
   }
 
+  claim if succeeds {
+    every id in result.facts.open_ids { has_unclosed_pass(state, viewer, id) }
+  }
+
   current = facts(state, viewer, draft, now)
   if prepared is some(earlier) and current.are_judged_as(earlier.facts) {
     return Case { facts: current, found: earlier.found }
@@ -93,6 +109,17 @@ pub fn prepare(
   }
 }
 
+spec fn has_moved_forward(state: State, earlier: State, viewer: Viewer, now: Moment) -> Bool {
+  every key: (Text, Text) {
+    identical(state.corrections.row(key), earlier.corrections.row(key))
+      or (state.corrections.row(key) is some(stored)
+        and viewer.sees(stored) is some(later)
+        and earlier.corrections.row(key) is some(stored_before)
+        and viewer.sees(stored_before) is some(was)
+        and later.is_after(was, viewer.member, now))
+  }
+}
+
 // `stamp` is of the impact that the approver looked at. Returns the case that they've approved.
 pub fn approve(
   edit state: State,
@@ -109,6 +136,8 @@ pub fn approve(
       and judge(old state, viewer, correction.draft, now, prepared) returns judged
       and judged.found == found
   }
+
+  claim if succeeds { has_moved_forward(state, old state, viewer, now) }
 
   var correction = records.correction(state, viewer, id)
   correction.check_pending()
@@ -140,6 +169,8 @@ pub fn issue(edit state: State, viewer: Viewer, id: Str, now: Moment, prepared: 
     }
   }
 
+  claim if succeeds { has_moved_forward(state, old state, viewer, now) }
+
   var correction = records.correction(state, viewer, id)
   viewer.permit_author(correction)
   correction.check_pending()
@@ -151,13 +182,30 @@ pub fn issue(edit state: State, viewer: Viewer, id: Str, now: Moment, prepared: 
   }
 
   correction.issue(viewer.client, case.facts.standing.books, case.found, now)
+  clear_open_passes(edit state, viewer, case, now)
   records.save_correction(edit state, viewer, id, correction)
+}
 
-  // The combined effect has now been approved, so the passes may be used in any order.
-  for position, other_id in case.facts.open_ids {
-    var other = records.correction(state, viewer, other_id)
+// The combined effect has now been approved, so the passes may be used in any order.
+fn clear_open_passes(edit state: State, viewer: Viewer, case: Case, now: Moment) {
+  proved require every id in case.facts.open_ids { has_unclosed_pass(state, viewer, id) }
+  claim has_moved_forward(state, old state, viewer, now)
+  claim state.is_kept_outside(old state, viewer.client_id())
+
+  for position, id in case.facts.open_ids {
+    invariant has_moved_forward(state, old state, viewer, now)
+    invariant state.is_kept_outside(old state, viewer.client_id())
+
+    var other = records.correction(state, viewer, id)
+    prove has_unclosed_pass(old state, viewer, id)
+    prove (old state).corrections.row((viewer.client_id(), id)) is some(stored)
+      and viewer.sees(stored) is some(was)
+      and other.is_after(was, viewer.member, now)
     other.clear(case.found.filter(it => it.combined_with.has(position)))
-    records.save_correction(edit state, viewer, other_id, other)
+    prove (old state).corrections.row((viewer.client_id(), id)) is some(stored)
+      and viewer.sees(stored) is some(was)
+      and other.is_after(was, viewer.member, now)
+    records.save_correction(edit state, viewer, id, other)
   }
 }
 
@@ -180,9 +228,28 @@ pub fn post(edit state: State, edit tx: Tx, viewer: Viewer, id: Str, entries: Ba
   var correction = records.correction(state, viewer, id)
   viewer.permit_author(correction)
   standing = records.standing(state, viewer)
+  spec earlier = correction
   correction.admit(entries, standing, tx.now)
+  prove earlier.status is :issued(grant)
+      and every entry in entries { grant.pass.has_room_for([entry], tx.now) } by {
+    if earlier.status is :issued(grant) { passes.room_for_each(grant.pass, entries, tx.now) }
+  }
+
   records.save_correction(edit state, viewer, id, correction)
   for entry in entries {
+    invariant every key: (Text, Int, Text) {
+      identical(state.entries.row(key), (old state).entries.row(key))
+        or (state.entries.row(key) is some(stored)
+          and viewer.sees(stored) is some(added)
+          and entries.has(added.entry)
+          and added.by == viewer.member
+          and added.correction == some(id)
+          and standing.books.period_on(added.entry.date) is some(dated)
+          and dated == key.1)
+    }
+
+    invariant state.is_kept_outside(old state, viewer.client_id())
+
     posted = Posted { entry, by: viewer.member, at: tx.now, correction: id }
     records.post(edit state, viewer, standing.books, tx.new_id(), posted)
   }

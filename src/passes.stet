@@ -84,13 +84,31 @@ fn debits(entries: [Entry]) -> Money {
   sum
 }
 
+// Whether the pass is unused, has an hour to run, and has just the draft's amounts.
+pub spec fn Pass.is_new_for(self, draft: [Entry], now: Moment) -> Bool {
+  @total.units == cents_debited(draft)
+    and @spent == 0
+    and @expires_at == now + 1h
+    and @closure is none
+    and every allowance in @allowances {
+      allowance.limit.units == cents_in(allowance.slot, draft) and allowance.used == 0
+    }
+}
+
+pub fn Pass.is_new(self, draft: [Entry], now: Moment) -> Bool {
+  claim result == @is_new_for(draft, now)
+
+  @total == debits(draft)
+    and @spent == 0
+    and @expires_at == now + lifetime
+    and @closure is none
+    and @allowances.all(it => it.limit == amount_in(it.slot, draft) and it.used == 0)
+}
+
 // The pass allows what's in the draft, and nothing else.
 pub fn Pass.new(draft: [Entry], now: Moment) -> Pass {
-  claim result.total.units == cents_debited(draft) and result.spent == 0
-  claim result.expires_at == now + 1h and result.closure is none
-  claim every allowance in result.allowances {
-    allowance.limit.units == cents_in(allowance.slot, draft) and allowance.used == 0
-  }
+  claim result.is_new_for(draft, now)
+  claim if now < now + 1h { result.has_room_for(draft, now) }
 
   var slots = List<Slot>()
   for entry in draft {
@@ -126,6 +144,12 @@ pub spec fn Pass.has_room_for(self, entries: [Entry], now: Moment) -> Bool {
     and every allowance in @allowances {
       allowance.used.units + cents_in(allowance.slot, entries) <= allowance.limit.units
     }
+}
+
+// So the store's rules may try the entries one at a time.
+pub proof fn room_for_each(pass: Pass, entries: [Entry], now: Moment) {
+  require pass.has_room_for(entries, now)
+  claim every entry in entries { pass.has_room_for([entry], now) }
 }
 
 pub fn Pass.refusal(self, entries: [Entry], now: Moment) -> Refusal? {
@@ -182,6 +206,7 @@ pub fn Pass.admit(edit self, entries: [Entry], now: Moment) {
   claim @total == old @total and @expires_at == old @expires_at
   claim @allowances.size == old @allowances.size
   claim if succeeds { @is_charged_for(entries, old self) }
+  claim if succeeds { @follows(old self) }
 
   if @refusal(entries, now) is some(refusal) { fail refusal }
   @allowances =

@@ -43,8 +43,20 @@ pub fn ledger(state: State, viewer: Viewer, count: Size) -> Ledger {
 
 // Adds an entry to the journal, and to its period's movements. Every entry comes through here.
 pub fn post(edit state: State, viewer: Viewer, defined: Books, id: Str, posted: Posted) {
+  claim if succeeds {
+    defined.period_on(posted.entry.date) is some(dated)
+      and state.entries.differs_only_at(old state.entries, (viewer.client_id(), dated, id))
+      and (old state).entries.row((viewer.client_id(), dated, id)) is none
+      and identical(
+        state.entries.row((viewer.client_id(), dated, id)),
+        some(Private(viewer.client_id(), posted)),
+      )
+      and state.movements.differs_only_at(old state.movements, (viewer.client_id(), dated))
+      and state.movements.row((viewer.client_id(), dated))?.owner == some(viewer.client_id())
+  }
+
   client = viewer.client_id()
-  postings = journal.postings(defined, [posted.entry])
+  postings = posted.entry.postings(defined)
   period = postings[0].period
   check_room(state.entries.count_under((client, period)), max_entries_per_period)
 
@@ -113,7 +125,16 @@ pub fn correction(state: State, viewer: Viewer, id: Str) -> Correction {
   viewer.open(error.found(state.corrections.get((viewer.client_id(), id))))
 }
 
+pub fn add_correction(edit state: State, viewer: Viewer, id: Str, take new: Correction) {
+  state.corrections.insert((viewer.client_id(), id), Private(viewer.client_id(), new))
+}
+
 pub fn save_correction(edit state: State, viewer: Viewer, id: Str, take changed: Correction) {
+  claim state.corrections.differs_only_at(old state.corrections, (viewer.client_id(), id))
+  claim state.corrections.row((viewer.client_id(), id)) is some(stored)
+    and viewer.sees(stored) is some(saved)
+    and identical(saved, changed)
+
   state.corrections.put((viewer.client_id(), id), Private(viewer.client_id(), changed))
 }
 
@@ -134,7 +155,8 @@ pub fn open_passes(state: State, viewer: Viewer, now: Moment) -> List<(Text, Pas
 
   claim every open in result {
     state.corrections.row((viewer.client_id(), open.0)) is some(stored)
-      and viewer.open(stored).status is :issued(grant)
+      and viewer.sees(stored) is some(found)
+      and found.status is :issued(grant)
       and grant.pass == open.1
       and grant.pass.is_open(now)
   }

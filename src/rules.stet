@@ -1,5 +1,5 @@
-// The rules that every change to the stored data has to pass. The routes refuse these things
-// themselves, so this is for the day that one of them has a bug.
+// The tests of the rules that state.stet lists. The routes refuse these things themselves, so this
+// is for the day that one of them has a bug.
 import server/private_rows { Private }
 import server/saved_state { Tx }
 import ./corrections { Correction, Grant }
@@ -8,42 +8,18 @@ import ./money { Money }
 import ./reports { FilingId }
 import ./state { State }
 
-pub fn guard(before: State, after: State, edit tx: Tx) {
-  // A new table won't compile until it's listed here.
-  State { clients: _, books: _, corrections: _, entries, movements: _, filings: _, superseded: _ } =
-    after
-
-  tx.guard_rule("only an owner changes a client", by_owner(before, after, tx))
-  tx.guard_rule("only a client's people change its books", by_its_people(before, after, tx))
-  tx.guard_rule(
-    "definitions are kept, and closed periods stay closed",
-    books_only_grow(before, after),
-  )
-  tx.guard_rule("an entry is never changed", entries.all_old_rows(before.entries, _ => false))
-  tx.guard_rule("nothing is posted in a closed period without a pass", admitted(before, after, tx))
-  tx.guard_rule("a pass is charged for all that's posted under it", charged(before, after))
-  tx.guard_rule("an account moves by just what's posted to it", moved_by_entries(before, after))
-  tx.guard_rule("a filed version is never lost", versions_kept(before, after))
-  tx.guard_rule(
-    "a correction only moves forward, by others' own approvals",
-    in_order(before, after, tx),
-  )
-  tx.guard_rule("a pass is only cleared for what was approved", cleared_by_approval(before, after))
-  tx.guard_rule("every row is kept, for the client in its key", owned_by_key(before, after))
-}
-
 // The rules read every client's rows. main.stet claims that no route can reach this.
 fn inside<T>(stored: Private<T>) -> read T {
   stored.read(private_rows.read_as(stored.owner)) else panic("a row's owner can read it")
 }
 
-fn by_owner(before: State, after: State, tx: Tx) -> Bool {
+pub fn by_owner(before: State, after: State, tx: Tx) -> Bool {
   after.clients.all_changes(before.clients, (_, was, now) => {
     (was else now) is some(stored) and inside(stored).has_role(tx.user_id, :owner)
   })
 }
 
-fn by_its_people(before: State, after: State, tx: Tx) -> Bool {
+pub fn by_its_people(before: State, after: State, tx: Tx) -> Bool {
   after.books.all_changes(before.books, (id, _, _) => works_at(after, tx, id))
     and after.entries.all_changes(before.entries, (key, _, _) => works_at(after, tx, key.0))
     and after.movements.all_changes(before.movements, (key, _, _) => works_at(after, tx, key.0))
@@ -62,7 +38,7 @@ fn works_at(state: State, tx: Tx, client: Str) -> Bool {
   state.clients.get(client) is some(stored) and inside(stored).people.has(tx.user_id)
 }
 
-fn books_only_grow(before: State, after: State) -> Bool {
+pub fn books_only_grow(before: State, after: State) -> Bool {
   after.books.all_changes(before.books, (_, was, now) => {
     later = now else return false
     earlier = was else return true
@@ -83,7 +59,7 @@ fn added_entries(before: State, after: State) -> List<Added> {
 }
 
 // Every figure comes from the movements, so a flag is only right if they agree with the journal.
-fn moved_by_entries(before: State, after: State) -> Bool {
+pub fn moved_by_entries(before: State, after: State) -> Bool {
   added = added_entries(before, after)
   periods = Set.of(added.map(it => (it.client, it.period)))
   after.movements.all_changes(before.movements, (key, _, _) => periods.has(key))
@@ -120,7 +96,7 @@ fn movements_in(state: State, key: (Text, Int)) -> Movements {
   inside(state.movements.get(key) else return Movements {})
 }
 
-fn admitted(before: State, after: State, tx: Tx) -> Bool {
+pub fn admitted(before: State, after: State, tx: Tx) -> Bool {
   after.entries.all_changes(before.entries, ((client, period, _), _, now) => {
     now is some(stored) and admits(before, client, period, inside(stored), tx.now)
   })
@@ -139,7 +115,7 @@ fn admits(state: State, client: Str, period: Int, posted: Posted, now: Moment) -
   posted.by == inside(stored).author and pass.refusal([posted.entry], now) is none
 }
 
-fn charged(before: State, after: State) -> Bool {
+pub fn charged(before: State, after: State) -> Bool {
   totals_charged(before, after) and allowances_charged(before, after)
 }
 
@@ -169,7 +145,7 @@ fn cents_under_a_pass(posted: Posted) -> Int {
   if posted.correction is none { 0 } else { journal.total(posted.entry.lines, :debit).units }
 }
 
-fn versions_kept(before: State, after: State) -> Bool {
+pub fn versions_kept(before: State, after: State) -> Bool {
   after.superseded.all_old_rows(before.superseded, _ => false)
     and after.filings.all_changes(before.filings, ((client, period, report), was, now) => {
       replaced = was else return true
@@ -178,7 +154,7 @@ fn versions_kept(before: State, after: State) -> Bool {
     })
 }
 
-fn in_order(before: State, after: State, tx: Tx) -> Bool {
+pub fn in_order(before: State, after: State, tx: Tx) -> Bool {
   after.corrections.all_changes(before.corrections, (_, was, now) => {
     stored = now else return false
     later = inside(stored)
@@ -188,7 +164,7 @@ fn in_order(before: State, after: State, tx: Tx) -> Bool {
 }
 
 // A new pass's limits were shown to a controller, and an older one's rise only to a new one's.
-fn cleared_by_approval(before: State, after: State) -> Bool {
+pub fn cleared_by_approval(before: State, after: State) -> Bool {
   var issued = List<(Text, Map<FilingId, Money>)>()
   _ = after.corrections.all_changes(before.corrections, ((client, _), was, now) => {
     if grant_in(was) is none and grant_in(now) is some(grant) {
@@ -225,7 +201,7 @@ fn is_within(limits: Map<FilingId, Money>, id: FilingId, shift: Money) -> Bool {
 }
 
 // A row that was saved for another owner would be lost to its client, as would a removed client's.
-fn owned_by_key(before: State, after: State) -> Bool {
+pub fn owned_by_key(before: State, after: State) -> Bool {
   after.clients.all_changes(before.clients, (id, _, now) => is_kept_for(now, id))
     and after.books.all_changes(before.books, (id, _, now) => is_kept_for(now, id))
     and after.corrections.all_changes(before.corrections, (key, _, now) => is_kept_for(now, key.0))

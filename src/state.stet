@@ -1,4 +1,4 @@
-// The stored data. rules.stet has the rules that every change to it has to pass.
+// The stored data, and the rules that every change to it has to pass. rules.stet has their tests.
 import server/private_rows { Private }
 import server/saved_state { Tx }
 import server/store
@@ -28,6 +28,25 @@ pub type State {
 }
 
 pub State is store.Tables
+
+// Whether nothing but this client's corrections, entries and movements has changed.
+pub spec fn State.is_kept_outside(self, earlier: State, client: Str) -> Bool {
+  identical(self, State {
+    ..earlier,
+    corrections: @corrections,
+    entries: @entries,
+    movements: @movements,
+  })
+    and every key: Key {
+      key.0 == client or identical(@corrections.row(key), earlier.corrections.row(key))
+    }
+    and every key: (Text, Int, Text) {
+      key.0 == client or identical(@entries.row(key), earlier.entries.row(key))
+    }
+    and every key: (Text, Int) {
+      key.0 == client or identical(@movements.row(key), earlier.movements.row(key))
+    }
+}
 
 pub data ClientIndexes { member: store.Index<Text> }
 
@@ -59,5 +78,70 @@ pub const database = saved_state.Database<State>.new()
 pub State is saved_state.Stored {
   keeps_members = true
 
-  fn rules(before: State, after: State, edit tx: Tx) { checks.guard(before, after, edit tx) }
+  // A `keeps_rule` is proved for every route and job. It's checked on each write too, as the others
+  // are.
+  fn rules(before: State, after: State, edit tx: Tx) {
+    // A new table won't compile until it's listed here.
+    State {
+      clients: _,
+      books: _,
+      corrections: _,
+      entries,
+      movements: _,
+      filings: _,
+      superseded: _,
+    } = after
+
+    by_owner = tx.keeps_rule("only an owner changes a client", checks.by_owner(before, after, tx))
+    proved require by_owner
+
+    by_its_people = tx.keeps_rule(
+      "only a client's people change its books",
+      checks.by_its_people(before, after, tx),
+    )
+    proved require by_its_people
+
+    books_only_grow = tx.keeps_rule(
+      "definitions are kept, and closed periods stay closed",
+      checks.books_only_grow(before, after),
+    )
+    proved require books_only_grow
+
+    entries_kept =
+      tx.keeps_rule("an entry is never changed", entries.all_old_rows(before.entries, _ => false))
+    proved require entries_kept
+
+    admitted = tx.keeps_rule(
+      "nothing is posted in a closed period without a pass",
+      checks.admitted(before, after, tx),
+    )
+    proved require admitted
+
+    tx.guard_rule("a pass is charged for all that's posted under it", checks.charged(before, after))
+    tx.guard_rule(
+      "an account moves by just what's posted to it",
+      checks.moved_by_entries(before, after),
+    )
+
+    versions_kept =
+      tx.keeps_rule("a filed version is never lost", checks.versions_kept(before, after))
+    proved require versions_kept
+
+    in_order = tx.keeps_rule(
+      "a correction only moves forward, by others' own approvals",
+      checks.in_order(before, after, tx),
+    )
+    proved require in_order
+
+    tx.guard_rule(
+      "a pass is only cleared for what was approved",
+      checks.cleared_by_approval(before, after),
+    )
+
+    owned_by_key = tx.keeps_rule(
+      "every row is kept, for the client in its key",
+      checks.owned_by_key(before, after),
+    )
+    proved require owned_by_key
+  }
 }

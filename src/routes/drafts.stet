@@ -154,7 +154,7 @@ fn submit(caller: SignedIn<Text>, request: Request, client: Str, new: Draft) -> 
       draft: new.entries,
     }
 
-    records.save_correction(edit state, viewer, id, correction)
+    records.add_correction(edit state, viewer, id, correction)
     Created(pending_reply(viewer, id, correction, case, tx.now)).respond()
   })
 }
