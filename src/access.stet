@@ -19,6 +19,18 @@ table may(role: Role, action: Action) -> Bool {
   _                                        | _           => false
 }
 
+// What README.md's table of routes says.
+spec fn is_allowed(role: Role, action: Action) -> Bool {
+  match action {
+    :set_up => role is :owner
+    :close => role is :controller
+    :keep_books => role is :bookkeeper
+    :file => role is :controller | :tax_officer
+    :approve => role is :controller | :tax_officer | :director
+    :take_part => true
+  }
+}
+
 // One of a client's people. Each of them may read all of that client's rows.
 pub check Viewer { reader: Reader, pub readonly member: Text, pub readonly client: Client }
 
@@ -32,6 +44,8 @@ fn admit(state: State, member: Str, client_id: Str) -> Viewer {
       and client.people.has(member)
   }
 
+  claim if fails failure { identical(failure, error.not_found()) }
+
   reader = private_rows.read_as(client_id)
   stored = error.found(state.clients.get(client_id))
   client = error.found(stored.read(reader))
@@ -40,13 +54,25 @@ fn admit(state: State, member: Str, client_id: Str) -> Viewer {
 }
 
 pub fn for_read(state: State, caller: SignedIn<Text>, client_id: Str) -> Viewer {
-  claim if succeeds { result.member == caller.id }
+  claim if succeeds {
+    result.member == caller.id and result.client_id() == client_id
+  }
 
   admit(state, caller.id, client_id)
 }
 
 pub fn for_change(state: State, tx: Tx, client_id: Str, action: Action) -> Viewer {
-  claim if succeeds { result.member == tx.user_id }
+  claim if succeeds {
+    result.member == tx.user_id and result.client_id() == client_id
+  }
+
+  claim if succeeds {
+    state.clients.row(client_id) is some(stored)
+      and result.sees(stored) is some(client)
+      and identical(client, result.client)
+      and client.people.get(tx.user_id) is some(person)
+      and any role in person.roles { is_allowed(role, action) }
+  }
 
   viewer = admit(state, tx.user_id, client_id)
   viewer.permit(action)
@@ -54,6 +80,10 @@ pub fn for_change(state: State, tx: Tx, client_id: Str, action: Action) -> Viewe
 }
 
 fn Viewer.permit(self, action: Action) {
+  claim succeeds
+    == (@client.people.get(@member) is some(person)
+      and any role in person.roles { is_allowed(role, action) })
+
   if not Role.all.any(role => may(role, action) and @client.has_role(@member, role)) {
     fail error.forbidden("none of your roles may {action}", code: "wrong_role")
   }

@@ -4,6 +4,7 @@ import tasks
 import server/access_test { Customer }
 import server/request_search
 import server/scenarios { Reply, anonymous, kill, move_clock, start, wait }
+import server/two_worlds
 import ./model { Model, Move }
 import ./office {
   Office, staffed_office, batch, entry, filings_in, office_after_filing, open_office, refusal,
@@ -568,6 +569,73 @@ test "whatever fails, the pass and the books agree, and a retry isn't posted twi
   })
 }
 
+test "each route that writes is for just its own roles" {
+  with_server(() => {
+    office = office_after_filing("ann")
+    draft = [entry("2026-01-10", "rent", "cash", "5")]
+    pending = office.submit(draft).text_at("id")
+    open = office.reopen(draft)
+    approvers = "controller tax_officer director"
+    role = each("owner", "bookkeeper", "controller", "tax_officer", "director")
+    other = sign_up("other")
+    expect office.set_roles(other, "[\"{role}\"]").status() == 200
+
+    // The caller isn't the author, so even a bookkeeper is refused the last two.
+    stamp = office.impact(pending).text_at("stamp")
+    for (method, path, body, roles) in [
+      ("PUT", "people/{office.director.id}", `{"roles":["director"]}`, "owner"),
+      ("POST", "accounts", `{"accounts":[]}`, "owner"),
+      ("POST", "periods", `{"periods":[]}`, "owner"),
+      ("POST", "figures", `{"figures":[]}`, "owner"),
+      ("PUT", "figures/profit/formula", `{"terms":[]}`, "owner"),
+      ("POST", "reports", `{"name":"new","figures":["profit"],"approvals":[]}`, "owner"),
+      ("POST", "entries", entry("2026-02-10", "rent", "cash", "5"), "bookkeeper"),
+      ("POST", "periods/feb/close", "", "controller"),
+      (
+        "POST",
+        "periods/jan/filings/iva",
+        `{"receipt":"r","figures":{"iva_due":0}}`,
+        "controller tax_officer",
+      ),
+      ("POST", "corrections", "\{\"reason\":\"r\",\"entries\":[{draft[0]}]}", "bookkeeper"),
+      ("POST", "corrections/{pending}/approve", "\{\"stamp\":\"{stamp}\"}", approvers),
+      ("POST", "corrections/{pending}/decline", `{"reason":"No"}`, approvers),
+      ("POST", "corrections/{open}/close", "", approvers),
+      ("POST", "corrections/{pending}/pass", "", ""),
+      ("POST", "corrections/{open}/entries", batch(draft), ""),
+    ] {
+      url = "{office.path}/{path}"
+      reply = if method == "PUT" { other.api.put(url, body) } else { other.api.post(url, body) }
+      if not roles.contains(role) {
+        expect reply.status() == 403
+      } else if path.ends_with("approve") and role != "controller" {
+        expect refusal(reply) == "409 not_needed"
+      } else {
+        expect reply.status() is 200 | 201
+      }
+    }
+  })
+}
+
+test "an author who is no longer a bookkeeper can't take or use a pass" {
+  with_server(() => {
+    office = office_after_filing("ann")
+    draft = [entry("2026-01-10", "rent", "cash", "5")]
+    open = office.reopen(draft)
+    approved = office.submit(draft).text_at("id")
+    expect office.approve(office.controller, approved).json_at("waiting_for") == "[]"
+    expect office.set_roles(office.bookkeeper, `["director"]`).status() == 200
+    expect refusal(office.issue(approved)) == "403 wrong_role"
+    expect refusal(office.correct(open, draft)) == "403 wrong_role"
+
+    // Nor does the pass end when its approver leaves.
+    expect office.set_roles(office.bookkeeper, `["bookkeeper"]`).status() == 200
+    expect office.set_roles(office.controller, "[]").status() == 200
+    expect refusal(office.issue(approved)) == "409 needs_approval"
+    expect office.correct(open, draft).status() == 201
+  })
+}
+
 type Draft = List<Move> where 1 <= it.size <= 3
 type Drafts = List<Draft> where 3 <= it.size <= 5
 type Step = reopen(Draft) | post_first(u8) | post_rest(u8) | close(u8) | amend
@@ -737,6 +805,90 @@ test "each route keeps clients apart" {
     :shared_input("POST /clients/:client/figures", "name"),
     :shared_input("POST /clients/:client/reports", "name"),
   ])
+}
+
+// Outsiders try every word of a scene in every input, so the next test needs very small books.
+fn tiny_office(name: Str) -> Office {
+  (chief, clerk) = (sign_up(name), sign_up("{name}-books"))
+  id = chief.api.post("/clients", `{"name":"a","country":"mexico"}`).text_at("id")
+  office = Office {
+    path: "/clients/{id}",
+    owner: chief,
+    bookkeeper: clerk,
+    controller: chief,
+    tax_officer: chief,
+    director: chief,
+  }
+
+  expect office.set_roles(chief, `["owner","controller"]`).status() == 200
+  expect office.set_roles(clerk, `["bookkeeper"]`).status() == 200
+  for (path, body) in [
+    ("accounts", `{"accounts":[{"code":"a","name":"a"},{"code":"b","name":"b"}]}`),
+    ("periods", `{"periods":[{"name":"a","first_day":"2026-01-01","last_day":"2026-01-01"}]}`),
+    ("figures", `{"figures":[{"name":"a","formula":{"terms":[{"kind":"movement","of":"a"}]}}]}`),
+    ("reports", `{"name":"a","figures":["a"],"approvals":[]}`),
+  ] {
+    expect chief.api.post("{office.path}/{path}", body).status() == 201
+  }
+
+  expect office.close("a").status() == 200
+  expect office.file("a", "a", `{"a":0}`).status() == 201
+  office
+}
+
+test "a stranger can't tell that a correction was made" {
+  set_time_limit(10m)
+  two_worlds.run(with_server, worlds => {
+    (ann, bob) = (tiny_office("ann"), sign_up("bob"))
+    draft = [entry("2026-01-01", "a", "b", "2")]
+    id = worlds
+      .secretly(owner: ann.bookkeeper.api, outsiders: [bob.api], () => ann.submit(draft))
+      .text_at("id")
+    for (path, body) in [
+      ("entries", draft[0]),
+      ("corrections/{id}/pass", ""),
+      ("corrections/{id}/entries", batch(draft)),
+    ] {
+      expect bob.api.post("{ann.path}/{path}", body).status() == 404
+    }
+  })
+}
+
+// All that a client's people can read about December and a pending draft.
+fn everything_read(office: Office, id: Str) -> List<Text> {
+  paths: List<Text> = [
+    "",
+    "/periods",
+    "/amendments",
+    "/corrections",
+    "/corrections/{id}",
+    "/corrections/{id}/impact",
+  ]
+  in_december = ["entries", "balances", "figures", "filings"].map(it => "/periods/dec/{it}")
+  (paths + in_december).map(path => {
+    reply = office.get(path)
+    expect reply.status() == 200
+    reply.body
+  })
+}
+
+test "one client's passes and corrections change nothing that another sees" {
+  with_server(() => {
+    offices = [office_after_filing("ann"), office_after_filing("bob")]
+    (busy, quiet) = each((offices[0], offices[1]), (offices[1], offices[0]))
+    draft = [entry("2025-12-10", "rent", "cash", "9000")]
+    id = quiet.submit(draft).text_at("id")
+    seen = everything_read(quiet, id)
+
+    expect busy.correct(busy.reopen(draft), draft).status() == 201
+    expect busy.file("dec", "income", `{"profit":1}`).status() == 201
+    for _ in 0..6 { _ = busy.reopen(draft) }
+    expect everything_read(quiet, id) == seen
+
+    // Nor do its six passes count against the other's.
+    expect quiet.approve(quiet.controller, id).json_at("waiting_for") == "[]"
+    expect quiet.issue(id).status() == 201
+  })
 }
 
 test "no sequence of requests breaks a rule" (seed: request_search.Seed) {
