@@ -1,5 +1,7 @@
+import random
 import time { Date }
 import ./books { Account, Period }
+import ./drawn { as_entries, draw_books, draw_transfers, period_count, worked_out }
 import ./journal { Movements }
 
 // Books with one account, which moves by these amounts on successive days. The third opens a year.
@@ -82,4 +84,15 @@ test "a formula can't name what's undefined, or go round in a circle" {
 test "a figure that grows too large is named" {
   growing = sum_of("f", [term(:previous, "f", 1000), term(:movement, "a")])
   expect refusal([growing], [1_000_000, 0, 0, 0]) == "out_of_range p3/f"
+}
+
+test "any formulas agree with a plain model" (seed: u64) {
+  var rng = random.new(seed)
+  books = draw_books(edit rng)
+  posted = draw_transfers(edit rng, 8)
+  empty = Ledger { periods: List.filled(period_count, Movements {}) }
+  values =
+    Calculator(books).values(empty.plus(journal.postings(books, as_entries(posted))), period_count)
+  expect values.map(period => period.map(it => it.units))
+    == worked_out(books, posted).map(period => period.values())
 }

@@ -1,3 +1,6 @@
+import random
+import ./drawn { Plain, amount, as_entries, draw_books, draw_transfers, period_count, said }
+import ./journal { Movements }
 import ./model { Head, Model, Move, expected, postings, standing_after }
 import ./reports
 
@@ -71,4 +74,38 @@ test "the flagged reports agree with a plain model" (filed: List<Move>, since: F
     expected(filed).keys().filter(key => expected(filed)[key] != expected(filed + since)[key])
   expect reports.flagged(standing.filings, now).map(it => (Int(it.id.period), Int(it.id.report)))
     == wanted
+}
+
+// Each report was filed from the books, and then more was posted.
+fn draw_standing(edit rng: random.Rng) -> (Plain, Standing) {
+  books = draw_books(edit rng)
+  var plain = Plain { books, posted: draw_transfers(edit rng, 6) }, filings = List<Filing>()
+  for period in 0..period_count {
+    for report, defined in books.reports {
+      id = FilingId { period, report }
+      plain.filed[id] = said(books, plain.after([]), id)
+      sent = Map.of(defined.figures, name => (Text(name), amount(plain.after([])[period][name])))
+      filings.push(Filing { id, figures: reports.filed_figures(books, defined, sent) })
+    }
+  }
+
+  if rng.below(2) == 0 { plain.posted += draw_transfers(edit rng, 2) }
+  empty = Ledger { periods: List.filled(period_count, Movements {}) }
+  ledger = empty.plus(journal.postings(books, as_entries(plain.posted)))
+  (plain, Standing { books, ledger, filings })
+}
+
+test "under any formulas, a draft's disturbances with open passes agree with a plain model" (
+  seed: u64,
+) {
+  var rng = random.new(seed), passes = List<List<drawn.Transfer>>()
+  (plain, standing) = draw_standing(edit rng)
+  draft = draw_transfers(edit rng, 3)
+  for _ in 0..rng.below(max_open_passes + 1) { passes.push(draw_transfers(edit rng, 2)) }
+
+  books = standing.books
+  left = passes.map(it => Pass(as_entries(it), Moment.epoch()).remaining(books))
+  tried = outcomes(standing, journal.postings(books, as_entries(draft)), left)
+  found = disturbances(standing.filings, tried)
+  expect Map.of(found, it => (it.id, it.shift.units)) == plain.shifts(draft, passes)
 }
