@@ -1,0 +1,400 @@
+// Whole runs of corrections on drawn books, compared step by step with a plain model. They call
+// what the routes call and pass the store's rules, but start no server, so hundreds are cheap.
+import error
+import random { Rng }
+import server/private_rows { Private }
+import server/saved_state { Tx }
+import ./access { Viewer }
+import ./books { Books }
+import ./clients { Client, Person, Role }
+import ./corrections { Correction }
+import ./drawn {
+  Plain, Transfer, amount, as_entries, draw_transfers, one_in, period_count, pick, said,
+}
+import ./expiry
+import ./figures
+import ./journal { Posted }
+import ./judging
+import ./model { gap }
+import ./money { Amount }
+import ./records
+import ./reports { Filing, FilingId }
+import ./routes/filings
+import ./state { State }
+
+type Shifts = Map<FilingId, Int>
+
+data Pending { id: Text, transfers: List<Transfer>, shown: Map<Role, Shifts> = Map() }
+
+// `is_as_judged` is false once something has happened that no approver was shown, and `is_alone`
+// once anything has been filed, or posted under another pass.
+data Open {
+  id: Text,
+  left: List<Transfer>,
+  ends: Moment,
+  own: Shifts,
+  cleared: Shifts,
+  is_as_judged: Bool = true,
+  is_alone: Bool = true,
+}
+
+// `seen` has each step and how it ended, as in "post beyond_approval".
+type Run {
+  rng: Rng,
+  state: State = State {},
+  now: Moment = Moment.epoch(),
+  plain: Plain,
+  pending: List<Pending> = [],
+  open: List<Open> = [],
+  ended: List<Open> = [],
+  seen: Set<Text> = Set(),
+}
+
+// Makes a change as the person who has this role, and returns "ok" or the refusal's code.
+fn Run.change(
+  edit self,
+  role: Role,
+  work: fn(edit State, edit Tx, Viewer) fails error.Error,
+) -> Text {
+  @now += 1ms  // A fake Tx makes its ids from the time.
+  var after = copy @state, tx = saved_state.fake_tx(role.name, @now)
+  viewer = access.for_change(after, tx, "acme", :take_part)
+  work(edit after, edit tx, viewer) catch e { return e.client_code() }
+  saved_state.run_rules(@state, after, edit tx)
+  expect tx.broken_rule.map(broken => "{broken.text()}") == none
+  @state = after
+  "ok"
+}
+
+fn viewer_of(state: State) -> Viewer {
+  access.for_change(state, saved_state.fake_tx("owner", Moment.epoch()), "acme", :take_part)
+}
+
+// The run begins with every period closed but the last, and most of their reports filed.
+fn Run.new(seed: u64) -> Run {
+  var rng = random.new(seed), state = State {}
+  books = drawn.draw_books(edit rng, period_count - 1)
+  posted = draw_transfers(edit rng, 6)
+  people = Map.of(Role.all, role => (Text(role.name), Person { name: role.name, roles: [role] }))
+  state.clients.put("acme", Private("acme", Client { name: "Acme", country: :brazil, people }))
+  state.books.put("acme", Private("acme", books))
+  for at, entry in as_entries(posted) {
+    records.post(edit state, viewer_of(state), books, "e{at}", Posted {
+      entry,
+      by: "bookkeeper",
+      at: Moment.epoch(),
+    })
+  }
+
+  var run = Run { rng, state, plain: Plain { books, posted } }
+  for _ in 0..10 { run.file() }
+  run
+}
+
+// Files or amends a report, now and then with a wrong figure.
+fn Run.file(edit self) {
+  books = copy @plain.books
+  id = FilingId { period: @rng.below(books.closed), report: @rng.below(2) }
+  var values = said(books, @plain.after([]), id), sent = Map<Text, Amount>()
+  if one_in(edit @rng, 8) { values[0] += 4 }
+  for at, name in books.reports[id.report].figures { sent[name] = amount(values[at]) }
+  filing = Filing { id, figures: reports.filed_figures(books, books.reports[id.report], sent) }
+  expect @change(
+    :tax_officer,
+    (state, tx, viewer) => records.file(edit state, viewer, filing, "r", tx.now),
+  ) == "ok"
+
+  @plain.filed[id] = values
+  for edit pass in @open { (pass.is_as_judged, pass.is_alone) = (false, false) }
+}
+
+// Revises a formula for the open period, and sometimes closes that.
+fn Run.revise(edit self) {
+  own = @rng.below(@plain.books.figures.size)
+  formula = drawn.draw_formula(edit @rng, own)
+  closed = if one_in(edit @rng, 2) { period_count } else { @plain.books.closed }
+  expect @change(:owner, (state, _, viewer) => {
+    var books = records.books(state, viewer)
+    figures.revise(edit books, own, formula)
+    records.save_books(edit state, viewer, Books { ..books, closed })
+  }) == "ok"
+
+  @plain.books.figures[own].revisions.push(figures.Revision { from: @plain.books.closed, formula })
+  @plain.books.closed = closed
+}
+
+// One draft in three reverses an entry and posts nearly the same one, so its halves offset.
+fn Run.submit(edit self) {
+  var transfers = draw_transfers(edit @rng, 2, @plain.books.closed)
+  if one_in(edit @rng, 3) {
+    first = copy transfers[0]
+    transfers.push(Transfer {
+      ..first,
+      debit: first.credit,
+      credit: first.debit,
+      cents: first.cents + 1,
+    })
+  }
+
+  id = "c{@pending.size + @open.size + @ended.size}"
+  correction = Correction {
+    author: "bookkeeper",
+    submitted_at: @now,
+    reason: "r",
+    draft: as_entries(transfers),
+  }
+
+  expect @change(
+    :bookkeeper,
+    (state, _, viewer) => records.add_correction(edit state, viewer, id, correction),
+  ) == "ok"
+  @pending.push(Pending { id, transfers })
+}
+
+fn Run.shifts(self, draft: Pending) -> Shifts {
+  @plain.shifts(draft.transfers, @open.map(it => it.left))
+}
+
+fn Run.is_needed(self, role: Role, shifts: Shifts) -> Bool {
+  role is :controller or shifts.any((id, cents) => {
+    @plain.books.reports[id.report].approvals.any(
+      rule => rule.role == role and cents >= rule.from.units
+    )
+  })
+}
+
+fn Run.approve(edit self, at: Size, role: Role) {
+  id = copy @pending[at].id
+  shifts = @shifts(@pending[at])
+  code = @change(role, (state, tx, viewer) => {
+    case = judging.judge(state, viewer, records.pending_draft(state, viewer, id), tx.now, none)
+    expect Map.of(case.found, it => (it.id, it.shift.units)) == shifts
+    _ = judging.approve(edit state, viewer, id, corrections.stamp(case.found), tx.now, case)
+  })
+
+  expect code == if @is_needed(role, shifts) { "ok" } else { "not_needed" }
+  if code == "ok" { @pending[at].shown[role] = shifts }
+  @seen.add("approve {code}")
+}
+
+fn Run.issue(edit self, at: Size) {
+  draft = copy @pending[at]
+  shifts = @shifts(draft)
+  is_approved = Role.all.filter(role => @is_needed(role, shifts)).all(role => {
+    draft.shown.get(role) is some(shown)
+      and shifts.all((id, cents) => (shown.get(id) else -1) >= cents)
+  })
+
+  code = @change(
+    :bookkeeper,
+    (state, tx, viewer) => judging.issue(edit state, viewer, draft.id, tx.now, none),
+  )
+  expect code
+    == if @open.size == 6 { "over_quota" } else if is_approved { "ok" } else { "needs_approval" }
+  @seen.add("issue {code}")
+  if code != "ok" { return }
+
+  // An earlier pass shares in a report's shift if it would disturb that report after this draft.
+  later = Plain { ..@plain, posted: @plain.posted + draft.transfers }
+  passes = @open.map(it => it.left)
+  for position, edit pass in @open {
+    shared_in = later.shifts(pass.left, passes[..position] + passes[position + 1..])
+    for id, cents in shifts {
+      if shared_in.has(id) { pass.cleared[id] = max(cents, pass.cleared.get(id) else 0) }
+    }
+  }
+
+  _ = @pending.remove(at)
+  @open.push(Open {
+    id: draft.id,
+    left: draft.transfers,
+    ends: @now + 1h,
+    own: shifts,
+    cleared: shifts,
+  })
+}
+
+fn Run.try_posting(edit self, id: Str, transfers: [Transfer]) -> Text {
+  code = @change(
+    :bookkeeper,
+    (state, tx, viewer) => judging.post(edit state, edit tx, viewer, id, as_entries(transfers)),
+  )
+  @seen.add("post {code}")
+  code
+}
+
+fn Run.may_post(self, pass: Open, part: [Transfer]) -> Bool {
+  (today, later, used_up) = (@plain.after([]), @plain.after(part), @plain.after(pass.left))
+  @plain.filed.all((id, filed) => {
+    (was, after) = (said(@plain.books, today, id), said(@plain.books, later, id))
+    cleared = pass.cleared.get(id) else return was == after
+    room = min(cleared, max(pass.own.get(id) else 0, gap(said(@plain.books, used_up, id), filed)))
+    List
+      .filled_by(
+        filed.size,
+        at => (after[at] - filed[at]).abs() <= max(room, (was[at] - filed[at]).abs()),
+      )
+      .all(it => it)
+  })
+}
+
+// Posts all that's left of a pass, or all or some of one of its transfers.
+fn Run.post(edit self, at: Size, is_whole: Bool) {
+  pass = copy @open[at]
+  which = @rng.below(pass.left.size)
+  var part = copy pass.left, left = List<Transfer>()
+  if not is_whole {
+    (part, left) = ([pass.left[which]], pass.left)
+    if one_in(edit @rng, 3) { part[0].cents = 1 + @rng.below(part[0].cents) }
+    left[which].cents -= part[0].cents
+    left.retain(it => it.cents > 0)
+  }
+
+  code = @try_posting(pass.id, part)
+  expect code == if @may_post(pass, part) { "ok" } else { "beyond_approval" }
+
+  // What was approved is never refused, in whatever order the passes are used.
+  if left.is_empty() and pass.is_as_judged { expect code == "ok" }
+  if code != "ok" { return }
+
+  // And by itself, no pass takes a report further off than its own approvers were shown.
+  (today, later) = (@plain.after([]), @plain.after(part))
+  for id, filed in @plain.filed {
+    (was, after) =
+      (gap(said(@plain.books, today, id), filed), gap(said(@plain.books, later, id), filed))
+    if after <= max(was, pass.own.get(id) else 0) { continue }
+    expect not pass.is_alone
+    @seen.add("post a combined effect")
+  }
+
+  @plain.posted += part
+  for edit other in @open {
+    if other.id != pass.id { other.is_alone = false }
+    if not left.is_empty() { other.is_as_judged = false }
+  }
+
+  if left.is_empty() { @ended.push(@open.remove(at)) } else { @open[at].left = left }
+}
+
+fn Run.overdraw(edit self, at: Size) {
+  var part = copy @open[at].left
+  part[0].cents += 1
+  expect @try_posting(copy @open[at].id, part) == "over_total"
+}
+
+fn Run.close(edit self, at: Size) {
+  id = copy @open[at].id
+  expect @change(:controller, (state, tx, viewer) => {
+    var correction = records.correction(state, viewer, id)
+    correction.close(viewer.member, tx.now)
+    records.save_correction(edit state, viewer, id, correction)
+  }) == "ok"
+
+  @ended.push(@open.remove(at))
+}
+
+// A pass is over at the end of its hour, even before the job has recorded that.
+fn Run.wait(edit self) {
+  @now += 20m
+  for pass in @open.filter(it => it.ends <= @now) {
+    expect @try_posting(pass.id, pass.left) == "pass_closed"
+    expect @change(:owner, (state, tx, _) => expiry.expire(edit state, edit tx, ("acme", pass.id)))
+      == "ok"
+    @ended.push(pass)
+    @seen.add("expire ok")
+  }
+
+  @open.retain(it => it.ends > @now)
+}
+
+fn Run.check_flags(self) {
+  var wanted = List<Text>()
+  today = @plain.after([])
+  for id, filed in @plain.filed {
+    report = @plain.books.reports[id.report]
+    for at, cents in said(@plain.books, today, id) {
+      if cents != filed[at] {
+        wanted.push("p{id.period} {report.name} {report.figures[at]} {filed[at]} {cents}")
+      }
+    }
+  }
+
+  listed = filings.amendments(@state, viewer_of(@state)).flat_map(it => {
+    it.differences.map(
+      one => "{it.period} {it.report} {one.figure} {one.filed.units} {one.now.units}"
+    )
+  })
+
+  expect listed.sorted() == wanted.sorted()
+}
+
+// Most drafts are approved and issued at once. The rest wait while the books move on.
+fn Run.decide(edit self) {
+  if @pending.is_empty() or one_in(edit @rng, 2) { @submit() }
+  at = @rng.below(@pending.size)
+  for role in [Role.controller, :tax_officer, :director] {
+    if not one_in(edit @rng, 5) { @approve(at, role) }
+  }
+
+  if not one_in(edit @rng, 5) { @issue(at) }
+}
+
+fn Run.step(edit self) {
+  roll = @rng.below(20)
+  if roll < 8 or @open.is_empty() { return @decide() }
+  at = @rng.below(@open.size)
+  match roll {
+    8..=10 => @post(at, is_whole: false)
+    11..=13 => @post(at, is_whole: true)
+    14 => @overdraw(at)
+    15 => @close(at)
+    16 => @wait()
+    17 => @file()
+    18 => @revise()
+    else => if not @ended.is_empty() {
+      pass = pick(edit @rng, @ended)
+      expect @try_posting(pass.id, pass.left) == "pass_closed"
+    }
+  }
+}
+
+// Takes 30 steps, and then tries to use up the passes that are left. Returns what it has seen.
+fn play(seed: u64) -> Set<Text> {
+  var run = Run(seed)
+  for _ in 0..30 {
+    run.step()
+    run.check_flags()
+  }
+
+  for at in reverse 0..run.open.size {
+    run.post(at, is_whole: true)
+    run.check_flags()
+  }
+
+  run.seen
+}
+
+// These are run in full even without --thorough.
+test "300 runs agree with the model, and reach every kind of ending" {
+  set_time_limit(5m)
+  var seen = Set<Text>()
+  for seed in 0..300 { seen.add_all(play(u64(seed))) }
+  expect seen.keys().sorted() == [
+    "approve not_needed",
+    "approve ok",
+    "expire ok",
+    "issue needs_approval",
+    "issue ok",
+    "issue over_quota",
+    "post a combined effect",
+    "post beyond_approval",
+    "post ok",
+    "post over_total",
+    "post pass_closed",
+  ]
+}
+
+test "any run agrees with the model" (seed: u64) {
+  set_time_limit(5m)
+  _ = play(seed)
+}
