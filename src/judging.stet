@@ -192,7 +192,13 @@ fn clear_open_passes(edit state: State, viewer: Viewer, case: Case, now: Moment)
   claim has_moved_forward(state, old state, viewer, now)
   claim state.is_kept_outside(old state, viewer.client_id())
 
+  // Each pass is cleared for just the shifts that it has a part in.
+  claim before Correction.clear(_, approved) {
+    approved == case.found.filter(it => it.combined_with.has(Correction.clear.calls.size))
+  }
+
   for position, id in case.facts.open_ids {
+    invariant Correction.clear.calls.size == position
     invariant has_moved_forward(state, old state, viewer, now)
     invariant state.is_kept_outside(old state, viewer.client_id())
 
