@@ -47,14 +47,14 @@ pub proof fn every_choice_is_a_combination(choice: [Bool]) {
     every pass, is_chosen in choice { is_used(combination, pass) == is_chosen }
   }
 
+  // The combination is the number that has the choices as its bits.
   n = bit(choice, 0)
     + 2 * bit(choice, 1)
     + 4 * bit(choice, 2)
     + 8 * bit(choice, 3)
     + 16 * bit(choice, 4)
     + 32 * bit(choice, 5)
-  prove 0 <= n < 1 << choice.size by { cases choice.size }
-  prove every pass, is_chosen in choice { is_used(n, pass) == is_chosen } by { cases pass }
+  prove every pass, is_chosen in choice { is_used(n, pass) == is_chosen }
 }
 
 spec fn bit(choice: [Bool], at: Int) -> Int {

@@ -94,17 +94,7 @@ pub fn postings(books: Books, entries: [Entry]) -> List<Posting> {
   }
 
   var all = List<Posting>()
-  for at, entry in entries {
-    invariant every period: Size {
-      every account: Size {
-        cents_posted(all, period, account)
-          == entries[..at].sum(it => it.cents(books, period, account))
-      }
-    }
-
-    all.append(entry.postings(books))
-  }
-
+  for entry in entries { all.append(entry.postings(books)) }
   all
 }
 

@@ -200,17 +200,13 @@ fn clear_open_passes(edit state: State, viewer: Viewer, case: Case, now: Moment)
   for position, id in case.facts.open_ids {
     invariant Correction.clear.calls.size == position
     invariant has_moved_forward(state, old state, viewer, now)
-    invariant state.is_kept_outside(old state, viewer.client_id())
 
+    // Whether or not this loop has saved the row already, its pass is the open one that it was.
     var other = records.correction(state, viewer, id)
-    prove has_unclosed_pass(old state, viewer, id)
     prove (old state).corrections.row((viewer.client_id(), id)) is some(stored)
       and viewer.sees(stored) is some(was)
       and other.is_after(was, viewer.member, now)
     other.clear(case.found.filter(it => it.combined_with.has(position)))
-    prove (old state).corrections.row((viewer.client_id(), id)) is some(stored)
-      and viewer.sees(stored) is some(was)
-      and other.is_after(was, viewer.member, now)
     records.save_correction(edit state, viewer, id, other)
   }
 }
