@@ -2,6 +2,10 @@
 
 ## Open questions
 The spec is a brief. These are the choices that most deserve the owner's look.
+- **Who approves an earlier pass's part in a combined effect?** The later pass's approvers do, and
+  for rule 6 they count as the earlier one's too. Its first approvers aren't asked again, and its
+  author may be one of the later approvers. The stricter choice would be to suspend it until its own
+  approvers agree.
 - **Whose approval is needed?** A controller approves every correction. Each report also has the
   client's own rules, such as "a director, from 10,000.00". The roles are a fixed list.
 - **What is the size of an effect on a report?** The furthest that any one of its figures could end
