@@ -95,6 +95,12 @@ pub fn versions(state: State, viewer: Viewer, id: FilingId) -> List<Version> {
 }
 
 pub fn file(edit state: State, viewer: Viewer, filing: Filing, receipt: Title, at: Moment) {
+  claim if succeeds {
+    state.filings.row((viewer.client_id(), filing.id.period, filing.id.report)) is some(stored)
+      and viewer.sees(stored) is some(latest)
+      and latest.figures == filing.figures
+  }
+
   client = viewer.client_id()
   FilingId { period, report } = filing.id
   var number = 1
