@@ -365,6 +365,41 @@ test "half of a draft can't use the room that was approved for a later pass" {
   })
 }
 
+test "half of a draft can't undo a later correction by more than was approved for it" {
+  with_server(() => {
+    office = office_after_filing("ann")
+    draft = [
+      entry("2025-12-10", "sales", "cash", "121000"),
+      entry("2025-12-10", "cash", "sales", "120000"),
+    ]
+    id = office.reopen(draft)
+    later = [entry("2025-12-10", "rent", "cash", "60000")]
+    expect office.correct(office.reopen(later), later).status() == 201
+
+    // The profit would go from 60,000 under what was filed to 60,000 over it.
+    half = office.correct(id, draft[1..])
+    expect half.status() == 409 and half.text_at("error") == "beyond_approval"
+    expect office.correct(id, draft).status() == 201
+  })
+}
+
+test "amending a report makes no room for half of a draft" {
+  with_server(() => {
+    office = office_after_filing("ann")
+    id = office.reopen([
+      entry("2026-01-10", "rent", "cash", "1000000"),
+      entry("2026-01-10", "cash", "rent", "991000"),
+    ])
+
+    // The amendment either follows a first part, or says beforehand what the half will come to.
+    (filed, amount) = each(("-9000", "9000"), ("-1000000", "991000"))
+    expect office.correct(id, [entry("2026-01-10", "rent", "cash", "9000")]).status() == 201
+    expect office.file("jan", "income", "\{\"profit\":{filed}}").status() == 201
+    more = office.correct(id, [entry("2026-01-10", "rent", "cash", amount)])
+    expect more.status() == 409 and more.text_at("error") == "beyond_approval"
+  })
+}
+
 test "an earlier pass can still be used in parts once a later one has been" {
   with_server(() => {
     office = office_after_filing("ann")
