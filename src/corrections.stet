@@ -4,7 +4,7 @@ import error
 import sha256
 import ./books { Books }
 import ./clients { Client, Role }
-import ./impact { Disturbance, Standing, Trace, cents, cents_off, trace_posting }
+import ./impact { Disturbance, Standing, Trace, cents, cents_apart, cents_off, trace_posting }
 import ./journal { Batch, Entry, Memo }
 import ./money { Money }
 import ./passes { Pass, Refusal }
@@ -312,6 +312,23 @@ pub fn Correction.admit(edit self, entries: [Entry], standing: Standing, now: Mo
           off = cents_off(traced.after, filing.id, filed)
           off <= cents_off(traced.before, filing.id, filed)
             or (was.cleared.get(filing.id) is some(limit) and off <= limit.units)
+        }
+      }
+  }
+
+  // And whatever has been filed or posted since, the parts of a pass add up to no more than its own
+  // approvers were shown, or than its whole draft would do.
+  claim if succeeds {
+    (old @status) is :issued(was)
+      and trace_posting(standing, entries, was.pass) returns traced
+      and every filing in standing.filings {
+        every filed in filing.figures {
+          moved = cents_apart(traced.after, traced.unused, filing.id, filed.figure)
+          cents_apart(traced.after, traced.before, filing.id, filed.figure) == 0
+            or moved <= (was.own.get(filing.id)?.units else 0)
+            or any other in filing.figures {
+              moved <= cents_apart(traced.used_up, traced.unused, filing.id, other.figure)
+            }
         }
       }
   }

@@ -172,6 +172,10 @@ pub spec fn cents_off(periods: [Values], id: FilingId, filed: FiledFigure) -> In
   (cents(periods, id, filed.figure) - filed.value.units).abs()
 }
 
+pub spec fn cents_apart(one: [Values], other: [Values], id: FilingId, figure: Size) -> Int {
+  (cents(one, id, figure) - cents(other, id, figure)).abs()
+}
+
 pub fn tells_apart(filing: Filing, one: [Values], other: [Values]) -> Bool {
   period = filing.id.period
   filing.figures.any(filed => one[period][filed.figure] != other[period][filed.figure])
@@ -260,8 +264,14 @@ pub fn distance(filing: Filing, periods: [Values]) -> Money {
   furthest
 }
 
-// The closed periods' figures today, after some entries, and after all that's left of their pass.
-pub data Trace { before: List<Values>, after: List<Values>, used_up: List<Values> }
+// The closed periods' figures today, after some entries, with none of their pass posted, and with
+// all of it.
+pub data Trace {
+  before: List<Values>,
+  after: List<Values>,
+  unused: List<Values>,
+  used_up: List<Values>,
+}
 
 pub fn trace_posting(standing: Standing, entries: [Entry], pass: Pass) -> Trace {
   claim if succeeds {
@@ -274,11 +284,18 @@ pub fn trace_posting(standing: Standing, entries: [Entry], pass: Pass) -> Trace 
       and standing.has_figures(last, result.used_up)
   }
 
+  claim if succeeds {
+    pass.reversal(standing.books) returns taken_back
+      and standing.ledger.plus(taken_back) returns first
+      and standing.has_figures(first, result.unused)
+  }
+
   Standing { books, ledger, .. } = standing
   calculator = Calculator(books)
   Trace {
     before: calculator.values(ledger, books.closed),
     after: calculator.values(ledger.plus(journal.postings(books, entries)), books.closed),
+    unused: calculator.values(ledger.plus(pass.reversal(books)), books.closed),
     used_up: calculator.values(ledger.plus(pass.remaining(books)), books.closed),
   }
 }

@@ -243,6 +243,19 @@ pub fn Pass.remaining(self, books: Books) -> List<Posting> {
   )
 }
 
+// What would take back all that the pass has posted.
+pub fn Pass.reversal(self, books: Books) -> List<Posting> {
+  claim if succeeds {
+    result.size == @allowances.size and every at, it in @allowances {
+      result[at].is_for(books, it.slot.date, it.slot.account, it.slot.side, -it.used.units)
+    }
+  }
+
+  @allowances.map(
+    it => journal.posting(books, it.slot.date, it.slot.account, it.slot.side, -it.used)
+  )
+}
+
 // Returns whether `earlier` hadn't been closed, and has only been used or closed since.
 pub fn Pass.follows(self, earlier: Pass) -> Bool {
   earlier.closure is none

@@ -9,7 +9,7 @@ import ./books { Books }
 import ./clients { Client, Person, Role }
 import ./corrections { Correction }
 import ./drawn {
-  Plain, Transfer, amount, as_entries, draw_transfers, one_in, period_count, pick, said,
+  Plain, Sheet, Transfer, amount, as_entries, draw_transfers, one_in, period_count, pick, said,
 }
 import ./expiry
 import ./figures
@@ -31,6 +31,7 @@ data Pending { id: Text, transfers: List<Transfer>, shown: Map<Role, Shifts> = M
 data Open {
   id: Text,
   left: List<Transfer>,
+  posted: List<Transfer> = [],
   ends: Moment,
   own: Shifts,
   cleared: Shifts,
@@ -223,6 +224,11 @@ fn Run.try_posting(edit self, id: Str, transfers: [Transfer]) -> Text {
   code
 }
 
+// The figures as they would be if the pass had posted nothing.
+fn Run.without(self, pass: Open) -> Sheet {
+  @plain.after(pass.posted.map(it => Transfer { ..it, debit: it.credit, credit: it.debit }))
+}
+
 fn Run.may_post(self, pass: Open, part: [Transfer]) -> Bool {
   (today, later, used_up) = (@plain.after([]), @plain.after(part), @plain.after(pass.left))
   @plain.filed.all((id, filed) => {
@@ -267,7 +273,20 @@ fn Run.post(edit self, at: Size, is_whole: Bool) {
     @seen.add("post a combined effect")
   }
 
+  // Nor do its parts add up to more than those approvers were shown, or than its draft does.
+  (unused, used_up) = (@without(pass), @plain.after(pass.left))
+  for id in @plain.filed.keys() {
+    [start, was, after, whole] = [unused, today, later, used_up].map(
+      it => said(@plain.books, it, id)
+    ) else panic("there are four")
+    limit = max(pass.own.get(id) else 0, gap(whole, start))
+    for figure, cents in after {
+      expect cents == was[figure] or (cents - start[figure]).abs() <= limit
+    }
+  }
+
   @plain.posted += part
+  @open[at].posted += part
   for edit other in @open {
     if other.id != pass.id { other.is_alone = false }
     if not left.is_empty() { other.is_as_judged = false }
