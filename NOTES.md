@@ -23,7 +23,8 @@ The spec is a brief. These are the choices that most deserve the owner's look.
 4. Nothing is posted in a closed period without an open pass, and a pass that has ended stays ended.
 5. No pass is issued until everyone who's needed has approved, and nobody approves their own
    correction.
-6. No correction takes a filed report further from what was filed than its approvers were shown.
+6. No correction takes a filed report further from what was filed than its approvers were shown, and
+   no part of one moves a report further than they were shown, or than all of it would.
 7. Only a client's own people see or change its books, and nothing posted or filed is ever lost.
 
 ## Other rules
@@ -33,7 +34,8 @@ The spec is a brief. These are the choices that most deserve the owner's look.
   correction.
 - Entries whose effects offset each other may have to be posted in one request, since half of a
   draft is refused if it shifts a report further than was approved. A figure that's already further
-  than that from the filed version may come closer.
+  than that from the filed version may come closer. A pass's parts are also added up, so amending a
+  report between them makes no more room.
 - An approval covers the shifts that were shown. If one grows, or another report is disturbed, before
   the pass is issued, it has to be given again. Only the latest approval for each role is kept.
 - Approving a combined effect also clears the earlier passes for it, so they go in any order. Past

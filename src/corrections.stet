@@ -279,6 +279,32 @@ fn Grant.allows(self, filing: Filing, traced: Trace) -> Bool {
   })
 }
 
+// Whether each figure that the posting changes ends up no further from where it would be without
+// the pass than the pass's own shift, or than the whole pass would move the report.
+spec fn Grant.keeps_within_reach(self, filing: Filing, traced: Trace) -> Bool {
+  every filed in filing.figures {
+    moved = cents_apart(traced.after, traced.unused, filing.id, filed.figure)
+    cents_apart(traced.after, traced.before, filing.id, filed.figure) == 0
+      or moved <= (@own.get(filing.id)?.units else 0)
+      or any other in filing.figures {
+        moved <= cents_apart(traced.used_up, traced.unused, filing.id, other.figure)
+      }
+  }
+}
+
+// `allows` measures from the filed version, which may be amended or already far from the books.
+fn Grant.reaches(self, filing: Filing, traced: Trace) -> Bool {
+  claim result == @keeps_within_reach(filing, traced)
+
+  period = filing.id.period
+  reach = max(@own.get(filing.id) else 0, impact.gap(filing, traced.used_up, traced.unused))
+  filing.figures.all(filed => {
+    after = traced.after[period][filed.figure]
+    after == traced.before[period][filed.figure]
+      or (after - traced.unused[period][filed.figure]).abs() <= reach
+  })
+}
+
 // Part of a draft can do more than the whole would, as when a wrong entry is reversed and the right
 // one is never posted. So entries that fit the pass are traced too.
 pub fn Correction.admit(edit self, entries: [Entry], standing: Standing, now: Moment) {
@@ -297,7 +323,9 @@ pub fn Correction.admit(edit self, entries: [Entry], standing: Standing, now: Mo
   // Such entries are admitted exactly when they keep every filing within what was approved.
   claim if (old @status) is :issued(was) and was.pass.has_room_for(entries, now) {
     if trace_posting(standing, entries, was.pass) returns traced {
-      succeeds == every filing in standing.filings { was.keeps_within_approval(filing, traced) }
+      succeeds == every filing in standing.filings {
+        was.keeps_within_approval(filing, traced) and was.keeps_within_reach(filing, traced)
+      }
     } else {
       fails
     }
@@ -321,16 +349,7 @@ pub fn Correction.admit(edit self, entries: [Entry], standing: Standing, now: Mo
   claim if succeeds {
     (old @status) is :issued(was)
       and trace_posting(standing, entries, was.pass) returns traced
-      and every filing in standing.filings {
-        every filed in filing.figures {
-          moved = cents_apart(traced.after, traced.unused, filing.id, filed.figure)
-          cents_apart(traced.after, traced.before, filing.id, filed.figure) == 0
-            or moved <= (was.own.get(filing.id)?.units else 0)
-            or any other in filing.figures {
-              moved <= cents_apart(traced.used_up, traced.unused, filing.id, other.figure)
-            }
-        }
-      }
+      and every filing in standing.filings { was.keeps_within_reach(filing, traced) }
   }
 
   :issued(granted) = @status else fail no_pass()
@@ -339,7 +358,10 @@ pub fn Correction.admit(edit self, entries: [Entry], standing: Standing, now: Mo
 
   books = standing.books
   traced = trace_posting(standing, entries, granted.pass)
-  if standing.filings.first_where(it => not granted.allows(it, traced)) is some(filing) {
+  beyond = standing.filings.first_where(
+    it => not granted.allows(it, traced) or not granted.reaches(it, traced)
+  )
+  if beyond is some(filing) {
     failure =
       error.conflict("this would shift the report more than was approved", code: "beyond_approval")
     fail error.with_field(

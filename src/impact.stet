@@ -264,6 +264,25 @@ pub fn distance(filing: Filing, periods: [Values]) -> Money {
   furthest
 }
 
+// The largest difference in one of the filing's figures between two sets of books.
+pub fn gap(filing: Filing, one: [Values], other: [Values]) -> Money {
+  claim every filed in filing.figures {
+    cents_apart(one, other, filing.id, filed.figure) <= result.units
+  }
+
+  claim result == 0 or any filed in filing.figures {
+    cents_apart(one, other, filing.id, filed.figure) == result.units
+  }
+
+  period = filing.id.period
+  var largest: Money = 0
+  for filed in filing.figures {
+    largest = max(largest, (one[period][filed.figure] - other[period][filed.figure]).abs())
+  }
+
+  largest
+}
+
 // The closed periods' figures today, after some entries, with none of their pass posted, and with
 // all of it.
 pub data Trace {

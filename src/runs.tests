@@ -229,6 +229,21 @@ fn Run.without(self, pass: Open) -> Sheet {
   @plain.after(pass.posted.map(it => Transfer { ..it, debit: it.credit, credit: it.debit }))
 }
 
+// Whether the pass's parts add up to no more than its own approvers were shown, or its draft does.
+fn Run.is_within_reach(self, pass: Open, part: [Transfer]) -> Bool {
+  (unused, today) = (@without(pass), @plain.after([]))
+  (later, used_up) = (@plain.after(part), @plain.after(pass.left))
+  for id in @plain.filed.keys() {
+    (start, was) = (said(@plain.books, unused, id), said(@plain.books, today, id))
+    limit = max(pass.own.get(id) else 0, gap(said(@plain.books, used_up, id), start))
+    for at, cents in said(@plain.books, later, id) {
+      if cents != was[at] and (cents - start[at]).abs() > limit { return false }
+    }
+  }
+
+  true
+}
+
 fn Run.may_post(self, pass: Open, part: [Transfer]) -> Bool {
   (today, later, used_up) = (@plain.after([]), @plain.after(part), @plain.after(pass.left))
   @plain.filed.all((id, filed) => {
@@ -257,7 +272,8 @@ fn Run.post(edit self, at: Size, is_whole: Bool) {
   }
 
   code = @try_posting(pass.id, part)
-  expect code == if @may_post(pass, part) { "ok" } else { "beyond_approval" }
+  is_allowed = @may_post(pass, part) and @is_within_reach(pass, part)
+  expect code == if is_allowed { "ok" } else { "beyond_approval" }
 
   // What was approved is never refused, in whatever order the passes are used.
   if left.is_empty() and pass.is_as_judged { expect code == "ok" }
@@ -271,18 +287,6 @@ fn Run.post(edit self, at: Size, is_whole: Bool) {
     if after <= max(was, pass.own.get(id) else 0) { continue }
     expect not pass.is_alone
     @seen.add("post a combined effect")
-  }
-
-  // Nor do its parts add up to more than those approvers were shown, or than its draft does.
-  (unused, used_up) = (@without(pass), @plain.after(pass.left))
-  for id in @plain.filed.keys() {
-    [start, was, after, whole] = [unused, today, later, used_up].map(
-      it => said(@plain.books, it, id)
-    ) else panic("there are four")
-    limit = max(pass.own.get(id) else 0, gap(whole, start))
-    for figure, cents in after {
-      expect cents == was[figure] or (cents - start[figure]).abs() <= limit
-    }
   }
 
   @plain.posted += part
