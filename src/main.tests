@@ -478,6 +478,36 @@ test "two passes that are small apart need a director together, and go in either
   })
 }
 
+test "nobody widens their own pass by approving someone else's draft" {
+  with_server(() => {
+    office = office_after_filing("ann")
+    (eve, theirs) = (office.bookkeeper, Office { ..office, bookkeeper: sign_up("bob") })
+    expect office.set_roles(eve, `["bookkeeper","director"]`).status() == 200
+    expect office.set_roles(theirs.bookkeeper, `["bookkeeper"]`).status() == 200
+
+    // Eve's pass needs no director, since February's report hasn't been filed yet.
+    expect office.close("feb").status() == 200
+    draft = [entry("2026-02-10", "rent", "cash", "1000000")]
+    own = office.reopen(draft)
+    expect office.file("feb", "income", `{"profit":0}`).status() == 201
+    expect refusal(office.correct(own, draft)) == "409 beyond_approval"
+
+    cent = theirs.submit([entry("2026-02-10", "rent", "cash", "0.01")]).text_at("id")
+    expect office.approve(office.controller, cent).json_at("waiting_for") == `["director"]`
+    approval = office.approve(eve, cent)
+    expect approval.status() == 403 and approval.text_at("error") == "own_correction"
+    expect refusal(theirs.issue(cent)) == "409 needs_approval"
+    expect refusal(office.correct(own, draft)) == "409 beyond_approval"
+
+    // She may approve a draft that her pass has no part in, and any once that has ended.
+    apart = theirs.submit([entry("2025-12-10", "rent", "cash", "10000")]).text_at("id")
+    expect office.approve(eve, apart).json_at("waiting_for") == `["controller"]`
+    expect office.close_pass(eve, own).status() == 200
+    large = theirs.submit([entry("2026-02-10", "rent", "cash", "10000")]).text_at("id")
+    expect office.approve(eve, large).json_at("waiting_for") == `["controller"]`
+  })
+}
+
 test "a pass counts toward a combined effect until it's closed, and what it posted counts after" {
   with_server(() => {
     office = office_after_filing("ann")
