@@ -2,10 +2,10 @@
 // is for the day that one of them has a bug.
 import server/private_rows { Private }
 import server/saved_state { Tx }
-import ./corrections { Correction, Grant }
+import ./corrections { Approval, Correction, Grant }
 import ./journal { Movements, Posted }
 import ./money { Money }
-import ./reports { FilingId }
+import ./reports { FilingId, Report }
 import ./state { State }
 
 // The rules read every client's rows. main.stet claims that no route can reach this.
@@ -163,12 +163,15 @@ pub fn in_order(before: State, after: State, tx: Tx) -> Bool {
   })
 }
 
-// A new pass's limits were shown to a controller, and an older one's rise only to a new one's.
+data Issued { client: Text, cleared: Map<FilingId, Money>, approvals: List<Approval> }
+
+// A new pass's limits were approved for it, and an older one's rise only to a new one's. Either
+// way, the approvals of the pass's own author don't count.
 pub fn cleared_by_approval(before: State, after: State) -> Bool {
-  var issued = List<(Text, Map<FilingId, Money>)>()
+  var issued = List<Issued>()
   _ = after.corrections.all_changes(before.corrections, ((client, _), was, now) => {
-    if grant_in(was) is none and grant_in(now) is some(grant) {
-      issued.push((client, grant.cleared))
+    if grant_in(was) is none and grant_in(now) is some(grant) and now is some(stored) {
+      issued.push(Issued { client, cleared: grant.cleared, approvals: inside(stored).approvals })
     }
 
     true
@@ -176,19 +179,38 @@ pub fn cleared_by_approval(before: State, after: State) -> Bool {
 
   after.corrections.all_changes(before.corrections, ((client, _), was, now) => {
     grant = grant_in(now) else return true
+    correction = inside(now else return false)
+    reports = inside(after.books.get(client) else return false).reports
     if grant_in(was) is some(earlier) {
       return grant.own == earlier.own and grant.cleared.all((id, limit) => {
-        is_within(earlier.cleared, id, limit)
-          or issued.any(it => it.0 == client and is_within(it.1, id, limit))
+        is_within(earlier.cleared, id, limit) or issued.any(it => {
+          it.client == client
+            and is_within(it.cleared, id, limit)
+            and is_approved(it.approvals, correction.author, reports, id, limit)
+        })
       })
     }
 
     grant.own == grant.cleared
-      and now is some(stored)
-      and inside(stored).approvals.any(approval => {
-        approval.role is :controller
-          and grant.cleared.all((id, limit) => is_within(approval.shown, id, limit))
-      })
+      and grant.cleared.all(
+        (id, limit) => is_approved(correction.approvals, correction.author, reports, id, limit)
+      )
+  })
+}
+
+// Whether a controller, and each role that the report calls for, has been shown this shift.
+fn is_approved(
+  approvals: [Approval],
+  author: Str,
+  reports: [Report],
+  id: FilingId,
+  shift: Money,
+) -> Bool {
+  report = reports.get(id.report) else return false
+  var roles = report.approvals.filter(rule => shift >= rule.from).map(rule => rule.role)
+  roles.push(:controller)
+  roles.all(role => {
+    approvals.any(it => it.role == role and it.by != author and is_within(it.shown, id, shift))
   })
 }
 

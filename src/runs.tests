@@ -24,12 +24,18 @@ import ./state { State }
 
 type Shifts = Map<FilingId, Int>
 
-data Pending { id: Text, transfers: List<Transfer>, shown: Map<Role, Shifts> = Map() }
+// There's one person for each role, who is named after it, and a deputy who has them all.
+const deputy = "deputy"
+
+data Given { by: Text, shifts: Shifts }
+
+data Pending { id: Text, author: Text, transfers: List<Transfer>, shown: Map<Role, Given> = Map() }
 
 // `is_as_judged` is false once something has happened that no approver was shown, and `is_alone`
 // once anything has been filed, or posted under another pass.
 data Open {
   id: Text,
+  author: Text,
   left: List<Transfer>,
   posted: List<Transfer> = [],
   ends: Moment,
@@ -51,14 +57,14 @@ type Run {
   seen: Set<Text> = Set(),
 }
 
-// Makes a change as the person who has this role, and returns "ok" or the refusal's code.
+// Makes a change as this person, and returns "ok" or the refusal's code.
 fn Run.change(
   edit self,
-  role: Role,
+  member: Str,
   work: fn(edit State, edit Tx, Viewer) fails error.Error,
 ) -> Text {
   @now += 1ms  // A fake Tx makes its ids from the time.
-  var after = copy @state, tx = saved_state.fake_tx(role.name, @now)
+  var after = copy @state, tx = saved_state.fake_tx(member, @now)
   viewer = access.for_change(after, tx, "acme", :take_part)
   work(edit after, edit tx, viewer) catch e { return e.client_code() }
   saved_state.run_rules(@state, after, edit tx)
@@ -76,7 +82,9 @@ fn Run.new(seed: u64) -> Run {
   var rng = random.new(seed), state = State {}
   books = drawn.draw_books(edit rng, period_count - 1)
   posted = draw_transfers(edit rng, 6)
-  people = Map.of(Role.all, role => (Text(role.name), Person { name: role.name, roles: [role] }))
+  var people =
+    Map.of(Role.all, role => (Text(role.name), Person { name: role.name, roles: [role] }))
+  people[deputy] = Person { name: deputy, roles: Role.all }
   state.clients.put("acme", Private("acme", Client { name: "Acme", country: :brazil, people }))
   state.books.put("acme", Private("acme", books))
   for at, entry in as_entries(posted) {
@@ -101,7 +109,7 @@ fn Run.file(edit self) {
   for at, name in books.reports[id.report].figures { sent[name] = amount(values[at]) }
   filing = Filing { id, figures: reports.filed_figures(books, books.reports[id.report], sent) }
   expect @change(
-    :tax_officer,
+    "tax_officer",
     (state, tx, viewer) => records.file(edit state, viewer, filing, "r", tx.now),
   ) == "ok"
 
@@ -114,7 +122,7 @@ fn Run.revise(edit self) {
   own = @rng.below(@plain.books.figures.size)
   formula = drawn.draw_formula(edit @rng, own)
   closed = if one_in(edit @rng, 2) { period_count } else { @plain.books.closed }
-  expect @change(:owner, (state, _, viewer) => {
+  expect @change("owner", (state, _, viewer) => {
     var books = records.books(state, viewer)
     figures.revise(edit books, own, formula)
     records.save_books(edit state, viewer, Books { ..books, closed })
@@ -138,18 +146,14 @@ fn Run.submit(edit self) {
   }
 
   id = "c{@pending.size + @open.size + @ended.size}"
-  correction = Correction {
-    author: "bookkeeper",
-    submitted_at: @now,
-    reason: "r",
-    draft: as_entries(transfers),
-  }
+  author: Text = if one_in(edit @rng, 4) { deputy } else { "bookkeeper" }
+  correction = Correction { author, submitted_at: @now, reason: "r", draft: as_entries(transfers) }
 
   expect @change(
-    :bookkeeper,
+    author,
     (state, _, viewer) => records.add_correction(edit state, viewer, id, correction),
   ) == "ok"
-  @pending.push(Pending { id, transfers })
+  @pending.push(Pending { id, author, transfers })
 }
 
 fn Run.shifts(self, draft: Pending) -> Shifts {
@@ -164,30 +168,36 @@ fn Run.is_needed(self, role: Role, shifts: Shifts) -> Bool {
   })
 }
 
-fn Run.approve(edit self, at: Size, role: Role) {
+fn Run.approve(edit self, at: Size, member: Str) {
   id = copy @pending[at].id
   shifts = @shifts(@pending[at])
-  code = @change(role, (state, tx, viewer) => {
+  code = @change(member, (state, tx, viewer) => {
     case = judging.judge(state, viewer, records.pending_draft(state, viewer, id), tx.now, none)
     expect Map.of(case.found, it => (it.id, it.shift.units)) == shifts
     _ = judging.approve(edit state, viewer, id, corrections.stamp(case.found), tx.now, case)
   })
 
-  expect code == if @is_needed(role, shifts) { "ok" } else { "not_needed" }
-  if code == "ok" { @pending[at].shown[role] = shifts }
+  roles =
+    Role.all.filter(role => (member == deputy or member == role.name) and @is_needed(role, shifts))
+  is_own = member == @pending[at].author
+  expect code
+    == if is_own { "own_correction" } else if roles.is_empty() { "not_needed" } else { "ok" }
   @seen.add("approve {code}")
+  if code != "ok" { return }
+
+  for role in roles { @pending[at].shown[role] = Given { by: member, shifts } }
 }
 
 fn Run.issue(edit self, at: Size) {
   draft = copy @pending[at]
   shifts = @shifts(draft)
   is_approved = Role.all.filter(role => @is_needed(role, shifts)).all(role => {
-    draft.shown.get(role) is some(shown)
-      and shifts.all((id, cents) => (shown.get(id) else -1) >= cents)
+    draft.shown.get(role) is some(given)
+      and shifts.all((id, cents) => (given.shifts.get(id) else -1) >= cents)
   })
 
   code = @change(
-    :bookkeeper,
+    draft.author,
     (state, tx, viewer) => judging.issue(edit state, viewer, draft.id, tx.now, none),
   )
   expect code
@@ -208,6 +218,7 @@ fn Run.issue(edit self, at: Size) {
   _ = @pending.remove(at)
   @open.push(Open {
     id: draft.id,
+    author: draft.author,
     left: draft.transfers,
     ends: @now + 1h,
     own: shifts,
@@ -215,10 +226,16 @@ fn Run.issue(edit self, at: Size) {
   })
 }
 
-fn Run.try_posting(edit self, id: Str, transfers: [Transfer]) -> Text {
+fn Run.try_posting(edit self, pass: Open, transfers: [Transfer]) -> Text {
   code = @change(
-    :bookkeeper,
-    (state, tx, viewer) => judging.post(edit state, edit tx, viewer, id, as_entries(transfers)),
+    pass.author,
+    (state, tx, viewer) => judging.post(
+      edit state,
+      edit tx,
+      viewer,
+      pass.id,
+      as_entries(transfers),
+    ),
   )
   @seen.add("post {code}")
   code
@@ -271,7 +288,7 @@ fn Run.post(edit self, at: Size, is_whole: Bool) {
     left.retain(it => it.cents > 0)
   }
 
-  code = @try_posting(pass.id, part)
+  code = @try_posting(pass, part)
   is_allowed = @may_post(pass, part) and @is_within_reach(pass, part)
   expect code == if is_allowed { "ok" } else { "beyond_approval" }
 
@@ -302,12 +319,12 @@ fn Run.post(edit self, at: Size, is_whole: Bool) {
 fn Run.overdraw(edit self, at: Size) {
   var part = copy @open[at].left
   part[0].cents += 1
-  expect @try_posting(copy @open[at].id, part) == "over_total"
+  expect @try_posting(copy @open[at], part) == "over_total"
 }
 
 fn Run.close(edit self, at: Size) {
   id = copy @open[at].id
-  expect @change(:controller, (state, tx, viewer) => {
+  expect @change("controller", (state, tx, viewer) => {
     var correction = records.correction(state, viewer, id)
     correction.close(viewer.member, tx.now)
     records.save_correction(edit state, viewer, id, correction)
@@ -320,8 +337,8 @@ fn Run.close(edit self, at: Size) {
 fn Run.wait(edit self) {
   @now += 20m
   for pass in @open.filter(it => it.ends <= @now) {
-    expect @try_posting(pass.id, pass.left) == "pass_closed"
-    expect @change(:owner, (state, tx, _) => expiry.expire(edit state, edit tx, ("acme", pass.id)))
+    expect @try_posting(pass, pass.left) == "pass_closed"
+    expect @change("owner", (state, tx, _) => expiry.expire(edit state, edit tx, ("acme", pass.id)))
       == "ok"
     @ended.push(pass)
     @seen.add("expire ok")
@@ -356,8 +373,10 @@ fn Run.decide(edit self) {
   if @pending.is_empty() or one_in(edit @rng, 2) { @submit() }
   at = @rng.below(@pending.size)
   for role in [Role.controller, :tax_officer, :director] {
-    if not one_in(edit @rng, 5) { @approve(at, role) }
+    if not one_in(edit @rng, 5) { @approve(at, role.name) }
   }
+
+  if one_in(edit @rng, 5) { @approve(at, deputy) }
 
   if not one_in(edit @rng, 5) { @issue(at) }
 }
@@ -376,7 +395,7 @@ fn Run.step(edit self) {
     18 => @revise()
     else => if not @ended.is_empty() {
       pass = pick(edit @rng, @ended)
-      expect @try_posting(pass.id, pass.left) == "pass_closed"
+      expect @try_posting(pass, pass.left) == "pass_closed"
     }
   }
 }
@@ -405,6 +424,7 @@ test "300 runs agree with the model, and reach every kind of ending" {
   expect seen.keys().sorted() == [
     "approve not_needed",
     "approve ok",
+    "approve own_correction",
     "expire ok",
     "issue needs_approval",
     "issue ok",

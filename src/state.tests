@@ -8,7 +8,7 @@ import ./figures { Figure, Formula, Revision }
 import ./journal { Entry, Line }
 import ./money { Amount, Money }
 import ./passes { Pass }
-import ./reports { FilingId }
+import ./reports { ApprovalRule, FilingId, Report }
 
 // Ann owns the client "acme", and Bo keeps its books.
 fn acme() -> Client {
@@ -32,6 +32,14 @@ fn acme_books() -> Books {
     ],
     closed: 1,
     figures: [Figure { name: "tax", formula: Formula { terms: [] } }],
+    reports: [
+      Report {
+        name: "a",
+        figures: ["tax"],
+        approvals: [ApprovalRule { role: :director, from: 9 }],
+      },
+      Report { name: "b", figures: ["tax"], approvals: [] },
+    ],
   }
 }
 
@@ -353,6 +361,38 @@ test "an open pass's limit rises only to that of one that's being issued" {
       put_correction(edit state, cleared_for(cleared, own))
     }) == broken
   }
+}
+
+// Cy's correction, for which Ann as a controller, and perhaps a director, were shown a shift of 9.
+fn shown_nine(director: Str?) -> Correction {
+  approval = Approval { role: :controller, by: "ann", at: Moment.epoch(), shown: shift_of(9) }
+  var correction = Correction { ..drafted(), author: "cy", approvals: [approval] }
+  if director is some(by) {
+    correction.approvals.push(Approval { ..approval, role: :director, by })
+  }
+
+  correction
+}
+
+test "a limit needs each role that its report calls for, in someone other than the pass's author" {
+  (director, is_raised, broken): (Str?, Bool, Str) = each(
+    (some("di"), true, ""),
+    (some("bo"), false, ""),
+    (some("bo"), true, unapproved),
+    (none, false, unapproved),
+  )
+
+  var before = with_acme()
+  put_correction(edit before, cleared_for(shift_of(1), shift_of(1)))
+  before.corrections.put(("acme", "later"), Private("acme", shown_nine(director)))
+  grant = Grant { pass: new_pass(), cleared: shift_of(9), own: shift_of(9) }
+  later = Private("acme", Correction { ..shown_nine(director), status: :issued(grant) })
+  expect broken_rule(before, "bo", state => {
+    state.corrections.put(("acme", "later"), later)
+    if is_raised {
+      put_correction(edit state, cleared_for(shift_of(9), shift_of(1)))
+    }
+  }) == broken
 }
 
 test "every row is kept, for the client in its key" {
