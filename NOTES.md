@@ -3,9 +3,9 @@
 ## Open questions
 The spec is a brief. These are the choices that most deserve the owner's look.
 - **Who approves an earlier pass's part in a combined effect?** The later pass's approvers do, and
-  for rule 6 they count as the earlier one's too. Its first approvers aren't asked again, and its
-  author may be one of the later approvers. The stricter choice would be to suspend it until its own
-  approvers agree.
+  for rule 6 they count as the earlier one's too. Its author can't be one of them, so someone who
+  both keeps books and approves has to use or close their own pass first. Its first approvers aren't
+  asked again. The stricter choice would be to suspend it until they agree.
 - **Whose approval is needed?** A controller approves every correction. Each report also has the
   client's own rules, such as "a director, from 10,000.00". The roles are a fixed list.
 - **What is the size of an effect on a report?** The furthest that any one of its figures could end
@@ -22,7 +22,7 @@ The spec is a brief. These are the choices that most deserve the owner's look.
 3. Two open passes that affect the same report are judged by their combined effect.
 4. Nothing is posted in a closed period without an open pass, and a pass that has ended stays ended.
 5. No pass is issued until everyone who's needed has approved, and nobody approves their own
-   correction.
+   correction, or a combined effect that their own open pass has a part in.
 6. No correction takes a filed report further from what was filed than its approvers were shown, and
    no part of one moves a report further than they were shown, or than all of it would.
 7. Only a client's own people see or change its books, and nothing posted or filed is ever lost.

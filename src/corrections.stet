@@ -31,6 +31,10 @@ pub data Correction {
   status: Status = :pending,
 }
 
+// Who may approve a draft: the client's people, apart from its author and `co_authors`. Those wrote
+// the open passes that have a part in its shifts, and that its approval will clear for them.
+pub data Panel { client: Client, co_authors: List<Text> }
+
 // Whether this role has to approve a correction that shifts the report by so much.
 pub fn needs(report: Report, shift: Money, role: Role) -> Bool {
   role is :controller or report.approvals.any(rule => rule.role == role and shift >= rule.from)
@@ -81,18 +85,18 @@ pub fn Correction.check_pending(self) {
 // Approves in each of the member's roles that's needed.
 pub fn Correction.approve(
   edit self,
-  client: Client,
+  panel: Panel,
   member: Str,
   books: Books,
   found: [Disturbance],
   now: Moment,
 ) {
-  // An approval records the shifts that were found, for someone who has the role and isn't the
+  // An approval records the shifts that were found, for someone who has the role and isn't an
   // author.
   claim every approval in @approvals {
     (old @approvals).has(approval)
       or (approval.by == member
-        and @is_vouched_for(approval, client, approval.role)
+        and @is_vouched_for(approval, panel, approval.role)
         and approval.shown == shifts(found))
   }
 
@@ -103,7 +107,14 @@ pub fn Correction.approve(
     fail error.forbidden("nobody approves their own correction", code: "own_correction")
   }
 
-  roles = approvers(books, found).filter(role => client.has_role(member, role))
+  if panel.co_authors.has(member) {
+    fail error.forbidden(
+      "your own pass has a part in this, so use or close it first",
+      code: "own_correction",
+    )
+  }
+
+  roles = approvers(books, found).filter(role => panel.client.has_role(member, role))
   if roles.is_empty() {
     fail error.conflict("your approval isn't needed", code: "not_needed")
   }
@@ -117,24 +128,24 @@ pub fn Correction.approve(
 // The roles whose approval is needed, and is missing or no longer enough.
 pub fn Correction.waiting_for(
   self,
-  client: Client,
+  panel: Panel,
   books: Books,
   found: [Disturbance],
 ) -> List<Role> {
-  claim result.is_empty() == @is_approved(client, books, found)
+  claim result.is_empty() == @is_approved(panel, books, found)
 
   approvers(books, found).filter(role => {
     not @approvals.any(
-      approval => approval.role == role
-        and @is_standing(approval, client)
-        and approval.covers(found)
+      approval => approval.role == role and @is_standing(approval, panel) and approval.covers(found)
     )
   })
 }
 
-// An approval lapses if its giver loses the role.
-fn Correction.is_standing(self, approval: Approval, client: Client) -> Bool {
-  approval.by != @author and client.has_role(approval.by, approval.role)
+// An approval lapses if its giver loses the role, or gets a pass that has a part in the shifts.
+fn Correction.is_standing(self, approval: Approval, panel: Panel) -> Bool {
+  approval.by != @author
+    and not panel.co_authors.has(approval.by)
+    and panel.client.has_role(approval.by, approval.role)
 }
 
 // Its giver weighed the whole impact, so this counts the reports that didn't call for their role
@@ -148,24 +159,25 @@ pub fn Correction.decline(edit self, take decline: Decline) {
   @status = :declined(decline)
 }
 
-spec fn Correction.is_vouched_for(self, approval: Approval, client: Client, role: Role) -> Bool {
+spec fn Correction.is_vouched_for(self, approval: Approval, panel: Panel, role: Role) -> Bool {
   approval.role == role
     and approval.by != @author
-    and client.people.get(approval.by) is some(person)
+    and not panel.co_authors.has(approval.by)
+    and panel.client.people.get(approval.by) is some(person)
     and person.roles.has(role)
 }
 
-// Someone other than the author, who has this role now, has approved at least these shifts.
-spec fn Correction.has_approval(self, client: Client, role: Role, found: [Disturbance]) -> Bool {
+// Someone other than an author, who has this role now, has approved at least these shifts.
+spec fn Correction.has_approval(self, panel: Panel, role: Role, found: [Disturbance]) -> Bool {
   any approval in @approvals {
-    @is_vouched_for(approval, client, role)
+    @is_vouched_for(approval, panel, role)
       and every it in found { approval.shown.get(it.id) is some(seen) and seen >= it.shift }
   }
 }
 
-spec fn Correction.is_approved(self, client: Client, books: Books, found: [Disturbance]) -> Bool {
+spec fn Correction.is_approved(self, panel: Panel, books: Books, found: [Disturbance]) -> Bool {
   every role: Role {
-    if is_called_for(books, found, role) { @has_approval(client, role, found) }
+    if is_called_for(books, found, role) { @has_approval(panel, role, found) }
   }
 }
 
@@ -173,20 +185,12 @@ spec fn Approval.was_shown(self, cleared: Map<FilingId, Money>) -> Bool {
   every id, limit in cleared { @shown.get(id) is some(seen) and limit <= seen }
 }
 
-pub fn Correction.issue(
-  edit self,
-  client: Client,
-  books: Books,
-  found: [Disturbance],
-  now: Moment,
-) {
+pub fn Correction.issue(edit self, panel: Panel, books: Books, found: [Disturbance], now: Moment) {
   claim if succeeds {
-    any approval in (old self).approvals {
-      (old self).is_vouched_for(approval, client, :controller)
-    }
+    any approval in (old self).approvals { (old self).is_vouched_for(approval, panel, :controller) }
   }
 
-  claim succeeds == ((old @status) is :pending and (old self).is_approved(client, books, found))
+  claim succeeds == ((old @status) is :pending and (old self).is_approved(panel, books, found))
   claim if succeeds {
     @status is :issued(grant) and grant.pass == Pass(@draft, now)
   }
@@ -199,7 +203,7 @@ pub fn Correction.issue(
       and every role: Role {
         if is_called_for(books, found, role) {
           any approval in @approvals {
-            @is_vouched_for(approval, client, role) and approval.was_shown(grant.cleared)
+            @is_vouched_for(approval, panel, role) and approval.was_shown(grant.cleared)
           }
         }
       }
@@ -209,7 +213,7 @@ pub fn Correction.issue(
   claim if succeeds { @is_after(old self, @author, now) }
 
   @check_pending()
-  if @waiting_for(client, books, found).first() is some(role) {
+  if @waiting_for(panel, books, found).first() is some(role) {
     fail error.conflict("a {role} has to approve this", code: "needs_approval")
   }
 

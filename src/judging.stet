@@ -4,7 +4,7 @@ import error
 import server/http { Request, SignedIn }
 import server/saved_state { Tx }
 import ./access { Viewer }
-import ./corrections { Correction }
+import ./corrections { Correction, Panel }
 import ./impact { Disturbance, Outcome, Standing, max_open_passes }
 import ./journal { Batch, Posted, Posting }
 import ./passes
@@ -109,6 +109,28 @@ pub fn prepare(
   }
 }
 
+pub fn panel(state: State, viewer: Viewer, case: Case) -> Panel {
+  claim if succeeds { identical(result.client, viewer.client) }
+  claim every member: Text {
+    if succeeds {
+      result.co_authors.has(member) == any position, id in case.facts.open_ids {
+        (any it in case.found { it.combined_with.has(position) })
+          and records.correction(state, viewer, id) returns other
+          and other.author == member
+      }
+    }
+  }
+
+  var co_authors = List<Text>()
+  for position, id in case.facts.open_ids {
+    if case.found.any(it => it.combined_with.has(position)) {
+      co_authors.push(records.correction(state, viewer, id).author)
+    }
+  }
+
+  Panel { client: viewer.client, co_authors }
+}
+
 spec fn has_moved_forward(state: State, earlier: State, viewer: Viewer, now: Moment) -> Bool {
   every key: (Text, Text) {
     identical(state.corrections.row(key), earlier.corrections.row(key))
@@ -129,12 +151,13 @@ pub fn approve(
   now: Moment,
   prepared: Case?,
 ) -> Case {
-  claim before Correction.approve(correction, client, member, _, found, _) {
-    identical(client, viewer.client)
-      and member == viewer.member
+  claim before Correction.approve(correction, who, member, _, found, _) {
+    member == viewer.member
       and stamp == corrections.stamp(found)
       and judge(old state, viewer, correction.draft, now, prepared) returns judged
       and judged.found == found
+      and panel(old state, viewer, judged) returns current
+      and identical(who, current)
   }
 
   claim if succeeds { has_moved_forward(state, old state, viewer, now) }
@@ -146,20 +169,27 @@ pub fn approve(
     fail error.conflict("the impact has changed, so look at it again", code: "impact_changed")
   }
 
-  correction.approve(viewer.client, viewer.member, case.facts.standing.books, case.found, now)
+  correction.approve(
+    panel(state, viewer, case),
+    viewer.member,
+    case.facts.standing.books,
+    case.found,
+    now,
+  )
   records.save_correction(edit state, viewer, id, correction)
   case
 }
 
 // The draft is judged again here, since the books may have moved on since it was approved.
 pub fn issue(edit state: State, viewer: Viewer, id: Str, now: Moment, prepared: Case?) {
-  claim before Correction.issue(correction, client, books, found, at) {
-    identical(client, viewer.client)
-      and at == now
+  claim before Correction.issue(correction, who, books, found, at) {
+    at == now
       and viewer.member == correction.author
       and judge(old state, viewer, correction.draft, now, prepared) returns judged
       and books == judged.facts.standing.books
       and found == judged.found
+      and panel(old state, viewer, judged) returns current
+      and identical(who, current)
   }
 
   // Another pass is only cleared for shifts that this one has just been approved for.
@@ -181,7 +211,7 @@ pub fn issue(edit state: State, viewer: Viewer, id: Str, now: Moment, prepared: 
     fail error.conflict("a client may have {max_open_passes} passes open", code: "over_quota")
   }
 
-  correction.issue(viewer.client, case.facts.standing.books, case.found, now)
+  correction.issue(panel(state, viewer, case), case.facts.standing.books, case.found, now)
   clear_open_passes(edit state, viewer, case, now)
   records.save_correction(edit state, viewer, id, correction)
 }

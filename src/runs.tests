@@ -168,6 +168,25 @@ fn Run.is_needed(self, role: Role, shifts: Shifts) -> Bool {
   })
 }
 
+// An open pass shares in a report's shift if it would disturb that report after this draft.
+fn Run.shared_shifts(self, draft: Pending, position: Size) -> Shifts {
+  later = Plain { ..@plain, posted: @plain.posted + draft.transfers }
+  passes = @open.map(it => it.left)
+  disturbed = later.shifts(passes[position], passes[..position] + passes[position + 1..])
+  var shifts = @shifts(draft)
+  shifts.retain((id, _) => disturbed.has(id))
+  shifts
+}
+
+// Whether the member wrote the draft, or an open pass that shares in its shifts.
+fn Run.is_author(self, member: Str, draft: Pending) -> Bool {
+  for position, pass in @open {
+    if pass.author == member and not @shared_shifts(draft, position).is_empty() { return true }
+  }
+
+  draft.author == member
+}
+
 fn Run.approve(edit self, at: Size, member: Str) {
   id = copy @pending[at].id
   shifts = @shifts(@pending[at])
@@ -179,7 +198,7 @@ fn Run.approve(edit self, at: Size, member: Str) {
 
   roles =
     Role.all.filter(role => (member == deputy or member == role.name) and @is_needed(role, shifts))
-  is_own = member == @pending[at].author
+  is_own = @is_author(member, @pending[at])
   expect code
     == if is_own { "own_correction" } else if roles.is_empty() { "not_needed" } else { "ok" }
   @seen.add("approve {code}")
@@ -193,6 +212,7 @@ fn Run.issue(edit self, at: Size) {
   shifts = @shifts(draft)
   is_approved = Role.all.filter(role => @is_needed(role, shifts)).all(role => {
     draft.shown.get(role) is some(given)
+      and not @is_author(given.by, draft)
       and shifts.all((id, cents) => (given.shifts.get(id) else -1) >= cents)
   })
 
@@ -205,13 +225,9 @@ fn Run.issue(edit self, at: Size) {
   @seen.add("issue {code}")
   if code != "ok" { return }
 
-  // An earlier pass shares in a report's shift if it would disturb that report after this draft.
-  later = Plain { ..@plain, posted: @plain.posted + draft.transfers }
-  passes = @open.map(it => it.left)
-  for position, edit pass in @open {
-    shared_in = later.shifts(pass.left, passes[..position] + passes[position + 1..])
-    for id, cents in shifts {
-      if shared_in.has(id) { pass.cleared[id] = max(cents, pass.cleared.get(id) else 0) }
+  for position in 0..@open.size {
+    for id, cents in @shared_shifts(draft, position) {
+      @open[position].cleared[id] = max(cents, @open[position].cleared.get(id) else 0)
     }
   }
 

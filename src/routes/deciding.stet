@@ -28,7 +28,7 @@ fn approve(caller: SignedIn<Text>, request: Request, client: Str, id: Str, seen:
     viewer = access.for_change(state, tx, client, :approve)
     case = judging.approve(edit state, viewer, id, seen.stamp, tx.now, prepared)
     correction = records.correction(state, viewer, id)
-    http.json_of(200, drafts.pending_reply(viewer, id, correction, case, tx.now))
+    http.json_of(200, drafts.pending_reply(state, viewer, id, correction, case, tx.now))
   })
 }
 

@@ -104,13 +104,15 @@ fn common_reply(id: Str, correction: Correction, now: Moment) -> CorrectionReply
 }
 
 pub fn pending_reply(
+  state: State,
   viewer: Viewer,
   id: Str,
   correction: Correction,
   case: Case,
   now: Moment,
 ) -> CorrectionReply {
-  waiting_for = correction.waiting_for(viewer.client, case.facts.standing.books, case.found)
+  panel = judging.panel(state, viewer, case)
+  waiting_for = correction.waiting_for(panel, case.facts.standing.books, case.found)
   CorrectionReply { ..common_reply(id, correction, now), waiting_for }
 }
 
@@ -124,7 +126,7 @@ pub fn reply(
   match correction.status {
     :pending => {
       case = judging.judge(state, viewer, correction.draft, now, none)
-      pending_reply(viewer, id, correction, case, now)
+      pending_reply(state, viewer, id, correction, case, now)
     }
     :declined(it) => CorrectionReply {
       ..common_reply(id, correction, now),
@@ -155,7 +157,7 @@ fn submit(caller: SignedIn<Text>, request: Request, client: Str, new: Draft) -> 
     }
 
     records.add_correction(edit state, viewer, id, correction)
-    Created(pending_reply(viewer, id, correction, case, tx.now)).respond()
+    Created(pending_reply(state, viewer, id, correction, case, tx.now)).respond()
   })
 }
 
