@@ -9,6 +9,7 @@ import json
 import os
 import subprocess
 import time
+from concurrent.futures import ThreadPoolExecutor
 
 ACCOUNTS, PERIODS, FIGURES, TERMS, REPORTS, PER_REPORT, LINES, PASSES = 2000, 360, 200, 10, 32, 32, 200, 6
 FILE_EVERY = int(os.environ.get("FILE_EVERY", 12))
@@ -19,19 +20,24 @@ slowest = {}
 def start():
     server = subprocess.Popen([os.environ["PROGRAM"]], stdout=subprocess.PIPE, stderr=open("log", "a"))
     assert server.stdout.readline(), "the server didn't start"
-    return server, http.client.HTTPConnection("127.0.0.1", int(os.environ["PORT"]))
+    return server, connect()
 
 
-def call(label, user, method, path, body=None):
+def connect():
+    return http.client.HTTPConnection("127.0.0.1", int(os.environ["PORT"]))
+
+
+def call(label, user, method, path, body=None, statuses=(200, 201), over=None):
+    over = over or connection
     headers = {"content-type": "application/json"}
     if user:
         headers["authorization"] = "Bearer " + user["token"]
     began = time.monotonic()
-    connection.request(method, path, None if body is None else json.dumps(body), headers)
-    response = connection.getresponse()
+    over.request(method, path, None if body is None else json.dumps(body), headers)
+    response = over.getresponse()
     text = response.read()
     slowest[label] = max(slowest.get(label, (0, 0)), (time.monotonic() - began, len(text)))
-    assert response.status in (200, 201), (label, response.status, text[:300])
+    assert response.status in statuses, (label, response.status, text[:300])
     return json.loads(text)
 
 
@@ -90,6 +96,43 @@ def approved_draft():
     return path
 
 
+def timed(*arguments, **options):
+    began = time.monotonic()
+    call(*arguments, **options)
+    return time.monotonic() - began
+
+
+# The longest that a write for another client waits while these entries are submitted.
+def neighbors_wait(entries, status, meanwhile):
+    with ThreadPoolExecutor() as pool:
+        submitted = pool.submit(call, "slow submit", bo, "POST", client + "/corrections",
+                                {"reason": "r", "entries": entries}, [status], connect())
+        meanwhile()
+        waits = [0]
+        while not submitted.done():
+            waits.append(timed("neighbor", ann, "POST", "/clients", {"name": "Small", "country": "mexico"}))
+            time.sleep(0.01)
+        submitted.result()
+    return max(waits)
+
+
+# Each is tried up to three times, since a busy machine can hold up a write too.
+def check_neighbors():
+    judging = timed("submit", bo, "POST", client + "/corrections", {"reason": "r", **draft})
+
+    def change_books():
+        time.sleep(judging / 3)
+        call("revise", ann, "PUT", client + "/figures/f0/formula", {"terms": [], "plus": time.monotonic_ns() % 10**9})
+
+    # The second account overflows only in the last combination, which has all six passes.
+    huge = {"date": "1996-01-15", "memo": "m", "lines": [
+        {"account": account, "side": side, "amount": 9_999_999_999_993.5}
+        for account, side in [("a1000", "debit"), (f"a{ACCOUNTS - 1}", "credit")]]}
+    cases = {"is refused": ([huge], 422, lambda: None), "has to be judged again": (draft["entries"], 201, change_books)}
+    stalls = [name for name, case in cases.items() if all(neighbors_wait(*case) > judging / 2 for _ in range(3))]
+    assert not stalls, f"other clients wait for a draft that {' or '.join(stalls)}"
+
+
 server, connection = start()
 try:
     ann, bo = (call("join", None, "POST", "/join", {"name": name, "password": "a long password"}) for name in ["ann", "bob"])
@@ -104,6 +147,7 @@ try:
         passes.append(approved_draft())
         call("issue", bo, "POST", passes[-1] + "/pass")
     approved_draft()  # This one is judged with every combination of the six.
+    check_neighbors()
 
     done = call("post", bo, "POST", passes[0] + "/entries", draft)
     assert len(done["to_amend"]) == FILINGS
