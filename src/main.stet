@@ -13,6 +13,7 @@ import server/saved_state
 import ./access
 import ./corrections
 import ./expiry
+import ./impact
 import ./judging
 import ./passes
 import ./routes/deciding
@@ -35,6 +36,10 @@ claim never uses corrections.Correction.approve except [judging.approve]
 claim never uses corrections.Correction.issue except [judging.issue]
 claim never uses corrections.Correction.clear except [judging.issue]
 claim never uses passes.Pass.admit except [judging.post]
+
+// Trying every combination of passes is long work, and all writers would wait for a change that did
+// it. These three only read the store.
+claim never uses impact.outcomes except [judging.prepare, drafts.show, tracing.show]
 
 fn add_routes(edit router: http.Router<Text>) {
   sign_in.add_routes(edit router)
