@@ -44,6 +44,8 @@ The spec is a brief. These are the choices that most deserve the owner's look.
   and can add anyone whose account id they know.
 - An approver who leaves after a pass is issued doesn't end it. Its author can't use it once they're
   no longer a bookkeeper.
+- Submitting, approving or asking for a pass gets 409 `books_changed`, and can be tried again, if the
+  client's books, filings or open passes change six times running while the draft is being traced.
 - A correction gets one pass. What's left when it ends takes a new correction.
 - A draft can't be edited, has entries only in closed periods, and has an impact only while pending.
 - An ended correction's `to_amend` has all of the client's flagged reports, as of the request.

@@ -1,7 +1,8 @@
 // Judges a draft against the client's books and open passes as they are now, and takes the steps
 // that depend on that: approving it, issuing its pass and posting under that.
 import error
-import server/http { Request, SignedIn }
+import server/http { Request, Response, SignedIn }
+import server/marks
 import server/saved_state { Tx }
 import ./access { Viewer }
 import ./corrections { Correction, Panel }
@@ -72,8 +73,26 @@ pub type Case { pub readonly facts: Facts, pub readonly found: List<Disturbance>
   claim impact.outcomes(@facts.standing, @facts.draft, @facts.passes) returns tried
     and @found == impact.disturbances(@facts.standing.filings, tried)
 
-// Uses the answer in `prepared` if nothing that it depends on has changed.
-pub fn judge(state: State, viewer: Viewer, draft: Batch, now: Moment, prepared: Case?) -> Case {
+pub fn judge(state: State, viewer: Viewer, draft: Batch, now: Moment) -> Case {
+  claim if succeeds {
+    facts(state, viewer, draft, now) returns current and result.facts == current
+  }
+
+  current = facts(state, viewer, draft, now)
+  Case { found: impact.disturbances(current.standing.filings, current.outcomes()), facts: current }
+}
+
+// A refusal is left to the change, which may be a repeat of one that succeeded.
+pub type Prepared = judged(Case) | refused(error.Error)
+
+// Returns the answer in `prepared`, unless something that it depends on has changed.
+pub fn confirm(
+  state: State,
+  viewer: Viewer,
+  draft: Batch,
+  now: Moment,
+  prepared: Prepared,
+) -> Case {
   claim if succeeds {
     facts(state, viewer, draft, now) returns current and result.facts == current
   }
@@ -83,29 +102,58 @@ pub fn judge(state: State, viewer: Viewer, draft: Batch, now: Moment, prepared: 
   }
 
   current = facts(state, viewer, draft, now)
-  if prepared is some(earlier) and current.are_judged_as(earlier.facts) {
-    return Case { facts: current, found: earlier.found }
+  match prepared {
+    :judged(earlier) if current.are_judged_as(earlier.facts) => Case {
+      facts: current,
+      found: earlier.found,
+    }
+    :judged(_) =>
+      fail error.conflict("the books keep changing, so try again", code: "books_changed")
+    :refused(failure) => fail failure
   }
-
-  Case { found: impact.disturbances(current.standing.filings, current.outcomes()), facts: current }
 }
 
-// Judging the largest books takes most of a second, and every other client's writes would wait for
-// a change that did it. So a route that writes calls this first, and passes the result to `judge`.
-pub fn prepare(
+fn prepare(
   request: Request,
   caller: SignedIn<Text>,
   client: Str,
   find_draft: fn(State, Viewer) -> Batch fails error.Error,
-) -> Case? {
+) -> Prepared {
   now = Clock.now()
   database.read(request, state => {
     viewer = access.for_read(state, caller, client)
-    some(judge(state, viewer, find_draft(state, viewer), now, none))
+    Prepared.judged(judge(state, viewer, find_draft(state, viewer), now))
   }) catch failure {
-    // A refusal is left to the change, which may be a repeat of one that succeeded.
-    if failure.status is 404 | 409 | 422 { return none }
+    if failure.status is 404 | 409 | 422 { return :refused(failure) }
     fail failure
+  }
+}
+
+// Enough for every one of a client's passes to be asked for at once.
+const max_tries = max_open_passes
+
+// Makes a route's change that depends on judging a draft. For the largest books that takes most of
+// a second, so it's done before the change, and done again if the books have moved on by then.
+pub inline fn write(
+  request: Request,
+  caller: SignedIn<Text>,
+  client: Str,
+  find_draft: pure fn(State, Viewer) -> Batch fails error.Error,
+  change: pure fn(edit State, edit Tx, Prepared) -> Response fails error.Error allowing marks.InTx,
+) -> Response {
+  var tries = 0
+  loop {
+    prepared = prepare(request, caller, client, find_draft)
+    tries += 1
+    return database.write(request, caller, (state, tx) => {
+      change(edit state, edit tx, prepared) catch failure {
+        tx.rollback()  // so that this request may write again
+        fail failure
+      }
+    }) catch failure {
+      if failure.client_code() == "books_changed" and tries < max_tries { continue }
+      fail failure
+    }
   }
 }
 
@@ -149,12 +197,12 @@ pub fn approve(
   id: Str,
   stamp: Str,
   now: Moment,
-  prepared: Case?,
+  prepared: Prepared,
 ) -> Case {
   claim before Correction.approve(correction, who, member, _, found, _) {
     member == viewer.member
       and stamp == corrections.stamp(found)
-      and judge(old state, viewer, correction.draft, now, prepared) returns judged
+      and confirm(old state, viewer, correction.draft, now, prepared) returns judged
       and judged.found == found
       and panel(old state, viewer, judged) returns current
       and identical(who, current)
@@ -164,7 +212,7 @@ pub fn approve(
 
   var correction = records.correction(state, viewer, id)
   correction.check_pending()
-  case = judge(state, viewer, correction.draft, now, prepared)
+  case = confirm(state, viewer, correction.draft, now, prepared)
   if stamp != corrections.stamp(case.found) {
     fail error.conflict("the impact has changed, so look at it again", code: "impact_changed")
   }
@@ -181,11 +229,11 @@ pub fn approve(
 }
 
 // The draft is judged again here, since the books may have moved on since it was approved.
-pub fn issue(edit state: State, viewer: Viewer, id: Str, now: Moment, prepared: Case?) {
+pub fn issue(edit state: State, viewer: Viewer, id: Str, now: Moment, prepared: Prepared) {
   claim before Correction.issue(correction, who, books, found, at) {
     at == now
       and viewer.member == correction.author
-      and judge(old state, viewer, correction.draft, now, prepared) returns judged
+      and confirm(old state, viewer, correction.draft, now, prepared) returns judged
       and books == judged.facts.standing.books
       and found == judged.found
       and panel(old state, viewer, judged) returns current
@@ -204,7 +252,7 @@ pub fn issue(edit state: State, viewer: Viewer, id: Str, now: Moment, prepared: 
   var correction = records.correction(state, viewer, id)
   viewer.permit_author(correction)
   correction.check_pending()
-  case = judge(state, viewer, correction.draft, now, prepared)
+  case = confirm(state, viewer, correction.draft, now, prepared)
 
   // A pass that has expired keeps its place until that's recorded, in case the clock is set back.
   if state.corrections.count_by(it => it.unclosed, viewer.client_id()) >= max_open_passes {

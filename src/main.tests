@@ -539,6 +539,25 @@ test "of two passes asked for at once, the later is judged with the earlier" {
   })
 }
 
+test "six unrelated passes asked for at once are all issued, and a repeat gets the same reply" {
+  with_server(() => {
+    office = office_after_filing("ann")
+    draft = [entry("2026-01-10", "rent", "travel", "1")]
+    ids = List.filled_by(6, _ => office.submit(draft).text_at("id"))
+    for id in ids { expect office.approve(office.controller, id).status() == 200 }
+
+    replies = simulate(only: [], () => tasks.map_index(6, at => issue_once(office, ids[at])))
+    for at, reply in replies {
+      expect reply.status() == 201 and issue_once(office, ids[at]).body == reply.body
+    }
+  })
+}
+
+fn issue_once(office: Office, id: Str) -> Reply {
+  api = office.bookkeeper.api.with_header("idempotency-key", "pass-{id}")
+  api.post("{office.path}/corrections/{id}/pass", "")
+}
+
 test "a client has at most six passes open" {
   with_server(() => {
     office = office_after_filing("ann")

@@ -191,9 +191,16 @@ fn Run.approve(edit self, at: Size, member: Str) {
   id = copy @pending[at].id
   shifts = @shifts(@pending[at])
   code = @change(member, (state, tx, viewer) => {
-    case = judging.judge(state, viewer, records.pending_draft(state, viewer, id), tx.now, none)
+    case = judging.judge(state, viewer, records.pending_draft(state, viewer, id), tx.now)
     expect Map.of(case.found, it => (it.id, it.shift.units)) == shifts
-    _ = judging.approve(edit state, viewer, id, corrections.stamp(case.found), tx.now, case)
+    _ = judging.approve(
+      edit state,
+      viewer,
+      id,
+      corrections.stamp(case.found),
+      tx.now,
+      :judged(case),
+    )
   })
 
   roles =
@@ -216,10 +223,11 @@ fn Run.issue(edit self, at: Size) {
       and shifts.all((id, cents) => (given.shifts.get(id) else -1) >= cents)
   })
 
-  code = @change(
-    draft.author,
-    (state, tx, viewer) => judging.issue(edit state, viewer, draft.id, tx.now, none),
-  )
+  code = @change(draft.author, (state, tx, viewer) => {
+    case = judging.judge(state, viewer, records.pending_draft(state, viewer, draft.id), tx.now)
+    judging.issue(edit state, viewer, draft.id, tx.now, :judged(case))
+  })
+
   expect code
     == if @open.size == 6 { "over_quota" } else if is_approved { "ok" } else { "needs_approval" }
   @seen.add("issue {code}")

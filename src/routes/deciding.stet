@@ -18,18 +18,18 @@ pub fn add_routes(edit router: http.Router<Text>) {
 data Seen is Json { stamp: Text }
 
 fn approve(caller: SignedIn<Text>, request: Request, client: Str, id: Str, seen: Seen) -> Response {
-  prepared = judging.prepare(
+  judging.write(
     request,
     caller,
     client,
     (state, viewer) => records.pending_draft(state, viewer, id),
+    (state, tx, prepared) => {
+      viewer = access.for_change(state, tx, client, :approve)
+      case = judging.approve(edit state, viewer, id, seen.stamp, tx.now, prepared)
+      correction = records.correction(state, viewer, id)
+      http.json_of(200, drafts.pending_reply(state, viewer, id, correction, case, tx.now))
+    },
   )
-  database.write(request, caller, (state, tx) => {
-    viewer = access.for_change(state, tx, client, :approve)
-    case = judging.approve(edit state, viewer, id, seen.stamp, tx.now, prepared)
-    correction = records.correction(state, viewer, id)
-    http.json_of(200, drafts.pending_reply(state, viewer, id, correction, case, tx.now))
-  })
 }
 
 data Why is Json { reason: Memo }
@@ -42,6 +42,6 @@ fn decline(caller: SignedIn<Text>, request: Request, client: Str, id: Str, why: 
     viewer.permit_author_or(:approve, correction)
     correction.decline(Decline { by: viewer.member, at: tx.now, reason: why.reason })
     records.save_correction(edit state, viewer, id, correction)
-    http.json_of(200, drafts.reply(state, viewer, id, correction, tx.now))
+    http.json_of(200, drafts.decided_reply(state, viewer, id, correction, tx.now))
   })
 }

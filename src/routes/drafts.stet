@@ -116,7 +116,7 @@ pub fn pending_reply(
   CorrectionReply { ..common_reply(id, correction, now), waiting_for }
 }
 
-pub fn reply(
+pub fn decided_reply(
   state: State,
   viewer: Viewer,
   id: Str,
@@ -124,10 +124,7 @@ pub fn reply(
   now: Moment,
 ) -> CorrectionReply {
   match correction.status {
-    :pending => {
-      case = judging.judge(state, viewer, correction.draft, now, none)
-      pending_reply(state, viewer, id, correction, case, now)
-    }
+    :pending => panic("this correction has been decided")
     :declined(it) => CorrectionReply {
       ..common_reply(id, correction, now),
       declined: DeclineReply { by: it.by, at: it.at, reason: it.reason },
@@ -143,29 +140,40 @@ pub fn reply(
 data Draft is Json { reason: Memo, entries: Batch }
 
 fn submit(caller: SignedIn<Text>, request: Request, client: Str, new: Draft) -> Response {
-  prepared = judging.prepare(request, caller, client, (_, _) => new.entries)
-  database.write(request, caller, (state, tx) => {
-    viewer = access.for_change(state, tx, client, :keep_books)
-    check_room(state.corrections.count_under(client), max_corrections)
-    case = judging.judge(state, viewer, new.entries, tx.now, prepared)
-    id = tx.new_id()
-    correction = Correction {
-      author: viewer.member,
-      submitted_at: tx.now,
-      reason: new.reason,
-      draft: new.entries,
-    }
+  judging.write(
+    request,
+    caller,
+    client,
+    (_, _) => new.entries,
+    (state, tx, prepared) => {
+      viewer = access.for_change(state, tx, client, :keep_books)
+      check_room(state.corrections.count_under(client), max_corrections)
+      case = judging.confirm(state, viewer, new.entries, tx.now, prepared)
+      id = tx.new_id()
+      correction = Correction {
+        author: viewer.member,
+        submitted_at: tx.now,
+        reason: new.reason,
+        draft: new.entries,
+      }
 
-    records.add_correction(edit state, viewer, id, correction)
-    Created(pending_reply(state, viewer, id, correction, case, tx.now)).respond()
-  })
+      records.add_correction(edit state, viewer, id, correction)
+      Created(pending_reply(state, viewer, id, correction, case, tx.now)).respond()
+    },
+  )
 }
 
 fn show(caller: SignedIn<Text>, request: Request, client: Str, id: Str) -> CorrectionReply {
   now = Clock.now()
   database.read(request, state => {
     viewer = access.for_read(state, caller, client)
-    reply(state, viewer, id, records.correction(state, viewer, id), now)
+    correction = records.correction(state, viewer, id)
+    if correction.status is not :pending {
+      return decided_reply(state, viewer, id, correction, now)
+    }
+
+    case = judging.judge(state, viewer, correction.draft, now)
+    pending_reply(state, viewer, id, correction, case, now)
   })
 }
 

@@ -16,18 +16,18 @@ pub fn add_routes(edit router: http.Router<Text>) {
 }
 
 fn issue(caller: SignedIn<Text>, request: Request, client: Str, id: Str) -> Response {
-  prepared = judging.prepare(
+  judging.write(
     request,
     caller,
     client,
     (state, viewer) => records.pending_draft(state, viewer, id),
+    (state, tx, prepared) => {
+      viewer = access.for_change(state, tx, client, :keep_books)
+      judging.issue(edit state, viewer, id, tx.now, prepared)
+      correction = records.correction(state, viewer, id)
+      Created(drafts.decided_reply(state, viewer, id, correction, tx.now)).respond()
+    },
   )
-  database.write(request, caller, (state, tx) => {
-    viewer = access.for_change(state, tx, client, :keep_books)
-    judging.issue(edit state, viewer, id, tx.now, prepared)
-    correction = records.correction(state, viewer, id)
-    Created(drafts.reply(state, viewer, id, correction, tx.now)).respond()
-  })
 }
 
 data Entries is Json { entries: Batch }
@@ -37,7 +37,7 @@ fn post(caller: SignedIn<Text>, request: Request, client: Str, id: Str, new: Ent
     viewer = access.for_change(state, tx, client, :keep_books)
     judging.post(edit state, edit tx, viewer, id, new.entries)
     correction = records.correction(state, viewer, id)
-    Created(drafts.reply(state, viewer, id, correction, tx.now)).respond()
+    Created(drafts.decided_reply(state, viewer, id, correction, tx.now)).respond()
   })
 }
 
@@ -48,6 +48,6 @@ fn close(caller: SignedIn<Text>, request: Request, client: Str, id: Str) -> Resp
     viewer.permit_author_or(:approve, correction)
     correction.close(viewer.member, tx.now)
     records.save_correction(edit state, viewer, id, correction)
-    http.json_of(200, drafts.reply(state, viewer, id, correction, tx.now))
+    http.json_of(200, drafts.decided_reply(state, viewer, id, correction, tx.now))
   })
 }
