@@ -7,7 +7,7 @@ import server/verbs { Verbs }
 import /src/access
 import /src/books { Books }
 import /src/clients { Client, Country, Person, Role, Title }
-import /src/state { database }
+import /src/state { State, database }
 import ./paging { Paging }
 
 const max_clients_per_member = 10_000
@@ -43,18 +43,23 @@ fn client_reply(id: Str, client: Client) -> ClientReply {
 
 data NewClient is Json { name: Title, country: Country }
 
+// Saves a new client, whose owner is `member`.
+fn add(edit state: State, id: Str, new: NewClient, member: Str, name: Str) -> Client {
+  if state.clients.count_by(it => it.member, member) >= max_clients_per_member {
+    fail error.conflict("you have too many clients", code: "over_quota")
+  }
+
+  people = Map.of_pairs([(Text(member), Person { name, roles: [:owner] })])
+  client = Client { name: new.name, country: new.country, people }
+  state.clients.insert(id, Private(id, client))
+  state.books.insert(id, Private(id, Books {}))
+  client
+}
+
 fn create(caller: SignedIn<Text>, request: Request, new: NewClient) -> Response {
   database.write(request, caller, (state, tx) => {
-    if state.clients.count_by(it => it.member, tx.user_id) >= max_clients_per_member {
-      fail error.conflict("you have too many clients", code: "over_quota")
-    }
-
-    founder = Person { name: error.found(tx.members.get(tx.user_id)).name, roles: [:owner] }
-    people = Map.of_pairs([(tx.user_id, founder)])
-    client = Client { name: new.name, country: new.country, people }
     id = tx.new_id()
-    state.clients.insert(id, Private(id, client))
-    state.books.insert(id, Private(id, Books {}))
+    client = add(edit state, id, new, tx.user_id, error.found(tx.members.get(tx.user_id)).name)
     Created(client_reply(id, client)).respond()
   })
 }
