@@ -18,8 +18,9 @@ pub Role is Json
 
 pub data Person { name: Text, roles: List<Role> }
 
-// `people` is keyed by the id of each one's account.
-pub data Client { name: Title, country: Country, people: Map<Text, Person> }
+// `people` is keyed by the id of each one's account. `founder` is that of whoever created the
+// client, or "" if that wasn't recorded.
+pub data Client { name: Title, country: Country, people: Map<Text, Person>, founder: Text = "" }
 
 pub fn Client.has_role(self, member: Str, role: Role) -> Bool {
   @people.get(member) is some(person) and person.roles.has(role)

@@ -48,11 +48,12 @@ pub spec fn State.is_kept_outside(self, earlier: State, client: Str) -> Bool {
     }
 }
 
-pub data ClientIndexes { member: store.Index<Text> }
+pub data ClientIndexes { member: store.Index<Text>, founder: store.Index<Text> }
 
 pub ClientIndexes is store.Indexes<Text, Private<Client>> {
   fn add_keys(edit self, _id: Text, stored: Private<Client>) {
     for member in stored.read_for_index(@member).people.keys() { @member.add(member) }
+    @founder.add(stored.read_for_index(@founder).founder)
   }
 }
 

@@ -45,12 +45,16 @@ data NewClient is Json { name: Title, country: Country }
 
 // Saves a new client, whose owner is `member`.
 fn add(edit state: State, id: Str, new: NewClient, member: Str, name: Str) -> Client {
+  // Only what someone has done themselves can get them refused.
+  claim fails == ((old state).clients.count_by(it => it.founder, member) >= 10_000)
+  claim if succeeds { result.founder == member }
+
   if state.clients.count_by(it => it.member, member) >= max_clients_per_member {
     fail error.conflict("you have too many clients", code: "over_quota")
   }
 
   people = Map.of_pairs([(Text(member), Person { name, roles: [:owner] })])
-  client = Client { name: new.name, country: new.country, people }
+  client = Client { name: new.name, country: new.country, people, founder: member }
   state.clients.insert(id, Private(id, client))
   state.books.insert(id, Private(id, Books {}))
   client
