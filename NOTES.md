@@ -60,4 +60,4 @@ The spec is a brief. These are the choices that most deserve the owner's look.
 - A client may have 6 open passes, 200 people, 2,000 accounts, 360 periods, 200 figures with 2,000
   terms (20,000 with their revisions), 32 reports of 32 figures and 8 approval rules, 100 amendments
   of a filing, a million entries in a period and a million corrections. An entry, a draft or one
-  posting under a pass may have 200 lines. Someone with 10,000 clients can't create another.
+  posting under a pass may have 200 lines. One person may create 10,000 clients.

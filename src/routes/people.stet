@@ -49,8 +49,8 @@ fn add(edit state: State, id: Str, new: NewClient, member: Str, name: Str) -> Cl
   claim fails == ((old state).clients.count_by(it => it.founder, member) >= 10_000)
   claim if succeeds { result.founder == member }
 
-  if state.clients.count_by(it => it.member, member) >= max_clients_per_member {
-    fail error.conflict("you have too many clients", code: "over_quota")
+  if state.clients.count_by(it => it.founder, member) >= max_clients_per_member {
+    fail error.conflict("you have created too many clients", code: "over_quota")
   }
 
   people = Map.of_pairs([(Text(member), Person { name, roles: [:owner] })])
