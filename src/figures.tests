@@ -68,6 +68,16 @@ test "a figure is rounded once, with half a cent going away from zero" {
   expect last_figure([sum_of("f", [term(:movement, "a", 0.499999)])], [0.01, -0.01]) == "0.00 0.00"
 }
 
+test "the largest amounts and factors are worked out to the cent" {
+  largest: List<Amount> = [9_999_999_999_999.99, -9_999_999_999_999.99]
+  offset = sum_of("f", [term(:movement, "a", 1000), term(:movement, "a", -999.999999)])
+  expect last_figure([offset], largest) == "10000000.00 -10000000.00"
+  expect last_figure([sum_of("f", [term(:movement, "a", 0.5)])], largest)
+    == "5000000000000.00 -5000000000000.00"
+  expect last_figure([sum_of("f", [term(:balance, "a")])], largest) == "9999999999999.99 0.00"
+  expect refusal([sum_of("f", [term(:balance, "a")])], [largest[0], 0.01]) == "out_of_range p1/f"
+}
+
 test "a constant is added before the limits, of which zero wins" {
   limit = Figure { name: "limit", formula: Formula { terms: [term(:movement, "a")] } }
   formula = Formula { terms: [], plus: 5, at_most: "limit", never_negative: true }
