@@ -100,6 +100,10 @@ pub fn Correction.approve(
         and approval.shown == shifts(found))
   }
 
+  claim if succeeds {
+    any approval in @approvals { approval.by == member and approval.shown == shifts(found) }
+  }
+
   claim identical(self, Correction { ..old self, approvals: @approvals })
   claim if (old @status) is :pending { @is_after(old self, member, now) }
 

@@ -35,6 +35,7 @@ claim never uses private_rows.read_as except [access.admit, expiry.expire, state
 claim never uses corrections.Correction.approve except [judging.approve]
 claim never uses corrections.Correction.issue except [judging.issue]
 claim never uses corrections.Correction.clear except [judging.issue]
+claim never uses passes.Pass.new except [judging.issue]
 claim never uses passes.Pass.admit except [judging.post]
 
 // Trying every combination of passes is long work, and all writers would wait for a change that did

@@ -110,6 +110,11 @@ pub fn Pass.new(draft: [Entry], now: Moment) -> Pass {
   claim result.is_new_for(draft, now)
   claim if now < now + 1h { result.has_room_for(draft, now) }
 
+  // A slot with two allowances would count twice in what's left of the pass.
+  claim every at, it in result.allowances {
+    every earlier in 0..at { result.allowances[earlier].slot != it.slot }
+  }
+
   var slots = List<Slot>()
   for entry in draft {
     for line in entry.lines { slots.push_unique(slot_of(entry, line)) }
