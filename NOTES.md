@@ -2,6 +2,12 @@
 
 ## Open questions
 The spec is a brief. These are the choices that most deserve the owner's look.
+- **Who may sign up, and how much may they store?** Anyone may, and the quotas below allow far more
+  than fits in memory, where all the data is kept. One new account can fill 300 MB with drafts in
+  seconds. Every client's entries then get 507 until the server is given more, since nothing is ever
+  removed. A quota for each account wouldn't stop someone who makes many. The other choice is to let
+  only the vendor create clients, each with an allowance of bytes. Until then, only trusted people
+  should be able to reach the service.
 - **Who approves an earlier pass's part in a combined effect?** The later pass's approvers do, and
   for rule 6 they count as the earlier one's too. Its author can't be one of them, so someone who
   both keeps books and approves has to use or close their own pass first. Its first approvers aren't
@@ -15,6 +21,11 @@ The spec is a brief. These are the choices that most deserve the owner's look.
   judged by the worst combination of it with the open passes.
 - **How narrow is a pass?** It has an allowance for each date, account and side in the draft. It
   may be used in parts, but not on another day of the same month, or in the opposite direction.
+- **Must someone agree to join a client?** No. An owner can add anyone whose account id they know,
+  and only an owner can remove them. The other choice is an invitation, and a way to leave.
+- **When may a period be closed?** From the start of its last day in UTC, which is the evening before
+  in Brazil and Mexico, and it can't be undone. The other choice is to wait until that day has ended
+  in the client's own time zone.
 
 ## Rules that must always hold
 1. A pass never admits an entry outside its accounts, dates or total amount.
@@ -31,7 +42,7 @@ The spec is a brief. These are the choices that most deserve the owner's look.
 - Whoever files a report sends the figures that they filed. If those differ from the books, the
   report is flagged at once. Filing it again amends it, and needs no approval.
 - A pass can't disturb a report that was first filed after the pass was issued. That takes a new
-  correction.
+  correction, or a later pass whose approvers were shown the two together.
 - Entries whose effects offset each other may have to be posted in one request, since half of a
   draft is refused if it shifts a report further than was approved. A figure that's already further
   than that from the filed version may come closer. A pass's parts are also added up, so amending a
@@ -40,8 +51,9 @@ The spec is a brief. These are the choices that most deserve the owner's look.
   the pass is issued, it has to be given again. Only the latest approval for each role is kept.
 - Approving a combined effect also clears the earlier passes for it, so they go in any order. Past
   its own approvers' shift, part of such a pass may go only as far as all of it would on today's books.
-- One person with several roles approves in all of them at once. An owner is trusted to give roles,
-  and can add anyone whose account id they know.
+- One person with several roles approves in all of them at once. An owner is trusted to give roles.
+- Once any client has removed someone, a repeat of any of their earlier writes gets 409
+  `already_done`, and not its first reply.
 - An approver who leaves after a pass is issued doesn't end it. Its author can't use it once they're
   no longer a bookkeeper.
 - Submitting, approving or asking for a pass gets 409 `books_changed`, and can be tried again, if the
@@ -56,7 +68,8 @@ The spec is a brief. These are the choices that most deserve the owner's look.
 - A figure is rounded once, to the cent, with halves going away from zero. Then `at_most` applies,
   and last `never_negative`.
 - An amount, a figure and an account's movement in one period are each under 10 trillion. A request
-  that needs a larger one gets 422, until the entries or the formula are mended.
+  that needs a larger one gets 422, until the entries or the formula are mended. A draft's impact
+  needs every period's figures, even those of open and future ones.
 - A client may have 6 open passes, 200 people, 2,000 accounts, 360 periods, 200 figures with 2,000
   terms (20,000 with their revisions), 32 reports of 32 figures and 8 approval rules, 100 amendments
   of a filing, a million entries in a period and a million corrections. An entry, a draft or one
