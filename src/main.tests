@@ -26,6 +26,24 @@ test "whoever creates a client owns it" {
   })
 }
 
+const tacos = `{"name":"Tacos SA","country":"mexico"}`
+
+test "someone who has only signed up can't create a client" {
+  with_server(() => {
+    eva = sign_up("eva").api
+    for api in [
+      eva,
+      eva.with_header("vendor-key", ""),
+      eva.with_header("vendor-key", "a-long-vendor-secret-000"),
+    ] {
+      reply = api.post("/clients", tacos)
+      expect reply.status() == 403 and reply.text_at("error") == "not_vendor"
+    }
+
+    expect eva.get("/clients").int_at("clients.size") == 0
+  })
+}
+
 test "an owner gives and takes roles, and a client always has an owner" {
   with_server(() => {
     office = open_office("ann")
