@@ -2,12 +2,6 @@
 
 ## Open questions
 The spec is a brief. These are the choices that most deserve the owner's look.
-- **Who may sign up, and how much may they store?** Anyone may, and the quotas below allow far more
-  than fits in memory, where all the data is kept. One new account can fill 300 MB with drafts in
-  seconds. Every client's entries then get 507 until the server is given more, since nothing is ever
-  removed. A quota for each account wouldn't stop someone who makes many. The other choice is to let
-  only the vendor create clients, each with an allowance of bytes. Until then, only trusted people
-  should be able to reach the service.
 - **Who approves an earlier pass's part in a combined effect?** The later pass's approvers do, and
   for rule 6 they count as the earlier one's too. Its author can't be one of them, so someone who
   both keeps books and approves has to use or close their own pass first. Its first approvers aren't
@@ -37,8 +31,11 @@ The spec is a brief. These are the choices that most deserve the owner's look.
 6. No correction takes a filed report further from what was filed than its approvers were shown, and
    no part of one moves a report further than they were shown, or than all of it would.
 7. Only a client's own people see or change its books, and nothing posted or filed is ever lost.
+8. No client is created without the vendor's key. The key is never saved, logged or sent in a reply,
+   and it opens no client's books.
 
 ## Other rules
+- `POST /clients` checks the vendor's key before its body, and for a repeat too.
 - Whoever files a report sends the figures that they filed. If those differ from the books, the
   report is flagged at once. Filing it again amends it, and needs no approval.
 - A pass can't disturb a report that was first filed after the pass was issued. That takes a new

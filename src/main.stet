@@ -27,6 +27,7 @@ import ./routes/setup
 import ./routes/sign_in
 import ./routes/tracing
 import ./state { database }
+import ./vendor { VendorKey }
 
 // Only these functions can look inside a client's rows.
 claim never uses private_rows.read_as except [access.admit, expiry.expire, state.State.rules]
@@ -61,7 +62,8 @@ fn identify(request: http.SignInRequest) -> auth.SignIn<Text> {
   members.identify_caller(request, database.members())
 }
 
-// HOSTS lists the names that the server answers to, and DATA is the folder for its data.
+// HOSTS lists the names that the server answers to, and DATA is the folder for its data. VENDOR_KEY
+// is the secret that it takes to create a client.
 fn main() {
   system.private_file_modes()  // so that this machine's other users can't read what it saves
   host = settings.host("HOST") else "127.0.0.1"
@@ -71,7 +73,8 @@ fn main() {
 
   // Check the settings first, since opening the data may upgrade it, and that can't be undone.
   http_config.validate(host)
-  with saved_state.Store = database.open() {
+  vendor_key = VendorKey.from_settings()
+  with settings.Given = settings.give(vendor_key), saved_state.Store = database.open() {
     cores.each(config.core_count(port), _ => {
       http.serve(
         host,

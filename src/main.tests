@@ -3,30 +3,35 @@ import json
 import tasks
 import server/access_test { Customer }
 import server/request_search
-import server/scenarios { Reply, anonymous, kill, move_clock, start, wait }
+import server/scenarios {
+  Checkpoint, Reply, TestClient, anonymous, count_writes_containing, kill, move_clock, run_command,
+  start, wait,
+}
 import server/two_worlds
 import ./model { Model, Move }
 import ./office {
-  Office, staffed_office, batch, entry, filings_in, office_after_filing, open_office, refusal,
-  sign_up,
+  Office, User, staffed_office, batch, entry, filings_in, office_after_filing, open_office, refusal,
+  sign_up, vendor_key,
 }
 
 with scenarios
 
-fn with_server(scene: fn()) { scenarios.run(main, scene) }
+fn with_server(scene: fn()) {
+  scenarios.run(main, settings: ["VENDOR_KEY={vendor_key}"], scene)
+}
+
+const tacos = `{"name":"Tacos SA","country":"mexico"}`
 
 test "whoever creates a client owns it" {
   with_server(() => {
-    body = `{"name":"Tacos SA","country":"mexico"}`
-    expect anonymous().post("/clients", body).status() == 401
+    expect anonymous().post("/clients", tacos).status() == 401
+    expect anonymous().with_header("vendor-key", vendor_key).post("/clients", tacos).status() == 401
 
-    created = sign_up("ann").api.post("/clients", body)
+    created = sign_up("ann").as_vendor().post("/clients", tacos)
     expect created.status() == 201 and created.text_at("currency") == "MXN"
     expect created.json_at("people.0.roles") == `["owner"]`
   })
 }
-
-const tacos = `{"name":"Tacos SA","country":"mexico"}`
 
 test "someone who has only signed up can't create a client" {
   with_server(() => {
@@ -35,12 +40,100 @@ test "someone who has only signed up can't create a client" {
       eva,
       eva.with_header("vendor-key", ""),
       eva.with_header("vendor-key", "a-long-vendor-secret-000"),
+      eva.with_header("vendor-key", "{vendor_key}1"),
+      eva.with_header("vendor-key", vendor_key.upper_ascii()),
+      TestClient { ..eva, headers: eva.headers + [("vendor-key", "a"), ("vendor-key", "b")] },
     ] {
-      reply = api.post("/clients", tacos)
-      expect reply.status() == 403 and reply.text_at("error") == "not_vendor"
+      for body in [tacos, "not JSON"] {
+        expect refusal(api.post("/clients", body)) == "403 not_vendor"
+      }
     }
 
     expect eva.get("/clients").int_at("clients.size") == 0
+  })
+}
+
+test "a repeat needs the vendor's key too, and creates no second client" {
+  with_server(() => {
+    vera = sign_up("vera")
+    once = vera.as_vendor().with_header("idempotency-key", "tacos")
+    created = once.post("/clients", tacos)
+    expect created.status() == 201 and once.post("/clients", tacos).body == created.body
+
+    without_key = vera.api.with_header("idempotency-key", "tacos")
+    expect refusal(without_key.post("/clients", tacos)) == "403 not_vendor"
+    expect vera.api.get("/clients").int_at("clients.size") == 1
+  })
+}
+
+// Vera creates a client, makes Ana its owner and leaves. Returns its path.
+fn hand_over(vera: User, ana: User) -> Text {
+  created = vera.as_vendor().post("/clients", tacos)
+  expect created.status() == 201 and not created.contains(vendor_key)
+  path = "/clients/{created.text_at("id")}"
+  expect vera.api.put("{path}/people/{ana.id}", `{"roles":["owner"]}`).status() == 200
+  expect vera.api.put("{path}/people/{vera.id}", `{"roles":[]}`).status() == 200
+  path
+}
+
+const one_account = `{"accounts":[{"code":"cash","name":"Bancos"}]}`
+
+test "the vendor hands a client over, and its key opens no books and is kept nowhere" {
+  with_server(() => {
+    (vera, ana) = (sign_up("vera"), sign_up("ana"))
+    path = hand_over(vera, ana)
+    expect vera.as_vendor().get(path).status() == 404
+    expect vera.as_vendor().post("{path}/accounts", one_account).status() == 404
+    expect ana.api.post("{path}/accounts", one_account).status() == 201
+
+    // The key also goes with a write whose reply is stored, and with one that's refused.
+    once = vera.as_vendor().with_header("idempotency-key", "second")
+    for (body, status) in [("not JSON", 400), (tacos, 201)] {
+      reply = once.post("/clients", body)
+      expect reply.status() == status and not reply.contains(vendor_key)
+    }
+
+    expect count_writes_containing("Tacos SA") > 0 and count_writes_containing(vendor_key) == 0
+    beginning = Checkpoint {}
+    expect beginning.places_reached("POST /clients").has(:log)
+    expect beginning.places_reached(vendor_key) == []
+  })
+}
+
+test "with no key set, nobody creates a client, and those that exist work as before" {
+  with_server(() => {
+    (vera, ana) = (sign_up("vera"), sign_up("ana"))
+    path = hand_over(vera, ana)
+    start(["VENDOR_KEY="])
+    expect ana.api.get(path).text_at("name") == "Tacos SA"
+    expect ana.api.post("{path}/accounts", one_account).status() == 201
+    for api in [vera.as_vendor(), vera.api.with_header("vendor-key", ""), vera.api] {
+      expect refusal(api.post("/clients", tacos)) == "403 not_vendor"
+    }
+  })
+}
+
+test "a key that was never set is the same as an empty one" {
+  scenarios.run(main, () => {
+    vera = sign_up("vera")
+    for api in [vera.as_vendor(), vera.api.with_header("vendor-key", ""), vera.api] {
+      expect refusal(api.post("/clients", tacos)) == "403 not_vendor"
+    }
+  })
+}
+
+test "a key of under 16 bytes stops the service" {
+  scenarios.run(main, autostart: false, () => {
+    for key in ["~", "short", "fifteen-bytes-x"] {
+      ended = run_command("VENDOR_KEY='{key}'")
+      expect ended.exit_code == 2
+      expect ended.stderr.contains("VENDOR_KEY") and not ended.stderr.contains(key)
+    }
+
+    // This has 16 bytes, in fewer characters.
+    start(["VENDOR_KEY=contraseña-año"])
+    api = sign_up("vera").api.with_header("vendor-key", "contraseña-año")
+    expect api.post("/clients", tacos).status() == 201
   })
 }
 
@@ -888,7 +981,7 @@ fn set_up_customer(name: Str) -> Customer {
   dismissal = office.owner.api.new_request("PUT", "{office.path}/people/{spare.id}", `{"roles":[]}`)
   Customer {
     people: [
-      office.owner.api,
+      office.owner.as_vendor(),  // The key mustn't open the other customer's books.
       office.controller.api,
       office.bookkeeper.api,
       office.tax_officer.api,
@@ -912,7 +1005,7 @@ test "each route keeps clients apart" {
 // Outsiders try every word of a scene in every input, so the next test needs very small books.
 fn tiny_office(name: Str) -> Office {
   (chief, clerk) = (sign_up(name), sign_up("{name}-books"))
-  id = chief.api.post("/clients", `{"name":"a","country":"mexico"}`).text_at("id")
+  id = chief.as_vendor().post("/clients", `{"name":"a","country":"mexico"}`).text_at("id")
   office = Office {
     path: "/clients/{id}",
     owner: chief,

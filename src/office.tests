@@ -8,6 +8,10 @@ pub fn sign_up(name: Str) -> User {
   User { id: joined.text_at("id"), api: as_user(name).with_login(joined) }
 }
 
+pub const vendor_key = "a-long-vendor-secret-0001"
+
+pub fn User.as_vendor(self) -> TestClient { @api.with_header("vendor-key", vendor_key) }
+
 // `path` is the client's, as in /clients/ID.
 pub data Office {
   path: Text,
@@ -20,7 +24,9 @@ pub data Office {
 
 pub fn staffed_office(name: Str) -> Office {
   owner = sign_up(name)
-  id = owner.api.post("/clients", "\{\"name\":\"{name} SA\",\"country\":\"mexico\"}").text_at("id")
+  id = owner.as_vendor()
+    .post("/clients", "\{\"name\":\"{name} SA\",\"country\":\"mexico\"}")
+    .text_at("id")
   office = Office {
     path: "/clients/{id}",
     owner,

@@ -21,6 +21,7 @@ import ./records
 import ./reports { Filing, FilingId }
 import ./routes/filings
 import ./state { State }
+import ./vendor
 
 type Shifts = Map<FilingId, Int>
 
@@ -48,7 +49,7 @@ data Open {
 // `seen` has each step and how it ended, as in "post beyond_approval".
 type Run {
   rng: Rng,
-  state: State = State {},
+  state: State = State(),
   now: Moment = Moment.epoch(),
   plain: Plain,
   pending: List<Pending> = [],
@@ -79,13 +80,13 @@ fn viewer_of(state: State) -> Viewer {
 
 // The run begins with every period closed but the last, and most of their reports filed.
 fn Run.new(seed: u64) -> Run {
-  var rng = random.new(seed), state = State {}
+  var rng = random.new(seed), state = State()
   books = drawn.draw_books(edit rng, period_count - 1)
   posted = draw_transfers(edit rng, 6)
   var people =
     Map.of(Role.all, role => (Text(role.name), Person { name: role.name, roles: [role] }))
   people[deputy] = Person { name: deputy, roles: Role.all }
-  state.clients.put("acme", Private("acme", Client { name: "Acme", country: :brazil, people }))
+  state.add_client(vendor.the_vendor(), "acme", Client { name: "Acme", country: :brazil, people })
   state.books.put("acme", Private("acme", books))
   for at, entry in as_entries(posted) {
     records.post(edit state, viewer_of(state), books, "e{at}", Posted {

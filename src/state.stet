@@ -11,13 +11,13 @@ import ./rules as checks
 import ./vendor { Vendor }
 
 pub type Key = (Text, Text)
-pub type Clients = store.Table<Text, Private<Client>, store.InMemory, ClientIndexes>
 pub type Corrections = store.Table<Key, Private<Correction>, store.InMemory, CorrectionIndexes>
 
 // Every key begins with a client's id, and that client is the row's `Private` owner.
 pub type State {
   // Other modules can't edit this table, so none can add a client without the vendor's key.
-  pub readonly clients: Clients = store.Table(),
+  pub readonly clients: store.Table<Text, Private<Client>, store.InMemory, ClientIndexes> =
+    store.Table(),
   pub books: store.Table<Text, Private<Books>> = store.Table(),
   pub corrections: Corrections = store.Table(),
 
@@ -40,7 +40,9 @@ pub fn State.add_client(edit self, _: Vendor, id: Str, take client: Client) {
 }
 
 pub fn State.replace_client(edit self, id: Str, take changed: Client) {
-  claim every other: Text { (@clients.row(other) is none) == ((old self).clients.row(other) is none) }
+  claim every other: Text {
+    (@clients.row(other) is none) == ((old self).clients.row(other) is none)
+  }
 
   if not @clients.has(id) { panic("only a client that exists is changed") }
   @clients.put(id, Private(id, changed))

@@ -14,11 +14,13 @@ from concurrent.futures import ThreadPoolExecutor
 ACCOUNTS, PERIODS, FIGURES, TERMS, REPORTS, PER_REPORT, LINES, PASSES = 2000, 360, 200, 10, 32, 32, 200, 6
 FILE_EVERY = int(os.environ.get("FILE_EVERY", 12))
 FILINGS = PERIODS // FILE_EVERY * REPORTS
+VENDOR_KEY = "a-long-vendor-secret-0001"
 slowest = {}
 
 
 def start():
-    server = subprocess.Popen([os.environ["PROGRAM"]], stdout=subprocess.PIPE, stderr=open("log", "a"))
+    server = subprocess.Popen([os.environ["PROGRAM"]], stdout=subprocess.PIPE, stderr=open("log", "a"),
+                              env={**os.environ, "VENDOR_KEY": VENDOR_KEY})
     assert server.stdout.readline(), "the server didn't start"
     return server, connect()
 
@@ -32,6 +34,8 @@ def call(label, user, method, path, body=None, statuses=(200, 201), over=None):
     headers = {"content-type": "application/json"}
     if user:
         headers["authorization"] = "Bearer " + user["token"]
+    if path == "/clients":
+        headers["vendor-key"] = VENDOR_KEY
     began = time.monotonic()
     over.request(method, path, None if body is None else json.dumps(body), headers)
     response = over.getresponse()

@@ -2,12 +2,11 @@
 import error
 import json { Json }
 import server/http { Created, Reply, Request, Response, SignedIn }
-import server/private_rows { Private }
 import server/verbs { Verbs }
 import /src/access
-import /src/books { Books }
 import /src/clients { Client, Country, Person, Role, Title }
 import /src/state { State, database }
+import /src/vendor { Vendor }
 import ./paging { Paging }
 
 const max_clients_per_member = 10_000
@@ -44,7 +43,7 @@ fn client_reply(id: Str, client: Client) -> ClientReply {
 data NewClient is Json { name: Title, country: Country }
 
 // Saves a new client, whose owner is `member`.
-fn add(edit state: State, id: Str, new: NewClient, member: Str, name: Str) -> Client {
+fn add(edit state: State, by: Vendor, id: Str, new: NewClient, member: Str, name: Str) -> Client {
   // Only what someone has done themselves can get them refused.
   claim fails == ((old state).clients.count_by(it => it.founder, member) >= 10_000)
   claim if succeeds { result.founder == member }
@@ -55,15 +54,16 @@ fn add(edit state: State, id: Str, new: NewClient, member: Str, name: Str) -> Cl
 
   people = Map.of_pairs([(Text(member), Person { name, roles: [:owner] })])
   client = Client { name: new.name, country: new.country, people, founder: member }
-  state.clients.insert(id, Private(id, client))
-  state.books.insert(id, Private(id, Books {}))
+  state.add_client(by, id, client)
   client
 }
 
-fn create(caller: SignedIn<Text>, request: Request, new: NewClient) -> Response {
+fn create(caller: SignedIn<Text>, request: Request, body: http.Later<NewClient>) -> Response {
+  by = vendor.admit(request)  // before the write, so that a repeat needs the key too
+  new = body.read()
   database.write(request, caller, (state, tx) => {
     id = tx.new_id()
-    client = add(edit state, id, new, tx.user_id, error.found(tx.members.get(tx.user_id)).name)
+    client = add(edit state, by, id, new, tx.user_id, error.found(tx.members.get(tx.user_id)).name)
     Created(client_reply(id, client)).respond()
   })
 }
@@ -102,7 +102,7 @@ fn set_roles(
     var changed = access.for_change(state, tx, client, :set_up).client
     name = error.found(tx.members.get(id)).name
     changed.set_person(id, Person { name, roles: Role.all.filter(role => new.roles.has(role)) })
-    state.clients.put(client, Private(client, changed))
+    state.replace_client(client, changed)
 
     // Otherwise someone who was removed could still replay an old request to see its response.
     if new.roles.is_empty() { tx.withhold_stored_responses(id) }
