@@ -1,11 +1,12 @@
 // These tests run the real server on a simulated network, disk and clock.
 import json
 import tasks
+import time
 import server/access_test { Customer }
 import server/request_search
 import server/scenarios {
-  Checkpoint, Reply, TestClient, anonymous, count_writes_containing, kill, move_clock, run_command,
-  start, wait,
+  Checkpoint, Reply, TestClient, anonymous, checkpoint, count_writes_containing, kill, move_clock,
+  run_command, start, wait,
 }
 import server/two_worlds
 import ./model { Model, Move }
@@ -164,6 +165,51 @@ test "a controller closes periods" {
     periods = office.get("/periods")
     expect periods.text_at("periods.0.status") == "closed"
     expect periods.text_at("periods.1.status") == "open"
+  })
+}
+
+fn set_clock(to: Str) {
+  move_clock((time.parse(to) else panic("that's a time")) - Moment.from_ms(checkpoint().at))
+}
+
+test "a Mexican period is closed only once its last day has ended in Mexico" {
+  with_server(() => {
+    set_clock("2026-01-30T12:00:00Z")
+    office = open_office("ann")
+    for period in ["nov", "dec"] { expect office.close(period).status() == 200 }
+    for now in ["2026-01-31T00:00:00Z", "2026-02-01T05:59:59Z"] {
+      set_clock(now)
+      early = office.close("jan")
+      expect early.status() == 409 and early.text_at("error") == "period_running"
+      expect office.post(entry("2026-01-31", "cash", "sales", "1")).status() == 201
+    }
+
+    set_clock("2026-02-01T06:00:00Z")
+    expect office.close("jan").status() == 200
+
+    // A period that's closed stays so, even at a time when it couldn't be closed.
+    set_clock("2026-01-31T12:00:00Z")
+    expect refusal(office.close("jan")) == "409 period_closed"
+    expect refusal(office.post(entry("2026-01-31", "cash", "sales", "1"))) == "409 period_closed"
+    expect office.owner.api.post(
+      "{office.path}/accounts",
+      `{"accounts":[{"code":"new","name":"New"}]}`,
+    ).status() == 201
+  })
+}
+
+test "a Brazilian period is closed only once its last day has ended in Brazil" {
+  with_server(() => {
+    set_clock("2026-12-31T12:00:00Z")
+    office = staffed_office("ann", "brazil")
+    periods = `{"periods":[{"name":"dec","first_day":"2026-12-01","last_day":"2026-12-31"}]}`
+    expect office.owner.api.post("{office.path}/periods", periods).status() == 201
+
+    set_clock("2027-01-01T02:59:59Z")
+    early = office.close("dec")
+    expect early.status() == 409 and early.text_at("error") == "period_running"
+    set_clock("2027-01-01T03:00:00Z")
+    expect office.close("dec").status() == 200
   })
 }
 

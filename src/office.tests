@@ -22,10 +22,10 @@ pub data Office {
   director: User,
 }
 
-pub fn staffed_office(name: Str) -> Office {
+pub fn staffed_office(name: Str, country: Str = "mexico") -> Office {
   owner = sign_up(name)
   id = owner.as_vendor()
-    .post("/clients", "\{\"name\":\"{name} SA\",\"country\":\"mexico\"}")
+    .post("/clients", "\{\"name\":\"{name} SA\",\"country\":\"{country}\"}")
     .text_at("id")
   office = Office {
     path: "/clients/{id}",
