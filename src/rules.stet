@@ -2,6 +2,8 @@
 // is for the day that one of them has a bug.
 import server/private_rows { Private }
 import server/saved_state { Tx }
+import ./books { Period }
+import ./clients { Country }
 import ./corrections { Approval, Correction, Grant }
 import ./journal { Movements, Posted }
 import ./money { Money }
@@ -44,6 +46,27 @@ pub fn books_only_grow(before: State, after: State) -> Bool {
     earlier = was else return true
     inside(later).extends(inside(earlier))
   })
+}
+
+pub fn closed_once_ended(before: State, after: State, tx: Tx) -> Bool {
+  after.books.all_changes(before.books, (id, was, now) => {
+    later = inside(now else return false)
+    country = inside(after.clients.get(id) else return false).country
+    closed_before = if was is some(earlier) { inside(earlier).closed } else { 0 }
+    every at in closed_before..later.closed {
+      later.periods.get(at) is some(period) and has_ended(period, country, tx.now)
+    }
+  })
+}
+
+// This doesn't use Country's own offsets, since a slip there would then be in the rule too.
+fn has_ended(period: Period, country: Country, now: Moment) -> Bool {
+  midnight_in_utc = match country {
+    :brazil => 3h
+    :mexico => 6h
+  }
+
+  now >= period.last_day.start_of_day() + 24h + midnight_in_utc
 }
 
 data Added { client: Text, period: Int, posted: Posted }

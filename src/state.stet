@@ -127,6 +127,12 @@ pub State is saved_state.Stored {
     )
     proved require books_only_grow
 
+    closed_once_ended = tx.keeps_rule(
+      "a period is closed only once it has ended in its client's country",
+      checks.closed_once_ended(before, after, tx),
+    )
+    proved require closed_once_ended
+
     entries_kept =
       tx.keeps_rule("an entry is never changed", entries.all_old_rows(before.entries, _ => false))
     proved require entries_kept

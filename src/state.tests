@@ -2,7 +2,7 @@
 // would notice if a rule were weakened or removed.
 import time { Date }
 import ./books { Account, Period }
-import ./clients { Person }
+import ./clients { Country, Person }
 import ./corrections { Approval, Decline, Grant }
 import ./figures { Figure, Formula, Revision }
 import ./journal { Entry, Line }
@@ -51,8 +51,13 @@ fn with_acme() -> State {
 }
 
 // Returns the name of the rule that this edit breaks, or "" if it's allowed.
-fn broken_rule(before: State, user_id: Str, make_edit: fn(edit State)) -> Text {
-  var after = copy before, tx = saved_state.fake_tx(user_id, Moment.epoch())
+fn broken_rule(
+  before: State,
+  user_id: Str,
+  now: Moment = Moment.epoch(),
+  make_edit: fn(edit State),
+) -> Text {
+  var after = copy before, tx = saved_state.fake_tx(user_id, now)
   make_edit(edit after)
   saved_state.run_rules(before, after, edit tx)
   if tx.broken_rule is some(broken) { "{broken.text()}" } else { "" }
@@ -66,7 +71,13 @@ test "only an owner changes a client" {
 }
 
 fn rule_broken_by_books(user_id: Str, changed: Books) -> Text {
-  broken_rule(with_acme(), user_id, state => state.books.put("acme", Private("acme", changed)))
+  in_march = day("2026-03-15").start_of_day()
+  broken_rule(
+    with_acme(),
+    user_id,
+    in_march,
+    state => state.books.put("acme", Private("acme", changed)),
+  )
 }
 
 test "only a client's people change its books" {
@@ -94,6 +105,28 @@ test "definitions are kept, and closed periods stay closed" {
 
   expect rule_broken_by_books("ann", changed)
     == "definitions are kept, and closed periods stay closed"
+}
+
+const closed_early = "a period is closed only once it has ended in its client's country"
+
+test "a period is closed only once it has ended in its client's country" {
+  (country, ends): (Country, Str) =
+    each((:brazil, "2026-03-01T03:00:00Z"), (:mexico, "2026-03-01T06:00:00Z"))
+  end = time.parse(ends) else panic("that's a time")
+  var before = with_acme()
+  before.clients.put("acme", Private("acme", Client { ..acme(), country }))
+
+  // February is closed alone, along with January, or in books that are new.
+  match each(0..3) {
+    0 => {}
+    1 => before.books.put("acme", Private("acme", Books { ..acme_books(), closed: 0 }))
+    else => before.books.clear()
+  }
+
+  closed = Private("acme", Books { ..acme_books(), closed: 2 })
+  for (now, broken) in [(end - 1ms, closed_early), (end, "")] {
+    expect broken_rule(before, "ann", now, state => state.books.put("acme", closed)) == broken
+  }
 }
 
 fn sale(date: Str) -> Posted {
