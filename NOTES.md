@@ -17,9 +17,6 @@ The spec is a brief. These are the choices that most deserve the owner's look.
   may be used in parts, but not on another day of the same month, or in the opposite direction.
 - **Must someone agree to join a client?** No. An owner can add anyone whose account id they know,
   and only an owner can remove them. The other choice is an invitation, and a way to leave.
-- **When may a period be closed?** From the start of its last day in UTC, which is the evening before
-  in Brazil and Mexico, and it can't be undone. The other choice is to wait until that day has ended
-  in the client's own time zone.
 
 ## Rules that must always hold
 1. A pass never admits an entry outside its accounts, dates or total amount.
@@ -33,6 +30,7 @@ The spec is a brief. These are the choices that most deserve the owner's look.
 7. Only a client's own people see or change its books, and nothing posted or filed is ever lost.
 8. No client is created without the vendor's key. The key is never saved, logged or sent in a reply,
    and it opens no client's books.
+9. No period is closed before its last day has ended in the client's country.
 
 ## Other rules
 - `POST /clients` checks the vendor's key before its body, and for a repeat too.
@@ -59,7 +57,7 @@ The spec is a brief. These are the choices that most deserve the owner's look.
 - A draft can't be edited, has entries only in closed periods, and has an impact only while pending.
 - An ended correction's `to_amend` has all of the client's flagged reports, as of the request.
 - Periods follow one another without gaps or overlaps, so a year-end adjustment period needs a day of
-  its own. They're closed in order and for good, from their last day in UTC.
+  its own. They're closed in order and for good.
 - Accounts, periods, figures and reports can't be removed or changed, apart from a figure's formula.
   A new figure is worked out for the closed periods too. Nobody's sign-in account can be deleted.
 - A figure is rounded once, to the cent, with halves going away from zero. Then `at_most` applies,

@@ -3,7 +3,7 @@
 import error
 import json { Json }
 import time { Date }
-import ./clients { Title }
+import ./clients { Country, Title }
 import ./figures { Figure }
 import ./reports { Report }
 
@@ -78,8 +78,17 @@ pub fn Books.add_period(edit self, take period: Period) {
 }
 
 // Closing can't be undone, so a period that's still running is refused.
-pub fn Books.close(edit self, period: Size, today: Date) {
+pub fn Books.close(edit self, period: Size, country: Country, now: Moment) {
   require period < @periods.size
+
+  // The next period can be closed from 03:00 or 06:00 UTC on the day after its last.
+  spec delay = match country {
+    :brazil => 27h
+    :mexico => 30h
+  }
+
+  claim succeeds
+    == (period == old @closed and now >= @periods[period].last_day.start_of_day() + delay)
 
   if @is_closed(period) {
     fail error.conflict("that period is closed", code: "period_closed")
@@ -89,7 +98,7 @@ pub fn Books.close(edit self, period: Size, today: Date) {
     fail error.conflict("an earlier period is open", code: "out_of_order")
   }
 
-  if today < @periods[period].last_day {
+  if now < country.end_of_day(@periods[period].last_day) {
     fail error.conflict("that period hasn't ended", code: "period_running")
   }
 

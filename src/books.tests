@@ -30,13 +30,27 @@ test "a period has its first and last days" {
   expect dates.map(date => books.period_on(day(date)) else -1) == [-1, 0, 0, 1, 1, -1]
 }
 
-test "periods are closed once, in order, from their last day" {
+fn closing(edit books: Books, at: Size, country: Country, now: Str) -> Text {
+  code_of(() => books.close(at, country, time.parse(now) else panic("that's a time")))
+}
+
+test "periods are closed once, in order, after their last day" {
   var books = two_months()
-  expect code_of(() => books.close(1, day("2026-03-01"))) == "out_of_order"
-  expect code_of(() => books.close(0, day("2026-01-30"))) == "period_running"
-  books.close(0, day("2026-01-31"))
-  expect code_of(() => books.close(0, day("2026-03-01"))) == "period_closed"
+  (country, hour): (Country, Int) = each((:brazil, 3), (:mexico, 6))
+  expect closing(edit books, 1, country, "2026-03-02T00:00:00Z") == "out_of_order"
+  for now in ["2026-01-30T00:00:00Z", "2026-01-31T12:00:00Z", "2026-02-01T0{hour - 1}:59:59.999Z"] {
+    expect closing(edit books, 0, country, now) == "period_running"
+  }
+
+  expect closing(edit books, 0, country, "2026-02-01T0{hour}:00:00Z") == "ok"
+  expect closing(edit books, 0, country, "2026-03-02T00:00:00Z") == "period_closed"
   expect books.is_closed(0) and not books.is_closed(1)
+}
+
+test "a period may end on the last day that there is" {
+  var books = Books {}
+  books.add_period(period("all", "0000-01-01", "9999-12-31"))
+  expect closing(edit books, 0, each(Country.all), "9999-12-31T23:59:59Z") == "period_running"
 }
 
 expect is_code("1.1.02") and is_code("iva_due") and is_code("2026-03")

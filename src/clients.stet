@@ -1,15 +1,19 @@
 // A client is a company whose books are kept here.
 import error
 import json { Json }
+import time { Date }
 
 pub const max_people = 200
 
 pub type Title = Text where 1 <= it.size <= 200
 
-pub table Country | currency: Str {
-  brazil          | "BRL"
-  mexico          | "MXN"
+// Each country has one time zone here, with no summer time.
+pub table Country | currency: Str | utc_offset: Duration {
+  brazil          | "BRL"         | -3h
+  mexico          | "MXN"         | -6h
 }
+
+pub fn Country.end_of_day(self, day: Date) -> Moment { day.start_of_day() + 24h - @utc_offset }
 
 pub type Role = owner | bookkeeper | controller | tax_officer | director
 

@@ -51,11 +51,12 @@ pub fn books_only_grow(before: State, after: State) -> Bool {
 pub fn closed_once_ended(before: State, after: State, tx: Tx) -> Bool {
   after.books.all_changes(before.books, (id, was, now) => {
     later = inside(now else return false)
-    country = inside(after.clients.get(id) else return false).country
     closed_before = if was is some(earlier) { inside(earlier).closed } else { 0 }
-    every at in closed_before..later.closed {
-      later.periods.get(at) is some(period) and has_ended(period, country, tx.now)
-    }
+    if later.closed <= closed_before { return true }
+
+    country = inside(after.clients.get(id) else return false).country
+    later.closed <= later.periods.size
+      and later.periods[closed_before..later.closed].all(it => has_ended(it, country, tx.now))
   })
 }
 

@@ -50,7 +50,7 @@ data Open {
 type Run {
   rng: Rng,
   state: State = State(),
-  now: Moment = Moment.epoch(),
+  now: Moment = model.day(11, 31).start_of_day(),  // Every period has ended, and can be closed.
   plain: Plain,
   pending: List<Pending> = [],
   open: List<Open> = [],

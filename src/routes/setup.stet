@@ -91,7 +91,7 @@ fn close_period(caller: SignedIn<Text>, request: Request, client: Str, period: S
     viewer = access.for_change(state, tx, client, :close)
     var books = records.books(state, viewer)
     at = error.found(books.find_period(period))
-    books.close(at, time.date(tx.now))
+    books.close(at, viewer.client.country, tx.now)
     figures.check_closed(books, records.ledger(state, viewer, books.closed))
     records.save_books(edit state, viewer, books)
     http.json_of(200, period_reply(books, at, []))
