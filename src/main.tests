@@ -1132,6 +1132,33 @@ test "one client's passes and corrections change nothing that another sees" {
   })
 }
 
+test "a repeat gets its first reply until its sender is removed from that very client" {
+  with_server(() => {
+    (a, b) = (open_office("ann"), staffed_office("bob"))
+    beto = a.bookkeeper
+    once = beto.api.with_header("idempotency-key", "sale")
+    (path, sale) = ("{a.path}/entries", entry("2026-01-10", "cash", "sales", "7.00"))
+    first = once.post(path, sale)
+    expect first.status() == 201
+
+    for roles in ["[]", `["bookkeeper"]`, "[]"] {
+      expect b.set_roles(beto, roles).status() == 200
+      for restarts in [false, true] {
+        if restarts { start([]) }
+        again = once.post(path, sale)
+        expect again.status() == 201 and again.body == first.body
+      }
+    }
+
+    expect a.get("/periods/jan/entries").int_at("entries.size") == 1
+
+    expect a.set_roles(beto, "[]").status() == 200
+    removed = once.post(path, sale)
+    expect removed.status() == 404 and removed.body == b.owner.api.post(path, sale).body
+    expect a.owner.api.get("{a.path}/periods/jan/entries").int_at("entries.size") == 1
+  })
+}
+
 test "no sequence of requests breaks a rule" (seed: request_search.Seed) {
   set_time_limit(10m)
   request_search.run(with_server, seed, set_up_customer)
