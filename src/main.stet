@@ -32,6 +32,11 @@ import ./vendor { VendorKey }
 // Only these functions can look inside a client's rows.
 claim never uses private_rows.read_as except [access.admit, expiry.expire, state.State.rules]
 
+// A person's stored replies are from all of their clients, so no one client may withhold or remove
+// them.
+claim never uses saved_state.Tx.withhold_stored_responses
+claim never uses saved_state.Tx.remove_idempotency_keys
+
 // No route can go round the steps that judge a correction.
 claim never uses corrections.Correction.approve except [judging.approve]
 claim never uses corrections.Correction.issue except [judging.issue]

@@ -5,10 +5,11 @@ import time
 import server/access_test { Customer }
 import server/request_search
 import server/scenarios {
-  Checkpoint, Reply, TestClient, anonymous, checkpoint, count_writes_containing, kill, move_clock,
-  run_command, start, wait,
+  Call, Checkpoint, Reply, TestClient, anonymous, checkpoint, count_writes_containing, kill,
+  move_clock, run_command, served_routes, start, stored_rows, wait,
 }
 import server/two_worlds
+import ./clients { Role }
 import ./model { Model, Move }
 import ./office {
   Office, User, staffed_office, batch, entry, filings_in, office_after_filing, open_office, refusal,
@@ -1156,6 +1157,107 @@ test "a repeat gets its first reply until its sender is removed from that very c
     removed = once.post(path, sale)
     expect removed.status() == 404 and removed.body == b.owner.api.post(path, sale).body
     expect a.owner.api.get("{a.path}/periods/jan/entries").int_at("entries.size") == 1
+  })
+}
+
+// A write that had an idempotency key, and its reply.
+data Written { route: Text, call: Call, first: Reply }
+
+// Has the user make a write on each of a client's routes, which takes three roles.
+fn write_everywhere(office: Office, user: User) -> List<Written> {
+  draft = [entry("2026-01-10", "rent", "cash", "5")]
+  (approved, declined) = (office.submit(draft).text_at("id"), office.submit(draft).text_at("id"))
+  stamp = office.impact(approved).text_at("stamp")
+  theirs = Office { ..office, bookkeeper: user }
+  own = theirs.submit(draft).text_at("id")
+  expect office.approve(office.controller, own).status() == 200
+
+  march = `{"name":"mar","first_day":"2026-03-01","last_day":"2026-03-31"}`
+  writes: List<(Text, Text, Text)> = [
+    ("PUT people/:id", office.director.id, `{"roles":["director"]}`),
+    ("POST accounts", "", `{"accounts":[{"code":"new","name":"New"}]}`),
+    ("POST periods", "", "\{\"periods\":[{march}]}"),
+    ("POST figures", "", `{"figures":[{"name":"new","formula":{"terms":[]}}]}`),
+    ("PUT figures/:figure/formula", "", `{"terms":[],"plus":1}`),
+    ("POST reports", "", `{"name":"new","figures":["new"],"approvals":[]}`),
+    ("POST entries", "", entry("2026-02-10", "rent", "cash", "5")),
+    ("POST periods/:period/close", "", ""),
+    ("POST periods/:period/filings/:report", "", `{"receipt":"r","figures":{"iva_due":0}}`),
+    ("POST corrections", "", "\{\"reason\":\"r\",\"entries\":[{draft[0]}]}"),
+    ("POST corrections/:id/approve", approved, "\{\"stamp\":\"{stamp}\"}"),
+    ("POST corrections/:id/decline", declined, `{"reason":"No"}`),
+    ("POST corrections/:id/pass", own, ""),
+    ("POST corrections/:id/entries", own, batch([entry("2026-01-10", "rent", "cash", "1")])),
+    ("POST corrections/:id/close", own, ""),
+  ]
+
+  // A route that's added later has to be listed too.
+  served = served_routes()
+    .filter(((method, path)) => method != "GET" and path.starts_with("/clients/"))
+    .map(((method, path)) => "{method} {path.trim_prefix("/clients/:client/")}")
+  expect served.sorted() == writes.map(it => it.0).sorted()
+
+  var written = List<Written>()
+  for at, (route, id, body) in writes {
+    words = route.words().list()
+    path = words[1]
+      .replace(":id", id)
+      .replace(":figure", "new")
+      .replace(":period", "feb")
+      .replace(":report", "iva")
+    api = user.api.with_header("idempotency-key", "write-{at}")
+    call = api.new_request(words[0], "{office.path}/{path}", body)
+    first = call.send()
+    expect first.status() is 200 | 201
+    written.push(Written { route, call, first })
+  }
+
+  written
+}
+
+// Beto is given a role, or is removed, at his own client or at another.
+type Staffing = here(Role?) | elsewhere(Role?) | restart
+type Staffings = List<Staffing> where it.size <= 6
+
+fn role_list(role: Role?) -> Text {
+  if role is some(one) { "[\"{one.name}\"]" } else { "[]" }
+}
+
+test "every repeat depends only on whether its sender is still one of that client's people" (
+  steps: Staffings,
+) {
+  set_time_limit(5m)
+  with_server(() => {
+    (here, elsewhere) = (office_after_filing("ann"), staffed_office("bob"))
+    beto = sign_up("beto")
+    expect here.set_roles(beto, `["owner","bookkeeper","controller"]`).status() == 200
+    written = write_everywhere(here, beto)
+    pending = here.submit([entry("2025-12-10", "rent", "cash", "1")]).text_at("id")
+    strangers = elsewhere.owner.api.get(here.path)
+
+    var belongs = true
+    for step in steps + [Staffing.elsewhere(none), Staffing.here(none)] {
+      if step is :here(role) {
+        expect here.set_roles(beto, role_list(role)).status() == 200
+        belongs = role is not none
+      }
+
+      seen = everything_read(here, pending)
+      rows = stored_rows("entries").size
+      if step is :elsewhere(role) {
+        expect elsewhere.set_roles(beto, role_list(role)).status() == 200
+      }
+
+      if step is :restart { start([]) }
+
+      for it in written {
+        (again, expected) = (it.call.send(), if belongs { it.first } else { strangers })
+        expect (it.route, again.status(), again.body)
+          == (it.route, expected.status(), expected.body)
+      }
+
+      expect everything_read(here, pending) == seen and stored_rows("entries").size == rows
+    }
   })
 }
 
