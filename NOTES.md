@@ -2,6 +2,8 @@
 
 ## Open questions
 The spec is a brief. These are the choices that most deserve the owner's look.
+- **Is creating a client a write to that client?** It's treated as one. So a creator who has left it,
+  and repeats the `POST /clients` with the vendor's key, gets 404. The other choice is the first reply.
 - **Who approves an earlier pass's part in a combined effect?** The later pass's approvers do, and
   for rule 6 they count as the earlier one's too. Its author can't be one of them, so someone who
   both keeps books and approves has to use or close their own pass first. Its first approvers aren't
@@ -31,6 +33,8 @@ The spec is a brief. These are the choices that most deserve the owner's look.
 8. No client is created without the vendor's key. The key is never saved, logged or sent in a reply,
    and it opens no client's books.
 9. No period is closed before its last day has ended in the client's country.
+10. Nothing that one client's owner does to its list of people changes a reply about another client's
+    books. A repeat is never done twice.
 
 ## Other rules
 - `POST /clients` checks the vendor's key before its body, and for a repeat too.
@@ -47,8 +51,8 @@ The spec is a brief. These are the choices that most deserve the owner's look.
 - Approving a combined effect also clears the earlier passes for it, so they go in any order. Past
   its own approvers' shift, part of such a pass may go only as far as all of it would on today's books.
 - One person with several roles approves in all of them at once. An owner is trusted to give roles.
-- Once any client has removed someone, a repeat of any of their earlier writes gets 409
-  `already_done`, and not its first reply.
+- A repeat gets its first reply for as long as its sender is one of that client's people, even with
+  other roles or after being removed and added again.
 - An approver who leaves after a pass is issued doesn't end it. Its author can't use it once they're
   no longer a bookkeeper.
 - Submitting, approving or asking for a pass gets 409 `books_changed`, and can be tried again, if the

@@ -1,11 +1,12 @@
 // Who may do what. Handlers look inside rows only through a Viewer.
 import error
-import server/http { SignedIn }
+import server/http { Request, Response, SignedIn }
+import server/marks
 import server/private_rows { Private, Reader }
 import server/saved_state { Tx }
 import ./clients { Client, Role }
 import ./corrections { Correction }
-import ./state { State }
+import ./state { State, database }
 
 pub type Action = set_up | close | keep_books | file | approve | take_part
 
@@ -77,6 +78,18 @@ pub fn for_change(state: State, tx: Tx, client_id: Str, action: Action) -> Viewe
   viewer = admit(state, tx.user_id, client_id)
   viewer.permit(action)
   viewer
+}
+
+// Makes a route's change to a client. A repeat gets its first reply without running `change`, so
+// this first refuses anyone who is no longer one of that client's people.
+pub inline fn write(
+  request: Request,
+  caller: SignedIn<Text>,
+  client_id: Str,
+  change: pure fn(edit State, edit Tx) -> Response fails error.Error allowing marks.InTx,
+) -> Response {
+  _ = for_read(database.state(), caller, client_id)
+  database.write(request, caller, change)
 }
 
 fn Viewer.permit(self, action: Action) {

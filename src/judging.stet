@@ -145,7 +145,7 @@ pub inline fn write(
   loop {
     prepared = prepare(request, caller, client, find_draft)
     tries += 1
-    return database.write(request, caller, (state, tx) => {
+    return access.write(request, caller, client, (state, tx) => {
       change(edit state, edit tx, prepared) catch failure {
         tx.rollback()  // so that this request may write again
         fail failure

@@ -37,6 +37,9 @@ claim never uses private_rows.read_as except [access.admit, expiry.expire, state
 claim never uses saved_state.Tx.withhold_stored_responses
 claim never uses saved_state.Tx.remove_idempotency_keys
 
+// Only someone who's still one of a client's people is sent a stored reply about it.
+claim never uses saved_state.Database.write except [access.write, people.create]
+
 // No route can go round the steps that judge a correction.
 claim never uses corrections.Correction.approve except [judging.approve]
 claim never uses corrections.Correction.issue except [judging.issue]

@@ -80,6 +80,23 @@ fn hand_over(vera: User, ana: User) -> Text {
 
 const one_account = `{"accounts":[{"code":"cash","name":"Bancos"}]}`
 
+test "a repeat of creating a client doesn't show it to a creator who has left" {
+  with_server(() => {
+    (vera, ana) = (sign_up("vera"), sign_up("ana"))
+    once = vera.as_vendor().with_header("idempotency-key", "tacos")
+    created = once.post("/clients", tacos)
+    path = "/clients/{created.text_at("id")}"
+    _ = hand_over(vera, ana)  // This is another client.
+    expect once.post("/clients", tacos).body == created.body
+
+    expect vera.api.put("{path}/people/{ana.id}", `{"roles":["owner"]}`).status() == 200
+    expect ana.api.put("{path}/people/{vera.id}", `{"roles":[]}`).status() == 200
+    again = once.post("/clients", tacos)
+    expect again.status() == 404 and again.body == vera.api.get(path).body
+    expect stored_rows("clients").size == 2
+  })
+}
+
 test "the vendor hands a client over, and its key opens no books and is kept nowhere" {
   with_server(() => {
     (vera, ana) = (sign_up("vera"), sign_up("ana"))
@@ -1157,6 +1174,28 @@ test "a repeat gets its first reply until its sender is removed from that very c
     removed = once.post(path, sale)
     expect removed.status() == 404 and removed.body == b.owner.api.post(path, sale).body
     expect a.owner.api.get("{a.path}/periods/jan/entries").int_at("entries.size") == 1
+  })
+}
+
+test "repeats that race with removals are done once, and only their own client's removal shows" {
+  with_server(() => {
+    (a, b) = (open_office("ann"), staffed_office("bob"))
+    once = a.bookkeeper.api.with_header("idempotency-key", "sale")
+    sale = entry("2026-01-10", "cash", "sales", "7.00")
+    is_own = each(false, true)
+    replies = simulate(only: [], () => tasks.map_index(3, at => {
+      if at == 1 {
+        (if is_own { a } else { b }).set_roles(a.bookkeeper, "[]")
+      } else {
+        once.post("{a.path}/entries", sale)
+      }
+    }))
+
+    expect replies[1].status() == 200
+    posted = [replies[0], replies[2]].filter(reply => not (is_own and reply.status() == 404))
+    expect posted.all(reply => reply.status() == 201 and reply.body == posted[0].body)
+    expect a.owner.api.get("{a.path}/periods/jan/entries").int_at("entries.size")
+      == min(posted.size, 1)
   })
 }
 

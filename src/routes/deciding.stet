@@ -7,7 +7,6 @@ import /src/corrections { Decline }
 import /src/journal { Memo }
 import /src/judging
 import /src/records
-import /src/state { database }
 import ./drafts
 
 pub fn add_routes(edit router: http.Router<Text>) {
@@ -36,7 +35,7 @@ data Why is Json { reason: Memo }
 
 // An approver rejects a draft this way, and its author withdraws it.
 fn decline(caller: SignedIn<Text>, request: Request, client: Str, id: Str, why: Why) -> Response {
-  database.write(request, caller, (state, tx) => {
+  access.write(request, caller, client, (state, tx) => {
     viewer = access.for_change(state, tx, client, :take_part)
     var correction = records.correction(state, viewer, id)
     viewer.permit_author_or(:approve, correction)

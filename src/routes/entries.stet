@@ -34,7 +34,7 @@ fn entry_reply(id: Str, posted: Posted) -> EntryReply {
 }
 
 fn post(caller: SignedIn<Text>, request: Request, client: Str, entry: Entry) -> Response {
-  database.write(request, caller, (state, tx) => {
+  access.write(request, caller, client, (state, tx) => {
     viewer = access.for_change(state, tx, client, :keep_books)
     books = records.books(state, viewer)
     if books.period_on(entry.date) is some(period) and books.is_closed(period) {

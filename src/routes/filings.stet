@@ -21,7 +21,7 @@ pub fn add_routes(edit router: http.Router<Text>) {
 }
 
 fn add_report(caller: SignedIn<Text>, request: Request, client: Str, report: Report) -> Response {
-  database.write(request, caller, (state, tx) => {
+  access.write(request, caller, client, (state, tx) => {
     viewer = access.for_change(state, tx, client, :set_up)
     var books = records.books(state, viewer)
     reports.add(edit books, report)
@@ -114,7 +114,7 @@ fn file(
   report: Str,
   sent: Sent,
 ) -> Response {
-  database.write(request, caller, (state, tx) => {
+  access.write(request, caller, client, (state, tx) => {
     viewer = access.for_change(state, tx, client, :file)
     books = records.books(state, viewer)
     id = FilingId {

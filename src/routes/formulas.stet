@@ -21,7 +21,7 @@ data NewFigure is Json { name: Code, opening: Amount = 0, formula: Formula }
 data NewFigures is Json { figures: List<NewFigure> }
 
 fn add(caller: SignedIn<Text>, request: Request, client: Str, new: NewFigures) -> Response {
-  database.write(request, caller, (state, tx) => {
+  access.write(request, caller, client, (state, tx) => {
     viewer = access.for_change(state, tx, client, :set_up)
     var books = records.books(state, viewer)
     added =
@@ -60,7 +60,7 @@ fn revise(
   figure: Str,
   formula: Formula,
 ) -> Response {
-  database.write(request, caller, (state, tx) => {
+  access.write(request, caller, client, (state, tx) => {
     viewer = access.for_change(state, tx, client, :set_up)
     var books = records.books(state, viewer)
     at = error.found(books.find_figure(figure))

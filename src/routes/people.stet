@@ -61,11 +61,20 @@ fn add(edit state: State, by: Vendor, id: Str, new: NewClient, member: Str, name
 fn create(caller: SignedIn<Text>, request: Request, body: http.Later<NewClient>) -> Response {
   by = vendor.admit(request)  // before the write, so that a repeat needs the key too
   new = body.read()
-  database.write(request, caller, (state, tx) => {
+  response = database.write(request, caller, (state, tx) => {
     id = tx.new_id()
     client = add(edit state, by, id, new, tx.user_id, error.found(tx.members.get(tx.user_id)).name)
     Created(client_reply(id, client)).respond()
   })
+
+  // A repeat shows the client, which its creator may have left by now.
+  if response.is_repeat {
+    stored = response.bytes()?.utf8() else panic("a stored reply is JSON")
+    first = json.try_decode<ClientReply>(stored) else panic("this route's reply is a client")
+    _ = access.for_read(database.state(), caller, first.id)
+  }
+
+  response
 }
 
 data ClientSummary is Json { id: Text, name: Text }
@@ -98,14 +107,11 @@ fn set_roles(
   id: Str,
   new: Roles,
 ) -> Response {
-  database.write(request, caller, (state, tx) => {
+  access.write(request, caller, client, (state, tx) => {
     var changed = access.for_change(state, tx, client, :set_up).client
     name = error.found(tx.members.get(id)).name
     changed.set_person(id, Person { name, roles: Role.all.filter(role => new.roles.has(role)) })
     state.replace_client(client, changed)
-
-    // Otherwise someone who was removed could still replay an old request to see its response.
-    if new.roles.is_empty() { tx.withhold_stored_responses(id) }
     http.json_of(200, client_reply(client, changed))
   })
 }

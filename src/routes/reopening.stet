@@ -6,7 +6,6 @@ import /src/access
 import /src/journal { Batch, Posted }
 import /src/judging
 import /src/records
-import /src/state { database }
 import ./drafts
 
 pub fn add_routes(edit router: http.Router<Text>) {
@@ -33,7 +32,7 @@ fn issue(caller: SignedIn<Text>, request: Request, client: Str, id: Str) -> Resp
 data Entries is Json { entries: Batch }
 
 fn post(caller: SignedIn<Text>, request: Request, client: Str, id: Str, new: Entries) -> Response {
-  database.write(request, caller, (state, tx) => {
+  access.write(request, caller, client, (state, tx) => {
     viewer = access.for_change(state, tx, client, :keep_books)
     judging.post(edit state, edit tx, viewer, id, new.entries)
     correction = records.correction(state, viewer, id)
@@ -42,7 +41,7 @@ fn post(caller: SignedIn<Text>, request: Request, client: Str, id: Str, new: Ent
 }
 
 fn close(caller: SignedIn<Text>, request: Request, client: Str, id: Str) -> Response {
-  database.write(request, caller, (state, tx) => {
+  access.write(request, caller, client, (state, tx) => {
     viewer = access.for_change(state, tx, client, :take_part)
     var correction = records.correction(state, viewer, id)
     viewer.permit_author_or(:approve, correction)

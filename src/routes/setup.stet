@@ -22,7 +22,7 @@ pub fn add_routes(edit router: http.Router<Text>) {
 data Accounts is Json { accounts: List<Account> }
 
 fn add_accounts(caller: SignedIn<Text>, request: Request, client: Str, new: Accounts) -> Response {
-  database.write(request, caller, (state, tx) => {
+  access.write(request, caller, client, (state, tx) => {
     viewer = access.for_change(state, tx, client, :set_up)
     var books = records.books(state, viewer)
     for account in new.accounts { books.add_account(account) }
@@ -40,7 +40,7 @@ fn list_accounts(caller: SignedIn<Text>, request: Request, client: Str) -> Accou
 data NewPeriods is Json { periods: List<Period> }
 
 fn add_periods(caller: SignedIn<Text>, request: Request, client: Str, new: NewPeriods) -> Response {
-  database.write(request, caller, (state, tx) => {
+  access.write(request, caller, client, (state, tx) => {
     viewer = access.for_change(state, tx, client, :set_up)
     var books = records.books(state, viewer)
     for period in new.periods { books.add_period(period) }
@@ -87,7 +87,7 @@ fn list_periods(caller: SignedIn<Text>, request: Request, client: Str) -> Period
 }
 
 fn close_period(caller: SignedIn<Text>, request: Request, client: Str, period: Str) -> Response {
-  database.write(request, caller, (state, tx) => {
+  access.write(request, caller, client, (state, tx) => {
     viewer = access.for_change(state, tx, client, :close)
     var books = records.books(state, viewer)
     at = error.found(books.find_period(period))
