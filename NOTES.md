@@ -1,24 +1,8 @@
 # Notes
 
 ## Open questions
-The spec is a brief. These are the choices that most deserve the owner's look.
 - **Is creating a client a write to that client?** It's treated as one. So a creator who has left it,
   and repeats the `POST /clients` with the vendor's key, gets 404. The other choice is the first reply.
-- **Who approves an earlier pass's part in a combined effect?** The later pass's approvers do, and
-  for rule 6 they count as the earlier one's too. Its author can't be one of them, so someone who
-  both keeps books and approves has to use or close their own pass first. Its first approvers aren't
-  asked again. The stricter choice would be to suspend it until they agree.
-- **Whose approval is needed?** A controller approves every correction. Each report also has the
-  client's own rules, such as "a director, from 10,000.00". The roles are a fixed list.
-- **What is the size of an effect on a report?** The furthest that any one of its figures could end
-  up from the filed version, or from today's books if that's further. So small corrections add up
-  until the report is amended.
-- **Do two passes that cancel out need less approval?** No. Either one may go unused, so a draft is
-  judged by the worst combination of it with the open passes.
-- **How narrow is a pass?** It has an allowance for each date, account and side in the draft. It
-  may be used in parts, but not on another day of the same month, or in the opposite direction.
-- **Must someone agree to join a client?** No. An owner can add anyone whose account id they know,
-  and only an owner can remove them. The other choice is an invitation, and a way to leave.
 
 ## Rules that must always hold
 1. A pass never admits an entry outside its accounts, dates or total amount.
@@ -37,6 +21,20 @@ The spec is a brief. These are the choices that most deserve the owner's look.
     books. A repeat is never done twice.
 
 ## Other rules
+- A controller approves every correction. Each report also has the client's own rules, such as "a
+  director, from 10,000.00". The roles are a fixed list.
+- The size of an effect on a report is the furthest that any one of its figures could end up from the
+  filed version, or from today's books if that's further. So small corrections add up until the
+  report is amended.
+- Two passes that cancel out need no less approval. Either one may go unused, so a draft is judged by
+  the worst combination of it with the open passes.
+- The later pass's approvers approve an earlier pass's part in a combined effect, and for rule 6 they
+  count as the earlier one's too. Its author can't be one of them, so someone who both keeps books and
+  approves has to use or close their own pass first. Its first approvers aren't asked again.
+- A pass has an allowance for each date, account and side in the draft. It may be used in parts, but
+  not on another day of the same month, or in the opposite direction.
+- Nobody has to agree to join a client. An owner can add anyone whose account id they know, and only
+  an owner can remove them.
 - `POST /clients` checks the vendor's key before its body, and for a repeat too.
 - Whoever files a report sends the figures that they filed. If those differ from the books, the
   report is flagged at once. Filing it again amends it, and needs no approval.
@@ -68,7 +66,8 @@ The spec is a brief. These are the choices that most deserve the owner's look.
   and last `never_negative`.
 - An amount, a figure and an account's movement in one period are each under 10 trillion. A request
   that needs a larger one gets 422, until the entries or the formula are mended. A draft's impact
-  needs every period's figures, even those of open and future ones.
+  needs every period's figures, so one that's too large in an open or future period blocks it, with a
+  refusal that names the figure.
 - A client may have 6 open passes, 200 people, 2,000 accounts, 360 periods, 200 figures with 2,000
   terms (20,000 with their revisions), 32 reports of 32 figures and 8 approval rules, 100 amendments
   of a filing, a million entries in a period and a million corrections. An entry, a draft or one
