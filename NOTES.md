@@ -1,8 +1,7 @@
 # Notes
 
 ## Open questions
-- **Is creating a client a write to that client?** It's treated as one. So a creator who has left it,
-  and repeats the `POST /clients` with the vendor's key, gets 404. The other choice is the first reply.
+None.
 
 ## Rules that must always hold
 1. A pass never admits an entry outside its accounts, dates or total amount.
@@ -19,6 +18,12 @@
 9. No period is closed before its last day has ended in the client's country.
 10. Nothing that one client's owner does to its list of people changes a reply about another client's
     books. A repeat is never done twice.
+11. In a trail, `filed`, `unexplained` and the parts add up to `books`, to the cent. A version's
+    `unexplained` never changes, and once the version is replaced, nothing in it does.
+12. A correction is outstanding on a report exactly when one of its postings changed that report and
+    the report hasn't matched the books since.
+13. Trails have no say in who must approve, which postings and filings are accepted, or which reports
+    are flagged.
 
 ## Other rules
 - A controller approves every correction. Each report also has the client's own rules, such as "a
@@ -36,6 +41,8 @@
 - Nobody has to agree to join a client. An owner can add anyone whose account id they know, and only
   an owner can remove them.
 - `POST /clients` checks the vendor's key before its body, and for a repeat too.
+- Creating a client is a write to it. So a creator who has left it, and repeats the `POST /clients`
+  with the vendor's key, gets 404.
 - Whoever files a report sends the figures that they filed. If those differ from the books, the
   report is flagged at once. Filing it again amends it, and needs no approval.
 - A pass can't disturb a report that was first filed after the pass was issued. That takes a new
@@ -57,7 +64,13 @@
   client's books, filings or open passes change six times running while the draft is being traced.
 - A correction gets one pass. What's left when it ends takes a new correction.
 - A draft can't be edited, has entries only in closed periods, and has an impact only while pending.
-- An ended correction's `to_amend` has all of the client's flagged reports, as of the request.
+- An ended correction's `to_amend` has the reports on which it's outstanding, as of the request. One
+  that had posted before there were trails has all of the client's flagged reports, even if it posts
+  more. Its later postings are traced like any others.
+- A posting's change to a figure counts under the version that was latest then, and a report that
+  isn't filed yet has no changes. Entries in one request that cancel out change nothing. A figure that
+  one posting changes and another changes back stays in the trail and in `disturbed`, with 0.
+- A version that was filed before there were trails has `settles` `[]`.
 - Periods follow one another without gaps or overlaps, so a year-end adjustment period needs a day of
   its own. They're closed in order and for good.
 - Accounts, periods, figures and reports can't be removed or changed, apart from a figure's formula.
