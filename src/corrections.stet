@@ -314,8 +314,8 @@ fn Grant.reaches(self, filing: Filing, traced: Trace) -> Bool {
 }
 
 // Part of a draft can do more than the whole would, as when a wrong entry is reversed and the right
-// one is never posted. So entries that fit the pass are traced too.
-pub fn Correction.admit(edit self, entries: [Entry], standing: Standing, now: Moment) {
+// one is never posted. So entries that fit the pass are traced too, and that trace is returned.
+pub fn Correction.admit(edit self, entries: [Entry], standing: Standing, now: Moment) -> Trace {
   claim if fails { identical(self, old self) }
   claim identical(self, Correction { ..old self, status: @status })
 
@@ -379,6 +379,7 @@ pub fn Correction.admit(edit self, entries: [Entry], standing: Standing, now: Mo
   }
 
   @status = :issued(grant)
+  traced
 }
 
 pub fn Correction.close(edit self, member: Str, now: Moment) {

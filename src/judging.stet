@@ -309,7 +309,7 @@ pub fn post(edit state: State, edit tx: Tx, viewer: Viewer, id: Str, entries: Ba
   viewer.permit_author(correction)
   standing = records.standing(state, viewer)
   spec earlier = correction
-  correction.admit(entries, standing, tx.now)
+  traced = correction.admit(entries, standing, tx.now)
   prove earlier.status is :issued(grant)
       and every entry in entries { grant.pass.has_room_for([entry], tx.now) } by {
     if earlier.status is :issued(grant) { passes.room_for_each(grant.pass, entries, tx.now) }
@@ -333,4 +333,6 @@ pub fn post(edit state: State, edit tx: Tx, viewer: Viewer, id: Str, entries: Ba
     posted = Posted { entry, by: viewer.member, at: tx.now, correction: id }
     records.post(edit state, viewer, standing.books, tx.new_id(), posted)
   }
+
+  for filing in standing.filings { records.add_to_trail(edit state, viewer, id, filing, traced) }
 }

@@ -26,6 +26,7 @@ import ./routes/reopening
 import ./routes/setup
 import ./routes/sign_in
 import ./routes/tracing
+import ./routes/trail
 import ./state { database }
 import ./vendor { VendorKey }
 
@@ -58,6 +59,7 @@ fn add_routes(edit router: http.Router<Text>) {
   entries.add_routes(edit router)
   formulas.add_routes(edit router)
   filings.add_routes(edit router)
+  trail.add_routes(edit router)
   drafts.add_routes(edit router)
   tracing.add_routes(edit router)
   deciding.add_routes(edit router)

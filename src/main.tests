@@ -1123,7 +1123,9 @@ fn everything_read(office: Office, id: Str) -> List<Text> {
     "/corrections/{id}",
     "/corrections/{id}/impact",
   ]
-  in_december = ["entries", "balances", "figures", "filings"].map(it => "/periods/dec/{it}")
+  in_december = ["entries", "balances", "figures", "filings", "filings/income/trail"].map(
+    it => "/periods/dec/{it}"
+  )
   (paths + in_december).map(path => {
     reply = office.get(path)
     expect reply.status() == 200

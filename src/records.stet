@@ -5,11 +5,13 @@ import ./access { Viewer }
 import ./books { Books, check_room }
 import ./clients { Title }
 import ./corrections { Correction }
-import ./impact { Standing }
+import ./figures { Values }
+import ./impact { Standing, Trace }
 import ./journal { Batch, Ledger, Movements, Posted }
 import ./passes { Pass }
 import ./reports { Filing, FilingId, Version }
 import ./state { State }
+import ./trails { Part, Snapshot }
 
 const max_entries_per_period = 1_000_000
 const max_amendments = 100
@@ -94,7 +96,15 @@ pub fn versions(state: State, viewer: Viewer, id: FilingId) -> List<Version> {
   stored.map(version => copy viewer.open(version))
 }
 
-pub fn file(edit state: State, viewer: Viewer, filing: Filing, receipt: Title, at: Moment) {
+// `now` has the figures of the filing's period.
+pub fn file(
+  edit state: State,
+  viewer: Viewer,
+  filing: Filing,
+  now: Values,
+  receipt: Title,
+  at: Moment,
+) {
   claim if succeeds {
     state.filings.row((viewer.client_id(), filing.id.period, filing.id.report)) is some(stored)
       and viewer.sees(stored) is some(latest)
@@ -113,6 +123,41 @@ pub fn file(edit state: State, viewer: Viewer, filing: Filing, receipt: Title, a
 
   version = Version { number, figures: filing.figures, receipt, by: viewer.member, at }
   state.filings.put((client, period, report), Private(client, version))
+
+  taken = Snapshot { books: trails.on_the_books(filing.figures, now) }
+  state.snapshots.insert((client, period, report, number), Private(client, taken))
+}
+
+// A version that was filed before there were trails has none.
+pub fn snapshot(state: State, viewer: Viewer, id: FilingId, number: Int) -> Snapshot? {
+  viewer.open(try state.snapshots.get((viewer.client_id(), id.period, id.report, number)))
+}
+
+// Adds what a correction's posting did to a filed report, if anything, to its latest version.
+pub fn add_to_trail(edit state: State, viewer: Viewer, id: Str, filing: Filing, traced: Trace) {
+  if not impact.tells_apart(filing, traced.before, traced.after) { return }
+
+  client = viewer.client_id()
+  FilingId { period, report } = filing.id
+  latest = state.filings.get((client, period, report)) else panic("the report has been filed")
+  key: (Text, Int, Int, Int, Text) = (client, period, report, viewer.open(latest).number, id)
+  var changes = trails.changes(filing, traced.before[period], traced.after[period])
+  if state.parts.get(key) is some(stored) {
+    changes = trails.sum(viewer.open(stored).changes, changes)
+  }
+
+  state.parts.put(key, Private(client, Part { changes }))
+}
+
+// Each comes with its correction's id. Ids sort in the order that they were made.
+pub fn parts_of_version(
+  state: State,
+  viewer: Viewer,
+  id: FilingId,
+  number: Int,
+) -> List<(Text, Part)> {
+  rows = state.parts.all().under((viewer.client_id(), id.period, id.report, number))
+  rows.map(row => (row.key().4, copy viewer.open(row.value())))
 }
 
 pub fn standing(state: State, viewer: Viewer) -> Standing {

@@ -109,10 +109,10 @@ fn Run.file(edit self) {
   if one_in(edit @rng, 8) { values[0] += 4 }
   for at, name in books.reports[id.report].figures { sent[name] = amount(values[at]) }
   filing = Filing { id, figures: reports.filed_figures(books, books.reports[id.report], sent) }
-  expect @change(
-    "tax_officer",
-    (state, tx, viewer) => records.file(edit state, viewer, filing, "r", tx.now),
-  ) == "ok"
+  expect @change("tax_officer", (state, tx, viewer) => {
+    now = filings.closed_values(state, viewer, books)[id.period]
+    records.file(edit state, viewer, filing, now, "r", tx.now)
+  }) == "ok"
 
   @plain.filed[id] = values
   for edit pass in @open { (pass.is_as_judged, pass.is_alone) = (false, false) }

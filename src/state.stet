@@ -8,6 +8,7 @@ import ./corrections { Correction }
 import ./journal { Movements, Posted }
 import ./reports { Version }
 import ./rules as checks
+import ./trails { Part, Snapshot }
 import ./vendor { Vendor }
 
 pub type Key = (Text, Text)
@@ -28,6 +29,10 @@ pub type State {
   // These are keyed next by a period's position and a report's, and then by a version's number.
   pub filings: store.Table<(Text, Int, Int), Private<Version>> = store.Table(),
   pub superseded: store.Table<(Text, Int, Int, Int), Private<Version>> = store.Table(),
+  pub snapshots: store.Table<(Text, Int, Int, Int), Private<Snapshot>> = store.Table(),
+
+  // This is keyed as a version is, and then by a correction's id.
+  pub parts: store.Table<(Text, Int, Int, Int, Text), Private<Part>> = store.Table(),
 }
 
 pub State is store.Tables
@@ -110,6 +115,8 @@ pub State is saved_state.Stored {
       movements: _,
       filings: _,
       superseded: _,
+      snapshots: _,
+      parts: _,
     } = after
 
     by_owner = tx.keeps_rule("only an owner changes a client", checks.by_owner(before, after, tx))

@@ -99,8 +99,15 @@ fn filing_reply(
   }
 }
 
-fn closed_values(state: State, viewer: Viewer, books: Books) -> List<Values> {
+pub fn closed_values(state: State, viewer: Viewer, books: Books) -> List<Values> {
   Calculator(books).values(records.ledger(state, viewer, books.closed), books.closed)
+}
+
+pub fn filing_id(books: Books, period: Str, report: Str) -> FilingId {
+  FilingId {
+    period: error.found(books.find_period(period)),
+    report: error.found(books.find_report(report)),
+  }
 }
 
 data Sent is Json { receipt: Title, figures: Map<Text, Amount> }
@@ -117,11 +124,7 @@ fn file(
   access.write(request, caller, client, (state, tx) => {
     viewer = access.for_change(state, tx, client, :file)
     books = records.books(state, viewer)
-    id = FilingId {
-      period: error.found(books.find_period(period)),
-      report: error.found(books.find_report(report)),
-    }
-
+    id = filing_id(books, period, report)
     if not books.is_closed(id.period) {
       fail error.conflict("close the period first", code: "period_open")
     }
@@ -131,9 +134,9 @@ fn file(
       figures: reports.filed_figures(books, books.reports[id.report], sent.figures),
     }
 
-    records.file(edit state, viewer, filing, sent.receipt, tx.now)
-    Created(filing_reply(state, viewer, books, filing, closed_values(state, viewer, books)))
-      .respond()
+    now = closed_values(state, viewer, books)
+    records.file(edit state, viewer, filing, now[id.period], sent.receipt, tx.now)
+    Created(filing_reply(state, viewer, books, filing, now)).respond()
   })
 }
 

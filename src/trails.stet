@@ -1,0 +1,35 @@
+// Which corrections changed a filed report, and by how much.
+import ./figures { Values }
+import ./money { Amount, Money }
+import ./reports { FiledFigure, Filing }
+
+// What was done to each of a report's figures, in the report's order. One that was left alone has
+// none, which tells it from one that was changed and changed back.
+pub type Changes = List<Money?>
+
+// `before` and `after` have the figures of the filing's period.
+pub fn changes(filing: Filing, before: Values, after: Values) -> Changes {
+  filing.figures.map(filed => {
+    change = after[filed.figure] - before[filed.figure]
+    if change == 0 { none } else { some(change) }
+  })
+}
+
+pub fn sum(one: Changes, other: Changes) -> Changes {
+  require one.size == other.size
+
+  List.filled_by(one.size, at => match (one[at], other[at]) {
+    (some(first), some(second)) => some(first + second)
+    _ => one[at] else other[at]
+  })
+}
+
+// What one correction's postings did to a report while one version of it was the latest.
+pub data Part { changes: Changes }
+
+// The report's figures on the books when a version was filed.
+pub data Snapshot { books: List<Amount> }
+
+pub fn on_the_books(figures: [FiledFigure], now: Values) -> List<Amount> {
+  figures.map(filed => now[filed.figure])
+}
