@@ -102,6 +102,27 @@ fn due(filed: Int, unexplained: Int, parts: [(Str, Int)], books: Int) -> Text {
   "[\{figure:due,filed:{filed},unexplained:{unexplained},parts:[{listed}],books:{books}}]"
 }
 
+// The list of reports to amend in a reply.
+fn Audit.listed(self, path: Str) -> List<Text> {
+  reply = @office.get(path)
+  List.filled_by(reply.int_at("to_amend.size"), at => @plain(reply.json_at("to_amend.{at}")))
+}
+
+fn Audit.amendments(self) -> List<Text> { @listed("/amendments") }
+
+fn flagged(month: Str, filed: Int, now: Int, letters: Str) -> Text {
+  differences = "[\{figure:due,filed:{filed},now:{now}}]"
+  "\{report:iva,period:{month},differences:{differences},corrections:[{letters}]}"
+}
+
+// What each version settled.
+fn Audit.settled(self, month: Str) -> List<Text> {
+  reply = @office.get("/periods/{month}/filings")
+  List.filled_by(reply.int_at("filings.0.versions.size"), at => {
+    @plain(reply.json_at("filings.0.versions.{at}.settles"))
+  })
+}
+
 fn after_one_sale() -> Audit {
   var audit = Audit()
   audit.correct("A", sale(900))
@@ -130,6 +151,7 @@ test "each correction has its own part in a report" {
     audit = after_three_corrections()
     expect audit.trail(jan) == [due(0, 0, [("B", 150)], 150)]
     expect audit.trail(feb) == [due(0, 0, [("A", 200), ("B", 100)], 300)]
+    expect audit.amendments() == [flagged(jan, 0, 150, "B"), flagged(feb, 0, 300, "A,B")]
   })
 }
 
@@ -137,7 +159,9 @@ fn after_two_amendments() -> Audit {
   audit = after_three_corrections()
   audit.file(feb, 200)
   expect audit.trail(feb)[1] == due(200, 100, [], 300)
-  audit.file(feb, 300)
+  expect audit.amendments()[1] == flagged(feb, 200, 300, "A,B")
+  amended = audit.office.file(feb, "iva", `{"due":300}`)
+  expect audit.plain(amended.json_at("versions.2.settles")) == "[A,B]"
   audit
 }
 
@@ -146,6 +170,8 @@ test "only an amendment that matches the books settles the corrections" {
     audit = after_two_amendments()
     expect audit.trail(feb)
       == [due(0, 0, [("A", 200), ("B", 100)], 300), due(200, 100, [], 300), due(300, 0, [], 300)]
+    expect audit.settled(feb) == ["[]", "[]", "[A,B]"]
+    expect audit.amendments() == [flagged(jan, 0, 150, "B")]
   })
 }
 
@@ -154,9 +180,17 @@ test "a posting that brings a report back settles it, and a later one doesn't un
     var audit = after_two_amendments()
     audit.correct("D", purchase(150))
     expect audit.trail(jan) == [due(0, 0, [("B", 150), ("D", -150)], 0)]
+    expect audit.amendments() == []
 
     audit.correct("E", sale(40, "2026-02-20"))
     expect audit.trail(feb)[2] == due(300, 0, [("E", 40)], 340)
+    expect audit.amendments() == [flagged(feb, 300, 340, "E")]
+
+    // Nor does a wrong filing, or the one that puts it right.
+    audit.file(jan, 7)
+    expect audit.amendments()[0] == flagged(jan, 7, 0, "")
+    audit.file(jan, 0)
+    expect audit.settled(jan) == ["[]", "[]", "[]"]
   })
 }
 
@@ -181,6 +215,7 @@ test "parts go in the order that their corrections were submitted" {
     for (letter, pesos) in [("P", 300), ("Q", 600), ("P", 300)] { audit.post(letter, sale(pesos)) }
     expect audit.trail(jan) == [due(0, 0, [("P", 200)], 200)]
     expect audit.trail(feb) == [due(0, 0, [("P", 100), ("Q", 200)], 300)]
+    expect audit.amendments() == [flagged(jan, 0, 200, "P"), flagged(feb, 0, 300, "P,Q")]
   })
 }
 
@@ -199,6 +234,8 @@ test "a posting counts once, under the version that was latest" {
     scenarios.kill()
     scenarios.start([])
     expect audit.trail(feb) == [due(0, 0, [("A", 100)], 100), due(100, 0, [("A", 100)], 200)]
+    expect audit.settled(feb) == ["[]", "[A]"]
+    expect audit.amendments() == [flagged(feb, 100, 200, "A")]
   })
 }
 
@@ -209,6 +246,7 @@ test "what was posted before a report was first filed is unexplained" {
     audit.correct("A", sale(900))
     audit.file(feb, 0)
     expect audit.trail(feb) == [due(0, 200, [], 200)]
+    expect audit.amendments() == [flagged(feb, 0, 200, "")]
 
     path = "{audit.office.path}/periods/{feb}/filings/iva/trail"
     expect sign_up("eva").api.get(path).status() == 404
@@ -230,5 +268,20 @@ test "a figure that a correction changes back has a part of 0" {
     // Entries that cancel out in one request change nothing.
     expect audit.office.correct(audit.ids["C"], draft).status() == 201
     expect audit.trail(feb) == [due(0, 0, [("A", 200), ("B", 0)], 200)]
+    expect audit.amendments() == [flagged(feb, 0, 200, "A,B")]
+  })
+}
+
+test "corrections that are outstanding under several versions are listed once each, in order" {
+  with_server(() => {
+    var audit = Audit()
+    for letter in ["P", "Q"] { audit.reopen(letter, [sale(800)]) }
+    audit.post("Q", sale(750))
+    audit.file(feb, 49)
+    audit.post("P", sale(10))
+    audit.post("Q", sale(10))
+    expect audit.amendments() == [flagged(feb, 49, 70, "P,Q")]
+    audit.file(feb, 70)
+    expect audit.settled(feb) == ["[]", "[]", "[P,Q]"]
   })
 }

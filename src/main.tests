@@ -325,7 +325,7 @@ test "a report is flagged while what was filed differs from the books" {
     expect office.file("nov", "iva", `{"iva_due":0}`).json_at("needs_amending") == "false"
     expect office.file("nov", "income", `{"profit":99.99}`).json_at("needs_amending") == "true"
     expect office.get("/amendments").json_at("to_amend")
-      == `[{"report":"income","period":"nov","differences":[{"figure":"profit","filed":99.99,"now":100.00}]}]`
+      == `[{"report":"income","period":"nov","differences":[{"figure":"profit","filed":99.99,"now":100.00}],"corrections":[]}]`
 
     expect office.file("nov", "income", `{"profit":100}`).status() == 201
     expect office.flagged() == ""

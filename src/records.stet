@@ -10,8 +10,8 @@ import ./impact { Standing, Trace }
 import ./journal { Batch, Ledger, Movements, Posted }
 import ./passes { Pass }
 import ./reports { Filing, FilingId, Version }
-import ./state { State }
-import ./trails { Part, Snapshot }
+import ./state { PartKey, State }
+import ./trails { Part, Round, Snapshot }
 
 const max_entries_per_period = 1_000_000
 const max_amendments = 100
@@ -124,7 +124,9 @@ pub fn file(
   version = Version { number, figures: filing.figures, receipt, by: viewer.member, at }
   state.filings.put((client, period, report), Private(client, version))
 
-  taken = Snapshot { books: trails.on_the_books(filing.figures, now) }
+  settles: List<Text> = if filing.matches(now) { outstanding(state, viewer, filing.id) } else { [] }
+  if not settles.is_empty() { settle(edit state, viewer, filing.id) }
+  taken = Snapshot { books: trails.on_the_books(filing.figures, now), settles }
   state.snapshots.insert((client, period, report, number), Private(client, taken))
 }
 
@@ -140,13 +142,34 @@ pub fn add_to_trail(edit state: State, viewer: Viewer, id: Str, filing: Filing, 
   client = viewer.client_id()
   FilingId { period, report } = filing.id
   latest = state.filings.get((client, period, report)) else panic("the report has been filed")
-  key: (Text, Int, Int, Int, Text) = (client, period, report, viewer.open(latest).number, id)
+  key: PartKey = (client, period, report, viewer.open(latest).number, id)
   var changes = trails.changes(filing, traced.before[period], traced.after[period])
   if state.parts.get(key) is some(stored) {
     changes = trails.sum(viewer.open(stored).changes, changes)
   }
 
-  state.parts.put(key, Private(client, Part { changes }))
+  state.parts.put(key, Private(client, Part { changes, round: round(state, viewer, filing.id) }))
+  if filing.matches(traced.after[period]) { settle(edit state, viewer, filing.id) }
+}
+
+fn round(state: State, viewer: Viewer, id: FilingId) -> Int {
+  stored = state.rounds.get((viewer.client_id(), id.period, id.report)) else return 0
+  viewer.open(stored).number
+}
+
+fn settle(edit state: State, viewer: Viewer, id: FilingId) {
+  next = Round { number: round(state, viewer, id) + 1 }
+  state.rounds.put((viewer.client_id(), id.period, id.report), Private(viewer.client_id(), next))
+}
+
+// The ids of the corrections that are outstanding on a report, in the order they were submitted.
+pub fn outstanding(state: State, viewer: Viewer, id: FilingId) -> List<Text> {
+  current: (Text, Int, Int, Int) =
+    (viewer.client_id(), id.period, id.report, round(state, viewer, id))
+  var ids = state.parts.all_with_key(it => it.round, current).map(row => copy row.key().4)
+  ids.sort()
+  ids.dedup()  // A round can last for several versions.
+  ids
 }
 
 // Each comes with its correction's id. Ids sort in the order that they were made.

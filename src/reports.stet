@@ -87,6 +87,10 @@ pub fn Filing.differences(self, now: Values) -> List<Difference> {
     .map(filed => Difference { figure: filed.figure, filed: filed.value, now: now[filed.figure] })
 }
 
+pub fn Filing.matches(self, now: Values) -> Bool {
+  @figures.all(filed => now[filed.figure] == filed.value)
+}
+
 // A flag is never stored, so it can't be stale. `now` has each closed period's figures.
 pub fn flagged(filings: [Filing], now: [Values]) -> List<Filing> {
   claim every filing in filings { result.has(filing) == differs(filing, now) }

@@ -27,6 +27,7 @@ pub fn by_its_people(before: State, after: State, tx: Tx) -> Bool {
     and after.movements.all_changes(before.movements, (key, _, _) => works_at(after, tx, key.0))
     and after.filings.all_changes(before.filings, (key, _, _) => works_at(after, tx, key.0))
     and after.superseded.all_changes(before.superseded, (key, _, _) => works_at(after, tx, key.0))
+    and after.rounds.all_changes(before.rounds, (key, _, _) => works_at(after, tx, key.0))
     and after.snapshots.all_changes(before.snapshots, (key, _, _) => works_at(after, tx, key.0))
     and after.parts.all_changes(before.parts, (key, _, _) => works_at(after, tx, key.0))
     and after.corrections.all_changes(before.corrections, (key, was, now) => {
@@ -257,6 +258,7 @@ pub fn owned_by_key(before: State, after: State) -> Bool {
     and after.movements.all_changes(before.movements, (key, _, now) => is_kept_for(now, key.0))
     and after.filings.all_changes(before.filings, (key, _, now) => is_kept_for(now, key.0))
     and after.superseded.all_changes(before.superseded, (key, _, now) => is_kept_for(now, key.0))
+    and after.rounds.all_changes(before.rounds, (key, _, now) => is_kept_for(now, key.0))
     and after.snapshots.all_changes(before.snapshots, (key, _, now) => is_kept_for(now, key.0))
     and after.parts.all_changes(before.parts, (key, _, now) => is_kept_for(now, key.0))
 }

@@ -8,10 +8,11 @@ import ./corrections { Correction }
 import ./journal { Movements, Posted }
 import ./reports { Version }
 import ./rules as checks
-import ./trails { Part, Snapshot }
+import ./trails { Part, Round, Snapshot }
 import ./vendor { Vendor }
 
 pub type Key = (Text, Text)
+pub type PartKey = (Text, Int, Int, Int, Text)
 pub type Corrections = store.Table<Key, Private<Correction>, store.InMemory, CorrectionIndexes>
 
 // Every key begins with a client's id, and that client is the row's `Private` owner.
@@ -28,11 +29,12 @@ pub type State {
 
   // These are keyed next by a period's position and a report's, and then by a version's number.
   pub filings: store.Table<(Text, Int, Int), Private<Version>> = store.Table(),
+  pub rounds: store.Table<(Text, Int, Int), Private<Round>> = store.Table(),
   pub superseded: store.Table<(Text, Int, Int, Int), Private<Version>> = store.Table(),
   pub snapshots: store.Table<(Text, Int, Int, Int), Private<Snapshot>> = store.Table(),
 
   // This is keyed as a version is, and then by a correction's id.
-  pub parts: store.Table<(Text, Int, Int, Int, Text), Private<Part>> = store.Table(),
+  pub parts: store.Table<PartKey, Private<Part>, store.InMemory, PartIndexes> = store.Table(),
 }
 
 pub State is store.Tables
@@ -98,6 +100,15 @@ pub CorrectionIndexes is store.Indexes<Key, Private<Correction>> {
   }
 }
 
+// `round` is keyed as a filing is, and then by a round's number.
+pub data PartIndexes { round: store.Index<(Text, Int, Int, Int)> }
+
+pub PartIndexes is store.Indexes<PartKey, Private<Part>> {
+  fn add_keys(edit self, key: PartKey, stored: Private<Part>) {
+    @round.add((key.0, key.1, key.2, stored.read_for_index(@round).round))
+  }
+}
+
 pub const database = saved_state.Database<State>.new()
 
 pub State is saved_state.Stored {
@@ -114,6 +125,7 @@ pub State is saved_state.Stored {
       entries,
       movements: _,
       filings: _,
+      rounds: _,
       superseded: _,
       snapshots: _,
       parts: _,

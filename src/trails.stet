@@ -24,11 +24,16 @@ pub fn sum(one: Changes, other: Changes) -> Changes {
   })
 }
 
-// What one correction's postings did to a report while one version of it was the latest.
-pub data Part { changes: Changes }
+// A report begins a new round each time that its corrections are settled, so those that are
+// outstanding are the ones with a part in its current round. Settling any number is then one write.
+pub data Round { number: Int }
 
-// The report's figures on the books when a version was filed.
-pub data Snapshot { books: List<Amount> }
+// What one correction's postings did to a report while one version of it was the latest. `round` is
+// that of the last of them.
+pub data Part { changes: Changes, round: Int }
+
+// The report's figures on the books when a version was filed, and the corrections that it settled.
+pub data Snapshot { books: List<Amount>, settles: List<Text> }
 
 pub fn on_the_books(figures: [FiledFigure], now: Values) -> List<Amount> {
   figures.map(filed => now[filed.figure])

@@ -65,13 +65,14 @@ data VersionReply is Json {
   receipt: Text,
   by: Text,
   at: Moment,
+  settles: List<Text>,
 }
 
-fn version_reply(books: Books, version: Version) -> VersionReply {
+fn version_reply(books: Books, version: Version, take settles: List<Text>) -> VersionReply {
   var named = Map<Text, Amount>()
   for filed in version.figures { named[books.figures[filed.figure].name] = filed.value }
   Version { number, receipt, by, at, .. } = version
-  VersionReply { number, figures: named, receipt, by, at }
+  VersionReply { number, figures: named, receipt, by, at, settles }
 }
 
 data FilingReply is Json {
@@ -95,7 +96,13 @@ fn filing_reply(
     report: books.reports[filing.id.report].name,
     needs_amending: not found.is_empty(),
     differences: found,
-    versions: records.versions(state, viewer, filing.id).map(it => version_reply(books, it)),
+    versions: records.versions(state, viewer, filing.id).map(it => {
+      version_reply(
+        books,
+        it,
+        records.snapshot(state, viewer, filing.id, it.number)?.settles else [],
+      )
+    }),
   }
 }
 
@@ -153,7 +160,12 @@ fn list_filings(caller: SignedIn<Text>, request: Request, client: Str, period: S
   })
 }
 
-pub data Amendment is Json { report: Code, period: Code, differences: List<DifferenceReply> }
+pub data Amendment is Json {
+  report: Code,
+  period: Code,
+  differences: List<DifferenceReply>,
+  corrections: List<Text>,
+}
 
 // Every report of the client's that needs amending.
 pub fn amendments(state: State, viewer: Viewer) -> List<Amendment> {
@@ -179,6 +191,7 @@ pub fn amendments(state: State, viewer: Viewer) -> List<Amendment> {
     report: books.reports[filing.id.report].name,
     period: books.periods[filing.id.period].name,
     differences: differences(books, filing, now),
+    corrections: records.outstanding(state, viewer, filing.id),
   })
 }
 
