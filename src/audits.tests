@@ -102,13 +102,25 @@ fn due(filed: Int, unexplained: Int, parts: [(Str, Int)], books: Int) -> Text {
   "[\{figure:due,filed:{filed},unexplained:{unexplained},parts:[{listed}],books:{books}}]"
 }
 
-// The list of reports to amend in a reply.
-fn Audit.listed(self, path: Str) -> List<Text> {
+fn Audit.listed(self, path: Str, list: Str) -> List<Text> {
   reply = @office.get(path)
-  List.filled_by(reply.int_at("to_amend.size"), at => @plain(reply.json_at("to_amend.{at}")))
+  List.filled_by(reply.int_at("{list}.size"), at => @plain(reply.json_at("{list}.{at}")))
 }
 
-fn Audit.amendments(self) -> List<Text> { @listed("/amendments") }
+fn Audit.amendments(self) -> List<Text> { @listed("/amendments", "to_amend") }
+
+fn Audit.to_amend(self, letter: Str) -> List<Text> {
+  @listed("/corrections/{@ids[letter]}", "to_amend")
+}
+
+fn Audit.disturbed(self, letter: Str) -> List<Text> {
+  @listed("/corrections/{@ids[letter]}", "disturbed")
+}
+
+fn changed(month: Str, change: Int, outstanding: Bool) -> Text {
+  changes = "[\{figure:due,change:{change}}]"
+  "\{report:iva,period:{month},outstanding:{outstanding},changes:{changes}}"
+}
 
 fn flagged(month: Str, filed: Int, now: Int, letters: Str) -> Text {
   differences = "[\{figure:due,filed:{filed},now:{now}}]"
@@ -136,6 +148,9 @@ test "a trail shows what a correction did to a later month" {
       {"versions":[{"number":1,"figures":[{"figure":"due","filed":0.00,"unexplained":0.00,"parts":[{"correction":"A","change":200.00}],"books":200.00}]}]}
       `
     expect audit.trail(jan) == [due(0, 0, [], 0)]
+    expect audit.office.get("/corrections/{audit.ids["A"]}").json_at("disturbed") == `
+      [{"report":"iva","period":"2026-02","outstanding":true,"changes":[{"figure":"due","change":200.00}]}]
+      `
   })
 }
 
@@ -152,6 +167,9 @@ test "each correction has its own part in a report" {
     expect audit.trail(jan) == [due(0, 0, [("B", 150)], 150)]
     expect audit.trail(feb) == [due(0, 0, [("A", 200), ("B", 100)], 300)]
     expect audit.amendments() == [flagged(jan, 0, 150, "B"), flagged(feb, 0, 300, "A,B")]
+    expect audit.to_amend("A") == [flagged(feb, 0, 300, "A,B")]
+    expect audit.to_amend("B") == audit.amendments()
+    expect audit.to_amend("C") == [] and audit.disturbed("C") == []
   })
 }
 
@@ -160,6 +178,7 @@ fn after_two_amendments() -> Audit {
   audit.file(feb, 200)
   expect audit.trail(feb)[1] == due(200, 100, [], 300)
   expect audit.amendments()[1] == flagged(feb, 200, 300, "A,B")
+  expect audit.disturbed("A") == [changed(feb, 200, outstanding: true)]
   amended = audit.office.file(feb, "iva", `{"due":300}`)
   expect audit.plain(amended.json_at("versions.2.settles")) == "[A,B]"
   audit
@@ -172,6 +191,9 @@ test "only an amendment that matches the books settles the corrections" {
       == [due(0, 0, [("A", 200), ("B", 100)], 300), due(200, 100, [], 300), due(300, 0, [], 300)]
     expect audit.settled(feb) == ["[]", "[]", "[A,B]"]
     expect audit.amendments() == [flagged(jan, 0, 150, "B")]
+    expect audit.to_amend("A") == []
+    expect audit.disturbed("A") == [changed(feb, 200, outstanding: false)]
+    expect audit.to_amend("B") == [flagged(jan, 0, 150, "B")]
   })
 }
 
@@ -181,14 +203,19 @@ test "a posting that brings a report back settles it, and a later one doesn't un
     audit.correct("D", purchase(150))
     expect audit.trail(jan) == [due(0, 0, [("B", 150), ("D", -150)], 0)]
     expect audit.amendments() == []
+    expect audit.disturbed("D") == [changed(jan, -150, outstanding: false)]
+    expect audit.disturbed("B")
+      == [changed(jan, 150, outstanding: false), changed(feb, 100, outstanding: false)]
 
     audit.correct("E", sale(40, "2026-02-20"))
     expect audit.trail(feb)[2] == due(300, 0, [("E", 40)], 340)
     expect audit.amendments() == [flagged(feb, 300, 340, "E")]
+    expect audit.to_amend("A") == [] and audit.to_amend("B") == []
 
     // Nor does a wrong filing, or the one that puts it right.
     audit.file(jan, 7)
     expect audit.amendments()[0] == flagged(jan, 7, 0, "")
+    expect audit.to_amend("B") == [] and audit.to_amend("D") == []
     audit.file(jan, 0)
     expect audit.settled(jan) == ["[]", "[]", "[]"]
   })
@@ -206,6 +233,9 @@ test "the correction that's posted last bears the change once a credit has run o
     for letter in ["P", "Q"] { audit.post(letter, sale(600)) }
     expect audit.trail(jan) == [due(0, 0, [("Q", 200)], 200)]
     expect audit.trail(feb) == [due(0, 0, [("Q", 300)], 300)]
+    expect audit.disturbed("P") == []
+    expect audit.disturbed("Q")
+      == [changed(jan, 200, outstanding: true), changed(feb, 300, outstanding: true)]
   })
 }
 
@@ -225,6 +255,7 @@ test "a posting counts once, under the version that was latest" {
     audit.reopen("A", [sale(900)])
     audit.post("A", sale(800))
     audit.file(feb, 100)
+    expect audit.disturbed("A") == [changed(feb, 100, outstanding: false)]
 
     once = audit.office.bookkeeper.api.with_header("idempotency-key", "rest")
     path = "{audit.office.path}/corrections/{audit.ids["A"]}/entries"
@@ -236,6 +267,7 @@ test "a posting counts once, under the version that was latest" {
     expect audit.trail(feb) == [due(0, 0, [("A", 100)], 100), due(100, 0, [("A", 100)], 200)]
     expect audit.settled(feb) == ["[]", "[A]"]
     expect audit.amendments() == [flagged(feb, 100, 200, "A")]
+    expect audit.disturbed("A") == [changed(feb, 200, outstanding: true)]
   })
 }
 
@@ -245,6 +277,7 @@ test "what was posted before a report was first filed is unexplained" {
     expect audit.get_trail(feb).status() == 404
     audit.correct("A", sale(900))
     audit.file(feb, 0)
+    expect audit.disturbed("A") == [] and audit.to_amend("A") == []
     expect audit.trail(feb) == [due(0, 200, [], 200)]
     expect audit.amendments() == [flagged(feb, 0, 200, "")]
 
@@ -269,6 +302,8 @@ test "a figure that a correction changes back has a part of 0" {
     expect audit.office.correct(audit.ids["C"], draft).status() == 201
     expect audit.trail(feb) == [due(0, 0, [("A", 200), ("B", 0)], 200)]
     expect audit.amendments() == [flagged(feb, 0, 200, "A,B")]
+    expect audit.disturbed("B") == [changed(feb, 0, outstanding: true)]
+    expect audit.disturbed("C") == []
   })
 }
 
@@ -283,5 +318,21 @@ test "corrections that are outstanding under several versions are listed once ea
     expect audit.amendments() == [flagged(feb, 49, 70, "P,Q")]
     audit.file(feb, 70)
     expect audit.settled(feb) == ["[]", "[]", "[P,Q]"]
+  })
+}
+
+test "a correction has `disturbed` once it has a pass, and `to_amend` once that has ended" {
+  with_server(() => {
+    office = Audit().office
+    pending = office.submit([sale(900)])
+    for reply in [pending, office.decline(office.controller, pending.text_at("id"))] {
+      expect not reply.contains("disturbed") and not reply.contains("to_amend")
+    }
+
+    id = office.reopen([sale(900)])
+    open = office.get("/corrections/{id}")
+    expect open.json_at("disturbed") == "[]" and not open.contains("to_amend")
+    ended = office.close_pass(office.bookkeeper, id)
+    expect ended.json_at("disturbed") == "[]" and ended.json_at("to_amend") == "[]"
   })
 }

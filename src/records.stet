@@ -11,7 +11,7 @@ import ./journal { Batch, Ledger, Movements, Posted }
 import ./passes { Pass }
 import ./reports { Filing, FilingId, Version }
 import ./state { PartKey, State }
-import ./trails { Part, Round, Snapshot }
+import ./trails { Effect, Part, Round, Snapshot }
 
 const max_entries_per_period = 1_000_000
 const max_amendments = 100
@@ -181,6 +181,27 @@ pub fn parts_of_version(
 ) -> List<(Text, Part)> {
   rows = state.parts.all().under((viewer.client_id(), id.period, id.report, number))
   rows.map(row => (row.key().4, copy viewer.open(row.value())))
+}
+
+// A correction's effect on each report that it has changed, in the order of `filings`.
+pub fn effects(state: State, viewer: Viewer, correction: Str) -> List<Effect> {
+  var found = List<Effect>()
+  for row in state.parts.all_with_key(it => it.correction, (viewer.client_id(), correction)) {
+    (_, period, report, _, _) = row.key()
+    id = FilingId { period: Size(period), report: Size(report) }
+    stored = row.value()
+    part = viewer.open(stored)
+
+    // A report's parts come together, and the last is for the correction's latest posting.
+    is_outstanding = part.round == round(state, viewer, id)
+    if edit found.last() is some(earlier) and earlier.id == id {
+      earlier = Effect { id, changes: trails.sum(earlier.changes, part.changes), is_outstanding }
+    } else {
+      found.push(Effect { id, changes: part.changes, is_outstanding })
+    }
+  }
+
+  found
 }
 
 pub fn standing(state: State, viewer: Viewer) -> Standing {

@@ -101,10 +101,11 @@ pub CorrectionIndexes is store.Indexes<Key, Private<Correction>> {
 }
 
 // `round` is keyed as a filing is, and then by a round's number.
-pub data PartIndexes { round: store.Index<(Text, Int, Int, Int)> }
+pub data PartIndexes { correction: store.Index<Key>, round: store.Index<(Text, Int, Int, Int)> }
 
 pub PartIndexes is store.Indexes<PartKey, Private<Part>> {
   fn add_keys(edit self, key: PartKey, stored: Private<Part>) {
+    @correction.add((key.0, key.4))
     @round.add((key.0, key.1, key.2, stored.read_for_index(@round).round))
   }
 }

@@ -1,7 +1,7 @@
 // Which corrections changed a filed report, and by how much.
 import ./figures { Values }
 import ./money { Amount, Money }
-import ./reports { FiledFigure, Filing }
+import ./reports { FiledFigure, Filing, FilingId }
 
 // What was done to each of a report's figures, in the report's order. One that was left alone has
 // none, which tells it from one that was changed and changed back.
@@ -31,6 +31,9 @@ pub data Round { number: Int }
 // What one correction's postings did to a report while one version of it was the latest. `round` is
 // that of the last of them.
 pub data Part { changes: Changes, round: Int }
+
+// What one correction's postings did to a report, over all of its versions.
+pub data Effect { id: FilingId, changes: Changes, is_outstanding: Bool }
 
 // The report's figures on the books when a version was filed, and the corrections that it settled.
 pub data Snapshot { books: List<Amount>, settles: List<Text> }

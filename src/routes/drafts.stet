@@ -13,6 +13,7 @@ import /src/money { Money }
 import /src/passes { Ending, Slot }
 import /src/records
 import /src/state { State, database }
+import /src/trails { Effect }
 import ./filings { Amendment }
 import ./paging { Paging }
 
@@ -72,6 +73,30 @@ fn pass_reply(books: Books, grant: Grant, now: Moment) -> PassReply {
   }
 }
 
+pub data ChangeReply is Json { figure: Code, change: Money }
+
+pub data EffectReply is Json {
+  report: Code,
+  period: Code,
+  outstanding: Bool,
+  changes: List<ChangeReply>,
+}
+
+fn effect_reply(books: Books, effect: Effect) -> EffectReply {
+  report = books.reports[effect.id.report]
+  var changes = List<ChangeReply>()
+  for at, figure in report.figures {
+    if effect.changes[at] is some(change) { changes.push(ChangeReply { figure, change }) }
+  }
+
+  EffectReply {
+    report: report.name,
+    period: books.periods[effect.id.period].name,
+    outstanding: effect.is_outstanding,
+    changes,
+  }
+}
+
 // Each optional field is only there at some stages.
 pub data CorrectionReply is Json {
   id: Text,
@@ -84,6 +109,7 @@ pub data CorrectionReply is Json {
   waiting_for: List<Role>? = none,
   declined: DeclineReply? = none,
   pass: PassReply? = none,
+  disturbed: List<EffectReply>? = none,
   to_amend: List<Amendment>? = none,
 }
 
@@ -129,10 +155,19 @@ pub fn decided_reply(
       ..common_reply(id, correction, now),
       declined: DeclineReply { by: it.by, at: it.at, reason: it.reason },
     }
-    :issued(grant) => CorrectionReply {
-      ..common_reply(id, correction, now),
-      pass: pass_reply(records.books(state, viewer), grant, now),
-      to_amend: if grant.pass.is_open(now) { none } else { filings.amendments(state, viewer) },
+    :issued(grant) => {
+      books = records.books(state, viewer)
+      effects = records.effects(state, viewer, id)
+      CorrectionReply {
+        ..common_reply(id, correction, now),
+        pass: pass_reply(books, grant, now),
+        disturbed: effects.map(effect => effect_reply(books, effect)),
+        to_amend: if grant.pass.is_open(now) {
+          none
+        } else {
+          filings.to_amend(state, viewer, effects)
+        },
+      }
     }
   }
 }

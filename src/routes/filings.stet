@@ -11,6 +11,7 @@ import /src/money { Amount }
 import /src/records
 import /src/reports { Filing, FilingId, Report, Version }
 import /src/state { State, database }
+import /src/trails { Effect }
 
 pub fn add_routes(edit router: http.Router<Text>) {
   router.write("POST /clients/:client/reports", add_report)
@@ -185,9 +186,23 @@ pub fn amendments(state: State, viewer: Viewer) -> List<Amendment> {
       }
   }
 
+  amendments_among(state, viewer, records.filings(state, viewer))
+}
+
+// The reports on which a correction with these effects is outstanding.
+pub fn to_amend(state: State, viewer: Viewer, effects: [Effect]) -> List<Amendment> {
+  outstanding = Set.of(effects.filter(it => it.is_outstanding).map(it => it.id))
+  amendments_among(
+    state,
+    viewer,
+    records.filings(state, viewer).filter(it => outstanding.has(it.id)),
+  )
+}
+
+fn amendments_among(state: State, viewer: Viewer, filings: [Filing]) -> List<Amendment> {
   books = records.books(state, viewer)
   now = closed_values(state, viewer, books)
-  reports.flagged(records.filings(state, viewer), now).map(filing => Amendment {
+  reports.flagged(filings, now).map(filing => Amendment {
     report: books.reports[filing.id.report].name,
     period: books.periods[filing.id.period].name,
     differences: differences(books, filing, now),
