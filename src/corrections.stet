@@ -17,7 +17,15 @@ pub data Decline { by: Text, at: Moment, reason: Memo }
 
 // `cleared` is how far the pass may take each report from its filed version. It starts as `own`,
 // which its approvers were shown, and rises when a combined effect is approved for a later pass.
-pub data Grant { pass: Pass, cleared: Map<FilingId, Money>, own: Map<FilingId, Money> = Map() }
+// `is_traced` is set by the pass's first posting, unless that was before there were trails.
+pub data Grant {
+  pass: Pass,
+  cleared: Map<FilingId, Money>,
+  own: Map<FilingId, Money> = Map(),
+  is_traced: Bool = false,
+}
+
+pub fn Grant.has_untraced_postings(self) -> Bool { @pass.spent > 0 and not @is_traced }
 
 pub type Status = pending | declined(Decline) | issued(Grant)
 
@@ -325,7 +333,8 @@ pub fn Correction.admit(edit self, entries: [Entry], standing: Standing, now: Mo
       and @status is :issued(grant)
       and was.pass.has_room_for(entries, now)
       and grant.pass.is_charged_for(entries, was.pass)
-      and identical(grant, Grant { ..was, pass: grant.pass })
+      and identical(grant, Grant { ..was, pass: grant.pass, is_traced: grant.is_traced })
+      and grant.has_untraced_postings() == was.has_untraced_postings()
   }
 
   // Such entries are admitted exactly when they keep every filing within what was approved.
@@ -378,6 +387,7 @@ pub fn Correction.admit(edit self, entries: [Entry], standing: Standing, now: Mo
     )
   }
 
+  if granted.pass.spent == 0 { grant.is_traced = true }
   @status = :issued(grant)
   traced
 }

@@ -164,6 +164,8 @@ pub fn decided_reply(
         disturbed: effects.map(effect => effect_reply(books, effect)),
         to_amend: if grant.pass.is_open(now) {
           none
+        } else if grant.has_untraced_postings() {
+          filings.amendments(state, viewer)
         } else {
           filings.to_amend(state, viewer, effects)
         },
