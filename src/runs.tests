@@ -13,13 +13,16 @@ import ./drawn {
 }
 import ./expiry
 import ./figures
+import ./history { History }
 import ./journal { Posted }
 import ./judging
 import ./model { gap }
 import ./money { Amount }
 import ./records
 import ./reports { Filing, FilingId }
+import ./routes/drafts
 import ./routes/filings
+import ./routes/trail
 import ./state { State }
 import ./vendor
 
@@ -52,6 +55,7 @@ type Run {
   state: State = State(),
   now: Moment = model.day(11, 31).start_of_day(),  // Every period has ended, and can be closed.
   plain: Plain,
+  history: History,
   pending: List<Pending> = [],
   open: List<Open> = [],
   ended: List<Open> = [],
@@ -96,7 +100,7 @@ fn Run.new(seed: u64) -> Run {
     })
   }
 
-  var run = Run { rng, state, plain: Plain { books, posted } }
+  var run = Run { rng, state, plain: Plain { books, posted }, history: History(books) }
   for _ in 0..10 { run.file() }
   run
 }
@@ -115,6 +119,7 @@ fn Run.file(edit self) {
   }) == "ok"
 
   @plain.filed[id] = values
+  @history.file(id, values, @plain.after([]))
   for edit pass in @open { (pass.is_as_judged, pass.is_alone) = (false, false) }
 }
 
@@ -146,7 +151,7 @@ fn Run.submit(edit self) {
     })
   }
 
-  id = "c{@pending.size + @open.size + @ended.size}"
+  id = "c{(@pending.size + @open.size + @ended.size).zero_pad(2)}"
   author: Text = if one_in(edit @rng, 4) { deputy } else { "bookkeeper" }
   correction = Correction { author, submitted_at: @now, reason: "r", draft: as_entries(transfers) }
 
@@ -332,6 +337,7 @@ fn Run.post(edit self, at: Size, is_whole: Bool) {
   }
 
   @plain.posted += part
+  @history.post(pass.id, later)
   @open[at].posted += part
   for edit other in @open {
     if other.id != pass.id { other.is_alone = false }
@@ -393,6 +399,96 @@ fn Run.check_flags(self) {
   expect listed.sorted() == wanted.sorted()
 }
 
+// Leaves just what the last release without trails would have saved.
+fn Run.upgrade(edit self) {
+  @state.parts.clear()
+  @state.rounds.clear()
+  @state.snapshots.clear()
+  for pass in @open + @ended {
+    viewer = viewer_of(@state)
+    var correction = records.correction(@state, viewer, pass.id)
+    if edit correction.status is :issued(grant) { grant.is_traced = false }
+    records.save_correction(edit @state, viewer, pass.id, correction)
+  }
+
+  @history.upgrade()
+}
+
+fn Run.filed_in_order(self) -> List<FilingId> {
+  @plain.filed.keys().sorted_by(id => (id.period, id.report))
+}
+
+fn Run.name(self, id: FilingId) -> Text { "p{id.period} {@plain.books.reports[id.report].name}" }
+
+fn trail_lines(state: State, id: FilingId) -> List<Text> {
+  trail.trail(state, viewer_of(state), id).versions.flat_map(version => version.figures.map(it => {
+    start = "{version.number} {it.figure} {it.filed.units}"
+    match (it.unexplained, it.parts, it.books) {
+      (none, none, none) => start
+      (some(unexplained), some(parts), some(books)) => {
+        expect it.filed + unexplained + parts.sum(part => part.change) == books
+        listed = parts.map(part => (part.correction, part.change.units))
+        "{start} {unexplained.units} {listed} {books.units}"
+      }
+      _ => panic("a figure has all three or none")
+    }
+  }))
+}
+
+fn Run.check_trails(edit self) {
+  viewer = viewer_of(@state)
+  for id in @plain.filed.keys() {
+    expect trail_lines(@state, id) == @history.trail(id)
+    for at, settled in @history.settles(id) {
+      expect (records.snapshot(@state, viewer, id, at + 1)?.settles else []) == settled
+      if settled.size > 1 { @seen.add("file to settle several") }
+    }
+  }
+}
+
+fn amendment_lines(listed: [filings.Amendment]) -> List<Text> {
+  listed.map(it => "{it.period} {it.report} {it.corrections}")
+}
+
+fn Run.check_corrections(edit self) {
+  viewer = viewer_of(@state)
+  today = @plain.after([])
+  outstanding = Map.of(@filed_in_order(), id => (id, @history.outstanding(id)))
+  flagged = outstanding.keys().filter(id => said(@plain.books, today, id) != @plain.filed[id])
+  expect amendment_lines(filings.amendments(@state, viewer))
+    == flagged.map(id => "{@name(id)} {outstanding[id]}")
+
+  for pass in @open + @ended {
+    correction = records.correction(@state, viewer, pass.id)
+    reply = drafts.decided_reply(@state, viewer, pass.id, correction, @now)
+    disturbed = (reply.disturbed else panic("it has a pass")).map(it => {
+      changes = it.changes.map(one => (Text(one.figure), one.change.units))
+      ("{it.period} {it.report}", it.outstanding, changes)
+    })
+
+    effects =
+      outstanding.map((id, ids) => (@name(id), ids.has(pass.id), @history.effect(id, pass.id)))
+    expect disturbed == effects.filter(it => not it.2.is_empty())
+
+    listed = reply.to_amend else continue
+    is_untraced = @history.has_untraced_postings(pass.id)
+    if is_untraced and not disturbed.is_empty() { @seen.add("post across an upgrade") }
+    wanted = if is_untraced {
+      flagged
+    } else {
+      outstanding.keys().filter(id => outstanding[id].has(pass.id))
+    }
+
+    expect amendment_lines(listed) == wanted.map(id => "{@name(id)} {outstanding[id]}")
+  }
+}
+
+fn Run.check(edit self) {
+  @check_flags()
+  @check_trails()
+  @check_corrections()
+}
+
 // Most drafts are approved and issued at once. The rest wait while the books move on.
 fn Run.decide(edit self) {
   if @pending.is_empty() or one_in(edit @rng, 2) { @submit() }
@@ -425,17 +521,24 @@ fn Run.step(edit self) {
   }
 }
 
-// Takes 30 steps, and then tries to use up the passes that are left. Returns what it has seen.
+// Takes 30 steps, tries to use up the passes that are left, and files again. Half of the runs are
+// upgraded on the way. Returns what it has seen.
 fn play(seed: u64) -> Set<Text> {
   var run = Run(seed)
-  for _ in 0..30 {
+  for step in 0..30 {
+    if seed % 60 == step { run.upgrade() }
     run.step()
-    run.check_flags()
+    run.check()
   }
 
   for at in reverse 0..run.open.size {
     run.post(at, is_whole: true)
-    run.check_flags()
+    run.check()
+  }
+
+  for _ in 0..4 {
+    run.file()
+    run.check()
   }
 
   run.seen
@@ -451,10 +554,12 @@ test "300 runs agree with the model, and reach every kind of ending" {
     "approve ok",
     "approve own_correction",
     "expire ok",
+    "file to settle several",
     "issue needs_approval",
     "issue ok",
     "issue over_quota",
     "post a combined effect",
+    "post across an upgrade",
     "post beyond_approval",
     "post ok",
     "post over_total",
