@@ -166,7 +166,8 @@ fn settle(edit state: State, viewer: Viewer, id: FilingId) {
 pub fn outstanding(state: State, viewer: Viewer, id: FilingId) -> List<Text> {
   current: (Text, Int, Int, Int) =
     (viewer.client_id(), id.period, id.report, round(state, viewer, id))
-  var ids = state.parts.all_with_key(it => it.round, current).map(row => copy row.key().4)
+  var ids = List<Text>()
+  state.parts.scan_ids_by(it => it.round, current, key => ids.push(key.4))
   ids.sort()
   ids.dedup()  // A round can last for several versions.
   ids

@@ -39,8 +39,9 @@ pub fn by_its_people(before: State, after: State, tx: Tx) -> Bool {
     })
 }
 
+// One posting can change thousands of parts, so this doesn't copy the client for each.
 fn works_at(state: State, tx: Tx, client: Str) -> Bool {
-  state.clients.get(client) is some(stored) and inside(stored).people.has(tx.user_id)
+  state.clients.read(client, stored => inside(stored).people.has(tx.user_id)) == some(true)
 }
 
 pub fn books_only_grow(before: State, after: State) -> Bool {

@@ -1,7 +1,8 @@
 #!/usr/bin/env python3
 """Runs the built server with the largest books that the quotas allow, then kills and restarts it.
 
-To save time, it files reports only for every twelfth period. slow/largest.sh files them all.
+To save time, it files reports only for every twelfth period. slow/largest.sh files them all, and
+holds each posting and filing to a second.
 """
 import calendar
 import http.client
@@ -12,6 +13,7 @@ import time
 from concurrent.futures import ThreadPoolExecutor
 
 ACCOUNTS, PERIODS, FIGURES, TERMS, REPORTS, PER_REPORT, LINES, PASSES = 2000, 360, 200, 10, 32, 32, 200, 6
+PEOPLE = 200
 FILE_EVERY = int(os.environ.get("FILE_EVERY", 12))
 FILINGS = PERIODS // FILE_EVERY * REPORTS
 VENDOR_KEY = "a-long-vendor-secret-0001"
@@ -51,10 +53,15 @@ def period(at):
     return {"name": name, "first_day": name + "-01", "last_day": f"{name}-{calendar.monthrange(year, month)[1]}"}
 
 
+# Replies repeat the names of figures and reports, so these are as long as they may be.
+def code(letter, at):
+    return f"{letter}{at:039}"
+
+
 # Every figure reads the balance of an account that the draft debits, so every filing is disturbed.
 def figure(at):
     terms = [{"kind": "balance", "of": f"a{(at + term) % 100}"} for term in range(TERMS - 1)]
-    return {"name": f"f{at}", "formula": {"terms": terms + [{"kind": "previous", "of": f"f{at}", "times": 0.5}]}}
+    return {"name": code("f", at), "formula": {"terms": terms + [{"kind": "previous", "of": code("f", at), "times": 0.5}]}}
 
 
 def entry(date):
@@ -69,7 +76,7 @@ def set_up():
     periods = [period(at) for at in range(PERIODS)]
     call("periods", ann, "POST", client + "/periods", {"periods": periods})
     call("figures", ann, "POST", client + "/figures", {"figures": [figure(at) for at in range(FIGURES)]})
-    reports = {f"r{at}": [f"f{(at * 6 + n) % FIGURES}" for n in range(PER_REPORT)] for at in range(REPORTS)}
+    reports = {code("r", at): [code("f", (at * 6 + n) % FIGURES) for n in range(PER_REPORT)] for at in range(REPORTS)}
     for name, figures in reports.items():
         call("report", ann, "POST", client + "/reports",
              {"name": name, "figures": figures, "approvals": [{"role": "director", "from": 1}] * 8})
@@ -126,7 +133,7 @@ def check_neighbors():
 
     def change_books():
         time.sleep(judging / 3)
-        call("revise", ann, "PUT", client + "/figures/f0/formula", {"terms": [], "plus": time.monotonic_ns() % 10**9})
+        call("revise", ann, "PUT", f"{client}/figures/{code('f', 0)}/formula", {"terms": [], "plus": time.monotonic_ns() % 10**9})
 
     # The second account overflows only in the last combination, which has all six passes.
     huge = {"date": "1996-01-15", "memo": "m", "lines": [
@@ -137,12 +144,43 @@ def check_neighbors():
     assert not stalls, f"other clients wait for a draft that {' or '.join(stalls)}"
 
 
+# Three more corrections are posted, the last report is amended, and then all four are undone.
+def check_trails():
+    global draft
+    for path in passes[2:5]:
+        call("post", bo, "POST", path + "/entries", draft)
+    ids = [path.rsplit("/", 1)[1] for path in passes[:1] + passes[2:5]]
+    flagged = call("amendments", bo, "GET", client + "/amendments")["to_amend"]
+    assert [it["corrections"] for it in flagged] == [ids] * FILINGS
+
+    filing = f"{client}/periods/{flagged[-1]['period']}/filings/{flagged[-1]['report']}"
+    figures = {it["figure"]: it["now"] for it in flagged[-1]["differences"]}
+    assert call("file", ann, "POST", filing, {"receipt": "r", "figures": figures})["versions"][1]["settles"] == ids
+
+    draft = {"entries": [entry("1996-01-15")]}
+    for line in draft["entries"][0]["lines"]:
+        line.update(side="debit" if line["side"] == "credit" else "credit", amount=len(ids))
+    undo = approved_draft()
+    call("issue", bo, "POST", undo + "/pass")
+    assert len(call("post", bo, "POST", undo + "/entries", draft)["to_amend"]) == 1
+
+    versions = call("trail", bo, "GET", filing + "/trail")["versions"]
+    for version, count in zip(versions, [len(ids), 1], strict=True):
+        for it in version["figures"]:
+            amounts = [it["filed"], it["unexplained"]] + [part["change"] for part in it["parts"]]
+            assert len(it["parts"]) == count and round(sum(amounts), 2) == it["books"]
+    assert FILE_EVERY > 1 or max(slowest["post"][0], slowest["file"][0]) < 1
+
+
 server, connection = start()
 try:
     ann, bo = (call("join", None, "POST", "/join", {"name": name, "password": "a long password"}) for name in ["ann", "bob"])
     client = "/clients/" + call("client", ann, "POST", "/clients", {"name": "Big", "country": "brazil"})["id"]
     call("roles", ann, "PUT", f"{client}/people/{ann['id']}", {"roles": ["owner", "controller", "director"]})
     call("roles", ann, "PUT", f"{client}/people/{bo['id']}", {"roles": ["bookkeeper"]})
+    for number in range(PEOPLE - 2):
+        person = call("join", None, "POST", "/join", {"name": f"person{number}", "password": "a long password"})
+        call("roles", ann, "PUT", f"{client}/people/{person['id']}", {"roles": ["bookkeeper"]})
     set_up()
 
     draft = {"entries": [entry("1996-01-15")]}
@@ -154,7 +192,8 @@ try:
     check_neighbors()
 
     done = call("post", bo, "POST", passes[0] + "/entries", draft)
-    assert len(done["to_amend"]) == FILINGS
+    assert len(done["to_amend"]) == len(done["disturbed"]) == FILINGS
+    assert all(len(it["changes"]) == PER_REPORT for it in done["disturbed"])
     call("close pass", bo, "POST", passes[1] + "/close")
     call("list corrections", bo, "GET", client + "/corrections")
 
@@ -163,6 +202,7 @@ try:
     server, connection = start()
     assert call("amendments", bo, "GET", client + "/amendments")["to_amend"] == done["to_amend"]
     assert call("show", bo, "GET", passes[2])["status"] == "open"
+    check_trails()
     server.terminate()
     assert server.wait(30) == 0
 finally:

@@ -22,7 +22,10 @@ const max_corrections = 1_000_000
 pub fn add_routes(edit router: http.Router<Text>) {
   router.write("POST /clients/:client/corrections", submit)
   router.read("GET /clients/:client/corrections", list)
-  router.read("GET /clients/:client/corrections/:id", show)
+  router.with(
+    filings.lists_amendments,
+    group => group.read("GET /clients/:client/corrections/:id", show),
+  )
 }
 
 pub type Stage = pending | declined | open | closed

@@ -1,6 +1,7 @@
 // The routes that define reports, record what was filed, and list what needs amending.
 import error
 import json { Json }
+import system
 import server/http { Created, Reply, Request, Response, SignedIn }
 import server/verbs { Verbs }
 import /src/access { Viewer }
@@ -13,12 +14,19 @@ import /src/reports { Filing, FilingId, Report, Version }
 import /src/state { State, database }
 import /src/trails { Effect }
 
+// A list of amendments has an id for each correction that's outstanding on each report, so no quota
+// keeps it within a request's usual memory.
+pub const lists_amendments = http.Options { memory: system.no_limit }
+
 pub fn add_routes(edit router: http.Router<Text>) {
   router.write("POST /clients/:client/reports", add_report)
   router.read("GET /clients/:client/reports", list_reports)
   router.write("POST /clients/:client/periods/:period/filings/:report", file)
   router.read("GET /clients/:client/periods/:period/filings", list_filings)
-  router.read("GET /clients/:client/amendments", list_amendments)
+  router.with(
+    lists_amendments,
+    group => group.read("GET /clients/:client/amendments", list_amendments),
+  )
 }
 
 fn add_report(caller: SignedIn<Text>, request: Request, client: Str, report: Report) -> Response {

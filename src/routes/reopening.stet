@@ -7,11 +7,16 @@ import /src/journal { Batch, Posted }
 import /src/judging
 import /src/records
 import ./drafts
+import ./filings
 
 pub fn add_routes(edit router: http.Router<Text>) {
   router.write("POST /clients/:client/corrections/:id/pass", issue)
-  router.write("POST /clients/:client/corrections/:id/entries", post)
-  router.write("POST /clients/:client/corrections/:id/close", close)
+
+  // A change is undone if it goes over a limit, and a long reply is no reason to refuse these.
+  router.with(http.Options { ..filings.lists_amendments, cpu: 60s }, group => {
+    group.write("POST /clients/:client/corrections/:id/entries", post)
+    group.write("POST /clients/:client/corrections/:id/close", close)
+  })
 }
 
 fn issue(caller: SignedIn<Text>, request: Request, client: Str, id: Str) -> Response {
