@@ -2,13 +2,15 @@
 // is for the day that one of them has a bug.
 import server/private_rows { Private }
 import server/saved_state { Tx }
-import ./books { Period }
+import ./books { Books, Period }
 import ./clients { Country }
 import ./corrections { Approval, Correction, Grant }
-import ./journal { Movements, Posted }
+import ./figures { Calculator, Values }
+import ./journal { Ledger, Movements, Posted }
 import ./money { Money }
 import ./reports { FilingId, Report }
 import ./state { State }
+import ./trails { Part }
 
 // The rules read every client's rows. main.stet claims that no route can reach this.
 fn inside<T>(stored: Private<T>) -> read T {
@@ -180,6 +182,70 @@ pub fn versions_kept(before: State, after: State) -> Bool {
       now is not none
         and after.superseded.get((client, period, report, inside(replaced).number)) == was
     })
+}
+
+// A snapshot is taken only as its version is filed, so no `unexplained` can change.
+pub fn trails_kept(before: State, after: State) -> Bool {
+  after.snapshots.all_changes(before.snapshots, ((client, period, report, number), was, _) => {
+    was is none and number > latest_number(before, (client, period, report))
+  })
+    and after.parts.all_changes(before.parts, ((client, period, report, number, _), _, now) => {
+      now is not none and number == latest_number(after, (client, period, report))
+    })
+}
+
+fn latest_number(state: State, key: (Text, Int, Int)) -> Int {
+  inside(state.filings.get(key) else return 0).number
+}
+
+// So a trail that added up still does. This works the figures out again from the stored movements.
+pub fn traced(before: State, after: State) -> Bool {
+  var clients = Set<Text>(), added = Map<(Text, Int, Int), List<Money>>()
+  _ = after.movements.all_changes(before.movements, ((client, period), _, _) => {
+    if before.books.read(client, stored => period < inside(stored).closed) == some(true) {
+      clients.add(client)
+    }
+
+    true
+  })
+
+  _ = after.parts.all_changes(before.parts, ((client, period, report, _, _), was, now) => {
+    clients.add(client)
+    edit sums = added.get_or_insert((client, period, report), [])
+    add_part(edit sums, was, -1)
+    add_part(edit sums, now, 1)
+    true
+  })
+
+  for client in clients {
+    defined = before.books.get(client) else return false
+    earlier = closed_figures(before, client, inside(defined)) else return false
+    later = closed_figures(after, client, inside(defined)) else return false
+    for row in before.filings.all().under(client) {
+      (key, stored) = (row.key(), row.value())
+      figures = inside(stored).figures
+      moved = figures.map(it => later[key.1][it.figure] - earlier[key.1][it.figure])
+      if moved != (added.swap_remove(key) else List.filled(moved.size, Money(0))) { return false }
+    }
+  }
+
+  added.is_empty()
+}
+
+fn add_part(edit sums: List<Money>, row: Private<Part>?, sign: Int) {
+  changes = inside(row else return).changes
+  sums.grow_to(changes.size, 0)
+  for at, change in changes {
+    if change is some(amount) { sums[at] += amount * sign }
+  }
+}
+
+fn closed_figures(state: State, client: Str, defined: Books) -> List<Values>? {
+  ledger = Ledger {
+    periods: List.filled_by(defined.closed, at => movements_in(state, (client, at))),
+  }
+
+  Calculator(defined).values(ledger, defined.closed) catch _ { return none }
 }
 
 pub fn in_order(before: State, after: State, tx: Tx) -> Bool {

@@ -173,6 +173,14 @@ pub State is saved_state.Stored {
       tx.keeps_rule("a filed version is never lost", checks.versions_kept(before, after))
     proved require versions_kept
 
+    trails_kept = tx.keeps_rule(
+      "a trail only grows, under its latest version",
+      checks.trails_kept(before, after),
+    )
+    proved require trails_kept
+
+    tx.guard_rule("a trail's parts move just as its figures do", checks.traced(before, after))
+
     in_order = tx.keeps_rule(
       "a correction only moves forward, by others' own approvals",
       checks.in_order(before, after, tx),

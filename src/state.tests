@@ -4,11 +4,11 @@ import time { Date }
 import ./books { Account, Period }
 import ./clients { Country, Person }
 import ./corrections { Approval, Decline, Grant }
-import ./figures { Figure, Formula, Revision }
+import ./figures { Figure, Formula, Revision, Term }
 import ./journal { Entry, Line }
 import ./money { Amount, Money }
 import ./passes { Pass }
-import ./reports { ApprovalRule, FilingId, Report }
+import ./reports { ApprovalRule, FiledFigure, FilingId, Report }
 
 // Ann owns the client "acme", and Bo keeps its books.
 fn acme() -> Client {
@@ -445,4 +445,83 @@ test "every row is kept, for the client in its key" {
       at: Moment.epoch(),
     }))
   }) == "every row is kept, for the client in its key"
+}
+
+fn put_part(edit state: State, number: Int, change: Money, report: Int = 0, owner: Str = "acme") {
+  state.parts.put(("acme", 0, report, number, "c"), Private(owner, Part {
+    changes: [change],
+    round: 0,
+  }))
+}
+
+fn put_snapshot(edit state: State, number: Int, value: Amount, owner: Str = "acme") {
+  state.snapshots.put(("acme", 0, 0, number), Private(owner, Snapshot {
+    books: [value],
+    settles: [],
+  }))
+}
+
+// January's report shows the movement of cash, and has been amended. Only that version has a
+// snapshot, and each has a part of 0.
+fn with_trail() -> State {
+  var state = with_acme(), defined = acme_books()
+  defined.figures[0].formula.terms.push(Term { kind: :movement, of: "cash" })
+  state.books.put("acme", Private("acme", defined))
+  state.superseded.put(("acme", 0, 0, 1), version(1))
+  state.filings.put(("acme", 0, 0), Private("acme", Version {
+    number: 2,
+    figures: [FiledFigure { figure: 0, value: 0 }],
+    receipt: "r",
+    by: "bo",
+    at: Moment.epoch(),
+  }))
+
+  put_snapshot(edit state, 2, 0)
+  for number in [1, 2] { put_part(edit state, number, 0) }
+  state
+}
+
+test "a trail only grows, under its latest version" {
+  expect broken_rule(with_trail(), "bo", state => match each(0..6) {
+    0 => put_snapshot(edit state, 1, 0)
+    1 => put_snapshot(edit state, 2, 1)
+    2 => state.snapshots.clear()
+    3 => put_part(edit state, 1, 1)
+    4 => put_part(edit state, 1, 0, report: 1)
+    else => state.parts.remove(("acme", 0, 0, 2, "c"))
+  }) == "a trail only grows, under its latest version"
+}
+
+const untraced = "a trail's parts move just as its figures do"
+
+test "a trail's parts move just as its figures do" {
+  expect broken_rule(with_trail(), "bo", state => put_part(edit state, 2, 5)) == untraced
+
+  var before = with_trail(), pass = new_pass()
+  put_correction(edit before, with_pass(pass))
+  pass.admit(drafted().draft, Moment.epoch())
+  changes: List<(Money, Text)> = [(5, ""), (0, untraced), (5.01, untraced), (-5, untraced)]
+  for (change, broken) in changes {
+    expect broken_rule(before, "bo", state => {
+      put_correction(edit state, with_pass(pass))
+      add_entry(edit state, 0, Posted { ..sale("2026-01-31"), correction: "c" })
+      put_part(edit state, 2, change)
+    }) == broken
+  }
+}
+
+test "a trail's rows are changed by their client's people, and kept for that client" {
+  (member, owner, broken) = each(
+    ("bo", "acme", ""),
+    ("cy", "acme", "only a client's people change its books"),
+    ("bo", "other", "every row is kept, for the client in its key"),
+  )
+
+  var before = with_trail()
+  before.parts.clear()
+  expect broken_rule(before, member, state => match each(0..3) {
+    0 => put_part(edit state, 2, 0, owner: owner)
+    1 => put_snapshot(edit state, 3, 0, owner)
+    else => state.rounds.put(("acme", 0, 0), Private(owner, Round { number: 1 }))
+  }) == broken
 }
