@@ -348,6 +348,12 @@ pub fn Correction.admit(edit self, entries: [Entry], standing: Standing, now: Mo
     }
   }
 
+  claim if succeeds {
+    (old @status) is :issued(was)
+      and trace_posting(standing, entries, was.pass) returns traced
+      and result == traced
+  }
+
   // So no filed figure gets further off, except to within a limit that was approved.
   claim if succeeds {
     (old @status) is :issued(was)
@@ -387,7 +393,7 @@ pub fn Correction.admit(edit self, entries: [Entry], standing: Standing, now: Mo
     )
   }
 
-  if granted.pass.spent == 0 { grant.is_traced = true }
+  if not granted.has_untraced_postings() { grant.is_traced = true }
   @status = :issued(grant)
   traced
 }

@@ -305,6 +305,16 @@ pub fn post(edit state: State, edit tx: Tx, viewer: Viewer, id: Str, entries: Ba
 
   claim if succeeds { records.post.calls.size == entries.size }
 
+  // Every filed report's trail is given the trace by which the entries were admitted.
+  claim before records.add_to_trails(_, _, whose, filings, given) {
+    whose == id
+      and any Correction.admit(_, _, standing, _) returned admitted {
+        given == admitted and filings == standing.filings
+      }
+  }
+
+  claim if succeeds { records.add_to_trails.calls.size == 1 }
+
   var correction = records.correction(state, viewer, id)
   viewer.permit_author(correction)
   standing = records.standing(state, viewer)
@@ -334,5 +344,5 @@ pub fn post(edit state: State, edit tx: Tx, viewer: Viewer, id: Str, entries: Ba
     records.post(edit state, viewer, standing.books, tx.new_id(), posted)
   }
 
-  for filing in standing.filings { records.add_to_trail(edit state, viewer, id, filing, traced) }
+  records.add_to_trails(edit state, viewer, id, standing.filings, traced)
 }

@@ -111,6 +111,16 @@ pub fn file(
       and latest.figures == filing.figures
   }
 
+  // The version's snapshot has today's figures, and it settles nothing unless it matches them.
+  claim if succeeds {
+    state.filings.row((viewer.client_id(), filing.id.period, filing.id.report)) is some(stored)
+      and snapshot(state, viewer, filing.id, viewer.open(stored).number) is some(taken)
+      and taken.books == trails.on_the_books(filing.figures, now)
+      and (taken.settles.is_empty() or filing.matches(now))
+      and round(state, viewer, filing.id)
+        == round(old state, viewer, filing.id) + if taken.settles.is_empty() { 0 } else { 1 }
+  }
+
   client = viewer.client_id()
   FilingId { period, report } = filing.id
   var number = 1
@@ -135,8 +145,56 @@ pub fn snapshot(state: State, viewer: Viewer, id: FilingId, number: Int) -> Snap
   viewer.open(try state.snapshots.get((viewer.client_id(), id.period, id.report, number)))
 }
 
-// Adds what a correction's posting did to a filed report, if anything, to its latest version.
-pub fn add_to_trail(edit state: State, viewer: Viewer, id: Str, filing: Filing, traced: Trace) {
+// Whether nothing has changed but the client's rounds, and the parts of its latest versions.
+spec fn has_only_added_to_trails(state: State, earlier: State, viewer: Viewer) -> Bool {
+  state.is_kept_outside_trails(earlier)
+    and every key: PartKey {
+      identical(state.parts.row(key), earlier.parts.row(key))
+        or (key.0 == viewer.client_id()
+          and state.parts.row(key)?.owner == some(key.0)
+          and state.filings.row((key.0, key.1, key.2)) is some(stored)
+          and viewer.sees(stored) is some(latest)
+          and latest.number == key.3)
+    }
+    and every key: (Text, Int, Int) {
+      identical(state.rounds.row(key), earlier.rounds.row(key))
+        or (key.0 == viewer.client_id() and state.rounds.row(key)?.owner == some(key.0))
+    }
+}
+
+// Records what a correction's posting did to each of these filed reports.
+pub fn add_to_trails(edit state: State, viewer: Viewer, id: Str, filed: [Filing], traced: Trace) {
+  claim has_only_added_to_trails(state, old state, viewer)
+  claim add_to_trail.calls.size == filed.size
+  claim before add_to_trail(_, _, whose, filing, given) {
+    whose == id and given == traced and filed.get(add_to_trail.calls.size) == some(filing)
+  }
+
+  for filing in filed {
+    invariant has_only_added_to_trails(state, old state, viewer)
+
+    add_to_trail(edit state, viewer, id, filing, traced)
+  }
+}
+
+// The changes, if there are any, count under the report's latest version.
+fn add_to_trail(edit state: State, viewer: Viewer, id: Str, filing: Filing, traced: Trace) {
+  spec is_changed = impact.tells_apart(filing, traced.before, traced.after)
+  claim has_only_added_to_trails(state, old state, viewer)
+  claim if not is_changed { identical(state, old state) }
+
+  // The correction has a part in the round that was current, which ends if the report now matches.
+  claim if is_changed {
+    state.filings.row((viewer.client_id(), filing.id.period, filing.id.report)) is some(latest)
+      and state.parts.row(
+        (viewer.client_id(), filing.id.period, filing.id.report, viewer.open(latest).number, id)
+      ) is some(stored)
+      and viewer.open(stored).round == round(old state, viewer, filing.id)
+      and round(state, viewer, filing.id)
+        == round(old state, viewer, filing.id)
+          + if filing.matches(traced.after[filing.id.period]) { 1 } else { 0 }
+  }
+
   if not impact.tells_apart(filing, traced.before, traced.after) { return }
 
   client = viewer.client_id()

@@ -88,6 +88,8 @@ pub fn Filing.differences(self, now: Values) -> List<Difference> {
 }
 
 pub fn Filing.matches(self, now: Values) -> Bool {
+  claim result == every filed in @figures { now.get(filed.figure) == some(filed.value) }
+
   @figures.all(filed => now[filed.figure] == filed.value)
 }
 

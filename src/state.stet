@@ -74,6 +74,10 @@ pub spec fn State.is_kept_outside(self, earlier: State, client: Str) -> Bool {
     }
 }
 
+pub spec fn State.is_kept_outside_trails(self, earlier: State) -> Bool {
+  identical(self, State { ..earlier, parts: @parts, rounds: @rounds })
+}
+
 pub data ClientIndexes { member: store.Index<Text>, founder: store.Index<Text> }
 
 pub ClientIndexes is store.Indexes<Text, Private<Client>> {

@@ -7,8 +7,16 @@ import ./reports { FiledFigure, Filing, FilingId }
 // none, which tells it from one that was changed and changed back.
 pub type Changes = List<Money?>
 
+pub spec fn cents(change: Money?) -> Int { change?.units else 0 }
+
 // `before` and `after` have the figures of the filing's period.
 pub fn changes(filing: Filing, before: Values, after: Values) -> Changes {
+  claim result.size == filing.figures.size
+  claim every at, filed in filing.figures {
+    (result[at] is none) == (after[filed.figure] == before[filed.figure])
+      and before[filed.figure].units + cents(result[at]) == after[filed.figure].units
+  }
+
   filing.figures.map(filed => {
     change = after[filed.figure] - before[filed.figure]
     if change == 0 { none } else { some(change) }
@@ -17,6 +25,11 @@ pub fn changes(filing: Filing, before: Values, after: Values) -> Changes {
 
 pub fn sum(one: Changes, other: Changes) -> Changes {
   require one.size == other.size
+  claim result.size == one.size
+  claim every at, change in result {
+    (change is none) == (one[at] is none and other[at] is none)
+      and cents(change) == cents(one[at]) + cents(other[at])
+  }
 
   List.filled_by(one.size, at => match (one[at], other[at]) {
     (some(first), some(second)) => some(first + second)
@@ -39,5 +52,8 @@ pub data Effect { id: FilingId, changes: Changes, is_outstanding: Bool }
 pub data Snapshot { books: List<Amount>, settles: List<Text> }
 
 pub fn on_the_books(figures: [FiledFigure], now: Values) -> List<Amount> {
+  claim result.size == figures.size
+    and every at, filed in figures { result[at] == now[filed.figure] }
+
   figures.map(filed => now[filed.figure])
 }
