@@ -1,5 +1,6 @@
 // Scenes about trails, on the books of README.md's example. Replies are compared whole, with each
 // correction's id replaced by a letter.
+import tasks
 import server/scenarios { Reply }
 import ./main
 import ./office { Office, entry, sign_up, staffed_office, vendor_key }
@@ -334,5 +335,52 @@ test "a correction has `disturbed` once it has a pass, and `to_amend` once that 
     expect open.json_at("disturbed") == "[]" and not open.contains("to_amend")
     ended = office.close_pass(office.bookkeeper, id)
     expect ended.json_at("disturbed") == "[]" and ended.json_at("to_amend") == "[]"
+  })
+}
+
+test "a posting that races with a filing counts under one version, and is settled only if it's first" {
+  with_server(() => {
+    var audit = Audit()
+    audit.reopen("A", [sale(900)])
+    _ = simulate(
+      only: [],
+      () => tasks.all(() => audit.post("A", sale(900)), () => audit.file(feb, 200)),
+    )
+
+    if audit.settled(feb) == ["[]", "[A]"] {
+      expect audit.trail(feb) == [due(0, 0, [("A", 200)], 200), due(200, 0, [], 200)]
+    } else {
+      expect audit.settled(feb) == ["[]", "[]"]
+      expect audit.trail(feb) == [due(0, 0, [], 0), due(200, -200, [("A", 200)], 200)]
+    }
+
+    expect audit.disturbed("A") == [changed(feb, 200, outstanding: false)]
+  })
+}
+
+test "a change and what's unexplained may be larger than any amount" {
+  with_server(() => {
+    var audit = Audit([])
+    office = copy audit.office
+    for (path, body) in [
+      (
+        "figures",
+        `{"figures":[{"name":"net","formula":{"terms":[{"kind":"movement","of":"bank","times":2}]}}]}`,
+      ),
+      ("reports", `{"name":"net","figures":["due","net"],"approvals":[]}`),
+    ] {
+      expect office.owner.api.post("{office.path}/{path}", body).status() == 201
+    }
+
+    audit.correct("A", entry("2026-01-20", "bank", "cash", "4999999999999.99"))
+    expect office.file(jan, "net", `{"due":0,"net":-9999999999999.98}`).status() == 201
+    audit.correct("B", entry("2026-01-20", "cash", "bank", "9999999999999.98"))
+    trail = office.get("/periods/{jan}/filings/net/trail")
+    expect audit.plain(trail.json_at("versions.0.figures.1")) == `
+      {figure:net,filed:-9999999999999.98,unexplained:19999999999999.96,parts:[{correction:B,change:-19999999999999.96}],books:-9999999999999.98}
+      `
+    expect audit.disturbed("B") == [
+      `{report:net,period:2026-01,outstanding:false,changes:[{figure:net,change:-19999999999999.96}]}`,
+    ]
   })
 }

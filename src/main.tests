@@ -825,6 +825,8 @@ test "whatever fails, the pass and the books agree, and a retry isn't posted twi
     for number in 0..2 { expect post_part(office, id, number).status() == 201 }
     expect office.get("/periods/jan/entries").int_at("entries.size") == 2
     expect office.get("/corrections/{id}").json_at("pass.spent") == "20.00"
+    expect office.get("/periods/jan/filings/income/trail").json_at("versions.0.figures.0.parts")
+      == "[\{\"correction\":\"{id}\",\"change\":-20.00}]"
   })
 }
 
