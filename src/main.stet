@@ -79,7 +79,12 @@ fn main() {
   host = settings.host("HOST") else "127.0.0.1"
   port = settings.port("PORT") else 8080
 
-  http_config = http.Config { max_body: 1 << 20, logged_params: ["client", "id"] }
+  // A repeat only gets a reply that was kept, and `disturbed` can add over 30 MB to one.
+  http_config = http.Config {
+    max_body: 1 << 20,
+    max_kept_response: 36 << 20,
+    logged_params: ["client", "id"],
+  }
 
   // Check the settings first, since opening the data may upgrade it, and that can't be undone.
   http_config.validate(host)

@@ -31,13 +31,15 @@ def connect():
     return http.client.HTTPConnection("127.0.0.1", int(os.environ["PORT"]))
 
 
-def call(label, user, method, path, body=None, statuses=(200, 201), over=None):
+def call(label, user, method, path, body=None, statuses=(200, 201), over=None, key=None):
     over = over or connection
     headers = {"content-type": "application/json"}
     if user:
         headers["authorization"] = "Bearer " + user["token"]
     if path == "/clients":
         headers["vendor-key"] = VENDOR_KEY
+    if key:
+        headers["idempotency-key"] = key
     began = time.monotonic()
     over.request(method, path, None if body is None else json.dumps(body), headers)
     response = over.getresponse()
@@ -64,9 +66,9 @@ def figure(at):
     return {"name": code("f", at), "formula": {"terms": terms + [{"kind": "previous", "of": code("f", at), "times": 0.5}]}}
 
 
-def entry(date):
-    debits = [{"account": f"a{at}", "side": "debit", "amount": 1} for at in range(LINES // 2)]
-    credits = [{"account": f"a{ACCOUNTS - 1 - at}", "side": "credit", "amount": 1} for at in range(LINES // 2)]
+def entry(date, amount=1):
+    debits = [{"account": f"a{at}", "side": "debit", "amount": amount} for at in range(LINES // 2)]
+    credits = [{"account": f"a{ACCOUNTS - 1 - at}", "side": "credit", "amount": amount} for at in range(LINES // 2)]
     return {"date": date, "memo": "m" * 1000, "lines": debits + credits}
 
 
@@ -147,8 +149,11 @@ def check_neighbors():
 # Three more corrections are posted, the last report is amended, and then all four are undone.
 def check_trails():
     global draft
-    for path in passes[2:5]:
+    for path in passes[2:4]:
         call("post", bo, "POST", path + "/entries", draft)
+    half = ("post", bo, "POST", passes[4] + "/entries", {"entries": [entry("1996-01-15", 0.5)]})
+    assert call(*half, key="half") == call(*half, key="half")
+    call(*half)
     ids = [path.rsplit("/", 1)[1] for path in passes[:1] + passes[2:5]]
     flagged = call("amendments", bo, "GET", client + "/amendments")["to_amend"]
     assert [it["corrections"] for it in flagged] == [ids] * FILINGS
@@ -157,9 +162,9 @@ def check_trails():
     figures = {it["figure"]: it["now"] for it in flagged[-1]["differences"]}
     assert call("file", ann, "POST", filing, {"receipt": "r", "figures": figures})["versions"][1]["settles"] == ids
 
-    draft = {"entries": [entry("1996-01-15")]}
+    draft = {"entries": [entry("1996-01-15", len(ids))]}
     for line in draft["entries"][0]["lines"]:
-        line.update(side="debit" if line["side"] == "credit" else "credit", amount=len(ids))
+        line["side"] = "debit" if line["side"] == "credit" else "credit"
     undo = approved_draft()
     call("issue", bo, "POST", undo + "/pass")
     assert len(call("post", bo, "POST", undo + "/entries", draft)["to_amend"]) == 1

@@ -15,8 +15,8 @@ import /src/state { State, database }
 import /src/trails { Effect }
 
 // A list of amendments has an id for each correction that's outstanding on each report, so no quota
-// keeps it within a request's usual memory.
-pub const lists_amendments = http.Options { memory: system.no_limit }
+// keeps it within a request's usual limits. A change that went over one would be undone.
+pub const lists_amendments = http.Options { memory: system.no_limit, cpu: 60s }
 
 pub fn add_routes(edit router: http.Router<Text>) {
   router.write("POST /clients/:client/reports", add_report)

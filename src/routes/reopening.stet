@@ -11,9 +11,7 @@ import ./filings
 
 pub fn add_routes(edit router: http.Router<Text>) {
   router.write("POST /clients/:client/corrections/:id/pass", issue)
-
-  // A change is undone if it goes over a limit, and a long reply is no reason to refuse these.
-  router.with(http.Options { ..filings.lists_amendments, cpu: 60s }, group => {
+  router.with(filings.lists_amendments, group => {
     group.write("POST /clients/:client/corrections/:id/entries", post)
     group.write("POST /clients/:client/corrections/:id/close", close)
   })
