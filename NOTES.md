@@ -1,7 +1,9 @@
 # Notes
 
 ## Open questions
-None.
+- **Should a list of amendments be cut short when very many corrections are outstanding?** It's sent
+  whole. So on the largest books, with about 70 corrections outstanding on every report, the posting
+  that ends a pass takes over a second. It's still accepted. The other choice is to page those ids.
 
 ## Rules that must always hold
 1. A pass never admits an entry outside its accounts, dates or total amount.
@@ -57,7 +59,7 @@ None.
   its own approvers' shift, part of such a pass may go only as far as all of it would on today's books.
 - One person with several roles approves in all of them at once. An owner is trusted to give roles.
 - A repeat gets its first reply for as long as its sender is one of that client's people, even with
-  other roles or after being removed and added again.
+  other roles or after being removed and added again. A reply of over 36 MiB isn't kept.
 - An approver who leaves after a pass is issued doesn't end it. Its author can't use it once they're
   no longer a bookkeeper.
 - Submitting, approving or asking for a pass gets 409 `books_changed`, and can be tried again, if the
