@@ -170,11 +170,7 @@ pub fn add_to_trails(edit state: State, viewer: Viewer, id: Str, filed: [Filing]
     whose == id and given == traced and filed.get(add_to_trail.calls.size) == some(filing)
   }
 
-  for filing in filed {
-    invariant has_only_added_to_trails(state, old state, viewer)
-
-    add_to_trail(edit state, viewer, id, filing, traced)
-  }
+  for filing in filed { add_to_trail(edit state, viewer, id, filing, traced) }
 }
 
 // The changes, if there are any, count under the report's latest version.
