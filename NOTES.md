@@ -3,7 +3,7 @@
 ## Open questions
 - **Should a list of amendments be cut short when very many corrections are outstanding?** It's sent
   whole. So on the largest books, with about 70 corrections outstanding on every report, the posting
-  that ends a pass takes over a second. It's still accepted. The other choice is to page those ids.
+  that ends a pass can take over a second. It's still accepted. The other choice is to page those ids.
 
 ## Rules that must always hold
 1. A pass never admits an entry outside its accounts, dates or total amount.
