@@ -1,9 +1,13 @@
 # Notes
 
 ## Open questions
-- **Should a list of amendments be cut short when very many corrections are outstanding?** It's sent
-  whole. So on the largest books, with about 70 corrections outstanding on every report, the posting
-  that ends a pass can take over a second. It's still accepted. The other choice is to page those ids.
+- **Should a correction be handed to someone who approved it?** The ticket for hand-overs lets any
+  bookkeeper take one with its approvals, but rule 5 outranks that. So their approval of a pending one
+  doesn't count while they're its author, and an open pass isn't handed to them: that gets 409
+  `own_correction`. The other choice is to exempt hand-overs from rule 5, so that one person could
+  both approve a correction and post it.
+- **May someone approve a correction that they once held, but didn't submit?** They may, since they
+  neither wrote it nor can post it. The other choice is to bar everyone who was ever its author.
 
 ## Rules that must always hold
 1. A pass never admits an entry outside its accounts, dates or total amount.
@@ -11,7 +15,8 @@
 3. Two open passes that affect the same report are judged by their combined effect.
 4. Nothing is posted in a closed period without an open pass, and a pass that has ended stays ended.
 5. No pass is issued until everyone who's needed has approved, and nobody approves their own
-   correction, or a combined effect that their own open pass has a part in.
+   correction, or a combined effect that their own open pass has a part in. That goes for both its
+   author and whoever submitted it, so no hand-over gets round this.
 6. No correction takes a filed report further from what was filed than its approvers were shown, and
    no part of one moves a report further than they were shown, or than all of it would.
 7. Only a client's own people see or change its books, and nothing posted or filed is ever lost.
@@ -26,6 +31,9 @@
     the report hasn't matched the books since.
 13. Trails have no say in who must approve, which postings and filings are accepted, or which reports
     are flagged.
+14. At any moment, only one person can get or use a correction's pass, and a hand-over gives that pass
+    no more amount or time.
+15. The record of a hand-over is never lost or changed.
 
 ## Other rules
 - A controller approves every correction. Each report also has the client's own rules, such as "a
@@ -36,8 +44,13 @@
 - Two passes that cancel out need no less approval. Either one may go unused, so a draft is judged by
   the worst combination of it with the open passes.
 - The later pass's approvers approve an earlier pass's part in a combined effect, and for rule 6 they
-  count as the earlier one's too. Its author can't be one of them, so someone who both keeps books and
-  approves has to use or close their own pass first. Its first approvers aren't asked again.
+  count as the earlier one's too. Neither its author nor its submitter can be one of them, so someone
+  who both keeps books and approves has to use or close their own pass first. Its first approvers
+  aren't asked again.
+- An open pass isn't handed to anyone in its `approvals`, or in those of a later pass whose combined
+  effect it had a part in. For a pass that was issued before there were hand-overs, that's any pass
+  issued since that shifts one of its reports by no more than it's cleared for.
+- An author who's no longer a bookkeeper may still hand a correction over, while they have any role.
 - A pass has an allowance for each date, account and side in the draft. It may be used in parts, but
   not on another day of the same month, or in the opposite direction.
 - Nobody has to agree to join a client. An owner can add anyone whose account id they know, and only
@@ -62,13 +75,15 @@
   other roles or after being removed and added again. A reply of over 36 MiB isn't kept.
 - An approver who leaves after a pass is issued doesn't end it. Its author can't use it once they're
   no longer a bookkeeper.
-- Submitting, approving or asking for a pass gets 409 `books_changed`, and can be tried again, if the
-  client's books, filings or open passes change six times running while the draft is being traced.
+- Submitting, approving or handing over a draft, or asking for its pass, gets 409 `books_changed`, and
+  can be tried again, if the client's books, filings or open passes change six times running while the
+  draft is being traced. A draft whose `GET` is refused with 422 isn't handed over either.
 - A correction gets one pass. What's left when it ends takes a new correction.
 - A draft can't be edited, has entries only in closed periods, and has an impact only while pending.
 - An ended correction's `to_amend` has the reports on which it's outstanding, as of the request. One
   that had posted before there were trails has all of the client's flagged reports, even if it posts
   more. Its later postings are traced like any others.
+- A list of amendments is always sent whole, however many corrections are outstanding.
 - A posting's change to a figure counts under the version that was latest then, and a report that
   isn't filed yet has no changes. Entries in one request that cancel out change nothing. A figure that
   one posting changes and another changes back stays in the trail and in `disturbed`, with 0.
