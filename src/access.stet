@@ -8,7 +8,7 @@ import ./clients { Client, Role }
 import ./corrections { Correction }
 import ./state { State, database }
 
-pub type Action = set_up | close | keep_books | file | approve | take_part
+pub type Action = set_up | close | keep_books | file | approve | hand_over | take_part
 
 table may(role: Role, action: Action) -> Bool {
   :owner                                   | :set_up     => true
@@ -16,6 +16,7 @@ table may(role: Role, action: Action) -> Bool {
   :bookkeeper                              | :keep_books => true
   :controller or :tax_officer              | :file       => true
   :controller or :tax_officer or :director | :approve    => true
+  :controller                              | :hand_over  => true
   _                                        | :take_part  => true
   _                                        | _           => false
 }
@@ -28,6 +29,7 @@ spec fn is_allowed(role: Role, action: Action) -> Bool {
     :keep_books => role is :bookkeeper
     :file => role is :controller | :tax_officer
     :approve => role is :controller | :tax_officer | :director
+    :hand_over => role is :controller
     :take_part => true
   }
 }

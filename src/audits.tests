@@ -7,7 +7,7 @@ import ./office { Office, entry, sign_up, staffed_office, vendor_key }
 
 with scenarios
 
-fn with_server(scene: fn()) {
+pub fn with_server(scene: fn()) {
   scenarios.run(main.main, settings: ["VENDOR_KEY={vendor_key}"], scene)
 }
 
@@ -36,13 +36,13 @@ const report = `
   `
 
 const jan = "2026-01"
-const feb = "2026-02"
+pub const feb = "2026-02"
 
 // `ids` has each correction's id, under its letter.
-type Audit { office: Office, ids: Map<Text, Text> = Map() }
+pub data Audit { office: Office, ids: Map<Text, Text> = Map() }
 
 // Both months are closed, and these are filed with 0.
-fn Audit.new(filed: [Str] = [jan, feb]) -> Audit {
+pub fn Audit.new(filed: [Str] = [jan, feb]) -> Audit {
   office = staffed_office("ann")
   for (path, body) in [
     ("accounts", accounts),
@@ -61,7 +61,7 @@ fn Audit.new(filed: [Str] = [jan, feb]) -> Audit {
   audit
 }
 
-fn sale(pesos: Int, date: Str = "2026-01-20") -> Text { entry(date, "cash", "iva", "{pesos}") }
+pub fn sale(pesos: Int, date: Str = "2026-01-20") -> Text { entry(date, "cash", "iva", "{pesos}") }
 fn purchase(pesos: Int, date: Str = "2026-01-20") -> Text { entry(date, "iva", "cash", "{pesos}") }
 
 fn Audit.file(self, month: Str, due: Int) {
@@ -80,7 +80,7 @@ fn Audit.correct(edit self, letter: Str, body: Text) {
 }
 
 // JSON without its quotes or whole amounts' cents, and with letters for ids.
-fn Audit.plain(self, json: Str) -> Text {
+pub fn Audit.plain(self, json: Str) -> Text {
   var text = json.replace("\"", "").replace(".00", "")
   for letter, id in @ids { text = text.replace(id, letter) }
   text
@@ -89,7 +89,7 @@ fn Audit.plain(self, json: Str) -> Text {
 fn Audit.get_trail(self, month: Str) -> Reply { @office.get("/periods/{month}/filings/iva/trail") }
 
 // Each version's figures.
-fn Audit.trail(self, month: Str) -> List<Text> {
+pub fn Audit.trail(self, month: Str) -> List<Text> {
   reply = @get_trail(month)
   List.filled_by(reply.int_at("versions.size"), at => {
     expect reply.int_at("versions.{at}.number") == at + 1
@@ -98,7 +98,7 @@ fn Audit.trail(self, month: Str) -> List<Text> {
 }
 
 // A version's figures, if its only one is `due`.
-fn due(filed: Int, unexplained: Int, parts: [(Str, Int)], books: Int) -> Text {
+pub fn due(filed: Int, unexplained: Int, parts: [(Str, Int)], books: Int) -> Text {
   listed = parts.map(((letter, change)) => "\{correction:{letter},change:{change}}").join(",")
   "[\{figure:due,filed:{filed},unexplained:{unexplained},parts:[{listed}],books:{books}}]"
 }
@@ -110,7 +110,7 @@ fn Audit.listed(self, path: Str, list: Str) -> List<Text> {
 
 fn Audit.amendments(self) -> List<Text> { @listed("/amendments", "to_amend") }
 
-fn Audit.to_amend(self, letter: Str) -> List<Text> {
+pub fn Audit.to_amend(self, letter: Str) -> List<Text> {
   @listed("/corrections/{@ids[letter]}", "to_amend")
 }
 
@@ -123,7 +123,7 @@ fn changed(month: Str, change: Int, outstanding: Bool) -> Text {
   "\{report:iva,period:{month},outstanding:{outstanding},changes:{changes}}"
 }
 
-fn flagged(month: Str, filed: Int, now: Int, letters: Str) -> Text {
+pub fn flagged(month: Str, filed: Int, now: Int, letters: Str) -> Text {
   differences = "[\{figure:due,filed:{filed},now:{now}}]"
   "\{report:iva,period:{month},differences:{differences},corrections:[{letters}]}"
 }

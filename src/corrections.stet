@@ -10,6 +10,8 @@ import ./money { Money }
 import ./passes { Pass, Refusal }
 import ./reports { Filing, FilingId, Report }
 
+const max_hand_overs = 20
+
 // An approval covers the shifts that its giver was shown, and no more.
 pub data Approval { role: Role, by: Text, at: Moment, shown: Map<FilingId, Money> }
 
@@ -29,7 +31,9 @@ pub fn Grant.has_untraced_postings(self) -> Bool { @pass.spent > 0 and not @is_t
 
 pub type Status = pending | declined(Decline) | issued(Grant)
 
-// `approvals` has the latest for each role.
+pub data HandOver { from: Text, to: Text, by: Text, at: Moment }
+
+// `approvals` has the latest for each role, and `hand_overs` has the oldest first.
 pub data Correction {
   author: Text,
   submitted_at: Moment,
@@ -37,6 +41,7 @@ pub data Correction {
   draft: Batch,
   approvals: List<Approval> = [],
   status: Status = :pending,
+  hand_overs: List<HandOver> = [],
 }
 
 // Who may approve a draft: the client's people, apart from its author and `co_authors`. Those wrote
@@ -405,6 +410,32 @@ pub fn Correction.close(edit self, member: Str, now: Moment) {
   @status = :issued(grant)
 }
 
+pub fn Correction.hand_over(edit self, client: Client, to: Str, member: Str, now: Moment) {
+  if @pass() is some(pass) {
+    if not pass.is_open(now) { fail refused(:pass_closed) }
+  } else {
+    @check_pending()
+  }
+
+  if not client.has_role(to, :bookkeeper) {
+    fail error.conflict("that isn't one of this client's bookkeepers", code: "not_bookkeeper")
+  }
+
+  if to == @author {
+    fail error.conflict("that's already its author", code: "same_author")
+  }
+
+  if @hand_overs.size >= max_hand_overs {
+    fail error.conflict(
+      "a correction is handed over at most {max_hand_overs} times",
+      code: "over_quota",
+    )
+  }
+
+  @hand_overs.push(HandOver { from: @author, to, by: member, at: now })
+  @author = to
+}
+
 // The correction, with its pass closed if its time is up.
 pub fn Correction.expired(self, now: Moment) -> Correction {
   var later = copy self
@@ -428,9 +459,27 @@ fn refused(refusal: Refusal) -> error.Error {
   }
 }
 
+// Whether `member` has just handed over a correction that was still live, that has been added to
+// its record, and nothing else has changed.
+spec fn Correction.is_handed_over(self, earlier: Correction, member: Str, now: Moment) -> Bool {
+  is_live = match earlier.status {
+    :pending => true
+    :declined(_) => false
+    :issued(grant) => grant.pass.closure is none and now < grant.pass.expires_at
+  }
+
+  is_live
+    and @hand_overs
+      == earlier.hand_overs + [HandOver { from: earlier.author, to: @author, by: member, at: now }]
+    and Correction { ..self, author: earlier.author, hand_overs: earlier.hand_overs } == earlier
+}
+
 // One step in a correction's life: it's decided once, its draft is fixed, a pass that has ended
-// stays so, and each new approval is by `member`, who isn't its author.
+// stays so, and each new approval is by `member`, who isn't its author. A hand-over is a step of
+// its own.
 pub spec fn Correction.is_after(self, earlier: Correction, member: Str, now: Moment) -> Bool {
+  if @author != earlier.author { return @is_handed_over(earlier, member, now) }
+
   is_next = match (earlier.status, @status) {
     (:pending, :issued(grant)) => grant.pass.is_new_for(@draft, now)
       and any it in earlier.approvals { it.role is :controller }
@@ -440,7 +489,7 @@ pub spec fn Correction.is_after(self, earlier: Correction, member: Str, now: Mom
   }
 
   is_next
-    and @author == earlier.author
+    and @hand_overs == earlier.hand_overs
     and @submitted_at == earlier.submitted_at
     and @reason == earlier.reason
     and @draft == earlier.draft
@@ -452,6 +501,13 @@ pub spec fn Correction.is_after(self, earlier: Correction, member: Str, now: Mom
 // Returns whether `member` could have brought the correction from `earlier` to here.
 pub fn Correction.follows(self, earlier: Correction, member: Str, now: Moment) -> Bool {
   claim result == @is_after(earlier, member, now)
+
+  if @author != earlier.author {
+    added = HandOver { from: earlier.author, to: @author, by: member, at: now }
+    return (earlier.status is :pending or (earlier.pass() is some(pass) and pass.is_open(now)))
+      and self
+        == Correction { ..earlier, author: @author, hand_overs: earlier.hand_overs + [added] }
+  }
 
   is_next = match (earlier.status, @status) {
     (:pending, :issued(grant)) => grant.pass.is_new(@draft, now)

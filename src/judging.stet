@@ -1,5 +1,5 @@
 // Judges a draft against the client's books and open passes as they are now, and takes the steps
-// that depend on that: approving it, issuing its pass and posting under that.
+// that depend on that: approving it, issuing its pass, posting under that and handing it over.
 import error
 import server/http { Request, Response, SignedIn }
 import server/marks
@@ -345,4 +345,11 @@ pub fn post(edit state: State, edit tx: Tx, viewer: Viewer, id: Str, entries: Ba
   }
 
   records.add_to_trails(edit state, viewer, id, standing.filings, traced)
+}
+
+pub fn hand_over(edit state: State, viewer: Viewer, id: Str, to: Str, now: Moment) {
+  var correction = records.correction(state, viewer, id)
+  viewer.permit_author_or(:hand_over, correction)
+  correction.hand_over(viewer.client, to, viewer.member, now)
+  records.save_correction(edit state, viewer, id, correction)
 }

@@ -836,6 +836,8 @@ test "each route that writes is for just its own roles" {
     draft = [entry("2026-01-10", "rent", "cash", "5")]
     pending = office.submit(draft).text_at("id")
     open = office.reopen(draft)
+    (handed, colleague) = (office.submit(draft).text_at("id"), sign_up("colleague"))
+    expect office.set_roles(colleague, `["bookkeeper"]`).status() == 200
     approvers = "controller tax_officer director"
     role = each("owner", "bookkeeper", "controller", "tax_officer", "director")
     other = sign_up("other")
@@ -860,6 +862,7 @@ test "each route that writes is for just its own roles" {
       ),
       ("POST", "corrections", "\{\"reason\":\"r\",\"entries\":[{draft[0]}]}", "bookkeeper"),
       ("POST", "corrections/{pending}/approve", "\{\"stamp\":\"{stamp}\"}", approvers),
+      ("POST", "corrections/{handed}/hand-over", "\{\"to\":\"{colleague.id}\"}", "controller"),
       ("POST", "corrections/{pending}/decline", `{"reason":"No"}`, approvers),
       ("POST", "corrections/{open}/close", "", approvers),
       ("POST", "corrections/{pending}/pass", "", ""),
@@ -1044,6 +1047,8 @@ fn set_up_customer(name: Str) -> Customer {
   expect office.correct(reopened, [entry("2025-11-20", "rent", "cash", "1")]).status() == 201
   spare = sign_up("{name}-spare")
   expect office.set_roles(spare, `["owner","bookkeeper","controller"]`).status() == 200
+  handed = office.submit([entry("2025-11-20", "rent", "cash", "2")]).text_at("id")
+  expect office.hand_over(office.controller, handed, spare.id).status() == 200
   dismissal = office.owner.api.new_request("PUT", "{office.path}/people/{spare.id}", `{"roles":[]}`)
   Customer {
     people: [
@@ -1228,6 +1233,7 @@ fn write_everywhere(office: Office, user: User) -> List<Written> {
     ("POST periods/:period/filings/:report", "", `{"receipt":"r","figures":{"iva_due":0}}`),
     ("POST corrections", "", "\{\"reason\":\"r\",\"entries\":[{draft[0]}]}"),
     ("POST corrections/:id/approve", approved, "\{\"stamp\":\"{stamp}\"}"),
+    ("POST corrections/:id/hand-over", declined, "\{\"to\":\"{user.id}\"}"),
     ("POST corrections/:id/decline", declined, `{"reason":"No"}`),
     ("POST corrections/:id/pass", own, ""),
     ("POST corrections/:id/entries", own, batch([entry("2026-01-10", "rent", "cash", "1")])),

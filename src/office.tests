@@ -214,3 +214,7 @@ pub fn Office.correct(self, id: Str, entries: [Text]) -> Reply {
 pub fn Office.close_pass(self, user: User, id: Str) -> Reply {
   user.api.post("{@path}/corrections/{id}/close", "")
 }
+
+pub fn Office.hand_over(self, user: User, id: Str, to: Str) -> Reply {
+  user.api.post("{@path}/corrections/{id}/hand-over", "\{\"to\":\"{to}\"}")
+}

@@ -253,7 +253,10 @@ pub fn in_order(before: State, after: State, tx: Tx) -> Bool {
     stored = now else return false
     later = inside(stored)
     if was is some(earlier) { return later.follows(inside(earlier), tx.user_id, tx.now) }
-    later.author == tx.user_id and later.status is :pending and later.approvals.is_empty()
+    later.author == tx.user_id
+      and later.status is :pending
+      and later.approvals.is_empty()
+      and later.hand_overs.is_empty()
   })
 }
 

@@ -3,7 +3,7 @@
 import time { Date }
 import ./books { Account, Period }
 import ./clients { Country, Person }
-import ./corrections { Approval, Decline, Grant }
+import ./corrections { Approval, Decline, Grant, HandOver }
 import ./figures { Figure, Formula, Revision, Term }
 import ./journal { Entry, Line }
 import ./money { Amount, Money }
@@ -345,6 +345,49 @@ test "two entries can't share one allowance by being charged to another" {
 
     set_movements(edit state, 0, [10, -10])
   }) == broken
+}
+
+// Ann hands the correction over.
+fn handed(correction: Correction, to: Str = "cy") -> Correction {
+  added = HandOver { from: correction.author, to, by: "ann", at: Moment.epoch() }
+  Correction { ..correction, author: to, hand_overs: correction.hand_overs + [added] }
+}
+
+test "an author changes only by a hand-over, whose record is true and is kept" {
+  once = handed(each(drafted(), with_pass(new_pass())))
+  twice = handed(once, "di")
+  expect may_move("ann", once, twice) and not may_move("bo", once, twice)
+  expect not may_move("bo", none, handed(handed(drafted()), "bo"))
+
+  var wrong = copy twice
+  match each(0..8) {
+    0 => wrong.hand_overs.truncate(1)
+    1 => _ = wrong.hand_overs.remove(0)
+    2 => wrong.hand_overs[0].by = "bo"
+    3 => wrong.hand_overs[1].from = "bo"
+    4 => wrong.hand_overs[1].to = "bo"
+    5 => wrong.hand_overs[1].at += 1ms
+    6 => wrong.author = "cy"
+    else => wrong = Correction { ..once, hand_overs: [] }
+  }
+
+  expect not may_move("ann", once, wrong)
+}
+
+test "a hand-over changes nothing else, and is only for a correction that's live" {
+  expect not may_move("ann", drafted(), handed(approved_by("ann")))
+  expect not may_move("ann", approved_by("ann"), handed(with_pass(new_pass())))
+  expect not may_move(
+    "ann",
+    with_pass(new_pass()),
+    handed(with_pass(new_pass(Moment.epoch() + 1m))),
+  )
+
+  var closed = new_pass(), declined = drafted()
+  closed.close("bo", Moment.epoch())
+  declined.decline(Decline { by: "bo", at: Moment.epoch(), reason: "r" })
+  ended = each(declined, with_pass(closed), with_pass(new_pass(Moment.epoch() - 1h)))
+  expect not may_move("ann", ended, handed(ended))
 }
 
 const unapproved = "a pass is only cleared for what was approved"

@@ -1,4 +1,4 @@
-// The routes that approve or decline a draft.
+// The routes that approve or decline a draft, or hand a correction over.
 import json { Json }
 import server/http { Request, Response, SignedIn }
 import server/verbs { Verbs }
@@ -8,10 +8,17 @@ import /src/journal { Memo }
 import /src/judging
 import /src/records
 import ./drafts
+import ./filings
 
 pub fn add_routes(edit router: http.Router<Text>) {
   router.write("POST /clients/:client/corrections/:id/approve", approve)
   router.write("POST /clients/:client/corrections/:id/decline", decline)
+
+  // An open pass's `disturbed` can be as long as a list of amendments.
+  router.with(
+    filings.lists_amendments,
+    group => group.write("POST /clients/:client/corrections/:id/hand-over", hand_over),
+  )
 }
 
 data Seen is Json { stamp: Text }
@@ -43,4 +50,33 @@ fn decline(caller: SignedIn<Text>, request: Request, client: Str, id: Str, why: 
     records.save_correction(edit state, viewer, id, correction)
     http.json_of(200, drafts.decided_reply(state, viewer, id, correction, tx.now))
   })
+}
+
+data Colleague is Json { to: Text }
+
+// A draft is only judged here for its reply's `waiting_for`.
+fn hand_over(
+  caller: SignedIn<Text>,
+  request: Request,
+  client: Str,
+  id: Str,
+  new: Colleague,
+) -> Response {
+  judging.write(
+    request,
+    caller,
+    client,
+    (state, viewer) => records.pending_draft(state, viewer, id),
+    (state, tx, prepared) => {
+      viewer = access.for_change(state, tx, client, :take_part)
+      judging.hand_over(edit state, viewer, id, new.to, tx.now)
+      correction = records.correction(state, viewer, id)
+      if correction.status is not :pending {
+        return http.json_of(200, drafts.decided_reply(state, viewer, id, correction, tx.now))
+      }
+
+      case = judging.confirm(state, viewer, correction.draft, tx.now, prepared)
+      http.json_of(200, drafts.pending_reply(state, viewer, id, correction, case, tx.now))
+    },
+  )
 }

@@ -40,6 +40,7 @@ fn stage(correction: Correction, now: Moment) -> Stage {
 
 pub data ApprovalReply is Json { role: Role, by: Text, at: Moment }
 pub data DeclineReply is Json { by: Text, at: Moment, reason: Text }
+pub data HandOverReply is Json { from: Text, to: Text, by: Text, at: Moment }
 
 pub data AllowanceReply is Json { date: Date, account: Code, side: Side, limit: Money, used: Money }
 pub data EndReply is Json { how: Ending, at: Moment, by: Text? }
@@ -109,6 +110,7 @@ pub data CorrectionReply is Json {
   reason: Text,
   entries: List<Entry>,
   approvals: List<ApprovalReply>,
+  hand_overs: List<HandOverReply>,
   waiting_for: List<Role>? = none,
   declined: DeclineReply? = none,
   pass: PassReply? = none,
@@ -126,6 +128,12 @@ fn common_reply(id: Str, correction: Correction, now: Moment) -> CorrectionReply
     entries: correction.draft,
     approvals: correction.approvals.map(it => ApprovalReply {
       role: it.role,
+      by: it.by,
+      at: it.at,
+    }),
+    hand_overs: correction.hand_overs.map(it => HandOverReply {
+      from: it.from,
+      to: it.to,
       by: it.by,
       at: it.at,
     }),

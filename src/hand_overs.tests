@@ -1,0 +1,209 @@
+// Scenes about handing a correction over, on the books of README.md's example.
+import time
+import server/scenarios { Reply, start, wait }
+import ./audits { Audit, due, feb, flagged, sale, with_server }
+import ./office { Office, User, refusal, sign_up, staffed_office }
+
+with scenarios
+
+// `a` is the id of Beto's pending sale of 900. Carla is a second bookkeeper.
+type Team { audit: Audit, ana: User, beto: User, carla: User, a: Text }
+
+fn Team.new() -> Team {
+  var audit = Audit()
+  (ana, beto, carla) = (copy audit.office.owner, copy audit.office.bookkeeper, sign_up("carla"))
+  expect audit.office.set_roles(ana, `["owner","controller","tax_officer"]`).status() == 200
+  expect audit.office.set_roles(carla, `["bookkeeper"]`).status() == 200
+  a = audit.office.submit([sale(900)]).text_at("id")
+  audit.ids = Map.of_pairs([("A", a), ("Ana", ana.id), ("Beto", beto.id), ("Carla", carla.id)])
+  Team { audit, ana, beto, carla, a }
+}
+
+// The office, with this person submitting, taking passes, posting and reading.
+fn Team.at_desk(self, user: User) -> Office { Office { ..@audit.office, bookkeeper: user } }
+
+fn Team.show(self) -> Reply { @at_desk(@ana).get("/corrections/{@a}") }
+fn Team.hand(self, by: User, to: User) -> Reply { @audit.office.hand_over(by, @a, to.id) }
+fn Team.approve(self, by: User) -> Reply { @at_desk(@ana).approve(by, @a) }
+fn Team.issue(self, by: User) -> Reply { @at_desk(by).issue(@a) }
+fn Team.post(self, by: User, pesos: Int) -> Reply { @at_desk(by).correct(@a, [sale(pesos)]) }
+
+fn Team.open_pass(self) {
+  expect @approve(@ana).status() == 200
+  expect @issue(@beto).status() == 201
+}
+
+fn Team.hand_overs(self) -> List<Text> {
+  reply = @show()
+  List.filled_by(reply.int_at("hand_overs.size"), at => {
+    [from, to, by] = ["from", "to", "by"].map(it => reply.text_at("hand_overs.{at}.{it}"))
+      else panic("there are three")
+    @audit.plain("{from} to {to} by {by}")
+  })
+}
+
+test "a colleague takes over an approved draft, gets its pass and posts it" {
+  with_server(() => {
+    team = Team()
+    expect team.show().json_at("hand_overs") == "[]"
+    approved = team.approve(team.ana)
+    wait(1m)
+    earliest = Clock.now()
+    handed = team.hand(team.beto, team.carla)
+    expect handed.status() == 200 and handed.body == team.show().body
+    expect handed.text_at("author") == team.carla.id and handed.json_at("waiting_for") == "[]"
+    expect team.hand_overs() == ["Beto to Carla by Beto"]
+    expect time.parse(handed.text_at("hand_overs.0.at")) is some(at)
+      and earliest.ms() <= at.ms() <= Clock.now().ms()
+    for field in ["id", "submitted_at", "reason", "entries", "approvals"] {
+      expect handed.json_at(field) == approved.json_at(field)
+    }
+
+    listed = team.audit.office.get("/corrections")
+    expect listed.text_at("corrections.0.author") == team.carla.id
+      and not listed.contains("hand_overs")
+    expect refusal(team.issue(team.beto)) == "403 not_author"
+    expect team.issue(team.carla).status() == 201
+    expect team.post(team.carla, 900).status() == 201
+    expect team.audit.to_amend("A") == [flagged(feb, 0, 200, "A")]
+  })
+}
+
+test "a controller hands over what's left of the pass of someone who has left" {
+  with_server(() => {
+    team = Team()
+    team.open_pass()
+    posted = team.post(team.beto, 800)
+    expect team.audit.office.set_roles(team.beto, "[]").status() == 200
+    wait(10m)
+    handed = team.hand(team.ana, team.carla)
+    expect handed.status() == 200 and handed.body == team.show().body
+    expect team.hand_overs() == ["Beto to Carla by Ana"]
+    expect handed.json_at("pass") == posted.json_at("pass")
+    expect handed.json_at("pass.total") == "900.00" and handed.json_at("pass.spent") == "800.00"
+
+    expect refusal(team.post(team.carla, 101)) == "409 over_total"
+    expect team.post(team.carla, 100).text_at("pass.ended.how") == "used_up"
+    entries = team.at_desk(team.ana).get("/periods/2026-01/entries")
+    for (at, amount, user) in [(1, "800.00", team.beto), (2, "100.00", team.carla)] {
+      expect entries.json_at("entries.{at}.lines.0.amount") == amount
+      expect entries.text_at("entries.{at}.by") == user.id
+    }
+
+    audit = Audit { ..team.audit, office: team.at_desk(team.ana) }
+    expect audit.trail(feb) == [due(0, 0, [("A", 200)], 200)]
+  })
+}
+
+test "a correction can be handed back, and its record outlasts a restart" {
+  with_server(() => {
+    team = Team()
+    expect team.hand(team.beto, team.carla).json_at("waiting_for") == `["controller","tax_officer"]`
+    expect refusal(team.audit.office.decline(team.beto, team.a)) == "403 wrong_role"
+    expect team.hand(team.carla, team.beto).status() == 200
+    start([])
+    expect team.show().text_at("author") == team.beto.id
+    expect team.hand_overs() == ["Beto to Carla by Beto", "Carla to Beto by Carla"]
+    team.open_pass()
+  })
+}
+
+test "only the author or a controller hands over, and only to another of the client's bookkeepers" {
+  with_server(() => {
+    team = Team()
+    (office, dora) = (team.audit.office, staffed_office("dora").bookkeeper)
+    expect refusal(team.hand(team.carla, team.carla)) == "403 wrong_role"
+    expect team.hand(dora, team.carla).status() == 404
+    expect office.hand_over(team.ana, "made-up", team.carla.id).status() == 404
+
+    refused = team.hand(team.beto, team.ana)
+    expect refusal(refused) == "409 not_bookkeeper"
+    for to in [dora.id, "made-up", ""] {
+      expect office.hand_over(team.beto, team.a, to).body == refused.body
+    }
+
+    expect refusal(team.hand(team.beto, team.beto)) == "409 same_author"
+    expect team.beto.api.post("{office.path}/corrections/{team.a}/hand-over", "\{}").status() == 400
+    expect team.hand_overs().is_empty()
+
+    // An author needn't still be a bookkeeper to send it.
+    expect office.set_roles(team.beto, `["director"]`).status() == 200
+    expect refusal(team.hand(team.beto, team.beto)) == "409 not_bookkeeper"
+    expect team.hand(team.beto, team.carla).status() == 200
+  })
+}
+
+test "a correction that was declined, or whose pass has ended, isn't handed over" {
+  with_server(() => {
+    team = Team()
+    office = team.audit.office
+    expect office.decline(team.beto, team.a).status() == 200
+    b = office.reopen([sale(900)])
+    match each(0..3) {
+      0 => expect office.close_pass(team.beto, b).status() == 200
+      1 => expect office.correct(b, [sale(900)]).status() == 201
+      else => wait(1h)
+    }
+
+    for (id, code) in [(team.a, "not_pending"), (b, "pass_closed")] {
+      expect refusal(office.hand_over(team.carla, id, team.carla.id)) == "403 wrong_role"
+      for to in [team.carla, team.beto, team.ana] {
+        expect refusal(office.hand_over(team.beto, id, to.id)) == "409 {code}"
+      }
+    }
+  })
+}
+
+test "a repeat isn't handed over again, and there are at most 20 hand-overs" {
+  with_server(() => {
+    team = Team()
+    once = User { ..team.beto, api: team.beto.api.with_header("idempotency-key", "hand") }
+    first = team.hand(once, team.carla)
+    expect team.hand(team.carla, team.beto).status() == 200
+    again = team.hand(once, team.carla)
+    expect again.status() == 200 and again.body == first.body
+    expect team.show().text_at("author") == team.beto.id and team.hand_overs().size == 2
+
+    for _ in 0..9 {
+      expect team.hand(team.beto, team.carla).status() == 200
+      expect team.hand(team.carla, team.beto).status() == 200
+    }
+
+    expect refusal(team.hand(team.beto, team.carla)) == "409 over_quota"
+    expect refusal(team.hand(team.beto, team.beto)) == "409 same_author"
+    expect team.hand_overs().size == 20
+  })
+}
+
+test "a pass that's handed over is only its new author's, and still ends on time" {
+  with_server(() => {
+    team = Team()
+    office = team.audit.office
+    team.open_pass()
+    wait(59m)
+    expect team.hand(team.beto, team.carla).status() == 200
+    expect refusal(team.post(team.beto, 1)) == "403 not_author"
+    expect refusal(office.close_pass(team.beto, team.a)) == "403 wrong_role"
+    expect refusal(team.hand(team.beto, team.beto)) == "403 wrong_role"
+    expect refusal(team.issue(team.carla)) == "409 not_pending"
+    expect team.post(team.carla, 1).status() == 201
+
+    if each(false, true) {
+      wait(1m)
+    } else {
+      expect office.close_pass(team.carla, team.a).status() == 200
+    }
+
+    expect refusal(team.post(team.carla, 1)) == "409 pass_closed"
+    expect team.hand_overs() == ["Beto to Carla by Beto"]
+  })
+}
+
+test "a draft's new author may withdraw it" {
+  with_server(() => {
+    team = Team()
+    expect team.hand(team.ana, team.carla).status() == 200
+    expect team.audit.office.decline(team.carla, team.a).text_at("declined.by") == team.carla.id
+    expect team.hand_overs() == ["Beto to Carla by Ana"]
+  })
+}
