@@ -44,8 +44,16 @@ pub data Correction {
   hand_overs: List<HandOver> = [],
 }
 
-// Who may approve a draft: the client's people, apart from its author and `co_authors`. Those wrote
-// the open passes that have a part in its shifts, and that its approval will clear for them.
+pub fn Correction.submitter(self) -> Str {
+  if @hand_overs.is_empty() { @author } else { @hand_overs[0].from }
+}
+
+// A correction that's been handed over is still the work of whoever submitted it.
+pub fn Correction.is_own(self, member: Str) -> Bool { member == @author or member == @submitter() }
+
+// Who may approve a draft: the client's people, apart from its author, its submitter and
+// `co_authors`. Those hold or submitted the open passes that have a part in its shifts, and that
+// its approval will clear for them.
 pub data Panel { client: Client, co_authors: List<Text> }
 
 // Whether this role has to approve a correction that shifts the report by so much.
@@ -120,7 +128,7 @@ pub fn Correction.approve(
   claim identical(self, Correction { ..old self, approvals: @approvals })
   claim if (old @status) is :pending { @is_after(old self, member, now) }
 
-  if member == @author {
+  if @is_own(member) {
     fail error.forbidden("nobody approves their own correction", code: "own_correction")
   }
 
@@ -158,9 +166,10 @@ pub fn Correction.waiting_for(
   })
 }
 
-// An approval lapses if its giver loses the role, or gets a pass that has a part in the shifts.
+// An approval lapses if its giver loses the role, is handed the draft, or gets a pass that has a
+// part in the shifts.
 fn Correction.is_standing(self, approval: Approval, panel: Panel) -> Bool {
-  approval.by != @author
+  not @is_own(approval.by)
     and not panel.co_authors.has(approval.by)
     and panel.client.has_role(approval.by, approval.role)
 }
@@ -176,9 +185,14 @@ pub fn Correction.decline(edit self, take decline: Decline) {
   @status = :declined(decline)
 }
 
+// Whether the member is its author, or was the first to hand it over.
+pub spec fn Correction.belongs_to(self, member: Str) -> Bool {
+  member == @author or (@hand_overs.first() is some(first) and member == first.from)
+}
+
 spec fn Correction.is_vouched_for(self, approval: Approval, panel: Panel, role: Role) -> Bool {
   approval.role == role
-    and approval.by != @author
+    and not @belongs_to(approval.by)
     and not panel.co_authors.has(approval.by)
     and panel.client.people.get(approval.by) is some(person)
     and person.roles.has(role)
@@ -410,6 +424,10 @@ pub fn Correction.close(edit self, member: Str, now: Moment) {
   @status = :issued(grant)
 }
 
+fn Correction.is_pass_approved_by(self, member: Str) -> Bool {
+  @status is :issued(_) and @approvals.any(approval => approval.by == member)
+}
+
 pub fn Correction.hand_over(edit self, client: Client, to: Str, member: Str, now: Moment) {
   if @pass() is some(pass) {
     if not pass.is_open(now) { fail refused(:pass_closed) }
@@ -430,6 +448,11 @@ pub fn Correction.hand_over(edit self, client: Client, to: Str, member: Str, now
       "a correction is handed over at most {max_hand_overs} times",
       code: "over_quota",
     )
+  }
+
+  // A draft can go to an approver and wait for another, but a pass can't be approved again.
+  if @is_pass_approved_by(to) {
+    fail error.conflict("nobody takes over a pass that they approved", code: "own_correction")
   }
 
   @hand_overs.push(HandOver { from: @author, to, by: member, at: now })
@@ -459,24 +482,26 @@ fn refused(refusal: Refusal) -> error.Error {
   }
 }
 
-// Whether `member` has just handed over a correction that was still live, that has been added to
-// its record, and nothing else has changed.
+// Whether `member` has just handed it over and recorded that, and changed nothing else. It has to
+// be pending, or have an open pass that its new author didn't approve.
 spec fn Correction.is_handed_over(self, earlier: Correction, member: Str, now: Moment) -> Bool {
-  is_live = match earlier.status {
+  may_go = match earlier.status {
     :pending => true
     :declined(_) => false
-    :issued(grant) => grant.pass.closure is none and now < grant.pass.expires_at
+    :issued(grant) => grant.pass.closure is none
+      and now < grant.pass.expires_at
+      and every it in earlier.approvals { it.by != @author }
   }
 
-  is_live
+  may_go
     and @hand_overs
       == earlier.hand_overs + [HandOver { from: earlier.author, to: @author, by: member, at: now }]
     and Correction { ..self, author: earlier.author, hand_overs: earlier.hand_overs } == earlier
 }
 
 // One step in a correction's life: it's decided once, its draft is fixed, a pass that has ended
-// stays so, and each new approval is by `member`, who isn't its author. A hand-over is a step of
-// its own.
+// stays so, and each new approval is by `member`, who is neither its author nor its submitter. A
+// hand-over is a step of its own.
 pub spec fn Correction.is_after(self, earlier: Correction, member: Str, now: Moment) -> Bool {
   if @author != earlier.author { return @is_handed_over(earlier, member, now) }
 
@@ -494,7 +519,7 @@ pub spec fn Correction.is_after(self, earlier: Correction, member: Str, now: Mom
     and @reason == earlier.reason
     and @draft == earlier.draft
     and every it in @approvals {
-      earlier.approvals.has(it) or (it.by == member and member != @author)
+      earlier.approvals.has(it) or (it.by == member and not @belongs_to(member))
     }
 }
 
@@ -505,6 +530,7 @@ pub fn Correction.follows(self, earlier: Correction, member: Str, now: Moment) -
   if @author != earlier.author {
     added = HandOver { from: earlier.author, to: @author, by: member, at: now }
     return (earlier.status is :pending or (earlier.pass() is some(pass) and pass.is_open(now)))
+      and not earlier.is_pass_approved_by(@author)
       and self
         == Correction { ..earlier, author: @author, hand_overs: earlier.hand_overs + [added] }
   }
@@ -519,5 +545,5 @@ pub fn Correction.follows(self, earlier: Correction, member: Str, now: Moment) -
 
   is_next
     and Correction { ..self, approvals: earlier.approvals, status: earlier.status } == earlier
-    and @approvals.all(it => earlier.approvals.has(it) or (it.by == member and member != @author))
+    and @approvals.all(it => earlier.approvals.has(it) or (it.by == member and not @is_own(member)))
 }

@@ -207,3 +207,71 @@ test "a draft's new author may withdraw it" {
     expect team.hand_overs() == ["Beto to Carla by Ana"]
   })
 }
+
+const every_role = `["owner","bookkeeper","controller","tax_officer"]`
+
+fn Team.give_every_role(self, user: User) {
+  expect @audit.office.set_roles(user, every_role).status() == 200
+}
+
+test "whoever submitted a draft can't approve it by handing it over first" {
+  with_server(() => {
+    team = Team()
+    for user in [team.beto, team.carla, team.ana] { team.give_every_role(user) }
+    expect team.hand(team.beto, team.carla).status() == 200
+    for user in [team.beto, team.carla] {
+      expect refusal(team.approve(user)) == "403 own_correction"
+    }
+
+    // Carla neither wrote it nor holds it any longer.
+    expect team.hand(team.carla, team.ana).status() == 200
+    expect refusal(team.approve(team.beto)) == "403 own_correction"
+    expect team.approve(team.carla).json_at("waiting_for") == "[]"
+  })
+}
+
+test "an approval doesn't count while its giver is the draft's author" {
+  with_server(() => {
+    team = Team()
+    team.give_every_role(team.ana)
+    expect team.approve(team.ana).json_at("waiting_for") == "[]"
+    expect team.hand(team.ana, team.ana).json_at("waiting_for") == `["controller","tax_officer"]`
+    expect refusal(team.issue(team.ana)) == "409 needs_approval"
+    expect team.hand(team.ana, team.carla).json_at("waiting_for") == "[]"
+  })
+}
+
+test "an open pass isn't handed to someone who approved it, whatever their roles are now" {
+  with_server(() => {
+    team = Team()
+    office = team.audit.office
+    team.open_pass()
+    expect refusal(team.hand(team.beto, team.ana)) == "409 not_bookkeeper"
+    expect office.set_roles(team.ana, each(every_role, `["owner","bookkeeper"]`)).status() == 200
+    expect refusal(team.hand(team.beto, team.ana)) == "409 own_correction"
+    expect refusal(team.post(team.ana, 900)) == "403 not_author"
+    expect team.hand_overs().is_empty()
+
+    // Someone who could have approved it, but didn't, may take it.
+    team.give_every_role(team.carla)
+    expect team.hand(team.beto, team.carla).status() == 200
+    expect team.post(team.carla, 900).status() == 201
+  })
+}
+
+test "neither the holder of an open pass nor its submitter approves an effect that it has a part in" {
+  with_server(() => {
+    team = Team()
+    (office, dora) = (team.audit.office, sign_up("dora"))
+    for user in [team.beto, team.carla, dora] { team.give_every_role(user) }
+    team.open_pass()
+    b = team.at_desk(dora).submit([sale(50)]).text_at("id")
+    expect office.approve(team.carla, b).json_at("waiting_for") == "[]"
+
+    expect team.hand(team.beto, team.carla).status() == 200
+    expect refusal(team.at_desk(dora).issue(b)) == "409 needs_approval"
+    for user in [team.beto, team.carla] {
+      expect refusal(office.approve(user, b)) == "403 own_correction"
+    }
+  })
+}

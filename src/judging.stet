@@ -164,7 +164,7 @@ pub fn panel(state: State, viewer: Viewer, case: Case) -> Panel {
       result.co_authors.has(member) == any position, id in case.facts.open_ids {
         (any it in case.found { it.combined_with.has(position) })
           and records.correction(state, viewer, id) returns other
-          and other.author == member
+          and other.belongs_to(member)
       }
     }
   }
@@ -172,7 +172,9 @@ pub fn panel(state: State, viewer: Viewer, case: Case) -> Panel {
   var co_authors = List<Text>()
   for position, id in case.facts.open_ids {
     if case.found.any(it => it.combined_with.has(position)) {
-      co_authors.push(records.correction(state, viewer, id).author)
+      other = records.correction(state, viewer, id)
+      co_authors.push(other.author)
+      co_authors.push(other.submitter())
     }
   }
 

@@ -263,7 +263,7 @@ pub fn in_order(before: State, after: State, tx: Tx) -> Bool {
 data Issued { client: Text, cleared: Map<FilingId, Money>, approvals: List<Approval> }
 
 // A new pass's limits were approved for it, and an older one's rise only to a new one's. Either
-// way, the approvals of the pass's own author don't count.
+// way, the approvals of the pass's own author and submitter don't count.
 pub fn cleared_by_approval(before: State, after: State) -> Bool {
   var issued = List<Issued>()
   _ = after.corrections.all_changes(before.corrections, ((client, _), was, now) => {
@@ -283,14 +283,14 @@ pub fn cleared_by_approval(before: State, after: State) -> Bool {
         is_within(earlier.cleared, id, limit) or issued.any(it => {
           it.client == client
             and is_within(it.cleared, id, limit)
-            and is_approved(it.approvals, correction.author, reports, id, limit)
+            and is_approved(it.approvals, correction, reports, id, limit)
         })
       })
     }
 
     grant.own == grant.cleared
       and grant.cleared.all(
-        (id, limit) => is_approved(correction.approvals, correction.author, reports, id, limit)
+        (id, limit) => is_approved(correction.approvals, correction, reports, id, limit)
       )
   })
 }
@@ -298,7 +298,7 @@ pub fn cleared_by_approval(before: State, after: State) -> Bool {
 // Whether a controller, and each role that the report calls for, has been shown this shift.
 fn is_approved(
   approvals: [Approval],
-  author: Str,
+  correction: Correction,
   reports: [Report],
   id: FilingId,
   shift: Money,
@@ -307,7 +307,9 @@ fn is_approved(
   var roles = report.approvals.filter(rule => shift >= rule.from).map(rule => rule.role)
   roles.push(:controller)
   roles.all(role => {
-    approvals.any(it => it.role == role and it.by != author and is_within(it.shown, id, shift))
+    approvals.any(
+      it => it.role == role and not correction.is_own(it.by) and is_within(it.shown, id, shift)
+    )
   })
 }
 

@@ -390,6 +390,19 @@ test "a hand-over changes nothing else, and is only for a correction that's live
   expect not may_move("ann", ended, handed(ended))
 }
 
+test "a pass isn't handed to its approver, and a draft's submitter doesn't approve it" {
+  expect may_move("ann", approved_by("ann"), handed(approved_by("ann"), "ann"))
+  expect not may_move("ann", with_pass(new_pass()), handed(with_pass(new_pass()), "ann"))
+
+  earlier = handed(handed(drafted()), "di")
+  for (member, may) in [("ann", true), ("bo", false)] {
+    expect may_move(member, earlier, Correction {
+      ..earlier,
+      approvals: approved_by(member).approvals,
+    }) == may
+  }
+}
+
 const unapproved = "a pass is only cleared for what was approved"
 
 fn shift_of(amount: Money, report: Size = 0) -> Map<FilingId, Money> {
@@ -458,15 +471,20 @@ test "a limit needs each role that its report calls for, in someone other than t
     (none, false, unapproved),
   )
 
-  var before = with_acme()
-  put_correction(edit before, cleared_for(shift_of(1), shift_of(1)))
+  // Bo submitted the earlier one, and may have handed it over.
+  var before = with_acme(), earlier = cleared_for(shift_of(1), shift_of(1))
+  if each(false, true) { earlier = handed(earlier, "ed") }
+  put_correction(edit before, earlier)
   before.corrections.put(("acme", "later"), Private("acme", shown_nine(director)))
   grant = Grant { pass: new_pass(), cleared: shift_of(9), own: shift_of(9) }
   later = Private("acme", Correction { ..shown_nine(director), status: :issued(grant) })
   expect broken_rule(before, "bo", state => {
     state.corrections.put(("acme", "later"), later)
     if is_raised {
-      put_correction(edit state, cleared_for(shift_of(9), shift_of(1)))
+      put_correction(edit state, Correction {
+        ..earlier,
+        status: cleared_for(shift_of(9), shift_of(1)).status,
+      })
     }
   }) == broken
 }
