@@ -20,14 +20,28 @@ pub data Decline { by: Text, at: Moment, reason: Memo }
 // `cleared` is how far the pass may take each report from its filed version. It starts as `own`,
 // which its approvers were shown, and rises when a combined effect is approved for a later pass.
 // `is_traced` is set by the pass's first posting, unless that was before there were trails.
+// `later_approvers` approved the later passes that this one was combined with. It's none if the
+// pass was issued before there were hand-overs.
 pub data Grant {
   pass: Pass,
   cleared: Map<FilingId, Money>,
   own: Map<FilingId, Money> = Map(),
   is_traced: Bool = false,
+  later_approvers: List<Text>? = none,
 }
 
 pub fn Grant.has_untraced_postings(self) -> Bool { @pass.spent > 0 and not @is_traced }
+
+pub fn Grant.has_later_approver(self, member: Str) -> Bool {
+  @later_approvers is some(members) and members.has(member)
+}
+
+fn Grant.keeps_approvers_of(self, was: Grant) -> Bool {
+  match was.later_approvers {
+    none => @later_approvers is none
+    some(earlier) => @later_approvers is some(members) and earlier.all(it => members.has(it))
+  }
+}
 
 pub type Status = pending | declined(Decline) | issued(Grant)
 
@@ -231,6 +245,7 @@ pub fn Correction.issue(edit self, panel: Panel, books: Books, found: [Disturban
     @status is :issued(grant)
       and grant.cleared == shifts(found)
       and grant.own == shifts(found)
+      and grant.later_approvers is not none
       and every role: Role {
         if is_called_for(books, found, role) {
           any approval in @approvals {
@@ -249,7 +264,12 @@ pub fn Correction.issue(edit self, panel: Panel, books: Books, found: [Disturban
   }
 
   approved = shifts(found)
-  @status = :issued(Grant { pass: Pass(@draft, now), cleared: approved, own: approved })
+  @status = :issued(Grant {
+    pass: Pass(@draft, now),
+    cleared: approved,
+    own: approved,
+    later_approvers: [],
+  })
 }
 
 pub fn Correction.pass(self) -> read Pass? {
@@ -265,13 +285,21 @@ pub spec fn Grant.is_raised(self, was: Grant, approved: [Disturbance]) -> Bool {
     and every it in approved { @cleared.get(it.id) is some(limit) and limit >= it.shift }
 }
 
-// Lets the pass take part in effects that were approved for a later one.
-pub fn Correction.clear(edit self, approved: [Disturbance]) {
+// Lets the pass take part in effects that were approved for a later one, by these approvals.
+pub fn Correction.clear(edit self, approved: [Disturbance], approvals: [Approval]) {
   claim identical(self, Correction { ..old self, status: @status })
   claim if (old @status) is :issued(was) {
     @status is :issued(grant)
-      and identical(grant, Grant { ..was, cleared: grant.cleared })
+      and identical(grant, Grant {
+        ..was,
+        cleared: grant.cleared,
+        later_approvers: grant.later_approvers,
+      })
       and grant.is_raised(was, approved)
+      and grant.keeps_approvers_of(was)
+      and (approved.is_empty() or every it in approvals {
+        grant.later_approvers is none or grant.has_later_approver(it.by)
+      })
   } else {
     identical(self, old self)
   }
@@ -279,6 +307,10 @@ pub fn Correction.clear(edit self, approved: [Disturbance]) {
   if edit @status is :issued(grant) {
     for it in approved {
       grant.cleared[it.id] = max(it.shift, grant.cleared.get(it.id) else it.shift)
+    }
+
+    if not approved.is_empty() and edit grant.later_approvers is some(members) {
+      for approval in approvals { members.push_unique(approval.by) }
     }
   }
 }
@@ -425,7 +457,8 @@ pub fn Correction.close(edit self, member: Str, now: Moment) {
 }
 
 fn Correction.is_pass_approved_by(self, member: Str) -> Bool {
-  @status is :issued(_) and @approvals.any(approval => approval.by == member)
+  @status is :issued(grant)
+    and (@approvals.any(approval => approval.by == member) or grant.has_later_approver(member))
 }
 
 pub fn Correction.hand_over(edit self, client: Client, to: Str, member: Str, now: Moment) {
@@ -483,7 +516,7 @@ fn refused(refusal: Refusal) -> error.Error {
 }
 
 // Whether `member` has just handed it over and recorded that, and changed nothing else. It has to
-// be pending, or have an open pass that its new author didn't approve.
+// be pending, or have an open pass that its new author didn't approve, alone or combined.
 spec fn Correction.is_handed_over(self, earlier: Correction, member: Str, now: Moment) -> Bool {
   may_go = match earlier.status {
     :pending => true
@@ -491,6 +524,7 @@ spec fn Correction.is_handed_over(self, earlier: Correction, member: Str, now: M
     :issued(grant) => grant.pass.closure is none
       and now < grant.pass.expires_at
       and every it in earlier.approvals { it.by != @author }
+      and not grant.has_later_approver(@author)
   }
 
   may_go
@@ -509,7 +543,7 @@ pub spec fn Correction.is_after(self, earlier: Correction, member: Str, now: Mom
     (:pending, :issued(grant)) => grant.pass.is_new_for(@draft, now)
       and any it in earlier.approvals { it.role is :controller }
     (:pending, _) => true
-    (:issued(was), :issued(grant)) => grant.pass.follows(was.pass)
+    (:issued(was), :issued(grant)) => grant.pass.follows(was.pass) and grant.keeps_approvers_of(was)
     (:issued(_) | :declined(_), _) => false
   }
 
@@ -539,7 +573,7 @@ pub fn Correction.follows(self, earlier: Correction, member: Str, now: Moment) -
     (:pending, :issued(grant)) => grant.pass.is_new(@draft, now)
       and earlier.approvals.any(approval => approval.role is :controller)
     (:pending, _) => true
-    (:issued(was), :issued(grant)) => grant.pass.follows(was.pass)
+    (:issued(was), :issued(grant)) => grant.pass.follows(was.pass) and grant.keeps_approvers_of(was)
     (:issued(_) | :declined(_), _) => false
   }
 

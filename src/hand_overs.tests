@@ -2,7 +2,7 @@
 import time
 import server/scenarios { Reply, start, wait }
 import ./audits { Audit, due, feb, flagged, sale, with_server }
-import ./office { Office, User, refusal, sign_up, staffed_office }
+import ./office { Office, User, entry, refusal, sign_up, staffed_office }
 
 with scenarios
 
@@ -272,6 +272,31 @@ test "neither the holder of an open pass nor its submitter approves an effect th
     expect refusal(team.at_desk(dora).issue(b)) == "409 needs_approval"
     for user in [team.beto, team.carla] {
       expect refusal(office.approve(user, b)) == "403 own_correction"
+    }
+  })
+}
+
+test "an open pass isn't handed to someone who approved a later pass that was combined with it" {
+  with_server(() => {
+    team = Team()
+    office = team.audit.office
+    team.give_every_role(team.carla)
+    team.open_pass()
+
+    // The second draft disturbs no report, so the pass has no part in its effect.
+    is_combined = each(true, false)
+    draft = if is_combined { sale(50) } else { entry("2026-01-20", "cash", "bank", "50") }
+    b = office.submit([draft]).text_at("id")
+    expect office.approve(team.carla, b).json_at("waiting_for") == "[]"
+    expect office.issue(b).status() == 201
+    expect office.correct(b, [draft]).text_at("status") == "closed"
+    start([])
+
+    handed = team.hand(team.beto, team.carla)
+    if is_combined {
+      expect refusal(handed) == "409 own_correction"
+    } else {
+      expect handed.status() == 200
     }
   })
 }

@@ -5,7 +5,7 @@ import server/http { Request, Response, SignedIn }
 import server/marks
 import server/saved_state { Tx }
 import ./access { Viewer }
-import ./corrections { Correction, Panel }
+import ./corrections { Approval, Correction, Panel }
 import ./impact { Disturbance, Outcome, Standing, max_open_passes }
 import ./journal { Batch, Posted, Posting }
 import ./passes
@@ -242,10 +242,11 @@ pub fn issue(edit state: State, viewer: Viewer, id: Str, now: Moment, prepared: 
       and identical(who, current)
   }
 
-  // Another pass is only cleared for shifts that this one has just been approved for.
-  claim before Correction.clear(_, approved) {
-    any Correction.issue(_, _, _, found, _) returned _ {
-      every it in approved { found.has(it) }
+  // Another pass is only cleared for shifts that this one has just been approved for, and is told
+  // by whom.
+  claim before Correction.clear(_, approved, approvals) {
+    any Correction.issue(issued, _, _, found, _) returned _ {
+      approvals == issued.approvals and every it in approved { found.has(it) }
     }
   }
 
@@ -262,19 +263,26 @@ pub fn issue(edit state: State, viewer: Viewer, id: Str, now: Moment, prepared: 
   }
 
   correction.issue(panel(state, viewer, case), case.facts.standing.books, case.found, now)
-  clear_open_passes(edit state, viewer, case, now)
+  clear_open_passes(edit state, viewer, case, correction.approvals, now)
   records.save_correction(edit state, viewer, id, correction)
 }
 
 // The combined effect has now been approved, so the passes may be used in any order.
-fn clear_open_passes(edit state: State, viewer: Viewer, case: Case, now: Moment) {
+fn clear_open_passes(
+  edit state: State,
+  viewer: Viewer,
+  case: Case,
+  approvals: [Approval],
+  now: Moment,
+) {
   proved require every id in case.facts.open_ids { has_unclosed_pass(state, viewer, id) }
   claim has_moved_forward(state, old state, viewer, now)
   claim state.is_kept_outside(old state, viewer.client_id())
 
   // Each pass is cleared for just the shifts that it has a part in.
-  claim before Correction.clear(_, approved) {
-    approved == case.found.filter(it => it.combined_with.has(Correction.clear.calls.size))
+  claim before Correction.clear(_, approved, given) {
+    given == approvals
+      and approved == case.found.filter(it => it.combined_with.has(Correction.clear.calls.size))
   }
 
   for position, id in case.facts.open_ids {
@@ -286,7 +294,7 @@ fn clear_open_passes(edit state: State, viewer: Viewer, case: Case, now: Moment)
     prove (old state).corrections.row((viewer.client_id(), id)) is some(stored)
       and viewer.sees(stored) is some(was)
       and other.is_after(was, viewer.member, now)
-    other.clear(case.found.filter(it => it.combined_with.has(position)))
+    other.clear(case.found.filter(it => it.combined_with.has(position)), approvals)
     records.save_correction(edit state, viewer, id, other)
   }
 }

@@ -403,6 +403,22 @@ test "a pass isn't handed to its approver, and a draft's submitter doesn't appro
   }
 }
 
+fn combined_by(later_approvers: List<Text>?) -> Correction {
+  Correction {
+    ..approved_by("ann"),
+    status: :issued(Grant { pass: new_pass(), cleared: Map(), later_approvers }),
+  }
+}
+
+test "a pass neither forgets who approved its combined effects, nor goes to one of them" {
+  earlier = combined_by(["cy"])
+  expect may_move("ann", earlier, combined_by(["cy", "di"]))
+  expect not may_move("ann", earlier, each(combined_by(["di"]), combined_by(none)))
+  expect not may_move("ann", combined_by(none), combined_by([]))
+  expect may_move("ann", earlier, handed(earlier, "di"))
+  expect not may_move("ann", earlier, handed(earlier, "cy"))
+}
+
 const unapproved = "a pass is only cleared for what was approved"
 
 fn shift_of(amount: Money, report: Size = 0) -> Map<FilingId, Money> {
