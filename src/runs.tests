@@ -33,13 +33,28 @@ const deputy = "deputy"
 
 data Given { by: Text, shifts: Shifts }
 
-data Pending { id: Text, author: Text, transfers: List<Transfer>, shown: Map<Role, Given> = Map() }
+// `authors` has everyone who has held the correction, in order.
+data Pending {
+  id: Text,
+  authors: List<Text>,
+  transfers: List<Transfer>,
+  shown: Map<Role, Given> = Map(),
+}
+
+fn holder(authors: [Text]) -> Text { authors[authors.size - 1] }
+
+fn is_theirs(authors: [Text], member: Str) -> Bool {
+  member == authors[0] or member == holder(authors)
+}
 
 // `is_as_judged` is false once something has happened that no approver was shown, and `is_alone`
-// once anything has been filed, or posted under another pass.
+// once anything has been filed, or posted under another pass. `later_approvers` approved the passes
+// that it was combined with.
 data Open {
   id: Text,
-  author: Text,
+  authors: List<Text>,
+  approvers: List<Text>,
+  later_approvers: List<Text> = [],
   left: List<Transfer>,
   posted: List<Transfer> = [],
   ends: Moment,
@@ -159,7 +174,7 @@ fn Run.submit(edit self) {
     author,
     (state, _, viewer) => records.add_correction(edit state, viewer, id, correction),
   ) == "ok"
-  @pending.push(Pending { id, author, transfers })
+  @pending.push(Pending { id, authors: [author], transfers })
 }
 
 fn Run.shifts(self, draft: Pending) -> Shifts {
@@ -184,13 +199,15 @@ fn Run.shared_shifts(self, draft: Pending, position: Size) -> Shifts {
   shifts
 }
 
-// Whether the member wrote the draft, or an open pass that shares in its shifts.
+// Whether the member wrote or holds the draft, or an open pass that shares in its shifts.
 fn Run.is_author(self, member: Str, draft: Pending) -> Bool {
   for position, pass in @open {
-    if pass.author == member and not @shared_shifts(draft, position).is_empty() { return true }
+    if is_theirs(pass.authors, member) and not @shared_shifts(draft, position).is_empty() {
+      return true
+    }
   }
 
-  draft.author == member
+  is_theirs(draft.authors, member)
 }
 
 fn Run.approve(edit self, at: Size, member: Str) {
@@ -229,7 +246,7 @@ fn Run.issue(edit self, at: Size) {
       and shifts.all((id, cents) => (given.shifts.get(id) else -1) >= cents)
   })
 
-  code = @change(draft.author, (state, tx, viewer) => {
+  code = @change(holder(draft.authors), (state, tx, viewer) => {
     case = judging.judge(state, viewer, records.pending_draft(state, viewer, draft.id), tx.now)
     judging.issue(edit state, viewer, draft.id, tx.now, :judged(case))
   })
@@ -239,8 +256,10 @@ fn Run.issue(edit self, at: Size) {
   @seen.add("issue {code}")
   if code != "ok" { return }
 
+  approvers = draft.shown.map((_, given) => given.by)
   for position in 0..@open.size {
     for id, cents in @shared_shifts(draft, position) {
+      for member in approvers { @open[position].later_approvers.push_unique(member) }
       @open[position].cleared[id] = max(cents, @open[position].cleared.get(id) else 0)
     }
   }
@@ -248,7 +267,8 @@ fn Run.issue(edit self, at: Size) {
   _ = @pending.remove(at)
   @open.push(Open {
     id: draft.id,
-    author: draft.author,
+    authors: draft.authors,
+    approvers,
     left: draft.transfers,
     ends: @now + 1h,
     own: shifts,
@@ -258,7 +278,7 @@ fn Run.issue(edit self, at: Size) {
 
 fn Run.try_posting(edit self, pass: Open, transfers: [Transfer]) -> Text {
   code = @change(
-    pass.author,
+    holder(pass.authors),
     (state, tx, viewer) => judging.post(
       edit state,
       edit tx,
@@ -364,6 +384,49 @@ fn Run.close(edit self, at: Size) {
   @ended.push(@open.remove(at))
 }
 
+// Only the bookkeeper and the deputy keep books. Returns the correction's authors afterwards.
+fn Run.hand_over(edit self, id: Str, authors: [Text], is_barred: fn(Str) -> Bool) -> List<Text> {
+  from = holder(authors)
+  other: Text = if from == deputy { "bookkeeper" } else { deputy }
+  senders: List<Text> = [from, "controller", other, "director"]
+  sender = pick(edit @rng, senders)
+  recipients: List<Text> = [other, other, other, other, from, "controller"]
+  to = pick(edit @rng, recipients)
+  code =
+    @change(sender, (state, tx, viewer) => judging.hand_over(edit state, viewer, id, to, tx.now))
+  expect code
+    == if sender != from and sender != "controller" and sender != deputy {
+      "wrong_role"
+    } else if to == "controller" {
+      "not_bookkeeper"
+    } else if to == from {
+      "same_author"
+    } else if is_barred(to) {
+      "own_correction"
+    } else {
+      "ok"
+    }
+
+  @seen.add("hand over {code}")
+  if code == "ok" { authors + [to] } else { authors }
+}
+
+fn Run.hand_over_draft(edit self, at: Size) {
+  draft = copy @pending[at]
+  @pending[at].authors = @hand_over(draft.id, draft.authors, _ => false)
+}
+
+fn Run.hand_over_pass(edit self, at: Size) {
+  pass = copy @open[at]
+  barred = pass.approvers + pass.later_approvers
+  authors = @hand_over(pass.id, pass.authors, to => barred.has(to))
+  @open[at].authors = authors
+  if authors == pass.authors { return }
+
+  // Whoever had it can't use it now.
+  expect @try_posting(pass, pass.left) == "not_author"
+}
+
 // A pass is over at the end of its hour, even before the job has recorded that.
 fn Run.wait(edit self) {
   @now += 20m
@@ -461,6 +524,9 @@ fn Run.check_corrections(edit self) {
   for pass in @open + @ended {
     correction = records.correction(@state, viewer, pass.id)
     reply = drafts.decided_reply(@state, viewer, pass.id, correction, @now)
+    expect reply.hand_overs.map(it => it.from) + [reply.author] == pass.authors
+    expect reply.hand_overs.map(it => it.to) == pass.authors[1..]
+
     disturbed = (reply.disturbed else panic("it has a pass")).map(it => {
       changes = it.changes.map(one => (Text(one.figure), one.change.units))
       ("{it.period} {it.report}", it.outstanding, changes)
@@ -497,7 +563,9 @@ fn Run.decide(edit self) {
     if not one_in(edit @rng, 5) { @approve(at, role.name) }
   }
 
+  if one_in(edit @rng, 5) { @hand_over_draft(at) }
   if one_in(edit @rng, 5) { @approve(at, deputy) }
+  if one_in(edit @rng, 5) { @hand_over_draft(at) }
 
   if not one_in(edit @rng, 5) { @issue(at) }
 }
@@ -506,6 +574,7 @@ fn Run.step(edit self) {
   roll = @rng.below(20)
   if roll < 8 or @open.is_empty() { return @decide() }
   at = @rng.below(@open.size)
+  if one_in(edit @rng, 3) { @hand_over_pass(at) }
   match roll {
     8..=10 => @post(at, is_whole: false)
     11..=13 => @post(at, is_whole: true)
@@ -555,12 +624,18 @@ test "300 runs agree with the model, and reach every kind of ending" {
     "approve own_correction",
     "expire ok",
     "file to settle several",
+    "hand over not_bookkeeper",
+    "hand over ok",
+    "hand over own_correction",
+    "hand over same_author",
+    "hand over wrong_role",
     "issue needs_approval",
     "issue ok",
     "issue over_quota",
     "post a combined effect",
     "post across an upgrade",
     "post beyond_approval",
+    "post not_author",
     "post ok",
     "post over_total",
     "post pass_closed",
