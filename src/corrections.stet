@@ -456,6 +456,14 @@ pub fn Correction.close(edit self, member: Str, now: Moment) {
   @status = :issued(grant)
 }
 
+// Whether this correction's pass may have raised that one's limits as it was issued. That leaves
+// each limit that they share at no less than this pass's own shift.
+pub fn Correction.may_have_cleared(self, earlier: Grant) -> Bool {
+  @status is :issued(grant)
+    and grant.pass.expires_at >= earlier.pass.expires_at
+    and grant.own.any((id, shift) => earlier.cleared.get(id) is some(limit) and limit >= shift)
+}
+
 fn Correction.is_pass_approved_by(self, member: Str) -> Bool {
   @status is :issued(grant)
     and (@approvals.any(approval => approval.by == member) or grant.has_later_approver(member))
@@ -484,9 +492,7 @@ pub fn Correction.hand_over(edit self, client: Client, to: Str, member: Str, now
   }
 
   // A draft can go to an approver and wait for another, but a pass can't be approved again.
-  if @is_pass_approved_by(to) {
-    fail error.conflict("nobody takes over a pass that they approved", code: "own_correction")
-  }
+  if @is_pass_approved_by(to) { fail approved_by_recipient() }
 
   @hand_overs.push(HandOver { from: @author, to, by: member, at: now })
   @author = to
@@ -497,6 +503,10 @@ pub fn Correction.expired(self, now: Moment) -> Correction {
   var later = copy self
   if edit later.status is :issued(grant) { grant.pass.record_ending(now) }
   later
+}
+
+pub fn approved_by_recipient() -> error.Error {
+  error.conflict("nobody takes over a pass that they approved", code: "own_correction")
 }
 
 fn no_pass() -> error.Error {

@@ -55,6 +55,7 @@ data Open {
   authors: List<Text>,
   approvers: List<Text>,
   later_approvers: List<Text> = [],
+  is_older_than_upgrade: Bool = false,
   left: List<Transfer>,
   posted: List<Transfer> = [],
   ends: Moment,
@@ -418,10 +419,20 @@ fn Run.hand_over_draft(edit self, at: Size) {
 
 fn Run.hand_over_pass(edit self, at: Size) {
   pass = copy @open[at]
-  barred = pass.approvers + pass.later_approvers
+  var barred = pass.approvers + pass.later_approvers
+  if pass.is_older_than_upgrade {
+    for other in @open + @ended {
+      if other.ends > pass.ends
+          and other.own.any((id, cents) => (pass.cleared.get(id) else -1) >= cents) {
+        barred += other.approvers
+      }
+    }
+  }
+
   authors = @hand_over(pass.id, pass.authors, to => barred.has(to))
   @open[at].authors = authors
   if authors == pass.authors { return }
+  if pass.is_older_than_upgrade { @seen.add("hand over across an upgrade") }
 
   // Whoever had it can't use it now.
   expect @try_posting(pass, pass.left) == "not_author"
@@ -462,7 +473,8 @@ fn Run.check_flags(self) {
   expect listed.sorted() == wanted.sorted()
 }
 
-// Leaves just what the last release without trails would have saved.
+// Leaves no more of trails and later approvers than the last release without trails would have
+// saved.
 fn Run.upgrade(edit self) {
   @state.parts.clear()
   @state.rounds.clear()
@@ -470,10 +482,15 @@ fn Run.upgrade(edit self) {
   for pass in @open + @ended {
     viewer = viewer_of(@state)
     var correction = records.correction(@state, viewer, pass.id)
-    if edit correction.status is :issued(grant) { grant.is_traced = false }
+    if edit correction.status is :issued(grant) {
+      grant.is_traced = false
+      grant.later_approvers = none
+    }
+
     records.save_correction(edit @state, viewer, pass.id, correction)
   }
 
+  for edit pass in @open { pass.is_older_than_upgrade = true }
   @history.upgrade()
 }
 
@@ -624,6 +641,7 @@ test "300 runs agree with the model, and reach every kind of ending" {
     "approve own_correction",
     "expire ok",
     "file to settle several",
+    "hand over across an upgrade",
     "hand over not_bookkeeper",
     "hand over ok",
     "hand over own_correction",

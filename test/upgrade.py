@@ -111,6 +111,7 @@ def check():
     assert february() == [first, due(50, 150, [], 200)]
     assert get(f"/corrections/{a}")["disturbed"] == [] and to_amend(a) == [(FEB, [])]
     assert to_amend(unused) == []
+    assert [get(f"/corrections/{id}")["hand_overs"] for id in [unused, a]] == [[], []]
 
     b = correct(250)
     assert february() == [first, due(50, 150, [(b, 100)], 300)]
