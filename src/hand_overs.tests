@@ -1,4 +1,5 @@
 // Scenes about handing a correction over, on the books of README.md's example.
+import tasks
 import time
 import server/scenarios { Reply, start, wait }
 import ./audits { Audit, due, feb, flagged, sale, with_server }
@@ -298,5 +299,64 @@ test "an open pass isn't handed to someone who approved a later pass that was co
     } else {
       expect handed.status() == 200
     }
+  })
+}
+
+test "of two hand-overs at once only one is the author's to make, and a posting is by the author" {
+  with_server(() => {
+    team = Team()
+    dora = sign_up("dora")
+    expect team.audit.office.set_roles(dora, `["bookkeeper"]`).status() == 200
+    team.open_pass()
+    replies = simulate(only: [], () => tasks.map_index(5, at => match at {
+      0 => team.hand(team.beto, team.carla)
+      1 => team.hand(team.beto, dora)
+      2 => team.post(team.beto, 100)
+      3 => team.post(team.carla, 100)
+      else => team.post(dora, 100)
+    }))
+
+    expect [replies[0].status(), replies[1].status()].sorted() == [200, 403]
+    (handed, winner, loser) = if replies[0].status() == 200 { (0, 3, 4) } else { (1, 4, 3) }
+    expect refusal(replies[loser]) == "403 not_author"
+
+    // Beto's posting counts only if it came before the hand-over, and the new author's only after.
+    (early, late) = (replies[2].status() == 201, replies[winner].status() == 201)
+    expect replies[handed].json_at("pass.spent") == if early { "100.00" } else { "0.00" }
+    expect team.show().json_at("pass.spent") == "{[early, late].count(it => it) * 100}.00"
+    expect team.hand_overs().size == 1
+  })
+}
+
+test "a draft that's handed over as both bookkeepers ask for its pass gets one pass at most" {
+  with_server(() => {
+    team = Team()
+    expect team.approve(team.ana).status() == 200
+    replies = simulate(only: [], () => tasks.map_index(3, at => match at {
+      0 => team.hand(team.ana, team.carla)
+      1 => team.issue(team.beto)
+      else => team.issue(team.carla)
+    }))
+
+    was_issued_first = replies[1].status() == 201
+    expect replies[0].text_at("status") == if was_issued_first { "open" } else { "pending" }
+    expect not (was_issued_first and replies[2].status() == 201)
+    expect team.hand_overs() == ["Beto to Carla by Ana"]
+  })
+}
+
+test "whatever fails, a hand-over that was confirmed is kept, and a retry isn't recorded twice" {
+  set_time_limit(5m)
+  with_server(() => {
+    team = Team()
+    if each(false, true) { team.open_pass() }
+    once = User { ..team.ana, api: team.ana.api.with_header("idempotency-key", "hand") }
+    reply = simulate(() => team.hand(once, team.carla))
+
+    saved = team.hand_overs().size
+    if reply.end is :status(200) { expect saved == 1 }
+    expect team.show().text_at("author") == [team.beto.id, team.carla.id][saved]
+    expect team.hand(once, team.carla).status() == 200
+    expect team.hand_overs() == ["Beto to Carla by Ana"]
   })
 }

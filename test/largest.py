@@ -13,7 +13,7 @@ import time
 from concurrent.futures import ThreadPoolExecutor
 
 ACCOUNTS, PERIODS, FIGURES, TERMS, REPORTS, PER_REPORT, LINES, PASSES = 2000, 360, 200, 10, 32, 32, 200, 6
-PEOPLE = 200
+PEOPLE, HAND_OVERS = 200, 20
 FILE_EVERY = int(os.environ.get("FILE_EVERY", 12))
 FILINGS = PERIODS // FILE_EVERY * REPORTS
 VENDOR_KEY = "a-long-vendor-secret-0001"
@@ -146,6 +146,14 @@ def check_neighbors():
     assert not stalls, f"other clients wait for a draft that {' or '.join(stalls)}"
 
 
+# The correction goes to a colleague and back, as often as it may.
+def check_hand_overs(path):
+    shown = call("show", bo, "GET", path)
+    for to in [person, bo] * (HAND_OVERS // 2):
+        handed = call("hand over pass", ann, "POST", path + "/hand-over", {"to": to["id"]})
+    assert len(handed["hand_overs"]) == HAND_OVERS and {**handed, "hand_overs": []} == shown
+
+
 # Three more corrections are posted, the last report is amended, and then all four are undone.
 def check_trails():
     global draft
@@ -153,6 +161,7 @@ def check_trails():
         call("post", bo, "POST", path + "/entries", draft)
     half = ("post", bo, "POST", passes[4] + "/entries", {"entries": [entry("1996-01-15", 0.5)]})
     assert call(*half, key="half") == call(*half, key="half")
+    check_hand_overs(passes[4])
     call(*half)
     ids = [path.rsplit("/", 1)[1] for path in passes[:1] + passes[2:5]]
     flagged = call("amendments", bo, "GET", client + "/amendments")["to_amend"]
@@ -193,7 +202,8 @@ try:
     for _ in range(PASSES):
         passes.append(approved_draft())
         call("issue", bo, "POST", passes[-1] + "/pass")
-    approved_draft()  # This one is judged with every combination of the six.
+    seventh = approved_draft()  # This one is judged with every combination of the six.
+    assert call("hand over draft", bo, "POST", seventh + "/hand-over", {"to": person["id"]})["waiting_for"] == []
     check_neighbors()
 
     done = call("post", bo, "POST", passes[0] + "/entries", draft)
