@@ -470,6 +470,21 @@ fn Correction.is_pass_approved_by(self, member: Str) -> Bool {
 }
 
 pub fn Correction.hand_over(edit self, client: Client, to: Str, member: Str, now: Moment) {
+  claim succeeds
+    == ((old self).may_go_to(to, now)
+      and client.people.get(to) is some(person)
+      and person.roles.has(:bookkeeper)
+      and to != old @author
+      and (old @hand_overs).size < 20)
+
+  claim if succeeds { @author == to and @is_after(old self, member, now) }
+
+  // A pass gets no more amount or time, and keeps its approvals and limits.
+  claim identical(self, Correction { ..old self, author: @author, hand_overs: @hand_overs })
+
+  // Nor does handing a draft over stop it from being its submitter's.
+  claim @submitter() == (old self).submitter()
+
   if @pass() is some(pass) {
     if not pass.is_open(now) { fail refused(:pass_closed) }
   } else {
@@ -525,19 +540,21 @@ fn refused(refusal: Refusal) -> error.Error {
   }
 }
 
-// Whether `member` has just handed it over and recorded that, and changed nothing else. It has to
-// be pending, or have an open pass that its new author didn't approve, alone or combined.
-spec fn Correction.is_handed_over(self, earlier: Correction, member: Str, now: Moment) -> Bool {
-  may_go = match earlier.status {
+// Whether it's pending, or has an open pass that the member didn't approve, alone or combined.
+spec fn Correction.may_go_to(self, member: Str, now: Moment) -> Bool {
+  match @status {
     :pending => true
     :declined(_) => false
     :issued(grant) => grant.pass.closure is none
       and now < grant.pass.expires_at
-      and every it in earlier.approvals { it.by != @author }
-      and not grant.has_later_approver(@author)
+      and every it in @approvals { it.by != member }
+      and not grant.has_later_approver(member)
   }
+}
 
-  may_go
+// Whether `member` has just handed it over and recorded that, and changed nothing else.
+spec fn Correction.is_handed_over(self, earlier: Correction, member: Str, now: Moment) -> Bool {
+  earlier.may_go_to(@author, now)
     and @hand_overs
       == earlier.hand_overs + [HandOver { from: earlier.author, to: @author, by: member, at: now }]
     and Correction { ..self, author: earlier.author, hand_overs: earlier.hand_overs } == earlier

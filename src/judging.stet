@@ -188,6 +188,7 @@ spec fn has_moved_forward(state: State, earlier: State, viewer: Viewer, now: Mom
         and viewer.sees(stored) is some(later)
         and earlier.corrections.row(key) is some(stored_before)
         and viewer.sees(stored_before) is some(was)
+        and later.author == was.author
         and later.is_after(was, viewer.member, now))
   }
 }
@@ -293,6 +294,7 @@ fn clear_open_passes(
     var other = records.correction(state, viewer, id)
     prove (old state).corrections.row((viewer.client_id(), id)) is some(stored)
       and viewer.sees(stored) is some(was)
+      and other.author == was.author
       and other.is_after(was, viewer.member, now)
     other.clear(case.found.filter(it => it.combined_with.has(position)), approvals)
     records.save_correction(edit state, viewer, id, other)
@@ -358,6 +360,15 @@ pub fn post(edit state: State, edit tx: Tx, viewer: Viewer, id: Str, entries: Ba
 }
 
 pub fn hand_over(edit state: State, viewer: Viewer, id: Str, to: Str, now: Moment) {
+  claim before Correction.hand_over(correction, client, recipient, member, at) {
+    identical(correction, records.correction(old state, viewer, id))
+      and identical(client, viewer.client)
+      and recipient == to
+      and member == viewer.member
+      and at == now
+      and (member == correction.author or client.has_role(member, :controller))
+  }
+
   var correction = records.correction(state, viewer, id)
   viewer.permit_author_or(:hand_over, correction)
   correction.hand_over(viewer.client, to, viewer.member, now)

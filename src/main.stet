@@ -45,6 +45,7 @@ claim never uses saved_state.Database.write except [access.write, people.create]
 claim never uses corrections.Correction.approve except [judging.approve]
 claim never uses corrections.Correction.issue except [judging.issue]
 claim never uses corrections.Correction.clear except [judging.issue]
+claim never uses corrections.Correction.hand_over except [judging.hand_over]
 claim never uses passes.Pass.new except [judging.issue]
 claim never uses passes.Pass.admit except [judging.post]
 
