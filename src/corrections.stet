@@ -199,7 +199,7 @@ pub fn Correction.decline(edit self, take decline: Decline) {
   @status = :declined(decline)
 }
 
-// Whether the member is its author, or was the first to hand it over.
+// Whether the member is its author, or was before the first hand-over.
 pub spec fn Correction.belongs_to(self, member: Str) -> Bool {
   member == @author or (@hand_overs.first() is some(first) and member == first.from)
 }

@@ -209,6 +209,21 @@ test "a draft's new author may withdraw it" {
   })
 }
 
+test "a draft that can't be shown isn't handed over, and the other refusals come first" {
+  with_server(() => {
+    team = Team()
+    office = team.audit.office
+    huge = [entry("2026-01-20", "cash", "bank", "9000000000000")]
+    b = office.submit(huge).text_at("id")
+    expect office.correct(office.reopen(huge), huge).status() == 201
+    expect office.get("/corrections/{b}").status() == 422
+
+    expect refusal(office.hand_over(team.beto, b, team.beto.id)) == "409 same_author"
+    expect office.hand_over(team.beto, b, team.carla.id).status() == 422
+    expect office.decline(team.beto, b).json_at("hand_overs") == "[]"
+  })
+}
+
 const every_role = `["owner","bookkeeper","controller","tax_officer"]`
 
 fn Team.give_every_role(self, user: User) {
