@@ -62,3 +62,56 @@ Each of these follows NOTES.md or README.md, and was seen.
 In a scratch copy, `stet prove` still passed when issuing a pass sometimes updated no earlier pass,
 and otherwise always updated the first open one. README.md's rules 5 and 6 called that part proved,
 and are corrected. So is rule 10, which hid bug 1.
+
+## 2027-01-09, a second look at the same code (010569e)
+
+This one looked where the review above didn't. That one's three bugs weren't tried again.
+
+**Tried,** on the built server unless it says otherwise. All was right, apart from what's listed below.
+- Signing up, in and out. One `idempotency-key` across sessions and clients, and another list's cursor.
+- 40,000 requests with mangled bodies and reads between them, none of which got a 5xx. Repeated JSON
+  fields, control characters, a period in the year 1, and README.md's example as it's printed.
+- A million entries in one period from 64 connections, with 31 kills. None that got 201 was lost.
+- Full memory, a file that can't grow, and a second server on the same data. Data that's damaged,
+  missing, linked, or replaced while in use. Data from the first release, with passes open.
+- The largest books with six passes and three roles, four impacts at once, and six postings at once
+  that each span 100 periods. 70,000 corrections of one report.
+- In scenes, an expiry on a full disk, and an approval that's left for a year.
+
+### Bugs
+Both are small, and neither gives a wrong figure or flag.
+
+1. **A pass that has ended opens again, if the clock is set back while the disk is full.**
+   - Input: in a scene on `office_after_filing`, get a pass for 1.00 of rent on 2026-01-10. Then
+     `set_disk_fault(:full)`, `wait(61m)`, `move_clock(-30m)`, `set_disk_fault(:ok)` and `wait(1m)`.
+     Post the entry.
+   - Right: 409 `pass_closed`. NOTES.md's rule 4 says "a pass that has ended stays ended".
+   - Seen: the correction is `closed` after the 61 minutes, and `open` again at the end. The posting
+     gets 201, in a closed month. It takes both faults: if the disk has had room for five minutes
+     when the clock is set back, the pass stays ended.
+2. **Shortening a formula doesn't free its terms.**
+   - Input: a new client with 1,500 accounts adds `assets`, which has a term for each. Its owner
+     replaces that formula with one of 100 terms, and then adds `debts`, with 600.
+   - Right: 201. NOTES.md allows "2,000 terms (20,000 with their revisions)", and these are 700, or
+     2,200 with the one that was replaced. If the program is what was meant, NOTES.md should say so.
+   - Seen: 409 `over_quota`, though no period ever used the long formula. 500 terms are accepted.
+
+### For the owner to decide
+Each was seen. The amounts are on the books of README.md's example.
+- **An approval never runs out.** A draft got its pass 400 days after it was approved, so only the
+  pass is temporary. An approval also counts again if its giver is removed and later given the role back.
+- **Shifts aren't added up across reports.** With all of 2026 closed and filed, one draft with a sale
+  of 9,000 in each month raises `due` by 107,300 in all, and needs no director.
+- **A credit that no filed figure shows yet needs only a controller.** A February purchase of 5,000,000
+  leaves `due` at 0, so no tax officer or director is asked, though it will offset that much tax later.
+  Every draft that disturbs no report also has the same `stamp`, so one for 10.00 approved another for
+  5,000,000.
+- **A client whose only owner is gone can't get another.** Its controller gets 403 and the vendor's key
+  404, so nobody can add a period or remove a person again. No route changes or resets a password.
+- **Someone who's removed loses their name in the books.** Entries and corrections have only an id, and
+  only the list of current people gives names. So once Beto has left, an auditor can't tell whose they are.
+- **Two limits can't be got round.** A trail isn't paged, so after 70,000 corrections of a report with
+  32 figures it always gets 507 `over_memory` (65,000 work, and the quota is a million). And a period
+  with a million entries can't be corrected: the pass is issued, and its posting gets 409 `over_quota`.
+- **Stop the server before restoring its data.** When the data folder was swapped for a copy under a
+  running server, the next entry got 201 and was missing after a restart. Those after it got 503.
