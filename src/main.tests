@@ -1211,7 +1211,8 @@ test "repeats that race with removals are done once, and only their own client's
 // A write that had an idempotency key, and its reply.
 data Written { route: Text, call: Call, first: Reply }
 
-// Has the user make a write on each of a client's routes, which takes three roles.
+// Has the user make a write on each of a client's routes, which takes three roles. Their keys are
+// write-0, write-1 and so on.
 fn write_everywhere(office: Office, user: User) -> List<Written> {
   draft = [entry("2026-01-10", "rent", "cash", "5")]
   (approved, declined) = (office.submit(draft).text_at("id"), office.submit(draft).text_at("id"))
@@ -1264,16 +1265,17 @@ fn write_everywhere(office: Office, user: User) -> List<Written> {
   written
 }
 
-// Beto is given a role, or is removed, at his own client or at another.
-type Staffing = here(Role?) | elsewhere(Role?) | restart
-type Staffings = List<Staffing> where it.size <= 6
+// Beto is given a role, or is removed, at his own client or at another. Or the server restarts, a
+// day goes by, or he sends other requests under all of his keys.
+type Event = here(Role?) | elsewhere(Role?) | restart | next_day | reuse_keys
+type Events = List<Event> where it.size <= 6
 
 fn role_list(role: Role?) -> Text {
   if role is some(one) { "[\"{one.name}\"]" } else { "[]" }
 }
 
-test "every repeat depends only on whether its sender is still one of that client's people" (
-  steps: Staffings,
+test "a repeat changes nothing, and its reply depends only on its age and on its sender's client" (
+  steps: Events,
 ) {
   set_time_limit(5m)
   with_server(() => {
@@ -1284,8 +1286,9 @@ test "every repeat depends only on whether its sender is still one of that clien
     pending = here.submit([entry("2025-12-10", "rent", "cash", "1")]).text_at("id")
     strangers = elsewhere.owner.api.get(here.path)
 
-    var belongs = true
-    for step in steps + [Staffing.elsewhere(none), Staffing.here(none)] {
+    var belongs = true, is_late = false, are_keys_free = false
+    ending: List<Event> = [:elsewhere(none), :next_day, :reuse_keys, :here(none)]
+    for number, step in steps + ending {
       if step is :here(role) {
         expect here.set_roles(beto, role_list(role)).status() == 200
         belongs = role is not none
@@ -1298,11 +1301,34 @@ test "every repeat depends only on whether its sender is still one of that clien
       }
 
       if step is :restart { start([]) }
+      if step is :next_day {
+        wait(25h)
+        (is_late, are_keys_free) = (true, true)
+      }
+
+      if step is :reuse_keys {
+        for at in 0..written.size {
+          api = beto.as_vendor().with_header("idempotency-key", "write-{at}")
+          reply = api.post("/clients", tacos.replace("SA", "{number}"))
+          expect if are_keys_free {
+            reply.status() == 201
+          } else {
+            refusal(reply) == "409 key_reused"
+          }
+        }
+
+        are_keys_free = false
+      }
 
       for it in written {
         (again, expected) = (it.call.send(), if belongs { it.first } else { strangers })
-        expect (it.route, again.status(), again.body)
-          == (it.route, expected.status(), expected.body)
+        if belongs and is_late {
+          expect (it.route, again.status()) == (it.route, 409)
+          expect (it.route, again.text_at("error")) == (it.route, "already_done")
+        } else {
+          expect (it.route, again.status(), again.body)
+            == (it.route, expected.status(), expected.body)
+        }
       }
 
       expect everything_read(here, pending) == seen and stored_rows("entries").size == rows
