@@ -24,7 +24,7 @@
    and it opens no client's books.
 9. No period is closed before its last day has ended in the client's country.
 10. Nothing that one client's owner does to its list of people changes a reply about another client's
-    books. A repeat is never done twice.
+    books. A repeat is never done twice, however late it comes.
 11. In a trail, `filed`, `unexplained` and the parts add up to `books`, to the cent. A version's
     `unexplained` never changes, and once the version is replaced, nothing in it does.
 12. A correction is outstanding on a report exactly when one of its postings changed that report and
@@ -71,8 +71,10 @@
 - Approving a combined effect also clears the earlier passes for it, so they go in any order. Past
   its own approvers' shift, part of such a pass may go only as far as all of it would on today's books.
 - One person with several roles approves in all of them at once. An owner is trusted to give roles.
-- A repeat gets its first reply for as long as its sender is one of that client's people, even with
-  other roles or after being removed and added again. A reply of over 36 MiB isn't kept.
+- A repeat gets its first reply, or `already_done`, for as long as its sender is one of that client's
+  people, even with other roles or after being removed and added again. It gets `already_done`, and not
+  `key_reused`, if its key has since been used for another request.
+- An owner can remove someone even when memory is too full for other writes.
 - An approver who leaves after a pass is issued doesn't end it. Its author can't use it once they're
   no longer a bookkeeper.
 - Submitting, approving or handing over a draft, or asking for its pass, gets 409 `books_changed`, and

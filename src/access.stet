@@ -6,6 +6,7 @@ import server/private_rows { Private, Reader }
 import server/saved_state { Tx }
 import ./clients { Client, Role }
 import ./corrections { Correction }
+import ./repeats
 import ./state { State, database }
 
 pub type Action = set_up | close | keep_books | file | approve | hand_over | take_part
@@ -82,8 +83,8 @@ pub fn for_change(state: State, tx: Tx, client_id: Str, action: Action) -> Viewe
   viewer
 }
 
-// Makes a route's change to a client. A repeat gets its first reply without running `change`, so
-// this first refuses anyone who is no longer one of that client's people.
+// Makes a route's change to a client. A repeat is answered without running `change`, so this
+// first refuses anyone who is no longer one of that client's people.
 pub inline fn write(
   request: Request,
   caller: SignedIn<Text>,
@@ -91,7 +92,13 @@ pub inline fn write(
   change: pure fn(edit State, edit Tx) -> Response fails error.Error allowing marks.InTx,
 ) -> Response {
   _ = for_read(database.state(), caller, client_id)
-  database.write(request, caller, change)
+  sent = repeats.fingerprint(request, caller)
+  repeats.write(
+    request,
+    caller,
+    sent,
+    (state, tx) => (Text(client_id), change(edit state, edit tx)),
+  )
 }
 
 fn Viewer.permit(self, action: Action) {

@@ -16,6 +16,7 @@ import ./expiry
 import ./impact
 import ./judging
 import ./passes
+import ./repeats
 import ./routes/deciding
 import ./routes/drafts
 import ./routes/entries
@@ -38,8 +39,11 @@ claim never uses private_rows.read_as except [access.admit, expiry.expire, state
 claim never uses saved_state.Tx.withhold_stored_responses
 claim never uses saved_state.Tx.remove_idempotency_keys
 
+// Every write to the books looks for its fingerprint first.
+claim never uses saved_state.Database.write except [repeats.write]
+
 // Only someone who's still one of a client's people is sent a stored reply about it.
-claim never uses saved_state.Database.write except [access.write, people.create]
+claim never uses repeats.write except [access.write, people.create]
 
 // No route can go round the steps that judge a correction.
 claim never uses corrections.Correction.approve except [judging.approve]

@@ -1,5 +1,6 @@
 // Scenes about a write that's sent again under the same idempotency key, over a day later.
-import server/scenarios { Reply, start, wait }
+import tasks
+import server/scenarios { Reply, set_disk_fault, start, wait }
 import ./audits { sale, with_server }
 import ./firm { Firm, signed_in_again, with_key }
 import ./office { User, refusal }
@@ -78,5 +79,50 @@ test "a late repeat neither hands a correction over again nor creates another cl
     expect firm.ana.api.put("{people}/{firm.carla.id}", `{"roles":["owner"]}`).status() == 200
     expect firm.ana.api.put("{people}/{firm.ana.id}", `{"roles":[]}`).status() == 200
     expect vendor.post("/clients", tacos).status() == 404
+  })
+}
+
+test "a request that differs in any way is a new one after a day, and so is one that was refused" {
+  with_server(() => {
+    firm = Firm()
+    (office, ids) = (firm.office, [firm.draft(), firm.draft()])
+    expect refusal(firm.sell(firm.beto, 7)) == "422 no_period"
+    expect firm.ana.api.post("{office.path}/periods", march).status() == 201
+    expect firm.sell(firm.beto, 7).status() == 201
+    for id in ids {
+      wait(25h)
+      expect office.decline(with_key(firm.beto, "sale-1"), id).status() == 200
+    }
+
+    body = sale(7, "2026-03-05")
+    for user in [with_key(firm.beto, "sale-2"), firm.beto, firm.beto] {
+      expect firm.at_desk(user).post(body).status() == 201
+    }
+
+    expect firm.count_sales(firm.beto) == 4
+  })
+}
+
+test "a late repeat is told that it was done, even while the disk is full" {
+  with_server(() => {
+    firm = firm_in_march()
+    expect firm.sell(firm.beto, 7).status() == 201
+    wait(25h)
+    set_disk_fault(:full)
+    expect firm.sell(firm.carla, 7).status() == 507
+    expect_already_done(firm.sell(firm.beto, 7))
+  })
+}
+
+test "whatever fails, a sale that's sent twice at once and again a day later is posted once" {
+  set_time_limit(5m)
+  with_server(() => {
+    firm = firm_in_march()
+    _ = simulate(() => tasks.map_index(2, _ => firm.sell(firm.beto, 7)))
+    was_saved = firm.count_sales(firm.beto) > 0
+    wait(25h)
+    again = firm.sell(firm.beto, 7)
+    if was_saved { expect_already_done(again) } else { expect again.status() == 201 }
+    expect firm.count_sales(firm.beto) == 1
   })
 }

@@ -15,7 +15,11 @@ pub type Key = (Text, Text)
 pub type PartKey = (Text, Int, Int, Int, Text)
 pub type Corrections = store.Table<Key, Private<Correction>, store.InMemory, CorrectionIndexes>
 
-// Every key begins with a client's id, and that client is the row's `Private` owner.
+// A hash of a request, its sender and its idempotency key.
+pub type Fingerprint = [u8; 32]
+pub data Done {}
+
+// Every row's `Private` owner is a client, whose id begins each key but a fingerprint.
 pub type State {
   // Other modules can't edit this table, so none can add a client without the vendor's key.
   pub readonly clients: store.Table<Text, Private<Client>, store.InMemory, ClientIndexes> =
@@ -35,6 +39,9 @@ pub type State {
 
   // This is keyed as a version is, and then by a correction's id.
   pub parts: store.Table<PartKey, Private<Part>, store.InMemory, PartIndexes> = store.Table(),
+
+  // This has each write that was made under an idempotency key.
+  pub done: store.Table<Fingerprint, Private<Done>> = store.Table(),
 }
 
 pub State is store.Tables
@@ -134,6 +141,7 @@ pub State is saved_state.Stored {
       superseded: _,
       snapshots: _,
       parts: _,
+      done,
     } = after
 
     by_owner = tx.keeps_rule("only an owner changes a client", checks.by_owner(before, after, tx))
@@ -160,6 +168,12 @@ pub State is saved_state.Stored {
     entries_kept =
       tx.keeps_rule("an entry is never changed", entries.all_old_rows(before.entries, _ => false))
     proved require entries_kept
+
+    writes_remembered = tx.keeps_rule(
+      "a write that was done is never forgotten",
+      done.all_old_rows(before.done, _ => false),
+    )
+    proved require writes_remembered
 
     admitted = tx.keeps_rule(
       "nothing is posted in a closed period without a pass",

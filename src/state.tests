@@ -165,6 +165,17 @@ test "an entry is never changed" {
   expect broken_rule(before, "bo", state => state.entries.clear()) == "an entry is never changed"
 }
 
+test "a write that was done is never forgotten" {
+  var before = with_acme()
+  before.done.put([1; 32], Private("acme", Done {}))
+  expect broken_rule(before, "bo", state => state.done.put([2; 32], Private("acme", Done {}))) == ""
+
+  forgotten = "a write that was done is never forgotten"
+  expect broken_rule(before, "bo", state => state.done.clear()) == forgotten
+  expect broken_rule(before, "bo", state => state.done.put([1; 32], Private("other", Done {})))
+    == forgotten
+}
+
 const misposted = "an account moves by just what's posted to it"
 
 test "only an entry moves an account" {

@@ -5,6 +5,7 @@ import server/http { Created, Reply, Request, Response, SignedIn }
 import server/verbs { Verbs }
 import /src/access
 import /src/clients { Client, Country, Person, Role, Title }
+import /src/repeats
 import /src/state { State, database }
 import /src/vendor { Vendor }
 import ./paging { Paging }
@@ -61,13 +62,20 @@ fn add(edit state: State, by: Vendor, id: Str, new: NewClient, member: Str, name
 fn create(caller: SignedIn<Text>, request: Request, body: http.Later<NewClient>) -> Response {
   by = vendor.admit(request)  // before the write, so that a repeat needs the key too
   new = body.read()
-  response = database.write(request, caller, (state, tx) => {
+
+  // A repeat is about the client that was created, which its creator may have left by now.
+  sent = repeats.fingerprint(request, caller)
+  if repeats.done_for(database.state(), sent) is some(id) {
+    _ = access.for_read(database.state(), caller, id)
+  }
+
+  response = repeats.write(request, caller, sent, (state, tx) => {
     id = tx.new_id()
     client = add(edit state, by, id, new, tx.user_id, error.found(tx.members.get(tx.user_id)).name)
-    Created(client_reply(id, client)).respond()
+    (id, Created(client_reply(id, client)).respond())
   })
 
-  // A repeat shows the client, which its creator may have left by now.
+  // A reply that was stored before there were fingerprints shows which client it's about.
   if response.is_repeat {
     stored = response.bytes()?.utf8() else panic("a stored reply is JSON")
     first = json.try_decode<ClientReply>(stored) else panic("this route's reply is a client")
@@ -110,7 +118,11 @@ fn set_roles(
   access.write(request, caller, client, (state, tx) => {
     var changed = access.for_change(state, tx, client, :set_up).client
     name = error.found(tx.members.get(id)).name
-    changed.set_person(id, Person { name, roles: Role.all.filter(role => new.roles.has(role)) })
+    roles = Role.all.filter(role => new.roles.has(role))
+
+    // Removing someone has to work when memory is short, though its fingerprint takes some.
+    if roles.is_empty() and changed.people.has(id) { tx.allow_when_full() }
+    changed.set_person(id, Person { name, roles })
     state.replace_client(client, changed)
     http.json_of(200, client_reply(client, changed))
   })
