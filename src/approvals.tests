@@ -1,0 +1,86 @@
+// Scenes about several people approving one correction in the same role.
+import server/scenarios
+import ./audits { sale, with_server }
+import ./firm { Firm }
+import ./office { User, refusal, sign_up }
+
+with scenarios
+
+fn Firm.approve(self, id: Str, users: [User]) {
+  for user in users { expect @office.approve(user, id).status() == 200 }
+}
+
+fn Firm.approvals(self, id: Str) -> List<(Text, Text)> {
+  reply = @show(id)
+  List.filled_by(reply.int_at("approvals.size"), at => {
+    (reply.text_at("approvals.{at}.by"), reply.text_at("approvals.{at}.role"))
+  })
+}
+
+fn as_controllers(users: [User]) -> List<(Text, Text)> { users.map(it => (it.id, "controller")) }
+
+test "a second approval in a role leaves the first, whose giver can't be handed the pass" {
+  with_server(() => {
+    firm = Firm()
+    (office, id) = (firm.office, firm.draft())
+    firm.approve(id, [firm.xavi, firm.ana])
+    expect firm.approvals(id) == as_controllers([firm.xavi, firm.ana])
+    firm.approve(id, [firm.xavi])
+    expect firm.approvals(id) == as_controllers([firm.ana, firm.xavi])
+
+    firm.approve(id, [firm.ana])
+    expect office.issue(id).status() == 201
+    expect refusal(office.hand_over(firm.beto, id, firm.xavi.id)) == "409 own_correction"
+    expect office.hand_over(firm.beto, id, firm.carla.id).status() == 200
+  })
+}
+
+test "a draft that's handed to one of two approvers gets its pass on the other's approval" {
+  with_server(() => {
+    firm = Firm()
+    id = firm.draft()
+    firm.approve(id, [firm.ana, firm.xavi])
+    expect firm.office.hand_over(firm.beto, id, firm.xavi.id).json_at("waiting_for") == "[]"
+    expect firm.at_desk(firm.xavi).issue(id).status() == 201
+  })
+}
+
+test "an open pass isn't handed to any approver of a later one that was combined with it" {
+  with_server(() => {
+    firm = Firm()
+    office = firm.office
+    earlier = office.reopen([sale(900)])
+    later = office.submit([sale(50)]).text_at("id")
+    firm.approve(later, [firm.xavi, firm.ana])
+    expect office.issue(later).status() == 201
+    handed = office.hand_over(firm.beto, earlier, firm.xavi.id)
+    expect handed.status() == 409 and handed.text_at("error") == "own_correction"
+  })
+}
+
+test "20 people may approve a correction, and any one of them is enough" {
+  with_server(() => {
+    firm = Firm()
+    (office, id) = (firm.office, firm.draft())
+    twenty = List.filled_by(20, at => sign_up("controller-{at}"))
+    for user in twenty {
+      expect office.set_roles(user, `["controller"]`).status() == 200
+    }
+
+    firm.approve(id, twenty)
+    refused = office.approve(firm.xavi, id)
+    expect refused.status() == 409 and refused.text_at("error") == "over_quota"
+
+    // The other refusals come first.
+    expect office.set_roles(firm.beto, `["bookkeeper","controller"]`).status() == 200
+    expect refusal(office.approve(firm.beto, id)) == "403 own_correction"
+    expect refusal(office.approve(office.director, id)) == "409 not_needed"
+    expect refusal(office.approve_stamp(firm.xavi, id, "stale")) == "409 impact_changed"
+
+    firm.approve(id, [twenty[19]])
+    expect firm.approvals(id) == as_controllers(twenty)
+    for user in twenty[1..] { expect office.set_roles(user, "[]").status() == 200 }
+    expect office.waiting_for(id) == "[]"
+    expect refusal(office.approve(firm.xavi, id)) == "409 over_quota"
+  })
+}
