@@ -561,8 +561,8 @@ spec fn Correction.is_handed_over(self, earlier: Correction, member: Str, now: M
 }
 
 // One step in a correction's life: it's decided once, its draft is fixed, a pass that has ended
-// stays so, and each new approval is by `member`, who is neither its author nor its submitter. A
-// hand-over is a step of its own.
+// stays so, and each new approval is by `member`, who is neither its author nor its submitter. An
+// approval is only lost to its own giver's next in that role. A hand-over is a step of its own.
 pub spec fn Correction.is_after(self, earlier: Correction, member: Str, now: Moment) -> Bool {
   if @author != earlier.author { return @is_handed_over(earlier, member, now) }
 
@@ -581,6 +581,10 @@ pub spec fn Correction.is_after(self, earlier: Correction, member: Str, now: Mom
     and @draft == earlier.draft
     and every it in @approvals {
       earlier.approvals.has(it) or (it.by == member and not @belongs_to(member))
+    }
+    and every was in earlier.approvals {
+      @approvals.has(was)
+        or (was.by == member and any it in @approvals { it.by == member and it.role == was.role })
     }
 }
 
@@ -607,4 +611,8 @@ pub fn Correction.follows(self, earlier: Correction, member: Str, now: Moment) -
   is_next
     and Correction { ..self, approvals: earlier.approvals, status: earlier.status } == earlier
     and @approvals.all(it => earlier.approvals.has(it) or (it.by == member and not @is_own(member)))
+    and earlier.approvals.all(was => {
+      @approvals.has(was)
+        or (was.by == member and @approvals.any(it => it.by == member and it.role == was.role))
+    })
 }

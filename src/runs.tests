@@ -31,14 +31,19 @@ type Shifts = Map<FilingId, Int>
 // There's one person for each role, who is named after it, and a deputy who has them all.
 const deputy = "deputy"
 
-data Given { by: Text, shifts: Shifts }
+data Given { role: Role, by: Text, shifts: Shifts }
 
-// `authors` has everyone who has held the correction, in order.
-data Pending {
-  id: Text,
-  authors: List<Text>,
-  transfers: List<Transfer>,
-  shown: Map<Role, Given> = Map(),
+// `authors` has everyone who has held the correction, and `given` every approval, both in order.
+data Pending { id: Text, authors: List<Text>, transfers: List<Transfer>, given: List<Given> = [] }
+
+// Each person's latest approval in each role, oldest first.
+fn Pending.approvals(self) -> List<Given> {
+  var latest = List<Given>()
+  for it in reverse @given {
+    if not latest.any(later => (later.by, later.role) == (it.by, it.role)) { latest.push(it) }
+  }
+
+  latest.reversed()
 }
 
 fn holder(authors: [Text]) -> Text { authors[authors.size - 1] }
@@ -235,16 +240,20 @@ fn Run.approve(edit self, at: Size, member: Str) {
   @seen.add("approve {code}")
   if code != "ok" { return }
 
-  for role in roles { @pending[at].shown[role] = Given { by: member, shifts } }
+  for role in roles { @pending[at].given.push(Given { role, by: member, shifts }) }
+  saved = records.correction(@state, viewer_of(@state), id).approvals
+  expect saved.map(it => (it.by, it.role)) == @pending[at].approvals().map(it => (it.by, it.role))
 }
 
 fn Run.issue(edit self, at: Size) {
   draft = copy @pending[at]
   shifts = @shifts(draft)
   is_approved = Role.all.filter(role => @is_needed(role, shifts)).all(role => {
-    draft.shown.get(role) is some(given)
-      and not @is_author(given.by, draft)
-      and shifts.all((id, cents) => (given.shifts.get(id) else -1) >= cents)
+    draft.approvals().any(given => {
+      given.role == role
+        and not @is_author(given.by, draft)
+        and shifts.all((id, cents) => (given.shifts.get(id) else -1) >= cents)
+    })
   })
 
   code = @change(holder(draft.authors), (state, tx, viewer) => {
@@ -257,7 +266,7 @@ fn Run.issue(edit self, at: Size) {
   @seen.add("issue {code}")
   if code != "ok" { return }
 
-  approvers = draft.shown.map((_, given) => given.by)
+  approvers = draft.given.map(given => given.by)
   for position in 0..@open.size {
     for id, cents in @shared_shifts(draft, position) {
       for member in approvers { @open[position].later_approvers.push_unique(member) }

@@ -285,6 +285,24 @@ test "a correction only moves forward, by others' own approvals" {
   expect may_move("bo", drafted(), declined) and not may_move("bo", declined, drafted())
 }
 
+test "an approval is only replaced by its own giver, in the same role" {
+  first = approved_by("cy")
+  both = Correction { ..first, approvals: first.approvals + approved_by("ann").approvals }
+  expect may_move("ann", first, both) and not may_move("ann", first, approved_by("ann"))
+  expect not may_move("ann", both, first)
+
+  var changed = copy both
+  changed.approvals[1].at += 1ms
+  expect may_move("ann", both, changed)
+  if each(false, true) {
+    changed.approvals[0].at += 1ms
+  } else {
+    changed.approvals[1].role = :director
+  }
+
+  expect not may_move("ann", both, changed)
+}
+
 fn with_pass(pass: Pass) -> Correction {
   Correction { ..approved_by("ann"), status: :issued(Grant { pass, cleared: Map() }) }
 }
