@@ -34,6 +34,7 @@
 14. At any moment, only one person can get or use a correction's pass, and a hand-over gives that pass
     no more amount or time.
 15. The record of a hand-over is never lost or changed.
+16. Nobody's approval is removed or weakened by someone else's.
 
 ## Other rules
 - A controller approves every correction. Each report also has the client's own rules, such as "a
@@ -67,10 +68,11 @@
   than that from the filed version may come closer. A pass's parts are also added up, so amending a
   report between them makes no more room.
 - An approval covers the shifts that were shown. If one grows, or another report is disturbed, before
-  the pass is issued, it has to be given again. Only the latest approval for each role is kept.
+  the pass is issued, it has to be given again.
 - Approving a combined effect also clears the earlier passes for it, so they go in any order. Past
   its own approvers' shift, part of such a pass may go only as far as all of it would on today's books.
 - One person with several roles approves in all of them at once. An owner is trusted to give roles.
+- The 20 people who may approve one correction include those whose approvals no longer count.
 - A repeat gets its first reply, or `already_done`, for as long as its sender is one of that client's
   people, even with other roles or after being removed and added again. It gets `already_done`, and not
   `key_reused`, if its key has since been used for another request.

@@ -1,5 +1,5 @@
 #!/bin/sh
-# test/largest.py with every report filed for every period, which takes about two minutes.
+# test/largest.py with every report filed for every period, which takes about four minutes.
 # Usage: slow/largest.sh PROGRAM [PORT]
 set -e
 script=$(realpath "$(dirname "$0")/../test/largest.py")

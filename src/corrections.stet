@@ -10,10 +10,12 @@ import ./money { Money }
 import ./passes { Pass, Refusal }
 import ./reports { Filing, FilingId, Report }
 
+const max_approvers = 20
 const max_hand_overs = 20
 
-// An approval covers the shifts that its giver was shown, and no more.
-pub data Approval { role: Role, by: Text, at: Moment, shown: Map<FilingId, Money> }
+// An approval covers the shifts that its giver was shown, and no more. There can be thousands, so
+// `shown` is shared between copies, and emptied once the pass has its limits.
+pub data Approval { role: Role, by: Text, at: Moment, shown: Frozen<Map<FilingId, Money>> }
 
 pub data Decline { by: Text, at: Moment, reason: Memo }
 
@@ -47,7 +49,7 @@ pub type Status = pending | declined(Decline) | issued(Grant)
 
 pub data HandOver { from: Text, to: Text, by: Text, at: Moment }
 
-// `approvals` has the latest for each role, and `hand_overs` has the oldest first.
+// `approvals` has each person's latest in each role. That and `hand_overs` have the oldest first.
 pub data Correction {
   author: Text,
   submitted_at: Moment,
@@ -56,6 +58,11 @@ pub data Correction {
   approvals: List<Approval> = [],
   status: Status = :pending,
   hand_overs: List<HandOver> = [],
+}
+
+// Who approved it, in which role and when.
+fn Correction.signatures(self) -> List<(Text, Role, Moment)> {
+  @approvals.map(it => (it.by, it.role, it.at))
 }
 
 pub fn Correction.submitter(self) -> Str {
@@ -158,10 +165,14 @@ pub fn Correction.approve(
     fail error.conflict("your approval isn't needed", code: "not_needed")
   }
 
-  @approvals.retain(approval => not roles.has(approval.role))
-  for role in roles {
-    @approvals.push(Approval { role, by: member, at: now, shown: shifts(found) })
+  others = Set.of(@approvals.filter(it => it.by != member).map(it => it.by))
+  if others.size >= max_approvers {
+    fail error.conflict("at most {max_approvers} people approve a correction", code: "over_quota")
   }
+
+  @approvals.retain(it => it.by != member or not roles.has(it.role))
+  shown = Frozen.of(shifts(found))
+  @approvals += roles.map(role => Approval { role, by: member, at: now, shown })
 }
 
 // The roles whose approval is needed, and is missing or no longer enough.
@@ -248,14 +259,16 @@ pub fn Correction.issue(edit self, panel: Panel, books: Books, found: [Disturban
       and grant.later_approvers is not none
       and every role: Role {
         if is_called_for(books, found, role) {
-          any approval in @approvals {
+          any approval in (old @approvals) {
             @is_vouched_for(approval, panel, role) and approval.was_shown(grant.cleared)
           }
         }
       }
   }
 
-  claim identical(self, Correction { ..old self, status: @status })
+  claim identical(self, Correction { ..old self, status: @status, approvals: @approvals })
+  claim @signatures() == (old self).signatures()
+  claim if fails { identical(self, old self) }
   claim if succeeds { @is_after(old self, @author, now) }
 
   @check_pending()
@@ -270,6 +283,8 @@ pub fn Correction.issue(edit self, panel: Panel, books: Books, found: [Disturban
     own: approved,
     later_approvers: [],
   })
+
+  @approvals = @approvals.map(it => Approval { ..it, shown: Frozen.of(Map()) })
 }
 
 pub fn Correction.pass(self) -> read Pass? {
@@ -560,17 +575,41 @@ spec fn Correction.is_handed_over(self, earlier: Correction, member: Str, now: M
     and Correction { ..self, author: earlier.author, hand_overs: earlier.hand_overs } == earlier
 }
 
+// Whether each new approval is by `member`, who is neither the author nor the submitter, and an
+// approval has only been lost to that member's next in the same role.
+spec fn Correction.has_approvals_after(self, earlier: Correction, member: Str) -> Bool {
+  every it in @approvals {
+    earlier.approvals.has(it) or (it.by == member and not @belongs_to(member))
+  }
+    and every was in earlier.approvals {
+      @approvals.has(was)
+        or (was.by == member and any it in @approvals { it.by == member and it.role == was.role })
+    }
+}
+
+fn Correction.approvals_follow(self, earlier: Correction, member: Str) -> Bool {
+  claim result == @has_approvals_after(earlier, member)
+
+  @approvals.all(it => earlier.approvals.has(it) or (it.by == member and not @is_own(member)))
+    and earlier.approvals.all(was => {
+      @approvals.has(was)
+        or (was.by == member and @approvals.any(it => it.by == member and it.role == was.role))
+    })
+}
+
 // One step in a correction's life: it's decided once, its draft is fixed, a pass that has ended
-// stays so, and each new approval is by `member`, who is neither its author nor its submitter. An
-// approval is only lost to its own giver's next in that role. A hand-over is a step of its own.
+// stays so, and it's only approved while it's pending. A hand-over is a step of its own.
 pub spec fn Correction.is_after(self, earlier: Correction, member: Str, now: Moment) -> Bool {
   if @author != earlier.author { return @is_handed_over(earlier, member, now) }
 
   is_next = match (earlier.status, @status) {
     (:pending, :issued(grant)) => grant.pass.is_new_for(@draft, now)
+      and @signatures() == earlier.signatures()
       and any it in earlier.approvals { it.role is :controller }
-    (:pending, _) => true
-    (:issued(was), :issued(grant)) => grant.pass.follows(was.pass) and grant.keeps_approvers_of(was)
+    (:pending, _) => @has_approvals_after(earlier, member)
+    (:issued(was), :issued(grant)) => grant.pass.follows(was.pass)
+      and grant.keeps_approvers_of(was)
+      and @approvals == earlier.approvals
     (:issued(_) | :declined(_), _) => false
   }
 
@@ -579,13 +618,6 @@ pub spec fn Correction.is_after(self, earlier: Correction, member: Str, now: Mom
     and @submitted_at == earlier.submitted_at
     and @reason == earlier.reason
     and @draft == earlier.draft
-    and every it in @approvals {
-      earlier.approvals.has(it) or (it.by == member and not @belongs_to(member))
-    }
-    and every was in earlier.approvals {
-      @approvals.has(was)
-        or (was.by == member and any it in @approvals { it.by == member and it.role == was.role })
-    }
 }
 
 // Returns whether `member` could have brought the correction from `earlier` to here.
@@ -602,17 +634,14 @@ pub fn Correction.follows(self, earlier: Correction, member: Str, now: Moment) -
 
   is_next = match (earlier.status, @status) {
     (:pending, :issued(grant)) => grant.pass.is_new(@draft, now)
+      and @signatures() == earlier.signatures()
       and earlier.approvals.any(approval => approval.role is :controller)
-    (:pending, _) => true
-    (:issued(was), :issued(grant)) => grant.pass.follows(was.pass) and grant.keeps_approvers_of(was)
+    (:pending, _) => @approvals_follow(earlier, member)
+    (:issued(was), :issued(grant)) => grant.pass.follows(was.pass)
+      and grant.keeps_approvers_of(was)
+      and @approvals == earlier.approvals
     (:issued(_) | :declined(_), _) => false
   }
 
-  is_next
-    and Correction { ..self, approvals: earlier.approvals, status: earlier.status } == earlier
-    and @approvals.all(it => earlier.approvals.has(it) or (it.by == member and not @is_own(member)))
-    and earlier.approvals.all(was => {
-      @approvals.has(was)
-        or (was.by == member and @approvals.any(it => it.by == member and it.role == was.role))
-    })
+  is_next and Correction { ..self, approvals: earlier.approvals, status: earlier.status } == earlier
 }

@@ -267,8 +267,8 @@ data Issued { client: Text, cleared: Map<FilingId, Money>, approvals: List<Appro
 pub fn cleared_by_approval(before: State, after: State) -> Bool {
   var issued = List<Issued>()
   _ = after.corrections.all_changes(before.corrections, ((client, _), was, now) => {
-    if grant_in(was) is none and grant_in(now) is some(grant) and now is some(stored) {
-      issued.push(Issued { client, cleared: grant.cleared, approvals: inside(stored).approvals })
+    if grant_in(was) is none and grant_in(now) is some(grant) {
+      issued.push(Issued { client, cleared: grant.cleared, approvals: approvals_in(was) })
     }
 
     true
@@ -288,10 +288,9 @@ pub fn cleared_by_approval(before: State, after: State) -> Bool {
       })
     }
 
+    approvals = approvals_in(was)
     grant.own == grant.cleared
-      and grant.cleared.all(
-        (id, limit) => is_approved(correction.approvals, correction, reports, id, limit)
-      )
+      and grant.cleared.all((id, limit) => is_approved(approvals, correction, reports, id, limit))
   })
 }
 
@@ -311,6 +310,10 @@ fn is_approved(
       it => it.role == role and not correction.is_own(it.by) and is_within(it.shown, id, shift)
     )
   })
+}
+
+fn approvals_in(row: Private<Correction>?) -> List<Approval> {
+  inside(row else return []).approvals
 }
 
 fn grant_in(row: Private<Correction>?) -> Grant? {

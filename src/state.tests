@@ -254,7 +254,7 @@ fn drafted() -> Correction {
 }
 
 fn approved_by(member: Str) -> Correction {
-  approval = Approval { role: :controller, by: member, at: Moment.epoch(), shown: Map() }
+  approval = Approval { role: :controller, by: member, at: Moment.epoch(), shown: Frozen.of(Map()) }
   Correction { ..drafted(), approvals: [approval] }
 }
 
@@ -305,6 +305,17 @@ test "an approval is only replaced by its own giver, in the same role" {
 
 fn with_pass(pass: Pass) -> Correction {
   Correction { ..approved_by("ann"), status: :issued(Grant { pass, cleared: Map() }) }
+}
+
+test "a pass keeps its list of approvers" {
+  approved = Correction {
+    ..drafted(),
+    approvals: approved_by("cy").approvals + approved_by("ann").approvals,
+  }
+
+  issued = Correction { ..with_pass(new_pass()), approvals: approved.approvals }
+  expect may_move("bo", approved, issued)
+  expect not may_move(each("bo", "ann"), each(approved, issued), with_pass(new_pass()))
 }
 
 fn new_pass(at: Moment = Moment.epoch()) -> Pass { Pass(drafted().draft, at) }
@@ -457,7 +468,7 @@ fn shift_of(amount: Money, report: Size = 0) -> Map<FilingId, Money> {
 // A controller has been shown a shift of 5.
 fn shown_five() -> Correction {
   var correction = approved_by("ann")
-  correction.approvals[0].shown = shift_of(5)
+  correction.approvals[0].shown = Frozen.of(shift_of(5))
   correction
 }
 
@@ -499,7 +510,13 @@ test "an open pass's limit rises only to that of one that's being issued" {
 
 // Cy's correction, for which Ann as a controller, and perhaps a director, were shown a shift of 9.
 fn shown_nine(director: Str?) -> Correction {
-  approval = Approval { role: :controller, by: "ann", at: Moment.epoch(), shown: shift_of(9) }
+  approval = Approval {
+    role: :controller,
+    by: "ann",
+    at: Moment.epoch(),
+    shown: Frozen.of(shift_of(9)),
+  }
+
   var correction = Correction { ..drafted(), author: "cy", approvals: [approval] }
   if director is some(by) {
     correction.approvals.push(Approval { ..approval, role: :director, by })

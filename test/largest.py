@@ -1,8 +1,8 @@
 #!/usr/bin/env python3
 """Runs the built server with the largest books that the quotas allow, then kills and restarts it.
 
-To save time, it files reports only for every twelfth period. slow/largest.sh files them all, and
-holds each posting and filing to a second.
+To save time, it files reports only for every twelfth period, and only its first draft has 20
+approvers. slow/largest.sh does it all in full, and holds each posting and filing to a second.
 """
 import calendar
 import http.client
@@ -13,7 +13,8 @@ import time
 from concurrent.futures import ThreadPoolExecutor
 
 ACCOUNTS, PERIODS, FIGURES, TERMS, REPORTS, PER_REPORT, LINES, PASSES = 2000, 360, 200, 10, 32, 32, 200, 6
-PEOPLE, HAND_OVERS = 200, 20
+PEOPLE, HAND_OVERS, APPROVERS = 200, 20, 20
+ROLES = ["controller", "tax_officer", "director"]
 FILE_EVERY = int(os.environ.get("FILE_EVERY", 12))
 FILINGS = PERIODS // FILE_EVERY * REPORTS
 VENDOR_KEY = "a-long-vendor-secret-0001"
@@ -81,7 +82,7 @@ def set_up():
     reports = {code("r", at): [code("f", (at * 6 + n) % FIGURES) for n in range(PER_REPORT)] for at in range(REPORTS)}
     for name, figures in reports.items():
         call("report", ann, "POST", client + "/reports",
-             {"name": name, "figures": figures, "approvals": [{"role": "director", "from": 1}] * 8})
+             {"name": name, "figures": figures, "approvals": [{"role": role, "from": 1} for role in ROLES[1:]] * 4})
 
     for number, each in enumerate(periods, 1):
         path = f"{client}/periods/{each['name']}"
@@ -101,11 +102,16 @@ def set_up():
     assert call("amendments", bo, "GET", client + "/amendments")["to_amend"] == []
 
 
+# Each approver approves in every role, and each approval records a shift for every filing.
 def approved_draft():
     path = client + "/corrections/" + call("submit", bo, "POST", client + "/corrections", {"reason": "r", **draft})["id"]
     impact = call("impact", ann, "GET", path + "/impact")
     assert len(impact["reports"]) == FILINGS
-    assert call("approve", ann, "POST", path + "/approve", {"stamp": impact["stamp"]})["waiting_for"] == []
+    asked = approvers if FILE_EVERY == 1 or not passes else [ann]
+    for approver in asked:
+        approved = call("approve", approver, "POST", path + "/approve", {"stamp": impact["stamp"]})
+        assert approved["waiting_for"] == []
+    assert len(approved["approvals"]) == len(asked) * len(ROLES)
     return path
 
 
@@ -190,11 +196,15 @@ server, connection = start()
 try:
     ann, bo = (call("join", None, "POST", "/join", {"name": name, "password": "a long password"}) for name in ["ann", "bob"])
     client = "/clients/" + call("client", ann, "POST", "/clients", {"name": "Big", "country": "brazil"})["id"]
-    call("roles", ann, "PUT", f"{client}/people/{ann['id']}", {"roles": ["owner", "controller", "director"]})
+    call("roles", ann, "PUT", f"{client}/people/{ann['id']}", {"roles": ["owner"] + ROLES})
     call("roles", ann, "PUT", f"{client}/people/{bo['id']}", {"roles": ["bookkeeper"]})
+    approvers = [ann]
     for number in range(PEOPLE - 2):
         person = call("join", None, "POST", "/join", {"name": f"person{number}", "password": "a long password"})
-        call("roles", ann, "PUT", f"{client}/people/{person['id']}", {"roles": ["bookkeeper"]})
+        is_approver = len(approvers) < APPROVERS
+        call("roles", ann, "PUT", f"{client}/people/{person['id']}", {"roles": ROLES if is_approver else ["bookkeeper"]})
+        if is_approver:
+            approvers.append(person)
     set_up()
 
     draft = {"entries": [entry("1996-01-15")]}
