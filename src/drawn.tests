@@ -109,7 +109,7 @@ pub fn as_entries(transfers: [Transfer]) -> List<Entry> {
   })
 }
 
-fn moved(transfers: [Transfer], account: Str, from: Int, through: Int) -> Int {
+pub fn moved(transfers: [Transfer], account: Str, from: Int, through: Int) -> Int {
   transfers.sum(it => {
     if it.period < from or it.period > through { return 0 }
     if it.debit == account { it.cents } else if it.credit == account { -it.cents } else { 0 }
