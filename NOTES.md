@@ -35,6 +35,8 @@
     no more amount or time.
 15. The record of a hand-over is never lost or changed.
 16. Nobody's approval is removed or weakened by someone else's.
+17. No part of a draft, by itself, takes a balance below the `lowest` or above the `highest` that its
+    impact shows.
 
 ## Other rules
 - A controller approves every correction. Each report also has the client's own rules, such as "a

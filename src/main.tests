@@ -361,7 +361,7 @@ test "a draft is traced through later periods, and changes nothing" {
       == `{"name":"iva_credit","now":1000.00,"after":100.00}`
     expect impact.text_at("periods.3.period") == "feb"
     expect impact.json_at("periods.3.balances.0")
-      == `{"name":"cash","now":99300.00,"after":100200.00}`
+      == `{"name":"cash","now":99300.00,"after":100200.00,"lowest":99300.00,"highest":100200.00}`
 
     expect office.flagged() == ""
     expect office.get("/corrections").int_at("corrections.size") == 1

@@ -8,7 +8,7 @@ import /src/clients { Role }
 import /src/corrections
 import /src/figures { Calculator }
 import /src/impact { Disturbance, Outcome }
-import /src/journal { Ledger }
+import /src/journal { Ledger, Posting }
 import /src/judging { Facts }
 import /src/money { Amount, Money }
 import /src/records
@@ -20,25 +20,82 @@ pub fn add_routes(edit router: http.Router<Text>) {
 
 data Change is Json { name: Code, now: Money, after: Money }
 
-// What the draft alone would change in one period, whether that's closed or open.
-data PeriodChanges is Json { period: Code, balances: List<Change>, figures: List<Change> }
+// `lowest` and `highest` are as far as any part of the draft can take the balance.
+data BalanceChange is Json { name: Code, now: Money, after: Money, lowest: Money, highest: Money }
+
+// Whether `part` has some, all or none of each of the draft's lines.
+spec fn is_part_of(part: [Posting], draft: [Posting]) -> Bool {
+  part.size == draft.size and every at, line in draft {
+    part[at].period == line.period
+      and part[at].account == line.account
+      and (0 <= part[at].change <= line.change or line.change <= part[at].change <= 0)
+  }
+}
+
+spec fn cents_by_end(postings: [Posting], period: Size, account: Size) -> Int {
+  postings.sum(it => if it.period <= period and it.account == account {
+    it.change.units
+  } else {
+    0
+  })
+}
+
+// It's none if the draft has no line for the account by the end of the period.
+fn balance_change(
+  name: Code,
+  ledger: Ledger,
+  draft: [Posting],
+  period: Size,
+  account: Size,
+) -> BalanceChange? {
+  claim if result is some(it) {
+    it.now == ledger.balance(period, account)
+      and it.after.units == it.now.units + cents_by_end(draft, period, account)
+  }
+
+  claim every part: List<Posting> {
+    if is_part_of(part, draft) {
+      moved = cents_by_end(part, period, account)
+      if result is some(it) {
+        it.lowest.units <= it.now.units + moved <= it.highest.units
+      } else {
+        moved == 0
+      }
+    }
+  }
+
+  var debits: Money = 0, credits: Money = 0
+  for it in draft {
+    if it.period > period or it.account != account { continue }
+    if it.change > 0 { debits += it.change } else { credits -= it.change }
+  }
+
+  if debits == 0 and credits == 0 { return none }
+  now = ledger.balance(period, account)
+  BalanceChange {
+    name,
+    now,
+    after: now + debits - credits,
+    lowest: now - credits,
+    highest: now + debits,
+  }
+}
+
+// What the draft alone could change in one period, whether that's closed or open.
+data PeriodChanges is Json { period: Code, balances: List<BalanceChange>, figures: List<Change> }
 
 fn period_changes(facts: Facts, ledger: Ledger) -> List<PeriodChanges> {
   books = facts.standing.books
-  corrected = ledger.plus(facts.draft)
-
   calculator = Calculator(books)
   figures_now = calculator.values(ledger, books.periods.size)
-  figures_after = calculator.values(corrected, books.periods.size)
+  figures_after = calculator.values(ledger.plus(facts.draft), books.periods.size)
   accounts = Set.of(facts.draft.map(posting => posting.account)).keys().sorted()
 
   var changed = List<PeriodChanges>()
   for at, period in books.periods {
-    all_balances = accounts.map(account => Change {
-      name: books.accounts[account].code,
-      now: ledger.balance(at, account),
-      after: corrected.balance(at, account),
-    })
+    balances = accounts.filter_map(
+      account => balance_change(books.accounts[account].code, ledger, facts.draft, at, account)
+    )
 
     all_figures = List.filled_by(books.figures.size, figure => Change {
       name: books.figures[figure].name,
@@ -48,7 +105,7 @@ fn period_changes(facts: Facts, ledger: Ledger) -> List<PeriodChanges> {
 
     changed.push(PeriodChanges {
       period: period.name,
-      balances: all_balances.filter(it => it.now != it.after),
+      balances,
       figures: all_figures.filter(it => it.now != it.after),
     })
   }

@@ -66,10 +66,6 @@ test "an impact lists each account from the period of its earliest line on" {
   })
 }
 
-// What a caller reads of an impact. A balance without limits is taken to stay as it is.
-data SeenBalance is Json { name: Text, now: Money, lowest: Money?, highest: Money? }
-data SeenPeriod is Json { period: Text, balances: List<SeenBalance> }
-
 test "the parts of a draft take each balance just as low and as high as its impact shows" (
   seed: u64,
 ) {
@@ -85,7 +81,7 @@ test "the parts of a draft take each balance just as low and as high as its impa
     open_ids: [],
   }
 
-  seen = json.decode<List<SeenPeriod>>(json.encode(period_changes(facts, ledger)))
+  seen = period_changes(facts, ledger)
   var parts: List<List<Transfer>> = [[]]
   for transfer in draft { parts += parts.map(part => part + [transfer]) }
   for at, period in books.periods {
@@ -94,7 +90,7 @@ test "the parts of a draft take each balance just as low and as high as its impa
       reached = parts.map(part => drawn.moved(posted + part, account.code, 0, at))
       if listed.first_where(it => it.name == account.code) is some(it) {
         expect reached.any(cents => cents != it.now.units) and it.now.units == reached[0]
-        expect ((it.lowest else it.now).units, (it.highest else it.now).units)
+        expect (it.lowest.units, it.highest.units)
           == (reached.sorted()[0], reached.sorted()[reached.size - 1])
       } else {
         expect reached.all(cents => cents == reached[0])
