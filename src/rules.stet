@@ -54,6 +54,19 @@ pub fn books_only_grow(before: State, after: State) -> Bool {
   })
 }
 
+// Periods that were saved before there was this rule may be longer.
+pub fn new_periods_are_short(before: State, after: State) -> Bool {
+  after.books.all_changes(before.books, (_, was, now) => {
+    periods = inside(now else return true).periods
+    known = if was is some(earlier) { inside(earlier).periods.size } else { 0 }
+    periods.last_items(max(periods.size - known, 0)).all(is_within_53_weeks)
+  })
+}
+
+fn is_within_53_weeks(period: Period) -> Bool {
+  period.last_day.start_of_day() < period.first_day.start_of_day() + 53 * 7 * 24h
+}
+
 pub fn closed_once_ended(before: State, after: State, tx: Tx) -> Bool {
   after.books.all_changes(before.books, (id, was, now) => {
     later = inside(now else return false)

@@ -159,6 +159,12 @@ pub State is saved_state.Stored {
     )
     proved require books_only_grow
 
+    new_periods_are_short = tx.keeps_rule(
+      "a new period has at most 371 days",
+      checks.new_periods_are_short(before, after),
+    )
+    proved require new_periods_are_short
+
     closed_once_ended = tx.keeps_rule(
       "a period is closed only once it has ended in its client's country",
       checks.closed_once_ended(before, after, tx),

@@ -107,6 +107,36 @@ test "definitions are kept, and closed periods stay closed" {
     == "definitions are kept, and closed periods stay closed"
 }
 
+fn with_march(last_day: Str) -> Books {
+  var changed = acme_books()
+  changed.periods.push(Period {
+    name: "mar",
+    first_day: day("2026-03-01"),
+    last_day: day(last_day),
+  })
+
+  changed
+}
+
+test "a new period has at most 371 days, and an older one may have more" {
+  expect rule_broken_by_books("ann", with_march("2027-03-06")) == ""
+  expect rule_broken_by_books("ann", with_march(each("2027-03-07", "9999-12-31")))
+    == "a new period has at most 371 days"
+
+  var before = with_acme(), changed = with_march("2027-12-31")
+  before.books.put("acme", Private("acme", changed))
+  now = day("2028-02-15").start_of_day()
+  changed.add_period(Period {
+    name: "next",
+    first_day: day("2028-01-01"),
+    last_day: day("2028-01-31"),
+  })
+
+  for at in 1..4 { changed.close(at, :brazil, now) }
+  expect broken_rule(before, "ann", now, state => state.books.put("acme", Private("acme", changed)))
+    == ""
+}
+
 const closed_early = "a period is closed only once it has ended in its client's country"
 
 test "a period is closed only once it has ended in its client's country" {
