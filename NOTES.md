@@ -37,6 +37,7 @@
 16. Nobody's approval is removed or weakened by someone else's.
 17. No part of a draft, by itself, takes a balance below the `lowest` or above the `highest` that its
     impact shows.
+18. No new period has more than 371 days.
 
 ## Other rules
 - A controller approves every correction. Each report also has the client's own rules, such as "a

@@ -9,6 +9,7 @@ import ./reports { Report }
 
 pub const max_accounts = 2_000
 pub const max_periods = 360
+const max_period_days = 371  // a year of 53 weeks
 
 const code_characters =
   ascii_set_where(c => c is 'a'..='z' | 'A'..='Z' | '0'..='9' | '.' | '-' | '_')
@@ -72,6 +73,10 @@ pub fn Books.add_period(edit self, take period: Period) {
   if @find_period(period.name) is not none { fail taken(period.name) }
   if @periods.last() is some(last) and last.last_day.plus_days(1) != some(period.first_day) {
     fail error.new(422, "a period begins the day after the last one", code: "not_next_day")
+  }
+
+  if period.last_day.day_number() - period.first_day.day_number() >= max_period_days {
+    fail error.new(422, "a period has at most {max_period_days} days", code: "period_too_long")
   }
 
   @periods.push(period)

@@ -49,7 +49,16 @@ test "periods are closed once, in order, after their last day" {
 
 test "a period may end on the last day that there is" {
   var books = Books {}
-  books.add_period(period("all", "0000-01-01", "9999-12-31"))
+  all = period("all", "0000-01-01", "9999-12-31")
+  expect code_of(() => books.add_period(all)) == "period_too_long"
+
+  // One that long may have been saved before there was a limit.
+  if each(false, true) {
+    books.periods.push(all)
+  } else {
+    books.add_period(period("last", "9999-12-01", "9999-12-31"))
+  }
+
   expect closing(edit books, 0, each(Country.all), "9999-12-31T23:59:59Z") == "period_running"
 }
 

@@ -43,7 +43,15 @@ fn add_periods(caller: SignedIn<Text>, request: Request, client: Str, new: NewPe
   access.write(request, caller, client, (state, tx) => {
     viewer = access.for_change(state, tx, client, :set_up)
     var books = records.books(state, viewer)
-    for period in new.periods { books.add_period(period) }
+    spec known = books.periods.size
+    for period in new.periods {
+      invariant every at in known..books.periods.size {
+        books.periods[at].last_day.day_number() - books.periods[at].first_day.day_number() < 371
+      }
+
+      books.add_period(period)
+    }
+
     records.save_books(edit state, viewer, books)
     Created(new).respond()
   })
