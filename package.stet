@@ -7,3 +7,5 @@ limits src/main.stet
   // `including` lets an operator link a subfolder to another disk, which they name in MORE_DATA.
   may edit ($DATA or data) including $MORE_DATA
   only src/vendor may use settings.Secret.expose
+  // A route that read the clock by itself could show a pass that has ended as open.
+  only src/expiry, deps/server may use Clock.now

@@ -6,6 +6,7 @@ import server/private_rows { Private, Reader }
 import server/saved_state { Tx }
 import ./clients { Client, Role }
 import ./corrections { Correction }
+import ./expiry
 import ./repeats
 import ./state { State, database }
 
@@ -93,12 +94,11 @@ pub inline fn write(
 ) -> Response {
   _ = for_read(database.state(), caller, client_id)
   sent = repeats.fingerprint(request, caller)
-  repeats.write(
-    request,
-    caller,
-    sent,
-    (state, tx) => (Text(client_id), change(edit state, edit tx)),
-  )
+  (_, expired) = expiry.unsaved(client_id)
+  repeats.write(request, caller, sent, (state, tx) => {
+    expiry.expire(edit state, client_id, expired)
+    (Text(client_id), change(edit state, edit tx))
+  })
 }
 
 fn Viewer.permit(self, action: Action) {

@@ -528,10 +528,10 @@ pub fn Correction.hand_over(edit self, client: Client, to: Str, member: Str, now
   @author = to
 }
 
-// The correction, with its pass closed if its time is up.
-pub fn Correction.expired(self, now: Moment) -> Correction {
+// The correction as it is once its pass has run out of time.
+pub fn Correction.expired(self) -> Correction {
   var later = copy self
-  if edit later.status is :issued(grant) { grant.pass.record_ending(now) }
+  if edit later.status is :issued(grant) { grant.pass.expire() }
   later
 }
 

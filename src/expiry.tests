@@ -1,5 +1,6 @@
 // Scenes about a pass that runs out of time, with a disk that fills and a clock that's set back.
 import json
+import tasks
 import server/scenarios { move_clock, set_disk_fault, start, wait }
 import ./audits { sale, with_server }
 import ./firm { Firm, transfer }
@@ -122,5 +123,35 @@ test "a pass is open until the clock first reaches its end, whatever happens aft
 
       if turn.is_watched { firm.check_passes(passes, is_full) }
     }
+  })
+}
+
+test "nobody who acts at once revives a pass while its expiry is being saved" {
+  with_server(() => {
+    firm = Firm()
+    (office, id) = (firm.office, firm.office.reopen([transfer()]))
+    set_disk_fault(:full)
+    wait(61m)
+    move_clock(-30m)
+    set_disk_fault(:ok)
+    _ = simulate(
+      only: [],
+      () => tasks.map_index(
+        4,
+        at => for _ in 0..3 {
+          match at {
+            0 => expect firm.show(id).text_at("status") == "closed"
+            1 => expect refusal(office.correct(id, [transfer()])) == "409 pass_closed"
+            2 => expect refusal(office.hand_over(firm.beto, id, firm.carla.id)) == "409 pass_closed"
+            else => expect office.submit([transfer()]).status() == 201
+          }
+
+          _ = tasks.sleep(500ms)
+        },
+      ),
+    )
+
+    start([])
+    expect firm.show(id).text_at("status") == "closed"
   })
 }

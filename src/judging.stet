@@ -6,6 +6,7 @@ import server/marks
 import server/saved_state { Tx }
 import ./access { Viewer }
 import ./corrections { Approval, Correction, Grant, Panel }
+import ./expiry
 import ./impact { Disturbance, Outcome, Standing, max_open_passes }
 import ./journal { Batch, Posted, Posting }
 import ./passes
@@ -119,8 +120,7 @@ fn prepare(
   client: Str,
   find_draft: fn(State, Viewer) -> Batch fails error.Error,
 ) -> Prepared {
-  now = Clock.now()
-  database.read(request, state => {
+  expiry.read(request, client, (state, now) => {
     viewer = access.for_read(state, caller, client)
     Prepared.judged(judge(state, viewer, find_draft(state, viewer), now))
   }) catch failure {

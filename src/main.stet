@@ -69,7 +69,7 @@ fn add_routes(edit router: http.Router<Text>) {
   tracing.add_routes(edit router)
   deciding.add_routes(edit router)
   reopening.add_routes(edit router)
-  expiry.add_job(edit router)
+  expiry.add_jobs(edit router)
   router.health("/healthz", () => true)
 }
 
@@ -94,7 +94,9 @@ fn main() {
   // Check the settings first, since opening the data may upgrade it, and that can't be undone.
   http_config.validate(host)
   vendor_key = VendorKey.from_settings()
-  with settings.Given = settings.give(vendor_key), saved_state.Store = database.open() {
+  with settings.Given = settings.give(vendor_key),
+      expiry.Notes = expiry.UnsavedExpiries(),
+      saved_state.Store = database.open() {
     cores.each(config.core_count(port), _ => {
       http.serve(
         host,

@@ -227,7 +227,7 @@ pub fn Pass.close(edit self, member: Str, now: Moment) {
   @closure = Closure { ending: :closed, at: now, by: member }
 }
 
-pub fn Pass.record_ending(edit self, now: Moment) { @closure = @ending(now) }
+pub fn Pass.expire(edit self) { @closure = @ending(@expires_at) }
 
 // What the pass may still post.
 pub fn Pass.remaining(self, books: Books) -> List<Posting> {

@@ -276,6 +276,12 @@ pub fn correction(state: State, viewer: Viewer, id: Str) -> Correction {
 }
 
 pub fn add_correction(edit state: State, viewer: Viewer, id: Str, take new: Correction) {
+  claim state.corrections.differs_only_at(old state.corrections, (viewer.client_id(), id))
+  claim (old state).corrections.row((viewer.client_id(), id)) is none
+  claim state.corrections.row((viewer.client_id(), id)) is some(stored)
+    and viewer.sees(stored) is some(saved)
+    and identical(saved, new)
+
   state.corrections.insert((viewer.client_id(), id), Private(viewer.client_id(), new))
 }
 

@@ -33,11 +33,11 @@ pub fn by_its_people(before: State, after: State, tx: Tx) -> Bool {
     and after.snapshots.all_changes(before.snapshots, (key, _, _) => works_at(after, tx, key.0))
     and after.parts.all_changes(before.parts, (key, _, _) => works_at(after, tx, key.0))
     and after.corrections.all_changes(before.corrections, (key, was, now) => {
-      // An expiry is the one change that's made for nobody.
+      // An expiry is the one change that's made for nobody. The clock may since have been set back.
       works_at(after, tx, key.0)
         or (was is some(earlier)
           and now is some(later)
-          and inside(later) == inside(earlier).expired(tx.now))
+          and inside(later) == inside(earlier).expired())
     })
 }
 

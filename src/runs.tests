@@ -452,8 +452,7 @@ fn Run.wait(edit self) {
   @now += 20m
   for pass in @open.filter(it => it.ends <= @now) {
     expect @try_posting(pass, pass.left) == "pass_closed"
-    expect @change("owner", (state, tx, _) => expiry.expire(edit state, edit tx, ("acme", pass.id)))
-      == "ok"
+    expect @change("owner", (state, _, _) => expiry.expire(edit state, "acme", [pass.id])) == "ok"
     @ended.push(pass)
     @seen.add("expire ok")
   }

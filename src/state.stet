@@ -81,6 +81,10 @@ pub spec fn State.is_kept_outside(self, earlier: State, client: Str) -> Bool {
     }
 }
 
+pub spec fn State.is_kept_outside_corrections(self, earlier: State) -> Bool {
+  identical(self, State { ..earlier, corrections: @corrections })
+}
+
 pub spec fn State.is_kept_outside_trails(self, earlier: State) -> Bool {
   identical(self, State { ..earlier, parts: @parts, rounds: @rounds })
 }
@@ -95,7 +99,7 @@ pub ClientIndexes is store.Indexes<Text, Private<Client>> {
 }
 
 // `unclosed` finds a client's passes whose end hasn't been recorded.
-pub data CorrectionIndexes { unclosed: store.Index<Text>, expires: store.Due }
+pub data CorrectionIndexes { unclosed: store.Index<Text>, expires: store.Index<Moment> }
 
 pub CorrectionIndexes is store.Indexes<Key, Private<Correction>> {
   fn add_keys(edit self, key: Key, stored: Private<Correction>) {

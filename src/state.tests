@@ -385,10 +385,14 @@ test "an entry in a closed period fits an open pass, and is charged to it" {
 
 test "a change that's made for nobody can only record an expiry" {
   late = with_pass(new_pass(Moment.epoch() - 1h))
-  expect may_move("", late, late.expired(Moment.epoch()))
+  expect may_move("", late, late.expired())
 
   in_time = with_pass(new_pass())
-  expect not may_move("", in_time, in_time.expired(Moment.epoch() + 1h))
+  expect may_move("", in_time, in_time.expired())  // The clock may have been set back.
+
+  var closed = copy in_time
+  closed.close("bo", Moment.epoch())
+  expect not may_move("", in_time, closed)
   expect not may_move("", approved_by("ann"), in_time)
 }
 

@@ -7,6 +7,7 @@ import /src/access { Viewer }
 import /src/books { Books, Code, check_room }
 import /src/clients { Role }
 import /src/corrections { Correction, Grant }
+import /src/expiry
 import /src/journal { Batch, Entry, Memo, Side }
 import /src/judging { Case }
 import /src/money { Money }
@@ -212,8 +213,7 @@ fn submit(caller: SignedIn<Text>, request: Request, client: Str, new: Draft) -> 
 }
 
 fn show(caller: SignedIn<Text>, request: Request, client: Str, id: Str) -> CorrectionReply {
-  now = Clock.now()
-  database.read(request, state => {
+  expiry.read(request, client, (state, now) => {
     viewer = access.for_read(state, caller, client)
     correction = records.correction(state, viewer, id)
     if correction.status is not :pending {
@@ -230,8 +230,7 @@ data CorrectionList is Json { corrections: List<Summary>, next: Text? }
 
 // The newest comes first.
 fn list(caller: SignedIn<Text>, request: Request, client: Str, wanted: Paging) -> CorrectionList {
-  now = Clock.now()
-  database.read(request, state => {
+  expiry.read(request, client, (state, now) => {
     viewer = access.for_read(state, caller, client)
     rows = state.corrections.all().under(client).reversed()
     page = rows.page(wanted.from, wanted.limit, ((_, id), stored) => {

@@ -6,6 +6,7 @@ import server/http { Created, Reply, Request, Response, SignedIn }
 import server/verbs { Verbs }
 import /src/access
 import /src/books { Account, Books, Code, Period }
+import /src/expiry
 import /src/figures
 import /src/passes { Pass }
 import /src/records
@@ -85,8 +86,7 @@ fn period_reply(books: Books, at: Size, passes: [Pass]) -> PeriodReply {
 data PeriodList is Json { periods: List<PeriodReply> }
 
 fn list_periods(caller: SignedIn<Text>, request: Request, client: Str) -> PeriodList {
-  now = Clock.now()
-  database.read(request, state => {
+  expiry.read(request, client, (state, now) => {
     viewer = access.for_read(state, caller, client)
     books = records.books(state, viewer)
     open = records.open_passes(state, viewer, now).map(((_, pass)) => pass)

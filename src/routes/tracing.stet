@@ -6,6 +6,7 @@ import /src/access
 import /src/books { Code }
 import /src/clients { Role }
 import /src/corrections
+import /src/expiry
 import /src/figures { Calculator }
 import /src/impact { Disturbance, Outcome }
 import /src/journal { Ledger, Posting }
@@ -158,8 +159,7 @@ data Impact is Json {
 }
 
 fn show(caller: SignedIn<Text>, request: Request, client: Str, id: Str) -> Impact {
-  now = Clock.now()
-  database.read(request, state => {
+  expiry.read(request, client, (state, now) => {
     viewer = access.for_read(state, caller, client)
     facts = judging.facts(state, viewer, records.pending_draft(state, viewer, id), now)
     tried = facts.outcomes()
