@@ -1,13 +1,7 @@
 # Notes
 
 ## Open questions
-- **Should a correction be handed to someone who approved it?** The ticket for hand-overs lets any
-  bookkeeper take one with its approvals, but rule 5 outranks that. So their approval of a pending one
-  doesn't count while they're its author, and an open pass isn't handed to them: that gets 409
-  `own_correction`. The other choice is to exempt hand-overs from rule 5, so that one person could
-  both approve a correction and post it.
-- **May someone approve a correction that they once held, but didn't submit?** They may, since they
-  neither wrote it nor can post it. The other choice is to bar everyone who was ever its author.
+None.
 
 ## Rules that must always hold
 1. A pass never admits an entry outside its accounts, dates or total amount.
@@ -51,6 +45,8 @@
   count as the earlier one's too. Neither its author nor its submitter can be one of them, so someone
   who both keeps books and approves has to use or close their own pass first. Its first approvers
   aren't asked again.
+- Rule 5 outranks a hand-over, so an approval doesn't count while its giver is the draft's author.
+- Someone who once held a correction, but didn't submit it, may approve it.
 - An open pass isn't handed to anyone in its `approvals`, or in those of a later pass whose combined
   effect it had a part in. For a pass that was issued before there were hand-overs, that's any pass
   issued since that shifts one of its reports by no more than it's cleared for.
@@ -109,3 +105,4 @@
   terms (20,000 with their revisions), 32 reports of 32 figures and 8 approval rules, 100 amendments
   of a filing, a million entries in a period and a million corrections. An entry, a draft or one
   posting under a pass may have 200 lines. One person may create 10,000 clients.
+- The 2,000 terms count each figure's longest formula, even a replaced one.
