@@ -105,4 +105,5 @@ None.
   terms (20,000 with their revisions), 32 reports of 32 figures and 8 approval rules, 100 amendments
   of a filing, a million entries in a period and a million corrections. An entry, a draft or one
   posting under a pass may have 200 lines. One person may create 10,000 clients.
-- The 2,000 terms count each figure's longest formula, even a replaced one.
+- The 2,000 terms count each figure's longest formula, even a replaced one. Only a revision
+  that's replaced before any more periods are closed is dropped, and stops counting.

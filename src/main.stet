@@ -41,6 +41,7 @@ claim never uses saved_state.Tx.remove_idempotency_keys
 
 // Every write to the books looks for its fingerprint first.
 claim never uses saved_state.Database.write except [repeats.write]
+claim never uses saved_state.Database.change except [repeats.write, expiry.save_notes]
 
 // Only someone who's still one of a client's people is sent a stored reply about it.
 claim never uses repeats.write except [access.write, people.create]
