@@ -16,7 +16,11 @@ import /src/records
 import /src/state { database }
 
 pub fn add_routes(edit router: http.Router<Text>) {
-  router.read("GET /clients/:client/corrections/:id/impact", show)
+  // The largest impact has over 70 MB, which can take more than a request's usual 250 ms to write.
+  router.with(
+    http.Options { cpu: 10s },
+    group => group.read("GET /clients/:client/corrections/:id/impact", show),
+  )
 }
 
 data Change is Json { name: Code, now: Money, after: Money }
