@@ -11,7 +11,7 @@ import server/scenarios {
 import server/two_worlds
 import ./clients { Role }
 import ./model { Model, Move }
-import ./office {
+import ./scenes/office {
   Office, User, staffed_office, batch, entry, filings_in, office_after_filing, open_office, refusal,
   sign_up, vendor_key,
 }

@@ -1,8 +1,8 @@
 // Scenes about adding periods to the books of README.md's example.
 import server/scenarios
-import /src/audits { with_server }
-import /src/firm { Firm }
-import /src/office { refusal }
+import /src/scenes/trails { with_server }
+import /src/scenes/firm { Firm }
+import /src/scenes/office { refusal }
 
 with scenarios
 

@@ -2,7 +2,7 @@
 import json
 import tasks
 import server/scenarios { move_clock, set_disk_fault, start, wait }
-import ./audits { sale, with_server }
+import ./trails { sale, with_server }
 import ./firm { Firm, transfer }
 import ./office { entry, refusal }
 

@@ -2,7 +2,7 @@
 // correction's id replaced by a letter.
 import tasks
 import server/scenarios { Reply }
-import ./main
+import /src/main
 import ./office { Office, entry, sign_up, staffed_office, vendor_key }
 
 with scenarios

@@ -1,7 +1,7 @@
 // Scenes about a write that's sent again under the same idempotency key, over a day later.
 import tasks
 import server/scenarios { Reply, set_disk_fault, start, wait }
-import ./audits { sale, with_server }
+import ./trails { sale, with_server }
 import ./firm { Firm, signed_in_again, with_key }
 import ./office { User, refusal }
 

@@ -2,7 +2,7 @@
 import tasks
 import time
 import server/scenarios { Reply, start, wait }
-import ./audits { Audit, due, feb, flagged, sale, with_server }
+import ./trails { Audit, due, feb, flagged, sale, with_server }
 import ./office { Office, User, entry, refusal, sign_up, staffed_office }
 
 with scenarios

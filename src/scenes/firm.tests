@@ -1,6 +1,6 @@
 // The books of README.md's example, with both months closed and filed, and four people.
 import server/scenarios { Reply, anonymous, as_user }
-import ./audits { Audit }
+import ./trails { Audit }
 import ./office { Office, User, entry, sign_up }
 
 // Ana is the owner, a controller and a tax officer. The others keep the books, and Xavi is a

@@ -1,6 +1,6 @@
 // Scenes about several people approving one correction in the same role.
 import server/scenarios
-import ./audits { sale, with_server }
+import ./trails { sale, with_server }
 import ./firm { Firm }
 import ./office { User, refusal, sign_up }
 
