@@ -13,16 +13,10 @@ import ./clients { Role }
 import ./model { Model, Move }
 import ./scenes/office {
   Office, User, staffed_office, batch, entry, filings_in, office_after_filing, open_office, refusal,
-  sign_up, vendor_key,
+  sign_up, tacos, vendor_key, with_server,
 }
 
 with scenarios
-
-fn with_server(scene: fn()) {
-  scenarios.run(main, settings: ["VENDOR_KEY={vendor_key}"], scene)
-}
-
-const tacos = `{"name":"Tacos SA","country":"mexico"}`
 
 test "whoever creates a client owns it" {
   with_server(() => {
@@ -58,11 +52,11 @@ test "someone who has only signed up can't create a client" {
 test "a repeat needs the vendor's key too, and creates no second client" {
   with_server(() => {
     vera = sign_up("vera")
-    once = vera.as_vendor().with_header("idempotency-key", "tacos")
+    once = vera.with_key("tacos").as_vendor()
     created = once.post("/clients", tacos)
     expect created.status() == 201 and once.post("/clients", tacos).body == created.body
 
-    without_key = vera.api.with_header("idempotency-key", "tacos")
+    without_key = vera.with_key("tacos").api
     expect refusal(without_key.post("/clients", tacos)) == "403 not_vendor"
     expect vera.api.get("/clients").int_at("clients.size") == 1
   })
@@ -83,7 +77,7 @@ const one_account = `{"accounts":[{"code":"cash","name":"Bancos"}]}`
 test "a repeat of creating a client doesn't show it to a creator who has left" {
   with_server(() => {
     (vera, ana) = (sign_up("vera"), sign_up("ana"))
-    once = vera.as_vendor().with_header("idempotency-key", "tacos")
+    once = vera.with_key("tacos").as_vendor()
     created = once.post("/clients", tacos)
     path = "/clients/{created.text_at("id")}"
     _ = hand_over(vera, ana)  // This is another client.
@@ -106,7 +100,7 @@ test "the vendor hands a client over, and its key opens no books and is kept now
     expect ana.api.post("{path}/accounts", one_account).status() == 201
 
     // The key also goes with a write whose reply is stored, and with one that's refused.
-    once = vera.as_vendor().with_header("idempotency-key", "second")
+    once = vera.with_key("second").as_vendor()
     for (body, status) in [("not JSON", 400), (tacos, 201)] {
       reply = once.post("/clients", body)
       expect reply.status() == status and not reply.contains(vendor_key)
@@ -656,7 +650,7 @@ test "two passes that are small apart need a director together, and go in either
 test "nobody widens their own pass by approving someone else's draft" {
   with_server(() => {
     office = office_after_filing("ann")
-    (eve, theirs) = (office.bookkeeper, Office { ..office, bookkeeper: sign_up("bob") })
+    (eve, theirs) = (office.bookkeeper, office.at_desk(sign_up("bob")))
     expect office.set_roles(eve, `["bookkeeper","director"]`).status() == 200
     expect office.set_roles(theirs.bookkeeper, `["bookkeeper"]`).status() == 200
 
@@ -729,8 +723,7 @@ test "six unrelated passes asked for at once are all issued, and a repeat gets t
 }
 
 fn issue_once(office: Office, id: Str) -> Reply {
-  api = office.bookkeeper.api.with_header("idempotency-key", "pass-{id}")
-  api.post("{office.path}/corrections/{id}/pass", "")
+  office.at_desk(office.bookkeeper.with_key("pass-{id}")).issue(id)
 }
 
 test "a client has at most six passes open" {
@@ -805,9 +798,8 @@ test "two requests that each fit a pass can't both use what's left of it" {
 }
 
 fn post_part(office: Office, id: Str, number: Int) -> Reply {
-  body = batch([entry("2026-01-10", "rent", "cash", "10")])
-  api = office.bookkeeper.api.with_header("idempotency-key", "part-{number}")
-  api.post("{office.path}/corrections/{id}/entries", body)
+  once = office.at_desk(office.bookkeeper.with_key("part-{number}"))
+  once.correct(id, [entry("2026-01-10", "rent", "cash", "10")])
 }
 
 test "whatever fails, the pass and the books agree, and a retry isn't posted twice" {
@@ -1163,7 +1155,7 @@ test "a repeat gets its first reply until its sender is removed from that very c
   with_server(() => {
     (a, b) = (open_office("ann"), staffed_office("bob"))
     beto = a.bookkeeper
-    once = beto.api.with_header("idempotency-key", "sale")
+    once = beto.with_key("sale").api
     (path, sale) = ("{a.path}/entries", entry("2026-01-10", "cash", "sales", "7.00"))
     first = once.post(path, sale)
     expect first.status() == 201
@@ -1189,7 +1181,7 @@ test "a repeat gets its first reply until its sender is removed from that very c
 test "repeats that race with removals are done once, and only their own client's removal shows" {
   with_server(() => {
     (a, b) = (open_office("ann"), staffed_office("bob"))
-    once = a.bookkeeper.api.with_header("idempotency-key", "sale")
+    once = a.bookkeeper.with_key("sale").api
     sale = entry("2026-01-10", "cash", "sales", "7.00")
     is_own = each(false, true)
     replies = simulate(only: [], () => tasks.map_index(3, at => {
@@ -1217,7 +1209,7 @@ fn write_everywhere(office: Office, user: User) -> List<Written> {
   draft = [entry("2026-01-10", "rent", "cash", "5")]
   (approved, declined) = (office.submit(draft).text_at("id"), office.submit(draft).text_at("id"))
   stamp = office.impact(approved).text_at("stamp")
-  theirs = Office { ..office, bookkeeper: user }
+  theirs = office.at_desk(user)
   own = theirs.submit(draft).text_at("id")
   expect office.approve(office.controller, own).status() == 200
 
@@ -1255,7 +1247,7 @@ fn write_everywhere(office: Office, user: User) -> List<Written> {
       .replace(":figure", "new")
       .replace(":period", "feb")
       .replace(":report", "iva")
-    api = user.api.with_header("idempotency-key", "write-{at}")
+    api = user.with_key("write-{at}").api
     call = api.new_request(words[0], "{office.path}/{path}", body)
     first = call.send()
     expect first.status() is 200 | 201
@@ -1308,7 +1300,7 @@ test "a repeat changes nothing, and its reply depends only on its age and on its
 
       if step is :reuse_keys {
         for at in 0..written.size {
-          api = beto.as_vendor().with_header("idempotency-key", "write-{at}")
+          api = beto.with_key("write-{at}").as_vendor()
           reply = api.post("/clients", tacos.replace("SA", "{number}"))
           expect if are_keys_free {
             reply.status() == 201

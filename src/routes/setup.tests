@@ -1,8 +1,7 @@
 // Scenes about adding periods to the books of README.md's example.
 import server/scenarios
-import /src/scenes/trails { with_server }
 import /src/scenes/firm { Firm }
-import /src/scenes/office { refusal }
+import /src/scenes/office { refusal, with_server }
 
 with scenarios
 

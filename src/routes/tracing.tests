@@ -1,12 +1,11 @@
 // Scenes about the balances that a draft's impact shows.
 import random
 import server/scenarios { Reply }
-import /src/scenes/trails { sale, with_server }
 import /src/drawn { Transfer, as_entries, draw_transfers, period_count }
-import /src/scenes/firm { Firm }
 import /src/impact { Standing }
 import /src/journal { Movements }
-import /src/scenes/office { entry }
+import /src/scenes/firm { Firm, sale }
+import /src/scenes/office { entry, with_server }
 
 with scenarios
 

@@ -1,8 +1,7 @@
 // Scenes about several people approving one correction in the same role.
 import server/scenarios
-import ./trails { sale, with_server }
-import ./firm { Firm }
-import ./office { User, refusal, sign_up }
+import ./firm { Firm, sale }
+import ./office { User, refusal, sign_up, with_server }
 
 with scenarios
 

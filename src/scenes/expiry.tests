@@ -2,9 +2,8 @@
 import json
 import tasks
 import server/scenarios { move_clock, set_disk_fault, start, wait }
-import ./trails { sale, with_server }
-import ./firm { Firm, transfer }
-import ./office { entry, refusal }
+import ./firm { Firm, sale, transfer }
+import ./office { entry, refusal, with_server }
 
 with scenarios
 

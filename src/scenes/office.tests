@@ -1,16 +1,37 @@
-// What the scenes share: a client with one person in each role, and four months of books.
+// What every scene shares: the server, its users, and a client with one person in each role. A
+// scene runs the real server on a simulated network, disk and clock. `open_office` and
+// `office_after_filing` give that client four months of books, and firm.tests has README.md's.
 import server/scenarios { Reply, TestClient, anonymous, as_user }
-
-pub data User { id: Text, api: TestClient }
-
-pub fn sign_up(name: Str) -> User {
-  joined = anonymous().post("/join", "name={name}&password={name}+password", :form)
-  User { id: joined.text_at("id"), api: as_user(name).with_login(joined) }
-}
+import /src/main
 
 pub const vendor_key = "a-long-vendor-secret-0001"
 
+pub fn with_server(scene: fn()) {
+  scenarios.run(main.main, settings: ["VENDOR_KEY={vendor_key}"], scene)
+}
+
+pub data User { id: Text, api: TestClient }
+
+fn sign_in(path: Str, name: Str) -> (Reply, TestClient) {
+  reply = anonymous().post(path, "name={name}&password={name}+password", :form)
+  (reply, as_user(name).with_login(reply))
+}
+
+pub fn sign_up(name: Str) -> User {
+  (joined, api) = sign_in("/join", name)
+  User { id: joined.text_at("id"), api }
+}
+
+pub fn User.signed_in_again(self) -> User { User { ..self, api: sign_in("/login", @api.name).1 } }
+
+pub fn User.with_key(self, key: Str) -> User {
+  User { ..self, api: @api.with_header("idempotency-key", key) }
+}
+
 pub fn User.as_vendor(self) -> TestClient { @api.with_header("vendor-key", vendor_key) }
+
+// A body for `POST /clients`.
+pub const tacos = `{"name":"Tacos SA","country":"mexico"}`
 
 // `path` is the client's, as in /clients/ID.
 pub data Office {
@@ -98,6 +119,9 @@ const iva_report = `
 const income_report = `
   {"name":"income","figures":["profit"],"approvals":[{"role":"director","from":10000}]}
   `
+
+// The office, with this person submitting, taking passes, posting and reading.
+pub fn Office.at_desk(self, user: User) -> Office { Office { ..self, bookkeeper: user } }
 
 pub fn Office.close(self, period: Str) -> Reply {
   @controller.api.post("{@path}/periods/{period}/close", "")

@@ -1,14 +1,12 @@
 // Scenes about a write that's sent again under the same idempotency key, over a day later.
 import tasks
 import server/scenarios { Reply, set_disk_fault, start, wait }
-import ./trails { sale, with_server }
-import ./firm { Firm, signed_in_again, with_key }
-import ./office { User, refusal }
+import ./firm { Firm, sale }
+import ./office { User, refusal, tacos, with_server }
 
 with scenarios
 
 const march = `{"periods":[{"name":"2026-03","first_day":"2026-03-01","last_day":"2026-03-31"}]}`
-const tacos = `{"name":"Tacos SA","country":"mexico"}`
 
 fn firm_in_march() -> Firm {
   firm = Firm()
@@ -17,7 +15,7 @@ fn firm_in_march() -> Firm {
 }
 
 fn Firm.sell(self, user: User, pesos: Int) -> Reply {
-  @at_desk(with_key(user, "sale-1")).post(sale(pesos, "2026-03-05"))
+  @at_desk(user.with_key("sale-1")).post(sale(pesos, "2026-03-05"))
 }
 
 fn Firm.count_sales(self, user: User) -> Int {
@@ -42,13 +40,13 @@ test "a sale isn't posted twice, however late its repeat comes" {
     start([])
     expect_already_done(firm.sell(firm.beto, 7))
     wait(400 * 24h)
-    beto = signed_in_again(firm.beto)
+    beto = firm.beto.signed_in_again()
     expect_already_done(firm.sell(beto, 7))
     expect firm.count_sales(beto) == 1
 
     // Another request under that key is a new one, and so is that request from someone else.
     second = firm.sell(beto, 8)
-    expect second.status() == 201 and firm.sell(signed_in_again(firm.carla), 7).status() == 201
+    expect second.status() == 201 and firm.sell(firm.carla.signed_in_again(), 7).status() == 201
     expect_already_done(firm.sell(beto, 7))
     expect firm.sell(beto, 8).body == second.body
     expect firm.count_sales(beto) == 3
@@ -59,7 +57,7 @@ test "a late repeat neither hands a correction over again nor creates another cl
   with_server(() => {
     firm = Firm()
     (office, id) = (firm.office, firm.draft())
-    (beto, vendor) = (with_key(firm.beto, "hand"), with_key(firm.ana, "tacos").as_vendor())
+    (beto, vendor) = (firm.beto.with_key("hand"), firm.ana.with_key("tacos").as_vendor())
     expect office.hand_over(beto, id, firm.carla.id).status() == 200
     expect office.hand_over(firm.carla, id, firm.beto.id).status() == 200
     created = vendor.post("/clients", tacos)
@@ -91,11 +89,11 @@ test "a request that differs in any way is a new one after a day, and so is one 
     expect firm.sell(firm.beto, 7).status() == 201
     for id in ids {
       wait(25h)
-      expect office.decline(with_key(firm.beto, "sale-1"), id).status() == 200
+      expect office.decline(firm.beto.with_key("sale-1"), id).status() == 200
     }
 
     body = sale(7, "2026-03-05")
-    for user in [with_key(firm.beto, "sale-2"), firm.beto, firm.beto] {
+    for user in [firm.beto.with_key("sale-2"), firm.beto, firm.beto] {
       expect firm.at_desk(user).post(body).status() == 201
     }
 
