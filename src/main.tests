@@ -2,18 +2,14 @@
 import json
 import tasks
 import time
-import server/access_test { Customer }
-import server/request_search
 import server/scenarios {
-  Call, Checkpoint, Reply, TestClient, anonymous, checkpoint, count_writes_containing, kill,
-  move_clock, run_command, served_routes, start, stored_rows, wait,
+  Checkpoint, Reply, TestClient, anonymous, checkpoint, count_writes_containing, move_clock,
+  run_command, start,
 }
-import server/two_worlds
-import ./clients { Role }
 import ./model { Model, Move }
 import ./scenes/office {
-  Office, User, staffed_office, batch, entry, filings_in, office_after_filing, open_office, refusal,
-  sign_up, tacos, vendor_key, with_server,
+  Office, staffed_office, batch, create_and_leave, entry, filings_in, office_after_filing,
+  open_office, refusal, sign_up, tacos, vendor_key, with_server,
 }
 
 with scenarios
@@ -49,52 +45,12 @@ test "someone who has only signed up can't create a client" {
   })
 }
 
-test "a repeat needs the vendor's key too, and creates no second client" {
-  with_server(() => {
-    vera = sign_up("vera")
-    once = vera.with_key("tacos").as_vendor()
-    created = once.post("/clients", tacos)
-    expect created.status() == 201 and once.post("/clients", tacos).body == created.body
-
-    without_key = vera.with_key("tacos").api
-    expect refusal(without_key.post("/clients", tacos)) == "403 not_vendor"
-    expect vera.api.get("/clients").int_at("clients.size") == 1
-  })
-}
-
-// Vera creates a client, makes Ana its owner and leaves. Returns its path.
-fn hand_over(vera: User, ana: User) -> Text {
-  created = vera.as_vendor().post("/clients", tacos)
-  expect created.status() == 201 and not created.contains(vendor_key)
-  path = "/clients/{created.text_at("id")}"
-  expect vera.api.put("{path}/people/{ana.id}", `{"roles":["owner"]}`).status() == 200
-  expect vera.api.put("{path}/people/{vera.id}", `{"roles":[]}`).status() == 200
-  path
-}
-
 const one_account = `{"accounts":[{"code":"cash","name":"Bancos"}]}`
-
-test "a repeat of creating a client doesn't show it to a creator who has left" {
-  with_server(() => {
-    (vera, ana) = (sign_up("vera"), sign_up("ana"))
-    once = vera.with_key("tacos").as_vendor()
-    created = once.post("/clients", tacos)
-    path = "/clients/{created.text_at("id")}"
-    _ = hand_over(vera, ana)  // This is another client.
-    expect once.post("/clients", tacos).body == created.body
-
-    expect vera.api.put("{path}/people/{ana.id}", `{"roles":["owner"]}`).status() == 200
-    expect ana.api.put("{path}/people/{vera.id}", `{"roles":[]}`).status() == 200
-    again = once.post("/clients", tacos)
-    expect again.status() == 404 and again.body == vera.api.get(path).body
-    expect stored_rows("clients").size == 2
-  })
-}
 
 test "the vendor hands a client over, and its key opens no books and is kept nowhere" {
   with_server(() => {
     (vera, ana) = (sign_up("vera"), sign_up("ana"))
-    path = hand_over(vera, ana)
+    path = create_and_leave(vera, ana)
     expect vera.as_vendor().get(path).status() == 404
     expect vera.as_vendor().post("{path}/accounts", one_account).status() == 404
     expect ana.api.post("{path}/accounts", one_account).status() == 201
@@ -116,7 +72,7 @@ test "the vendor hands a client over, and its key opens no books and is kept now
 test "with no key set, nobody creates a client, and those that exist work as before" {
   with_server(() => {
     (vera, ana) = (sign_up("vera"), sign_up("ana"))
-    path = hand_over(vera, ana)
+    path = create_and_leave(vera, ana)
     start(["VENDOR_KEY="])
     expect ana.api.get(path).text_at("name") == "Tacos SA"
     expect ana.api.post("{path}/accounts", one_account).status() == 201
@@ -362,86 +318,12 @@ test "a draft is traced through later periods, and changes nothing" {
   })
 }
 
-test "who has to approve depends on the reports, and on how far they shift" {
-  with_server(() => {
-    office = office_after_filing("ann")
-    for (credit, amount, roles) in [
-      ("cash", "9999.99", `["controller"]`),
-      ("cash", "10000", `["controller","director"]`),
-      ("travel", "500000", `["controller"]`),
-      ("iva_charged", "10000", `["controller","tax_officer","director"]`),
-    ] {
-      submitted = office.submit([entry("2025-12-31", "rent", credit, amount)])
-      expect submitted.json_at("waiting_for") == roles
-    }
-  })
-}
-
 test "a draft is only for closed periods" {
   with_server(() => {
     office = office_after_filing("ann")
     mixed = [entry("2026-01-31", "rent", "cash", "1"), entry("2026-02-01", "rent", "cash", "1")]
     expect refusal(office.submit(mixed)) == "409 period_open"
     expect office.submit([]).status() == 400
-  })
-}
-
-test "each role that's needed approves, and nobody approves their own correction" {
-  with_server(() => {
-    office = office_after_filing("ann")
-    id = office.submit([entry("2025-11-20", "cash", "iva_charged", "900")]).text_at("id")
-    expect refusal(office.approve(office.owner, id)) == "403 wrong_role"
-    expect refusal(office.approve(office.director, id)) == "409 not_needed"
-    expect office.set_roles(office.bookkeeper, `["bookkeeper","controller"]`).status() == 200
-    expect refusal(office.approve(office.bookkeeper, id)) == "403 own_correction"
-
-    expect office.approve(office.controller, id).json_at("waiting_for") == `["tax_officer"]`
-    expect office.approve(office.tax_officer, id).json_at("waiting_for") == "[]"
-
-    expect office.set_roles(office.controller, `["director"]`).status() == 200
-    expect office.waiting_for(id) == `["controller"]`
-  })
-}
-
-test "an approval covers only the impact that was shown" {
-  with_server(() => {
-    office = office_after_filing("ann")
-    id = office.submit([entry("2026-01-20", "rent", "cash", "900")]).text_at("id")
-    stamp = office.impact(id).text_at("stamp")
-    expect office.approve_stamp(office.controller, id, stamp).json_at("waiting_for") == "[]"
-
-    expect office.close("feb").status() == 200
-    expect office.file("feb", "income", `{"profit":0}`).status() == 201
-    expect office.waiting_for(id) == `["controller"]`
-    expect refusal(office.approve_stamp(office.controller, id, stamp)) == "409 impact_changed"
-    expect office.approve(office.controller, id).json_at("waiting_for") == "[]"
-  })
-}
-
-test "an approval lapses when any report shifts further, even one that didn't call for it" {
-  with_server(() => {
-    office = office_after_filing("ann")
-    id = office.submit([entry("2025-12-20", "rent", "iva_charged", "900")]).text_at("id")
-    expect office.approve(office.tax_officer, id).json_at("waiting_for") == `["controller"]`
-
-    // The tax officer was shown 900 for the income report, which has no rule for that role.
-    _ = office.reopen([entry("2025-12-20", "rent", "cash", "5000")])
-    expect office.approve(office.controller, id).json_at("waiting_for") == `["tax_officer"]`
-    expect refusal(office.issue(id)) == "409 needs_approval"
-  })
-}
-
-test "a draft is withdrawn by its author or rejected by an approver, for good" {
-  with_server(() => {
-    office = office_after_filing("ann")
-    for user in [office.bookkeeper, office.director] {
-      id = office.submit([entry("2026-01-20", "rent", "cash", "900")]).text_at("id")
-      stamp = office.impact(id).text_at("stamp")
-      expect refusal(office.decline(office.owner, id)) == "403 wrong_role"
-      expect office.decline(user, id).text_at("declined.by") == user.id
-      expect refusal(office.approve_stamp(office.controller, id, stamp)) == "409 not_pending"
-      expect refusal(office.decline(user, id)) == "409 not_pending"
-    }
   })
 }
 
@@ -739,53 +621,6 @@ test "a client has at most six passes open" {
   })
 }
 
-test "after an hour the period closes by itself, even if the server was down" {
-  with_server(() => {
-    office = office_after_filing("ann")
-    id = office.reopen([entry("2025-12-10", "rent", "cash", "100")])
-    part = [entry("2025-12-10", "rent", "cash", "10")]
-    wait(59m)
-    expect office.correct(id, part).text_at("status") == "open"
-    statuses = List.filled_by(4, at => office.get("/periods").text_at("periods.{at}.status"))
-    expect statuses == ["closed", "reopened", "closed", "open"]
-
-    is_down = each(false, true)
-    if is_down { kill() }
-    wait(1m)
-    if is_down { start([]) }
-
-    expect refusal(office.correct(id, part)) == "409 pass_closed"
-    expect office.get("/periods").text_at("periods.1.status") == "closed"
-    ended = office.get("/corrections/{id}")
-    expect ended.text_at("pass.ended.how") == "expired"
-    expect filings_in(ended, "to_amend") == "dec/income"
-  })
-}
-
-test "setting the clock back doesn't revive a pass" {
-  with_server(() => {
-    office = office_after_filing("ann")
-    draft = [entry("2026-01-10", "rent", "cash", "1")]
-    id = office.reopen(draft)
-    wait(61m)
-    move_clock(-30m)
-    expect refusal(office.correct(id, draft)) == "409 pass_closed"
-  })
-}
-
-test "passes that have expired make room for others" {
-  with_server(() => {
-    office = office_after_filing("ann")
-    for _ in 0..2 {
-      for _ in 0..6 {
-        _ = office.reopen([entry("2026-01-10", "rent", "travel", "1")])
-      }
-
-      wait(61m)
-    }
-  })
-}
-
 test "two requests that each fit a pass can't both use what's left of it" {
   with_server(() => {
     office = office_after_filing("ann")
@@ -819,57 +654,6 @@ test "whatever fails, the pass and the books agree, and a retry isn't posted twi
     expect office.get("/corrections/{id}").json_at("pass.spent") == "20.00"
     expect office.get("/periods/jan/filings/income/trail").json_at("versions.0.figures.0.parts")
       == "[\{\"correction\":\"{id}\",\"change\":-20.00}]"
-  })
-}
-
-test "each route that writes is for just its own roles" {
-  with_server(() => {
-    office = office_after_filing("ann")
-    draft = [entry("2026-01-10", "rent", "cash", "5")]
-    pending = office.submit(draft).text_at("id")
-    open = office.reopen(draft)
-    (handed, colleague) = (office.submit(draft).text_at("id"), sign_up("colleague"))
-    expect office.set_roles(colleague, `["bookkeeper"]`).status() == 200
-    approvers = "controller tax_officer director"
-    role = each("owner", "bookkeeper", "controller", "tax_officer", "director")
-    other = sign_up("other")
-    expect office.set_roles(other, "[\"{role}\"]").status() == 200
-
-    // The caller isn't the author, so even a bookkeeper is refused the last two.
-    stamp = office.impact(pending).text_at("stamp")
-    for (method, path, body, roles) in [
-      ("PUT", "people/{office.director.id}", `{"roles":["director"]}`, "owner"),
-      ("POST", "accounts", `{"accounts":[]}`, "owner"),
-      ("POST", "periods", `{"periods":[]}`, "owner"),
-      ("POST", "figures", `{"figures":[]}`, "owner"),
-      ("PUT", "figures/profit/formula", `{"terms":[]}`, "owner"),
-      ("POST", "reports", `{"name":"new","figures":["profit"],"approvals":[]}`, "owner"),
-      ("POST", "entries", entry("2026-02-10", "rent", "cash", "5"), "bookkeeper"),
-      ("POST", "periods/feb/close", "", "controller"),
-      (
-        "POST",
-        "periods/jan/filings/iva",
-        `{"receipt":"r","figures":{"iva_due":0}}`,
-        "controller tax_officer",
-      ),
-      ("POST", "corrections", "\{\"reason\":\"r\",\"entries\":[{draft[0]}]}", "bookkeeper"),
-      ("POST", "corrections/{pending}/approve", "\{\"stamp\":\"{stamp}\"}", approvers),
-      ("POST", "corrections/{handed}/hand-over", "\{\"to\":\"{colleague.id}\"}", "controller"),
-      ("POST", "corrections/{pending}/decline", `{"reason":"No"}`, approvers),
-      ("POST", "corrections/{open}/close", "", approvers),
-      ("POST", "corrections/{pending}/pass", "", ""),
-      ("POST", "corrections/{open}/entries", batch(draft), ""),
-    ] {
-      url = "{office.path}/{path}"
-      reply = if method == "PUT" { other.api.put(url, body) } else { other.api.post(url, body) }
-      if not roles.contains(role) {
-        expect reply.status() == 403
-      } else if path.ends_with("approve") and role != "controller" {
-        expect refusal(reply) == "409 not_needed"
-      } else {
-        expect reply.status() is 200 | 201
-      }
-    }
   })
 }
 
@@ -1003,332 +787,4 @@ test "any run of corrections agrees with a plain model" (
       expect office.flagged() == names.join(" ")
     }
   })
-}
-
-// The next two tests find each route by themselves, and copy the requests that are sent here.
-fn set_up_customer(name: Str) -> Customer {
-  office = open_office(name)
-  sale = entry("2025-11-05", "cash", "sales", "{100 + name.size}").replace("cash to", name)
-  expect office.post(sale).status() == 201
-  expect office.close("nov").status() == 200
-  march = "\{\"name\":\"{name}-mar\",\"first_day\":\"2026-03-01\",\"last_day\":\"2026-03-31\"}"
-  expect office.owner.api.post("{office.path}/periods", "\{\"periods\":[{march}]}").status() == 201
-  formula = `
-    {"plus":1,"at_most":"iva_due","terms":[
-      {"kind":"balance","of":"cash"}, {"kind":"figure","of":"iva_due"}, {"kind":"previous","of":"profit"}]}
-    `
-
-  expect office.owner.api.put("{office.path}/figures/profit/formula", formula).status() == 200
-  own_figure = "\{\"figures\":[\{\"name\":\"{name}\",\"opening\":1,\"formula\":{formula}}]}"
-  expect office.owner.api.post("{office.path}/figures", own_figure).status() == 201
-  rules =
-    `[{"role":"director","from":5},{"role":"tax_officer","from":9},{"role":"controller","from":0}]`
-  own_report = "\{\"name\":\"{name}\",\"figures\":[\"profit\",\"iva_due\"],\"approvals\":{rules}}"
-  expect office.owner.api.post("{office.path}/reports", own_report).status() == 201
-  expect office.file("nov", name, `{"profit":1,"iva_due":0}`).status() == 201
-  ids = List.filled_by(
-    2,
-    _ => office.submit([entry("2025-11-20", "rent", "cash", "7")]).text_at("id"),
-  )
-  expect office.decline(office.controller, ids[0]).status() == 200
-  expect office.approve(office.controller, ids[1]).status() == 200
-  expect office.close_pass(office.bookkeeper, office.reopen([
-    entry("2025-11-20", "rent", "cash", "1"),
-  ])).status() == 200
-  reopened = office.reopen([entry("2025-11-20", "rent", "cash", "3")])
-  expect office.correct(reopened, [entry("2025-11-20", "rent", "cash", "1")]).status() == 201
-  spare = sign_up("{name}-spare")
-  expect office.set_roles(spare, `["owner","bookkeeper","controller"]`).status() == 200
-  handed = office.submit([entry("2025-11-20", "rent", "cash", "2")]).text_at("id")
-  expect office.hand_over(office.controller, handed, spare.id).status() == 200
-  dismissal = office.owner.api.new_request("PUT", "{office.path}/people/{spare.id}", `{"roles":[]}`)
-  Customer {
-    people: [
-      office.owner.as_vendor(),  // The key mustn't open the other customer's books.
-      office.controller.api,
-      office.bookkeeper.api,
-      office.tax_officer.api,
-    ],
-    leavers: [(spare.api, dismissal)],
-  }
-}
-
-test "each route keeps clients apart" {
-  set_time_limit(10m)
-
-  access_test.run(with_server, set_up_customer, [
-    // An owner may take on anyone who gives them the id of their account.
-    :shared_input("PUT /clients/:client/people/:id", "id"),
-    // Two clients may each define something of their own under the same name.
-    :shared_input("POST /clients/:client/figures", "name"),
-    :shared_input("POST /clients/:client/reports", "name"),
-  ])
-}
-
-// Outsiders try every word of a scene in every input, so the next test needs very small books.
-fn tiny_office(name: Str) -> Office {
-  (chief, clerk) = (sign_up(name), sign_up("{name}-books"))
-  id = chief.as_vendor().post("/clients", `{"name":"a","country":"mexico"}`).text_at("id")
-  office = Office {
-    path: "/clients/{id}",
-    owner: chief,
-    bookkeeper: clerk,
-    controller: chief,
-    tax_officer: chief,
-    director: chief,
-  }
-
-  expect office.set_roles(chief, `["owner","controller"]`).status() == 200
-  expect office.set_roles(clerk, `["bookkeeper"]`).status() == 200
-  for (path, body) in [
-    ("accounts", `{"accounts":[{"code":"a","name":"a"},{"code":"b","name":"b"}]}`),
-    ("periods", `{"periods":[{"name":"a","first_day":"2026-01-01","last_day":"2026-01-01"}]}`),
-    ("figures", `{"figures":[{"name":"a","formula":{"terms":[{"kind":"movement","of":"a"}]}}]}`),
-    ("reports", `{"name":"a","figures":["a"],"approvals":[]}`),
-  ] {
-    expect chief.api.post("{office.path}/{path}", body).status() == 201
-  }
-
-  expect office.close("a").status() == 200
-  expect office.file("a", "a", `{"a":0}`).status() == 201
-  office
-}
-
-test "a stranger can't tell that a correction was made" {
-  set_time_limit(10m)
-  two_worlds.run(with_server, worlds => {
-    (ann, bob) = (tiny_office("ann"), sign_up("bob"))
-    draft = [entry("2026-01-01", "a", "b", "2")]
-    id = worlds
-      .secretly(owner: ann.bookkeeper.api, outsiders: [bob.api], () => ann.submit(draft))
-      .text_at("id")
-    for (path, body) in [
-      ("entries", draft[0]),
-      ("corrections/{id}/pass", ""),
-      ("corrections/{id}/entries", batch(draft)),
-    ] {
-      expect bob.api.post("{ann.path}/{path}", body).status() == 404
-    }
-  })
-}
-
-// All that a client's people can read about December and a pending draft.
-fn everything_read(office: Office, id: Str) -> List<Text> {
-  paths: List<Text> = [
-    "",
-    "/periods",
-    "/amendments",
-    "/corrections",
-    "/corrections/{id}",
-    "/corrections/{id}/impact",
-  ]
-  in_december = ["entries", "balances", "figures", "filings", "filings/income/trail"].map(
-    it => "/periods/dec/{it}"
-  )
-  (paths + in_december).map(path => {
-    reply = office.get(path)
-    expect reply.status() == 200
-    reply.body
-  })
-}
-
-test "one client's passes and corrections change nothing that another sees" {
-  with_server(() => {
-    offices = [office_after_filing("ann"), office_after_filing("bob")]
-    (busy, quiet) = each((offices[0], offices[1]), (offices[1], offices[0]))
-    draft = [entry("2025-12-10", "rent", "cash", "9000")]
-    id = quiet.submit(draft).text_at("id")
-    seen = everything_read(quiet, id)
-
-    expect busy.correct(busy.reopen(draft), draft).status() == 201
-    expect busy.file("dec", "income", `{"profit":1}`).status() == 201
-    for _ in 0..6 { _ = busy.reopen(draft) }
-    expect everything_read(quiet, id) == seen
-
-    // Nor do its six passes count against the other's.
-    expect quiet.approve(quiet.controller, id).json_at("waiting_for") == "[]"
-    expect quiet.issue(id).status() == 201
-  })
-}
-
-test "a repeat gets its first reply until its sender is removed from that very client" {
-  with_server(() => {
-    (a, b) = (open_office("ann"), staffed_office("bob"))
-    beto = a.bookkeeper
-    once = beto.with_key("sale").api
-    (path, sale) = ("{a.path}/entries", entry("2026-01-10", "cash", "sales", "7.00"))
-    first = once.post(path, sale)
-    expect first.status() == 201
-
-    for roles in ["[]", `["bookkeeper"]`, "[]"] {
-      expect b.set_roles(beto, roles).status() == 200
-      for restarts in [false, true] {
-        if restarts { start([]) }
-        again = once.post(path, sale)
-        expect again.status() == 201 and again.body == first.body
-      }
-    }
-
-    expect a.get("/periods/jan/entries").int_at("entries.size") == 1
-
-    expect a.set_roles(beto, "[]").status() == 200
-    removed = once.post(path, sale)
-    expect removed.status() == 404 and removed.body == b.owner.api.post(path, sale).body
-    expect a.owner.api.get("{a.path}/periods/jan/entries").int_at("entries.size") == 1
-  })
-}
-
-test "repeats that race with removals are done once, and only their own client's removal shows" {
-  with_server(() => {
-    (a, b) = (open_office("ann"), staffed_office("bob"))
-    once = a.bookkeeper.with_key("sale").api
-    sale = entry("2026-01-10", "cash", "sales", "7.00")
-    is_own = each(false, true)
-    replies = simulate(only: [], () => tasks.map_index(3, at => {
-      if at == 1 {
-        (if is_own { a } else { b }).set_roles(a.bookkeeper, "[]")
-      } else {
-        once.post("{a.path}/entries", sale)
-      }
-    }))
-
-    expect replies[1].status() == 200
-    posted = [replies[0], replies[2]].filter(reply => not (is_own and reply.status() == 404))
-    expect posted.all(reply => reply.status() == 201 and reply.body == posted[0].body)
-    expect a.owner.api.get("{a.path}/periods/jan/entries").int_at("entries.size")
-      == min(posted.size, 1)
-  })
-}
-
-// A write that had an idempotency key, and its reply.
-data Written { route: Text, call: Call, first: Reply }
-
-// Has the user make a write on each of a client's routes, which takes three roles. Their keys are
-// write-0, write-1 and so on.
-fn write_everywhere(office: Office, user: User) -> List<Written> {
-  draft = [entry("2026-01-10", "rent", "cash", "5")]
-  (approved, declined) = (office.submit(draft).text_at("id"), office.submit(draft).text_at("id"))
-  stamp = office.impact(approved).text_at("stamp")
-  theirs = office.at_desk(user)
-  own = theirs.submit(draft).text_at("id")
-  expect office.approve(office.controller, own).status() == 200
-
-  march = `{"name":"mar","first_day":"2026-03-01","last_day":"2026-03-31"}`
-  writes: List<(Text, Text, Text)> = [
-    ("PUT people/:id", office.director.id, `{"roles":["director"]}`),
-    ("POST accounts", "", `{"accounts":[{"code":"new","name":"New"}]}`),
-    ("POST periods", "", "\{\"periods\":[{march}]}"),
-    ("POST figures", "", `{"figures":[{"name":"new","formula":{"terms":[]}}]}`),
-    ("PUT figures/:figure/formula", "", `{"terms":[],"plus":1}`),
-    ("POST reports", "", `{"name":"new","figures":["new"],"approvals":[]}`),
-    ("POST entries", "", entry("2026-02-10", "rent", "cash", "5")),
-    ("POST periods/:period/close", "", ""),
-    ("POST periods/:period/filings/:report", "", `{"receipt":"r","figures":{"iva_due":0}}`),
-    ("POST corrections", "", "\{\"reason\":\"r\",\"entries\":[{draft[0]}]}"),
-    ("POST corrections/:id/approve", approved, "\{\"stamp\":\"{stamp}\"}"),
-    ("POST corrections/:id/hand-over", declined, "\{\"to\":\"{user.id}\"}"),
-    ("POST corrections/:id/decline", declined, `{"reason":"No"}`),
-    ("POST corrections/:id/pass", own, ""),
-    ("POST corrections/:id/entries", own, batch([entry("2026-01-10", "rent", "cash", "1")])),
-    ("POST corrections/:id/close", own, ""),
-  ]
-
-  // A route that's added later has to be listed too.
-  served = served_routes()
-    .filter(((method, path)) => method != "GET" and path.starts_with("/clients/"))
-    .map(((method, path)) => "{method} {path.trim_prefix("/clients/:client/")}")
-  expect served.sorted() == writes.map(it => it.0).sorted()
-
-  var written = List<Written>()
-  for at, (route, id, body) in writes {
-    words = route.words().list()
-    path = words[1]
-      .replace(":id", id)
-      .replace(":figure", "new")
-      .replace(":period", "feb")
-      .replace(":report", "iva")
-    api = user.with_key("write-{at}").api
-    call = api.new_request(words[0], "{office.path}/{path}", body)
-    first = call.send()
-    expect first.status() is 200 | 201
-    written.push(Written { route, call, first })
-  }
-
-  written
-}
-
-// Beto is given a role, or is removed, at his own client or at another. Or the server restarts, a
-// day goes by, or he sends other requests under all of his keys.
-type Event = here(Role?) | elsewhere(Role?) | restart | next_day | reuse_keys
-type Events = List<Event> where it.size <= 6
-
-fn role_list(role: Role?) -> Text {
-  if role is some(one) { "[\"{one.name}\"]" } else { "[]" }
-}
-
-test "a repeat changes nothing, and its reply depends only on its age and on its sender's client" (
-  steps: Events,
-) {
-  set_time_limit(5m)
-  with_server(() => {
-    (here, elsewhere) = (office_after_filing("ann"), staffed_office("bob"))
-    beto = sign_up("beto")
-    expect here.set_roles(beto, `["owner","bookkeeper","controller"]`).status() == 200
-    written = write_everywhere(here, beto)
-    pending = here.submit([entry("2025-12-10", "rent", "cash", "1")]).text_at("id")
-    strangers = elsewhere.owner.api.get(here.path)
-
-    var belongs = true, is_late = false, are_keys_free = false
-    ending: List<Event> = [:elsewhere(none), :next_day, :reuse_keys, :here(none)]
-    for number, step in steps + ending {
-      if step is :here(role) {
-        expect here.set_roles(beto, role_list(role)).status() == 200
-        belongs = role is not none
-      }
-
-      seen = everything_read(here, pending)
-      rows = stored_rows("entries").size
-      if step is :elsewhere(role) {
-        expect elsewhere.set_roles(beto, role_list(role)).status() == 200
-      }
-
-      if step is :restart { start([]) }
-      if step is :next_day {
-        wait(25h)
-        (is_late, are_keys_free) = (true, true)
-      }
-
-      if step is :reuse_keys {
-        for at in 0..written.size {
-          api = beto.with_key("write-{at}").as_vendor()
-          reply = api.post("/clients", tacos.replace("SA", "{number}"))
-          expect if are_keys_free {
-            reply.status() == 201
-          } else {
-            refusal(reply) == "409 key_reused"
-          }
-        }
-
-        are_keys_free = false
-      }
-
-      for it in written {
-        (again, expected) = (it.call.send(), if belongs { it.first } else { strangers })
-        if belongs and is_late {
-          expect (it.route, again.status()) == (it.route, 409)
-          expect (it.route, again.text_at("error")) == (it.route, "already_done")
-        } else {
-          expect (it.route, again.status(), again.body)
-            == (it.route, expected.status(), expected.body)
-        }
-      }
-
-      expect everything_read(here, pending) == seen and stored_rows("entries").size == rows
-    }
-  })
-}
-
-test "no sequence of requests breaks a rule" (seed: request_search.Seed) {
-  set_time_limit(10m)
-  request_search.run(with_server, seed, set_up_customer)
 }

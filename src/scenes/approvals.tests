@@ -1,9 +1,83 @@
-// Scenes about several people approving one correction in the same role.
+// Scenes about who has to approve a draft, what an approval covers, and declining.
 import server/scenarios
 import ./firm { Firm, sale }
-import ./office { User, refusal, sign_up, with_server }
+import ./office { User, entry, office_after_filing, refusal, sign_up, with_server }
 
 with scenarios
+
+test "who has to approve depends on the reports, and on how far they shift" {
+  with_server(() => {
+    office = office_after_filing("ann")
+    for (credit, amount, roles) in [
+      ("cash", "9999.99", `["controller"]`),
+      ("cash", "10000", `["controller","director"]`),
+      ("travel", "500000", `["controller"]`),
+      ("iva_charged", "10000", `["controller","tax_officer","director"]`),
+    ] {
+      submitted = office.submit([entry("2025-12-31", "rent", credit, amount)])
+      expect submitted.json_at("waiting_for") == roles
+    }
+  })
+}
+
+test "each role that's needed approves, and nobody approves their own correction" {
+  with_server(() => {
+    office = office_after_filing("ann")
+    id = office.submit([entry("2025-11-20", "cash", "iva_charged", "900")]).text_at("id")
+    expect refusal(office.approve(office.owner, id)) == "403 wrong_role"
+    expect refusal(office.approve(office.director, id)) == "409 not_needed"
+    expect office.set_roles(office.bookkeeper, `["bookkeeper","controller"]`).status() == 200
+    expect refusal(office.approve(office.bookkeeper, id)) == "403 own_correction"
+
+    expect office.approve(office.controller, id).json_at("waiting_for") == `["tax_officer"]`
+    expect office.approve(office.tax_officer, id).json_at("waiting_for") == "[]"
+
+    expect office.set_roles(office.controller, `["director"]`).status() == 200
+    expect office.waiting_for(id) == `["controller"]`
+  })
+}
+
+test "an approval covers only the impact that was shown" {
+  with_server(() => {
+    office = office_after_filing("ann")
+    id = office.submit([entry("2026-01-20", "rent", "cash", "900")]).text_at("id")
+    stamp = office.impact(id).text_at("stamp")
+    expect office.approve_stamp(office.controller, id, stamp).json_at("waiting_for") == "[]"
+
+    expect office.close("feb").status() == 200
+    expect office.file("feb", "income", `{"profit":0}`).status() == 201
+    expect office.waiting_for(id) == `["controller"]`
+    expect refusal(office.approve_stamp(office.controller, id, stamp)) == "409 impact_changed"
+    expect office.approve(office.controller, id).json_at("waiting_for") == "[]"
+  })
+}
+
+test "an approval lapses when any report shifts further, even one that didn't call for it" {
+  with_server(() => {
+    office = office_after_filing("ann")
+    id = office.submit([entry("2025-12-20", "rent", "iva_charged", "900")]).text_at("id")
+    expect office.approve(office.tax_officer, id).json_at("waiting_for") == `["controller"]`
+
+    // The tax officer was shown 900 for the income report, which has no rule for that role.
+    _ = office.reopen([entry("2025-12-20", "rent", "cash", "5000")])
+    expect office.approve(office.controller, id).json_at("waiting_for") == `["tax_officer"]`
+    expect refusal(office.issue(id)) == "409 needs_approval"
+  })
+}
+
+test "a draft is withdrawn by its author or rejected by an approver, for good" {
+  with_server(() => {
+    office = office_after_filing("ann")
+    for user in [office.bookkeeper, office.director] {
+      id = office.submit([entry("2026-01-20", "rent", "cash", "900")]).text_at("id")
+      stamp = office.impact(id).text_at("stamp")
+      expect refusal(office.decline(office.owner, id)) == "403 wrong_role"
+      expect office.decline(user, id).text_at("declined.by") == user.id
+      expect refusal(office.approve_stamp(office.controller, id, stamp)) == "409 not_pending"
+      expect refusal(office.decline(user, id)) == "409 not_pending"
+    }
+  })
+}
 
 fn Firm.approve(self, id: Str, users: [User]) {
   for user in users { expect @office.approve(user, id).status() == 200 }

@@ -1,11 +1,59 @@
-// Scenes about a pass that runs out of time, with a disk that fills and a clock that's set back.
+// Scenes about a pass that runs out of time, also with a disk that fills and a clock that's set
+// back.
 import json
 import tasks
-import server/scenarios { move_clock, set_disk_fault, start, wait }
+import server/scenarios { kill, move_clock, set_disk_fault, start, wait }
 import ./firm { Firm, sale, transfer }
-import ./office { entry, refusal, with_server }
+import ./office { entry, filings_in, office_after_filing, refusal, with_server }
 
 with scenarios
+
+test "after an hour the period closes by itself, even if the server was down" {
+  with_server(() => {
+    office = office_after_filing("ann")
+    id = office.reopen([entry("2025-12-10", "rent", "cash", "100")])
+    part = [entry("2025-12-10", "rent", "cash", "10")]
+    wait(59m)
+    expect office.correct(id, part).text_at("status") == "open"
+    statuses = List.filled_by(4, at => office.get("/periods").text_at("periods.{at}.status"))
+    expect statuses == ["closed", "reopened", "closed", "open"]
+
+    is_down = each(false, true)
+    if is_down { kill() }
+    wait(1m)
+    if is_down { start([]) }
+
+    expect refusal(office.correct(id, part)) == "409 pass_closed"
+    expect office.get("/periods").text_at("periods.1.status") == "closed"
+    ended = office.get("/corrections/{id}")
+    expect ended.text_at("pass.ended.how") == "expired"
+    expect filings_in(ended, "to_amend") == "dec/income"
+  })
+}
+
+test "setting the clock back doesn't revive a pass" {
+  with_server(() => {
+    office = office_after_filing("ann")
+    draft = [entry("2026-01-10", "rent", "cash", "1")]
+    id = office.reopen(draft)
+    wait(61m)
+    move_clock(-30m)
+    expect refusal(office.correct(id, draft)) == "409 pass_closed"
+  })
+}
+
+test "passes that have expired make room for others" {
+  with_server(() => {
+    office = office_after_filing("ann")
+    for _ in 0..2 {
+      for _ in 0..6 {
+        _ = office.reopen([entry("2026-01-10", "rent", "travel", "1")])
+      }
+
+      wait(61m)
+    }
+  })
+}
 
 test "a pass that expired on a full disk stays ended when the clock is set back" {
   with_server(() => {

@@ -33,6 +33,16 @@ pub fn User.as_vendor(self) -> TestClient { @api.with_header("vendor-key", vendo
 // A body for `POST /clients`.
 pub const tacos = `{"name":"Tacos SA","country":"mexico"}`
 
+// Vera creates a client, makes Ana its owner and leaves. Returns its path.
+pub fn create_and_leave(vera: User, ana: User) -> Text {
+  created = vera.as_vendor().post("/clients", tacos)
+  expect created.status() == 201 and not created.contains(vendor_key)
+  path = "/clients/{created.text_at("id")}"
+  expect vera.api.put("{path}/people/{ana.id}", `{"roles":["owner"]}`).status() == 200
+  expect vera.api.put("{path}/people/{vera.id}", `{"roles":[]}`).status() == 200
+  path
+}
+
 // `path` is the client's, as in /clients/ID.
 pub data Office {
   path: Text,
@@ -241,4 +251,24 @@ pub fn Office.close_pass(self, user: User, id: Str) -> Reply {
 
 pub fn Office.hand_over(self, user: User, id: Str, to: Str) -> Reply {
   user.api.post("{@path}/corrections/{id}/hand-over", "\{\"to\":\"{to}\"}")
+}
+
+// All that a client's people can read about December and a pending draft.
+pub fn Office.everything_read(self, id: Str) -> List<Text> {
+  paths: List<Text> = [
+    "",
+    "/periods",
+    "/amendments",
+    "/corrections",
+    "/corrections/{id}",
+    "/corrections/{id}/impact",
+  ]
+  in_december = ["entries", "balances", "figures", "filings", "filings/income/trail"].map(
+    it => "/periods/dec/{it}"
+  )
+  (paths + in_december).map(path => {
+    reply = @get(path)
+    expect reply.status() == 200
+    reply.body
+  })
 }
