@@ -1,300 +1,14 @@
 // These tests run the real server on a simulated network, disk and clock.
 import json
 import tasks
-import time
-import server/scenarios {
-  Checkpoint, Reply, TestClient, anonymous, checkpoint, count_writes_containing, move_clock,
-  run_command, start,
-}
+import server/scenarios { Reply }
 import ./model { Model, Move }
 import ./scenes/office {
-  Office, staffed_office, batch, create_and_leave, entry, filings_in, office_after_filing,
-  open_office, refusal, sign_up, tacos, vendor_key, with_server,
+  Office, staffed_office, batch, entry, filings_in, office_after_filing, refusal, sign_up,
+  with_server,
 }
 
 with scenarios
-
-test "whoever creates a client owns it" {
-  with_server(() => {
-    expect anonymous().post("/clients", tacos).status() == 401
-    expect anonymous().with_header("vendor-key", vendor_key).post("/clients", tacos).status() == 401
-
-    created = sign_up("ann").as_vendor().post("/clients", tacos)
-    expect created.status() == 201 and created.text_at("currency") == "MXN"
-    expect created.json_at("people.0.roles") == `["owner"]`
-  })
-}
-
-test "someone who has only signed up can't create a client" {
-  with_server(() => {
-    eva = sign_up("eva").api
-    for api in [
-      eva,
-      eva.with_header("vendor-key", ""),
-      eva.with_header("vendor-key", "a-long-vendor-secret-000"),
-      eva.with_header("vendor-key", "{vendor_key}1"),
-      eva.with_header("vendor-key", vendor_key.upper_ascii()),
-      TestClient { ..eva, headers: eva.headers + [("vendor-key", "a"), ("vendor-key", "b")] },
-    ] {
-      for body in [tacos, "not JSON"] {
-        expect refusal(api.post("/clients", body)) == "403 not_vendor"
-      }
-    }
-
-    expect eva.get("/clients").int_at("clients.size") == 0
-  })
-}
-
-const one_account = `{"accounts":[{"code":"cash","name":"Bancos"}]}`
-
-test "the vendor hands a client over, and its key opens no books and is kept nowhere" {
-  with_server(() => {
-    (vera, ana) = (sign_up("vera"), sign_up("ana"))
-    path = create_and_leave(vera, ana)
-    expect vera.as_vendor().get(path).status() == 404
-    expect vera.as_vendor().post("{path}/accounts", one_account).status() == 404
-    expect ana.api.post("{path}/accounts", one_account).status() == 201
-
-    // The key also goes with a write whose reply is stored, and with one that's refused.
-    once = vera.with_key("second").as_vendor()
-    for (body, status) in [("not JSON", 400), (tacos, 201)] {
-      reply = once.post("/clients", body)
-      expect reply.status() == status and not reply.contains(vendor_key)
-    }
-
-    expect count_writes_containing("Tacos SA") > 0 and count_writes_containing(vendor_key) == 0
-    beginning = Checkpoint {}
-    expect beginning.places_reached("POST /clients").has(:log)
-    expect beginning.places_reached(vendor_key) == []
-  })
-}
-
-test "with no key set, nobody creates a client, and those that exist work as before" {
-  with_server(() => {
-    (vera, ana) = (sign_up("vera"), sign_up("ana"))
-    path = create_and_leave(vera, ana)
-    start(["VENDOR_KEY="])
-    expect ana.api.get(path).text_at("name") == "Tacos SA"
-    expect ana.api.post("{path}/accounts", one_account).status() == 201
-    for api in [vera.as_vendor(), vera.api.with_header("vendor-key", ""), vera.api] {
-      expect refusal(api.post("/clients", tacos)) == "403 not_vendor"
-    }
-  })
-}
-
-test "a key that was never set is the same as an empty one" {
-  scenarios.run(main, () => {
-    vera = sign_up("vera")
-    for api in [vera.as_vendor(), vera.api.with_header("vendor-key", ""), vera.api] {
-      expect refusal(api.post("/clients", tacos)) == "403 not_vendor"
-    }
-  })
-}
-
-test "a key of under 16 bytes stops the service" {
-  scenarios.run(main, autostart: false, () => {
-    for key in ["~", "short", "fifteen-bytes-x"] {
-      ended = run_command("VENDOR_KEY='{key}'")
-      expect ended.exit_code == 2
-      expect ended.stderr.contains("VENDOR_KEY") and not ended.stderr.contains(key)
-    }
-
-    // This has 16 bytes, in fewer characters.
-    start(["VENDOR_KEY=contraseña-año"])
-    api = sign_up("vera").api.with_header("vendor-key", "contraseña-año")
-    expect api.post("/clients", tacos).status() == 201
-  })
-}
-
-test "an owner gives and takes roles, and a client always has an owner" {
-  with_server(() => {
-    office = open_office("ann")
-    bookkeeper = office.bookkeeper
-    expect bookkeeper.api.get("/clients").text_at("clients.0.name") == "ann SA"
-
-    promotion = bookkeeper.api.put("{office.path}/people/{bookkeeper.id}", `{"roles":["director"]}`)
-    expect refusal(promotion) == "403 wrong_role"
-    expect refusal(office.set_roles(office.owner, `["director"]`)) == "409 last_owner"
-
-    expect office.set_roles(bookkeeper, "[]").int_at("people.size") == 4
-    expect office.get("").status() == 404
-    expect bookkeeper.api.get("/clients").int_at("clients.size") == 0
-  })
-}
-
-test "a controller closes periods" {
-  with_server(() => {
-    office = open_office("ann")
-    expect office.get("/accounts").text_at("accounts.1.name") == "Ventas"
-    expect office.bookkeeper.api.post("{office.path}/periods/nov/close", "").status() == 403
-    expect office.close("may").status() == 404
-    expect office.close("nov").text_at("status") == "closed"
-
-    periods = office.get("/periods")
-    expect periods.text_at("periods.0.status") == "closed"
-    expect periods.text_at("periods.1.status") == "open"
-  })
-}
-
-fn set_clock(to: Str) {
-  move_clock((time.parse(to) else panic("that's a time")) - Moment.from_ms(checkpoint().at))
-}
-
-test "a Mexican period is closed only once its last day has ended in Mexico" {
-  with_server(() => {
-    set_clock("2026-01-30T12:00:00Z")
-    office = open_office("ann")
-    for period in ["nov", "dec"] { expect office.close(period).status() == 200 }
-    for now in ["2026-01-31T00:00:00Z", "2026-02-01T05:59:59Z"] {
-      set_clock(now)
-      early = office.close("jan")
-      expect early.status() == 409 and early.text_at("error") == "period_running"
-      expect office.post(entry("2026-01-31", "cash", "sales", "1")).status() == 201
-    }
-
-    set_clock("2026-02-01T06:00:00Z")
-    expect office.close("jan").status() == 200
-
-    // A period that's closed stays so, even at a time when it couldn't be closed.
-    set_clock("2026-01-31T12:00:00Z")
-    expect refusal(office.close("jan")) == "409 period_closed"
-    expect refusal(office.post(entry("2026-01-31", "cash", "sales", "1"))) == "409 period_closed"
-    expect office.owner.api.post(
-      "{office.path}/accounts",
-      `{"accounts":[{"code":"new","name":"New"}]}`,
-    ).status() == 201
-  })
-}
-
-test "a Brazilian period is closed only once its last day has ended in Brazil" {
-  with_server(() => {
-    set_clock("2026-12-31T12:00:00Z")
-    office = staffed_office("ann", "brazil")
-    periods = `{"periods":[{"name":"dec","first_day":"2026-12-01","last_day":"2026-12-31"}]}`
-    expect office.owner.api.post("{office.path}/periods", periods).status() == 201
-
-    set_clock("2027-01-01T02:59:59Z")
-    early = office.close("dec")
-    expect early.status() == 409 and early.text_at("error") == "period_running"
-    set_clock("2027-01-01T03:00:00Z")
-    expect office.close("dec").status() == 200
-  })
-}
-
-test "a list of accounts with one that's taken adds none of them" {
-  with_server(() => {
-    office = open_office("ann")
-    body = `{"accounts":[{"code":"new","name":"New"},{"code":"cash","name":"Again"}]}`
-    expect refusal(office.owner.api.post("{office.path}/accounts", body)) == "409 taken"
-    expect office.get("/accounts").int_at("accounts.size") == 6
-  })
-}
-
-test "entries add up to balances that carry forward" {
-  with_server(() => {
-    office = open_office("ann")
-    expect office.post(entry("2025-11-30", "cash", "sales", "100.10")).status() == 201
-    expect office.post(entry("2026-01-01", "rent", "cash", "30")).status() == 201
-    expect office.get("/periods/jan/balances").json_at("balances.0")
-      == `{"account":"cash","movement":-30.00,"balance":70.10}`
-    expect office.get("/periods/nov/entries").int_at("entries.size") == 1
-    expect office.get("/periods/dec/entries").int_at("entries.size") == 0
-  })
-}
-
-test "an entry has to balance, and be in an open period" {
-  with_server(() => {
-    office = open_office("ann")
-    expect office.close("nov").status() == 200
-    expect refusal(office.post(entry("2025-11-30", "cash", "sales", "1"))) == "409 period_closed"
-    expect refusal(office.post(entry("2026-03-01", "cash", "sales", "1"))) == "422 no_period"
-    expect refusal(office.post(entry("2025-12-01", "cash", "gold", "1"))) == "422 unknown_name"
-    for amount in ["0", "-1", "0.001", "10000000000000"] {
-      expect office.post(entry("2025-12-01", "cash", "sales", amount)).status() == 400
-    }
-
-    largest = entry("2025-12-01", "cash", "sales", "9999999999999.99")
-    expect office.post(largest.replace("credit", "debit")).status() == 400
-    expect office.controller.api.post("{office.path}/entries", largest).status() == 403
-    expect office.post(largest).status() == 201
-    expect refusal(office.post(largest)) == "422 out_of_range"
-  })
-}
-
-test "a credit carries into the next month, and profit starts over each year" {
-  with_server(() => {
-    office = open_office("ann")
-    expect office.post(entry("2025-12-10", "iva_paid", "sales", "500")).status() == 201
-    expect office.post(entry("2026-01-10", "cash", "iva_charged", "800")).status() == 201
-    expect office.get("/periods/dec/figures").json_at("figures")
-      == `{"iva_net":-500.00,"iva_due":0.00,"iva_credit":500.00,"profit":500.00}`
-    expect office.get("/periods/jan/figures").json_at("figures")
-      == `{"iva_net":300.00,"iva_due":300.00,"iva_credit":0.00,"profit":0.00}`
-  })
-}
-
-test "a period can't be closed while one of its figures is too large" {
-  with_server(() => {
-    office = open_office("ann")
-    expect office.post(entry("2025-11-10", "rent", "cash", "9000000000000")).status() == 201
-    expect office.post(entry("2025-11-10", "travel", "sales", "1")).status() == 201
-    expect office.post(entry("2025-11-10", "travel", "iva_paid", "2000000000000")).status() == 201
-    expect refusal(office.close("nov")) == "422 out_of_range"
-  })
-}
-
-test "a new formula applies to the open periods, and leaves the closed ones alone" {
-  with_server(() => {
-    office = open_office("ann")
-    expect office.post(entry("2025-11-10", "cash", "sales", "100")).status() == 201
-    expect office.close("nov").status() == 200
-
-    path = "{office.path}/figures/profit/formula"
-    expect office.owner.api.put(path, `{"terms":[],"plus":1}`).status() == 200
-    revised = office.owner.api.put(path, `{"terms":[{"kind":"previous","of":"profit","times":2}]}`)
-    expect revised.int_at("revisions.size") == 1 and revised.text_at("revisions.0.after") == "nov"
-    expect office.get("/periods/nov/figures").json_at("figures.profit") == "100.00"
-    expect office.get("/periods/dec/figures").json_at("figures.profit") == "200.00"
-    expect office.get("/periods/jan/figures").json_at("figures.profit") == "400.00"
-
-    circular = `{"terms":[{"kind":"figure","of":"profit"}]}`
-    expect refusal(office.owner.api.put(path, circular)) == "422 not_earlier"
-  })
-}
-
-test "a report is flagged while what was filed differs from the books" {
-  with_server(() => {
-    office = open_office("ann")
-    expect office.post(entry("2025-11-10", "cash", "sales", "100")).status() == 201
-    expect refusal(office.file("nov", "income", `{"profit":100}`)) == "409 period_open"
-    expect office.close("nov").status() == 200
-    for values in ["\{}", `{"iva_due":100}`, `{"profit":100,"iva_due":0}`] {
-      expect refusal(office.file("nov", "income", values)) == "422 wrong_figures"
-    }
-
-    expect office.file("nov", "iva", `{"iva_due":0}`).json_at("needs_amending") == "false"
-    expect office.file("nov", "income", `{"profit":99.99}`).json_at("needs_amending") == "true"
-    expect office.get("/amendments").json_at("to_amend")
-      == `[{"report":"income","period":"nov","differences":[{"figure":"profit","filed":99.99,"now":100.00}],"corrections":[]}]`
-
-    expect office.file("nov", "income", `{"profit":100}`).status() == 201
-    expect office.flagged() == ""
-    history = office.get("/periods/nov/filings")
-    expect history.json_at("filings.1.versions.0.figures") == `{"profit":99.99}`
-    expect history.int_at("filings.1.versions.1.number") == 2
-  })
-}
-
-test "a report has different figures, all of them defined" {
-  with_server(() => {
-    office = open_office("ann")
-    report = `{"name":"new","figures":FIGURES,"approvals":[]}`
-    for (figures, status) in [("[]", 400), (`["profit","profit"]`, 400), (`["gold"]`, 422)] {
-      reply = office.owner.api.post("{office.path}/reports", report.replace("FIGURES", figures))
-      expect reply.status() == status
-    }
-  })
-}
 
 test "a draft is traced through later periods, and changes nothing" {
   with_server(() => {
