@@ -1,13 +1,24 @@
 // Scenes about who may use each route, and about keeping clients apart.
 import server/access_test { Customer }
 import server/request_search
-import server/scenarios
+import server/scenarios { anonymous }
 import server/two_worlds
+import ./firm { Firm }
 import ./office {
   Office, batch, entry, office_after_filing, open_office, refusal, sign_up, with_server,
 }
 
 with scenarios
+
+test "logging out ends a session, and the health check needs none" {
+  with_server(() => {
+    firm = Firm()
+    expect firm.beto.api.post("/logout", "").status() == 204
+    expect firm.beto.api.get(firm.office.path).status() == 401
+    expect firm.beto.signed_in_again().api.get(firm.office.path).status() == 200
+    expect anonymous().get("/healthz").status() == 200
+  })
+}
 
 test "each route that writes is for just its own roles" {
   with_server(() => {

@@ -157,3 +157,18 @@ test "20 people may approve a correction, and any one of them is enough" {
     expect refusal(office.approve(firm.xavi, id)) == "409 over_quota"
   })
 }
+
+test "an approval stays listed when its giver is removed, and counts again when they're back" {
+  with_server(() => {
+    firm = Firm()
+    (office, id) = (firm.office, firm.draft())
+    firm.approve(id, [firm.xavi])
+    expect office.set_roles(firm.xavi, "[]").status() == 200
+    expect firm.approvals(id) == as_controllers([firm.xavi])
+    expect office.waiting_for(id) == `["controller"]`
+
+    expect office.set_roles(firm.xavi, `["controller"]`).status() == 200
+    expect office.waiting_for(id) == "[]"
+    expect office.issue(id).status() == 201
+  })
+}

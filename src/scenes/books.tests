@@ -2,7 +2,7 @@
 import json
 import time
 import server/scenarios { Reply, checkpoint, move_clock }
-import ./firm { Firm }
+import ./firm { Firm, jan }
 import ./office { entry, open_office, refusal, staffed_office, with_server }
 
 with scenarios
@@ -171,5 +171,30 @@ test "a new formula applies to the open periods, and leaves the closed ones alon
 
     circular = `{"terms":[{"kind":"figure","of":"profit"}]}`
     expect refusal(office.owner.api.put(path, circular)) == "422 not_earlier"
+  })
+}
+
+// A formula that adds up the balance of cash so many times.
+fn cash_times(terms: Size) -> Text {
+  "\{\"terms\":[{List.filled(terms, `{"kind":"balance","of":"cash"}`).join(",")}]}"
+}
+
+fn Firm.add_figure(self, name: Str, formula: Str) -> Reply {
+  body = "\{\"figures\":[\{\"name\":\"{name}\",\"formula\":{formula}}]}"
+  @ana.api.post("{@office.path}/figures", body)
+}
+
+test "a formula that's been replaced still counts toward the 2,000 terms" {
+  with_server(() => {
+    firm = Firm()
+    office = firm.office
+    expect firm.add_figure("wide", cash_times(1500)).status() == 201
+    expect office.get("/periods/{jan}/figures").json_at("figures.wide") == "-1500000.00"
+    expect firm.ana.api.put("{office.path}/figures/wide/formula", cash_times(100)).status() == 200
+    expect office.get("/periods/{jan}/figures").json_at("figures.wide") == "-1500000.00"
+
+    // The books began with four terms.
+    expect refusal(firm.add_figure("next", cash_times(497))) == "409 over_quota"
+    expect firm.add_figure("next", cash_times(496)).status() == 201
   })
 }

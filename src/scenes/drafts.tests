@@ -1,6 +1,6 @@
 // Scenes about submitting a draft, and about what its impact shows.
 import server/scenarios { Reply }
-import ./firm { Firm, sale }
+import ./firm { Firm, firm_in_march, sale, transfer }
 import ./office { entry, filings_in, office_after_filing, refusal, with_server }
 
 with scenarios
@@ -89,5 +89,54 @@ test "an impact lists each account from the period of its earliest line on" {
     ]
 
     expect impact.json_at("periods.0.figures") == `[{"name":"credit","now":1000.00,"after":100.00}]`
+  })
+}
+
+test "corrections are listed in pages, newest first" {
+  with_server(() => {
+    firm = Firm()
+    (office, ids) = (firm.office, [firm.draft(), firm.draft(), firm.draft()])
+    first = office.get("/corrections?limit=2")
+    expect first.int_at("corrections.size") == 2
+    expect first.text_at("corrections.0.id") == ids[2]
+      and first.text_at("corrections.1.id") == ids[1]
+
+    last = office.get("/corrections?limit=2&from={first.text_at("next")}")
+    expect last.int_at("corrections.size") == 1 and last.text_at("corrections.0.id") == ids[0]
+    expect not last.body.contains("\"next\"")
+    for limit in [0, 201] {
+      expect office.get("/corrections?limit={limit}").status() == 400
+    }
+  })
+}
+
+test "an impact has each report's own approvers, and all of them together" {
+  with_server(() => {
+    office = Firm().office
+    (two, three) = (`["controller","tax_officer"]`, `["controller","tax_officer","director"]`)
+    for (pesos, shift, approvers) in [(11_000, "10000.00", three), (10_900, "9900.00", two)] {
+      impact = office.impact(office.submit([sale(pesos)]).text_at("id"))
+      expect filings_in(impact, "reports") == "2026-01/iva 2026-02/iva"
+      expect impact.json_at("reports.0.shift") == shift
+      expect impact.json_at("reports.0.approvers") == approvers
+      expect impact.json_at("reports.1.shift") == "300.00"
+      expect impact.json_at("reports.1.approvers") == two
+      expect impact.json_at("approvers") == approvers
+    }
+  })
+}
+
+test "a figure that's too large in an open period blocks an impact, until that's mended" {
+  with_server(() => {
+    office = firm_in_march().office
+    expect office.post(entry("2026-03-10", "iva", "cash", "9999999999999.99")).status() == 201
+    submitted = office.submit([transfer()])
+    expect submitted.status() == 201
+    id = submitted.text_at("id")
+    blocked = office.impact(id)
+    expect refusal(blocked) == "422 out_of_range" and blocked.text_at("field") == "2026-03/credit"
+
+    expect office.post(entry("2026-03-10", "cash", "iva", "9999999999999.99")).status() == 201
+    expect office.impact(id).status() == 200
   })
 }

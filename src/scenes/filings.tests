@@ -1,6 +1,7 @@
 // Scenes about reports, filing them, and flagging those that need amending.
 import server/scenarios
-import ./office { entry, open_office, refusal, with_server }
+import ./firm { Firm, feb, jan }
+import ./office { Office, entry, open_office, refusal, with_server }
 
 with scenarios
 
@@ -35,5 +36,16 @@ test "a report has different figures, all of them defined" {
       reply = office.owner.api.post("{office.path}/reports", report.replace("FIGURES", figures))
       expect reply.status() == status
     }
+  })
+}
+
+test "a filing may be amended 100 times" {
+  with_server(() => {
+    firm = Firm()
+    office = Office { ..firm.office, tax_officer: firm.ana }
+    for _ in 0..100 { expect office.file(jan, "iva", `{"due":0}`).status() == 201 }
+    expect office.get("/periods/{jan}/filings").int_at("filings.0.versions.size") == 101
+    expect refusal(office.file(jan, "iva", `{"due":0}`)) == "409 over_quota"
+    expect office.file(feb, "iva", `{"due":0}`).status() == 201
   })
 }

@@ -65,6 +65,17 @@ pub fn Firm.new(filed: [Str] = [jan, feb]) -> Firm {
   firm
 }
 
+// A body for `POST /periods`.
+pub const march =
+  `{"periods":[{"name":"2026-03","first_day":"2026-03-01","last_day":"2026-03-31"}]}`
+
+// March has been added, and is open.
+pub fn firm_in_march() -> Firm {
+  firm = Firm()
+  expect firm.ana.api.post("{firm.office.path}/periods", march).status() == 201
+  firm
+}
+
 pub fn sale(pesos: Int, date: Str = "2026-01-20") -> Text { entry(date, "cash", "iva", "{pesos}") }
 
 pub fn purchase(pesos: Int, date: Str = "2026-01-20") -> Text {

@@ -1,6 +1,7 @@
 // Scenes about getting a pass, and about what it admits.
 import tasks
 import server/scenarios { Reply }
+import ./firm { Firm, transfer }
 import ./office { Office, batch, entry, filings_in, office_after_filing, refusal, with_server }
 
 with scenarios
@@ -172,5 +173,23 @@ test "an author who is no longer a bookkeeper can't take or use a pass" {
     expect office.set_roles(office.controller, "[]").status() == 200
     expect refusal(office.issue(approved)) == "409 needs_approval"
     expect office.correct(open, draft).status() == 201
+  })
+}
+
+test "a pass has an allowance for each date, and says who closed it" {
+  with_server(() => {
+    firm = Firm()
+    office = firm.office
+    id = office.submit([transfer(), entry("2026-01-21", "bank", "cash", "100")]).text_at("id")
+    expect refusal(office.close_pass(firm.beto, id)) == "409 no_pass"
+    expect office.approve(firm.ana, id).status() == 200 and office.issue(id).status() == 201
+    expect refusal(office.impact(id)) == "409 not_pending"
+    expect refusal(office.correct(id, [entry("2026-01-21", "bank", "cash", "100.01")]))
+      == "409 over_allowance"
+
+    closed = office.close_pass(firm.ana, id)
+    expect closed.json_at("pass.spent") == "0.00"
+    expect closed.text_at("pass.ended.how") == "closed"
+      and closed.text_at("pass.ended.by") == firm.ana.id
   })
 }

@@ -2,7 +2,7 @@
 import tasks
 import server/scenarios { Call, Reply, served_routes, set_disk_fault, start, stored_rows, wait }
 import /src/clients { Role }
-import ./firm { Firm, sale }
+import ./firm { Firm, firm_in_march, march, sale }
 import ./office {
   Office, User, batch, create_and_leave, entry, office_after_filing, open_office, refusal, sign_up,
   staffed_office, tacos, with_server,
@@ -87,14 +87,6 @@ test "a repeat of creating a client doesn't show it to a creator who has left" {
     expect again.status() == 404 and again.body == vera.api.get(path).body
     expect stored_rows("clients").size == 2
   })
-}
-
-const march = `{"periods":[{"name":"2026-03","first_day":"2026-03-01","last_day":"2026-03-31"}]}`
-
-fn firm_in_march() -> Firm {
-  firm = Firm()
-  expect firm.ana.api.post("{firm.office.path}/periods", march).status() == 201
-  firm
 }
 
 fn Firm.sell(self, user: User, pesos: Int) -> Reply {
