@@ -5,48 +5,27 @@ To save time, it files reports only for every twelfth period, and only its first
 approvers. slow/largest.sh does it all in full, and holds each posting and filing to a second.
 """
 import calendar
-import http.client
 import json
 import os
-import subprocess
 import time
 from concurrent.futures import ThreadPoolExecutor
+
+from service import running, send, sign_in, stop
 
 ACCOUNTS, PERIODS, FIGURES, TERMS, REPORTS, PER_REPORT, LINES, PASSES = 2000, 360, 200, 10, 32, 32, 200, 6
 PEOPLE, HAND_OVERS, APPROVERS = 200, 20, 20
 ROLES = ["controller", "tax_officer", "director"]
 FILE_EVERY = int(os.environ.get("FILE_EVERY", 12))
 FILINGS = PERIODS // FILE_EVERY * REPORTS
-VENDOR_KEY = "a-long-vendor-secret-0001"
 slowest = {}
 
 
-def start():
-    server = subprocess.Popen([os.environ["PROGRAM"]], stdout=subprocess.PIPE, stderr=open("log", "a"),
-                              env={**os.environ, "VENDOR_KEY": VENDOR_KEY})
-    assert server.stdout.readline(), "the server didn't start"
-    return server, connect()
-
-
-def connect():
-    return http.client.HTTPConnection("127.0.0.1", int(os.environ["PORT"]))
-
-
-def call(label, user, method, path, body=None, statuses=(200, 201), over=None, key=None):
-    over = over or connection
-    headers = {"content-type": "application/json"}
-    if user:
-        headers["authorization"] = "Bearer " + user["token"]
-    if path == "/clients":
-        headers["vendor-key"] = VENDOR_KEY
-    if key:
-        headers["idempotency-key"] = key
+# Keeps the slowest call under each label, with the size of its reply.
+def call(label, user, method, path, body=None, statuses=(200, 201), key=None):
     began = time.monotonic()
-    over.request(method, path, None if body is None else json.dumps(body), headers)
-    response = over.getresponse()
-    text = response.read()
+    status, text = send(user, method, path, body, key)
     slowest[label] = max(slowest.get(label, (0, 0)), (time.monotonic() - began, len(text)))
-    assert response.status in statuses, (label, response.status, text[:300])
+    assert status in statuses, (label, status, text[:300])
     return json.loads(text)
 
 
@@ -125,7 +104,7 @@ def timed(*arguments, **options):
 def neighbors_wait(entries, status, meanwhile):
     with ThreadPoolExecutor() as pool:
         submitted = pool.submit(call, "slow submit", bo, "POST", client + "/corrections",
-                                {"reason": "r", "entries": entries}, [status], connect())
+                                {"reason": "r", "entries": entries}, [status])
         meanwhile()
         waits = [0]
         while not submitted.done():
@@ -192,45 +171,41 @@ def check_trails():
     assert FILE_EVERY > 1 or max(slowest["post"][0], slowest["file"][0]) < 1
 
 
-server, connection = start()
 try:
-    ann, bo = (call("join", None, "POST", "/join", {"name": name, "password": "a long password"}) for name in ["ann", "bob"])
-    client = "/clients/" + call("client", ann, "POST", "/clients", {"name": "Big", "country": "brazil"})["id"]
-    call("roles", ann, "PUT", f"{client}/people/{ann['id']}", {"roles": ["owner"] + ROLES})
-    call("roles", ann, "PUT", f"{client}/people/{bo['id']}", {"roles": ["bookkeeper"]})
-    approvers = [ann]
-    for number in range(PEOPLE - 2):
-        person = call("join", None, "POST", "/join", {"name": f"person{number}", "password": "a long password"})
-        is_approver = len(approvers) < APPROVERS
-        call("roles", ann, "PUT", f"{client}/people/{person['id']}", {"roles": ROLES if is_approver else ["bookkeeper"]})
-        if is_approver:
-            approvers.append(person)
-    set_up()
+    with running():
+        ann, bo = (sign_in("/join", name) for name in ["ann", "bob"])
+        client = "/clients/" + call("client", ann, "POST", "/clients", {"name": "Big", "country": "brazil"})["id"]
+        call("roles", ann, "PUT", f"{client}/people/{ann['id']}", {"roles": ["owner"] + ROLES})
+        call("roles", ann, "PUT", f"{client}/people/{bo['id']}", {"roles": ["bookkeeper"]})
+        approvers = [ann]
+        for number in range(PEOPLE - 2):
+            person = sign_in("/join", f"person{number}")
+            is_approver = len(approvers) < APPROVERS
+            call("roles", ann, "PUT", f"{client}/people/{person['id']}", {"roles": ROLES if is_approver else ["bookkeeper"]})
+            if is_approver:
+                approvers.append(person)
+        set_up()
 
-    draft = {"entries": [entry("1996-01-15")]}
-    passes = []
-    for _ in range(PASSES):
-        passes.append(approved_draft())
-        call("issue", bo, "POST", passes[-1] + "/pass")
-    seventh = approved_draft()  # This one is judged with every combination of the six.
-    assert call("hand over draft", bo, "POST", seventh + "/hand-over", {"to": person["id"]})["waiting_for"] == []
-    check_neighbors()
+        draft = {"entries": [entry("1996-01-15")]}
+        passes = []
+        for _ in range(PASSES):
+            passes.append(approved_draft())
+            call("issue", bo, "POST", passes[-1] + "/pass")
+        seventh = approved_draft()  # This one is judged with every combination of the six.
+        assert call("hand over draft", bo, "POST", seventh + "/hand-over", {"to": person["id"]})["waiting_for"] == []
+        check_neighbors()
 
-    done = call("post", bo, "POST", passes[0] + "/entries", draft)
-    assert len(done["to_amend"]) == len(done["disturbed"]) == FILINGS
-    assert all(len(it["changes"]) == PER_REPORT for it in done["disturbed"])
-    call("close pass", bo, "POST", passes[1] + "/close")
-    call("list corrections", bo, "GET", client + "/corrections")
+        done = call("post", bo, "POST", passes[0] + "/entries", draft)
+        assert len(done["to_amend"]) == len(done["disturbed"]) == FILINGS
+        assert all(len(it["changes"]) == PER_REPORT for it in done["disturbed"])
+        call("close pass", bo, "POST", passes[1] + "/close")
+        call("list corrections", bo, "GET", client + "/corrections")
 
-    server.kill()
-    server.wait()
-    server, connection = start()
-    assert call("amendments", bo, "GET", client + "/amendments")["to_amend"] == done["to_amend"]
-    assert call("show", bo, "GET", passes[2])["status"] == "open"
-    check_trails()
-    server.terminate()
-    assert server.wait(30) == 0
+    with running() as server:
+        assert call("amendments", bo, "GET", client + "/amendments")["to_amend"] == done["to_amend"]
+        assert call("show", bo, "GET", passes[2])["status"] == "open"
+        check_trails()
+        stop(server)
 finally:
-    server.kill()
     for label, (seconds, size) in slowest.items():
         print(f"{label:18} {seconds:6.3f} s {size:>10} bytes")

@@ -4,39 +4,13 @@
 before_trails/ has that data. To write it again, run `upgrade.py --write` in an empty folder, with
 PROGRAM set to a build of that release and PORT to a free port, and keep the folder data/.
 """
-import http.client
-import json
-import os
 import pathlib
 import shutil
-import subprocess
 import sys
 
-VENDOR_KEY = "a-long-vendor-secret-0001"
+from service import call, running, sign_in, stop
+
 JAN, FEB = "2026-01", "2026-02"
-
-
-def start():
-    server = subprocess.Popen([os.environ["PROGRAM"]], stdout=subprocess.PIPE, stderr=open("log", "a"),
-                              env={**os.environ, "VENDOR_KEY": VENDOR_KEY})
-    assert server.stdout.readline(), "the server didn't start"
-    return server
-
-
-def call(user, method, path, body=None):
-    headers = {"content-type": "application/json", "vendor-key": VENDOR_KEY}
-    if user:
-        headers["authorization"] = "Bearer " + user["token"]
-    connection = http.client.HTTPConnection("127.0.0.1", int(os.environ["PORT"]))
-    connection.request(method, path, None if body is None else json.dumps(body), headers)
-    response = connection.getresponse()
-    text = response.read()
-    assert response.status in (200, 201), (path, response.status, text)
-    return json.loads(text)
-
-
-def sign_in(path):
-    return [call(None, "POST", path, {"name": name, "password": "a long password"}) for name in ["ana", "beto"]]
 
 
 def get(path):
@@ -125,16 +99,12 @@ def check():
 is_writing = sys.argv[1:] == ["--write"]
 if not is_writing:
     shutil.copytree(pathlib.Path(__file__).parent / "before_trails", "data")
-server = start()
-try:
-    ana, beto = sign_in("/join" if is_writing else "/login")
+with running() as server:
+    ana, beto = (sign_in("/join" if is_writing else "/login", name) for name in ["ana", "beto"])
     if is_writing:
         client = "/clients/" + call(ana, "POST", "/clients", {"name": "Tacos SA", "country": "mexico"})["id"]
         write()
     else:
         client = "/clients/" + call(ana, "GET", "/clients")["clients"][0]["id"]
         check()
-    server.terminate()
-    assert server.wait(30) == 0
-finally:
-    server.kill()
+    stop(server)
