@@ -1,0 +1,94 @@
+// A pass's limits: how far its postings may take each filed report, and who approved that.
+part of corrections
+
+// `cleared` is how far the pass may take each report from its filed version. It starts as `own`,
+// which its approvers were shown, and rises when a combined effect is approved for a later pass.
+// `is_traced` is set by the pass's first posting, unless that was before there were trails.
+// `later_approvers` approved the later passes that this one was combined with. It's none if the
+// pass was issued before there were hand-overs.
+pub data Grant {
+  pass: Pass,
+  cleared: Map<FilingId, Money>,
+  own: Map<FilingId, Money> = Map(),
+  is_traced: Bool = false,
+  later_approvers: List<Text>? = none,
+}
+
+fn Grant.allows(self, filing: Filing, traced: Trace) -> Bool {
+  claim result == @keeps_within_approval(filing, traced)
+
+  if not impact.tells_apart(filing, traced.before, traced.after) { return true }
+  cleared = @cleared.get(filing.id) else return false
+
+  // A later pass may go unused, so what was approved for it is no room for half of this one's
+  // draft.
+  room = min(cleared, max(@own.get(filing.id) else 0, impact.distance(filing, traced.used_up)))
+  filing.figures.all(filed => {
+    was = (traced.before[filing.id.period][filed.figure] - filed.value).abs()
+    (traced.after[filing.id.period][filed.figure] - filed.value).abs() <= max(room, was)
+  })
+}
+
+// Whether the posting leaves the filing's figures alone, or each ends up no further from what was
+// filed than it is today, or than this grant allows.
+spec fn Grant.keeps_within_approval(self, filing: Filing, traced: Trace) -> Bool {
+  every filed in filing.figures {
+    off = cents_off(traced.after, filing.id, filed)
+    match @cleared.get(filing.id) {
+      none => cents(traced.after, filing.id, filed.figure)
+        == cents(traced.before, filing.id, filed.figure)
+      some(cleared) => off <= cents_off(traced.before, filing.id, filed)
+        or (off <= cleared.units
+          and (off <= (@own.get(filing.id)?.units else 0)
+            or any other in filing.figures { off <= cents_off(traced.used_up, filing.id, other) }))
+    }
+  }
+}
+
+// `allows` measures from the filed version, which may be amended or already far from the books.
+fn Grant.reaches(self, filing: Filing, traced: Trace) -> Bool {
+  claim result == @keeps_within_reach(filing, traced)
+
+  period = filing.id.period
+  reach = max(@own.get(filing.id) else 0, impact.gap(filing, traced.used_up, traced.unused))
+  filing.figures.all(filed => {
+    after = traced.after[period][filed.figure]
+    after == traced.before[period][filed.figure]
+      or (after - traced.unused[period][filed.figure]).abs() <= reach
+  })
+}
+
+// Whether each figure that the posting changes ends up no further from where it would be without
+// the pass than the pass's own shift, or than the whole pass would move the report.
+spec fn Grant.keeps_within_reach(self, filing: Filing, traced: Trace) -> Bool {
+  every filed in filing.figures {
+    moved = cents_apart(traced.after, traced.unused, filing.id, filed.figure)
+    cents_apart(traced.after, traced.before, filing.id, filed.figure) == 0
+      or moved <= (@own.get(filing.id)?.units else 0)
+      or any other in filing.figures {
+        moved <= cents_apart(traced.used_up, traced.unused, filing.id, other.figure)
+      }
+  }
+}
+
+// Whether each limit is the greater of what it was and what has now been approved.
+pub spec fn Grant.is_raised(self, was: Grant, approved: [Disturbance]) -> Bool {
+  every id, limit in @cleared {
+    was.cleared.get(id) == some(limit) or any it in approved { it.id == id and it.shift == limit }
+  }
+    and every id, earlier in was.cleared { @cleared.get(id) is some(limit) and limit >= earlier }
+    and every it in approved { @cleared.get(it.id) is some(limit) and limit >= it.shift }
+}
+
+pub fn Grant.has_later_approver(self, member: Str) -> Bool {
+  @later_approvers is some(members) and members.has(member)
+}
+
+fn Grant.keeps_approvers_of(self, was: Grant) -> Bool {
+  match was.later_approvers {
+    none => @later_approvers is none
+    some(earlier) => @later_approvers is some(members) and earlier.all(it => members.has(it))
+  }
+}
+
+pub fn Grant.has_untraced_postings(self) -> Bool { @pass.spent > 0 and not @is_traced }
