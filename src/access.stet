@@ -24,7 +24,7 @@ table may(role: Role, action: Action) -> Bool {
 }
 
 // What README.md's table of routes says.
-spec fn is_allowed(role: Role, action: Action) -> Bool {
+spec fn may_spec(role: Role, action: Action) -> Bool {
   match action {
     :set_up => role is :owner
     :close => role is :controller
@@ -76,7 +76,7 @@ pub fn for_change(state: State, tx: Tx, client_id: Str, action: Action) -> Viewe
       and result.sees(stored) is some(client)
       and identical(client, result.client)
       and client.people.get(tx.user_id) is some(person)
-      and any role in person.roles { is_allowed(role, action) }
+      and any role in person.roles { may_spec(role, action) }
   }
 
   viewer = admit(state, tx.user_id, client_id)
@@ -104,7 +104,7 @@ pub inline fn write(
 fn Viewer.permit(self, action: Action) {
   claim succeeds
     == (@client.people.get(@member) is some(person)
-      and any role in person.roles { is_allowed(role, action) })
+      and any role in person.roles { may_spec(role, action) })
 
   if not Role.all.any(role => may(role, action) and @client.has_role(@member, role)) {
     fail error.forbidden("none of your roles may {action}", code: "wrong_role")

@@ -33,10 +33,14 @@ pub fn Correction.submitter(self) -> Str {
 }
 
 // A correction that's been handed over is still the work of whoever submitted it.
-pub fn Correction.is_own(self, member: Str) -> Bool { member == @author or member == @submitter() }
+pub fn Correction.is_own(self, member: Str) -> Bool {
+  claim result == @is_own_spec(member)
+
+  member == @author or member == @submitter()
+}
 
 // Whether the member is its author, or was before the first hand-over.
-pub spec fn Correction.belongs_to(self, member: Str) -> Bool {
+pub spec fn Correction.is_own_spec(self, member: Str) -> Bool {
   member == @author or (@hand_overs.first() is some(first) and member == first.from)
 }
 
@@ -56,10 +60,6 @@ pub fn Correction.decline(edit self, take decline: Decline) {
 }
 
 pub fn Correction.issue(edit self, panel: Panel, books: Books, found: [Disturbance], now: Moment) {
-  claim if succeeds {
-    any approval in (old self).approvals { (old self).is_vouched_for(approval, panel, :controller) }
-  }
-
   claim succeeds == ((old @status) is :pending and (old self).is_approved(panel, books, found))
   claim if succeeds {
     @status is :issued(grant) and grant.pass == Pass(@draft, now)
@@ -74,7 +74,9 @@ pub fn Correction.issue(edit self, panel: Panel, books: Books, found: [Disturban
       and every role: Role {
         if is_called_for(books, found, role) {
           any approval in (old @approvals) {
-            @is_vouched_for(approval, panel, role) and approval.was_shown(grant.cleared)
+            approval.role == role
+              and @counts_spec(approval, panel)
+              and approval.was_shown(grant.cleared)
           }
         }
       }
@@ -83,7 +85,7 @@ pub fn Correction.issue(edit self, panel: Panel, books: Books, found: [Disturban
   claim identical(self, Correction { ..old self, status: @status, approvals: @approvals })
   claim @signatures() == (old self).signatures()
   claim if fails { identical(self, old self) }
-  claim if succeeds { @is_after(old self, @author, now) }
+  claim if succeeds { @follows_spec(old self, @author, now) }
 
   @check_pending()
   if @waiting_for(panel, books, found).first() is some(role) {
@@ -142,7 +144,7 @@ pub fn Correction.admit(edit self, entries: [Entry], standing: Standing, now: Mo
     (old @status) is :issued(was)
       and @status is :issued(grant)
       and was.pass.has_room_for(entries, now)
-      and grant.pass.is_charged_for(entries, was.pass)
+      and grant.pass.is_charged_spec(entries, was.pass)
       and identical(grant, Grant { ..was, pass: grant.pass, is_traced: grant.is_traced })
       and grant.has_untraced_postings() == was.has_untraced_postings()
   }
@@ -151,7 +153,8 @@ pub fn Correction.admit(edit self, entries: [Entry], standing: Standing, now: Mo
   claim if (old @status) is :issued(was) and was.pass.has_room_for(entries, now) {
     if trace_posting(standing, entries, was.pass) returns traced {
       succeeds == every filing in standing.filings {
-        was.keeps_within_approval(filing, traced) and was.keeps_within_reach(filing, traced)
+        was.keeps_within_approval_spec(filing, traced)
+          and was.keeps_within_reach_spec(filing, traced)
       }
     } else {
       fails
@@ -177,14 +180,6 @@ pub fn Correction.admit(edit self, entries: [Entry], standing: Standing, now: Mo
       }
   }
 
-  // And whatever has been filed or posted since, the parts of a pass add up to no more than its own
-  // approvers were shown, or than its whole draft would do.
-  claim if succeeds {
-    (old @status) is :issued(was)
-      and trace_posting(standing, entries, was.pass) returns traced
-      and every filing in standing.filings { was.keeps_within_reach(filing, traced) }
-  }
-
   :issued(granted) = @status else fail no_pass()
   var grant = copy granted
   grant.pass.admit(entries, now) catch refusal { fail refused(refusal) }
@@ -192,7 +187,8 @@ pub fn Correction.admit(edit self, entries: [Entry], standing: Standing, now: Mo
   books = standing.books
   traced = trace_posting(standing, entries, granted.pass)
   beyond = standing.filings.first_where(
-    it => not granted.allows(it, traced) or not granted.reaches(it, traced)
+    it => not granted.keeps_within_approval(it, traced)
+      or not granted.keeps_within_reach(it, traced)
   )
   if beyond is some(filing) {
     failure =

@@ -164,7 +164,7 @@ pub fn panel(state: State, viewer: Viewer, case: Case) -> Panel {
       result.co_authors.has(member) == any position, id in case.facts.open_ids {
         (any it in case.found { it.combined_with.has(position) })
           and records.correction(state, viewer, id) returns other
-          and other.belongs_to(member)
+          and other.is_own_spec(member)
       }
     }
   }
@@ -189,7 +189,7 @@ spec fn has_moved_forward(state: State, earlier: State, viewer: Viewer, now: Mom
         and earlier.corrections.row(key) is some(stored_before)
         and viewer.sees(stored_before) is some(was)
         and later.author == was.author
-        and later.is_after(was, viewer.member, now))
+        and later.follows_spec(was, viewer.member, now))
   }
 }
 
@@ -295,7 +295,7 @@ fn clear_open_passes(
     prove (old state).corrections.row((viewer.client_id(), id)) is some(stored)
       and viewer.sees(stored) is some(was)
       and other.author == was.author
-      and other.is_after(was, viewer.member, now)
+      and other.follows_spec(was, viewer.member, now)
     other.clear(case.found.filter(it => it.combined_with.has(position)), approvals)
     records.save_correction(edit state, viewer, id, other)
   }

@@ -85,7 +85,7 @@ fn debits(entries: [Entry]) -> Money {
 }
 
 // Whether the pass is unused, has an hour to run, and has just the draft's amounts.
-pub spec fn Pass.is_new_for(self, draft: [Entry], now: Moment) -> Bool {
+pub spec fn Pass.is_new_spec(self, draft: [Entry], now: Moment) -> Bool {
   @total.units == cents_debited(draft)
     and @spent == 0
     and @expires_at == now + 1h
@@ -96,7 +96,7 @@ pub spec fn Pass.is_new_for(self, draft: [Entry], now: Moment) -> Bool {
 }
 
 pub fn Pass.is_new(self, draft: [Entry], now: Moment) -> Bool {
-  claim result == @is_new_for(draft, now)
+  claim result == @is_new_spec(draft, now)
 
   @total == debits(draft)
     and @spent == 0
@@ -107,7 +107,7 @@ pub fn Pass.is_new(self, draft: [Entry], now: Moment) -> Bool {
 
 // The pass allows what's in the draft, and nothing else.
 pub fn Pass.new(draft: [Entry], now: Moment) -> Pass {
-  claim result.is_new_for(draft, now)
+  claim result.is_new_spec(draft, now)
   claim if now < now + 1h { result.has_room_for(draft, now) }
 
   // A slot with two allowances would count twice in what's left of the pass.
@@ -179,7 +179,7 @@ pub fn Pass.refusal(self, entries: [Entry], now: Moment) -> Refusal? {
 }
 
 // Whether this is the pass `earlier`, with just these entries charged to it.
-pub spec fn Pass.is_charged_for(self, entries: [Entry], earlier: Pass) -> Bool {
+pub spec fn Pass.is_charged_spec(self, entries: [Entry], earlier: Pass) -> Bool {
   @total == earlier.total
     and @expires_at == earlier.expires_at
     and @spent.units == earlier.spent.units + cents_debited(entries)
@@ -193,7 +193,7 @@ pub spec fn Pass.is_charged_for(self, entries: [Entry], earlier: Pass) -> Bool {
 
 // The store's rules test this of every change to a pass.
 pub fn Pass.is_charged(self, entries: [Entry], earlier: Pass) -> Bool {
-  claim result == @is_charged_for(entries, earlier)
+  claim result == @is_charged_spec(entries, earlier)
 
   @total == earlier.total
     and @expires_at == earlier.expires_at
@@ -210,7 +210,7 @@ pub fn Pass.admit(edit self, entries: [Entry], now: Moment) {
   claim if fails { identical(self, old self) }
   claim @total == old @total and @expires_at == old @expires_at
   claim @allowances.size == old @allowances.size
-  claim if succeeds { @is_charged_for(entries, old self) }
+  claim if succeeds { @is_charged_spec(entries, old self) }
   claim if succeeds { @follows(old self) }
 
   if @refusal(entries, now) is some(refusal) { fail refusal }

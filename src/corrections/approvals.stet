@@ -77,7 +77,7 @@ pub fn Correction.approve(
   claim every approval in @approvals {
     (old @approvals).has(approval)
       or (approval.by == member
-        and @is_vouched_for(approval, panel, approval.role)
+        and @counts_spec(approval, panel)
         and approval.shown == shifts(found))
   }
 
@@ -86,7 +86,7 @@ pub fn Correction.approve(
   }
 
   claim identical(self, Correction { ..old self, approvals: @approvals })
-  claim if (old @status) is :pending { @is_after(old self, member, now) }
+  claim if (old @status) is :pending { @follows_spec(old self, member, now) }
 
   if @is_own(member) {
     fail error.forbidden("nobody approves their own correction", code: "own_correction")
@@ -125,31 +125,33 @@ pub fn Correction.waiting_for(
 
   approvers(books, found).filter(role => {
     not @approvals.any(
-      approval => approval.role == role and @is_standing(approval, panel) and approval.covers(found)
+      approval => approval.role == role and @counts(approval, panel) and approval.covers(found)
     )
   })
 }
 
 // An approval lapses if its giver loses the role, is handed the draft, or gets a pass that has a
 // part in the shifts.
-fn Correction.is_standing(self, approval: Approval, panel: Panel) -> Bool {
+fn Correction.counts(self, approval: Approval, panel: Panel) -> Bool {
+  claim result == @counts_spec(approval, panel)
+
   not @is_own(approval.by)
     and not panel.co_authors.has(approval.by)
     and panel.client.has_role(approval.by, approval.role)
 }
 
-spec fn Correction.is_vouched_for(self, approval: Approval, panel: Panel, role: Role) -> Bool {
-  approval.role == role
-    and not @belongs_to(approval.by)
+spec fn Correction.counts_spec(self, approval: Approval, panel: Panel) -> Bool {
+  not @is_own_spec(approval.by)
     and not panel.co_authors.has(approval.by)
     and panel.client.people.get(approval.by) is some(person)
-    and person.roles.has(role)
+    and person.roles.has(approval.role)
 }
 
 // Someone other than an author, who has this role now, has approved at least these shifts.
 spec fn Correction.has_approval(self, panel: Panel, role: Role, found: [Disturbance]) -> Bool {
   any approval in @approvals {
-    @is_vouched_for(approval, panel, role)
+    approval.role == role
+      and @counts_spec(approval, panel)
       and every it in found { approval.shown.get(it.id) is some(seen) and seen >= it.shift }
   }
 }

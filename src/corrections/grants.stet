@@ -14,8 +14,8 @@ pub data Grant {
   later_approvers: List<Text>? = none,
 }
 
-fn Grant.allows(self, filing: Filing, traced: Trace) -> Bool {
-  claim result == @keeps_within_approval(filing, traced)
+fn Grant.keeps_within_approval(self, filing: Filing, traced: Trace) -> Bool {
+  claim result == @keeps_within_approval_spec(filing, traced)
 
   if not impact.tells_apart(filing, traced.before, traced.after) { return true }
   cleared = @cleared.get(filing.id) else return false
@@ -31,7 +31,7 @@ fn Grant.allows(self, filing: Filing, traced: Trace) -> Bool {
 
 // Whether the posting leaves the filing's figures alone, or each ends up no further from what was
 // filed than it is today, or than this grant allows.
-spec fn Grant.keeps_within_approval(self, filing: Filing, traced: Trace) -> Bool {
+spec fn Grant.keeps_within_approval_spec(self, filing: Filing, traced: Trace) -> Bool {
   every filed in filing.figures {
     off = cents_off(traced.after, filing.id, filed)
     match @cleared.get(filing.id) {
@@ -45,9 +45,10 @@ spec fn Grant.keeps_within_approval(self, filing: Filing, traced: Trace) -> Bool
   }
 }
 
-// `allows` measures from the filed version, which may be amended or already far from the books.
-fn Grant.reaches(self, filing: Filing, traced: Trace) -> Bool {
-  claim result == @keeps_within_reach(filing, traced)
+// `keeps_within_approval` measures from the filed version, which may be amended or already far from
+// the books.
+fn Grant.keeps_within_reach(self, filing: Filing, traced: Trace) -> Bool {
+  claim result == @keeps_within_reach_spec(filing, traced)
 
   period = filing.id.period
   reach = max(@own.get(filing.id) else 0, impact.gap(filing, traced.used_up, traced.unused))
@@ -59,8 +60,9 @@ fn Grant.reaches(self, filing: Filing, traced: Trace) -> Bool {
 }
 
 // Whether each figure that the posting changes ends up no further from where it would be without
-// the pass than the pass's own shift, or than the whole pass would move the report.
-spec fn Grant.keeps_within_reach(self, filing: Filing, traced: Trace) -> Bool {
+// the pass than the pass's own shift, or than the whole pass would move the report. So the parts of
+// a pass are added up, whatever has been filed or posted between them.
+spec fn Grant.keeps_within_reach_spec(self, filing: Filing, traced: Trace) -> Bool {
   every filed in filing.figures {
     moved = cents_apart(traced.after, traced.unused, filing.id, filed.figure)
     cents_apart(traced.after, traced.before, filing.id, filed.figure) == 0

@@ -13,7 +13,7 @@ pub fn Correction.hand_over(edit self, client: Client, to: Str, member: Str, now
       and to != old @author
       and (old @hand_overs).size < 20)
 
-  claim if succeeds { @author == to and @is_after(old self, member, now) }
+  claim if succeeds { @author == to and @follows_spec(old self, member, now) }
 
   // A pass gets no more amount or time, and keeps its approvals and limits.
   claim identical(self, Correction { ..old self, author: @author, hand_overs: @hand_overs })

@@ -4,7 +4,7 @@ part of corrections
 
 // Returns whether `member` could have brought the correction from `earlier` to here.
 pub fn Correction.follows(self, earlier: Correction, member: Str, now: Moment) -> Bool {
-  claim result == @is_after(earlier, member, now)
+  claim result == @follows_spec(earlier, member, now)
 
   if @author != earlier.author {
     added = HandOver { from: earlier.author, to: @author, by: member, at: now }
@@ -30,14 +30,14 @@ pub fn Correction.follows(self, earlier: Correction, member: Str, now: Moment) -
 
 // One step in a correction's life: it's decided once, its draft is fixed, a pass that has ended
 // stays so, and it's only approved while it's pending. A hand-over is a step of its own.
-pub spec fn Correction.is_after(self, earlier: Correction, member: Str, now: Moment) -> Bool {
+pub spec fn Correction.follows_spec(self, earlier: Correction, member: Str, now: Moment) -> Bool {
   if @author != earlier.author { return @is_handed_over(earlier, member, now) }
 
   is_next = match (earlier.status, @status) {
-    (:pending, :issued(grant)) => grant.pass.is_new_for(@draft, now)
+    (:pending, :issued(grant)) => grant.pass.is_new_spec(@draft, now)
       and @signatures() == earlier.signatures()
       and any it in earlier.approvals { it.role is :controller }
-    (:pending, _) => @has_approvals_after(earlier, member)
+    (:pending, _) => @approvals_follow_spec(earlier, member)
     (:issued(was), :issued(grant)) => grant.pass.follows(was.pass)
       and grant.keeps_approvers_of(was)
       and @approvals == earlier.approvals
@@ -52,7 +52,7 @@ pub spec fn Correction.is_after(self, earlier: Correction, member: Str, now: Mom
 }
 
 fn Correction.approvals_follow(self, earlier: Correction, member: Str) -> Bool {
-  claim result == @has_approvals_after(earlier, member)
+  claim result == @approvals_follow_spec(earlier, member)
 
   @approvals.all(it => earlier.approvals.has(it) or (it.by == member and not @is_own(member)))
     and earlier.approvals.all(was => {
@@ -63,9 +63,9 @@ fn Correction.approvals_follow(self, earlier: Correction, member: Str) -> Bool {
 
 // Whether each new approval is by `member`, who is neither the author nor the submitter, and an
 // approval has only been lost to that member's next in the same role.
-spec fn Correction.has_approvals_after(self, earlier: Correction, member: Str) -> Bool {
+spec fn Correction.approvals_follow_spec(self, earlier: Correction, member: Str) -> Bool {
   every it in @approvals {
-    earlier.approvals.has(it) or (it.by == member and not @belongs_to(member))
+    earlier.approvals.has(it) or (it.by == member and not @is_own_spec(member))
   }
     and every was in earlier.approvals {
       @approvals.has(was)
