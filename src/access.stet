@@ -1,14 +1,11 @@
 // Who may do what. Handlers look inside rows only through a Viewer.
 import error
-import server/http { Request, Response, SignedIn }
-import server/marks
+import server/http { SignedIn }
 import server/private_rows { Private, Reader }
 import server/saved_state { Tx }
 import ./clients { Client, Role }
 import ./corrections { Correction }
-import ./expiry
-import ./repeats
-import ./state { State, database }
+import ./state { State }
 
 pub type Action = set_up | close | keep_books | file | approve | hand_over | take_part
 
@@ -82,23 +79,6 @@ pub fn for_change(state: State, tx: Tx, client_id: Str, action: Action) -> Viewe
   viewer = admit(state, tx.user_id, client_id)
   viewer.permit(action)
   viewer
-}
-
-// Makes a route's change to a client. A repeat is answered without running `change`, so this
-// first refuses anyone who is no longer one of that client's people.
-pub inline fn write(
-  request: Request,
-  caller: SignedIn<Text>,
-  client_id: Str,
-  change: pure fn(edit State, edit Tx) -> Response fails error.Error allowing marks.InTx,
-) -> Response {
-  _ = for_read(database.state(), caller, client_id)
-  sent = repeats.fingerprint(request, caller)
-  (_, expired) = expiry.unsaved(client_id)
-  repeats.write(request, caller, sent, (state, tx) => {
-    expiry.expire(edit state, client_id, expired)
-    (Text(client_id), change(edit state, edit tx))
-  })
 }
 
 fn Viewer.permit(self, action: Action) {

@@ -1,17 +1,14 @@
 // Judges a draft against the client's books and open passes as they are now, and takes the steps
 // that depend on that: approving it, issuing its pass, posting under that and handing it over.
 import error
-import server/http { Request, Response, SignedIn }
-import server/marks
 import server/saved_state { Tx }
 import ./access { Viewer }
 import ./corrections { Approval, Correction, Grant, Panel }
-import ./expiry
 import ./impact { Disturbance, Outcome, Standing, max_open_passes }
 import ./journal { Batch, Posted, Posting }
 import ./passes
 import ./records
-import ./state { State, database }
+import ./state { State }
 
 // `passes` has what each open pass may still post, and `open_ids` has their corrections' ids.
 pub data Facts {
@@ -111,49 +108,6 @@ pub fn confirm(
     :judged(_) =>
       fail error.conflict("the books keep changing, so try again", code: "books_changed")
     :refused(failure) => fail failure
-  }
-}
-
-fn prepare(
-  request: Request,
-  caller: SignedIn<Text>,
-  client: Str,
-  find_draft: fn(State, Viewer) -> Batch fails error.Error,
-) -> Prepared {
-  expiry.read(request, client, (state, now) => {
-    viewer = access.for_read(state, caller, client)
-    Prepared.judged(judge(state, viewer, find_draft(state, viewer), now))
-  }) catch failure {
-    if failure.status is 404 | 409 | 422 { return :refused(failure) }
-    fail failure
-  }
-}
-
-// Enough for every one of a client's passes to be asked for at once.
-const max_tries = max_open_passes
-
-// Makes a route's change that depends on judging a draft. For the largest books that takes most of
-// a second, so it's done before the change, and done again if the books have moved on by then.
-pub inline fn write(
-  request: Request,
-  caller: SignedIn<Text>,
-  client: Str,
-  find_draft: pure fn(State, Viewer) -> Batch fails error.Error,
-  change: pure fn(edit State, edit Tx, Prepared) -> Response fails error.Error allowing marks.InTx,
-) -> Response {
-  var tries = 0
-  loop {
-    prepared = prepare(request, caller, client, find_draft)
-    tries += 1
-    return access.write(request, caller, client, (state, tx) => {
-      change(edit state, edit tx, prepared) catch failure {
-        tx.rollback()  // so that this request may write again
-        fail failure
-      }
-    }) catch failure {
-      if failure.client_code() == "books_changed" and tries < max_tries { continue }
-      fail failure
-    }
   }
 }
 

@@ -30,6 +30,7 @@ import ./routes/tracing
 import ./routes/trail
 import ./state { database }
 import ./vendor { VendorKey }
+import ./writes
 
 // Only these functions can look inside a client's rows.
 claim never uses private_rows.read_as except [access.admit, expiry.expire, state.State.rules]
@@ -40,11 +41,12 @@ claim never uses saved_state.Tx.withhold_stored_responses
 claim never uses saved_state.Tx.remove_idempotency_keys
 
 // Every write to the books looks for its fingerprint first.
-claim never uses saved_state.Database.write except [repeats.write]
-claim never uses saved_state.Database.change except [repeats.write, expiry.save_notes]
+claim never uses saved_state.Database.write except [repeats.save_once]
+claim never uses saved_state.Database.change except [repeats.save_once, expiry.save_notes]
 
 // Only someone who's still one of a client's people is sent a stored reply about it.
-claim never uses repeats.write except [access.write, people.create]
+claim never uses repeats.save_once except [writes.to_client, writes.to_new_client]
+claim never uses writes.to_new_client except [people.create]
 
 // No route can go round the steps that judge a correction.
 claim never uses corrections.Correction.approve except [judging.approve]
@@ -56,7 +58,7 @@ claim never uses passes.Pass.admit except [judging.post]
 
 // Trying every combination of passes is long work, and all writers would wait for a change that did
 // it. These three only read the store.
-claim never uses impact.outcomes except [judging.prepare, drafts.show, tracing.show]
+claim never uses impact.outcomes except [writes.prepare, drafts.show, tracing.show]
 
 fn add_routes(edit router: http.Router<Text>) {
   sign_in.add_routes(edit router)

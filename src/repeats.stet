@@ -23,7 +23,7 @@ pub fn done_for(state: State, sent: Fingerprint?) -> Text? { (try state.done.get
 
 // Makes a route's change, unless the request is a repeat. `change` returns the id of the client
 // that it was for, and its reply.
-pub inline fn write(
+pub inline fn save_once(
   request: Request,
   caller: SignedIn<Text>,
   sent: Fingerprint?,

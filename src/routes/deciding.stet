@@ -7,6 +7,7 @@ import /src/corrections { Decline }
 import /src/journal { Memo }
 import /src/judging
 import /src/records
+import /src/writes
 import ./drafts
 import ./filings
 
@@ -24,25 +25,19 @@ pub fn add_routes(edit router: http.Router<Text>) {
 data Seen is Json { stamp: Text }
 
 fn approve(caller: SignedIn<Text>, request: Request, client: Str, id: Str, seen: Seen) -> Response {
-  judging.write(
-    request,
-    caller,
-    client,
-    (state, viewer) => records.pending_draft(state, viewer, id),
-    (state, tx, prepared) => {
-      viewer = access.for_change(state, tx, client, :approve)
-      case = judging.approve(edit state, viewer, id, seen.stamp, tx.now, prepared)
-      correction = records.correction(state, viewer, id)
-      http.json_of(200, drafts.pending_reply(state, viewer, id, correction, case, tx.now))
-    },
-  )
+  writes.after_judging(request, caller, client, :saved(id), (state, tx, prepared) => {
+    viewer = access.for_change(state, tx, client, :approve)
+    case = judging.approve(edit state, viewer, id, seen.stamp, tx.now, prepared)
+    correction = records.correction(state, viewer, id)
+    http.json_of(200, drafts.pending_reply(state, viewer, id, correction, case, tx.now))
+  })
 }
 
 data Why is Json { reason: Memo }
 
 // An approver rejects a draft this way, and its author withdraws it.
 fn decline(caller: SignedIn<Text>, request: Request, client: Str, id: Str, why: Why) -> Response {
-  access.write(request, caller, client, (state, tx) => {
+  writes.to_client(request, caller, client, (state, tx) => {
     viewer = access.for_change(state, tx, client, :take_part)
     var correction = records.correction(state, viewer, id)
     viewer.permit_author_or(:approve, correction)
@@ -62,21 +57,15 @@ fn hand_over(
   id: Str,
   new: Colleague,
 ) -> Response {
-  judging.write(
-    request,
-    caller,
-    client,
-    (state, viewer) => records.pending_draft(state, viewer, id),
-    (state, tx, prepared) => {
-      viewer = access.for_change(state, tx, client, :take_part)
-      judging.hand_over(edit state, viewer, id, new.to, tx.now)
-      correction = records.correction(state, viewer, id)
-      if correction.status is not :pending {
-        return http.json_of(200, drafts.decided_reply(state, viewer, id, correction, tx.now))
-      }
+  writes.after_judging(request, caller, client, :saved(id), (state, tx, prepared) => {
+    viewer = access.for_change(state, tx, client, :take_part)
+    judging.hand_over(edit state, viewer, id, new.to, tx.now)
+    correction = records.correction(state, viewer, id)
+    if correction.status is not :pending {
+      return http.json_of(200, drafts.decided_reply(state, viewer, id, correction, tx.now))
+    }
 
-      case = judging.confirm(state, viewer, correction.draft, tx.now, prepared)
-      http.json_of(200, drafts.pending_reply(state, viewer, id, correction, case, tx.now))
-    },
-  )
+    case = judging.confirm(state, viewer, correction.draft, tx.now, prepared)
+    http.json_of(200, drafts.pending_reply(state, viewer, id, correction, case, tx.now))
+  })
 }

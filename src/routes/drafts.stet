@@ -15,6 +15,7 @@ import /src/passes { Ending, Slot }
 import /src/records
 import /src/state { State, database }
 import /src/trails { Effect }
+import /src/writes
 import ./filings { Amendment }
 import ./paging { Paging }
 
@@ -189,27 +190,21 @@ pub fn decided_reply(
 data Draft is Json { reason: Memo, entries: Batch }
 
 fn submit(caller: SignedIn<Text>, request: Request, client: Str, new: Draft) -> Response {
-  judging.write(
-    request,
-    caller,
-    client,
-    (_, _) => new.entries,
-    (state, tx, prepared) => {
-      viewer = access.for_change(state, tx, client, :keep_books)
-      check_room(state.corrections.count_under(client), max_corrections)
-      case = judging.confirm(state, viewer, new.entries, tx.now, prepared)
-      id = tx.new_id()
-      correction = Correction {
-        author: viewer.member,
-        submitted_at: tx.now,
-        reason: new.reason,
-        draft: new.entries,
-      }
+  writes.after_judging(request, caller, client, :sent(new.entries), (state, tx, prepared) => {
+    viewer = access.for_change(state, tx, client, :keep_books)
+    check_room(state.corrections.count_under(client), max_corrections)
+    case = judging.confirm(state, viewer, new.entries, tx.now, prepared)
+    id = tx.new_id()
+    correction = Correction {
+      author: viewer.member,
+      submitted_at: tx.now,
+      reason: new.reason,
+      draft: new.entries,
+    }
 
-      records.add_correction(edit state, viewer, id, correction)
-      Created(pending_reply(state, viewer, id, correction, case, tx.now)).respond()
-    },
-  )
+    records.add_correction(edit state, viewer, id, correction)
+    Created(pending_reply(state, viewer, id, correction, case, tx.now)).respond()
+  })
 }
 
 fn show(caller: SignedIn<Text>, request: Request, client: Str, id: Str) -> CorrectionReply {

@@ -10,6 +10,7 @@ import /src/journal { Entry, Line, Posted }
 import /src/money { Money }
 import /src/records
 import /src/state { database }
+import /src/writes
 import ./paging { Paging }
 
 pub fn add_routes(edit router: http.Router<Text>) {
@@ -34,7 +35,7 @@ fn entry_reply(id: Str, posted: Posted) -> EntryReply {
 }
 
 fn post(caller: SignedIn<Text>, request: Request, client: Str, entry: Entry) -> Response {
-  access.write(request, caller, client, (state, tx) => {
+  writes.to_client(request, caller, client, (state, tx) => {
     viewer = access.for_change(state, tx, client, :keep_books)
     books = records.books(state, viewer)
     if books.period_on(entry.date) is some(period) and books.is_closed(period) {

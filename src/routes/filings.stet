@@ -13,6 +13,7 @@ import /src/records
 import /src/reports { Filing, FilingId, Report, Version }
 import /src/state { State, database }
 import /src/trails { Effect }
+import /src/writes
 
 // A list of amendments has an id for each correction that's outstanding on each report, so no quota
 // keeps it within a request's usual limits. A change that went over one would be undone.
@@ -30,7 +31,7 @@ pub fn add_routes(edit router: http.Router<Text>) {
 }
 
 fn add_report(caller: SignedIn<Text>, request: Request, client: Str, report: Report) -> Response {
-  access.write(request, caller, client, (state, tx) => {
+  writes.to_client(request, caller, client, (state, tx) => {
     viewer = access.for_change(state, tx, client, :set_up)
     var books = records.books(state, viewer)
     reports.add(edit books, report)
@@ -137,7 +138,7 @@ fn file(
   report: Str,
   sent: Sent,
 ) -> Response {
-  access.write(request, caller, client, (state, tx) => {
+  writes.to_client(request, caller, client, (state, tx) => {
     viewer = access.for_change(state, tx, client, :file)
     books = records.books(state, viewer)
     id = filing_id(books, period, report)

@@ -9,6 +9,7 @@ import /src/figures { Calculator, Figure, Formula }
 import /src/money { Amount }
 import /src/records
 import /src/state { database }
+import /src/writes
 
 pub fn add_routes(edit router: http.Router<Text>) {
   router.write("POST /clients/:client/figures", add)
@@ -21,7 +22,7 @@ data NewFigure is Json { name: Code, opening: Amount = 0, formula: Formula }
 data NewFigures is Json { figures: List<NewFigure> }
 
 fn add(caller: SignedIn<Text>, request: Request, client: Str, new: NewFigures) -> Response {
-  access.write(request, caller, client, (state, tx) => {
+  writes.to_client(request, caller, client, (state, tx) => {
     viewer = access.for_change(state, tx, client, :set_up)
     var books = records.books(state, viewer)
     added =
@@ -60,7 +61,7 @@ fn revise(
   figure: Str,
   formula: Formula,
 ) -> Response {
-  access.write(request, caller, client, (state, tx) => {
+  writes.to_client(request, caller, client, (state, tx) => {
     viewer = access.for_change(state, tx, client, :set_up)
     var books = records.books(state, viewer)
     at = error.found(books.find_figure(figure))

@@ -5,9 +5,9 @@ import server/http { Created, Reply, Request, Response, SignedIn }
 import server/verbs { Verbs }
 import /src/access
 import /src/clients { Client, Country, Person, Role, Title }
-import /src/repeats
 import /src/state { State, database }
 import /src/vendor { Vendor }
+import /src/writes
 import ./paging { Paging }
 
 const max_clients_per_member = 10_000
@@ -62,27 +62,11 @@ fn add(edit state: State, by: Vendor, id: Str, new: NewClient, member: Str, name
 fn create(caller: SignedIn<Text>, request: Request, body: http.Later<NewClient>) -> Response {
   by = vendor.admit(request)  // before the write, so that a repeat needs the key too
   new = body.read()
-
-  // A repeat is about the client that was created, which its creator may have left by now.
-  sent = repeats.fingerprint(request, caller)
-  if repeats.done_for(database.state(), sent) is some(id) {
-    _ = access.for_read(database.state(), caller, id)
-  }
-
-  response = repeats.write(request, caller, sent, (state, tx) => {
+  writes.to_new_client(request, caller, (state, tx) => {
     id = tx.new_id()
     client = add(edit state, by, id, new, tx.user_id, error.found(tx.members.get(tx.user_id)).name)
     (id, Created(client_reply(id, client)).respond())
   })
-
-  // A reply that was stored before there were fingerprints shows which client it's about.
-  if response.is_repeat {
-    stored = response.bytes()?.utf8() else panic("a stored reply is JSON")
-    first = json.try_decode<ClientReply>(stored) else panic("this route's reply is a client")
-    _ = access.for_read(database.state(), caller, first.id)
-  }
-
-  response
 }
 
 data ClientSummary is Json { id: Text, name: Text }
@@ -115,7 +99,7 @@ fn set_roles(
   id: Str,
   new: Roles,
 ) -> Response {
-  access.write(request, caller, client, (state, tx) => {
+  writes.to_client(request, caller, client, (state, tx) => {
     var changed = access.for_change(state, tx, client, :set_up).client
     name = error.found(tx.members.get(id)).name
     roles = Role.all.filter(role => new.roles.has(role))

@@ -6,6 +6,7 @@ import /src/access
 import /src/journal { Batch, Posted }
 import /src/judging
 import /src/records
+import /src/writes
 import ./drafts
 import ./filings
 
@@ -18,24 +19,18 @@ pub fn add_routes(edit router: http.Router<Text>) {
 }
 
 fn issue(caller: SignedIn<Text>, request: Request, client: Str, id: Str) -> Response {
-  judging.write(
-    request,
-    caller,
-    client,
-    (state, viewer) => records.pending_draft(state, viewer, id),
-    (state, tx, prepared) => {
-      viewer = access.for_change(state, tx, client, :keep_books)
-      judging.issue(edit state, viewer, id, tx.now, prepared)
-      correction = records.correction(state, viewer, id)
-      Created(drafts.decided_reply(state, viewer, id, correction, tx.now)).respond()
-    },
-  )
+  writes.after_judging(request, caller, client, :saved(id), (state, tx, prepared) => {
+    viewer = access.for_change(state, tx, client, :keep_books)
+    judging.issue(edit state, viewer, id, tx.now, prepared)
+    correction = records.correction(state, viewer, id)
+    Created(drafts.decided_reply(state, viewer, id, correction, tx.now)).respond()
+  })
 }
 
 data Entries is Json { entries: Batch }
 
 fn post(caller: SignedIn<Text>, request: Request, client: Str, id: Str, new: Entries) -> Response {
-  access.write(request, caller, client, (state, tx) => {
+  writes.to_client(request, caller, client, (state, tx) => {
     viewer = access.for_change(state, tx, client, :keep_books)
     judging.post(edit state, edit tx, viewer, id, new.entries)
     correction = records.correction(state, viewer, id)
@@ -44,7 +39,7 @@ fn post(caller: SignedIn<Text>, request: Request, client: Str, id: Str, new: Ent
 }
 
 fn close(caller: SignedIn<Text>, request: Request, client: Str, id: Str) -> Response {
-  access.write(request, caller, client, (state, tx) => {
+  writes.to_client(request, caller, client, (state, tx) => {
     viewer = access.for_change(state, tx, client, :take_part)
     var correction = records.correction(state, viewer, id)
     viewer.permit_author_or(:approve, correction)

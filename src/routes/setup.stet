@@ -11,6 +11,7 @@ import /src/figures
 import /src/passes { Pass }
 import /src/records
 import /src/state { database }
+import /src/writes
 
 pub fn add_routes(edit router: http.Router<Text>) {
   router.write("POST /clients/:client/accounts", add_accounts)
@@ -23,7 +24,7 @@ pub fn add_routes(edit router: http.Router<Text>) {
 data Accounts is Json { accounts: List<Account> }
 
 fn add_accounts(caller: SignedIn<Text>, request: Request, client: Str, new: Accounts) -> Response {
-  access.write(request, caller, client, (state, tx) => {
+  writes.to_client(request, caller, client, (state, tx) => {
     viewer = access.for_change(state, tx, client, :set_up)
     var books = records.books(state, viewer)
     for account in new.accounts { books.add_account(account) }
@@ -41,7 +42,7 @@ fn list_accounts(caller: SignedIn<Text>, request: Request, client: Str) -> Accou
 data NewPeriods is Json { periods: List<Period> }
 
 fn add_periods(caller: SignedIn<Text>, request: Request, client: Str, new: NewPeriods) -> Response {
-  access.write(request, caller, client, (state, tx) => {
+  writes.to_client(request, caller, client, (state, tx) => {
     viewer = access.for_change(state, tx, client, :set_up)
     var books = records.books(state, viewer)
     spec known = books.periods.size
@@ -95,7 +96,7 @@ fn list_periods(caller: SignedIn<Text>, request: Request, client: Str) -> Period
 }
 
 fn close_period(caller: SignedIn<Text>, request: Request, client: Str, period: Str) -> Response {
-  access.write(request, caller, client, (state, tx) => {
+  writes.to_client(request, caller, client, (state, tx) => {
     viewer = access.for_change(state, tx, client, :close)
     var books = records.books(state, viewer)
     at = error.found(books.find_period(period))
