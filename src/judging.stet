@@ -3,6 +3,7 @@
 import error
 import server/saved_state { Tx }
 import ./access { Viewer }
+import ./clients { Role }
 import ./corrections { Approval, Correction, Grant, Panel }
 import ./impact { Disturbance, Outcome, Standing, max_open_passes }
 import ./journal { Batch, Posted, Posting }
@@ -111,7 +112,7 @@ pub fn confirm(
   }
 }
 
-pub fn panel(state: State, viewer: Viewer, case: Case) -> Panel {
+fn panel(state: State, viewer: Viewer, case: Case) -> Panel {
   claim if succeeds { identical(result.client, viewer.client) }
   claim every member: Text {
     if succeeds {
@@ -133,6 +134,11 @@ pub fn panel(state: State, viewer: Viewer, case: Case) -> Panel {
   }
 
   Panel { client: viewer.client, co_authors }
+}
+
+// The roles whose approval a pending correction still needs. `case` is its draft's.
+pub fn waiting_for(state: State, viewer: Viewer, correction: Correction, case: Case) -> List<Role> {
+  correction.waiting_for(panel(state, viewer, case), case.facts.standing.books, case.found)
 }
 
 spec fn has_moved_forward(state: State, earlier: State, viewer: Viewer, now: Moment) -> Bool {

@@ -20,7 +20,7 @@ import ./model { gap }
 import ./money { Amount }
 import ./records
 import ./reports { Filing, FilingId }
-import ./routes/drafts
+import ./routes/correction_reply { CorrectionReply }
 import ./routes/filings
 import ./routes/trail
 import ./state { State }
@@ -548,7 +548,7 @@ fn Run.check_corrections(edit self) {
 
   for pass in @open + @ended {
     correction = records.correction(@state, viewer, pass.id)
-    reply = drafts.decided_reply(@state, viewer, pass.id, correction, @now)
+    reply = CorrectionReply(@state, viewer, pass.id, correction, @now)
     expect reply.hand_overs.map(it => it.from) + [reply.author] == pass.authors
     expect reply.hand_overs.map(it => it.to) == pass.authors[1..]
 

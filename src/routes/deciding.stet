@@ -8,7 +8,7 @@ import /src/journal { Memo }
 import /src/judging
 import /src/records
 import /src/writes
-import ./drafts
+import ./correction_reply { CorrectionReply }
 import ./filings
 
 pub fn add_routes(edit router: http.Router<Text>) {
@@ -29,7 +29,9 @@ fn approve(caller: SignedIn<Text>, request: Request, client: Str, id: Str, seen:
     viewer = access.for_change(state, tx, client, :approve)
     case = judging.approve(edit state, viewer, id, seen.stamp, tx.now, prepared)
     correction = records.correction(state, viewer, id)
-    http.json_of(200, drafts.pending_reply(state, viewer, id, correction, case, tx.now))
+    reply = CorrectionReply(state, viewer, id, correction, tx.now)
+      .with_waiting_for(() => judging.waiting_for(state, viewer, correction, case))
+    http.json_of(200, reply)
   })
 }
 
@@ -43,7 +45,7 @@ fn decline(caller: SignedIn<Text>, request: Request, client: Str, id: Str, why: 
     viewer.permit_author_or(:approve, correction)
     correction.decline(Decline { by: viewer.member, at: tx.now, reason: why.reason })
     records.save_correction(edit state, viewer, id, correction)
-    http.json_of(200, drafts.decided_reply(state, viewer, id, correction, tx.now))
+    http.json_of(200, CorrectionReply(state, viewer, id, correction, tx.now))
   })
 }
 
@@ -61,11 +63,11 @@ fn hand_over(
     viewer = access.for_change(state, tx, client, :take_part)
     judging.hand_over(edit state, viewer, id, new.to, tx.now)
     correction = records.correction(state, viewer, id)
-    if correction.status is not :pending {
-      return http.json_of(200, drafts.decided_reply(state, viewer, id, correction, tx.now))
-    }
+    reply = CorrectionReply(state, viewer, id, correction, tx.now).with_waiting_for(() => {
+      case = judging.confirm(state, viewer, correction.draft, tx.now, prepared)
+      judging.waiting_for(state, viewer, correction, case)
+    })
 
-    case = judging.confirm(state, viewer, correction.draft, tx.now, prepared)
-    http.json_of(200, drafts.pending_reply(state, viewer, id, correction, case, tx.now))
+    http.json_of(200, reply)
   })
 }

@@ -7,7 +7,7 @@ import /src/journal { Batch, Posted }
 import /src/judging
 import /src/records
 import /src/writes
-import ./drafts
+import ./correction_reply { CorrectionReply }
 import ./filings
 
 pub fn add_routes(edit router: http.Router<Text>) {
@@ -23,7 +23,7 @@ fn issue(caller: SignedIn<Text>, request: Request, client: Str, id: Str) -> Resp
     viewer = access.for_change(state, tx, client, :keep_books)
     judging.issue(edit state, viewer, id, tx.now, prepared)
     correction = records.correction(state, viewer, id)
-    Created(drafts.decided_reply(state, viewer, id, correction, tx.now)).respond()
+    Created(CorrectionReply(state, viewer, id, correction, tx.now)).respond()
   })
 }
 
@@ -34,7 +34,7 @@ fn post(caller: SignedIn<Text>, request: Request, client: Str, id: Str, new: Ent
     viewer = access.for_change(state, tx, client, :keep_books)
     judging.post(edit state, edit tx, viewer, id, new.entries)
     correction = records.correction(state, viewer, id)
-    Created(drafts.decided_reply(state, viewer, id, correction, tx.now)).respond()
+    Created(CorrectionReply(state, viewer, id, correction, tx.now)).respond()
   })
 }
 
@@ -45,6 +45,6 @@ fn close(caller: SignedIn<Text>, request: Request, client: Str, id: Str) -> Resp
     viewer.permit_author_or(:approve, correction)
     correction.close(viewer.member, tx.now)
     records.save_correction(edit state, viewer, id, correction)
-    http.json_of(200, drafts.decided_reply(state, viewer, id, correction, tx.now))
+    http.json_of(200, CorrectionReply(state, viewer, id, correction, tx.now))
   })
 }
