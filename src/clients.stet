@@ -23,7 +23,7 @@ pub Role is Json
 pub data Person { name: Text, roles: List<Role> }
 
 // `people` is keyed by the id of each one's account. `founder` is that of whoever created the
-// client, or "" if that wasn't recorded.
+// client, or "" in older data.
 pub data Client { name: Title, country: Country, people: Map<Text, Person>, founder: Text = "" }
 
 pub fn Client.has_role(self, member: Str, role: Role) -> Bool {

@@ -199,6 +199,7 @@ pub fn Correction.admit(edit self, entries: [Entry], standing: Standing, now: Mo
     )
   }
 
+  // Older data: a pass that had posted before there were trails has to go on saying so.
   if not granted.has_untraced_postings() { grant.is_traced = true }
   @status = :issued(grant)
   traced

@@ -4,9 +4,10 @@ import error
 import server/saved_state { Tx }
 import ./access { Viewer }
 import ./clients { Role }
-import ./corrections { Approval, Correction, Grant, Panel }
+import ./corrections { Approval, Correction, Panel }
 import ./impact { Disturbance, Outcome, Standing, max_open_passes }
 import ./journal { Batch, Posted, Posting }
+import ./older_data
 import ./passes
 import ./records
 import ./state { State }
@@ -320,7 +321,7 @@ pub fn post(edit state: State, edit tx: Tx, viewer: Viewer, id: Str, entries: Ba
 }
 
 pub fn hand_over(edit state: State, viewer: Viewer, id: Str, to: Str, now: Moment) {
-  claim before Correction.hand_over(correction, client, recipient, member, at) {
+  claim before Correction.hand_over(correction, client, recipient, member, at, _) {
     identical(correction, records.correction(old state, viewer, id))
       and identical(client, viewer.client)
       and recipient == to
@@ -331,22 +332,9 @@ pub fn hand_over(edit state: State, viewer: Viewer, id: Str, to: Str, now: Momen
 
   var correction = records.correction(state, viewer, id)
   viewer.permit_author_or(:hand_over, correction)
-  correction.hand_over(viewer.client, to, viewer.member, now)
-  if correction.status is :issued(grant)
-      and grant.later_approvers is none
-      and may_have_approved(state, viewer, grant, to) {
-    fail corrections.approved_by_recipient()
-  }
+  correction.hand_over(viewer.client, to, viewer.member, now, grant => {
+    older_data.may_have_approved_later(state, viewer, grant, to)
+  })
 
   records.save_correction(edit state, viewer, id, correction)
-}
-
-// A pass from before there were hand-overs has no list of its later approvers. This looks through
-// all of the client's corrections instead, so it's only needed for an hour after that upgrade.
-fn may_have_approved(state: State, viewer: Viewer, grant: Grant, member: Str) -> Bool {
-  state.corrections.all().under(viewer.client_id()).any(row => {
-    stored = row.value()
-    other = viewer.open(stored)
-    other.may_have_cleared(grant) and other.approvals.any(approval => approval.by == member)
-  })
 }

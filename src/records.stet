@@ -140,7 +140,7 @@ pub fn file(
   state.snapshots.insert((client, period, report, number), Private(client, taken))
 }
 
-// A version that was filed before there were trails has none.
+// Older data: a version that was filed before there were trails has none.
 pub fn snapshot(state: State, viewer: Viewer, id: FilingId, number: Int) -> Snapshot? {
   viewer.open(try state.snapshots.get((viewer.client_id(), id.period, id.report, number)))
 }

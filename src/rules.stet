@@ -54,7 +54,7 @@ pub fn books_only_grow(before: State, after: State) -> Bool {
   })
 }
 
-// Periods that were saved before there was this rule may be longer.
+// Older data: periods that were saved before there was this rule may be longer.
 pub fn new_periods_are_short(before: State, after: State) -> Bool {
   after.books.all_changes(before.books, (_, was, now) => {
     periods = inside(now else return true).periods

@@ -7,7 +7,6 @@
 // 4. The library's `database.write` replays a reply that it has kept. Otherwise it runs the change,
 //    checks the store's rules, and saves.
 import error
-import json { Json }
 import server/http { Request, Response, SignedIn }
 import server/marks
 import server/saved_state { Tx }
@@ -16,6 +15,7 @@ import ./expiry
 import ./impact { max_open_passes }
 import ./journal { Batch }
 import ./judging { Prepared }
+import ./older_data
 import ./records
 import ./repeats
 import ./state { State, database }
@@ -81,8 +81,6 @@ pub inline fn to_client(
   })
 }
 
-data Created is Json { id: Text }
-
 // `change` returns the id of the client that it has created, and its reply.
 pub inline fn to_new_client(
   request: Request,
@@ -91,15 +89,13 @@ pub inline fn to_new_client(
 ) -> Response {
   // A repeat is about the client that was created, which its creator may have left by now.
   sent = repeats.fingerprint(request, caller)
-  if repeats.done_for(database.state(), sent) is some(client) { refuse_stranger(caller, client) }
-
+  created = repeats.done_for(database.state(), sent)
+  if created is some(client) { refuse_stranger(caller, client) }
   response = repeats.save_once(request, caller, sent, change)
 
-  // A reply that was stored before there were fingerprints shows which client it's about.
-  if response.is_repeat {
-    stored = response.bytes()?.utf8() else panic("a stored reply is JSON")
-    first = json.try_decode<Created>(stored) else panic("this route's reply is a client")
-    refuse_stranger(caller, first.id)
+  // Older data: if the first request left no fingerprint, only its reply says which client that is.
+  if created is none and response.is_repeat {
+    refuse_stranger(caller, older_data.client_created(response))
   }
 
   response

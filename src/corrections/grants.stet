@@ -3,9 +3,8 @@ part of corrections
 
 // `cleared` is how far the pass may take each report from its filed version. It starts as `own`,
 // which its approvers were shown, and rises when a combined effect is approved for a later pass.
-// `is_traced` is set by the pass's first posting, unless that was before there were trails.
-// `later_approvers` approved the later passes that this one was combined with. It's none if the
-// pass was issued before there were hand-overs.
+// `later_approvers` approved those later passes. `is_traced` is set by the pass's first posting.
+// The defaults are for older data, which older_data.stet lists.
 pub data Grant {
   pass: Pass,
   cleared: Map<FilingId, Money>,
@@ -93,4 +92,5 @@ fn Grant.keeps_approvers_of(self, was: Grant) -> Bool {
   }
 }
 
+// Older data: whether the pass had posted before there were trails.
 pub fn Grant.has_untraced_postings(self) -> Bool { @pass.spent > 0 and not @is_traced }

@@ -5,13 +5,25 @@ const max_hand_overs = 20
 
 pub data HandOver { from: Text, to: Text, by: Text, at: Moment }
 
-pub fn Correction.hand_over(edit self, client: Client, to: Str, member: Str, now: Moment) {
+// `may_have_approved_later` is only for older data. It's asked about `to` if the pass has no list
+// of its later approvers.
+pub fn Correction.hand_over(
+  edit self,
+  client: Client,
+  to: Str,
+  member: Str,
+  now: Moment,
+  may_have_approved_later: pure fn(Grant) -> Bool,
+) {
   claim succeeds
     == ((old self).may_go_to(to, now)
       and client.people.get(to) is some(person)
       and person.roles.has(:bookkeeper)
       and to != old @author
-      and (old @hand_overs).size < 20)
+      and (old @hand_overs).size < 20
+      and not ((old @status) is :issued(grant)
+        and grant.later_approvers is none
+        and may_have_approved_later(grant)))
 
   claim if succeeds { @author == to and @follows_spec(old self, member, now) }
 
@@ -43,7 +55,12 @@ pub fn Correction.hand_over(edit self, client: Client, to: Str, member: Str, now
   }
 
   // A draft can go to an approver and wait for another, but a pass can't be approved again.
-  if @is_pass_approved_by(to) { fail approved_by_recipient() }
+  if @is_pass_approved_by(to)
+      or (@status is :issued(grant)
+        and grant.later_approvers is none
+        and may_have_approved_later(grant)) {
+    fail error.conflict("nobody takes over a pass that they approved", code: "own_correction")
+  }
 
   @hand_overs.push(HandOver { from: @author, to, by: member, at: now })
   @author = to
@@ -64,16 +81,4 @@ spec fn Correction.may_go_to(self, member: Str, now: Moment) -> Bool {
 fn Correction.is_pass_approved_by(self, member: Str) -> Bool {
   @status is :issued(grant)
     and (@approvals.any(approval => approval.by == member) or grant.has_later_approver(member))
-}
-
-pub fn approved_by_recipient() -> error.Error {
-  error.conflict("nobody takes over a pass that they approved", code: "own_correction")
-}
-
-// Whether this correction's pass may have raised that one's limits as it was issued. That leaves
-// each limit that they share at no less than this pass's own shift.
-pub fn Correction.may_have_cleared(self, earlier: Grant) -> Bool {
-  @status is :issued(grant)
-    and grant.pass.expires_at >= earlier.pass.expires_at
-    and grant.own.any((id, shift) => earlier.cleared.get(id) is some(limit) and limit >= shift)
 }

@@ -148,11 +148,10 @@ pub fn CorrectionReply.new(
 }
 
 fn to_amend(state: State, viewer: Viewer, grant: Grant, effects: [Effect]) -> List<Amendment> {
-  if grant.has_untraced_postings() {
-    filings.amendments(state, viewer)
-  } else {
-    filings.to_amend(state, viewer, effects)
-  }
+  if not grant.has_untraced_postings() { return filings.to_amend(state, viewer, effects) }
+
+  // Older data: no trail shows what its first postings did, so it may be outstanding on any report.
+  filings.amendments(state, viewer)
 }
 
 // For a correction that may be pending. `find` is called only if it is.

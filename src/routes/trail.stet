@@ -35,19 +35,20 @@ pub data Trail is Json { versions: List<VersionTrail> }
 data Span { began: List<Amount>?, parts: List<(Text, Part)>, ended: List<Amount>? }
 
 fn figure_trail(name: Code, filed: Amount, span: Span, at: Size) -> FigureTrail {
-  ended = span.ended else return FigureTrail { figure: name, filed }
   parts = span.parts.filter_map(((correction, part)) => {
     PartReply { correction, change: try part.changes[at] }
   })
 
-  // A version from before there were trails starts from the books as they were at the upgrade.
-  start: Money = if span.began is some(began) {
-    began[at]
-  } else {
-    ended[at] - parts.sum(it => it.change)
+  (start, end): (Money, Amount) = match (span.began, span.ended) {
+    (some(began), some(ended)) => (began[at], ended[at])
+
+    // Older data: the version that was latest at the upgrade to trails starts from the books as
+    // they were then, and one that had already been replaced has no trail.
+    (none, some(ended)) => (ended[at] - parts.sum(it => it.change), ended[at])
+    (_, none) => return FigureTrail { figure: name, filed }
   }
 
-  FigureTrail { figure: name, filed, unexplained: start - filed, parts, books: ended[at] }
+  FigureTrail { figure: name, filed, unexplained: start - filed, parts, books: end }
 }
 
 pub fn trail(state: State, viewer: Viewer, id: FilingId) -> Trail {
