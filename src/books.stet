@@ -9,7 +9,7 @@ import ./reports { Report }
 
 pub const max_accounts = 2_000
 pub const max_periods = 360
-const max_period_days = 371  // a year of 53 weeks
+pub const max_period_days = 371  // a year of 53 weeks
 
 const code_characters =
   ascii_set_where(c => c is 'a'..='z' | 'A'..='Z' | '0'..='9' | '.' | '-' | '_')

@@ -5,9 +5,12 @@ part corrections/approvals, corrections/grants, corrections/hand_overs, correcti
 import codec
 import error
 import sha256
+import server/store
 import ./books { Books }
 import ./clients { Client, Role }
-import ./impact { Disturbance, Standing, Trace, cents, cents_apart, cents_off, trace_posting }
+import ./impact {
+  Disturbance, Standing, PostingFigures, cents, cents_apart, cents_off, posting_figures,
+}
 import ./journal { Batch, Entry, Memo }
 import ./money { Money }
 import ./passes { Pass, Refusal }
@@ -134,8 +137,14 @@ pub fn Correction.clear(edit self, approved: [Disturbance], approvals: [Approval
 }
 
 // Part of a draft can do more than the whole would, as when a wrong entry is reversed and the right
-// one is never posted. So entries that fit the pass are traced too, and that trace is returned.
-pub fn Correction.admit(edit self, entries: [Entry], standing: Standing, now: Moment) -> Trace {
+// one is never posted. So entries that fit the pass are judged by their figures too, and those are
+// returned.
+pub fn Correction.admit(
+  edit self,
+  entries: [Entry],
+  standing: Standing,
+  now: Moment,
+) -> PostingFigures {
   claim if fails { identical(self, old self) }
   claim identical(self, Correction { ..old self, status: @status })
 
@@ -145,16 +154,16 @@ pub fn Correction.admit(edit self, entries: [Entry], standing: Standing, now: Mo
       and @status is :issued(grant)
       and was.pass.has_room_for(entries, now)
       and grant.pass.is_charged_spec(entries, was.pass)
-      and identical(grant, Grant { ..was, pass: grant.pass, is_traced: grant.is_traced })
-      and grant.has_untraced_postings() == was.has_untraced_postings()
+      and identical(grant, Grant { ..was, pass: grant.pass, is_in_trails: grant.is_in_trails })
+      and grant.has_postings_before_trails() == was.has_postings_before_trails()
   }
 
   // Such entries are admitted exactly when they keep every filing within what was approved.
   claim if (old @status) is :issued(was) and was.pass.has_room_for(entries, now) {
-    if trace_posting(standing, entries, was.pass) returns traced {
+    if posting_figures(standing, entries, was.pass) returns figures {
       succeeds == every filing in standing.filings {
-        was.keeps_within_approval_spec(filing, traced)
-          and was.keeps_within_reach_spec(filing, traced)
+        was.keeps_within_approval_spec(filing, figures)
+          and was.keeps_within_reach_spec(filing, figures)
       }
     } else {
       fails
@@ -163,18 +172,18 @@ pub fn Correction.admit(edit self, entries: [Entry], standing: Standing, now: Mo
 
   claim if succeeds {
     (old @status) is :issued(was)
-      and trace_posting(standing, entries, was.pass) returns traced
-      and result == traced
+      and posting_figures(standing, entries, was.pass) returns figures
+      and result == figures
   }
 
   // So no filed figure gets further off, except to within a limit that was approved.
   claim if succeeds {
     (old @status) is :issued(was)
-      and trace_posting(standing, entries, was.pass) returns traced
+      and posting_figures(standing, entries, was.pass) returns figures
       and every filing in standing.filings {
         every filed in filing.figures {
-          off = cents_off(traced.after, filing.id, filed)
-          off <= cents_off(traced.before, filing.id, filed)
+          off = cents_off(figures.after, filing.id, filed)
+          off <= cents_off(figures.before, filing.id, filed)
             or (was.cleared.get(filing.id) is some(limit) and off <= limit.units)
         }
       }
@@ -185,10 +194,10 @@ pub fn Correction.admit(edit self, entries: [Entry], standing: Standing, now: Mo
   grant.pass.admit(entries, now) catch refusal { fail refused(refusal) }
 
   books = standing.books
-  traced = trace_posting(standing, entries, granted.pass)
+  figures = posting_figures(standing, entries, granted.pass)
   beyond = standing.filings.first_where(
-    it => not granted.keeps_within_approval(it, traced)
-      or not granted.keeps_within_reach(it, traced)
+    it => not granted.keeps_within_approval(it, figures)
+      or not granted.keeps_within_reach(it, figures)
   )
   if beyond is some(filing) {
     failure =
@@ -200,9 +209,9 @@ pub fn Correction.admit(edit self, entries: [Entry], standing: Standing, now: Mo
   }
 
   // Older data: a pass that had posted before there were trails has to go on saying so.
-  if not granted.has_untraced_postings() { grant.is_traced = true }
+  if not granted.has_postings_before_trails() { grant.is_in_trails = true }
   @status = :issued(grant)
-  traced
+  figures
 }
 
 pub fn Correction.close(edit self, member: Str, now: Moment) {

@@ -8,8 +8,8 @@ import ./reports { FilingId }
 data Event { what: What, figures: Sheet }
 type What = filed(FilingId, List<Int>) | posted(Text)
 
-// Trails were kept from the event `traced_from` on.
-pub type History { books: Books, events: List<Event> = [], traced_from: Size = 0 }
+// Trails were kept from the event `trails_from` on.
+pub type History { books: Books, events: List<Event> = [], trails_from: Size = 0 }
 
 pub fn History.new(books: Books) -> History { History { books } }
 
@@ -21,7 +21,7 @@ pub fn History.post(edit self, correction: Str, figures: Sheet) {
   @events.push(Event { what: :posted(correction), figures })
 }
 
-pub fn History.upgrade(edit self) { @traced_from = @events.size }
+pub fn History.upgrade(edit self) { @trails_from = @events.size }
 
 fn History.said(self, id: FilingId, at: Int) -> List<Int> { said(@books, @events[at].figures, id) }
 
@@ -41,7 +41,7 @@ data Change { at: Int, correction: Text, figure: Size, cents: Int }
 fn History.changes(self, id: FilingId) -> List<Change> {
   var found = List<Change>()
   first = @versions(id).first() else return []
-  for at in max(first.0, @traced_from)..@events.size {
+  for at in max(first.0, @trails_from)..@events.size {
     :posted(correction) = @events[at].what else continue
     for figure, after in @said(id, at) {
       cents = after - @said(id, at - 1)[figure]
@@ -87,12 +87,12 @@ pub fn History.trail(self, id: FilingId) -> List<Text> {
     next = versions.get(index + 1)?.0
     for figure, name in @books.reports[id.report].figures {
       start = "{index + 1} {name} {sent[figure]}"
-      if next is some(replaced) and replaced < @traced_from {
+      if next is some(replaced) and replaced < @trails_from {
         lines.push(start)
         continue
       }
 
-      unexplained = @said(id, max(at, @traced_from - 1))[figure] - sent[figure]
+      unexplained = @said(id, max(at, @trails_from - 1))[figure] - sent[figure]
       end = next else @events.size - 1
       own = changes.filter(it => it.figure == figure and at < it.at <= end)
       parts = corrections_in(own).map(correction => {
@@ -118,6 +118,6 @@ pub fn History.effect(self, id: FilingId, correction: Str) -> List<(Text, Int)> 
   found
 }
 
-pub fn History.has_untraced_postings(self, correction: Str) -> Bool {
-  @events[..@traced_from].any(event => event.what is :posted(id) and id == correction)
+pub fn History.has_postings_before_trails(self, correction: Str) -> Bool {
+  @events[..@trails_from].any(event => event.what is :posted(id) and id == correction)
 }

@@ -285,14 +285,14 @@ pub fn gap(filing: Filing, one: [Values], other: [Values]) -> Money {
 
 // The closed periods' figures today, after some entries, with none of their pass posted, and with
 // all of it.
-pub data Trace {
+pub data PostingFigures {
   before: List<Values>,
   after: List<Values>,
   unused: List<Values>,
   used_up: List<Values>,
 }
 
-pub fn trace_posting(standing: Standing, entries: [Entry], pass: Pass) -> Trace {
+pub fn posting_figures(standing: Standing, entries: [Entry], pass: Pass) -> PostingFigures {
   claim if succeeds {
     journal.postings(standing.books, entries) returns posted
       and pass.remaining(standing.books) returns left
@@ -311,7 +311,7 @@ pub fn trace_posting(standing: Standing, entries: [Entry], pass: Pass) -> Trace 
 
   Standing { books, ledger, .. } = standing
   calculator = Calculator(books)
-  Trace {
+  PostingFigures {
     before: calculator.values(ledger, books.closed),
     after: calculator.values(ledger.plus(journal.postings(books, entries)), books.closed),
     unused: calculator.values(ledger.plus(pass.reversal(books)), books.closed),

@@ -278,7 +278,7 @@ pub fn post(edit state: State, edit tx: Tx, viewer: Viewer, id: Str, entries: Ba
 
   claim if succeeds { records.post.calls.size == entries.size }
 
-  // Every filed report's trail is given the trace by which the entries were admitted.
+  // Every filed report's trail is given the figures by which the entries were admitted.
   claim before records.add_to_trails(_, _, whose, filings, given) {
     whose == id
       and any Correction.admit(_, _, standing, _) returned admitted {
@@ -292,7 +292,7 @@ pub fn post(edit state: State, edit tx: Tx, viewer: Viewer, id: Str, entries: Ba
   viewer.permit_author(correction)
   standing = records.standing(state, viewer)
   spec earlier = correction
-  traced = correction.admit(entries, standing, tx.now)
+  figures = correction.admit(entries, standing, tx.now)
   prove earlier.status is :issued(grant)
       and every entry in entries { grant.pass.has_room_for([entry], tx.now) } by {
     if earlier.status is :issued(grant) { passes.room_for_each(grant.pass, entries, tx.now) }
@@ -317,7 +317,7 @@ pub fn post(edit state: State, edit tx: Tx, viewer: Viewer, id: Str, entries: Ba
     records.post(edit state, viewer, standing.books, tx.new_id(), posted)
   }
 
-  records.add_to_trails(edit state, viewer, id, standing.filings, traced)
+  records.add_to_trails(edit state, viewer, id, standing.filings, figures)
 }
 
 pub fn hand_over(edit state: State, viewer: Viewer, id: Str, to: Str, now: Moment) {

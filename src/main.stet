@@ -22,11 +22,11 @@ import ./routes/drafts
 import ./routes/entries
 import ./routes/filings
 import ./routes/formulas
+import ./routes/impacts
 import ./routes/people
 import ./routes/reopening
 import ./routes/setup
 import ./routes/sign_in
-import ./routes/tracing
 import ./routes/trail
 import ./state { database }
 import ./vendor { VendorKey }
@@ -58,7 +58,7 @@ claim never uses passes.Pass.admit except [judging.post]
 
 // Trying every combination of passes is long work, and all writers would wait for a change that did
 // it. These three only read the store.
-claim never uses impact.outcomes except [writes.prepare, drafts.show, tracing.show]
+claim never uses impact.outcomes except [writes.prepare, drafts.show, impacts.show]
 
 fn add_routes(edit router: http.Router<Text>) {
   sign_in.add_routes(edit router)
@@ -69,7 +69,7 @@ fn add_routes(edit router: http.Router<Text>) {
   filings.add_routes(edit router)
   trail.add_routes(edit router)
   drafts.add_routes(edit router)
-  tracing.add_routes(edit router)
+  impacts.add_routes(edit router)
   deciding.add_routes(edit router)
   reopening.add_routes(edit router)
   expiry.add_jobs(edit router)

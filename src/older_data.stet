@@ -6,7 +6,7 @@
 // - Hand-overs: a pass has no `later_approvers`, and never gets any. See `may_have_approved_later`.
 // - Trails: a version has no snapshot, which routes/trail.stet allows for, and so settles nothing.
 //   A pass may have postings that are in no trail, and then its `to_amend` is the client's whole
-//   list. See `Grant.has_untraced_postings`.
+//   list. See `Grant.has_postings_before_trails`.
 // - The limit of 371 days: a period may be longer, so only new ones are checked.
 // - `Client.founder`: it's "", so the client counts against nobody's quota.
 // - `Grant.own`: it's empty, which reads as a shift of 0 for each report.

@@ -4,7 +4,7 @@ import time { Date }
 import server/store
 import ./books { Books, Code }
 import ./journal { Entry, Line, Posting, Side }
-import ./money { Money, Positive }
+import ./money { Money }
 
 pub const lifetime = 1h
 

@@ -6,7 +6,7 @@ import ./books { Books, check_room }
 import ./clients { Title }
 import ./corrections { Correction }
 import ./figures { Values }
-import ./impact { Standing, Trace }
+import ./impact { Standing, PostingFigures }
 import ./journal { Batch, Ledger, Movements, Posted }
 import ./passes { Pass }
 import ./reports { Filing, FilingId, Version }
@@ -163,19 +163,31 @@ spec fn has_only_added_to_trails(state: State, earlier: State, viewer: Viewer) -
 }
 
 // Records what a correction's posting did to each of these filed reports.
-pub fn add_to_trails(edit state: State, viewer: Viewer, id: Str, filed: [Filing], traced: Trace) {
+pub fn add_to_trails(
+  edit state: State,
+  viewer: Viewer,
+  id: Str,
+  filed: [Filing],
+  figures: PostingFigures,
+) {
   claim has_only_added_to_trails(state, old state, viewer)
   claim add_to_trail.calls.size == filed.size
   claim before add_to_trail(_, _, whose, filing, given) {
-    whose == id and given == traced and filed.get(add_to_trail.calls.size) == some(filing)
+    whose == id and given == figures and filed.get(add_to_trail.calls.size) == some(filing)
   }
 
-  for filing in filed { add_to_trail(edit state, viewer, id, filing, traced) }
+  for filing in filed { add_to_trail(edit state, viewer, id, filing, figures) }
 }
 
 // The changes, if there are any, count under the report's latest version.
-fn add_to_trail(edit state: State, viewer: Viewer, id: Str, filing: Filing, traced: Trace) {
-  spec is_changed = impact.tells_apart(filing, traced.before, traced.after)
+fn add_to_trail(
+  edit state: State,
+  viewer: Viewer,
+  id: Str,
+  filing: Filing,
+  figures: PostingFigures,
+) {
+  spec is_changed = impact.tells_apart(filing, figures.before, figures.after)
   claim has_only_added_to_trails(state, old state, viewer)
   claim if not is_changed { identical(state, old state) }
 
@@ -188,22 +200,22 @@ fn add_to_trail(edit state: State, viewer: Viewer, id: Str, filing: Filing, trac
       and viewer.open(stored).round == round(old state, viewer, filing.id)
       and round(state, viewer, filing.id)
         == round(old state, viewer, filing.id)
-          + if filing.matches(traced.after[filing.id.period]) { 1 } else { 0 }
+          + if filing.matches(figures.after[filing.id.period]) { 1 } else { 0 }
   }
 
-  if not impact.tells_apart(filing, traced.before, traced.after) { return }
+  if not impact.tells_apart(filing, figures.before, figures.after) { return }
 
   client = viewer.client_id()
   FilingId { period, report } = filing.id
   latest = state.filings.get((client, period, report)) else panic("the report has been filed")
   key: PartKey = (client, period, report, viewer.open(latest).number, id)
-  var changes = trails.changes(filing, traced.before[period], traced.after[period])
+  var changes = trails.changes(filing, figures.before[period], figures.after[period])
   if state.parts.get(key) is some(stored) {
     changes = trails.sum(viewer.open(stored).changes, changes)
   }
 
   state.parts.put(key, Private(client, Part { changes, round: round(state, viewer, filing.id) }))
-  if filing.matches(traced.after[period]) { settle(edit state, viewer, filing.id) }
+  if filing.matches(figures.after[period]) { settle(edit state, viewer, filing.id) }
 }
 
 fn round(state: State, viewer: Viewer, id: FilingId) -> Int {

@@ -1,5 +1,5 @@
-// The tests of the rules that state.stet lists. The routes refuse these things themselves, so this
-// is for the day that one of them has a bug.
+// The rules that every change to the store has to pass, which state.stet lists. The routes refuse
+// these things themselves, so this is for the day that one of them has a bug.
 import server/private_rows { Private }
 import server/saved_state { Tx }
 import ./books { Books, Period }
@@ -212,7 +212,7 @@ fn latest_number(state: State, key: (Text, Int, Int)) -> Int {
 }
 
 // So a trail that added up still does. This works the figures out again from the stored movements.
-pub fn traced(before: State, after: State) -> Bool {
+pub fn parts_match_figures(before: State, after: State) -> Bool {
   var clients = Set<Text>(), added = Map<(Text, Int, Int), List<Money>>()
   _ = after.movements.all_changes(before.movements, ((client, period), _, _) => {
     if before.books.read(client, stored => period < inside(stored).closed) == some(true) {

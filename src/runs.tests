@@ -491,7 +491,7 @@ fn Run.upgrade(edit self) {
     viewer = viewer_of(@state)
     var correction = records.correction(@state, viewer, pass.id)
     if edit correction.status is :issued(grant) {
-      grant.is_traced = false
+      grant.is_in_trails = false
       grant.later_approvers = none
     }
 
@@ -562,9 +562,9 @@ fn Run.check_corrections(edit self) {
     expect disturbed == effects.filter(it => not it.2.is_empty())
 
     listed = reply.to_amend else continue
-    is_untraced = @history.has_untraced_postings(pass.id)
-    if is_untraced and not disturbed.is_empty() { @seen.add("post across an upgrade") }
-    wanted = if is_untraced {
+    is_before_trails = @history.has_postings_before_trails(pass.id)
+    if is_before_trails and not disturbed.is_empty() { @seen.add("post across an upgrade") }
+    wanted = if is_before_trails {
       flagged
     } else {
       outstanding.keys().filter(id => outstanding[id].has(pass.id))

@@ -1,4 +1,4 @@
-// The stored data, and the rules that every change to it has to pass. rules.stet has their tests.
+// The stored data, and the rules that every change to it has to pass. rules.stet has their code.
 import server/private_rows { Private }
 import server/saved_state { Tx }
 import server/store
@@ -7,7 +7,7 @@ import ./clients { Client }
 import ./corrections { Correction }
 import ./journal { Movements, Posted }
 import ./reports { Version }
-import ./rules as checks
+import ./rules
 import ./trails { Part, Round, Snapshot }
 import ./vendor { Vendor }
 
@@ -148,30 +148,28 @@ pub State is saved_state.Stored {
       done,
     } = after
 
-    by_owner = tx.keeps_rule("only an owner changes a client", checks.by_owner(before, after, tx))
+    by_owner = tx.keeps_rule("only an owner changes a client", rules.by_owner(before, after, tx))
     proved require by_owner
 
     by_its_people = tx.keeps_rule(
       "only a client's people change its books",
-      checks.by_its_people(before, after, tx),
+      rules.by_its_people(before, after, tx),
     )
     proved require by_its_people
 
     books_only_grow = tx.keeps_rule(
       "definitions are kept, and closed periods stay closed",
-      checks.books_only_grow(before, after),
+      rules.books_only_grow(before, after),
     )
     proved require books_only_grow
 
-    new_periods_are_short = tx.keeps_rule(
-      "a new period has at most 371 days",
-      checks.new_periods_are_short(before, after),
-    )
+    new_periods_are_short =
+      tx.keeps_rule("a new period has at most 371 days", rules.new_periods_are_short(before, after))
     proved require new_periods_are_short
 
     closed_once_ended = tx.keeps_rule(
       "a period is closed only once it has ended in its client's country",
-      checks.closed_once_ended(before, after, tx),
+      rules.closed_once_ended(before, after, tx),
     )
     proved require closed_once_ended
 
@@ -187,42 +185,45 @@ pub State is saved_state.Stored {
 
     admitted = tx.keeps_rule(
       "nothing is posted in a closed period without a pass",
-      checks.admitted(before, after, tx),
+      rules.admitted(before, after, tx),
     )
     proved require admitted
 
-    tx.guard_rule("a pass is charged for all that's posted under it", checks.charged(before, after))
+    tx.guard_rule("a pass is charged for all that's posted under it", rules.charged(before, after))
     tx.guard_rule(
       "an account moves by just what's posted to it",
-      checks.moved_by_entries(before, after),
+      rules.moved_by_entries(before, after),
     )
 
     versions_kept =
-      tx.keeps_rule("a filed version is never lost", checks.versions_kept(before, after))
+      tx.keeps_rule("a filed version is never lost", rules.versions_kept(before, after))
     proved require versions_kept
 
     trails_kept = tx.keeps_rule(
       "a trail only grows, under its latest version",
-      checks.trails_kept(before, after),
+      rules.trails_kept(before, after),
     )
     proved require trails_kept
 
-    tx.guard_rule("a trail's parts move just as its figures do", checks.traced(before, after))
+    tx.guard_rule(
+      "a trail's parts move just as its figures do",
+      rules.parts_match_figures(before, after),
+    )
 
     in_order = tx.keeps_rule(
       "a correction only moves forward, by others' own approvals",
-      checks.in_order(before, after, tx),
+      rules.in_order(before, after, tx),
     )
     proved require in_order
 
     tx.guard_rule(
       "a pass is only cleared for what was approved",
-      checks.cleared_by_approval(before, after),
+      rules.cleared_by_approval(before, after),
     )
 
     owned_by_key = tx.keeps_rule(
       "every row is kept, for the client in its key",
-      checks.owned_by_key(before, after),
+      rules.owned_by_key(before, after),
     )
     proved require owned_by_key
   }

@@ -649,15 +649,15 @@ test "a trail only grows, under its latest version" {
   }) == "a trail only grows, under its latest version"
 }
 
-const untraced = "a trail's parts move just as its figures do"
+const unmatched = "a trail's parts move just as its figures do"
 
 test "a trail's parts move just as its figures do" {
-  expect broken_rule(with_trail(), "bo", state => put_part(edit state, 2, 5)) == untraced
+  expect broken_rule(with_trail(), "bo", state => put_part(edit state, 2, 5)) == unmatched
 
   var before = with_trail(), pass = new_pass()
   put_correction(edit before, with_pass(pass))
   pass.admit(drafted().draft, Moment.epoch())
-  changes: List<(Money, Text)> = [(5, ""), (0, untraced), (5.01, untraced), (-5, untraced)]
+  changes: List<(Money, Text)> = [(5, ""), (0, unmatched), (5.01, unmatched), (-5, unmatched)]
   for (change, broken) in changes {
     expect broken_rule(before, "bo", state => {
       put_correction(edit state, with_pass(pass))

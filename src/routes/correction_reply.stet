@@ -148,7 +148,7 @@ pub fn CorrectionReply.new(
 }
 
 fn to_amend(state: State, viewer: Viewer, grant: Grant, effects: [Effect]) -> List<Amendment> {
-  if not grant.has_untraced_postings() { return filings.to_amend(state, viewer, effects) }
+  if not grant.has_postings_before_trails() { return filings.to_amend(state, viewer, effects) }
 
   // Older data: no trail shows what its first postings did, so it may be outstanding on any report.
   filings.amendments(state, viewer)

@@ -3,7 +3,7 @@ import json { Json }
 import server/http { Created, Reply, Request, Response, SignedIn }
 import server/verbs { Verbs }
 import /src/access
-import /src/journal { Batch, Posted }
+import /src/journal { Batch }
 import /src/judging
 import /src/records
 import /src/writes

@@ -5,7 +5,7 @@ import time { Date }
 import server/http { Created, Reply, Request, Response, SignedIn }
 import server/verbs { Verbs }
 import /src/access
-import /src/books { Account, Books, Code, Period }
+import /src/books { Account, Books, Code, Period, max_period_days }
 import /src/expiry
 import /src/figures
 import /src/passes { Pass }
@@ -47,8 +47,10 @@ fn add_periods(caller: SignedIn<Text>, request: Request, client: Str, new: NewPe
     var books = records.books(state, viewer)
     spec known = books.periods.size
     for period in new.periods {
+      // The proof of the store's rule on a new period's length needs this of each one that's added.
       invariant every at in known..books.periods.size {
-        books.periods[at].last_day.day_number() - books.periods[at].first_day.day_number() < 371
+        books.periods[at].last_day.day_number() - books.periods[at].first_day.day_number()
+          < max_period_days
       }
 
       books.add_period(period)

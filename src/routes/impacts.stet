@@ -13,7 +13,6 @@ import /src/journal { Ledger, Posting }
 import /src/judging { Facts }
 import /src/money { Amount, Money }
 import /src/records
-import /src/state { database }
 
 pub fn add_routes(edit router: http.Router<Text>) {
   // The largest impact has over 70 MB, which can take more than a request's usual 250 ms to write.
