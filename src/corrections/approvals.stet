@@ -123,11 +123,7 @@ pub fn Correction.waiting_for(
 ) -> List<Role> {
   claim result.is_empty() == @is_approved(panel, books, found)
 
-  approvers(books, found).filter(role => {
-    not @approvals.any(
-      approval => approval.role == role and @counts(approval, panel) and approval.covers(found)
-    )
-  })
+  approvers(books, found).filter(role => not @has_approval(panel, role, found))
 }
 
 // An approval lapses if its giver loses the role, is handed the draft, or gets a pass that has a
@@ -147,8 +143,14 @@ spec fn Correction.counts_spec(self, approval: Approval, panel: Panel) -> Bool {
     and person.roles.has(approval.role)
 }
 
+fn Correction.has_approval(self, panel: Panel, role: Role, found: [Disturbance]) -> Bool {
+  claim result == @has_approval_spec(panel, role, found)
+
+  @approvals.any(it => it.role == role and @counts(it, panel) and it.covers(found))
+}
+
 // Someone other than an author, who has this role now, has approved at least these shifts.
-spec fn Correction.has_approval(self, panel: Panel, role: Role, found: [Disturbance]) -> Bool {
+spec fn Correction.has_approval_spec(self, panel: Panel, role: Role, found: [Disturbance]) -> Bool {
   any approval in @approvals {
     approval.role == role
       and @counts_spec(approval, panel)
@@ -158,6 +160,6 @@ spec fn Correction.has_approval(self, panel: Panel, role: Role, found: [Disturba
 
 spec fn Correction.is_approved(self, panel: Panel, books: Books, found: [Disturbance]) -> Bool {
   every role: Role {
-    if is_called_for(books, found, role) { @has_approval(panel, role, found) }
+    if is_called_for(books, found, role) { @has_approval_spec(panel, role, found) }
   }
 }
