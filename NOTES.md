@@ -49,20 +49,13 @@ None.
 - A figure is rounded once, to the cent, with halves going away from zero. Then `at_most` applies,
   and last `never_negative`.
 - Whoever files a report sends the figures that they filed. If those differ from the books, the
-  report is flagged at once. Filing it again amends it, and needs no approval.
+  report is flagged at once. An amendment needs no approval.
 
 **Drafts and approvals**
 - A draft can't be edited, has entries only in closed periods, and has an impact only while pending.
-- A controller approves every correction. Each report also has the client's own rules, such as "a
-  director, from 10,000.00". The roles are a fixed list.
-- The size of an effect on a report is the furthest that any one of its figures could end up from the
-  filed version, or from today's books if that's further. So small corrections add up until the
-  report is amended.
-- Two passes that cancel out need no less approval. Either one may go unused, so a draft is judged by
-  the worst combination of it with the open passes.
 - Someone with several roles approves in all of them at once. Someone who once held a correction, but
-  didn't submit it, may approve it. Someone whose own open pass has a part in its effect has to use
-  or close that pass first.
+  didn't submit it, may approve it. Someone whose own open pass has a part in a draft's effect has to
+  use or close that pass before approving the draft.
 - Until the pass is issued, an approval counts only while its giver has the role, and has to be given
   again if a shift grows or another report is disturbed. An approver who leaves after that doesn't
   end the pass.
@@ -74,9 +67,8 @@ None.
   draft is being traced.
 
 **Passes**
-- A correction gets one pass. What's left when it ends takes a new correction.
-- A pass has an allowance for each date, account and side in the draft. It may be used in parts, but
-  not on another day of the same month, or in the opposite direction.
+- A correction gets one pass. What's left when it ends takes a new correction. A pass's
+  allowance can't be used on another day of the same month, or in the opposite direction.
 - Entries whose effects offset each other may have to be posted in one request, since half of a
   draft is refused if it shifts a report further than was approved. A figure that's already further
   than that from the filed version may come closer. A pass's parts are added up, so amending a report
@@ -92,13 +84,6 @@ None.
   nothing. A figure that one posting changes and another changes back stays in `disturbed`, with 0.
 - An ended correction's `to_amend` is as of the request. A list of amendments is always sent whole,
   however many corrections are outstanding.
-
-**Older data**
-- A version that was filed before there were trails has `settles` `[]`. A correction that had posted
-  by then has all of the client's flagged reports as its `to_amend`, even if it posts more. Its later
-  postings are in the trails like any others.
-- A pass that was issued before there were hand-overs isn't handed to an approver of any pass issued
-  since that shifts one of its reports by no more than it's cleared for.
 
 **Quotas**
 - An amount, a figure and an account's movement in one period are each under 10 trillion. A request
